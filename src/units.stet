@@ -1,0 +1,10 @@
+// The quantities that reports are made of. Their ranges are checked as a report is read.
+
+pub type CubicMeters = Decimal(2)
+
+// The upper bounds are far beyond any real pour. They keep sums and times exact.
+pub type Volume = CubicMeters where 0 < it <= 1_000_000
+pub type Minutes = Int where 1 <= it <= 1440
+
+// The name of an order, a site, a mix or a truck. Names are compared exactly.
+pub type Name = Text where not it.is_empty(), "can't be empty"
