@@ -1,0 +1,170 @@
+// The account of one order: what has been delivered, and the loads that are on the way. Every load
+// is in exactly one ledger, from the bay until it's poured or dumped.
+//
+// Other modules decide what to load and where to send it, but they can only act through this one,
+// which holds the rules about volume, mix and age.
+import ./roads { Place, Site, Trip }
+import ./units { CubicMeters, Name, Volume }
+
+pub type Stage =
+  | loading(ready: Moment)
+  | held  // It's loaded and at the plant, but can't go to its site.
+  | driving(Trip)
+  | waiting(since: Moment)
+  | unloading(since: Moment)
+  // The driver has been told to dump it. It counts as on the way until that's confirmed, in case
+  // the site had already poured it and the report is late.
+  | condemned
+
+// `use_by` is when the concrete reaches its age limit.
+pub data Load { number: Int, truck: Name, mix: Name, volume: Volume, use_by: Moment, stage: Stage }
+
+// An instruction to drive a load to a site. Only this module can make one.
+pub type Direction { pub readonly load: Load, pub readonly trip: Trip }
+  claim @trip.arrives <= @load.use_by
+
+pub type Ledger {
+  pub readonly site: Site,
+  pub readonly mix: Name,
+  pub readonly ordered: Volume,
+  pub readonly delivered: CubicMeters = 0,
+  pub readonly wasted: CubicMeters = 0,
+  pub readonly loads: List<Load> = [],
+}
+  claim @delivered >= 0 and @delivered + @loads.sum(load => load.volume) <= @ordered
+  claim every load in @loads { load.mix == @mix }
+  claim every load in @loads {
+    if load.stage is :driving(trip) { trip.arrives <= load.use_by }
+  }
+
+pub fn Ledger.new(site: Site, mix: Name, ordered: Volume) -> Ledger {
+  claim result.ordered == ordered and result.mix == mix
+  claim result.delivered == 0 and result.loads.is_empty()
+
+  Ledger { site, mix, ordered }
+}
+
+pub spec fn Ledger.on_the_way(self) -> Int { @loads.sum(load => load.volume.units) }
+
+// All the concrete that this order answers for, in hundredths of a cubic meter.
+pub spec fn Ledger.total(self) -> Int { @delivered.units + @wasted.units + @on_the_way() }
+
+// The volume that's still to be loaded.
+pub fn Ledger.room(self) -> CubicMeters {
+  claim result >= 0
+
+  @ordered - @delivered - @loads.sum(load => load.volume)
+}
+
+// Returns false if more than `ordered` is already delivered or on the way.
+pub fn Ledger.amend(edit self, ordered: Volume) -> Bool {
+  claim result == (ordered.units >= @delivered.units + @on_the_way())
+  claim @ordered == if result { ordered } else { old @ordered }
+  claim @total() == (old self).total()
+
+  if ordered < @ordered - @room() { return false }
+  @ordered = ordered
+  true
+}
+
+// Puts a truck in the bay, to be filled or to take all that's left of the order.
+pub fn Ledger.start_load(
+  edit self,
+  number: Int,
+  truck: Name,
+  capacity: Volume,
+  ready: Moment,
+  use_by: Moment,
+) -> Load {
+  require @room() > 0
+  claim result.volume == min(capacity, (old self).room()) and result.use_by == use_by
+  claim @loads == old @loads + [result]
+  claim @total() == (old self).total() + result.volume.units
+
+  volume = min(capacity, @room())
+  load = Load { number, truck, mix: @mix, volume, use_by, stage: :loading(ready) }
+  @loads.push(load)
+  load
+}
+
+// Returns the trip that would take one of these loads to a site, if it set out now. Returns none
+// if the load can't move, or would arrive after its age limit.
+pub fn Ledger.trip_to(self, at: Size, to: Site, now: Moment) -> Trip? {
+  require at < @loads.size
+  claim if result is some(trip) { now <= trip.arrives <= @loads[at].use_by }
+  claim if @loads[at].stage is :held {
+    result?.arrives
+      == if now + 1m * to.drive <= @loads[at].use_by { now + 1m * to.drive } else { none }
+  }
+
+  claim if @loads[at].stage is :condemned { result is none }
+
+  trip = match @loads[at].stage {
+    :held => Trip(:plant, now, to)
+    :driving(current) => current.diverted(@site, to, now)
+    :waiting(_) => Trip(:site(@site), now, to)
+    :loading(_) | :unloading(_) | :condemned => return none
+  }
+
+  if trip.arrives <= @loads[at].use_by { trip } else { none }
+}
+
+// Sends a load that's held at the plant to this order's site, if it can get there in time.
+pub fn Ledger.send(edit self, at: Size, now: Moment) -> Direction? {
+  require at < @loads.size and @loads[at].stage is :held
+  claim (result is not none) == (now + 1m * @site.drive <= (old @loads)[at].use_by)
+  claim if result is some(direction) {
+    direction.load == @loads[at] and direction.trip.arrives == now + 1m * @site.drive
+  }
+
+  claim @loads[at].use_by == (old @loads)[at].use_by
+  claim @total() == (old self).total()
+
+  trip = try @trip_to(at, @site, now)
+  @loads[at].stage = :driving(trip)
+  Direction { load: @loads[at], trip }
+}
+
+// Records a stage that doesn't direct the load anywhere.
+pub fn Ledger.set_stage(edit self, at: Size, take stage: Stage) {
+  require at < @loads.size and stage is not :driving(_)
+  claim @total() == (old self).total()
+
+  @loads[at].stage = stage
+}
+
+// Records that a load on the road will now arrive at another time. Returns false, and changes
+// nothing, if that's after its age limit.
+pub fn Ledger.delay(edit self, at: Size, arrives: Moment, now: Moment) -> Bool {
+  require at < @loads.size and @loads[at].stage is :driving(_)
+  claim result == (arrives <= @loads[at].use_by)
+  claim @total() == (old self).total()
+
+  :driving(trip) = @loads[at].stage else panic("the load is on the road")
+  if arrives > @loads[at].use_by { return false }
+  @loads[at].stage = :driving(trip.delayed(arrives, now))
+  true
+}
+
+// Records that the site poured some or all of a load. What's left stays in the truck.
+pub fn Ledger.deliver(edit self, at: Size, poured: Volume) {
+  require at < @loads.size and poured <= @loads[at].volume
+  claim @delivered == old @delivered + poured and @wasted == old @wasted
+  claim @total() == (old self).total()
+
+  if poured == @loads[at].volume { _ = @loads.remove(at) } else { @loads[at].volume -= poured }
+
+  @delivered += poured
+}
+
+// Records that a load was dumped, which makes room for another.
+pub fn Ledger.waste(edit self, at: Size) -> Load {
+  require at < @loads.size
+  claim result == (old @loads)[at]
+  claim @wasted == old @wasted + result.volume and @delivered == old @delivered
+  claim @total() == (old self).total()
+
+  load = @loads.remove(at)
+  @wasted += load.volume
+  load
+}

@@ -1,0 +1,38 @@
+import ./samples { minute }
+
+// An order for 20 m3, half an hour away, with one load of 8 m3 that's good until minute 90.
+fn with_one_load() -> Ledger {
+  var ledger = Ledger(Site { name: "bridge", drive: 30 }, "C30", 20)
+  _ = ledger.start_load(1, "T1", 8, minute(5), minute(90))
+  ledger.set_stage(0, :held)
+  ledger
+}
+
+test "the last load is only what's left of the order" {
+  var ledger = with_one_load()
+  expect ledger.start_load(2, "T2", 8, minute(10), minute(95)).volume == 8
+  expect ledger.start_load(3, "T3", 8, minute(15), minute(100)).volume == 4
+  expect ledger.room() == 0
+}
+
+test "a load may arrive at its age limit, but not after it" {
+  var ledger = with_one_load()
+  expect ledger.send(0, minute(60) + 1s) is none
+  expect ledger.send(0, minute(60))?.trip.arrives == minute(90)
+  expect not ledger.delay(0, minute(91), minute(70))
+  expect ledger.delay(0, minute(85), minute(70))
+}
+
+test "an order can't be cut below what's on the way" {
+  var ledger = with_one_load()
+  expect not ledger.amend(7.99)
+  expect ledger.amend(8) and ledger.room() == 0
+}
+
+test "what a site leaves in the truck counts until it's dumped" {
+  var ledger = with_one_load()
+  ledger.deliver(0, 3)
+  expect ledger.room() == 12
+  expect ledger.waste(0).volume == 5
+  expect (ledger.delivered, ledger.wasted, ledger.room()) == (3, 5, 17)
+}
