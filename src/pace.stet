@@ -1,0 +1,52 @@
+// How fast a site pours. It's the pace in the order until a load has been timed, and from then on
+// the pace over the last few loads.
+import ./units { Volume }
+
+const loads_remembered = 3
+
+// No drum empties faster than this. A shorter time comes from reports that were held up and then
+// arrived together, and believing it would flood the site with trucks.
+const least_time_per_m3 = 10s
+
+data Sample { volume: Volume, took: Duration }
+
+pub type Pace { ordered_per_hour: Volume, samples: List<Sample> = [] }
+
+pub fn Pace.new(ordered_per_hour: Volume) -> Pace { Pace { ordered_per_hour } }
+
+pub fn Pace.learn(edit self, volume: Volume, took: Duration) {
+  if took < least_time_per_m3 * volume.units / 100 { return }
+  @samples.push(Sample { volume, took })
+  if @samples.size > loads_remembered { _ = @samples.remove(0) }
+}
+
+// How long the site needs to pour this much.
+pub fn Pace.time_for(self, volume: Volume) -> Duration {
+  if @samples.is_empty() { return 1h * volume.units / @ordered_per_hour.units }
+
+  var took = 0s
+  for sample in @samples { took += sample.took }
+  took * volume.units / @samples.sum(sample => sample.volume.units)
+}
+
+test "the first load that's timed replaces the pace in the order" {
+  var pace = Pace(48)
+  expect pace.time_for(8) == 10m
+  pace.learn(8, 16m)
+  expect pace.time_for(4) == 8m
+}
+
+test "the last three loads count, each by its volume" {
+  var pace = Pace(48)
+  pace.learn(8, 60m)
+  pace.learn(8, 8m)
+  pace.learn(8, 8m)
+  pace.learn(2, 11m)
+  expect pace.time_for(6) == 9m
+}
+
+test "a time that no drum could manage is ignored" {
+  var pace = Pace(48)
+  pace.learn(8, each(-5m, 0s, 79s))
+  expect pace.time_for(8) == 10m
+}
