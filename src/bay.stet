@@ -1,0 +1,116 @@
+// Decides which pour gets the loading bay and the next truck.
+
+// How long before it's needed a load is meant to arrive, to allow for traffic.
+pub const margin = 5m
+
+// A pour that needs another load, which has to go into the bay by `due` to arrive with its margin.
+// One that went in before `earliest` would be too old by its turn at the site.
+pub data Demand { pour: Size, is_under_way: Bool, due: Moment, earliest: Moment }
+
+// `trucks` has the time that each truck is expected at the plant, soonest first.
+pub data Supply { bay_free: Moment, load_time: Duration, trucks: List<Moment> }
+  where load_time >= 0s
+
+// Whether these can be the times that the trucks go into the bay: each once it's back, and one at a
+// time.
+pub spec fn Supply.allows(self, slots: [Moment]) -> Bool {
+  slots.size == @trucks.size and every k in 0..slots.size {
+    slots[k] >= @trucks[k]
+      and slots[k] >= if k == 0 { @bay_free } else { slots[k - 1] + @load_time }
+  }
+}
+
+// Returns the earliest time that each truck can go into the bay.
+pub fn Supply.slots(self) -> List<Moment> {
+  claim @allows(result)
+  claim every slot in result { slot >= @bay_free }
+
+  var slots = List<Moment>()
+  for k, back in @trucks {
+    invariant slots.size == k and every slot in slots { slot >= @bay_free }
+    invariant every j in 0..k {
+      slots[j] >= @trucks[j]
+        and slots[j] >= if j == 0 { @bay_free } else { slots[j - 1] + @load_time }
+    }
+
+    slots.push(max(back, if k == 0 { @bay_free } else { slots[k - 1] + @load_time }))
+  }
+
+  slots
+}
+
+// What's left once the first truck has gone into the bay.
+pub fn Supply.after_one(self) -> Supply {
+  require not @trucks.is_empty()
+  claim result.trucks == @trucks[1..] and result.load_time == @load_time
+  claim result.bay_free == @bay_free + @load_time
+
+  Supply { ..self, bay_free: @bay_free + @load_time, trucks: copy @trucks[1..] }
+}
+
+// The pours under way, most urgent first.
+pub fn under_way(demands: [Demand]) -> List<Demand> {
+  claim every demand in demands {
+    if demand.is_under_way { result.has(demand) }
+  }
+
+  claim every demand in result { demand.is_under_way and demands.has(demand) }
+
+  demands.filter(demand => demand.is_under_way).sorted_by(demand => demand.due)
+}
+
+// Whether each pour under way can have a truck and a turn in the bay of its own by when it's due.
+pub fn Supply.covers(self, demands: [Demand]) -> Bool {
+  claim if result { @trucks.size >= demands.count(demand => demand.is_under_way) }
+  claim if result {
+    every k, demand in under_way(demands) { @trucks[k] <= demand.due }
+  }
+
+  slots = @slots()
+  running = under_way(demands)
+  slots.size >= running.size and every k in 0..running.size { slots[k] <= running[k].due }
+}
+
+// Chooses who gets the first truck, or none if it should wait. The bay has to be free, so
+// `supply.bay_free` is now, and that truck has to be at the plant.
+pub fn choose(demands: [Demand], supply: Supply) -> Demand? {
+  require not supply.trucks.is_empty()
+  claim if result is some(chosen) { demands.has(chosen) and chosen.earliest <= supply.bay_free }
+
+  // A new pour starts only if the other trucks are enough for every pour under way.
+  claim if result is some(chosen) and not chosen.is_under_way { supply.after_one().covers(demands) }
+
+  // However that's worked out, no pour under way is left without a truck that's back in time, or
+  // finds the bay taken when it's due.
+  claim if result is some(chosen) and not chosen.is_under_way {
+    every demand in demands {
+      if demand.is_under_way {
+        any back in supply.trucks[1..] { back <= demand.due }
+      }
+    }
+  }
+
+  // A pour under way that's due is never kept waiting, and nor is a new one that's due and safe.
+  claim every demand in demands {
+    if demand.due <= supply.bay_free and demand.earliest <= supply.bay_free {
+      if demand.is_under_way {
+        result is some(chosen) and chosen.is_under_way
+      } else if supply.after_one().covers(demands) {
+        result is not none
+      }
+    }
+  }
+
+  now = supply.bay_free
+  running = under_way(demands).filter(demand => demand.earliest <= now)
+
+  // Pours that fall due together can't all be loaded at the last moment, so the first goes early.
+  for ahead, demand in running {
+    if demand.due <= now + supply.load_time * ahead { return running[0] }
+  }
+
+  if not supply.after_one().covers(demands) { return none }
+  demands
+    .filter(demand => not demand.is_under_way and max(demand.due, demand.earliest) <= now)
+    .min_by(demand => demand.due)
+}
