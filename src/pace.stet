@@ -1,6 +1,6 @@
 // How fast a site pours. It's the pace in the order until a load has been timed, and from then on
 // the pace over the last few loads.
-import ./units { Volume }
+import ./units { CubicMeters, Volume }
 
 const loads_remembered = 3
 
@@ -20,20 +20,31 @@ pub fn Pace.learn(edit self, volume: Volume, took: Duration) {
   if @samples.size > loads_remembered { _ = @samples.remove(0) }
 }
 
-// How long the site needs to pour this much.
-pub fn Pace.time_for(self, volume: Volume) -> Duration {
-  if @samples.is_empty() { return 1h * volume.units / @ordered_per_hour.units }
+// The remembered loads, taken as one.
+fn Pace.overall(self) -> (CubicMeters, Duration) {
+  if @samples.is_empty() { return (@ordered_per_hour, 1h) }
 
   var took = 0s
   for sample in @samples { took += sample.took }
-  took * volume.units / @samples.sum(sample => sample.volume.units)
+  (@samples.sum(sample => sample.volume), took)
+}
+
+// How long the site needs to pour this much.
+pub fn Pace.time_for(self, volume: Volume) -> Duration {
+  (poured, took) = @overall()
+  took * volume.units / poured.units
+}
+
+pub fn Pace.per_hour(self) -> CubicMeters {
+  (poured, took) = @overall()
+  poured.mul_div(1h.ms(), took.ms(), :half_even) else panic("no sample is faster than a drum")
 }
 
 test "the first load that's timed replaces the pace in the order" {
   var pace = Pace(48)
   expect pace.time_for(8) == 10m
   pace.learn(8, 16m)
-  expect pace.time_for(4) == 8m
+  expect pace.time_for(4) == 8m and pace.per_hour() == 30
 }
 
 test "the last three loads count, each by its volume" {

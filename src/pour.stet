@@ -5,7 +5,13 @@ import ./units { Name, Volume }
 
 // `free_since` is when the site was last ready for more concrete: the start of the pour, or the end
 // of its latest load.
-pub data Pour { order: Name, ledger: Ledger, pace: Pace, free_since: Moment }
+pub data Pour {
+  order: Name,
+  ledger: Ledger,
+  pace: Pace,
+  free_since: Moment,
+  completed_at: Moment? = none,
+}
 
 // A pour has begun once it has any concrete, even in the bay.
 pub fn Pour.has_begun(self) -> Bool {

@@ -1,0 +1,94 @@
+// Lets a test talk to a Dispatcher, and read what it says in a short form.
+import ./dispatcher { Dispatcher, Round }
+import ./notices { Notice }
+import ./samples { minute }
+
+pub type Desk { dispatcher: Dispatcher = Dispatcher(), now: Int = 0 }
+
+// It's minute 0, the bay takes 5 minutes, C30 and C40 are good for 90, and trucks T1, T2 and so on
+// hold 8 m3 each.
+pub fn Desk.new(trucks: Int) -> Desk {
+  var desk = Desk {}
+  for mix in ["C30", "C40"] {
+    _ = desk.tell("mix", `"mix":"` + mix + `","age_limit_minutes":90`)
+  }
+
+  for number in 1..=trucks { _ = desk.ready("T{number}") }
+  desk
+}
+
+fn clock(time: Moment) -> Int { (time - minute(0)) / 1m }
+
+fn brief(notice: Notice) -> Text? {
+  match notice {
+    :heard(_) => none
+    :refused(it) => "refused: {it.reason}"
+    :load(it) => "load {it.load}: {it.m3} in {it.truck} for {it.order}"
+    :send(it) => "send {it.load} to {it.order} by {clock(it.arrives)}"
+    :delivered(it) => "{it.order} got {it.m3} at {it.m3_per_hour}/h"
+    :completed(it) => "{it.order} completed: {it.delivered_m3}, wasted {it.wasted_m3}"
+  }
+}
+
+fn Desk.round(edit self, lines: [List<u8>]) -> Text {
+  var round = Round { now: minute(@now), load_time: 5m }
+  @dispatcher.run(lines, edit round)
+  round.notices.filter_map(brief).join("; ")
+}
+
+// Lets time pass, and returns what was said meanwhile, after the minute that it was said in.
+pub fn Desk.until(edit self, end: Int) -> Text {
+  var said = List<Text>()
+  while @now < end {
+    @now += 1
+    text = @round([])
+    if not text.is_empty() { said.push("{@now}: {text}") }
+  }
+
+  said.join(" | ")
+}
+
+// Sends a report, and returns what's said apart from that it was heard.
+pub fn Desk.tell(edit self, kind: Str, fields: Str) -> Text {
+  @round([concat([`{"type":"`, kind, `",`, fields, "}"])])
+}
+
+pub fn Desk.ready(edit self, truck: Str) -> Text {
+  @tell("ready", "\"truck\":\"{truck}\",\"m3\":8")
+}
+
+// Places an order whose site has the same name, is 20 minutes away and pours a load in 10.
+pub fn Desk.order(
+  edit self,
+  name: Str,
+  m3: Int,
+  start: Int,
+  mix: Str = "C30",
+  more: Str = "",
+) -> Text {
+  @tell(
+    "order",
+    "\"order\":\"{name}\",\"site\":\"{name}\",\"mix\":\"{mix}\",\"m3\":{m3},"
+      + "\"m3_per_hour\":48,\"drive_minutes\":20,\"start\":\"{minute(start)}\"{more}",
+  )
+}
+
+pub fn Desk.of_load(edit self, kind: Str, load: Int, more: Str = "") -> Text {
+  @tell(kind, "\"load\":{load}{more}")
+}
+
+pub fn Desk.of_order(edit self, kind: Str, order: Str, more: Str = "") -> Text {
+  @tell(kind, "\"order\":\"{order}\"{more}")
+}
+
+pub fn Desk.at_site(edit self, kind: Str, load: Int, order: Str, more: Str = "") -> Text {
+  @of_order(kind, order, ",\"load\":{load}{more}")
+}
+
+// The bay reports each of these loads as loaded, at the minute that comes before it.
+pub fn Desk.load_at(edit self, times: [(Int, Int)]) {
+  for (time, load) in times {
+    _ = @until(time)
+    expect @of_load("loaded", load).starts_with("send {load}")
+  }
+}

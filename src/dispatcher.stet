@@ -1,0 +1,59 @@
+// All that the worker knows, and the two ways that it changes: by a report, and as time passes.
+// It uses no clock and no files, and says what it has decided by adding to a list of notices.
+part hearing, planning
+
+import json
+import ./bay { Demand, Supply }
+import ./fleet { Fleet }
+import ./forecast { Forecast }
+import ./ledger { Ledger }
+import ./notices { Completed, Delivered, Heard, LoadTruck, Notice, Refused, Send }
+import ./pace { Pace }
+import ./pour { Pour }
+import ./reports { Amendment, AtSite, Order, Report, Unloaded }
+import ./roads { Site }
+import ./units { Minutes, Name, Volume }
+
+// How long the bay takes to load a truck.
+pub type LoadTime = Duration where 1s <= it <= 24h
+
+pub type Dispatcher {
+  age_limits: Map<Name, Minutes> = Map(),
+  fleet: Fleet = Fleet(),
+  pours: List<Pour> = [],
+  loads_made: Int = 0,
+}
+
+pub fn Dispatcher.new() -> Dispatcher { Dispatcher {} }
+
+// What a round of work goes by, and what it has to say.
+pub data Round { now: Moment, load_time: LoadTime, notices: List<Notice> = [] }
+
+fn Round.say(edit self, take notice: Notice) { @notices.push(notice) }
+
+// Answers each line, and then acts on all that's known. Lines that arrive together are all heard
+// first, so that nothing is decided on news that the next line replaces.
+pub fn Dispatcher.run(edit self, lines: [List<u8>], edit round: Round) {
+  for line in lines { @hear(line, edit round) }
+  @plan(edit round)
+}
+
+// Returns the position of a load's pour, and the load's position in it.
+fn Dispatcher.find_load(self, number: Int) -> (Size, Size)? {
+  for index, pour in @pours {
+    if pour.ledger.loads.find_where(load => load.number == number) is some(at) {
+      return (index, at)
+    }
+  }
+
+  none
+}
+
+fn Dispatcher.find_pour(self, order: Name) -> Size? {
+  @pours.find_where(pour => pour.order == order)
+}
+
+// Whether fresh concrete can get from the bay to a site within its age limit.
+fn is_within_reach(drive: Minutes, age_limit: Minutes, load_time: LoadTime) -> Bool {
+  load_time + 1m * drive <= 1m * age_limit
+}

@@ -1,0 +1,106 @@
+import ./desk { Desk }
+
+test "an order is loaded in time for its start, and then at its pace" {
+  var desk = Desk(3)
+  expect desk.order("A", 20, start: 60) == ""
+  expect desk.until(35) == "30: load 1: 8.00 in T1 for A"
+  expect desk.of_load("loaded", 1) == "send 1 to A by 55"
+  expect desk.until(45) == "40: load 2: 8.00 in T2 for A"
+  expect desk.of_load("loaded", 2) == "send 2 to A by 65"
+  expect desk.until(55) == "50: load 3: 4.00 in T3 for A"
+}
+
+test "a site that pours more slowly than it ordered gets its trucks later" {
+  var desk = Desk(9)
+  _ = desk.order("A", 80, start: 30)
+  desk.load_at([(5, 1), (15, 2), (25, 3)])
+  _ = desk.until(30)
+  _ = desk.at_site("unloading", 1, "A")
+  desk.load_at([(35, 4)])
+  desk.load_at([(45, 5)])
+  _ = desk.until(50)
+  expect desk.at_site("unloaded", 1, "A") == "A got 8.00 at 24.00/h"
+
+  // The four loads on the way now last until minute 130, and not 90.
+  _ = desk.at_site("unloading", 2, "A")
+  for load in 2..=3 {
+    expect desk.until(30 + 20 * load) == ""
+    _ = desk.at_site("unloaded", load, "A")
+    _ = desk.at_site("unloading", load + 1, "A")
+  }
+
+  expect desk.until(100) == "100: load 6: 8.00 in T6 for A"
+}
+
+test "the bay takes one truck at a time, however long that truck needs" {
+  var desk = Desk(2)
+  expect desk.order("A", 8, start: 0) == "load 1: 8.00 in T1 for A"
+  _ = desk.order("B", 8, start: 0)
+  expect not desk.until(20).contains("load")
+  expect desk.of_load("loaded", 1) == "send 1 to A by 40; load 2: 8.00 in T2 for B"
+}
+
+test "a new pour waits while a pour under way needs the only truck" {
+  var desk = Desk(2)
+  _ = desk.order("A", 16, start: 30)
+  desk.load_at([(5, 1)])
+  _ = desk.order("B", 8, start: 0)
+  expect desk.until(15) == "10: load 2: 8.00 in T2 for A"
+  _ = desk.of_load("loaded", 2)
+  expect desk.ready("T3") == "load 3: 8.00 in T3 for B"
+}
+
+test "a completed order can be topped up, and is forgotten after a day" {
+  var desk = Desk(1)
+  _ = desk.order("A", 8, start: 0)
+  desk.load_at([(5, 1)])
+  expect desk.at_site("unloaded", 1, "A") == "A got 8.00 at 48.00/h; A completed: 8.00, wasted 0.00"
+  expect desk.ready("T1") == ""
+  expect desk.of_order("amend", "A", `,"m3":9.5`).starts_with("load 2: 1.50 in T1 for A")
+  desk.load_at([(10, 2)])
+  expect desk.at_site("unloaded", 2, "A").ends_with("A completed: 9.50, wasted 0.00")
+
+  _ = desk.until(10 + 1440)
+  expect desk.order("A", 8, start: 2000) == "refused: the order already exists"
+  _ = desk.until(11 + 1440)
+  expect desk.order("A", 8, start: 2000) == ""
+}
+
+test "a part of a load that's reported twice is only counted once" {
+  var desk = Desk(1)
+  _ = desk.order("A", 8, start: 0)
+  desk.load_at([(5, 1)])
+  expect desk.at_site("unloaded", 1, "A", `,"left_m3":5`) == "A got 3.00 at 48.00/h"
+  expect desk.at_site("unloaded", 1, "A", `,"left_m3":5`)
+    == "refused: the truck only had 5.00 m3, so nothing was poured"
+}
+
+test "a report that doesn't fit what's known is refused" {
+  var desk = Desk(1)
+  _ = desk.order("A", 8, start: 0)
+  _ = desk.tell("mix", `"mix":"quick","age_limit_minutes":24`)
+  expect desk.order("B", 8, 0, mix: "C99") == "refused: the mix isn't known"
+  expect desk.order("B", 8, 0, mix: "quick")
+    == "refused: the mix would be too old by the time it reached the site"
+  expect desk.of_order("amend", "A", `,"m3":7`)
+    == "refused: 8.00 m3 is already delivered or on the way"
+  expect desk.of_order("amend", "B", `,"m3":7`) == "refused: the order isn't known"
+  expect desk.ready("T1") == "refused: the truck still has load 1"
+  expect desk.tell("off", `"truck":"T1"`) == "refused: the truck still has load 1"
+  expect desk.tell("off", `"truck":"T9"`) == "refused: the truck isn't on duty"
+  expect desk.at_site("unloaded", 1, "A") == "refused: the load hasn't left the plant"
+
+  desk.load_at([(5, 1)])
+  expect desk.of_load("loaded", 1) == "refused: the load isn't in the bay"
+  expect desk.of_load("loaded", 2) == "refused: no truck has that load"
+  expect desk.at_site("unloaded", 1, "B") == "refused: the load is for order A"
+  expect desk.at_site("unloading", 1, "A") == ""
+  expect desk.at_site("unloading", 1, "A") == "refused: it has already begun"
+  expect desk.at_site("arrived", 1, "A") == "refused: the load isn't on the road"
+}
+
+test "a truck that has signed off isn't loaded" {
+  var desk = Desk(2)
+  expect desk.tell("off", `"truck":"T1"`) == ""
+  expect desk.order("A", 8, start: 0) == "load 1: 8.00 in T2 for A"
+}

@@ -1,0 +1,155 @@
+// What each report changes. A report is checked before it changes anything, so one that's refused
+// leaves no trace.
+part of dispatcher
+
+data Refusal { reason: Text }
+
+fn Dispatcher.hear(edit self, line: [u8], edit round: Round) {
+  first = round.notices.size
+  answer: Notice = {
+    report = reports.parse(line)
+    @apply(report, edit round)
+    :heard(Heard { report })
+  } catch e {
+    reason = match e {
+      json.Error(error) => error.public_message()
+      Refusal(refusal) => refusal.reason
+    }
+
+    :refused(Refused { line: line.utf8_lossy(), reason })
+  }
+
+  round.notices.insert(first, answer)
+}
+
+fn Dispatcher.apply(edit self, report: Report, edit round: Round) {
+  match report {
+    :mix(mix) => @age_limits[mix.mix] = mix.age_limit_minutes
+    :order(order) => @take_order(order, round)
+    :amend(amendment) => @amend(amendment)
+    :ready(ready) => {
+      @check_is_empty(ready.truck)
+      @fleet.check_in(ready.truck, ready.m3, round.now)
+    }
+    :off(about) => {
+      @check_is_empty(about.truck)
+      if not @fleet.sign_off(about.truck) { fail Refusal { reason: "the truck isn't on duty" } }
+    }
+    :loaded(about) => @leave_bay(about.load)
+    :arrived(arrival) => @arrive(arrival, round.now)
+    :unloading(start) => @begin_unloading(start, round.now)
+    :unloaded(end) => @finish_unloading(end, edit round)
+  }
+}
+
+fn Dispatcher.take_order(edit self, order: Order, round: Round) {
+  if @find_pour(order.order) is not none { fail Refusal { reason: "the order already exists" } }
+  age_limit = @age_limits.get(order.mix) else fail Refusal { reason: "the mix isn't known" }
+  if not is_within_reach(order.drive_minutes, age_limit, round.load_time) {
+    fail Refusal { reason: "the mix would be too old by the time it reached the site" }
+  }
+
+  site = Site { name: order.site, drive: order.drive_minutes, nearby: order.nearby }
+  @pours.push(Pour {
+    order: order.order,
+    ledger: Ledger(site, order.mix, order.m3),
+    pace: Pace(order.m3_per_hour),
+    free_since: order.start else round.now,
+  })
+}
+
+fn Dispatcher.amend(edit self, amendment: Amendment) {
+  edit pour = @pours[@known_pour(amendment.order)]
+  if not pour.ledger.amend(amendment.m3) {
+    committed = pour.ledger.ordered - pour.ledger.room()
+    fail Refusal { reason: "{committed} m3 is already delivered or on the way" }
+  }
+
+  if pour.ledger.room() > 0 { pour.completed_at = none }
+}
+
+// Guessing what became of a load could give its site too much or too little, so someone has to say.
+fn Dispatcher.check_is_empty(self, truck: Name) {
+  for pour in @pours {
+    if pour.ledger.loads.first_where(load => load.truck == truck) is some(load) {
+      fail Refusal { reason: "the truck still has load {load.number}" }
+    }
+  }
+}
+
+fn Dispatcher.leave_bay(edit self, number: Int) {
+  (index, at) = @known_load(number)
+  edit ledger = @pours[index].ledger
+  if ledger.loads[at].stage is not :loading(_) {
+    fail Refusal { reason: "the load isn't in the bay" }
+  }
+
+  ledger.set_stage(at, :held)
+}
+
+fn Dispatcher.arrive(edit self, arrival: AtSite, now: Moment) {
+  (index, at) = @load_sent_to(arrival.order, arrival.load)
+  edit ledger = @pours[index].ledger
+  if ledger.loads[at].stage is not :driving(_) {
+    fail Refusal { reason: "the load isn't on the road" }
+  }
+
+  ledger.set_stage(at, :waiting(time_of(arrival.at, now)))
+}
+
+fn Dispatcher.begin_unloading(edit self, start: AtSite, now: Moment) {
+  (index, at) = @load_sent_to(start.order, start.load)
+  edit pour = @pours[index]
+  if pour.ledger.loads[at].stage is :unloading(_) {
+    fail Refusal { reason: "it has already begun" }
+  }
+
+  pour.begin_unloading(at, time_of(start.at, now))
+}
+
+fn Dispatcher.finish_unloading(edit self, end: Unloaded, edit round: Round) {
+  (index, at) = @load_sent_to(end.order, end.load)
+  edit pour = @pours[index]
+  load = copy pour.ledger.loads[at]
+  poured = Volume.of(load.volume - end.left_m3)
+    else fail Refusal { reason: "the truck only had {load.volume} m3, so nothing was poured" }
+
+  time = time_of(end.at, round.now)
+  pour.finish_unloading(at, poured, time)
+  if end.left_m3 == 0 {
+    @fleet.expect_back(load.truck, time + 1m * pour.ledger.site.drive)
+  }
+
+  round.say(:delivered(Delivered {
+    load: load.number,
+    order: pour.order,
+    m3: poured,
+    total_m3: pour.ledger.delivered,
+    m3_per_hour: pour.pace.per_hour(),
+  }))
+}
+
+// A sender's clock may be fast, but nothing happens after it's reported.
+fn time_of(stated: Moment?, now: Moment) -> Moment { min(stated else now, now) }
+
+fn Dispatcher.known_pour(self, order: Name) -> Size {
+  @find_pour(order) else fail Refusal { reason: "the order isn't known" }
+}
+
+fn Dispatcher.known_load(self, number: Int) -> (Size, Size) {
+  @find_load(number) else fail Refusal { reason: "no truck has that load" }
+}
+
+fn Dispatcher.load_sent_to(self, order: Name, number: Int) -> (Size, Size) {
+  (index, at) = @known_load(number)
+  pour = @pours[index]
+  if pour.order != order {
+    fail Refusal { reason: "the load is for order {pour.order}" }
+  }
+
+  if pour.ledger.loads[at].stage is :loading(_) | :held {
+    fail Refusal { reason: "the load hasn't left the plant" }
+  }
+
+  (index, at)
+}

@@ -1,0 +1,82 @@
+// What the worker says: its answers to reports, its instructions, and what it notes for the log.
+import format { Flat }
+import json { Json }
+import ./ledger { Direction, Load }
+import ./reports { Report }
+import ./units { CubicMeters, Name, Volume }
+
+pub type Notice =
+  | heard(Heard)
+  | refused(Refused)
+  | load(LoadTruck)
+  | send(Send)
+  | delivered(Delivered)
+  | completed(Completed)
+
+pub Notice is Json { tag = :member("type") }
+
+pub data Heard { report: Report }
+pub data Refused { line: Text, reason: Text }
+pub data LoadTruck { load: Int, truck: Name, order: Name, mix: Name, m3: Volume, use_by: Moment }
+
+// Other modules can't build one, so that a truck can only be sent somewhere by a ledger's
+// Direction.
+pub type Send {
+  pub readonly load: Int,
+  pub readonly truck: Name,
+  pub readonly order: Name,
+  pub readonly site: Name,
+  pub readonly m3: Volume,
+  pub readonly arrives: Moment,
+  pub readonly use_by: Moment,
+}
+  claim @arrives <= @use_by
+
+pub Send is Json
+
+// `m3_per_hour` is the site's pace, including what this load has shown.
+pub data Delivered {
+  load: Int,
+  order: Name,
+  m3: Volume,
+  total_m3: CubicMeters,
+  m3_per_hour: CubicMeters,
+}
+
+pub data Completed {
+  order: Name,
+  ordered_m3: Volume,
+  delivered_m3: CubicMeters,
+  wasted_m3: CubicMeters,
+}
+
+pub fn LoadTruck.new(order: Name, load: Load) -> LoadTruck {
+  LoadTruck {
+    load: load.number,
+    truck: load.truck,
+    order,
+    mix: load.mix,
+    m3: load.volume,
+    use_by: load.use_by,
+  }
+}
+
+pub fn Send.new(order: Name, site: Name, direction: Direction) -> Send {
+  claim result.arrives == direction.trip.arrives and result.use_by == direction.load.use_by
+
+  Load { number, truck, volume, use_by, .. } = direction.load
+  Send { load: number, truck, order, site, m3: volume, arrives: direction.trip.arrives, use_by }
+}
+
+data Stamped is Json { seq: Int, at: Moment, notice: Flat<Notice> }
+
+// Returns the notice as a line of JSON, with its number and time.
+pub fn Notice.line(self, seq: Int, at: Moment) -> Text {
+  json.encode(Stamped { seq, at, notice: Flat(self) }) + "\n"
+}
+
+test "a notice is one line, whatever is in it" {
+  expect Notice.refused(Refused { line: "a\nb", reason: "no" }).line(7, Moment.epoch())
+    == `{"type":"refused","seq":7,"at":"1970-01-01T00:00:00.000Z","line":"a\nb","reason":"no"}`
+      + "\n"
+}

@@ -1,0 +1,102 @@
+// What the worker does by itself, after every report and as time passes.
+part of dispatcher
+
+// How long a completed order is remembered, so that it can be topped up and isn't taken twice.
+const memory = 24h
+
+fn Dispatcher.plan(edit self, edit round: Round) {
+  @send_held_loads(edit round)
+  @assign_bay(edit round)
+  @complete_pours(edit round)
+}
+
+fn Dispatcher.send_held_loads(edit self, edit round: Round) {
+  for edit pour in @pours {
+    for at in 0..pour.ledger.loads.size {
+      if pour.ledger.loads[at].stage is :held
+          and pour.ledger.send(at, round.now) is some(direction) {
+        round.say(:send(Send(pour.order, pour.ledger.site.name, direction)))
+      }
+    }
+  }
+}
+
+fn Dispatcher.assign_bay(edit self, edit round: Round) {
+  if @bay_busy_until() is not none or not @fleet.has_truck_at_plant() { return }
+  chosen = bay.choose(@demands(round), @supply(round)) else return
+
+  (truck, capacity) = @fleet.take_next()
+  use_by = round.now + 1m * @age_limit(@pours[chosen.pour])
+  @loads_made += 1
+  edit pour = @pours[chosen.pour]
+  load = pour.ledger.start_load(@loads_made, truck, capacity, round.now + round.load_time, use_by)
+  round.say(:load(LoadTruck(pour.order, load)))
+}
+
+// Returns when the truck in the bay should be loaded, or none if the bay is free.
+fn Dispatcher.bay_busy_until(self) -> Moment? {
+  for pour in @pours {
+    for load in pour.ledger.loads {
+      if load.stage is :loading(ready) { return ready }
+    }
+  }
+
+  none
+}
+
+fn Dispatcher.age_limit(self, pour: Pour) -> Minutes {
+  @age_limits.get(pour.ledger.mix) else panic("an order is only taken for a known mix")
+}
+
+// The pours that need another load, and when.
+fn Dispatcher.demands(self, round: Round) -> List<Demand> {
+  var demands = List<Demand>()
+  for index, pour in @pours {
+    drive = pour.ledger.site.drive
+    age_limit = @age_limit(pour)
+    if pour.ledger.room() == 0 or not is_within_reach(drive, age_limit, round.load_time) {
+      continue
+    }
+
+    dry_at = Forecast(pour, pour.ledger.loads, round.now).dry_at
+    last_chance = dry_at - 1m * drive - round.load_time
+    demands.push(Demand {
+      pour: index,
+      is_under_way: pour.has_begun(),
+      due: last_chance - bay.margin,
+      earliest: min(dry_at - 1m * age_limit + bay.margin, last_chance),
+    })
+  }
+
+  demands
+}
+
+// The bay, and every truck that's at the plant or can be expected back.
+fn Dispatcher.supply(self, round: Round) -> Supply {
+  var trucks = @fleet.empty_trucks(round.now)
+  for pour in @pours {
+    for turn in Forecast(pour, pour.ledger.loads, round.now).turns {
+      trucks.push(turn.ends + 1m * pour.ledger.site.drive)
+    }
+  }
+
+  bay_free = max(@bay_busy_until() else round.now, round.now)
+  Supply { bay_free, load_time: round.load_time, trucks: trucks.sorted() }
+}
+
+fn Dispatcher.complete_pours(edit self, edit round: Round) {
+  for edit pour in @pours {
+    ledger = pour.ledger
+    if pour.completed_at is not none or ledger.delivered < ledger.ordered { continue }
+    round.say(:completed(Completed {
+      order: pour.order,
+      ordered_m3: ledger.ordered,
+      delivered_m3: ledger.delivered,
+      wasted_m3: ledger.wasted,
+    }))
+
+    pour.completed_at = round.now
+  }
+
+  @pours.retain(pour => not (pour.completed_at is some(time) and time + memory < round.now))
+}
