@@ -1,0 +1,73 @@
+// Runs the dispatcher against the real world. One task listens for reports, while another answers
+// them and keeps watch on the clock, so that a quiet or half-written input holds nothing up.
+import io
+import queue { Queue }
+import tasks
+import ./dispatcher { Dispatcher, LoadTime, Round }
+
+// How often the plan is looked at when nothing is reported.
+const tick = 1s
+
+// How many reports are read ahead. After that, the sender has to wait.
+const backlog = 1024
+
+shared port Inbox = Queue<List<u8>> { handle }
+
+fn inbox(take request: queue.Request<List<u8>>) -> queue.Response<List<u8>> {
+  Inbox.handle(request)
+}
+
+// The wall clock, except that it's never set back, which would make concrete look younger.
+type SteadyClock { time: Moment, read_at: MonotonicTime }
+
+fn SteadyClock.new() -> SteadyClock {
+  SteadyClock { time: Clock.now(), read_at: Clock.monotonic() }
+}
+
+fn SteadyClock.now(edit self) -> Moment {
+  (wall, monotonic) = (Clock.now(), Clock.monotonic())
+  if wall >= @time + (monotonic - @read_at) {
+    self = SteadyClock { time: wall, read_at: monotonic }
+  }
+
+  (@time + (monotonic - @read_at)).round_down(1ms)
+}
+
+// Returns a failure to read, so that the reports before it are still answered.
+fn listen() -> io.Error? {
+  var failure: io.Error? = none
+  io.each_stdin_line(line => {
+    if not line.trim().is_empty() { _ = queue.put(inbox, copy line) }
+  }) catch e {
+    if e.reason is not :canceled { failure = e }
+  }
+
+  queue.close(inbox)
+  failure
+}
+
+fn dispatch(load_time: LoadTime) {
+  var state = Dispatcher(), clock = SteadyClock(), said = 0
+  loop {
+    lines = match take tasks.limit_waits(tick, () => queue.pop_many(inbox, backlog)) {
+      :ok(lines) => lines
+      :not_yet if not tasks.is_canceled() => List<List<u8>>()
+      :not_yet | :done => return
+    }
+
+    var round = Round { now: clock.now(), load_time }
+    state.run(lines, edit round)
+    for notice in round.notices {
+      said += 1
+      tasks.uncanceled(forever, () => io.write_stdout(notice.line(said, round.now)))
+    }
+  }
+}
+
+// Works until the input ends, or the task is canceled.
+pub fn run(load_time: LoadTime) {
+  with Inbox = Queue<List<u8>>.new(backlog) {
+    (_, failure) = tasks.all(() => dispatch(load_time), listen)
+    if failure is some(e) { fail e }
+  }
+}
