@@ -25,7 +25,10 @@ fn brief(notice: Notice) -> Text? {
     :refused(it) => "refused: {it.reason}"
     :load(it) => "load {it.load}: {it.m3} in {it.truck} for {it.order}"
     :send(it) => "send {it.load} to {it.order} by {clock(it.arrives)}"
+    :dump(it) => "dump {it.load}: {it.reason}"
+    :delivered(it) if it.after_dump => "{it.order} got {it.m3} after the order to dump it"
     :delivered(it) => "{it.order} got {it.m3} at {it.m3_per_hour}/h"
+    :waste(it) => "{it.order} wasted {it.m3}"
     :completed(it) => "{it.order} completed: {it.delivered_m3}, wasted {it.wasted_m3}"
   }
 }

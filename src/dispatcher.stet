@@ -7,10 +7,12 @@ import ./bay { Demand, Supply }
 import ./fleet { Fleet }
 import ./forecast { Forecast }
 import ./ledger { Ledger }
-import ./notices { Completed, Delivered, Heard, LoadTruck, Notice, Refused, Send }
+import ./notices {
+  Completed, Delivered, Dump, DumpReason, Heard, LoadTruck, Notice, Refused, Send, Waste,
+}
 import ./pace { Pace }
 import ./pour { Pour }
-import ./reports { Amendment, AtSite, Order, Report, Unloaded }
+import ./reports { Amendment, AtSite, Delay, Order, Report, Unloaded }
 import ./roads { Site }
 import ./units { Minutes, Name, Volume }
 

@@ -104,3 +104,82 @@ test "a truck that has signed off isn't loaded" {
   expect desk.tell("off", `"truck":"T1"`) == ""
   expect desk.order("A", 8, start: 0) == "load 1: 8.00 in T2 for A"
 }
+
+test "a stopped site gets nothing more, and its load waits at the plant until it resumes" {
+  var desk = Desk(3)
+  _ = desk.order("A", 24, start: 30)
+  expect desk.of_order("resumed", "A") == "refused: the site hasn't stopped"
+  expect desk.of_order("stopped", "A") == ""
+  _ = desk.until(5)
+  expect desk.of_load("loaded", 1) == ""
+  expect desk.until(60) == ""
+  expect desk.of_order("resumed", "A") == "send 1 to A by 80; load 2: 8.00 in T2 for A"
+}
+
+test "a load that the bay was slow with isn't sent if it would arrive too old" {
+  var desk = Desk(1)
+  _ = desk.order("A", 8, start: 0)
+  _ = desk.until(71)
+  expect not desk.of_load("loaded", 1).contains("send")
+}
+
+test "a load is dumped at its age limit, and replaced once the driver confirms it" {
+  var desk = Desk(2)
+  _ = desk.order("A", 8, start: 0)
+  desk.load_at([(5, 1)])
+  expect desk.until(120) == "91: dump 1: too_old"
+  expect desk.at_site("unloading", 1, "A") == "refused: the load has to be dumped"
+  expect desk.of_load("dumped", 1) == "A wasted 8.00; load 2: 8.00 in T2 for A"
+}
+
+test "a load that was poured, but reported after its age limit, isn't delivered again" {
+  var desk = Desk(2)
+  _ = desk.order("A", 8, start: 0)
+  desk.load_at([(5, 1)])
+  _ = desk.until(120)
+  expect desk.at_site("unloaded", 1, "A")
+    == "A got 8.00 after the order to dump it; A completed: 8.00, wasted 0.00"
+}
+
+test "a load that began unloading in time may finish, unless the site stops" {
+  var desk = Desk(1)
+  _ = desk.order("A", 8, start: 0)
+  desk.load_at([(5, 1)])
+  _ = desk.until(89)
+  _ = desk.at_site("unloading", 1, "A")
+  expect desk.until(95) == ""
+  expect desk.of_order("stopped", "A") == "dump 1: too_old"
+}
+
+test "a driver who would arrive too late is told to dump the load" {
+  var desk = Desk(1)
+  _ = desk.order("A", 8, start: 0)
+  desk.load_at([(5, 1)])
+  expect desk.of_load("delayed", 1, `,"minutes_to_go":85`) == ""
+  expect desk.of_load("delayed", 1, `,"minutes_to_go":86`) == "dump 1: too_late"
+  expect desk.of_load("delayed", 1, `,"minutes_to_go":5`) == "refused: the load isn't on the road"
+}
+
+test "a stop isn't taken for a slow pace" {
+  var desk = Desk(1)
+  _ = desk.order("A", 16, start: 0)
+  desk.load_at([(5, 1)])
+  _ = desk.until(25)
+  _ = desk.at_site("unloading", 1, "A")
+  _ = desk.of_order("stopped", "A")
+  _ = desk.until(55)
+  _ = desk.of_order("resumed", "A")
+  _ = desk.until(60)
+  expect desk.at_site("unloaded", 1, "A") == "A got 8.00 at 48.00/h"
+}
+
+test "an order that's closed early is completed once its last truck is empty" {
+  var desk = Desk(1)
+  _ = desk.order("A", 16, start: 0)
+  desk.load_at([(5, 1)])
+  _ = desk.at_site("unloaded", 1, "A", `,"left_m3":2`)
+  _ = desk.of_order("closed", "A")
+  expect desk.of_order("resumed", "A") == "refused: the order is closed"
+  expect desk.of_load("dumped", 1) == "A wasted 2.00; A completed: 6.00, wasted 2.00"
+  expect desk.ready("T1") == ""
+}

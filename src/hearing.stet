@@ -39,6 +39,15 @@ fn Dispatcher.apply(edit self, report: Report, edit round: Round) {
     :arrived(arrival) => @arrive(arrival, round.now)
     :unloading(start) => @begin_unloading(start, round.now)
     :unloaded(end) => @finish_unloading(end, edit round)
+    :delayed(delay) => @delay(delay, edit round)
+    :dumped(about) => @write_off(about.load, edit round)
+    :stopped(about) => @pours[@open_pour(about.order)].status = :stopped
+    :resumed(about) => {
+      edit pour = @pours[@open_pour(about.order)]
+      if pour.status is :active { fail Refusal { reason: "the site hasn't stopped" } }
+      pour.resume(round.now)
+    }
+    :closed(about) => @pours[@open_pour(about.order)].status = :closed
   }
 }
 
@@ -59,7 +68,7 @@ fn Dispatcher.take_order(edit self, order: Order, round: Round) {
 }
 
 fn Dispatcher.amend(edit self, amendment: Amendment) {
-  edit pour = @pours[@known_pour(amendment.order)]
+  edit pour = @pours[@open_pour(amendment.order)]
   if not pour.ledger.amend(amendment.m3) {
     committed = pour.ledger.ordered - pour.ledger.room()
     fail Refusal { reason: "{committed} m3 is already delivered or on the way" }
@@ -104,6 +113,10 @@ fn Dispatcher.begin_unloading(edit self, start: AtSite, now: Moment) {
     fail Refusal { reason: "it has already begun" }
   }
 
+  if pour.ledger.loads[at].stage is :condemned {
+    fail Refusal { reason: "the load has to be dumped" }
+  }
+
   pour.begin_unloading(at, time_of(start.at, now))
 }
 
@@ -126,14 +139,37 @@ fn Dispatcher.finish_unloading(edit self, end: Unloaded, edit round: Round) {
     m3: poured,
     total_m3: pour.ledger.delivered,
     m3_per_hour: pour.pace.per_hour(),
+    after_dump: load.stage is :condemned,
   }))
+}
+
+// A truck that's stuck isn't offered elsewhere, since there's no telling when it would get there.
+fn Dispatcher.delay(edit self, delay: Delay, edit round: Round) {
+  (index, at) = @known_load(delay.load)
+  edit pour = @pours[index]
+  if pour.ledger.loads[at].stage is not :driving(_) {
+    fail Refusal { reason: "the load isn't on the road" }
+  }
+
+  if not pour.ledger.delay(at, round.now + 1m * delay.minutes_to_go, round.now) {
+    condemn(edit pour, at, :too_late, edit round)
+  }
+}
+
+fn Dispatcher.write_off(edit self, number: Int, edit round: Round) {
+  (index, at) = @known_load(number)
+  edit pour = @pours[index]
+  load = pour.ledger.waste(at)
+  round.say(:waste(Waste { load: number, order: pour.order, mix: load.mix, m3: load.volume }))
 }
 
 // A sender's clock may be fast, but nothing happens after it's reported.
 fn time_of(stated: Moment?, now: Moment) -> Moment { min(stated else now, now) }
 
-fn Dispatcher.known_pour(self, order: Name) -> Size {
-  @find_pour(order) else fail Refusal { reason: "the order isn't known" }
+fn Dispatcher.open_pour(self, order: Name) -> Size {
+  index = @find_pour(order) else fail Refusal { reason: "the order isn't known" }
+  if @pours[index].status is :closed { fail Refusal { reason: "the order is closed" } }
+  index
 }
 
 fn Dispatcher.known_load(self, number: Int) -> (Size, Size) {

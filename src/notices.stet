@@ -10,7 +10,9 @@ pub type Notice =
   | refused(Refused)
   | load(LoadTruck)
   | send(Send)
+  | dump(Dump)
   | delivered(Delivered)
+  | waste(Waste)
   | completed(Completed)
 
 pub Notice is Json { tag = :member("type") }
@@ -34,14 +36,21 @@ pub type Send {
 
 pub Send is Json
 
-// `m3_per_hour` is the site's pace, including what this load has shown.
+pub data Dump { load: Int, truck: Name, reason: DumpReason }
+pub type DumpReason = too_old | too_late
+
+// `m3_per_hour` is the site's pace, including what this load has shown. `after_dump` flags concrete
+// that was reported poured after its driver was told to dump it.
 pub data Delivered {
   load: Int,
   order: Name,
   m3: Volume,
   total_m3: CubicMeters,
   m3_per_hour: CubicMeters,
+  after_dump: Bool,
 }
+
+pub data Waste { load: Int, order: Name, mix: Name, m3: Volume }
 
 pub data Completed {
   order: Name,

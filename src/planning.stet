@@ -5,13 +5,31 @@ part of dispatcher
 const memory = 24h
 
 fn Dispatcher.plan(edit self, edit round: Round) {
+  @condemn_old_loads(edit round)
   @send_held_loads(edit round)
   @assign_bay(edit round)
   @complete_pours(edit round)
 }
 
+fn Dispatcher.condemn_old_loads(edit self, edit round: Round) {
+  for edit pour in @pours {
+    for at in 0..pour.ledger.loads.size {
+      if pour.must_dump(pour.ledger.loads[at], round.now) {
+        condemn(edit pour, at, :too_old, edit round)
+      }
+    }
+  }
+}
+
+fn condemn(edit pour: Pour, at: Size, reason: DumpReason, edit round: Round) {
+  pour.ledger.set_stage(at, :condemned)
+  load = pour.ledger.loads[at]
+  round.say(:dump(Dump { load: load.number, truck: load.truck, reason }))
+}
+
 fn Dispatcher.send_held_loads(edit self, edit round: Round) {
   for edit pour in @pours {
+    if pour.status is not :active { continue }
     for at in 0..pour.ledger.loads.size {
       if pour.ledger.loads[at].stage is :held
           and pour.ledger.send(at, round.now) is some(direction) {
@@ -52,6 +70,7 @@ fn Dispatcher.age_limit(self, pour: Pour) -> Minutes {
 fn Dispatcher.demands(self, round: Round) -> List<Demand> {
   var demands = List<Demand>()
   for index, pour in @pours {
+    if pour.status is not :active { continue }
     drive = pour.ledger.site.drive
     age_limit = @age_limit(pour)
     if pour.ledger.room() == 0 or not is_within_reach(drive, age_limit, round.load_time) {
@@ -75,6 +94,7 @@ fn Dispatcher.demands(self, round: Round) -> List<Demand> {
 fn Dispatcher.supply(self, round: Round) -> Supply {
   var trucks = @fleet.empty_trucks(round.now)
   for pour in @pours {
+    if pour.status is not :active { continue }
     for turn in Forecast(pour, pour.ledger.loads, round.now).turns {
       trucks.push(turn.ends + 1m * pour.ledger.site.drive)
     }
@@ -87,7 +107,7 @@ fn Dispatcher.supply(self, round: Round) -> Supply {
 fn Dispatcher.complete_pours(edit self, edit round: Round) {
   for edit pour in @pours {
     ledger = pour.ledger
-    if pour.completed_at is not none or ledger.delivered < ledger.ordered { continue }
+    if pour.completed_at is not none or not pour.is_complete() { continue }
     round.say(:completed(Completed {
       order: pour.order,
       ordered_m3: ledger.ordered,

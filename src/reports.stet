@@ -15,6 +15,11 @@ pub type Report =
   | arrived(AtSite)
   | unloading(AtSite)
   | unloaded(Unloaded)
+  | delayed(Delay)
+  | dumped(AboutLoad)
+  | stopped(AboutOrder)
+  | resumed(AboutOrder)
+  | closed(AboutOrder)
 
 pub Report is Json { tag = :member("type") }
 
@@ -35,6 +40,8 @@ pub data Amendment { order: Name, m3: Volume }
 pub data Ready { truck: Name, m3: Volume }
 pub data AboutTruck { truck: Name }
 pub data AboutLoad { load: Int }
+pub data AboutOrder { order: Name }
+pub data Delay { load: Int, minutes_to_go: Minutes }
 
 // These name the order too, so that a report from a site that has lost the load isn't counted for
 // the one that has it now. `at` is when it happened, if the report was held up.
