@@ -25,6 +25,8 @@ fn brief(notice: Notice) -> Text? {
     :refused(it) => "refused: {it.reason}"
     :load(it) => "load {it.load}: {it.m3} in {it.truck} for {it.order}"
     :send(it) => "send {it.load} to {it.order} by {clock(it.arrives)}"
+    :offer(it) => "offer {it.load} to {it.order} by {clock(it.arrives)}"
+    :withdrawn(it) => "withdraw {it.load} from {it.order}"
     :dump(it) => "dump {it.load}: {it.reason}"
     :delivered(it) if it.after_dump => "{it.order} got {it.m3} after the order to dump it"
     :delivered(it) => "{it.order} got {it.m3} at {it.m3_per_hour}/h"
@@ -95,3 +97,6 @@ pub fn Desk.load_at(edit self, times: [(Int, Int)]) {
     expect @of_load("loaded", load).starts_with("send {load}")
   }
 }
+
+// Moves the clock, without giving the dispatcher a chance to act.
+pub fn Desk.skip_to(edit self, time: Int) { @now = time }

@@ -1,19 +1,20 @@
 // All that the worker knows, and the two ways that it changes: by a report, and as time passes.
 // It uses no clock and no files, and says what it has decided by adding to a list of notices.
-part hearing, planning
+part hearing, offering, planning
 
 import json
 import ./bay { Demand, Supply }
 import ./fleet { Fleet }
 import ./forecast { Forecast }
-import ./ledger { Ledger }
+import ./ledger { Ledger, Load }
 import ./notices {
-  Completed, Delivered, Dump, DumpReason, Heard, LoadTruck, Notice, Refused, Send, Waste,
+  Completed, Delivered, Dump, DumpReason, Heard, LoadTruck, Notice, OfferLoad, Refused, Send, Waste,
+  Withdrawn,
 }
 import ./pace { Pace }
 import ./pour { Pour }
-import ./reports { Amendment, AtSite, Delay, Order, Report, Unloaded }
-import ./roads { Site }
+import ./reports { Amendment, Answer, AtSite, Delay, Order, Report, Unloaded }
+import ./roads { Site, Trip }
 import ./units { Minutes, Name, Volume }
 
 // How long the bay takes to load a truck.
@@ -24,6 +25,8 @@ pub type Dispatcher {
   fleet: Fleet = Fleet(),
   pours: List<Pour> = [],
   loads_made: Int = 0,
+  offers: List<Offer> = [],
+  passed: List<Offer> = [],  // These were declined or not answered, and aren't made again.
 }
 
 pub fn Dispatcher.new() -> Dispatcher { Dispatcher {} }

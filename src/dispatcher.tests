@@ -120,7 +120,7 @@ test "a load that the bay was slow with isn't sent if it would arrive too old" {
   var desk = Desk(1)
   _ = desk.order("A", 8, start: 0)
   _ = desk.until(71)
-  expect not desk.of_load("loaded", 1).contains("send")
+  expect desk.of_load("loaded", 1) == "dump 1: unwanted"
 }
 
 test "a load is dumped at its age limit, and replaced once the driver confirms it" {
@@ -178,8 +178,115 @@ test "an order that's closed early is completed once its last truck is empty" {
   _ = desk.order("A", 16, start: 0)
   desk.load_at([(5, 1)])
   _ = desk.at_site("unloaded", 1, "A", `,"left_m3":2`)
-  _ = desk.of_order("closed", "A")
+  expect desk.of_order("closed", "A") == "dump 1: unwanted"
   expect desk.of_order("resumed", "A") == "refused: the order is closed"
   expect desk.of_load("dumped", 1) == "A wasted 2.00; A completed: 6.00, wasted 2.00"
   expect desk.ready("T1") == ""
+}
+
+const near_a = `,"nearby":{"A":6}`
+
+// It's minute 25, and the only truck is waiting at A with load 1, which is good until minute 90.
+fn with_load_at_a() -> Desk {
+  var desk = Desk(1)
+  _ = desk.order("A", 8, start: 30)
+  desk.load_at([(5, 1)])
+  _ = desk.until(25)
+  _ = desk.at_site("arrived", 1, "A")
+  desk
+}
+
+test "a stopped site's load is offered to a site with the same mix, and is then replaced" {
+  var desk = with_load_at_a()
+  _ = desk.order("other mix", 8, start: 60, mix: "C40", more: near_a)
+  _ = desk.order("too small", 7, start: 60, more: near_a)
+  _ = desk.order("too late", 8, start: 91, more: near_a)
+  _ = desk.order("B", 8, start: 70, more: near_a)
+  expect desk.of_order("stopped", "A") == "offer 1 to B by 31"
+  expect desk.at_site("accept", 1, "too small") == "refused: the load isn't on offer to that order"
+  _ = desk.until(27)
+  expect desk.at_site("accept", 1, "B") == "send 1 to B by 33"
+  expect desk.at_site("unloading", 1, "A") == "refused: the load is for order B"
+
+  _ = desk.of_order("resumed", "A")
+  expect desk.ready("T2") == "load 2: 8.00 in T2 for A"
+}
+
+test "an offer that's declined or ignored goes to the next site, and isn't made again" {
+  var desk = with_load_at_a()
+  for (name, start) in [("D", 80), ("B", 60), ("C", 70)] { _ = desk.order(name, 8, start) }
+  expect desk.of_order("stopped", "A") == "offer 1 to B by 65"
+  expect desk.at_site("decline", 1, "B") == "offer 1 to C by 65"
+  expect desk.until(29) == "29: withdraw 1 from C; offer 1 to D by 69"
+  expect desk.at_site("accept", 1, "C") == "refused: the load isn't on offer to that order"
+  expect desk.at_site("decline", 1, "D") == ""
+  expect desk.until(100) == "91: dump 1: too_old"
+}
+
+test "an offer is withdrawn when the load's own site resumes" {
+  var desk = with_load_at_a()
+  _ = desk.order("B", 8, start: 60)
+  _ = desk.of_order("stopped", "A")
+  expect desk.of_order("resumed", "A") == "withdraw 1 from B"
+}
+
+test "an offer is withdrawn when the bay fills the order first" {
+  var desk = with_load_at_a()
+  _ = desk.order("B", 8, start: 55)
+  _ = desk.of_order("stopped", "A")
+  expect desk.ready("T2") == "load 2: 8.00 in T2 for B; withdraw 1 from B"
+}
+
+test "an offer can't be accepted once the load would arrive too old" {
+  var desk = with_load_at_a()
+  _ = desk.of_order("stopped", "A")
+  _ = desk.until(50)
+  expect desk.order("B", 8, start: 85) == "offer 1 to B by 90"
+  desk.skip_to(51)
+  expect desk.at_site("accept", 1, "B")
+    == "refused: the load can't be sent there any more; withdraw 1 from B"
+}
+
+test "a truck on the road is turned back for another site" {
+  var desk = Desk(1)
+  _ = desk.order("A", 8, start: 0)
+  desk.load_at([(5, 1)])
+  _ = desk.order("B", 8, start: 60)
+  _ = desk.until(8)
+  expect desk.of_order("closed", "A") == "offer 1 to B by 31"
+  expect desk.at_site("accept", 1, "B") == "send 1 to B by 31; A completed: 0.00, wasted 0.00"
+}
+
+test "a closed order's load is dumped as soon as the last site has declined it" {
+  var desk = with_load_at_a()
+  _ = desk.order("B", 8, start: 60)
+  _ = desk.of_order("closed", "A")
+  expect desk.at_site("decline", 1, "B") == "dump 1: unwanted"
+}
+
+test "a load that would get too old in a slow site's line is offered elsewhere" {
+  var desk = Desk(4)
+  _ = desk.order("A", 32, start: 30)
+  desk.load_at([(5, 1), (15, 2), (25, 3)])
+  _ = desk.until(30)
+  _ = desk.at_site("unloading", 1, "A")
+  desk.load_at([(35, 4)])
+  _ = desk.order("B", 8, start: 100, more: near_a)
+  for load in 2..=4 {
+    _ = desk.until(15 + 10 * load)
+    _ = desk.at_site("arrived", load, "A")
+  }
+
+  // Loads 2 and 3 now take until minute 126, and load 4 is good until 120.
+  _ = desk.until(62)
+  expect desk.at_site("unloaded", 1, "A").ends_with("A got 8.00 at 15.00/h; offer 4 to B by 68")
+}
+
+test "a redirected load doesn't start a new pour while one under way would run dry" {
+  var desk = with_load_at_a()
+  _ = desk.ready("T2")
+  _ = desk.order("running", 16, start: 0, mix: "C40")
+  _ = desk.order("B", 8, start: 80, more: near_a)
+  expect desk.of_order("stopped", "A") == ""
+  expect desk.ready("T3") == "offer 1 to B by 31"
 }

@@ -48,6 +48,8 @@ fn Dispatcher.apply(edit self, report: Report, edit round: Round) {
       pour.resume(round.now)
     }
     :closed(about) => @pours[@open_pour(about.order)].status = :closed
+    :accept(answer) => @accept(answer, edit round)
+    :decline(answer) => @passed.push(@offers.remove(@open_offer(answer, round.now)))
   }
 }
 

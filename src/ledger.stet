@@ -125,6 +125,37 @@ pub fn Ledger.send(edit self, at: Size, now: Moment) -> Direction? {
   Direction { load: @loads[at], trip }
 }
 
+// Returns the trip that would take one of these loads to another order, if that order can have it.
+pub fn Ledger.trip_for(self, at: Size, other: Ledger, now: Moment) -> Trip? {
+  require at < @loads.size
+
+  if other.mix != @mix or other.room() < @loads[at].volume { return none }
+  @trip_to(at, other.site, now)
+}
+
+// Moves a load to another order and sends it there, if that order can have it.
+pub fn redirect(edit from: Ledger, at: Size, edit to: Ledger, now: Moment) -> Direction? {
+  require at < from.loads.size
+  spec load = (old from).loads[at]
+  claim result?.trip.arrives == (old from).trip_for(at, old to, now)?.arrives
+  claim from.total() + to.total() == (old from).total() + (old to).total()
+  claim from.loads.size + to.loads.size == (old from).loads.size + (old to).loads.size
+
+  // Changing hands doesn't make concrete any younger, or turn it into another mix.
+  claim if result is some(direction) {
+    now <= direction.trip.arrives <= load.use_by
+      and to.mix == load.mix
+      and direction.load.use_by == load.use_by
+      and direction.load.volume == load.volume
+      and to.loads == (old to).loads + [direction.load]
+  }
+
+  trip = try from.trip_for(at, to, now)
+  moved = Load { ..from.loads.remove(at), stage: :driving(trip) }
+  to.loads.push(moved)
+  Direction { load: moved, trip }
+}
+
 // Records a stage that doesn't direct the load anywhere.
 pub fn Ledger.set_stage(edit self, at: Size, take stage: Stage) {
   require at < @loads.size and stage is not :driving(_)

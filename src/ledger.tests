@@ -36,3 +36,16 @@ test "what a site leaves in the truck counts until it's dumped" {
   expect ledger.waste(0).volume == 5
   expect (ledger.delivered, ledger.wasted, ledger.room()) == (3, 5, 17)
 }
+
+test "a load only moves to an order with its mix, room for all of it, and a site within reach" {
+  var from = with_one_load()
+  school = Site { name: "school", drive: 20 }
+  var other_mix = Ledger(school, "C40", 8), small = Ledger(school, "C30", 7.99)
+  expect redirect(edit from, 0, edit other_mix, minute(10)) is none
+  expect redirect(edit from, 0, edit small, minute(10)) is none
+
+  var to = Ledger(school, "C30", 8)
+  expect redirect(edit from, 0, edit to, minute(71)) is none
+  expect redirect(edit from, 0, edit to, minute(70))?.trip.arrives == minute(90)
+  expect (from.room(), to.room()) == (20, 0)
+}

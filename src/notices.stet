@@ -10,6 +10,8 @@ pub type Notice =
   | refused(Refused)
   | load(LoadTruck)
   | send(Send)
+  | offer(OfferLoad)
+  | withdrawn(Withdrawn)
   | dump(Dump)
   | delivered(Delivered)
   | waste(Waste)
@@ -36,8 +38,18 @@ pub type Send {
 
 pub Send is Json
 
+pub data OfferLoad {
+  load: Int,
+  order: Name,
+  m3: Volume,
+  arrives: Moment,
+  use_by: Moment,
+  answer_by: Moment,
+}
+
+pub data Withdrawn { load: Int, order: Name }
 pub data Dump { load: Int, truck: Name, reason: DumpReason }
-pub type DumpReason = too_old | too_late
+pub type DumpReason = too_old | too_late | unwanted
 
 // `m3_per_hour` is the site's pace, including what this load has shown. `after_dump` flags concrete
 // that was reported poured after its driver was told to dump it.

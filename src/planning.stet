@@ -8,6 +8,8 @@ fn Dispatcher.plan(edit self, edit round: Round) {
   @condemn_old_loads(edit round)
   @send_held_loads(edit round)
   @assign_bay(edit round)
+  @withdraw_offers(edit round)
+  @offer_spare_loads(edit round)
   @complete_pours(edit round)
 }
 

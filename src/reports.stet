@@ -20,6 +20,8 @@ pub type Report =
   | stopped(AboutOrder)
   | resumed(AboutOrder)
   | closed(AboutOrder)
+  | accept(Answer)
+  | decline(Answer)
 
 pub Report is Json { tag = :member("type") }
 
@@ -41,6 +43,7 @@ pub data Ready { truck: Name, m3: Volume }
 pub data AboutTruck { truck: Name }
 pub data AboutLoad { load: Int }
 pub data AboutOrder { order: Name }
+pub data Answer { load: Int, order: Name }
 pub data Delay { load: Int, minutes_to_go: Minutes }
 
 // These name the order too, so that a report from a site that has lost the load isn't counted for

@@ -1,0 +1,153 @@
+// Finds another site for a load that its own site won't pour in time.
+//
+// A load is offered to one site at a time. An offer reserves nothing, so that a slow answer can't
+// hold up the bay. Instead it's checked again in every round, and when it's accepted.
+part of dispatcher
+
+const time_to_answer = 3m
+
+data Offer { load: Int, order: Name, answer_by: Moment }
+
+// Whether a load can move, and its own site isn't expected to pour it.
+fn is_spare(pour: Pour, load: Load, now: Moment) -> Bool {
+  load.stage is :held | :driving(_) | :waiting(_)
+    and not (pour.status is :active
+      and Forecast(pour, pour.ledger.loads, now).will_pour(load.number))
+}
+
+// Whether a site would pour this load in time, without any of its own getting too old behind it.
+fn would_pour(pour: Pour, extra: Load, now: Moment) -> Bool {
+  with_extra = Forecast(pour, pour.ledger.loads + [extra], now)
+  with_extra.will_pour(extra.number)
+    and Forecast(pour, pour.ledger.loads, now).turns.all(turn => with_extra.will_pour(turn.load))
+}
+
+// Returns the trip that would take a load to another pour, if it's right to send it there now.
+fn Dispatcher.redirection(self, from: Size, at: Size, to: Size, round: Round) -> Trip? {
+  // A redirected load can't start a new pour either, while one that's under way would run dry.
+  claim if result is not none and not @pours[to].has_begun() {
+    @supply(round).covers(@demands(round))
+  }
+
+  giver = @pours[from]
+  taker = @pours[to]
+  if from == to or taker.status is not :active { return none }
+
+  trip = try giver.ledger.trip_for(at, taker.ledger, round.now)
+  load = giver.ledger.loads[at]
+  if not is_spare(giver, load, round.now) { return none }
+  if not would_pour(taker, Load { ..load, stage: :driving(trip) }, round.now) { return none }
+  if not taker.has_begun() and not @supply(round).covers(@demands(round)) { return none }
+  trip
+}
+
+// Returns the positions of the load and of the pour that would take it, if the offer is still good.
+fn Dispatcher.check_offer(self, offer: Offer, round: Round) -> (Size, Size, Size)? {
+  (from, at) = try @find_load(offer.load)
+  to = try @find_pour(offer.order)
+  _ = try @redirection(from, at, to, round)
+  (from, at, to)
+}
+
+fn Dispatcher.open_offer(self, answer: Answer, now: Moment) -> Size {
+  @offers.find_where(
+    offer => offer.load == answer.load and offer.order == answer.order and now <= offer.answer_by
+  ) else fail Refusal { reason: "the load isn't on offer to that order" }
+}
+
+fn Dispatcher.accept(edit self, answer: Answer, edit round: Round) {
+  position = @open_offer(answer, round.now)
+  (from, at, to) = @check_offer(@offers[position], round)
+    else fail Refusal { reason: "the load can't be sent there any more" }
+
+  _ = @offers.remove(position)
+  @pours.edit_two(from, to, (giver, taker) => {
+    direction = ledger.redirect(edit giver.ledger, at, edit taker.ledger, round.now)
+      else panic("the offer has just been checked")
+    round.say(:send(Send(taker.order, taker.ledger.site.name, direction)))
+  })
+}
+
+fn Dispatcher.withdraw_offers(edit self, edit round: Round) {
+  for offer in take replace(edit @offers, []) {
+    is_unanswered = round.now > offer.answer_by
+    if not is_unanswered and @check_offer(offer, round) is not none {
+      @offers.push(offer)
+      continue
+    }
+
+    round.say(:withdrawn(Withdrawn { load: offer.load, order: offer.order }))
+    if is_unanswered { @passed.push(offer) }
+  }
+
+  @passed = @passed.filter(offer => @find_load(offer.load) is not none)
+}
+
+// The oldest concrete gets the first choice of sites.
+fn Dispatcher.offer_spare_loads(edit self, edit round: Round) {
+  var spare = List<(Moment, Size, Size)>()
+  for index, pour in @pours {
+    for at, load in pour.ledger.loads {
+      if is_spare(pour, load, round.now) and not @offers.any(offer => offer.load == load.number) {
+        spare.push((load.use_by, index, at))
+      }
+    }
+  }
+
+  for (_, from, at) in spare.sorted() {
+    if @best_taker(from, at, round) is some((to, trip)) {
+      @make_offer(@pours[from].ledger.loads[at], @pours[to].order, trip, edit round)
+    } else if @is_hopeless(from, at, round.now) {
+      condemn(edit @pours[from], at, :unwanted, edit round)
+    }
+  }
+}
+
+fn Dispatcher.make_offer(edit self, load: Load, order: Name, trip: Trip, edit round: Round) {
+  answer_by = round.now + time_to_answer
+  @offers.push(Offer { load: load.number, order, answer_by })
+  round.say(:offer(OfferLoad {
+    load: load.number,
+    order,
+    m3: load.volume,
+    arrives: trip.arrives,
+    use_by: load.use_by,
+    answer_by,
+  }))
+}
+
+fn Dispatcher.has_passed(self, pour: Pour, load: Load) -> Bool {
+  @passed.any(offer => offer.load == load.number and offer.order == pour.order)
+}
+
+// Pours under way come first, and of those the one that will run dry soonest. A site that's
+// considering another offer isn't asked, since it may not have room for both.
+fn Dispatcher.best_taker(self, from: Size, at: Size, round: Round) -> (Size, Trip)? {
+  var takers = List<(Size, Trip)>()
+  for to, pour in @pours {
+    if @offers.any(offer => offer.order == pour.order) { continue }
+    if @has_passed(pour, @pours[from].ledger.loads[at]) { continue }
+    if @redirection(from, at, to, round) is some(trip) { takers.push((to, trip)) }
+  }
+
+  takers.min_by(((to, _)) => {
+    pour = @pours[to]
+    (not pour.has_begun(), Forecast(pour, pour.ledger.loads, round.now).dry_at)
+  })
+}
+
+// Whether no site could still use a load, so that its truck is better freed now than at the age
+// limit. A site that has stopped may resume.
+fn Dispatcher.is_hopeless(self, from: Size, at: Size, now: Moment) -> Bool {
+  giver = @pours[from]
+  load = giver.ledger.loads[at]
+  is_out_of_reach = load.stage is :held and giver.ledger.trip_to(at, giver.ledger.site, now) is none
+  if giver.status is not :closed and not is_out_of_reach { return false }
+
+  not @pours.any(pour => {
+    pour.order != giver.order
+      and pour.status is not :closed
+      and not @has_passed(pour, load)
+      and giver.ledger.trip_for(at, pour.ledger, now) is not none
+  })
+}
