@@ -31,6 +31,7 @@ fn brief(notice: Notice) -> Text? {
     :delivered(it) if it.after_dump => "{it.order} got {it.m3} after the order to dump it"
     :delivered(it) => "{it.order} got {it.m3} at {it.m3_per_hour}/h"
     :waste(it) => "{it.order} wasted {it.m3}"
+    :stalled(it) => "{it.order} stalled"
     :completed(it) => "{it.order} completed: {it.delivered_m3}, wasted {it.wasted_m3}"
   }
 }

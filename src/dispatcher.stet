@@ -13,7 +13,7 @@ import ./notices {
 }
 import ./pace { Pace }
 import ./pour { Pour }
-import ./reports { Amendment, Answer, AtSite, Delay, Order, Report, Unloaded }
+import ./reports { AboutOrder, Amendment, Answer, AtSite, Delay, Order, Report, Unloaded }
 import ./roads { Site, Trip }
 import ./units { Minutes, Name, Volume }
 

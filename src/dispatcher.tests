@@ -277,8 +277,9 @@ test "a load that would get too old in a slow site's line is offered elsewhere" 
     _ = desk.at_site("arrived", load, "A")
   }
 
-  // Loads 2 and 3 now take until minute 126, and load 4 is good until 120.
-  _ = desk.until(62)
+  // Loads 2 and 3 now take until minute 126, and load 4 is good until 120. The minutes between are
+  // skipped, since a site that's this far behind would be taken to have stalled.
+  desk.skip_to(62)
   expect desk.at_site("unloaded", 1, "A").ends_with("A got 8.00 at 15.00/h; offer 4 to B by 68")
 }
 
@@ -289,4 +290,22 @@ test "a redirected load doesn't start a new pour while one under way would run d
   _ = desk.order("B", 8, start: 80, more: near_a)
   expect desk.of_order("stopped", "A") == ""
   expect desk.ready("T3") == "offer 1 to B by 31"
+}
+
+test "a site that leaves a truck standing is taken to have stopped, until it pours again" {
+  var desk = with_load_at_a()
+  _ = desk.order("B", 8, start: 80, more: near_a)
+  expect desk.until(46) == "46: A stalled; offer 1 to B by 52"
+  expect desk.at_site("unloading", 1, "A") == "withdraw 1 from B"
+  _ = desk.until(56)
+  expect desk.at_site("unloaded", 1, "A").starts_with("A got 8.00 at 48.00/h")
+}
+
+test "a site that's far too slow with a load stalls, and its real pace is then learned" {
+  var desk = with_load_at_a()
+  _ = desk.until(30)
+  _ = desk.at_site("unloading", 1, "A")
+  expect desk.until(70) == "56: A stalled"
+  expect desk.at_site("unloaded", 1, "A").starts_with("A got 8.00 at 12.00/h")
+  expect desk.of_order("resumed", "A") == "refused: the site hasn't stopped"
 }

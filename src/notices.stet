@@ -2,7 +2,7 @@
 import format { Flat }
 import json { Json }
 import ./ledger { Direction, Load }
-import ./reports { Report }
+import ./reports { AboutOrder, Report }
 import ./units { CubicMeters, Name, Volume }
 
 pub type Notice =
@@ -15,6 +15,7 @@ pub type Notice =
   | dump(Dump)
   | delivered(Delivered)
   | waste(Waste)
+  | stalled(AboutOrder)
   | completed(Completed)
 
 pub Notice is Json { tag = :member("type") }

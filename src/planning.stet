@@ -5,12 +5,21 @@ part of dispatcher
 const memory = 24h
 
 fn Dispatcher.plan(edit self, edit round: Round) {
+  @notice_stalls(edit round)
   @condemn_old_loads(edit round)
   @send_held_loads(edit round)
   @assign_bay(edit round)
   @withdraw_offers(edit round)
   @offer_spare_loads(edit round)
   @complete_pours(edit round)
+}
+
+fn Dispatcher.notice_stalls(edit self, edit round: Round) {
+  for edit pour in @pours {
+    if not pour.has_stalled(round.now) { continue }
+    pour.status = :stalled
+    round.say(:stalled(AboutOrder { order: pour.order }))
+  }
 }
 
 fn Dispatcher.condemn_old_loads(edit self, edit round: Round) {

@@ -3,8 +3,12 @@ import ./ledger { Ledger, Load }
 import ./pace { Pace }
 import ./units { Name, Volume }
 
-// A closed order wants no more concrete, however much of it is left.
-pub type Status = active | stopped | closed
+// The least time that a site may leave a truck standing before it's taken to have stopped.
+const least_patience = 15m
+
+// A stalled site has stopped without saying so. A closed order wants no more concrete, however much
+// of it is left.
+pub type Status = active | stalled | stopped | closed
 
 // `free_since` is when the site was last ready for more concrete: the start of the pour, the end of
 // its latest load, or the end of a stop.
@@ -36,6 +40,21 @@ pub fn Pour.must_dump(self, load: Load, now: Moment) -> Bool {
   }
 }
 
+// Whether the site is far behind with the truck that it's unloading, or with one that it could be.
+pub fn Pour.has_stalled(self, now: Moment) -> Bool {
+  is_unloading = @ledger.loads.any(load => load.stage is :unloading(_))
+  @status is :active and @ledger.loads.any(load => {
+    time_to_pour = @pace.time_for(load.volume)
+    expected = match load.stage {
+      :unloading(since) => max(since, @free_since) + time_to_pour
+      :waiting(since) if not is_unloading => max(since, @free_since)
+      else => return false
+    }
+
+    now > expected + max(least_patience, time_to_pour)
+  })
+}
+
 pub fn Pour.resume(edit self, now: Moment) {
   @status = :active
   @resumed_at = now
@@ -50,6 +69,7 @@ fn Pour.has_run_since(self, time: Moment) -> Bool {
 // The time that a site takes to bring a waiting truck to the pump is part of its pace, so the load
 // is timed from when it could have begun. Time without a truck is the plant's doing, and isn't.
 pub fn Pour.begin_unloading(edit self, at: Size, time: Moment) {
+  if @status is :stalled { @resume(time) }
   @free_since = min(@free_since, time)
   since = match @ledger.loads[at].stage {
     :waiting(arrived) if @ledger.delivered > 0 => min(max(arrived, @free_since), time)
@@ -61,6 +81,7 @@ pub fn Pour.begin_unloading(edit self, at: Size, time: Moment) {
 
 // Records what the site poured from a load, and learns from how long that took.
 pub fn Pour.finish_unloading(edit self, at: Size, poured: Volume, time: Moment) {
+  if @status is :stalled { @status = :active }  // It was only slow.
   if @ledger.loads[at].stage is :unloading(since) and @has_run_since(since) {
     @pace.learn(poured, time - max(since, @free_since))
   }
