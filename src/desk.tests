@@ -3,7 +3,11 @@ import ./dispatcher { Dispatcher, Round }
 import ./notices { Notice }
 import ./samples { minute }
 
-pub type Desk { dispatcher: Dispatcher = Dispatcher(), now: Int = 0 }
+pub type Desk {
+  dispatcher: Dispatcher = Dispatcher(),
+  now: Int = 0,
+  pub shows_warnings: Bool = false,
+}
 
 // It's minute 0, the bay takes 5 minutes, C30 and C40 are good for 90, and trucks T1, T2 and so on
 // hold 8 m3 each.
@@ -19,7 +23,7 @@ pub fn Desk.new(trucks: Int) -> Desk {
 
 fn clock(time: Moment) -> Int { (time - minute(0)) / 1m }
 
-fn brief(notice: Notice) -> Text? {
+fn brief(notice: Notice, shows_warnings: Bool) -> Text? {
   match notice {
     :heard(_) => none
     :refused(it) => "refused: {it.reason}"
@@ -31,6 +35,12 @@ fn brief(notice: Notice) -> Text? {
     :delivered(it) if it.after_dump => "{it.order} got {it.m3} after the order to dump it"
     :delivered(it) => "{it.order} got {it.m3} at {it.m3_per_hour}/h"
     :waste(it) => "{it.order} wasted {it.m3}"
+    :gap_threatened(it) if shows_warnings => {
+      until = if it.until is some(time) { "{clock(time)}" } else { "?" }
+      "gap at {it.order} from {clock(it.from)} to {until}"
+    }
+    :start_delayed(it) if shows_warnings => "{it.order} starts late"
+    :gap_threatened(_) | :start_delayed(_) => none
     :stalled(it) => "{it.order} stalled"
     :completed(it) => "{it.order} completed: {it.delivered_m3}, wasted {it.wasted_m3}"
   }
@@ -39,7 +49,7 @@ fn brief(notice: Notice) -> Text? {
 fn Desk.round(edit self, lines: [List<u8>]) -> Text {
   var round = Round { now: minute(@now), load_time: 5m }
   @dispatcher.run(lines, edit round)
-  round.notices.filter_map(brief).join("; ")
+  round.notices.filter_map(notice => brief(notice, @shows_warnings)).join("; ")
 }
 
 // Lets time pass, and returns what was said meanwhile, after the minute that it was said in.

@@ -1,15 +1,15 @@
 // All that the worker knows, and the two ways that it changes: by a report, and as time passes.
 // It uses no clock and no files, and says what it has decided by adding to a list of notices.
-part hearing, offering, planning
+part hearing, offering, planning, warning
 
 import json
 import ./bay { Demand, Supply }
 import ./fleet { Fleet }
-import ./forecast { Forecast }
+import ./forecast { Forecast, Gap }
 import ./ledger { Ledger, Load }
 import ./notices {
-  Completed, Delivered, Dump, DumpReason, Heard, LoadTruck, Notice, OfferLoad, Refused, Send, Waste,
-  Withdrawn,
+  Completed, Delivered, Dump, DumpReason, Heard, LoadTruck, Notice, OfferLoad, Refused, Send,
+  ThreatenedGap, Waste, Withdrawn,
 }
 import ./pace { Pace }
 import ./pour { Pour }

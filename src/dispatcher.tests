@@ -309,3 +309,38 @@ test "a site that's far too slow with a load stalls, and its real pace is then l
   expect desk.at_site("unloaded", 1, "A").starts_with("A got 8.00 at 12.00/h")
   expect desk.of_order("resumed", "A") == "refused: the site hasn't stopped"
 }
+
+test "a gap is logged once, as soon as it's clear that no truck will be back in time" {
+  var desk = Desk(1)
+  desk.shows_warnings = true
+  expect desk.order("A", 16, start: 30) == "load 1: 8.00 in T1 for A; gap at A from 40 to 85"
+  desk.load_at([(5, 1)])
+  expect desk.until(30) == ""
+}
+
+test "a gap is logged when a driver is delayed, and not while the trucks keep up" {
+  var desk = Desk(2)
+  desk.shows_warnings = true
+  expect desk.order("A", 16, start: 30) == "load 1: 8.00 in T1 for A"
+  desk.load_at([(5, 1)])
+  expect desk.until(15) == "10: load 2: 8.00 in T2 for A"
+  expect desk.of_load("loaded", 2) == "send 2 to A by 35"
+  expect desk.of_load("delayed", 2, `,"minutes_to_go":25`) == ""
+  expect desk.of_load("delayed", 2, `,"minutes_to_go":33`) == "gap at A from 40 to 48"
+}
+
+test "a gap is logged when the last load of an order has to be dumped" {
+  var desk = Desk(2)
+  desk.shows_warnings = true
+  _ = desk.order("A", 16, start: 30)
+  desk.load_at([(5, 1), (15, 2)])
+  expect desk.of_load("delayed", 2, `,"minutes_to_go":99`)
+    == "dump 2: too_late; gap at A from 40 to ?"
+}
+
+test "a pour that can't start on time is logged once" {
+  var desk = Desk(0)
+  desk.shows_warnings = true
+  _ = desk.order("A", 16, start: 30)
+  expect desk.until(60) == "6: A starts late"
+}

@@ -6,12 +6,18 @@ import ./units { CubicMeters }
 // A load that the site is expected to pour, and when its truck will be empty.
 pub data Turn { load: Int, ends: Moment }
 
-// A time without concrete, which comes once `after` has been poured.
-pub data Gap { after: CubicMeters, from: Moment, until: Moment }
+// A time without concrete, which comes once `after` has been poured. It has no `until` if no load
+// is in sight.
+pub data Gap { after: CubicMeters, from: Moment, until: Moment? }
 
-// `dry_at` is when the site will have poured all that's on the way, and may be in the past. A load
-// that would be too old by its turn gets none.
-pub data Forecast { turns: List<Turn> = [], gaps: List<Gap> = [], dry_at: Moment }
+// `dry_at` is when the site will have poured all that's on the way, and may be in the past.
+// `poured` is its total by then. A load that would be too old by its turn gets none.
+pub data Forecast {
+  turns: List<Turn> = [],
+  gaps: List<Gap> = [],
+  dry_at: Moment,
+  poured: CubicMeters,
+}
 
 pub fn Forecast.will_pour(self, load: Int) -> Bool { @turns.any(turn => turn.load == load) }
 
@@ -31,20 +37,22 @@ pub fn Forecast.new(pour: Pour, loads: [Load], now: Moment) -> Forecast {
   var line = loads.filter_map(load => (try arrival(load, drive, now), load))
   line.sort_by(((arrives, load)) => (load.stage is not :unloading(_), arrives, load.use_by))
 
-  var forecast = Forecast { dry_at: pour.free_since }, poured = pour.ledger.delivered
+  var forecast = Forecast { dry_at: pour.free_since, poured: pour.ledger.delivered }
   for (arrives, load) in line {
     is_unloading = load.stage is :unloading(_)
     earliest = max(arrives, forecast.dry_at)
     starts = if is_unloading { earliest } else { max(earliest, now) }
     if starts > load.use_by and not is_unloading { continue }
 
-    if poured > 0 and arrives > forecast.dry_at and load.stage is :loading(_) | :driving(_) {
-      forecast.gaps.push(Gap { after: poured, from: forecast.dry_at, until: arrives })
+    if forecast.poured > 0
+        and arrives > forecast.dry_at
+        and load.stage is :loading(_) | :driving(_) {
+      forecast.gaps.push(Gap { after: forecast.poured, from: forecast.dry_at, until: arrives })
     }
 
     forecast.dry_at = max(starts + pour.pace.time_for(load.volume), now)
     forecast.turns.push(Turn { load: load.number, ends: forecast.dry_at })
-    poured += load.volume
+    forecast.poured += load.volume
   }
 
   forecast

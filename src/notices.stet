@@ -15,6 +15,8 @@ pub type Notice =
   | dump(Dump)
   | delivered(Delivered)
   | waste(Waste)
+  | gap_threatened(ThreatenedGap)
+  | start_delayed(AboutOrder)
   | stalled(AboutOrder)
   | completed(Completed)
 
@@ -63,6 +65,7 @@ pub data Delivered {
   after_dump: Bool,
 }
 
+pub data ThreatenedGap { order: Name, after_m3: CubicMeters, from: Moment, until: Moment? }
 pub data Waste { load: Int, order: Name, mix: Name, m3: Volume }
 
 pub data Completed {

@@ -11,6 +11,7 @@ fn Dispatcher.plan(edit self, edit round: Round) {
   @assign_bay(edit round)
   @withdraw_offers(edit round)
   @offer_spare_loads(edit round)
+  @warn_of_gaps(edit round)
   @complete_pours(edit round)
 }
 

@@ -1,7 +1,7 @@
 // One order as it's being poured: its account, and what's known about how the site is working.
 import ./ledger { Ledger, Load }
 import ./pace { Pace }
-import ./units { Name, Volume }
+import ./units { CubicMeters, Name, Volume }
 
 // The least time that a site may leave a truck standing before it's taken to have stopped.
 const least_patience = 15m
@@ -19,6 +19,8 @@ pub data Pour {
   free_since: Moment,
   status: Status = :active,
   resumed_at: Moment? = none,
+  // The gaps that have been logged, by the volume before them.
+  warned_after: List<CubicMeters> = [],
   completed_at: Moment? = none,
 }
 
@@ -58,6 +60,7 @@ pub fn Pour.has_stalled(self, now: Moment) -> Bool {
 pub fn Pour.resume(edit self, now: Moment) {
   @status = :active
   @resumed_at = now
+  @warned_after.clear()
   @free_since = max(@free_since, now)
 }
 
