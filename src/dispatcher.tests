@@ -344,3 +344,22 @@ test "a pour that can't start on time is logged once" {
   _ = desk.order("A", 16, start: 30)
   expect desk.until(60) == "6: A starts late"
 }
+
+test "reports that were held up teach the pace by their own times, if those are possible" {
+  var desk = with_load_at_a()
+  desk.skip_to(70)
+  expect desk.at_site("unloading", 1, "A", `,"at":"2027-01-07T07:30:00Z"`)
+    .starts_with("refused: the load hadn't been made by then")
+  _ = desk.at_site("unloading", 1, "A", `,"at":"2027-01-07T08:30:00Z"`)
+  expect desk.at_site("unloaded", 1, "A", `,"at":"2027-01-07T08:42:00Z"`)
+    .starts_with("A got 8.00 at 40.00/h")
+}
+
+test "a report from the future counts as happening now" {
+  var desk = with_load_at_a()
+  _ = desk.until(30)
+  _ = desk.at_site("unloading", 1, "A")
+  _ = desk.until(42)
+  expect desk.at_site("unloaded", 1, "A", `,"at":"9999-01-01T00:00:00Z"`)
+    .starts_with("A got 8.00 at 40.00/h")
+}

@@ -105,7 +105,7 @@ fn Dispatcher.arrive(edit self, arrival: AtSite, now: Moment) {
     fail Refusal { reason: "the load isn't on the road" }
   }
 
-  ledger.set_stage(at, :waiting(time_of(arrival.at, now)))
+  ledger.set_stage(at, :waiting(time_of(arrival.at, ledger.loads[at], now)))
 }
 
 fn Dispatcher.begin_unloading(edit self, start: AtSite, now: Moment) {
@@ -119,7 +119,7 @@ fn Dispatcher.begin_unloading(edit self, start: AtSite, now: Moment) {
     fail Refusal { reason: "the load has to be dumped" }
   }
 
-  pour.begin_unloading(at, time_of(start.at, now))
+  pour.begin_unloading(at, time_of(start.at, pour.ledger.loads[at], now))
 }
 
 fn Dispatcher.finish_unloading(edit self, end: Unloaded, edit round: Round) {
@@ -129,7 +129,7 @@ fn Dispatcher.finish_unloading(edit self, end: Unloaded, edit round: Round) {
   poured = Volume.of(load.volume - end.left_m3)
     else fail Refusal { reason: "the truck only had {load.volume} m3, so nothing was poured" }
 
-  time = time_of(end.at, round.now)
+  time = time_of(end.at, load, round.now)
   pour.finish_unloading(at, poured, time)
   if end.left_m3 == 0 {
     @fleet.expect_back(load.truck, time + 1m * pour.ledger.site.drive)
@@ -165,8 +165,13 @@ fn Dispatcher.write_off(edit self, number: Int, edit round: Round) {
   round.say(:waste(Waste { load: number, order: pour.order, mix: load.mix, m3: load.volume }))
 }
 
-// A sender's clock may be fast, but nothing happens after it's reported.
-fn time_of(stated: Moment?, now: Moment) -> Moment { min(stated else now, now) }
+// A sender's clock may be fast, but nothing happens after it's reported. A time that's far too
+// early would make the site look slow, and starve it of trucks.
+fn time_of(stated: Moment?, load: Load, now: Moment) -> Moment {
+  time = stated else return now
+  if time < load.made { fail Refusal { reason: "the load hadn't been made by then" } }
+  min(time, now)
+}
 
 fn Dispatcher.open_pour(self, order: Name) -> Size {
   index = @find_pour(order) else fail Refusal { reason: "the order isn't known" }

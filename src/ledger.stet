@@ -16,8 +16,16 @@ pub type Stage =
   // the site had already poured it and the report is late.
   | condemned
 
-// `use_by` is when the concrete reaches its age limit.
-pub data Load { number: Int, truck: Name, mix: Name, volume: Volume, use_by: Moment, stage: Stage }
+// `made` is when the bay was told to load it, and `use_by` is when it reaches its age limit.
+pub data Load {
+  number: Int,
+  truck: Name,
+  mix: Name,
+  volume: Volume,
+  made: Moment,
+  use_by: Moment,
+  stage: Stage,
+}
 
 // An instruction to drive a load to a site. Only this module can make one.
 pub type Direction { pub readonly load: Load, pub readonly trip: Trip }
@@ -73,16 +81,26 @@ pub fn Ledger.start_load(
   number: Int,
   truck: Name,
   capacity: Volume,
-  ready: Moment,
-  use_by: Moment,
+  now: Moment,
+  load_time: Duration,
+  age_limit: Duration,
 ) -> Load {
   require @room() > 0
-  claim result.volume == min(capacity, (old self).room()) and result.use_by == use_by
+  claim result.volume == min(capacity, (old self).room()) and result.use_by == now + age_limit
   claim @loads == old @loads + [result]
   claim @total() == (old self).total() + result.volume.units
 
   volume = min(capacity, @room())
-  load = Load { number, truck, mix: @mix, volume, use_by, stage: :loading(ready) }
+  load = Load {
+    number,
+    truck,
+    mix: @mix,
+    volume,
+    made: now,
+    use_by: now + age_limit,
+    stage: :loading(now + load_time),
+  }
+
   @loads.push(load)
   load
 }

@@ -3,15 +3,15 @@ import ./samples { minute }
 // An order for 20 m3, half an hour away, with one load of 8 m3 that's good until minute 90.
 fn with_one_load() -> Ledger {
   var ledger = Ledger(Site { name: "bridge", drive: 30 }, "C30", 20)
-  _ = ledger.start_load(1, "T1", 8, minute(5), minute(90))
+  _ = ledger.start_load(1, "T1", 8, minute(0), 5m, 90m)
   ledger.set_stage(0, :held)
   ledger
 }
 
 test "the last load is only what's left of the order" {
   var ledger = with_one_load()
-  expect ledger.start_load(2, "T2", 8, minute(10), minute(95)).volume == 8
-  expect ledger.start_load(3, "T3", 8, minute(15), minute(100)).volume == 4
+  expect ledger.start_load(2, "T2", 8, minute(5), 5m, 90m).volume == 8
+  expect ledger.start_load(3, "T3", 8, minute(10), 5m, 90m).volume == 4
   expect ledger.room() == 0
 }
 

@@ -56,10 +56,10 @@ fn Dispatcher.assign_bay(edit self, edit round: Round) {
   chosen = bay.choose(@demands(round), @supply(round)) else return
 
   (truck, capacity) = @fleet.take_next()
-  use_by = round.now + 1m * @age_limit(@pours[chosen.pour])
+  age_limit = 1m * @age_limit(@pours[chosen.pour])
   @loads_made += 1
   edit pour = @pours[chosen.pour]
-  load = pour.ledger.start_load(@loads_made, truck, capacity, round.now + round.load_time, use_by)
+  load = pour.ledger.start_load(@loads_made, truck, capacity, round.now, round.load_time, age_limit)
   round.say(:load(LoadTruck(pour.order, load)))
 }
 
