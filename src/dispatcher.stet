@@ -2,6 +2,7 @@
 // It uses no clock and no files, and says what it has decided by adding to a list of notices.
 part hearing, offering, planning, warning
 
+import bytes { Bytes }
 import json
 import ./bay { Demand, Supply }
 import ./fleet { Fleet }
@@ -28,6 +29,8 @@ pub type Dispatcher {
   offers: List<Offer> = [],
   passed: List<Offer> = [],  // These were declined or not answered, and aren't made again.
 }
+
+pub Dispatcher is Bytes
 
 pub fn Dispatcher.new() -> Dispatcher { Dispatcher {} }
 

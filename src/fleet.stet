@@ -1,4 +1,5 @@
 // The trucks that are on duty, and where the empty ones are. The ledgers know about the others.
+import bytes { Bytes }
 import ./units { Name, Volume }
 
 // An empty truck that's `away` has no known time of return.
@@ -7,6 +8,8 @@ type Whereabouts = at_plant(since: Moment) | away | returning(expected: Moment)
 data Truck { capacity: Volume, whereabouts: Whereabouts }
 
 pub type Fleet { trucks: Map<Name, Truck> = Map() }
+
+pub Fleet is Bytes
 
 pub fn Fleet.new() -> Fleet { Fleet {} }
 

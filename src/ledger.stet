@@ -3,6 +3,7 @@
 //
 // Other modules decide what to load and where to send it, but they can only act through this one,
 // which holds the rules about volume, mix and age.
+import bytes { Bytes }
 import ./roads { Place, Site, Trip }
 import ./units { CubicMeters, Name, Volume }
 
@@ -44,6 +45,8 @@ pub type Ledger {
   claim every load in @loads {
     if load.stage is :driving(trip) { trip.arrives <= load.use_by }
   }
+
+pub Ledger is Bytes
 
 pub fn Ledger.new(site: Site, mix: Name, ordered: Volume) -> Ledger {
   claim result.ordered == ordered and result.mix == mix

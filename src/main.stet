@@ -1,4 +1,4 @@
-// dispatch [--load-time DURATION]
+// dispatch FOLDER [--load-time DURATION]
 //
 // Reads reports on standard input, and prints instructions on standard output, until the input ends
 // or a signal arrives.
@@ -11,13 +11,17 @@ import ./worker
 // Loads mixer trucks at the pace that each site is pouring. It reads reports and prints
 // instructions, as lines of JSON.
 data Options {
+  folder: cli.File,          // where to keep the state and the log
   load_time: LoadTime = 5m,  // how long the bay takes to load a truck
 }
 
-Options is cli.Cli { load_time as "--load-time DURATION" }
+Options is cli.Cli { folder as "FOLDER", load_time as "--load-time DURATION" }
 
 fn serve(options: Options) -> u8 {
-  worker.run(options.load_time) catch e { return io.report(1, "dispatch: {e}") }
+  worker.run(options.folder.path(), options.load_time) catch e {
+    return io.report(1, "dispatch: {e}")
+  }
+
   0
 }
 

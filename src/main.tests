@@ -1,6 +1,9 @@
 // These tests run the real main on a simulated machine, whose clock starts just after 09:00.
 import json
-import server/scenarios { move_clock, run_command, start_command, wait }
+import server/scenarios {
+  CommandResult, move_clock, power_loss, read_file, remove_file, run_command, start_command, wait,
+  write_file,
+}
 
 fn with_machine(scene: fn()) { scenarios.run(main, autostart: false, scene) }
 
@@ -20,7 +23,7 @@ fn kinds(output: Str) -> Text {
 
 test "reports are answered in order, and a bad one doesn't stop the rest" with scenarios {
   with_machine(() => {
-    result = run_command("", input: concat(["\n\{oops\n", [u8(255), '\n'], opening]))
+    result = run_command("day", input: concat(["\n\{oops\n", [u8(255), '\n'], opening]))
     expect (result.exit_code, result.stderr) == (0, "")
     expect kinds(result.stdout) == "refused refused heard heard heard heard load"
   })
@@ -28,7 +31,7 @@ test "reports are answered in order, and a bad one doesn't stop the rest" with s
 
 test "a truck is loaded on time while a report is half written" with scenarios {
   with_machine(() => {
-    worker = start_command("")
+    worker = start_command("day")
     worker.type_text(opening)
     wait(5m)
     worker.type_text(loaded + `{"type":"ready",`)
@@ -46,7 +49,7 @@ test "a truck is loaded on time while a report is half written" with scenarios {
 
 test "a signal stops the worker at once" with scenarios {
   with_machine(() => {
-    worker = start_command("")
+    worker = start_command("day")
     worker.type_text(opening)
     wait(3s)
     worker.signal(:term)
@@ -57,7 +60,7 @@ test "a signal stops the worker at once" with scenarios {
 
 test "the worker stops when nobody reads its instructions" with scenarios {
   with_machine(() => {
-    worker = start_command("")
+    worker = start_command("day")
     worker.close_output()
     worker.type_text(opening)
     expect worker.wait_for_exit(5s) == 1
@@ -65,17 +68,94 @@ test "the worker stops when nobody reads its instructions" with scenarios {
 }
 
 test "a load time that's out of range is refused" with scenarios {
-  with_machine(() => { expect run_command("--load-time 0s").exit_code == 2 })
+  with_machine(() => { expect run_command("day --load-time 0s").exit_code == 2 })
 }
 
 test "setting the clock back doesn't hold up the next load" with scenarios {
   with_machine(() => {
-    worker = start_command("")
+    worker = start_command("day")
     worker.type_text(opening)
     wait(5m)
     worker.type_text(loaded)
     move_clock(-1h)
     wait(5m + 5s)
     expect kinds(worker.stdout()).ends_with("send load")
+  })
+}
+
+fn log() -> Text { read_file("day/log.jsonl") else "" }
+
+test "a second run carries on from the first, and the log has all that both printed"
+    with scenarios {
+  with_machine(() => {
+    first = run_command("day", input: opening)
+    power_loss()
+    second = run_command("day", input: loaded)
+    expect kinds(second.stdout) == "heard send"
+    expect log() == first.stdout + second.stdout
+  })
+}
+
+test "whatever fails, all that was printed is logged once, and no load is made twice"
+    with scenarios {
+  with_machine(() => {
+    first = simulate(() => run_command("day", input: opening))
+    second = run_command("day", input: opening)
+    expect second.exit_code == 0
+
+    logged = log()
+    for index, line in logged.lines() { expect json.parse(line).at("seq").int() == index + 1 }
+    expect logged.starts_with(first.stdout) and logged.ends_with(second.stdout)
+    expect logged.count(`{"type":"load"`) == 1
+    expect (first.stdout + second.stdout).contains(`{"type":"load"`)
+  })
+}
+
+test "an instruction that nobody got is repeated, unless it's too late to follow" with scenarios {
+  (downtime, repeated) = each((69m, "heard send"), (71m, "heard"))
+  with_machine(() => {
+    _ = run_command("day", input: opening)
+    worker = start_command("day")
+    worker.close_output()
+    worker.type_text(loaded)
+    expect worker.wait_for_exit(5s) == 1
+
+    wait(downtime)
+    expect kinds(run_command("day").stdout) == repeated
+    expect run_command("day").stdout == ""
+    expect log().count(`{"type":"send"`) == 1
+  })
+}
+
+test "two workers can't share a folder" with scenarios {
+  with_machine(() => {
+    worker = start_command("day")
+    wait(1s)
+    expect run_command("day", input: opening)
+      == CommandResult { exit_code: 1, stderr: "dispatch: another worker is using the folder\n" }
+    worker.close_input()
+    expect worker.wait_for_exit(5s) == 0
+  })
+}
+
+test "the worker won't start without the state that goes with its log" with scenarios {
+  with_machine(() => {
+    _ = run_command("day", input: opening)
+    write_file("day/state", "junk")
+    expect run_command("day").stderr == "dispatch: the saved state is damaged\n"
+    remove_file("day/state")
+    expect run_command("day").stderr == "dispatch: the folder has a log, but its state is missing\n"
+  })
+}
+
+test "the log can be moved away while the worker runs" with scenarios {
+  with_machine(() => {
+    worker = start_command("day")
+    worker.type_text(opening)
+    wait(1s)
+    remove_file("day/log.jsonl")
+    worker.type_text(loaded)
+    wait(1s)
+    expect kinds(log()) == "heard send"
   })
 }

@@ -93,6 +93,16 @@ pub fn Send.new(order: Name, site: Name, direction: Direction) -> Send {
   Send { load: number, truck, order, site, m3: volume, arrives: direction.trip.arrives, use_by }
 }
 
+// Returns when it becomes too late to act on a notice that was made at this time, if it ever does.
+pub fn Notice.lapses(self, made: Moment) -> Moment? {
+  match self {
+    :load(load) => load.use_by
+    :send(send) => made + (send.use_by - send.arrives)
+    :offer(offer) => offer.answer_by
+    else => none
+  }
+}
+
 data Stamped is Json { seq: Int, at: Moment, notice: Flat<Notice> }
 
 // Returns the notice as a line of JSON, with its number and time.

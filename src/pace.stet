@@ -1,5 +1,6 @@
 // How fast a site pours. It's the pace in the order until a load has been timed, and from then on
 // the pace over the last few loads.
+import bytes { Bytes }
 import ./units { CubicMeters, Volume }
 
 const loads_remembered = 3
@@ -11,6 +12,8 @@ const least_time_per_m3 = 10s
 data Sample { volume: Volume, took: Duration }
 
 pub type Pace { ordered_per_hour: Volume, samples: List<Sample> = [] }
+
+pub Pace is Bytes
 
 pub fn Pace.new(ordered_per_hour: Volume) -> Pace { Pace { ordered_per_hour } }
 

@@ -3,7 +3,8 @@
 import io
 import queue { Queue }
 import tasks
-import ./dispatcher { Dispatcher, LoadTime, Round }
+import ./dispatcher { LoadTime, Round }
+import ./journal { Journal }
 
 // How often the plan is looked at when nothing is reported.
 const tick = 1s
@@ -46,8 +47,9 @@ fn listen() -> io.Error? {
   failure
 }
 
-fn dispatch(load_time: LoadTime) {
-  var state = Dispatcher(), clock = SteadyClock(), said = 0
+fn dispatch(folder: Path, load_time: LoadTime) {
+  var clock = SteadyClock()
+  var journal = tasks.uncanceled(forever, () => Journal.open(folder, clock.now()))
   loop {
     lines = match take tasks.limit_waits(tick, () => queue.pop_many(inbox, backlog)) {
       :ok(lines) => lines
@@ -55,19 +57,16 @@ fn dispatch(load_time: LoadTime) {
       :not_yet | :done => return
     }
 
-    var round = Round { now: clock.now(), load_time }
-    state.run(lines, edit round)
-    for notice in round.notices {
-      said += 1
-      tasks.uncanceled(forever, () => io.write_stdout(notice.line(said, round.now)))
-    }
+    // A signal lets the round finish, so that the next run has nothing to repeat.
+    round = Round { now: clock.now(), load_time }
+    tasks.uncanceled(forever, () => journal.run(lines, round))
   }
 }
 
 // Works until the input ends, or the task is canceled.
-pub fn run(load_time: LoadTime) {
+pub fn run(folder: Path, load_time: LoadTime) {
   with Inbox = Queue<List<u8>>.new(backlog) {
-    (_, failure) = tasks.all(() => dispatch(load_time), listen)
+    (_, failure) = tasks.all(() => dispatch(folder, load_time), listen)
     if failure is some(e) { fail e }
   }
 }

@@ -13,6 +13,7 @@ start=$(python3 -c 'import time; print(time.strftime("%FT%TZ", time.gmtime(time.
     sleep 0.5
   done
   echo '{"type":"loaded","load":1}'
-} | "$PROGRAM" > out
+} | "$PROGRAM" day > out
 
 test "$(cut -d'"' -f4 out | paste -sd" " -)" = "heard heard heard load heard send"
+cmp out day/log.jsonl
