@@ -4,7 +4,7 @@
 - **Does the age limit apply to arriving, or to unloading?** SPEC.md says "reach". Here a load has to arrive by its limit, and also has to begin unloading by then. One that has begun may finish, unless its site stops.
 - **When does a load's age start?** Here, when the bay is told to load it, which is never later than the water goes in.
 - **When is a pour under way?** Here, from its first load going into the bay, until it has all its concrete, except while its site is stopped.
-- **Should a new pour wait until the fleet can keep up with it to the end?** SPEC.md only protects "the next truck", so that's all that is checked. A fleet that's too small for the day's orders leaves gaps, and they're logged as threatened.
+- **How far does "the next truck" go?** A new pour's second load could take a truck that was kept for another pour. So here a new pour also waits until the trucks and the bay could feed it, and all those under way, for the next four hours. On a short fleet that delays starts, and a small order can start ahead of a large one that has waited longer.
 - **May a site take part of a redirected load?** Here it may not, since the whole drum would be on the way to an order that has no room for it.
 
 ## Rules that always hold

@@ -3,9 +3,26 @@
 // How long before it's needed a load is meant to arrive, to allow for traffic.
 pub const margin = 5m
 
+// How far ahead a new pour is tried out. That's several round trips, so a shortage will show.
+const lookahead = 4h
+
 // A pour that needs another load, which has to go into the bay by `due` to arrive with its margin.
 // One that went in before `earliest` would be too old by its turn at the site.
-pub data Demand { pour: Size, is_under_way: Bool, due: Moment, earliest: Moment }
+//
+// It needs about `loads` in all, one every `interval`, and each keeps a truck for `round_trip`.
+pub data Demand {
+  pour: Size,
+  is_under_way: Bool,
+  due: Moment,
+  earliest: Moment,
+  loads: Int,
+  interval: Duration,
+  round_trip: Duration,
+}
+
+pub fn Demand.after_one(self) -> Demand {
+  Demand { ..self, due: @due + @interval, loads: @loads - 1 }
+}
 
 // `trucks` has the time that each truck is expected at the plant, soonest first.
 pub data Supply { bay_free: Moment, load_time: Duration, trucks: List<Moment> }
@@ -71,6 +88,25 @@ pub fn Supply.covers(self, demands: [Demand]) -> Bool {
   slots.size >= running.size and every k in 0..running.size { slots[k] <= running[k].due }
 }
 
+// Whether the plant could feed a new pour beside those under way. Covering their next loads isn't
+// enough, since the new pour's second load could take a truck that was meant for one of them.
+pub fn Supply.keeps_up(self, demands: [Demand], newcomer: Demand) -> Bool {
+  var waiting = under_way(demands) + [newcomer], trucks = copy @trucks, bay_free = @bay_free
+  loop {
+    waiting.retain(demand => demand.loads > 0 and demand.due <= @bay_free + lookahead)
+    if not waiting.any(demand => demand.is_under_way) { return true }
+
+    next = waiting.find_min_by(demand => demand.due) else panic("a pour is waiting")
+    truck = trucks.find_min_by(back => back) else return false
+    slot = max(bay_free, trucks[truck])
+    if slot > waiting[next].due { return false }
+
+    bay_free = slot + @load_time
+    trucks[truck] = waiting[next].due + waiting[next].round_trip
+    waiting[next] = waiting[next].after_one()
+  }
+}
+
 // Chooses who gets the first truck, or none if it should wait. The bay has to be free, so
 // `supply.bay_free` is now, and that truck has to be at the plant.
 pub fn choose(demands: [Demand], supply: Supply) -> Demand? {
@@ -95,7 +131,8 @@ pub fn choose(demands: [Demand], supply: Supply) -> Demand? {
     if demand.due <= supply.bay_free and demand.earliest <= supply.bay_free {
       if demand.is_under_way {
         result is some(chosen) and chosen.is_under_way
-      } else if supply.after_one().covers(demands) {
+      } else if supply.after_one().covers(demands)
+          and supply.keeps_up(demands, Demand { ..demand, due: supply.bay_free }) {
         result is not none
       }
     }
@@ -112,5 +149,6 @@ pub fn choose(demands: [Demand], supply: Supply) -> Demand? {
   if not supply.after_one().covers(demands) { return none }
   demands
     .filter(demand => not demand.is_under_way and max(demand.due, demand.earliest) <= now)
+    .filter(demand => supply.keeps_up(demands, Demand { ..demand, due: now }))
     .min_by(demand => demand.due)
 }

@@ -1,7 +1,15 @@
 import ./samples { minute }
 
 fn running(pour: Size, due: Int) -> Demand {
-  Demand { pour, is_under_way: true, due: minute(due), earliest: minute(-60) }
+  Demand {
+    pour,
+    is_under_way: true,
+    due: minute(due),
+    earliest: minute(-60),
+    loads: 1,
+    interval: 10m,
+    round_trip: 60m,
+  }
 }
 
 fn starting(pour: Size, due: Int) -> Demand { Demand { ..running(pour, due), is_under_way: false } }
@@ -46,4 +54,20 @@ test "of pours that fall due together, the first is loaded early" {
 
 test "a load isn't made so early that it would be too old by its turn" {
   expect chosen([Demand { ..running(0, 0), earliest: minute(1) }], [0]) is none
+}
+
+test "a new pour waits if its second load would take the truck that another is counting on" {
+  demands = [Demand { ..starting(0, 0), loads: 2 }, running(1, 20)]
+  expect chosen(demands, [0, 0]) is none
+  expect chosen(demands, [0, 0, 20]) == 0
+}
+
+test "two long pours only run together if there are trucks for both" {
+  demands = [Demand { ..starting(0, 0), loads: 50 }, Demand { ..running(1, 5), loads: 50 }]
+  expect chosen(demands, List.filled(11, 0)) is none
+  expect chosen(demands, List.filled(12, 0)) == 0
+}
+
+test "with nothing under way, a pour starts however few trucks there are" {
+  expect chosen([Demand { ..starting(0, 0), loads: 50 }], [0]) == 0
 }

@@ -26,6 +26,12 @@ pub fn Fleet.has_truck_at_plant(self) -> Bool {
   @trucks.any((_, truck) => truck.whereabouts is :at_plant(_))
 }
 
+// Returns none if no truck is on duty.
+pub fn Fleet.mean_capacity(self) -> Volume? {
+  if @trucks.is_empty() { return none }
+  @trucks.values().sum(truck => truck.capacity).div(@trucks.size, :half_even)
+}
+
 // Takes the truck that has waited longest at the plant, and returns its name and capacity.
 pub fn Fleet.take_next(edit self) -> (Name, Volume) {
   waiting = @trucks.filter_map((name, truck) => {

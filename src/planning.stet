@@ -80,6 +80,7 @@ fn Dispatcher.age_limit(self, pour: Pour) -> Minutes {
 
 // The pours that need another load, and when.
 fn Dispatcher.demands(self, round: Round) -> List<Demand> {
+  capacity = @fleet.mean_capacity()
   var demands = List<Demand>()
   for index, pour in @pours {
     if pour.status is not :active { continue }
@@ -91,11 +92,16 @@ fn Dispatcher.demands(self, round: Round) -> List<Demand> {
 
     dry_at = Forecast(pour, pour.ledger.loads, round.now).dry_at
     last_chance = dry_at - 1m * drive - round.load_time
+    volume = capacity else pour.ledger.ordered
+    interval = pour.pace.time_for(volume)
     demands.push(Demand {
       pour: index,
       is_under_way: pour.has_begun(),
       due: last_chance - bay.margin,
       earliest: min(dry_at - 1m * age_limit + bay.margin, last_chance),
+      loads: pour.ledger.room().units.ceil_div(volume.units),
+      interval,
+      round_trip: round.load_time + 2m * drive + bay.margin + interval,
     })
   }
 
