@@ -1,4 +1,6 @@
 // Decides which pour gets the loading bay and the next truck.
+import ./fleet { Incoming }
+import ./units { CubicMeters, Volume }
 
 // How long before it's needed a load is meant to arrive, to allow for traffic.
 pub const margin = 5m
@@ -9,30 +11,41 @@ const lookahead = 4h
 // A pour that needs another load, which has to go into the bay by `due` to arrive with its margin.
 // One that went in before `earliest` would be too old by its turn at the site.
 //
-// It needs about `loads` in all, one every `interval`, and each keeps a truck for `round_trip`.
+// `room` is what it still needs, and `journey` is the drive there and back.
 pub data Demand {
   pour: Size,
   is_under_way: Bool,
   due: Moment,
   earliest: Moment,
-  loads: Int,
-  interval: Duration,
-  round_trip: Duration,
+  room: CubicMeters,
+  time_per_m3: Duration,
+  journey: Duration,
 }
 
-pub fn Demand.after_one(self) -> Demand {
-  Demand { ..self, due: @due + @interval, loads: @loads - 1 }
+// The more urgent pour goes first, and then the older order. The lookahead has to break ties as the
+// bay will, or it would try out a different day.
+fn Demand.rank(self) -> (Moment, Size) { (@due, @pour) }
+
+// What the pour will need once it has been given a truck of this size.
+fn Demand.after(self, capacity: Volume) -> Demand {
+  volume = min(capacity, @room)
+  Demand {
+    ..self,
+    is_under_way: true,
+    due: @due + @time_per_m3 * volume.units / 100,
+    room: @room - volume,
+  }
 }
 
-// `trucks` has the time that each truck is expected at the plant, soonest first.
-pub data Supply { bay_free: Moment, load_time: Duration, trucks: List<Moment> }
+// `trucks` are in the order that they came to the plant, or are expected to.
+pub data Supply { bay_free: Moment, load_time: Duration, trucks: List<Incoming> }
   where load_time >= 0s
 
 // Whether these can be the times that the trucks go into the bay: each once it's back, and one at a
 // time.
 pub spec fn Supply.allows(self, slots: [Moment]) -> Bool {
   slots.size == @trucks.size and every k in 0..slots.size {
-    slots[k] >= @trucks[k]
+    slots[k] >= @trucks[k].back
       and slots[k] >= if k == 0 { @bay_free } else { slots[k - 1] + @load_time }
   }
 }
@@ -43,14 +56,14 @@ pub fn Supply.slots(self) -> List<Moment> {
   claim every slot in result { slot >= @bay_free }
 
   var slots = List<Moment>()
-  for k, back in @trucks {
+  for k, truck in @trucks {
     invariant slots.size == k and every slot in slots { slot >= @bay_free }
     invariant every j in 0..k {
-      slots[j] >= @trucks[j]
+      slots[j] >= @trucks[j].back
         and slots[j] >= if j == 0 { @bay_free } else { slots[j - 1] + @load_time }
     }
 
-    slots.push(max(back, if k == 0 { @bay_free } else { slots[k - 1] + @load_time }))
+    slots.push(max(truck.back, if k == 0 { @bay_free } else { slots[k - 1] + @load_time }))
   }
 
   slots
@@ -73,14 +86,14 @@ pub fn under_way(demands: [Demand]) -> List<Demand> {
 
   claim every demand in result { demand.is_under_way and demands.has(demand) }
 
-  demands.filter(demand => demand.is_under_way).sorted_by(demand => demand.due)
+  demands.filter(demand => demand.is_under_way).sorted_by(demand => demand.rank())
 }
 
 // Whether each pour under way can have a truck and a turn in the bay of its own by when it's due.
 pub fn Supply.covers(self, demands: [Demand]) -> Bool {
   claim if result { @trucks.size >= demands.count(demand => demand.is_under_way) }
   claim if result {
-    every k, demand in under_way(demands) { @trucks[k] <= demand.due }
+    every k, demand in under_way(demands) { @trucks[k].back <= demand.due }
   }
 
   slots = @slots()
@@ -88,23 +101,33 @@ pub fn Supply.covers(self, demands: [Demand]) -> Bool {
   slots.size >= running.size and every k in 0..running.size { slots[k] <= running[k].due }
 }
 
+// Plays the coming hours forward, and returns whether every load of these pours would be on time.
+fn Supply.can_feed(self, demands: [Demand]) -> Bool {
+  var waiting = copy demands, trucks = copy @trucks, bay_free = @bay_free
+  loop {
+    waiting.retain(demand => demand.room > 0 and demand.due <= @bay_free + lookahead)
+    edit next = waiting.min_by(demand => demand.rank()) else return true
+    edit truck = trucks.min_by(truck => truck.rank()) else return false
+    slot = max(bay_free, truck.back)
+    if next.is_under_way and slot > next.due { return false }
+
+    // A first load may be late. It's then poured as it arrives, with no margin to wait out.
+    next.due = max(next.due, slot - margin)
+    bay_free = slot + @load_time
+    next = next.after(truck.capacity)
+    truck.back = next.due + @load_time + margin + next.journey
+  }
+}
+
 // Whether the plant could feed a new pour beside those under way. Covering their next loads isn't
 // enough, since the new pour's second load could take a truck that was meant for one of them.
 pub fn Supply.keeps_up(self, demands: [Demand], newcomer: Demand) -> Bool {
-  var waiting = under_way(demands) + [newcomer], trucks = copy @trucks, bay_free = @bay_free
-  loop {
-    waiting.retain(demand => demand.loads > 0 and demand.due <= @bay_free + lookahead)
-    if not waiting.any(demand => demand.is_under_way) { return true }
+  running = under_way(demands)
+  if @can_feed(running + [newcomer]) { return true }
 
-    next = waiting.find_min_by(demand => demand.due) else panic("a pour is waiting")
-    truck = trucks.find_min_by(back => back) else return false
-    slot = max(bay_free, trucks[truck])
-    if slot > waiting[next].due { return false }
-
-    bay_free = slot + @load_time
-    trucks[truck] = waiting[next].due + waiting[next].round_trip
-    waiting[next] = waiting[next].after_one()
-  }
+  // A pour that's too much for the whole fleet gains nothing by waiting, once it has no rivals.
+  all_back = @trucks.map(truck => Incoming { ..truck, back: min(truck.back, @bay_free) })
+  running.is_empty() and not Supply { ..self, trucks: all_back }.can_feed([newcomer])
 }
 
 // Chooses who gets the first truck, or none if it should wait. The bay has to be free, so
@@ -121,7 +144,7 @@ pub fn choose(demands: [Demand], supply: Supply) -> Demand? {
   claim if result is some(chosen) and not chosen.is_under_way {
     every demand in demands {
       if demand.is_under_way {
-        any back in supply.trucks[1..] { back <= demand.due }
+        any truck in supply.trucks[1..] { truck.back <= demand.due }
       }
     }
   }
@@ -131,8 +154,7 @@ pub fn choose(demands: [Demand], supply: Supply) -> Demand? {
     if demand.due <= supply.bay_free and demand.earliest <= supply.bay_free {
       if demand.is_under_way {
         result is some(chosen) and chosen.is_under_way
-      } else if supply.after_one().covers(demands)
-          and supply.keeps_up(demands, Demand { ..demand, due: supply.bay_free }) {
+      } else if supply.after_one().covers(demands) and supply.keeps_up(demands, demand) {
         result is not none
       }
     }
@@ -149,6 +171,6 @@ pub fn choose(demands: [Demand], supply: Supply) -> Demand? {
   if not supply.after_one().covers(demands) { return none }
   demands
     .filter(demand => not demand.is_under_way and max(demand.due, demand.earliest) <= now)
-    .filter(demand => supply.keeps_up(demands, Demand { ..demand, due: now }))
+    .filter(demand => supply.keeps_up(demands, demand))
     .min_by(demand => demand.due)
 }

@@ -6,17 +6,21 @@ fn running(pour: Size, due: Int) -> Demand {
     is_under_way: true,
     due: minute(due),
     earliest: minute(-60),
-    loads: 1,
-    interval: 10m,
-    round_trip: 60m,
+    room: 10,
+    time_per_m3: 1m,
+    journey: 40m,
   }
 }
 
 fn starting(pour: Size, due: Int) -> Demand { Demand { ..running(pour, due), is_under_way: false } }
 
-// It's minute 0, a load takes 5 minutes, and the trucks are back at these minutes.
+// It's minute 0, a load takes 5 minutes, and the trucks hold 10 m3 and are back at these minutes.
 fn chosen(demands: [Demand], trucks: [Int]) -> Size? {
-  choose(demands, Supply { bay_free: minute(0), load_time: 5m, trucks: trucks.map(minute) })?.pour
+  choose(demands, Supply {
+    bay_free: minute(0),
+    load_time: 5m,
+    trucks: trucks.map(back => Incoming { back: minute(back), capacity: 10 }),
+  })?.pour
 }
 
 test "nothing is loaded before it's due" {
@@ -57,17 +61,23 @@ test "a load isn't made so early that it would be too old by its turn" {
 }
 
 test "a new pour waits if its second load would take the truck that another is counting on" {
-  demands = [Demand { ..starting(0, 0), loads: 2 }, running(1, 20)]
+  demands = [Demand { ..starting(0, 0), room: 20 }, running(1, 20)]
   expect chosen(demands, [0, 0]) is none
   expect chosen(demands, [0, 0, 20]) == 0
 }
 
 test "two long pours only run together if there are trucks for both" {
-  demands = [Demand { ..starting(0, 0), loads: 50 }, Demand { ..running(1, 5), loads: 50 }]
+  demands = [Demand { ..starting(0, 0), room: 500 }, Demand { ..running(1, 5), room: 500 }]
   expect chosen(demands, List.filled(11, 0)) is none
   expect chosen(demands, List.filled(12, 0)) == 0
 }
 
-test "with nothing under way, a pour starts however few trucks there are" {
-  expect chosen([Demand { ..starting(0, 0), loads: 50 }], [0]) == 0
+test "a new pour waits for the trucks that it needs to come back" {
+  demands = [Demand { ..starting(0, 0), room: 20 }]
+  expect chosen(demands, [0, 11]) is none
+  expect chosen(demands, [0, 10]) == 0
+}
+
+test "with nothing under way, a pour starts even if the whole fleet is too small for it" {
+  expect chosen([Demand { ..starting(0, 0), room: 500 }], [0]) == 0
 }

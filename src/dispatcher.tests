@@ -286,9 +286,9 @@ test "a load that would get too old in a slow site's line is offered elsewhere" 
 test "a redirected load doesn't start a new pour while one under way would run dry" {
   var desk = with_load_at_a()
   _ = desk.ready("T2")
-  _ = desk.order("running", 16, start: 0, mix: "C40")
-  _ = desk.order("B", 8, start: 80, more: near_a)
-  expect desk.of_order("stopped", "A") == ""
+  _ = desk.of_order("stopped", "A")
+  expect desk.order("running", 16, start: 0, mix: "C40") == "load 2: 8.00 in T2 for running"
+  expect desk.order("B", 8, start: 80, more: near_a) == ""
   expect desk.ready("T3") == "offer 1 to B by 31"
 }
 

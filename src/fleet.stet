@@ -2,6 +2,14 @@
 import bytes { Bytes }
 import ./units { Name, Volume }
 
+const longest_overdue = 30m
+
+// A truck that's at the plant, or is expected there.
+pub data Incoming { back: Moment, capacity: Volume }
+
+// Trucks are loaded in the order that they came, and the larger first if they came together.
+pub fn Incoming.rank(self) -> (Moment, Int) { (@back, -@capacity.units) }
+
 // An empty truck that's `away` has no known time of return.
 type Whereabouts = at_plant(since: Moment) | away | returning(expected: Moment)
 
@@ -26,21 +34,19 @@ pub fn Fleet.has_truck_at_plant(self) -> Bool {
   @trucks.any((_, truck) => truck.whereabouts is :at_plant(_))
 }
 
-// Returns none if no truck is on duty.
-pub fn Fleet.mean_capacity(self) -> Volume? {
-  if @trucks.is_empty() { return none }
-  @trucks.values().sum(truck => truck.capacity).div(@trucks.size, :half_even)
-}
-
 // Takes the truck that has waited longest at the plant, and returns its name and capacity.
 pub fn Fleet.take_next(edit self) -> (Name, Volume) {
   waiting = @trucks.filter_map((name, truck) => {
-    if truck.whereabouts is :at_plant(since) { (since, copy name, truck.capacity) } else { none }
+    if truck.whereabouts is :at_plant(since) {
+      (copy name, Incoming { back: since, capacity: truck.capacity })
+    } else {
+      none
+    }
   })
 
-  (_, name, capacity) = waiting.min_by(((since, _, _)) => since) else panic("a truck is waiting")
+  (name, next) = waiting.min_by(((_, truck)) => truck.rank()) else panic("a truck is waiting")
   @set(name, :away)
-  (name, capacity)
+  (name, next.capacity)
 }
 
 pub fn Fleet.expect_back(edit self, name: Name, expected: Moment) {
@@ -52,12 +58,22 @@ fn Fleet.set(edit self, name: Name, whereabouts: Whereabouts) {
   truck.whereabouts = whereabouts
 }
 
-// When each empty truck can be at the plant. One that's overdue is taken to be as late again, so
-// that the plan relies on it less and less.
-pub fn Fleet.empty_trucks(self, now: Moment) -> List<Moment> {
-  @trucks.filter_map((_, truck) => match truck.whereabouts {
-    :at_plant(_) => now
-    :away => none
-    :returning(expected) => now + (expected - now).abs()
+// Returns a truck that has a load, as one that will be back at this time.
+pub fn Fleet.incoming(self, name: Name, back: Moment) -> Incoming {
+  truck = @trucks.get(name) else panic("a truck can't sign off while it has a load")
+  Incoming { back, capacity: truck.capacity }
+}
+
+// When each empty truck came to the plant, or will. One that's overdue is taken to be as late
+// again, and in the end isn't counted on at all.
+pub fn Fleet.empty_trucks(self, now: Moment) -> List<Incoming> {
+  @trucks.filter_map((_, truck) => {
+    back = match truck.whereabouts {
+      :at_plant(since) => min(since, now)
+      :returning(expected) if now <= expected + longest_overdue => now + (expected - now).abs()
+      :returning(_) | :away => return none
+    }
+
+    Incoming { back, capacity: truck.capacity }
   })
 }

@@ -1,10 +1,10 @@
 // Plays a site's line of trucks forward at its pace, to see when it will need more concrete.
 import ./ledger { Load }
 import ./pour { Pour }
-import ./units { CubicMeters }
+import ./units { CubicMeters, Name }
 
 // A load that the site is expected to pour, and when its truck will be empty.
-pub data Turn { load: Int, ends: Moment }
+pub data Turn { load: Int, truck: Name, ends: Moment }
 
 // A time without concrete, which comes once `after` has been poured. It has no `until` if no load
 // is in sight.
@@ -51,7 +51,7 @@ pub fn Forecast.new(pour: Pour, loads: [Load], now: Moment) -> Forecast {
     }
 
     forecast.dry_at = max(starts + pour.pace.time_for(load.volume), now)
-    forecast.turns.push(Turn { load: load.number, ends: forecast.dry_at })
+    forecast.turns.push(Turn { load: load.number, truck: load.truck, ends: forecast.dry_at })
     forecast.poured += load.volume
   }
 

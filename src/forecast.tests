@@ -20,7 +20,7 @@ fn forecast_at(pour: Pour, now: Int) -> Forecast { Forecast(pour, pour.ledger.lo
 
 test "trucks are poured in the order that they arrive, and not before the start" {
   forecast = forecast_at(pour_with([5, 0]), 10)
-  expect forecast.turns == [Turn { load: 2, ends: minute(40) }, Turn { load: 1, ends: minute(50) }]
+  expect forecast.turns.map(turn => (turn.load, turn.ends)) == [(2, minute(40)), (1, minute(50))]
   expect forecast.gaps.is_empty() and forecast.dry_at == minute(50)
 }
 

@@ -36,18 +36,28 @@ fn Dispatcher.redirection(self, from: Size, at: Size, to: Size, round: Round) ->
   trip = try giver.ledger.trip_for(at, taker.ledger, round.now)
   load = giver.ledger.loads[at]
   if not is_spare(giver, load, round.now) { return none }
-  if not would_pour(taker, Load { ..load, stage: :driving(trip) }, round.now) { return none }
-  if not taker.has_begun() and not @can_start_with_spare_load(to, round) { return none }
+  moved = Load { ..load, stage: :driving(trip) }
+  if not would_pour(taker, moved, round.now) { return none }
+  if not taker.has_begun() and not @can_start_with(to, moved, round) { return none }
   trip
 }
 
-fn Dispatcher.can_start_with_spare_load(self, pour: Size, round: Round) -> Bool {
+fn Dispatcher.can_start_with(self, index: Size, load: Load, round: Round) -> Bool {
   (demands, supply) = (@demands(round), @supply(round))
   if not supply.covers(demands) { return false }
 
   // A pour that's out of the plant's reach has no demand, and takes no trucks from the others.
-  first = demands.first_where(demand => demand.pour == pour) else return true
-  supply.keeps_up(demands, Demand { ..first, due: max(first.due, round.now) }.after_one())
+  first = demands.first_where(demand => demand.pour == index) else return true
+  pour = @pours[index]
+  lasts = Forecast(pour, [load], round.now).dry_at - pour.free_since
+  rest = Demand {
+    ..first,
+    is_under_way: true,
+    due: first.due + lasts,
+    room: first.room - load.volume,
+  }
+
+  supply.keeps_up(demands, rest)
 }
 
 // Returns the positions of the load and of the pour that would take it, if the offer is still good.

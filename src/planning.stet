@@ -80,7 +80,6 @@ fn Dispatcher.age_limit(self, pour: Pour) -> Minutes {
 
 // The pours that need another load, and when.
 fn Dispatcher.demands(self, round: Round) -> List<Demand> {
-  capacity = @fleet.mean_capacity()
   var demands = List<Demand>()
   for index, pour in @pours {
     if pour.status is not :active { continue }
@@ -92,16 +91,14 @@ fn Dispatcher.demands(self, round: Round) -> List<Demand> {
 
     dry_at = Forecast(pour, pour.ledger.loads, round.now).dry_at
     last_chance = dry_at - 1m * drive - round.load_time
-    volume = capacity else pour.ledger.ordered
-    interval = pour.pace.time_for(volume)
     demands.push(Demand {
       pour: index,
       is_under_way: pour.has_begun(),
       due: last_chance - bay.margin,
       earliest: min(dry_at - 1m * age_limit + bay.margin, last_chance),
-      loads: pour.ledger.room().units.ceil_div(volume.units),
-      interval,
-      round_trip: round.load_time + 2m * drive + bay.margin + interval,
+      room: pour.ledger.room(),
+      time_per_m3: pour.pace.time_for(1),
+      journey: 2m * drive,
     })
   }
 
@@ -114,12 +111,12 @@ fn Dispatcher.supply(self, round: Round) -> Supply {
   for pour in @pours {
     if pour.status is not :active { continue }
     for turn in Forecast(pour, pour.ledger.loads, round.now).turns {
-      trucks.push(turn.ends + 1m * pour.ledger.site.drive)
+      trucks.push(@fleet.incoming(turn.truck, turn.ends + 1m * pour.ledger.site.drive))
     }
   }
 
   bay_free = max(@bay_busy_until() else round.now, round.now)
-  Supply { bay_free, load_time: round.load_time, trucks: trucks.sorted() }
+  Supply { bay_free, load_time: round.load_time, trucks: trucks.sorted_by(truck => truck.rank()) }
 }
 
 fn Dispatcher.complete_pours(edit self, edit round: Round) {

@@ -1,0 +1,98 @@
+// Whole days of work, in a town that checks the rules at every instruction.
+import random
+import ./town { Job, Town }
+
+fn some_jobs(edit rng: random.Rng) -> List<Job> {
+  var jobs = List<Job>()
+  for _ in 0..2 + rng.below(4) {
+    placed = rng.below(120)
+    jobs.push(Job {
+      mix: if rng.below(4) == 0 { "C40" } else { "C30" },
+      m3: 1 + rng.below(90),
+      drive: 3 + rng.below(25),
+      placed,
+      start: placed + rng.below(60),
+    })
+  }
+
+  jobs
+}
+
+test "whatever goes wrong, the rules hold and every order is delivered" (seed: u64) {
+  var rng = random.new(seed)
+  var jobs = some_jobs(edit rng)
+  for edit job in jobs {
+    job.minutes_per_m3 = 1 + rng.below(5)
+    stops = job.start + rng.below(90)
+    job.stop = (stops, stops + 1 + rng.below(150))
+    job.reports_stop = rng.below(3) > 0
+  }
+
+  var town = Town(jobs, 1 + rng.below(14), mishap_percent: 20, seed: seed)
+  town.work()
+}
+
+// Eight trucks are enough for any one of these pours, but seldom for two.
+test "when all goes to plan, starting a pour never runs another dry" (seed: u64) {
+  var rng = random.new(seed)
+  var town = Town(some_jobs(edit rng), 8 + rng.below(6))
+  town.work()
+  expect town.jobs.all(job => job.dry_minutes == 0) and town.wasted == 0
+}
+
+// The first pour used to start while the trucks that it needed were still at the last three, and
+// the second was planned as if all trucks were the same size.
+test "a pour doesn't start until there are trucks to keep it going" {
+  var town = Town(
+    [
+      Job { m3: 85, drive: 19, placed: 96, start: 128 },
+      Job { m3: 70, drive: 19, placed: 105, start: 149 },
+      Job { m3: 26, drive: 26, placed: 55, start: 76 },
+      Job { m3: 19, drive: 27, placed: 59, start: 92 },
+      Job { m3: 14, drive: 5, placed: 59, start: 69 },
+    ],
+    8,
+  )
+  town.work()
+  expect town.jobs.all(job => job.dry_minutes == 0)
+}
+
+test "a pour that starts late needs its second truck sooner" {
+  var town = Town(
+    [
+      Job { m3: 23, drive: 23, placed: 61, start: 89 },
+      Job { m3: 38, drive: 24, placed: 65, start: 79 },
+    ],
+    8,
+  )
+  town.work()
+  expect town.jobs.all(job => job.dry_minutes == 0)
+}
+
+test "pours that fall due together are tried out in the order that they'll be loaded" {
+  var rng = random.new(1000)
+  var town = Town(some_jobs(edit rng), 9)
+  town.work()
+  expect town.jobs.all(job => job.dry_minutes == 0)
+}
+
+test "a site at half the pace that it ordered has no gap, no waste and no long line" {
+  var town = Town([Job { m3: 200, drive: 15, start: 30, minutes_per_m3: 4 }], 12)
+  town.work()
+  expect (town.jobs[0].dry_minutes, town.wasted) == (0, 0)
+  expect town.longest_wait < 60
+}
+
+test "a site at twice the pace that it ordered only waits until its pace is known" {
+  var town = Town([Job { m3: 400, drive: 15, start: 30, minutes_per_m3: 1 }], 12)
+  town.work()
+  expect town.jobs[0].dry_minutes <= 15 and town.wasted == 0
+}
+
+test "a long stop wastes nothing if another site has the same mix" {
+  (mix, is_saved) = each(("C30", true), ("C40", false))
+  stopping = Job { m3: 100, drive: 10, start: 20, stop: (60, 200) }
+  var town = Town([stopping, Job { mix, m3: 150, drive: 12, start: 30 }], 12)
+  town.work()
+  expect (town.wasted == 0) == is_saved and (town.redirected > 0) == is_saved
+}
