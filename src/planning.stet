@@ -59,6 +59,8 @@ fn Dispatcher.assign_bay(edit self, edit round: Round) {
   age_limit = 1m * @age_limit(@pours[chosen.pour])
   @loads_made += 1
   edit pour = @pours[chosen.pour]
+
+  // allow(slow-guard): it adds up one order's loads, once for each truck that is loaded.
   load = pour.ledger.start_load(@loads_made, truck, capacity, round.now, round.load_time, age_limit)
   round.say(:load(LoadTruck(pour.order, load)))
 }

@@ -1,0 +1,68 @@
+// Reports in any order, with extreme values, as confused people and broken devices would send them.
+import bytes
+import json
+import random
+import ./dispatcher { Dispatcher, Round }
+import ./samples { minute }
+
+fn pick(edit rng: random.Rng, choices: Str) -> Text {
+  words = choices.words().list()
+  copy words[rng.below(words.size)]
+}
+
+fn any_report(edit rng: random.Rng, latest_load: Int) -> Text {
+  name = pick(edit rng, "A B C")
+  order = "'order':'{name}'"
+  load = "'load':{latest_load - rng.below(3)}"
+  m3 = pick(edit rng, "0.01 3 8 8 20 20 1000000")
+  minutes = pick(edit rng, "1 10 20 90 1440")
+  time = pick(edit rng, "0001-01-01 2027-01-07 2027-01-07 9999-12-31") + "T08:30:00Z"
+  kind = pick(
+    edit rng,
+    "mix order order amend ready ready off loaded loaded loaded arrived unloading unloaded unloaded delayed dumped stopped resumed closed accept accept decline",
+  )
+  fields = match kind[..] {
+    "mix" => "'mix':'C30','age_limit_minutes':{pick(edit rng, "1 45 90 1440")}"
+    "order" => "{order},'site':'{name}','mix':'C30','m3':{m3},'drive_minutes':{minutes},"
+      + "'m3_per_hour':{pick(edit rng, "0.01 30 30 1000000")},'start':'{time}'"
+    "amend" => "{order},'m3':{m3}"
+    "ready" => "'truck':'{name}','m3':{m3}"
+    "off" => "'truck':'{name}'"
+    "loaded" | "dumped" => load
+    "delayed" => "{load},'minutes_to_go':{minutes}"
+    "unloading" if rng.below(3) == 0 => "{load},{order},'at':'{time}'"
+    "unloaded" => "{load},{order},'left_m3':{pick(edit rng, "0 0 2.5 1000000")}"
+    "stopped" | "resumed" | "closed" => order
+    else => "{load},{order}"
+  }
+
+  "\{'type':'{kind}',{fields}}".replace("'", "\"")
+}
+
+fn lines(round: Round) -> List<Text> { round.notices.map(notice => notice.line(1, round.now)) }
+
+test "no reports can break the worker, and one that's refused changes nothing" (seed: u64) {
+  var rng = random.new(seed), dispatcher = Dispatcher(), now = 0, latest_load = 0
+  for _ in 0..300 {
+    // The clock can be behind after a restart.
+    now += rng.below(5) - 1
+    report = any_report(edit rng, latest_load)
+
+    // A worker that has restarted has to do just the same.
+    var restarted =
+      bytes.try_decode<Dispatcher>(bytes.encode(dispatcher)) else panic("it's unreadable")
+    var round = Round { now: minute(now), load_time: 5m }
+    var other = copy round
+    dispatcher.run([concat([report])], edit round)
+    is_refused = round.notices[0] is :refused(_)
+    restarted.run(if is_refused { List<List<u8>>() } else { [concat([report])] }, edit other)
+    expect bytes.encode(restarted) == bytes.encode(dispatcher)
+    expect lines(other) == lines(round)[if is_refused { 1 } else { 0 }..]
+
+    for line in lines(round) { expect json.parse(line) succeeds }
+    for notice in round.notices {
+      if notice is :load(made) { latest_load = made.load }
+      if notice is :send(send) { expect round.now <= send.arrives <= send.use_by }
+    }
+  }
+}
