@@ -15,3 +15,23 @@
 5. The bay loads one truck at a time, and a truck carries one load at a time.
 6. No concrete goes missing: all that's loaded is in a truck, or is logged as delivered or as waste.
 7. A crash loses nothing that the worker has acknowledged, and nothing is logged twice.
+
+## Other rules
+- A site's pace is the one in its order until a load has been timed, and then that of its last three loads. Changing trucks counts toward it. Waiting for a truck doesn't, and nor does a load that a stop interrupted, or one faster than 10 seconds a cubic meter.
+- A load is timed to arrive 5 minutes before it's needed. Among pours under way, the one that's due first gets the truck, and the truck that has waited longest goes first.
+- A new pour also waits for trucks that it would need and that are still out. If even the whole fleet couldn't keep up with it, it starts once no other pour needs trucks.
+- A returning truck that's over 30 minutes late isn't counted on until it reports.
+- An order is refused if loading and the drive take longer than its mix's age limit. If a mix's limit is cut below that later, the order gets no more loads from the plant.
+- An order can't be amended below what's delivered and on the way. Close it instead.
+- A site has stalled when it leaves a truck standing, or overruns with one, by 15 minutes or a load's time, whichever is longer. It's treated as stopped until it reports `unloading`, `unloaded` or `resumed`.
+- When a site stops, trucks on the road drive on unless another site takes them, and one that's still at the plant waits there.
+- A load is offered to one site at a time, for 3 minutes: pours under way first, and of those the one that will run dry soonest. A site that declines or doesn't answer isn't offered that load again.
+- Sites with no `nearby` time are joined by way of the plant. A truck on the road is taken to turn back or to drive on, whichever is quicker.
+- A load is dumped before its limit if its driver would arrive too late, or if its own site can't have it and no other could.
+- A load that's to be dumped counts against its order until it's reported `dumped` or `unloaded`, and a truck can't report `ready` or `off` until then.
+- A report from a site that has lost the load to another is refused. If that site did pour it, the office has to amend its order.
+- A gap is logged once, even if its times change.
+- A completed order is forgotten after a day. Until then it can be topped up, unless it was closed, and its name can't be used again.
+- After a crash, an instruction that's too late to follow is logged but isn't printed again.
+- The worker follows the clock forward, but while it runs, setting the clock back has no effect.
+- A volume is at most 1,000,000 m3, and a number of minutes at most 1,440.
