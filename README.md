@@ -56,7 +56,7 @@ NOTES.md has the rules, and the choices that were made where the specification i
 ## What's proved
 - No `send` has an arrival after the load's age limit, and redirecting a load doesn't extend that limit. From the plant, the arrival is the order's drive time from now. The drive times of other trips are only tested.
 - An order's deliveries and the loads on its way never add up to more than was ordered, and those loads are all of its mix. Matching a report to its load is only tested.
-- The bay's choice, or an offer, only goes to a new pour if the pours under way have enough other trucks and turns in the bay for their next loads. The bay doesn't choose a new pour, or none, over one under way that's due and could pour the load in time. Forecasting when pours are due and trucks are back is only tested.
+- The bay's choice, or an offer, only goes to a new pour if the pours under way have enough other trucks and turns in the bay for their next loads. When a pour under way is due, and could pour a fresh load in time, the choice is always a pour under way. Forecasting when pours are due and trucks are back is only tested.
 - Delivering, dumping and redirecting a load neither lose concrete from the accounts nor add any.
 - A round's notices aren't printed until a save and a sync of the log have succeeded.
 

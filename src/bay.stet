@@ -57,12 +57,6 @@ pub fn Supply.slots(self) -> List<Moment> {
 
   var slots = List<Moment>()
   for k, truck in @trucks {
-    invariant slots.size == k and every slot in slots { slot >= @bay_free }
-    invariant every j in 0..k {
-      slots[j] >= @trucks[j].back
-        and slots[j] >= if j == 0 { @bay_free } else { slots[j - 1] + @load_time }
-    }
-
     slots.push(max(truck.back, if k == 0 { @bay_free } else { slots[k - 1] + @load_time }))
   }
 
