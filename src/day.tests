@@ -80,7 +80,7 @@ test "a site at half the pace that it ordered has no gap, no waste and no long l
   var town = Town([Job { m3: 200, drive: 15, start: 30, minutes_per_m3: 4 }], 12)
   town.work()
   expect (town.jobs[0].dry_minutes, town.wasted) == (0, 0)
-  expect town.longest_wait < 60
+  expect town.longest_wait() < 60
 }
 
 test "a site at twice the pace that it ordered only waits until its pace is known" {

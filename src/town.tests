@@ -6,22 +6,44 @@ import ./dispatcher { Dispatcher, Round }
 import ./notices { LoadTruck, Notice, Send }
 import ./samples { minute }
 
-const load_minutes = 3
-const age_limit = 90
+// Every other truck holds 8 m3, and the rest `small_m3`. C30 is good for 90 minutes.
+pub data Plant { load_minutes: Int = 3, small_m3: Int = 6, c40_minutes: Int = 90 }
 
-// Volumes are in whole cubic meters. The order says that a cubic meter takes 2 minutes, and it
-// really takes `minutes_per_m3`. The site does nothing in the minutes of `stop`.
+fn Plant.capacity(self, truck: Int) -> Int {
+  if truck % 2 == 0 { 8 } else { @small_m3 }
+}
+
+fn Plant.age_limit(self, mix: Str) -> Int {
+  if mix == "C40" { @c40_minutes } else { 90 }
+}
+
+// Volumes are in whole cubic meters. The site pours at the `m3_per_hour` in its order, unless it
+// really takes `minutes_per_m3`. It does nothing in the minutes of `stop`.
 pub data Job {
   mix: Text = "C30",
   m3: Int,
   drive: Int,
   placed: Int = 0,
   start: Int,
-  minutes_per_m3: Int = 2,
+  m3_per_hour: Int = 30,
+  minutes_per_m3: Int? = none,
   stop: (Int, Int) = (-1, -1),
   reports_stop: Bool = true,
   delivered: Int = 0,
   dry_minutes: Int = 0,  // after its first load and before its last
+  first_arrival: Int? = none,
+  waits: List<Int> = [],  // how long each truck stood at the site, which is the margin that it had
+  delays_logged: Int = 0,
+}
+
+fn Job.minutes_for(self, m3: Int) -> Int {
+  if @minutes_per_m3 is some(minutes) { return minutes * m3 }
+  expect 60 * m3 % @m3_per_hour == 0  // The town's clock has no seconds.
+  60 * m3 / @m3_per_hour
+}
+
+pub fn Job.minutes_late(self) -> Int {
+  max((@first_arrival else panic("the town has finished its work")) - @start, 0)
 }
 
 type Doing = loading | standing | driving | waiting | unloading | dumping | returning | parked
@@ -41,7 +63,7 @@ pub type Town {
   pub readonly jobs: List<Job>,
   pub readonly wasted: Int = 0,
   pub readonly redirected: Int = 0,
-  pub readonly longest_wait: Int = 0,
+  plant: Plant,
   trucks: List<Truck>,
   mishap_percent: Int,
   rng: random.Rng,
@@ -53,16 +75,23 @@ pub type Town {
 }
 
 // A mishap is a traffic jam, or an offer that's declined or ignored.
-pub fn Town.new(take jobs: List<Job>, trucks: Int, mishap_percent: Int = 0, seed: u64 = 0) -> Town {
+pub fn Town.new(
+  take jobs: List<Job>,
+  trucks: Int,
+  plant: Plant = Plant {},
+  mishap_percent: Int = 0,
+  seed: u64 = 0,
+) -> Town {
   var town = Town {
     jobs,
+    plant,
     trucks: List.filled(trucks, Truck {}),
     mishap_percent,
     rng: random.new(seed),
   }
 
   for mix in ["C30", "C40"] {
-    town.report("mix", "'mix':'{mix}','age_limit_minutes':{age_limit}")
+    town.report("mix", "'mix':'{mix}','age_limit_minutes':{plant.age_limit(mix)}")
   }
 
   town
@@ -84,6 +113,8 @@ pub fn Town.work(edit self) {
 
   expect @loaded == @jobs.sum(job => job.delivered) + @wasted
 }
+
+pub fn Town.longest_wait(self) -> Int { @jobs.flat_map(job => copy job.waits).max() else 0 }
 
 fn Town.report(edit self, kind: Str, fields: Str) {
   @reports.push(concat(["\{'type':'{kind}',{fields}}".replace("'", "\"")]))
@@ -109,9 +140,10 @@ fn Town.move_truck(edit self, index: Int) {
       @trucks[index].until = @now + minutes
     }
     :driving => {
-      expect @now <= truck.made + age_limit
+      expect @now <= truck.made + @plant.age_limit(truck.mix)
       @report_at_site("arrived", truck)
       @trucks[index].doing = :waiting
+      if @jobs[truck.job].first_arrival is none { @jobs[truck.job].first_arrival = @now }
     }
     :unloading => {
       @report_at_site("unloaded", truck)
@@ -124,7 +156,7 @@ fn Town.move_truck(edit self, index: Int) {
       @trucks[index] = Truck { until: @now + @jobs[truck.job].drive }
     }
     :returning => {
-      @report("ready", "'truck':'{index}','m3':{8 - 2 * (index % 2)}")
+      @report("ready", "'truck':'{index}','m3':{@plant.capacity(index)}")
       @trucks[index].doing = :parked
     }
     :standing | :waiting | :parked => {}
@@ -137,7 +169,8 @@ fn Town.work_site(edit self, index: Int) {
     @report(
       "order",
       "'order':'{index}','site':'{index}','mix':'{job.mix}','m3':{job.m3},"
-        + "'m3_per_hour':30,'drive_minutes':{job.drive},'start':'{minute(job.start)}'",
+        + "'m3_per_hour':{job.m3_per_hour},'drive_minutes':{job.drive},"
+        + "'start':'{minute(job.start)}'",
     )
   }
 
@@ -150,18 +183,18 @@ fn Town.work_site(edit self, index: Int) {
   next = @trucks.find_min_by(
     truck => (not (truck.job == index and truck.doing is :waiting), truck.until)
   )
-  if next is some(at) and is_here[at] and @now <= @trucks[at].made + age_limit {
-    @longest_wait = max(@longest_wait, @now - @trucks[at].until)
+  if next is some(at) and is_here[at] and @now <= @trucks[at].made + @plant.age_limit(job.mix) {
+    @jobs[index].waits.push(@now - @trucks[at].until)
     @report_at_site("unloading", @trucks[at])
     @trucks[at].doing = :unloading
-    @trucks[at].until = @now + job.minutes_per_m3 * @trucks[at].m3
+    @trucks[at].until = @now + job.minutes_for(@trucks[at].m3)
   } else if 0 < job.delivered < job.m3 {
     @jobs[index].dry_minutes += 1
   }
 }
 
 fn Town.exchange(edit self) {
-  var round = Round { now: minute(@now), load_time: 1m * load_minutes }
+  var round = Round { now: minute(@now), load_time: 1m * @plant.load_minutes }
   @dispatcher.run(replace(edit @reports, []), edit round)
   for notice in round.notices { @follow(notice) }
 }
@@ -182,6 +215,7 @@ fn Town.follow(edit self, notice: Notice) {
       edit truck = @trucks[number(dump.truck)]
       if truck.doing is not :unloading { (truck.doing, truck.until) = (:dumping, @now + 5) }
     }
+    :start_delayed(it) => @jobs[number(it.order)].delays_logged += 1
     :waste(waste) => @wasted += waste.m3.to_int(:down)
     :delivered(it) => expect it.total_m3.to_int(:down) == @jobs[number(it.order)].delivered
 
@@ -201,12 +235,12 @@ fn Town.start_loading(edit self, load: LoadTruck) {
   expect not @trucks.any(truck => truck.doing is :loading)
   index = number(load.truck)
   m3 = load.m3.to_int(:down)
-  expect @trucks[index].doing is :parked and m3 <= 8 - 2 * (index % 2)
+  expect @trucks[index].doing is :parked and m3 <= @plant.capacity(index)
 
   @loaded += m3
   @trucks[index] = Truck {
     doing: :loading,
-    until: @now + load_minutes,
+    until: @now + @plant.load_minutes,
     load: load.load,
     job: number(load.order),
     mix: load.mix,
@@ -221,7 +255,7 @@ fn Town.set_out(edit self, send: Send) {
   arrives = (send.arrives - minute(0)) / 1m
   expect truck.load == send.load and truck.doing is :standing | :driving | :waiting
   expect truck.mix == @jobs[job].mix
-  expect arrives <= truck.made + age_limit
+  expect arrives <= truck.made + @plant.age_limit(truck.mix)
 
   // All the town's roads go by the plant.
   if truck.doing is :standing { expect arrives == @now + @jobs[job].drive }
