@@ -1,4 +1,5 @@
 // When pours start, on days when all goes to plan.
+import random
 import ./town { Job, Plant, Town }
 
 const plant = Plant { load_minutes: 5, small_m3: 8 }
@@ -41,4 +42,71 @@ test "a pour waits if there are too few trucks, and that's logged once" {
 test "a pour waits if there's too little time in the bay, and that's logged once" {
   jobs = smooth_day([job(400, 60, 60), job(400, 60, 90)])
   expect jobs[1].minutes_late() > 15 and jobs[1].delays_logged == 1
+}
+
+// At each of these, a load of 6 or 8 m3 is poured in whole minutes.
+const paces = [6, 8, 10, 12, 15, 20, 24, 30, 40, 60]
+
+fn any_plant(edit rng: random.Rng) -> Plant {
+  Plant { load_minutes: 2 + rng.below(5), small_m3: 6 + 2 * rng.below(2) }
+}
+
+// A pour of up to this many hours, which is ordered at minute 0.
+fn any_job(edit rng: random.Rng, hours: Int, start: Int) -> Job {
+  m3_per_hour = paces[rng.below(paces.size)]
+  job(2 + 2 * rng.below(m3_per_hour * hours / 2), m3_per_hour, start, drive: 5 + rng.below(25))
+}
+
+// The most of the bay's time that the jobs can need together, which is with the small trucks.
+fn Plant.is_within(self, percent: Int, jobs: [Job]) -> Bool {
+  100 * @load_minutes * jobs.sum(it => it.m3_per_hour) <= percent * 60 * @small_m3
+}
+
+// Up to eight pours that need at most 90% of the bay, and start together or spread over two hours.
+// Some are ordered at the last moment.
+fn light_day(edit rng: random.Rng, works: Plant) -> List<Job> {
+  spread = [1, 10, 30, 120][rng.below(4)]
+  var jobs = List<Job>()
+  for _ in 0..20 {
+    var next = any_job(edit rng, 3, start: 100 + rng.below(spread))
+    if rng.below(4) == 0 { next.placed = next.start - rng.below(60) }
+    if jobs.size < 8 and works.is_within(90, jobs + [next]) { jobs.push(next) }
+  }
+
+  jobs
+}
+
+test "with trucks and bay time to spare, a pour booked ahead starts within 15 minutes" (seed: u64) {
+  var rng = random.new(seed)
+  works = any_plant(edit rng)
+  var town = Town(light_day(edit rng, works), 60, works)
+  town.work()
+  expect town.jobs.all(it => it.dry_minutes == 0) and town.wasted == 0
+  for it in town.jobs {
+    first_load = it.start - 5 - it.drive - works.load_minutes
+    if it.placed <= first_load - 60 { expect it.minutes_late() <= 15 }
+
+    // One that's ordered late has no promise, but doesn't wait for the others to finish either.
+    expect it.minutes_late() <= 90
+  }
+}
+
+// Any one of these pours could be fed alone. Together they may be short of trucks or of the bay,
+// and some have a mix that's only just good for the trip.
+test "however short the plant is, a start runs no pour dry and spoils no load" (seed: u64) {
+  var rng = random.new(seed)
+  works = Plant { ..any_plant(edit rng), c40_minutes: 45 + rng.below(15) }
+  var jobs = List<Job>()
+  for _ in 0..2 + rng.below(3) {
+    next = any_job(edit rng, 4, start: 60 + rng.below(90))
+    jobs.push(Job { ..next, mix: if rng.below(2) == 0 { "C30" } else { "C40" } })
+  }
+
+  var town = Town(jobs, 14 + rng.below(12), works)
+  town.work()
+  expect town.jobs.all(it => it.dry_minutes == 0) and town.wasted == 0
+
+  // The pour that was under way before all the others keeps its margin.
+  first = town.jobs.min_by(it => (it.first_arrival else 0) - it.drive) else panic("there are jobs")
+  expect first.waits[1..].all(wait => wait >= 5)
 }
