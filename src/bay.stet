@@ -1,12 +1,11 @@
 // Decides which pour gets the loading bay and the next truck.
+part booking, trial
+
 import ./fleet { Incoming }
 import ./units { CubicMeters, Volume }
 
 // How long before it's needed a load is meant to arrive, to allow for traffic.
 pub const margin = 5m
-
-// How far ahead a new pour is tried out. That's several round trips, so a shortage will show.
-const lookahead = 4h
 
 // A pour that needs another load, which has to go into the bay by `due` to arrive with its margin.
 // One that went in before `earliest` would be too old by its turn at the site.
@@ -22,24 +21,27 @@ pub data Demand {
   journey: Duration,
 }
 
-// The more urgent pour goes first, and then the older order. The lookahead has to break ties as the
-// bay will, or it would try out a different day.
+// The more urgent pour goes first, and then the older order.
 fn Demand.rank(self) -> (Moment, Size) { (@due, @pour) }
 
-// What the pour will need once it has been given a truck of this size.
-fn Demand.after(self, capacity: Volume) -> Demand {
+// When its load should go into the bay. A mix that only just lasts the trip has less of a margin.
+fn Demand.target(self) -> Moment { max(@due, @earliest) }
+
+// What the pour will need once a truck of this size has gone into the bay at `slot`, and when that
+// truck will be back.
+fn Demand.after(self, capacity: Volume, slot: Moment, load_time: Duration) -> (Demand, Moment) {
   volume = min(capacity, @room)
-  Demand {
-    ..self,
-    is_under_way: true,
-    due: @due + @time_per_m3 * volume.units / 100,
-    room: @room - volume,
-  }
+
+  // A first load may be late. It's then poured as it arrives, with no margin to wait out.
+  due = max(@due, slot - margin) + @time_per_m3 * volume.units / 100
+  earliest = @earliest + (due - @due)
+  rest = Demand { ..self, is_under_way: true, due, earliest, room: @room - volume }
+  (rest, due + load_time + margin + @journey)
 }
 
 // `trucks` are in the order that they came to the plant, or are expected to.
 pub data Supply { bay_free: Moment, load_time: Duration, trucks: List<Incoming> }
-  where load_time >= 0s
+  where load_time > 0s
 
 // Whether these can be the times that the trucks go into the bay: each once it's back, and one at a
 // time.
@@ -95,33 +97,35 @@ pub fn Supply.covers(self, demands: [Demand]) -> Bool {
   slots.size >= running.size and every k in 0..running.size { slots[k] <= running[k].due }
 }
 
-// Plays the coming hours forward, and returns whether every load of these pours would be on time.
-fn Supply.can_feed(self, demands: [Demand]) -> Bool {
-  var waiting = copy demands, trucks = copy @trucks, bay_free = @bay_free
-  loop {
-    waiting.retain(demand => demand.room > 0 and demand.due <= @bay_free + lookahead)
-    edit next = waiting.min_by(demand => demand.rank()) else return true
-    edit truck = trucks.min_by(truck => truck.rank()) else return false
-    slot = max(bay_free, truck.back)
-    if next.is_under_way and slot > next.due { return false }
-
-    // A first load may be late. It's then poured as it arrives, with no margin to wait out.
-    next.due = max(next.due, slot - margin)
-    bay_free = slot + @load_time
-    next = next.after(truck.capacity)
-    truck.back = next.due + @load_time + margin + next.journey
+// Whether every load would be on time if the new pour had the first truck now, or has already been
+// given a load from elsewhere.
+fn Supply.can_feed(self, running: [Demand], newcomer: Demand) -> Bool {
+  var supply = copy self, rest = newcomer
+  if not newcomer.is_under_way {
+    truck = @trucks.first() else return false
+    (demand, back) = newcomer.after(truck.capacity, @bay_free, @load_time)
+    (supply, rest) = (@after_one(), demand)
+    supply.trucks.push(Incoming { ..truck, back })
   }
+
+  line = running.map(demand => Entry(demand))
+  trial = supply.try_out(line + [Entry(rest)])
+  trial.shortage is none and trial.keeps_margins(@try_out(line), newcomer.pour)
+}
+
+// Whether a pour is too much even for the whole fleet, with the bay to itself.
+fn Supply.is_too_small_for(self, newcomer: Demand) -> Bool {
+  all_back = @trucks.map(truck => Incoming { ..truck, back: min(truck.back, @bay_free) })
+  not Supply { ..self, trucks: all_back }.can_feed([], newcomer)
 }
 
 // Whether the plant could feed a new pour beside those under way. Covering their next loads isn't
 // enough, since the new pour's second load could take a truck that was meant for one of them.
 pub fn Supply.keeps_up(self, demands: [Demand], newcomer: Demand) -> Bool {
   running = under_way(demands)
-  if @can_feed(running + [newcomer]) { return true }
 
   // A pour that's too much for the whole fleet gains nothing by waiting, once it has no rivals.
-  all_back = @trucks.map(truck => Incoming { ..truck, back: min(truck.back, @bay_free) })
-  running.is_empty() and not Supply { ..self, trucks: all_back }.can_feed([newcomer])
+  @can_feed(running, newcomer) or (running.is_empty() and @is_too_small_for(newcomer))
 }
 
 // Chooses who gets the first truck, or none if it should wait. The bay has to be free, so
@@ -155,14 +159,22 @@ pub fn choose(demands: [Demand], supply: Supply) -> Demand? {
   }
 
   now = supply.bay_free
-  running = under_way(demands).filter(demand => demand.earliest <= now)
+  may_start = supply.after_one().covers(demands)
+  planned = supply.plan(demands).load_now(now, supply.load_time)
+  if demands.first_where(demand => demand.pour == planned and demand.earliest <= now) is some(next)
+      and (next.is_under_way or (may_start and supply.keeps_up(demands, next))) {
+    return next
+  }
 
-  // Pours that fall due together can't all be loaded at the last moment, so the first goes early.
+  // A plan ends at a shortage, and the pours under way still need their loads. Those that fall due
+  // together can't all be loaded at the last moment, so the first goes early.
+  running = under_way(demands).filter(demand => demand.earliest <= now)
   for ahead, demand in running {
     if demand.due <= now + supply.load_time * ahead { return running[0] }
   }
 
-  if not supply.after_one().covers(demands) { return none }
+  // A place in the plan doesn't keep the bay idle while another pour could start.
+  if not may_start { return none }
   demands
     .filter(demand => not demand.is_under_way and max(demand.due, demand.earliest) <= now)
     .filter(demand => supply.keeps_up(demands, demand))

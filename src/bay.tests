@@ -23,9 +23,11 @@ fn chosen(demands: [Demand], trucks: [Int]) -> Size? {
   })?.pour
 }
 
-test "nothing is loaded before it's due" {
+test "nothing is loaded before it's due, unless it would be in the way" {
   expect chosen([], [0]) is none
-  expect chosen([running(0, 1), starting(1, 1)], [0, 0]) is none
+  expect chosen([running(0, 1), starting(1, 6)], [0, 0]) is none
+  expect chosen([starting(0, 1), running(1, 6)], [0, 0]) is none
+  expect chosen([running(0, 1), starting(1, 1)], [0, 0]) == 0
 }
 
 test "a pour under way goes before a new one that has waited longer" {
@@ -39,8 +41,9 @@ test "the last truck is kept for a pour under way, unless another is back in tim
   expect chosen(demands, [0, 12]) == 0
 }
 
-test "a new pour can't take the bay just before it's needed" {
-  expect chosen([starting(0, 0), running(1, 4)], [0, 0]) is none
+test "a new pour can't take the bay just before it's needed, so the other goes early" {
+  expect chosen([starting(0, 0), running(1, 4)], [0, 0]) == 1
+  expect chosen([starting(0, 0), Demand { ..running(1, 4), earliest: minute(1) }], [0, 0]) is none
   expect chosen([starting(0, 0), running(1, 5)], [0, 0]) == 0
 }
 

@@ -54,6 +54,7 @@ fn Dispatcher.can_start_with(self, index: Size, load: Load, round: Round) -> Boo
     ..first,
     is_under_way: true,
     due: first.due + lasts,
+    earliest: first.earliest + lasts,
     room: first.room - load.volume,
   }
 
