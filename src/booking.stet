@@ -16,22 +16,49 @@ fn Demand.promised_by(self) -> Moment { @due + margin + grace }
 
 // Plans the loads of the pours under way, and of as many of the new ones as fit beside them.
 fn Supply.plan(self, demands: [Demand]) -> Trial {
-  var line = under_way(demands).map(demand => Entry(demand))
-  var plan = @try_out(line), has_latecomer = false
+  running = under_way(demands)
   newcomers = demands.filter(demand => not demand.is_under_way and demand.due <= @bay_free + notice)
-  for newcomer in newcomers.sorted_by(demand => demand.rank()) {
-    // Room is made for one late pour at a time.
-    start_by = if has_latecomer { max(newcomer.promised_by(), @bay_free) } else { none }
-    if @find_place(line, plan, newcomer, start_by) is some((entry, trial)) {
-      has_latecomer = has_latecomer or entry.start_by != newcomer.promised_by()
-      line.push(entry)
-      plan = trial
-    } else if line.is_empty() and @is_too_small_for(newcomer) {
-      return @try_out([Entry { ..Entry(newcomer), turn: max(newcomer.target(), @bay_free) }])
-    }
+
+  // With enough for all, an order at the last moment mustn't make one that was booked late.
+  if @has_bay_time_for(running + newcomers) {
+    by_order = newcomers.sorted_by(demand => (demand.promised_by() < @bay_free, demand.pour))
+    (plan, has_trucks) = @book(running, by_order)
+    if has_trucks { return plan }
   }
 
-  plan
+  @book(running, newcomers.sorted_by(demand => demand.rank())).0
+}
+
+// Whether the bay could keep up with all these pours at once, in trucks of the average size.
+fn Supply.has_bay_time_for(self, demands: [Demand]) -> Bool {
+  m3_per_load = F64(@trucks.sum(truck => truck.capacity.units)) / F64(100 * @trucks.size)
+  m3_per_second = demands.sum(demand => 1.0 / demand.time_per_m3.float_seconds())
+  m3_per_second * @load_time.float_seconds() <= m3_per_load
+}
+
+// Gives the new pours their places, in this order. Returns the plan, and whether there were trucks
+// for them all.
+fn Supply.book(self, running: [Demand], newcomers: [Demand]) -> (Trial, Bool) {
+  var line = running.map(demand => Entry(demand))
+  var plan = @try_out(line), has_trucks = true, has_latecomer = false
+  for newcomer in newcomers {
+    // Room is made for one late pour at a time.
+    start_by = if has_latecomer { max(newcomer.promised_by(), @bay_free) } else { none }
+    (entry, trial) = @find_place(line, plan, newcomer, start_by) catch shortage {
+      if shortage is :trucks { has_trucks = false }
+      if not (line.is_empty() and @is_too_small_for(newcomer)) { continue }
+
+      // It will start all the same, and nothing fits beside it.
+      alone = Entry { demand: newcomer, turn: max(newcomer.target(), @bay_free) }
+      return (@try_out([alone]), has_trucks)
+    }
+
+    has_latecomer = has_latecomer or entry.start_by != newcomer.promised_by()
+    line.push(entry)
+    plan = trial
+  }
+
+  (plan, has_trucks)
 }
 
 // Returns the first place in the line where a new pour fits, and the trial with it there. Making
@@ -42,14 +69,14 @@ fn Supply.find_place(
   before: Trial,
   newcomer: Demand,
   start_by: Moment?,
-) -> (Entry, Trial)? {
+) -> (Entry, Trial) {
   for turns in turns_back {
     turn = max(newcomer.target(), @bay_free) + @load_time * turns
     if turn < @bay_free or (start_by is some(latest) and turn > latest) { continue }
 
     entry = Entry { demand: newcomer, turn, start_by }
     trial = @try_out(line + [entry])
-    if trial.shortage is some(:trucks) { break }
+    if trial.shortage is some(:trucks) { fail Shortage.trucks }
     if trial.shortage is some(:bay) or not trial.keeps_margins(before, newcomer.pour) { continue }
 
     // The pours that are placed after it may hold it up, but not beyond its promise.
@@ -58,5 +85,5 @@ fn Supply.find_place(
     return (Entry { ..entry, start_by: max(first.slot, newcomer.promised_by()) }, trial)
   }
 
-  none
+  fail Shortage.bay
 }

@@ -44,6 +44,42 @@ test "a pour waits if there's too little time in the bay, and that's logged once
   expect jobs[1].minutes_late() > 15 and jobs[1].delays_logged == 1
 }
 
+test "orders at the last moment don't take the place of a pour that was booked" {
+  rushed = [
+    Job { ..job(52, 24, 107, drive: 28), placed: 54 },
+    Job { ..job(106, 40, 106, drive: 12), placed: 80 },
+  ]
+  var town = Town([job(10, 6, 107, drive: 10)] + rushed, 30, Plant { ..plant, load_minutes: 6 })
+  town.work()
+  expect town.jobs[0].minutes_late() <= 15 and town.jobs.all(it => it.dry_minutes == 0)
+}
+
+test "a booked pour isn't held up by the margin that a last-moment order would like to use" {
+  jobs = [
+    job(46, 20, 128, drive: 11),
+    job(10, 15, 127, drive: 21),
+    job(6, 10, 126, drive: 12),
+    job(14, 8, 104, drive: 18),
+    Job { ..job(12, 6, 111, drive: 27), placed: 98 },
+    Job { ..job(12, 12, 110, drive: 6), placed: 105 },
+  ]
+  var town = Town(jobs, 30, Plant { ..plant, load_minutes: 6 })
+  town.work()
+  expect town.jobs[..4].all(it => it.minutes_late() <= 15)
+}
+
+test "in a real shortage, the pour that's due first starts, whichever was ordered first" {
+  (m3_per_hour, trucks) = each((40, 6), (60, 30))
+  var town = Town([job(48, m3_per_hour, 110), job(200, m3_per_hour, 100)], trucks, plant)
+  town.work()
+  expect town.jobs[1].minutes_late() == 0 and town.jobs[0].minutes_late() > 15
+}
+
+test "a fast pour that's ordered for now uses up its own margin, and nobody else's" {
+  jobs = smooth_day([job(80, 16, 60), Job { ..job(64, 60, 0), placed: each(70..100) }])
+  expect (jobs[1].first_arrival else panic("it has started")) <= jobs[1].placed + 25 + 15
+}
+
 // At each of these, a load of 6 or 8 m3 is poured in whole minutes.
 const paces = [6, 8, 10, 12, 15, 20, 24, 30, 40, 60]
 

@@ -76,13 +76,22 @@ fn Supply.try_out(self, take line: List<Entry>) -> Trial {
   }
 }
 
-// Whether a new pour takes no margin from the others. `before` is the trial without it.
+// Whether only a new pour gives up any margin, and only until another starts, since by then it's
+// under way. `before` is the trial without it.
 fn Trial.keeps_margins(self, before: Trial, newcomer: Size) -> Bool {
-  @steps.all(step => {
-    step.slot <= step.target or step.pour == newcomer or step.is_first or before.steps.any(was => {
+  var newest = newcomer
+  for step in @steps {
+    if step.is_first { newest = step.pour }
+    if step.is_first or step.slot <= step.target or newest == step.pour == newcomer { continue }
+
+    was_as_late = before.steps.any(was => {
       was.pour == step.pour and was.target == step.target and was.slot >= step.slot
     })
-  })
+
+    if not was_as_late { return false }
+  }
+
+  true
 }
 
 // Returns the pour whose load has to go in now, for its own sake or to make room for the rest.
