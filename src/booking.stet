@@ -81,7 +81,7 @@ fn Supply.find_place(
 
     // The pours that are placed after it may hold it up, but not beyond its promise.
     first = trial.steps.first_where(step => step.pour == newcomer.pour)
-      else panic("a pour that has been given notice is within the lookahead")
+      else panic("a pour that has been given notice is within the horizon")
     return (Entry { ..entry, start_by: max(first.slot, newcomer.promised_by()) }, trial)
   }
 

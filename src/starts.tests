@@ -80,6 +80,23 @@ test "a fast pour that's ordered for now uses up its own margin, and nobody else
   expect (jobs[1].first_arrival else panic("it has started")) <= jobs[1].placed + 25 + 15
 }
 
+test "a mix that won't keep isn't loaded early, so the other pour makes the room" {
+  (first, second) = each(("C40", "C30"), ("C30", "C40"), ("C40", "C40"))
+  jobs = [Job { ..job(120, 40, 60), mix: first }, Job { ..job(32, 40, each(90..102)), mix: second }]
+  var town = Town(jobs, 30, Plant { ..plant, c40_minutes: 35 })
+  town.work()
+  expect town.jobs.all(it => it.dry_minutes == 0 and it.minutes_late() <= 15) and town.wasted == 0
+  expect town.jobs[0].waits.all(wait => wait >= 5)
+}
+
+// They need 102% of the bay, which loading early would hide for more than four hours.
+test "a pour waits for a shortage that would take most of the day to show" {
+  var town = Town([job(1200, 60, 60), job(600, 30, 90), job(160, 8, 120)], 30, plant)
+  town.work()
+  expect town.jobs.all(it => it.dry_minutes == 0) and town.jobs[0].waits.all(wait => wait >= 5)
+  expect town.jobs[2].minutes_late() > 15 and town.jobs[2].delays_logged == 1
+}
+
 // At each of these, a load of 6 or 8 m3 is poured in whole minutes.
 const paces = [6, 8, 10, 12, 15, 20, 24, 30, 40, 60]
 
@@ -132,9 +149,10 @@ test "with trucks and bay time to spare, a pour booked ahead starts within 15 mi
 test "however short the plant is, a start runs no pour dry and spoils no load" (seed: u64) {
   var rng = random.new(seed)
   works = Plant { ..any_plant(edit rng), c40_minutes: 45 + rng.below(15) }
+  hours = [4, 4, 4, 14][rng.below(4)]
   var jobs = List<Job>()
   for _ in 0..2 + rng.below(3) {
-    next = any_job(edit rng, 4, start: 60 + rng.below(90))
+    next = any_job(edit rng, hours, start: 60 + rng.below(90))
     jobs.push(Job { ..next, mix: if rng.below(2) == 0 { "C30" } else { "C40" } })
   }
 
@@ -144,5 +162,5 @@ test "however short the plant is, a start runs no pour dry and spoils no load" (
 
   // The pour that was under way before all the others keeps its margin.
   first = town.jobs.min_by(it => (it.first_arrival else 0) - it.drive) else panic("there are jobs")
-  expect first.waits[1..].all(wait => wait >= 5)
+  expect first.waits.all(wait => wait >= 5)
 }

@@ -4,8 +4,13 @@
 // the trial is made, or the bay would work a different day from the one that was tried out.
 part of bay
 
-// How far ahead a new pour is tried out. That's several round trips, so a shortage will show.
+// How far ahead every load has to find a truck waiting. That's several round trips, so a shortage
+// of trucks will show.
 const lookahead = 4h
+
+// Loading early can hide a slight overload for longer than that. So the trial goes on, to see that
+// no pour would run dry, or lose its margin to a new one.
+const horizon = 24h
 
 // How much sooner than it has to a run of loads begins. One that began at the last moment would
 // fall behind with the first report that took a second.
@@ -52,7 +57,7 @@ fn next_in(line: [Entry], load_time: Duration) -> Size {
 fn Supply.try_out(self, take line: List<Entry>) -> Trial {
   var trial = Trial {}, trucks = copy @trucks, bay_free = @bay_free
   loop {
-    line.retain(entry => entry.demand.room > 0 and entry.demand.due <= @bay_free + lookahead)
+    line.retain(entry => entry.demand.room > 0 and entry.demand.due <= @bay_free + horizon)
     if line.is_empty() { return trial }
     line.sort_by(entry => entry.rank())
 
@@ -67,7 +72,8 @@ fn Supply.try_out(self, take line: List<Entry>) -> Trial {
     trial.steps.push(Step { pour: demand.pour, is_first: not demand.is_under_way, target, slot })
 
     last_chance: Moment? = if demand.is_under_way { demand.due + margin } else { next.start_by }
-    if truck.back > max(target, next.turn) { return Trial { ..trial, shortage: :trucks } }
+    is_truck_late = truck.back > max(target, next.turn) and demand.due <= @bay_free + lookahead
+    if is_truck_late { return Trial { ..trial, shortage: :trucks } }
     if last_chance is some(time) and slot > time { return Trial { ..trial, shortage: :bay } }
 
     bay_free = slot + @load_time
