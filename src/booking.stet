@@ -11,13 +11,20 @@ const grace = 15m
 // They're tried again in every round, so the far ones only have to set the bay to making room.
 const turns_back = [0, -1, -2, -4, 1, 2, 3, 4, 8, 16]
 
+// How many new pours are given places at once, those that are due first. Each takes several trials
+// a round. The rest are still started whenever they're due and fit.
+const most_booked = 32
+
 // The latest that a first load can go into the bay, and arrive within the grace.
 fn Demand.promised_by(self) -> Moment { @due + margin + grace }
 
 // Plans the loads of the pours under way, and of as many of the new ones as fit beside them.
 fn Supply.plan(self, demands: [Demand]) -> Trial {
   running = under_way(demands)
-  newcomers = demands.filter(demand => not demand.is_under_way and demand.due <= @bay_free + notice)
+  var newcomers = demands
+    .filter(demand => not demand.is_under_way and demand.due <= @bay_free + notice)
+    .sorted_by(demand => demand.rank())
+  newcomers.truncate(most_booked)
 
   // With enough for all, an order at the last moment mustn't make one that was booked late.
   if @has_bay_time_for(running + newcomers) {
@@ -26,7 +33,7 @@ fn Supply.plan(self, demands: [Demand]) -> Trial {
     if has_trucks { return plan }
   }
 
-  @book(running, newcomers.sorted_by(demand => demand.rank())).0
+  @book(running, newcomers).0
 }
 
 // Whether the bay could keep up with all these pours at once, in trucks of the average size.

@@ -53,9 +53,11 @@ fn next_in(line: [Entry], load_time: Duration) -> Size {
   0
 }
 
+fn goes_before(truck: Incoming, other: Incoming) -> Bool { truck.rank() < other.rank() }
+
 // Gives each load the earliest slot that it could have.
 fn Supply.try_out(self, take line: List<Entry>) -> Trial {
-  var trial = Trial {}, trucks = copy @trucks, bay_free = @bay_free
+  var trial = Trial {}, trucks = Heap.of(@trucks, goes_before), bay_free = @bay_free
   loop {
     line.retain(entry => entry.demand.room > 0 and entry.demand.due <= @bay_free + horizon)
     if line.is_empty() { return trial }
@@ -65,7 +67,7 @@ fn Supply.try_out(self, take line: List<Entry>) -> Trial {
     // any earlier would be to hide a real shortage in a line of trucks at the site.
     most_early = @load_time * line.size
     edit next = line[next_in(line, @load_time)]
-    edit truck = trucks.min_by(truck => truck.rank()) else return Trial { shortage: :trucks }
+    truck = trucks.pop(goes_before) else return Trial { shortage: :trucks }
     demand = copy next.demand
     slot = max(max(demand.earliest, demand.due - most_early), max(bay_free, truck.back))
     target = demand.target()
@@ -77,8 +79,9 @@ fn Supply.try_out(self, take line: List<Entry>) -> Trial {
     if last_chance is some(time) and slot > time { return Trial { ..trial, shortage: :bay } }
 
     bay_free = slot + @load_time
-    (next.demand, truck.back) = demand.after(truck.capacity, slot, @load_time)
-    next.turn = next.demand.target()
+    (rest, back) = demand.after(truck.capacity, slot, @load_time)
+    next = Entry(rest)
+    trucks.push(Incoming { ..truck, back }, goes_before)
   }
 }
 
