@@ -92,6 +92,14 @@ pub fn Supply.covers(self, demands: [Demand]) -> Bool {
     every k, demand in under_way(demands) { @trucks[k].back <= demand.due }
   }
 
+  claim if result {
+    every demand in demands {
+      if demand.is_under_way {
+        any truck in @trucks { truck.back <= demand.due }
+      }
+    }
+  }
+
   slots = @slots()
   running = under_way(demands)
   slots.size >= running.size and every k in 0..running.size { slots[k] <= running[k].due }
@@ -137,6 +145,9 @@ pub fn choose(demands: [Demand], supply: Supply) -> Demand? {
   // A new pour starts only if the other trucks are enough for every pour under way.
   claim if result is some(chosen) and not chosen.is_under_way { supply.after_one().covers(demands) }
 
+  // Having a place in the plan doesn't let it off the trial of the hours to come.
+  claim if result is some(chosen) and not chosen.is_under_way { supply.keeps_up(demands, chosen) }
+
   // However that's worked out, no pour under way is left without a truck that's back in time, or
   // finds the bay taken when it's due.
   claim if result is some(chosen) and not chosen.is_under_way {
@@ -159,7 +170,8 @@ pub fn choose(demands: [Demand], supply: Supply) -> Demand? {
   }
 
   now = supply.bay_free
-  may_start = supply.after_one().covers(demands)
+  running = under_way(demands).filter(demand => demand.earliest <= now)
+  may_start = running.all(demand => demand.due > now) and supply.after_one().covers(demands)
   planned = supply.plan(demands).load_now(now, supply.load_time)
   if demands.first_where(demand => demand.pour == planned and demand.earliest <= now) is some(next)
       and (next.is_under_way or (may_start and supply.keeps_up(demands, next))) {
@@ -168,7 +180,6 @@ pub fn choose(demands: [Demand], supply: Supply) -> Demand? {
 
   // A plan ends at a shortage, and the pours under way still need their loads. Those that fall due
   // together can't all be loaded at the last moment, so the first goes early.
-  running = under_way(demands).filter(demand => demand.earliest <= now)
   for ahead, demand in running {
     if demand.due <= now + supply.load_time * ahead { return running[0] }
   }

@@ -97,7 +97,7 @@ fn Dispatcher.demands(self, round: Round) -> List<Demand> {
       pour: index,
       is_under_way: pour.has_begun(),
       due: last_chance - bay.margin,
-      earliest: min(dry_at - 1m * age_limit + bay.margin, last_chance),
+      earliest: earliest_load(dry_at, drive, age_limit, round.load_time),
       room: pour.ledger.room(),
       time_per_m3: pour.pace.time_for(1),
       journey: 2m * drive,
@@ -105,6 +105,20 @@ fn Dispatcher.demands(self, round: Round) -> List<Demand> {
   }
 
   demands
+}
+
+// The soonest that a load may go into the bay, if its site will be ready for it at `turn`.
+fn earliest_load(turn: Moment, drive: Minutes, age_limit: Minutes, load_time: LoadTime) -> Moment {
+  require is_within_reach(drive, age_limit, load_time)
+
+  // It's still good at its turn, and for the margin after that if the mix keeps long enough.
+  claim result + 1m * age_limit >= turn
+  claim if load_time + 1m * drive + 5m <= 1m * age_limit { result + 1m * age_limit >= turn + 5m }
+
+  // That never makes it late.
+  claim result <= turn - 1m * drive - load_time
+
+  min(turn - 1m * age_limit + bay.margin, turn - 1m * drive - load_time)
 }
 
 // The bay, and every truck that's at the plant or can be expected back.
