@@ -26,14 +26,13 @@ fn Supply.plan(self, demands: [Demand]) -> Trial {
     .sorted_by(demand => demand.rank())
   newcomers.truncate(most_booked)
 
-  // With enough for all, an order at the last moment mustn't make one that was booked late.
-  if @has_bay_time_for(running + newcomers) {
-    by_order = newcomers.sorted_by(demand => (demand.promised_by() < @bay_free, demand.pour))
-    (plan, has_trucks) = @book(running, by_order)
-    if has_trucks { return plan }
-  }
+  by_due = @book(running, newcomers)
+  if by_due.keeps_promises or not @has_bay_time_for(running + newcomers) { return by_due.plan }
 
-  @book(running, newcomers).0
+  // With enough for all, an order at the last moment mustn't make one that was booked late.
+  newcomers.sort_by(demand => (demand.promised_by() < @bay_free, demand.pour))
+  by_order = @book(running, newcomers)
+  if by_order.has_trucks { by_order.plan } else { by_due.plan }
 }
 
 // Whether the bay could keep up with all these pours at once, in trucks of the average size.
@@ -43,29 +42,39 @@ fn Supply.has_bay_time_for(self, demands: [Demand]) -> Bool {
   m3_per_second * @load_time.float_seconds() <= m3_per_load
 }
 
-// Gives the new pours their places, in this order. Returns the plan, and whether there were trucks
-// for them all.
-fn Supply.book(self, running: [Demand], newcomers: [Demand]) -> (Trial, Bool) {
-  var line = running.map(demand => Entry(demand))
-  var plan = @try_out(line), has_trucks = true, has_latecomer = false
+// `has_trucks` is whether there were trucks for every new pour, and `keeps_promises` whether each
+// one that could still start within its grace will.
+data Booking { plan: Trial, has_trucks: Bool = true, keeps_promises: Bool = true }
+
+// Gives the new pours their places, in this order.
+fn Supply.book(self, running: [Demand], newcomers: [Demand]) -> Booking {
+  var line = running.map(demand => Entry(demand)), has_latecomer = false
+  var booking = Booking { plan: @try_out(line) }
   for newcomer in newcomers {
+    promised_by = newcomer.promised_by()
+
     // Room is made for one late pour at a time.
-    start_by = if has_latecomer { max(newcomer.promised_by(), @bay_free) } else { none }
-    (entry, trial) = @find_place(line, plan, newcomer, start_by) catch shortage {
-      if shortage is :trucks { has_trucks = false }
+    start_by = if has_latecomer { max(promised_by, @bay_free) } else { none }
+    (entry, trial) = @find_place(line, booking.plan, newcomer, start_by) catch shortage {
+      if shortage is :trucks { booking.has_trucks = false }
+      if promised_by >= @bay_free { booking.keeps_promises = false }
       if not (line.is_empty() and @is_too_small_for(newcomer)) { continue }
 
       // It will start all the same, and nothing fits beside it.
       alone = Entry { demand: newcomer, turn: max(newcomer.target(), @bay_free) }
-      return (@try_out([alone]), has_trucks)
+      return Booking { ..booking, plan: @try_out([alone]) }
     }
 
-    has_latecomer = has_latecomer or entry.start_by != newcomer.promised_by()
+    if entry.start_by != promised_by {
+      has_latecomer = true
+      if promised_by >= @bay_free { booking.keeps_promises = false }
+    }
+
     line.push(entry)
-    plan = trial
+    booking.plan = trial
   }
 
-  (plan, has_trucks)
+  booking
 }
 
 // Returns the first place in the line where a new pour fits, and the trial with it there. Making

@@ -68,6 +68,23 @@ test "a booked pour isn't held up by the margin that a last-moment order would l
   expect town.jobs[..4].all(it => it.minutes_late() <= 15)
 }
 
+test "a pour that's booked for later gives way to one that's due sooner" {
+  jobs = [
+    job(20, 6, 174, drive: 27),
+    job(6, 6, 179, drive: 16),
+    job(28, 10, 161, drive: 48),
+    job(16, 10, 161, drive: 47),
+    job(30, 6, 168, drive: 16),
+    job(2, 10, 169, drive: 25),
+    job(30, 10, 169, drive: 47),
+    job(30, 8, 184, drive: 17),
+    job(14, 6, 167, drive: 27),
+  ]
+  var town = Town(jobs, 60, Plant { ..plant, load_minutes: 6 })
+  town.work()
+  expect town.jobs.all(it => it.minutes_late() <= 15 and it.dry_minutes == 0)
+}
+
 test "in a real shortage, the pour that's due first starts, whichever was ordered first" {
   (m3_per_hour, trucks) = each((40, 6), (60, 30))
   var town = Town([job(48, m3_per_hour, 110), job(200, m3_per_hour, 100)], trucks, plant)
