@@ -1,11 +1,8 @@
 # Notes
 
 ## Open questions
-- **Does the age limit apply to arriving, or to unloading?** SPEC.md says "reach". Here a load has to arrive by its limit, and also has to begin unloading by then. One that has begun may finish, unless its site stops.
-- **When does a load's age start?** Here, when the bay is told to load it, which is never later than the water goes in.
-- **When is a pour under way?** Here, from its first load going into the bay, until it has all its concrete, except while its site is stopped.
-- **How far does "the next truck" go?** A new pour's second load could take a truck that was kept for another pour. So here a new pour also waits until the trucks and the bay could feed it, and all those under way, for the next four hours. On a short fleet that delays starts, and a small order can start ahead of a large one that has waited longer.
-- **May a site take part of a redirected load?** Here it may not, since the whole drum would be on the way to an order that has no room for it.
+- **How close to its age limit may an early load get?** Here, its turn at the site has to come 5 minutes before the limit, or a slip of seconds would spoil it. So a mix that keeps less than about 20 minutes beyond loading and the drive leaves little room to load early, and a pour can then miss its 15 minutes.
+- **What of a shortage that takes more than four hours to show?** Loading early can hide a bay that's needed 102% of the time for that long, and a pour would then run dry. So here a new pour also waits if within a day it would run a pour dry, or take another's margin. Nothing looks further than a day.
 
 ## Rules that always hold
 1. No load is sent to a site that it would reach after its age limit.
@@ -15,10 +12,21 @@
 5. The bay loads one truck at a time, and a truck carries one load at a time.
 6. No concrete goes missing: all that's loaded is in a truck, or is logged as delivered or as waste.
 7. A crash loses nothing that the worker has acknowledged, and nothing is logged twice.
+8. With trucks and bay time to spare, a pour booked ahead starts within 15 minutes of its time. That's when it was ordered an hour before its first load would go in the bay, all goes to plan, the pours together need at most 90% of the bay's time, and no load would have to get too old for it.
+9. When all goes to plan, starting a pour never runs another dry.
+10. Loading early never makes a load too old to pour.
 
 ## Other rules
+- A load has to arrive by its age limit, and also has to begin unloading by then. One that has begun may finish, unless its site stops.
+- A load's age starts when the bay is told to load it.
+- A pour is under way from its first load going into the bay until it has all its concrete, except while its site is stopped.
+- A site can't take part of a redirected load.
 - A site's pace is the one in its order until a load has been timed, and then that of its last three loads. Changing trucks counts toward it. Waiting for a truck doesn't, and nor does a load that a stop interrupted, or one faster than 10 seconds a cubic meter.
 - A load is timed to arrive 5 minutes before it's needed. Among pours under way, the one that's due first gets the truck, and the truck that has waited longest goes first.
+- A new pour waits only for a real shortage: until the trucks and the bay could feed it, and all those under way, for the next four hours. A small order can then start ahead of a large one that has waited longer.
+- Two loads that want the bay at the same moment aren't a shortage. To make room, any load may go in early, by at most one load time for each pour that's sharing the bay, and a new pour's loads may use up their margin. A pour that was already under way keeps its own.
+- Room is made for a new pour from an hour before its first load is due, and for at most the 32 that are due first. If there's enough for all but one has to start late, it's the one that was ordered later. In a real shortage, the one that's due first goes first.
+- `start_delayed` is logged for any first load that can't arrive by its start, even within the 15 minutes.
 - A new pour also waits for trucks that it would need and that are still out. If even the whole fleet couldn't keep up with it, it starts once no other pour needs trucks.
 - A returning truck that's over 30 minutes late isn't counted on until it reports.
 - An order is refused if loading and the drive take longer than its mix's age limit. If a mix's limit is cut below that later, the order gets no more loads from the plant.

@@ -51,13 +51,15 @@ Each has a `type`, the time `at`, and a number `seq`. After a crash the last few
 | `start_delayed` | A pour's first load can't arrive by its start. |
 | `stalled` | A site seems to have stopped without saying so. |
 
-NOTES.md has the rules, and the choices that were made where the specification is silent.
+To fit a new pour in between the others, the worker may load trucks some minutes early. NOTES.md has the rules, and the choices that were made where the specification is silent.
 
 ## What's proved
 - No `send` has an arrival after the load's age limit, and redirecting a load doesn't extend that limit. From the plant, the arrival is the order's drive time from now. The drive times of other trips are only tested.
 - An order's deliveries and the loads on its way never add up to more than was ordered, and those loads are all of its mix. Matching a report to its load is only tested.
 - The bay's choice, or an offer, only goes to a new pour if the pours under way have enough other trucks and turns in the bay for their next loads. When a pour under way is due, and could pour a fresh load in time, the choice is always a pour under way. Forecasting when pours are due and trucks are back is only tested.
+- The bay's choice is never a load that's earlier than its pour's earliest time, and a load made from that time on is within its age limit when the site is forecast to be ready for it. That forecast, and handing the time to the bay, are only tested.
+- The bay's choice only starts a pour that has passed a trial of the hours ahead, or that has no rivals and would fail it with the whole fleet. The trial itself is only tested.
 - Delivering, dumping and redirecting a load neither lose concrete from the accounts nor add any.
 - A round's notices aren't printed until a save and a sync of the log have succeeded.
 
-The rest is only tested: learning the pace, the order of offers, the warnings, that the bay and each truck take one load at a time, and recovery from kills, power cuts and disk failures. The tests include whole days in a simulated town that keeps its own books, with stops, jams and too few trucks.
+The rest is only tested: that a pour booked ahead starts within 15 minutes when there are trucks and bay time to spare, that a start doesn't run another pour dry or take its margin later on, learning the pace, the order of offers, the warnings, that the bay and each truck take one load at a time, and recovery from kills, power cuts and disk failures. The tests include whole days in a simulated town that keeps its own books, with stops, jams, too few trucks and an overloaded bay.
