@@ -1,8 +1,8 @@
 // These tests run the real main on a simulated machine, whose clock starts just after 09:00.
 import json
 import server/scenarios {
-  CommandResult, move_clock, power_loss, read_file, remove_file, run_command, start_command, wait,
-  write_file,
+  CommandResult, move_clock, power_loss, read_file, read_file_bytes, remove_file, run_command,
+  start_command, wait, write_file,
 }
 
 fn with_machine(scene: fn()) { scenarios.run(main, autostart: false, scene) }
@@ -145,6 +145,19 @@ test "the worker won't start without the state that goes with its log" with scen
     expect run_command("day").stderr == "dispatch: the saved state is damaged\n"
     remove_file("day/state")
     expect run_command("day").stderr == "dispatch: the folder has a log, but its state is missing\n"
+  })
+}
+
+// Each name is saved twice: where it's declared, and where an order or a load refers to it.
+test "a state that names a mix or a truck that it doesn't have is refused" with scenarios {
+  (name, other) = each(("C30", "C31"), ("T1", "T9"))
+  with_machine(() => {
+    _ = run_command("day", input: opening)
+    state = read_file_bytes("day/state") else panic("the worker has saved it")
+    at = state.find_bytes(name) else panic("the name is in it")
+    write_file("day/state", concat([state[..at], other, state[at + name.size..]]))
+    expect run_command("day", input: loaded)
+      == CommandResult { exit_code: 1, stderr: "dispatch: the saved state is damaged\n" }
   })
 }
 
