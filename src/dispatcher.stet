@@ -34,6 +34,15 @@ pub Dispatcher is Bytes
 
 pub fn Dispatcher.new() -> Dispatcher { Dispatcher {} }
 
+// Whether every order's mix and every load's truck is known. Reports can't break that, but damage
+// to the saved state can.
+pub fn Dispatcher.is_consistent(self) -> Bool {
+  @pours.all(pour => {
+    @age_limits.has(pour.ledger.mix)
+      and pour.ledger.loads.all(load => @fleet.is_on_duty(load.truck))
+  })
+}
+
 // What a round of work goes by, and what it has to say.
 pub data Round { now: Moment, load_time: LoadTime, notices: List<Notice> = [] }
 

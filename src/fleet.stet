@@ -30,6 +30,8 @@ pub fn Fleet.check_in(edit self, name: Name, capacity: Volume, now: Moment) {
 // Returns false if the truck wasn't on duty.
 pub fn Fleet.sign_off(edit self, name: Name) -> Bool { @trucks.swap_remove(name) is not none }
 
+pub fn Fleet.is_on_duty(self, name: Name) -> Bool { @trucks.has(name) }
+
 pub fn Fleet.has_truck_at_plant(self) -> Bool {
   @trucks.any((_, truck) => truck.whereabouts is :at_plant(_))
 }

@@ -42,7 +42,10 @@ fn load(state_file: Path, log_file: Path) -> Saved {
     return Saved {}
   }
 
-  bytes.try_decode<Saved>(contents) else fail error.other("the saved state is damaged")
+  match take bytes.try_decode<Saved>(contents) {
+    some(saved) if saved.dispatcher.is_consistent() => saved
+    else => fail error.other("the saved state is damaged")
+  }
 }
 
 // Runs one round of the dispatcher, and then saves, logs and prints what it has to say.

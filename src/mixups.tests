@@ -59,6 +59,7 @@ test "no reports can break the worker, and one that's refused changes nothing" (
     expect bytes.encode(restarted) == bytes.encode(dispatcher)
     expect lines(other) == lines(round)[if is_refused { 1 } else { 0 }..]
 
+    expect dispatcher.is_consistent()
     for line in lines(round) { expect json.parse(line) succeeds }
     for notice in round.notices {
       if notice is :load(made) { latest_load = made.load }
