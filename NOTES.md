@@ -18,6 +18,7 @@
 
 ## Other rules
 - A load has to arrive by its age limit, and also has to begin unloading by then. One that has begun may finish, unless its site stops.
+- The bay is taken until its load is reported `loaded` or `dumped`, even if that load has reached its age limit.
 - A load's age starts when the bay is told to load it.
 - A pour is under way from its first load going into the bay until it has all its concrete, except while its site is stopped.
 - A site can't take part of a redirected load.

@@ -40,6 +40,29 @@ test "the bay takes one truck at a time, however long that truck needs" {
   expect desk.of_load("loaded", 1) == "send 1 to A by 40; load 2: 8.00 in T2 for B"
 }
 
+test "a load that gets too old in the bay keeps it, until it's reported loaded or dumped" {
+  (report, said) = each(
+    ("loaded", "load 2: 8.00 in T2 for B"),
+    ("dumped", "A wasted 8.00; load 2: 8.00 in T2 for A"),
+  )
+  var desk = Desk(2)
+  _ = desk.order("A", 8, start: 0)
+  _ = desk.order("B", 8, start: 0)
+  expect desk.until(200) == "91: dump 1: too_old"
+  expect desk.at_site("unloaded", 1, "A") == "refused: the load hasn't left the plant"
+  expect desk.of_load(report, 1) == said
+}
+
+test "a load that got too old in the bay still has to be dumped once it's out" {
+  var desk = Desk(1)
+  _ = desk.order("A", 8, start: 0)
+  _ = desk.until(91)
+  expect desk.of_load("loaded", 1) == ""
+  expect desk.of_load("loaded", 1) == "refused: the load isn't in the bay"
+  expect desk.ready("T1") == "refused: the truck still has load 1"
+  expect desk.of_load("dumped", 1) == "A wasted 8.00"
+}
+
 test "a new pour waits while a pour under way needs the only truck" {
   var desk = Desk(2)
   _ = desk.order("A", 16, start: 30)

@@ -9,7 +9,7 @@ fn pour_with(departures: [Int], use_by: Int = 200) -> Pour {
   var ledger = Ledger(Site { name: "bridge", drive: 20 }, "C30", 100)
   for at, leaves in departures {
     _ = ledger.start_load(at + 1, "T{at}", 8, minute(0), 1m * leaves, 1m * use_by)
-    ledger.set_stage(at, :held)
+    ledger.leave_bay(at)
     _ = ledger.send(at, minute(leaves))
   }
 

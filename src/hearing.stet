@@ -91,11 +91,9 @@ fn Dispatcher.check_is_empty(self, truck: Name) {
 fn Dispatcher.leave_bay(edit self, number: Int) {
   (index, at) = @known_load(number)
   edit ledger = @pours[index].ledger
-  if ledger.loads[at].stage is not :loading(_) {
-    fail Refusal { reason: "the load isn't in the bay" }
-  }
+  if not ledger.loads[at].stage.is_in_bay() { fail Refusal { reason: "the load isn't in the bay" } }
 
-  ledger.set_stage(at, :held)
+  ledger.leave_bay(at)
 }
 
 fn Dispatcher.arrive(edit self, arrival: AtSite, now: Moment) {
@@ -190,7 +188,7 @@ fn Dispatcher.load_sent_to(self, order: Name, number: Int) -> (Size, Size) {
     fail Refusal { reason: "the load is for order {pour.order}" }
   }
 
-  if pour.ledger.loads[at].stage is :loading(_) | :held {
+  if pour.ledger.loads[at].stage is :loading(_) | :condemned_in_bay | :held {
     fail Refusal { reason: "the load hasn't left the plant" }
   }
 

@@ -16,6 +16,10 @@ pub type Stage =
   // The driver has been told to dump it. It counts as on the way until that's confirmed, in case
   // the site had already poured it and the report is late.
   | condemned
+  | condemned_in_bay  // It was never reported loaded, so its truck is still in the way.
+
+pub fn Stage.is_in_bay(self) -> Bool { self is :loading(_) | :condemned_in_bay }
+pub fn Stage.is_condemned(self) -> Bool { self is :condemned | :condemned_in_bay }
 
 // `made` is when the bay was told to load it, and `use_by` is when it reaches its age limit.
 pub data Load {
@@ -118,13 +122,13 @@ pub fn Ledger.trip_to(self, at: Size, to: Site, now: Moment) -> Trip? {
       == if now + 1m * to.drive <= @loads[at].use_by { now + 1m * to.drive } else { none }
   }
 
-  claim if @loads[at].stage is :condemned { result is none }
+  claim if @loads[at].stage.is_condemned() { result is none }
 
   trip = match @loads[at].stage {
     :held => Trip(:plant, now, to)
     :driving(current) => current.diverted(@site, to, now)
     :waiting(_) => Trip(:site(@site), now, to)
-    :loading(_) | :unloading(_) | :condemned => return none
+    :loading(_) | :unloading(_) | :condemned | :condemned_in_bay => return none
   }
 
   if trip.arrives <= @loads[at].use_by { trip } else { none }
@@ -177,9 +181,25 @@ pub fn redirect(edit from: Ledger, at: Size, edit to: Ledger, now: Moment) -> Di
   Direction { load: moved, trip }
 }
 
-// Records a stage that doesn't direct the load anywhere.
+// Records that the bay has finished with a load.
+pub fn Ledger.leave_bay(edit self, at: Size) {
+  require at < @loads.size and @loads[at].stage.is_in_bay()
+  claim @total() == (old self).total()
+
+  @loads[at].stage = if @loads[at].stage.is_condemned() { :condemned } else { :held }
+}
+
+// Records that the driver has been told to dump a load. That doesn't move the truck.
+pub fn Ledger.condemn(edit self, at: Size) {
+  require at < @loads.size
+  claim @total() == (old self).total()
+
+  @loads[at].stage = if @loads[at].stage.is_in_bay() { :condemned_in_bay } else { :condemned }
+}
+
+// Records that a load is at its site.
 pub fn Ledger.set_stage(edit self, at: Size, take stage: Stage) {
-  require at < @loads.size and stage is not :driving(_)
+  require at < @loads.size and stage is :waiting(_) | :unloading(_)
   claim @total() == (old self).total()
 
   @loads[at].stage = stage

@@ -4,7 +4,7 @@ import ./samples { minute }
 fn with_one_load() -> Ledger {
   var ledger = Ledger(Site { name: "bridge", drive: 30 }, "C30", 20)
   _ = ledger.start_load(1, "T1", 8, minute(0), 5m, 90m)
-  ledger.set_stage(0, :held)
+  ledger.leave_bay(0)
   ledger
 }
 

@@ -34,7 +34,7 @@ fn Dispatcher.condemn_old_loads(edit self, edit round: Round) {
 }
 
 fn condemn(edit pour: Pour, at: Size, reason: DumpReason, edit round: Round) {
-  pour.ledger.set_stage(at, :condemned)
+  pour.ledger.condemn(at)
   load = pour.ledger.loads[at]
   round.say(:dump(Dump { load: load.number, truck: load.truck, reason }))
 }
@@ -65,11 +65,12 @@ fn Dispatcher.assign_bay(edit self, edit round: Round) {
   round.say(:load(LoadTruck(pour.order, load)))
 }
 
-// Returns when the truck in the bay should be loaded, or none if the bay is free.
+// Returns when the truck in the bay should be out, which may be past, or none if the bay is free.
 fn Dispatcher.bay_busy_until(self) -> Moment? {
   for pour in @pours {
     for load in pour.ledger.loads {
       if load.stage is :loading(ready) { return ready }
+      if load.stage is :condemned_in_bay { return load.use_by }
     }
   }
 

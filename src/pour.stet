@@ -26,7 +26,7 @@ pub data Pour {
 
 // A pour has begun once it has any concrete, even in the bay.
 pub fn Pour.has_begun(self) -> Bool {
-  @ledger.delivered > 0 or @ledger.loads.any(load => load.stage is not :condemned)
+  @ledger.delivered > 0 or @ledger.loads.any(load => not load.stage.is_condemned())
 }
 
 pub fn Pour.is_complete(self) -> Bool {
@@ -36,7 +36,7 @@ pub fn Pour.is_complete(self) -> Bool {
 // A load that began unloading in time may finish, as long as the site keeps pouring.
 pub fn Pour.must_dump(self, load: Load, now: Moment) -> Bool {
   match load.stage {
-    :condemned => false
+    :condemned | :condemned_in_bay => false
     :unloading(_) => now > load.use_by and @status is not :active
     :loading(_) | :held | :driving(_) | :waiting(_) => now > load.use_by
   }
@@ -89,7 +89,7 @@ pub fn Pour.finish_unloading(edit self, at: Size, poured: Volume, time: Moment) 
     @pace.learn(poured, time - max(since, @free_since))
   }
 
-  if @ledger.loads[at].stage is not :condemned { @ledger.set_stage(at, :waiting(time)) }
+  if not @ledger.loads[at].stage.is_condemned() { @ledger.set_stage(at, :waiting(time)) }
   @ledger.deliver(at, poured)
   @free_since = time
 }
