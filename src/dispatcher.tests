@@ -386,3 +386,51 @@ test "a report from the future counts as happening now" {
   expect desk.at_site("unloaded", 1, "A", `,"at":"9999-01-01T00:00:00Z"`)
     .starts_with("A got 8.00 at 40.00/h")
 }
+
+// Skipping the clock is what a restart does: a report is heard before the ages have been looked at.
+test "a load may begin unloading at its age limit, but not after it" {
+  (time, said) =
+    each((90, ""), (91, "refused: the load has to be dumped; A stalled; dump 1: too_old"))
+  var desk = with_load_at_a()
+  desk.skip_to(time)
+  expect desk.at_site("unloading", 1, "A") == said
+}
+
+test "a load that began in time may finish, though the report of it comes after the limit" {
+  var desk = with_load_at_a()
+  desk.skip_to(95)
+  expect desk.at_site("unloading", 1, "A", `,"at":"2027-01-07T09:30:00Z"`) == ""
+  desk.skip_to(100)
+  expect desk.at_site("unloaded", 1, "A").starts_with("A got 8.00 at 48.00/h")
+}
+
+test "a delivery after the age limit is flagged, unless it's known to have begun in time" {
+  (at, said) = each(
+    (`,"at":"2027-01-07T09:30:00Z"`, "A got 8.00 at 48.00/h"),
+    (`,"at":"2027-01-07T09:31:00Z"`, "dump 1: too_old; A got 8.00 after the order to dump it"),
+    ("", "dump 1: too_old; A got 8.00 after the order to dump it"),
+  )
+  var desk = with_load_at_a()
+  desk.skip_to(100)
+  expect desk.at_site("unloaded", 1, "A", at) == "{said}; A completed: 8.00, wasted 0.00"
+}
+
+test "a load that got too old during a stop isn't poured when the site resumes" {
+  (time, said) = each((90, ""), (91, "dump 1: too_old"))
+  var desk = with_load_at_a()
+  _ = desk.at_site("unloading", 1, "A")
+  _ = desk.of_order("stopped", "A")
+  desk.skip_to(time)
+  expect desk.of_order("resumed", "A") == said
+}
+
+test "a load that got too old during a stall isn't poured when the site goes on with another" {
+  var desk = Desk(2)
+  _ = desk.order("A", 16, start: 30)
+  desk.load_at([(5, 1), (15, 2)])
+  _ = desk.until(30)
+  _ = desk.at_site("unloading", 1, "A")
+  expect desk.until(60) == "56: A stalled"
+  desk.skip_to(91)
+  expect desk.at_site(each("unloading", "unloaded"), 2, "A").starts_with("dump 1: too_old")
+}

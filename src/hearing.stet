@@ -37,7 +37,7 @@ fn Dispatcher.apply(edit self, report: Report, edit round: Round) {
     }
     :loaded(about) => @leave_bay(about.load)
     :arrived(arrival) => @arrive(arrival, round.now)
-    :unloading(start) => @begin_unloading(start, round.now)
+    :unloading(start) => @begin_unloading(start, edit round)
     :unloaded(end) => @finish_unloading(end, edit round)
     :delayed(delay) => @delay(delay, edit round)
     :dumped(about) => @write_off(about.load, edit round)
@@ -45,6 +45,7 @@ fn Dispatcher.apply(edit self, report: Report, edit round: Round) {
     :resumed(about) => {
       edit pour = @pours[@open_pour(about.order)]
       if pour.status is :active { fail Refusal { reason: "the site hasn't stopped" } }
+      condemn_interrupted_loads(edit pour, round.now, edit round)
       pour.resume(round.now)
     }
     :closed(about) => @pours[@open_pour(about.order)].status = :closed
@@ -106,7 +107,7 @@ fn Dispatcher.arrive(edit self, arrival: AtSite, now: Moment) {
   ledger.set_stage(at, :waiting(time_of(arrival.at, ledger.loads[at], now)))
 }
 
-fn Dispatcher.begin_unloading(edit self, start: AtSite, now: Moment) {
+fn Dispatcher.begin_unloading(edit self, start: AtSite, edit round: Round) {
   (index, at) = @load_sent_to(start.order, start.load)
   edit pour = @pours[index]
   if pour.ledger.loads[at].stage is :unloading(_) {
@@ -117,7 +118,22 @@ fn Dispatcher.begin_unloading(edit self, start: AtSite, now: Moment) {
     fail Refusal { reason: "the load has to be dumped" }
   }
 
-  pour.begin_unloading(at, time_of(start.at, pour.ledger.loads[at], now))
+  // Reports are heard before ages are looked at, so the driver may not have been told yet.
+  time = time_of(start.at, pour.ledger.loads[at], round.now)
+  if time > pour.ledger.loads[at].use_by { fail Refusal { reason: "the load has to be dumped" } }
+
+  condemn_interrupted_loads(edit pour, time, edit round)
+  pour.begin_unloading(at, time)
+}
+
+// A site that goes back to work at this time can't finish a load that got too old while it stood.
+fn condemn_interrupted_loads(edit pour: Pour, time: Moment, edit round: Round) {
+  for at in 0..pour.ledger.loads.size {
+    if pour.ledger.loads[at].stage is :unloading(_)
+        and pour.must_dump(pour.ledger.loads[at], time) {
+      condemn(edit pour, at, :too_old, edit round)
+    }
+  }
 }
 
 fn Dispatcher.finish_unloading(edit self, end: Unloaded, edit round: Round) {
@@ -127,7 +143,12 @@ fn Dispatcher.finish_unloading(edit self, end: Unloaded, edit round: Round) {
   poured = Volume.of(load.volume - end.left_m3)
     else fail Refusal { reason: "the truck only had {load.volume} m3, so nothing was poured" }
 
+  // A worker that was down, and missed the age limit, logs what it would have if it had been up.
   time = time_of(end.at, load, round.now)
+  if pour.must_dump(load, time) { condemn(edit pour, at, :too_old, edit round) }
+  condemn_interrupted_loads(edit pour, time, edit round)
+
+  after_dump = pour.ledger.loads[at].stage.is_condemned()
   pour.finish_unloading(at, poured, time)
   if end.left_m3 == 0 {
     @fleet.expect_back(load.truck, time + 1m * pour.ledger.site.drive)
@@ -139,7 +160,7 @@ fn Dispatcher.finish_unloading(edit self, end: Unloaded, edit round: Round) {
     m3: poured,
     total_m3: pour.ledger.delivered,
     m3_per_hour: pour.pace.per_hour(),
-    after_dump: load.stage is :condemned,
+    after_dump,
   }))
 }
 

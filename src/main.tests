@@ -127,6 +127,18 @@ test "an instruction that nobody got is repeated, unless it's too late to follow
   })
 }
 
+test "a load that got too old while the worker was down can't begin unloading" with scenarios {
+  with_machine(() => {
+    _ = run_command("day", input: opening)
+    _ = run_command("day", input: loaded)
+    wait(91m)
+    late = run_command("day", input: `{"type":"unloading","load":1,"order":"A"}`)
+    expect kinds(late.stdout).starts_with("refused dump")
+    poured = run_command("day", input: `{"type":"unloaded","load":1,"order":"A"}`)
+    expect poured.stdout.contains(`"after_dump":true`)
+  })
+}
+
 test "two workers can't share a folder" with scenarios {
   with_machine(() => {
     worker = start_command("day")
