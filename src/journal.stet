@@ -5,6 +5,7 @@
 import bytes { Bytes }
 import error
 import io
+import ./checksum
 import ./dispatcher { Dispatcher, Round }
 
 // `lapses` is when it's too late to follow the line, if it's an instruction.
@@ -34,7 +35,7 @@ pub fn Journal.open(folder: Path, now: Moment) -> Journal {
 
 // Starting afresh beside an old log would forget the loads on the way, and use their numbers again.
 fn load(state_file: Path, log_file: Path) -> Saved {
-  contents = io.read(state_file) catch io.Error { reason: :missing, .. } {
+  file = io.read(state_file) catch io.Error { reason: :missing, .. } {
     if io.stat(log_file) is some(log) and log.size > 0 {
       fail error.other("the folder has a log, but its state is missing")
     }
@@ -42,10 +43,14 @@ fn load(state_file: Path, log_file: Path) -> Saved {
     return Saved {}
   }
 
-  match take bytes.try_decode<Saved>(contents) {
-    some(saved) if saved.dispatcher.is_consistent() => saved
-    else => fail error.other("the saved state is damaged")
-  }
+  decode(file) else fail error.other("the saved state is damaged")
+}
+
+fn encode(saved: Saved) -> List<u8> { checksum.wrap(bytes.encode(saved)) }
+
+fn decode(file: [u8]) -> Saved? {
+  saved = try bytes.try_decode<Saved>(try checksum.unwrap(file))
+  if saved.dispatcher.is_consistent() { saved } else { none }
 }
 
 // Runs one round of the dispatcher, and then saves, logs and prints what it has to say.
@@ -92,6 +97,6 @@ fn Journal.send(edit self, take log: io.Appender, to_log: Str, to_print: Str) {
   @save()
 }
 
-fn Journal.save(self) { io.save(@state_file, bytes.encode(@saved)) }
+fn Journal.save(self) { io.save(@state_file, encode(@saved)) }
 
 fn text_of(lines: [Line]) -> Text { lines.map(line => copy line.text).join("") }

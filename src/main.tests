@@ -1,4 +1,5 @@
 // These tests run the real main on a simulated machine, whose clock starts just after 09:00.
+import codec
 import json
 import server/scenarios {
   CommandResult, move_clock, power_loss, read_file, read_file_bytes, remove_file, run_command,
@@ -160,11 +161,50 @@ test "the worker won't start without the state that goes with its log" with scen
   })
 }
 
+test "a state with any byte changed, or cut short anywhere, is refused and left alone"
+    with scenarios {
+  with_machine(() => {
+    _ = run_command("day", input: opening)
+    state = read_file_bytes("day/state") else panic("the worker has saved it")
+    for at, byte in state {
+      for damaged in [concat([state[..at], [byte ^ 1], state[at + 1..]]), copy state[..at]] {
+        write_file("day/state", damaged)
+        expect run_command("day", input: loaded)
+          == CommandResult { exit_code: 1, stderr: "dispatch: the saved state is damaged\n" }
+        expect read_file_bytes("day/state") == damaged
+      }
+    }
+  })
+}
+
+// The last build without checksums saved this, with load 1 in the bay for order A.
+const old_state =
+  "832309b149176ee004864f0ab24d32ab0fd829e2a5e66243433330185aa108b922a7271a4ebb63a4cd8fcef0"
+    + "f2a5f9820e539aaf19800c60e0e04141c05a401ef083c2717e6406864120df4eee8cfcbadfd953e400192003"
+    + "43433330a10777126f478a485e4d766bee8ce9dfc17be01ef026a4837e64061920034254311ef0f99fb37f64"
+    + "0601434333301ef083c2717e640683df30f955d9f946627269646765601400406081717e624254318291a528"
+    + "a6192003c0b1d30160"
+
+fn write_old_state() {
+  write_file("day/state", codec.from_hex(old_state) else panic("it's hex"))
+}
+
+test "a state from before checksums is read, and gets one when it's next saved" with scenarios {
+  with_machine(() => {
+    _ = run_command("day")
+    write_old_state()
+    result = run_command("day", input: `{"type":"dumped","load":1}`)
+    expect kinds(result.stdout).starts_with("heard waste")
+    expect read_file_bytes("day/state") is some(state) and state.starts_with("dispatch")
+  })
+}
+
 // Each name is saved twice: where it's declared, and where an order or a load refers to it.
 test "a state that names a mix or a truck that it doesn't have is refused" with scenarios {
   (name, other) = each(("C30", "C31"), ("T1", "T9"))
   with_machine(() => {
     _ = run_command("day", input: opening)
+    if each(false, true) { write_old_state() }
     state = read_file_bytes("day/state") else panic("the worker has saved it")
     at = state.find_bytes(name) else panic("the name is in it")
     write_file("day/state", concat([state[..at], other, state[at + name.size..]]))
