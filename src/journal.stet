@@ -79,9 +79,15 @@ fn Journal.recover(edit self, now: Moment) {
   unsent = copy (@saved.unsent else return)
   text = text_of(unsent.lines)
 
-  // A log of any other size isn't the one that these lines were going into.
+  // A log of any other size isn't the one that these lines were going into. Their new place is
+  // saved, in case this run doesn't finish the job either.
   var log = io.open_appender(@log_file)
-  if unsent.log_size <= log.size <= unsent.log_size + text.size { log.cut_to(unsent.log_size) }
+  if unsent.log_size <= log.size <= unsent.log_size + text.size {
+    log.cut_to(unsent.log_size)
+  } else {
+    @saved.unsent = Unsent { ..unsent, log_size: log.size }
+    @save()
+  }
 
   still_good = unsent.lines.filter(line => not (line.lapses is some(time) and time < now))
   @send(log, text, text_of(still_good))

@@ -224,3 +224,23 @@ test "the log can be moved away while the worker runs" with scenarios {
     expect kinds(log()) == "heard send"
   })
 }
+
+test "notices that take several runs to print are logged once, in a log that was started afresh"
+    with scenarios {
+  // The old log is longer than the notices, or shorter.
+  (printed, unprinted, logged) =
+    each((opening, loaded, "heard send"), ("\{oops\n", opening, "heard heard heard heard load"))
+  with_machine(() => {
+    _ = run_command("day", input: printed)
+    for run in 0..3 {
+      worker = start_command("day")
+      worker.close_output()
+      if run == 0 { worker.type_text(unprinted) }
+      expect worker.wait_for_exit(5s) == 1
+      if run == 0 { remove_file("day/log.jsonl") }
+    }
+
+    last = run_command("day")
+    expect kinds(last.stdout) == logged and log() == last.stdout
+  })
+}
