@@ -104,8 +104,8 @@ test "whatever fails, all that was printed is logged once, and no load is made t
     second = run_command("day", input: opening)
     expect second.exit_code == 0
 
+    expect_numbered_log()
     logged = log()
-    for index, line in logged.lines() { expect json.parse(line).at("seq").int() == index + 1 }
     expect logged.starts_with(first.stdout) and logged.ends_with(second.stdout)
     expect logged.count(`{"type":"load"`) == 1
     expect (first.stdout + second.stdout).contains(`{"type":"load"`)
@@ -242,5 +242,65 @@ test "notices that take several runs to print are logged once, in a log that was
 
     last = run_command("day")
     expect kinds(last.stdout) == logged and log() == last.stdout
+  })
+}
+
+fn expect_numbered_log() {
+  for index, line in log().lines() { expect json.parse(line).at("seq").int() == index + 1 }
+}
+
+// A run that's killed as it saves can leave a state that the next one reads, but a power cut takes.
+test "what a second run logs for the first isn't lost in a power cut" with scenarios {
+  with_machine(() => {
+    _ = run_command("day", input: opening)
+    _ = simulate(() => run_command("day", input: loaded))
+
+    worker = start_command("day")
+    worker.close_output()
+    worker.close_input()
+    _ = worker.wait_for_exit(5s)
+    power_loss()
+
+    expect run_command("day", input: loaded).exit_code == 0
+    expect_numbered_log()
+    expect log().count(`{"type":"send"`) == 1
+  })
+}
+
+// Each is sent until it's answered, as README.md says, and may then be refused as a repeat.
+test "whatever fails during a delivery, no answer is forgotten and it's counted once"
+    with scenarios {
+  with_machine(() => {
+    var printed = run_command("day", input: opening + `{"type":"off","truck":"T2"}`).stdout
+    reports = [
+      loaded,
+      `{"type":"unloaded","load":1,"order":"A","left_m3":3}`,
+      `{"type":"dumped","load":1}`,
+      `{"type":"closed","order":"A"}`,
+    ]
+
+    risky = each(0..3)
+    for index, report in reports {
+      var output: Text = ""
+      if index == risky {
+        output = simulate(() => run_command("day", input: report)).stdout
+      }
+
+      if not output.contains(`{"type":"heard"`) {
+        output += run_command("day", input: report).stdout
+      }
+
+      printed += output
+      power_loss()
+    }
+
+    expect_numbered_log()
+    logged = log().lines().map(line => copy line)
+    for line in printed.lines() { expect logged.has(line) }
+    for kind in ["send", "delivered", "waste", "completed"] {
+      expect log().count(`{"type":"` + kind) == 1 and printed.contains(`{"type":"` + kind)
+    }
+
+    expect log().contains(`"delivered_m3":5.00,"wasted_m3":3.00`)
   })
 }
