@@ -46,7 +46,14 @@ fn load(state_file: Path, log_file: Path) -> Saved {
   decode(file) else fail error.other("the saved state is damaged")
 }
 
-fn encode(saved: Saved) -> List<u8> { checksum.wrap(bytes.encode(saved)) }
+fn encode(saved: Saved) -> List<u8> {
+  // What's saved passes its checksum, and decodes as the same state.
+  claim checksum.unwrap(result) is some(contents) and bytes.spells(contents, saved)
+
+  contents = bytes.encode(saved)
+  proof checksum.reads_back(contents)
+  checksum.wrap(contents)
+}
 
 fn decode(file: [u8]) -> Saved? {
   saved = try bytes.try_decode<Saved>(try checksum.unwrap(file))
@@ -56,6 +63,13 @@ fn decode(file: [u8]) -> Saved? {
 // Runs one round of the dispatcher, and then saves, logs and prints what it has to say.
 pub fn Journal.run(edit self, reports: [List<u8>], take round: Round) {
   claim before io.write_stdout(_) { io.save returned _ and io.Appender.sync returned _ }
+
+  // What's saved is the state after the round, and not the one before it.
+  claim before Dispatcher.run(_, _, _) { save never called }
+  claim before save(_, _) { Dispatcher.run returned _ }
+  claim if succeeds {
+    every save(_, saved) returned _ { identical(saved.dispatcher, @saved.dispatcher) }
+  }
 
   @saved.dispatcher.run(reports, edit round)
   if round.notices.is_empty() { return }
@@ -70,39 +84,99 @@ pub fn Journal.run(edit self, reports: [List<u8>], take round: Round) {
   }
 
   log = io.open_appender(@log_file)
-  @saved.unsent = Unsent { log_size: log.size, lines }
-  @save()
-  @send(log, text_of(lines), text_of(lines))
+  @send(Unsent { log_size: log.size, lines }, log, text_of(lines))
 }
 
 fn Journal.recover(edit self, now: Moment) {
-  unsent = copy (@saved.unsent else return)
-  text = text_of(unsent.lines)
-
-  // A log of any other size isn't the one that these lines were going into. Their new place is
-  // saved, in case this run doesn't finish the job either.
-  var log = io.open_appender(@log_file)
-  if unsent.log_size <= log.size <= unsent.log_size + text.size {
-    log.cut_to(unsent.log_size)
-  } else {
-    @saved.unsent = Unsent { ..unsent, log_size: log.size }
-    @save()
+  // Saying a round again doesn't change what it decided.
+  claim before save(_, saved) {
+    identical(saved.dispatcher, (old @saved).dispatcher)
+      and saved.lines_said == (old @saved).lines_said
   }
 
-  still_good = unsent.lines.filter(line => not (line.lapses is some(time) and time < now))
-  @send(log, text, text_of(still_good))
+  // Lines that were saved aren't left out of the log, and go in over what a crash left of them.
+  claim if succeeds and (old @saved).unsent is some(unsent) {
+    any io.open_appender(_, _, _, _) returned found {
+      any write_log(_, start, text) returned _ {
+        text == text_of(unsent.lines)
+          and if unsent.log_size <= found.size <= unsent.log_size + text.size {
+            start == unsent.log_size
+          } else {
+            start == found.size
+          }
+      }
+    }
+  }
+
+  var unsent = copy (@saved.unsent else return)
+
+  // A log of any other size isn't the one that these lines were going into.
+  log = io.open_appender(@log_file)
+  if not (unsent.log_size <= log.size <= unsent.log_size + text_of(unsent.lines).size) {
+    unsent.log_size = log.size
+  }
+
+  @send(unsent, log, text_of(still_good(unsent.lines, now)))
 }
 
-fn Journal.send(edit self, take log: io.Appender, to_log: Str, to_print: Str) {
-  log.add(to_log)
-  log.sync()
+fn still_good(lines: [Line], now: Moment) -> List<Line> {
+  claim every line in result { lines.has(line) and (line.lapses else now) >= now }
+  claim every line in lines {
+    if (line.lapses else now) >= now { result.has(line) }
+  }
+
+  lines.filter(line => not (line.lapses is some(time) and time < now))
+}
+
+fn Journal.send(edit self, unsent: Unsent, take log: io.Appender, to_print: Str) {
+  proved require log.added.is_empty() and unsent.log_size <= log.size
+
+  // Nothing is logged until the state has been saved with those lines, and their place in the log.
+  claim before write_log(_, start, text) {
+    last save(path, saved) returned _
+      and path == old @state_file
+      and identical(saved, Saved { ..old @saved, unsent })
+      and start == unsent.log_size
+      and text == text_of(unsent.lines)
+  }
+
+  // Nothing is printed until it's logged, and the lines stay in the state until they're printed.
+  claim before io.write_stdout(_) { write_log returned _ and io.Appender.sync returned _ }
+  claim before save(_, saved) { saved.unsent == unsent or io.write_stdout returned _ }
+  claim if succeeds { io.printed() == to_print.bytes }
+
+  @saved.unsent = unsent
+  save(@state_file, @saved)
+  write_log(edit log, unsent.log_size, text_of(unsent.lines))
   _ = take log  // A slow reader of the output shouldn't keep the log locked.
 
   io.write_stdout(to_print)
   @saved.unsent = none
-  @save()
+  save(@state_file, @saved)
 }
 
-fn Journal.save(self) { io.save(@state_file, encode(@saved)) }
+// However much of the text an earlier run wrote, the log ends up with it once.
+fn write_log(edit log: io.Appender, start: Size, text: Str) {
+  proved require log.added.is_empty() and start <= log.size
+  claim every found: List<u8> {
+    if succeeds and found.size == old log.size {
+      log.contents(found) == found[..start] + text.bytes
+    }
+  }
+
+  claim if succeeds { log.synced_size == log.size }
+
+  if log.size != start { log.cut_to(start) }
+  log.add(text)
+  log.sync()
+}
+
+fn save(path: Path, saved: Saved) {
+  claim if succeeds {
+    any io.save(to, file, durable) returned _ { to == path and file == encode(saved) and durable }
+  }
+
+  io.save(path, encode(saved))
+}
 
 fn text_of(lines: [Line]) -> Text { lines.map(line => copy line.text).join("") }

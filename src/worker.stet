@@ -65,6 +65,16 @@ fn dispatch(folder: Path, load_time: LoadTime) {
 
 // Works until the input ends, or the task is canceled.
 pub fn run(folder: Path, load_time: LoadTime) {
+  // Nothing is printed, saved or logged in any way but the one that the journal's claims cover.
+  claim never uses Stdout except [Journal.send]
+  claim never uses files except [
+    files.read,
+    io.make_folders,
+    io.lock,
+    io.open_appender,
+    Journal.send,
+  ]
+
   with Inbox = Queue<List<u8>>.new(backlog) {
     (_, failure) = tasks.all(() => dispatch(folder, load_time), listen)
     if failure is some(e) { fail e }
