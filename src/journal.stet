@@ -77,10 +77,7 @@ pub fn Journal.run(edit self, reports: [List<u8>], take round: Round) {
   var lines = List<Line>()
   for notice in round.notices {
     @saved.lines_said += 1
-    lines.push(Line {
-      text: notice.line(@saved.lines_said, round.now),
-      lapses: notice.lapses(round.now),
-    })
+    lines.push(Line { text: notice.line(@saved.lines_said, round.now), lapses: notice.lapses() })
   }
 
   log = io.open_appender(@log_file)

@@ -32,9 +32,21 @@ pub data Load {
   stage: Stage,
 }
 
-// An instruction to drive a load to a site. Only this module can make one.
-pub type Direction { pub readonly load: Load, pub readonly trip: Trip }
+// An instruction to drive a load to a site. Only this module can make one. A driver who hears it
+// after `lapses` may not get there in time.
+pub type Direction {
+  pub readonly load: Load,
+  pub readonly site: Name,
+  pub readonly trip: Trip,
+  pub readonly lapses: Moment,
+}
   claim @trip.arrives <= @load.use_by
+
+// A truck that's on the road drives on until it's told, and may have to come all that way back.
+fn lapses(load: Load, trip: Trip, now: Moment) -> Moment {
+  to_spare = load.use_by - trip.arrives
+  now + if load.stage is :driving(_) { to_spare / 2 } else { to_spare }
+}
 
 pub type Ledger {
   pub readonly site: Site,
@@ -146,8 +158,9 @@ pub fn Ledger.send(edit self, at: Size, now: Moment) -> Direction? {
   claim @total() == (old self).total()
 
   trip = try @trip_to(at, @site, now)
+  until = lapses(@loads[at], trip, now)
   @loads[at].stage = :driving(trip)
-  Direction { load: @loads[at], trip }
+  Direction { load: @loads[at], site: @site.name, trip, lapses: until }
 }
 
 // Returns the trip that would take one of these loads to another order, if that order can have it.
@@ -176,9 +189,10 @@ pub fn redirect(edit from: Ledger, at: Size, edit to: Ledger, now: Moment) -> Di
   }
 
   trip = try from.trip_for(at, to, now)
+  until = lapses(from.loads[at], trip, now)
   moved = Load { ..from.loads.remove(at), stage: :driving(trip) }
   to.loads.push(moved)
-  Direction { load: moved, trip }
+  Direction { load: moved, site: to.site.name, trip, lapses: until }
 }
 
 // Records that the bay has finished with a load.

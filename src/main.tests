@@ -128,6 +128,30 @@ test "an instruction that nobody got is repeated, unless it's too late to follow
   })
 }
 
+// The truck is 2 minutes out when it's turned back, and would be 28 minutes inside its age limit.
+// Every minute that it isn't told takes it a minute further from the plant, and so costs two.
+test "a truck that has driven on is only told to turn back while there's still time"
+    with scenarios {
+  (downtime, repeated) = each((13m, "heard send"), (15m, "heard"))
+  with_machine(() => {
+    _ = run_command("day", input: opening + `{"type":"off","truck":"T2"}`)
+    _ = run_command("day", input: loaded)
+    wait(2m)
+    _ = run_command("day", input: """
+      \{"type":"order","order":"B","site":"dam","mix":"C30","m3":8,"m3_per_hour":32,"drive_minutes":58}
+      \{"type":"stopped","order":"A"}
+      """)
+
+    worker = start_command("day")
+    worker.close_output()
+    worker.type_text(`{"type":"accept","load":1,"order":"B"}` + "\n")
+    expect worker.wait_for_exit(5s) == 1
+
+    wait(downtime)
+    expect kinds(run_command("day").stdout) == repeated
+  })
+}
+
 test "a load that got too old while the worker was down can't begin unloading" with scenarios {
   with_machine(() => {
     _ = run_command("day", input: opening)

@@ -36,10 +36,11 @@ pub type Send {
   pub readonly m3: Volume,
   pub readonly arrives: Moment,
   pub readonly use_by: Moment,
+  lapses: Moment? = none,
 }
   claim @arrives <= @use_by
 
-pub Send is Json
+pub Send is Json { skip lapses }
 
 pub data OfferLoad {
   load: Int,
@@ -86,18 +87,27 @@ pub fn LoadTruck.new(order: Name, load: Load) -> LoadTruck {
   }
 }
 
-pub fn Send.new(order: Name, site: Name, direction: Direction) -> Send {
+pub fn Send.new(order: Name, direction: Direction) -> Send {
   claim result.arrives == direction.trip.arrives and result.use_by == direction.load.use_by
 
   Load { number, truck, volume, use_by, .. } = direction.load
-  Send { load: number, truck, order, site, m3: volume, arrives: direction.trip.arrives, use_by }
+  Send {
+    load: number,
+    truck,
+    order,
+    site: direction.site,
+    m3: volume,
+    arrives: direction.trip.arrives,
+    use_by,
+    lapses: direction.lapses,
+  }
 }
 
-// Returns when it becomes too late to act on a notice that was made at this time, if it ever does.
-pub fn Notice.lapses(self, made: Moment) -> Moment? {
+// Returns when it becomes too late to act on a notice, if it ever does.
+pub fn Notice.lapses(self) -> Moment? {
   match self {
     :load(load) => load.use_by
-    :send(send) => made + (send.use_by - send.arrives)
+    :send(send) => send.lapses
     :offer(offer) => offer.answer_by
     else => none
   }

@@ -84,7 +84,7 @@ fn Dispatcher.accept(edit self, answer: Answer, edit round: Round) {
   @pours.edit_two(from, to, (giver, taker) => {
     direction = ledger.redirect(edit giver.ledger, at, edit taker.ledger, round.now)
       else panic("the offer has just been checked")
-    round.say(:send(Send(taker.order, taker.ledger.site.name, direction)))
+    round.say(:send(Send(taker.order, direction)))
   })
 }
 

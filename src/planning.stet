@@ -45,7 +45,7 @@ fn Dispatcher.send_held_loads(edit self, edit round: Round) {
     for at in 0..pour.ledger.loads.size {
       if pour.ledger.loads[at].stage is :held
           and pour.ledger.send(at, round.now) is some(direction) {
-        round.say(:send(Send(pour.order, pour.ledger.site.name, direction)))
+        round.say(:send(Send(pour.order, direction)))
       }
     }
   }
