@@ -57,6 +57,18 @@ pub fn Dispatcher.run(edit self, lines: [List<u8>], edit round: Round) {
 
 // Returns the position of a load's pour, and the load's position in it.
 fn Dispatcher.find_load(self, number: Int) -> (Size, Size)? {
+  claim if result is some((index, at)) {
+    index < @pours.size
+      and at < @pours[index].ledger.loads.size
+      and @pours[index].ledger.loads[at].number == number
+  }
+
+  claim if result is none {
+    every pour in @pours {
+      every load in pour.ledger.loads { load.number != number }
+    }
+  }
+
   for index, pour in @pours {
     if pour.ledger.loads.find_where(load => load.number == number) is some(at) {
       return (index, at)

@@ -44,6 +44,12 @@ pub type Direction {
 
 // A truck that's on the road drives on until it's told, and may have to come all that way back.
 fn lapses(load: Load, trip: Trip, now: Moment) -> Moment {
+  claim if trip.arrives <= load.use_by {
+    result >= now
+      and (result - now) * (if load.stage is :driving(_) { 2 } else { 1 })
+        <= load.use_by - trip.arrives
+  }
+
   to_spare = load.use_by - trip.arrives
   now + if load.stage is :driving(_) { to_spare / 2 } else { to_spare }
 }
@@ -124,6 +130,16 @@ pub fn Ledger.start_load(
   load
 }
 
+// When one of these loads would get to a site if it were sent now, or none if it can't move.
+pub spec fn Ledger.arrival(self, load: Load, to: Site, now: Moment) -> Moment? {
+  match load.stage {
+    :held => now + 1m * to.drive
+    :waiting(_) => now + 1m * roads.minutes_between(:site(@site), to)
+    :driving(trip) => trip.soonest_at(@site, to, now)
+    else => none
+  }
+}
+
 // Returns the trip that would take one of these loads to a site, if it set out now. Returns none
 // if the load can't move, or would arrive after its age limit.
 pub fn Ledger.trip_to(self, at: Size, to: Site, now: Moment) -> Trip? {
@@ -135,6 +151,12 @@ pub fn Ledger.trip_to(self, at: Size, to: Site, now: Moment) -> Trip? {
   }
 
   claim if @loads[at].stage.is_condemned() { result is none }
+  claim result?.arrives
+    == if @arrival(@loads[at], to, now) is some(time) and time <= @loads[at].use_by {
+      time
+    } else {
+      none
+    }
 
   trip = match @loads[at].stage {
     :held => Trip(:plant, now, to)
@@ -151,7 +173,10 @@ pub fn Ledger.send(edit self, at: Size, now: Moment) -> Direction? {
   require at < @loads.size and @loads[at].stage is :held
   claim (result is not none) == (now + 1m * @site.drive <= (old @loads)[at].use_by)
   claim if result is some(direction) {
-    direction.load == @loads[at] and direction.trip.arrives == now + 1m * @site.drive
+    direction.load == @loads[at]
+      and direction.trip.arrives == now + 1m * @site.drive
+      and direction.site == @site.name
+      and direction.lapses == lapses((old @loads)[at], direction.trip, now)
   }
 
   claim @loads[at].use_by == (old @loads)[at].use_by
@@ -178,6 +203,15 @@ pub fn redirect(edit from: Ledger, at: Size, edit to: Ledger, now: Moment) -> Di
   claim result?.trip.arrives == (old from).trip_for(at, old to, now)?.arrives
   claim from.total() + to.total() == (old from).total() + (old to).total()
   claim from.loads.size + to.loads.size == (old from).loads.size + (old to).loads.size
+
+  // The time that it's given is that of the drive from where it is, to the site that it's told.
+  claim if result is some(direction) {
+    direction.site == to.site.name
+      and direction.trip.arrives == (old from).arrival(load, to.site, now)
+      and direction.load.stage is :driving(trip)
+      and identical(trip, direction.trip)
+      and direction.lapses == lapses(load, trip, now)
+  }
 
   // Changing hands doesn't make concrete any younger, or turn it into another mix.
   claim if result is some(direction) {

@@ -89,6 +89,10 @@ pub fn LoadTruck.new(order: Name, load: Load) -> LoadTruck {
 
 pub fn Send.new(order: Name, direction: Direction) -> Send {
   claim result.arrives == direction.trip.arrives and result.use_by == direction.load.use_by
+  claim result.load == direction.load.number and result.truck == direction.load.truck
+  claim result.order == order
+    and result.site == direction.site
+    and result.lapses == direction.lapses
 
   Load { number, truck, volume, use_by, .. } = direction.load
   Send {

@@ -75,7 +75,32 @@ fn Dispatcher.open_offer(self, answer: Answer, now: Moment) -> Size {
   ) else fail Refusal { reason: "the load isn't on offer to that order" }
 }
 
+spec fn is_sent(send: Send, from: Ledger, load: Load, to: Pour, now: Moment) -> Bool {
+  send.load == load.number
+    and send.truck == load.truck
+    and send.order == to.order
+    and send.site == to.ledger.site.name
+    and load.mix == to.ledger.mix
+    and send.arrives == from.arrival(load, to.ledger.site, now)
+    and send.arrives <= load.use_by
+}
+
 fn Dispatcher.accept(edit self, answer: Answer, edit round: Round) {
+  // The truck with that load is sent to the site that answered, whose mix it is, and can get there
+  // from where it is within its age limit.
+  claim if succeeds {
+    (old self).find_load(answer.load) is some((from, at))
+      and (old self).find_pour(answer.order) is some(to)
+      and round.notices.last() is some(:send(send))
+      and is_sent(
+        send,
+        (old @pours)[from].ledger,
+        (old @pours)[from].ledger.loads[at],
+        (old @pours)[to],
+        round.now,
+      )
+  }
+
   position = @open_offer(answer, round.now)
   (from, at, to) = @check_offer(@offers[position], round)
     else fail Refusal { reason: "the load can't be sent there any more" }

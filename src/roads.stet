@@ -10,10 +10,33 @@ pub type Place = plant | site(Site)
 // `departs` is still to come if the truck first has to get to `from`.
 pub data Trip { from: Place, departs: Moment, arrives: Moment }
 
+// The drive to a site, in minutes, as NOTES.md gives it.
+pub spec fn minutes_between(from: Place, to: Site) -> Int {
+  :site(site) = from else return to.drive
+  if site.name == to.name { return 0 }
+  stated = max(Int(site.nearby.get(to.name) else 0), Int(to.nearby.get(site.name) else 0))
+  if stated > 0 { stated } else { site.drive + to.drive }
+}
+
+// When a truck on this trip can be at `to`. It has to get to one end of its road first.
+pub spec fn Trip.soonest_at(self, destination: Site, to: Site, now: Moment) -> Moment {
+  back_at_start = if now < @departs { @departs } else { now + (now - @departs) }
+  by_turning = back_at_start + 1m * minutes_between(@from, to)
+  by_going_on = @arrives + 1m * minutes_between(:site(destination), to)
+  if now > @arrives { by_turning } else { min(by_turning, by_going_on) }
+}
+
 // Sites with no known road between them are joined by way of the plant. If the two sites disagree
 // about their road, the longer time is the safe one.
 fn drive_time(from: Place, to: Site) -> Duration {
   claim result >= 0s
+  claim result == 1m * minutes_between(from, to)
+
+  // No other site is ever taken to be next door, and no site's own word for a road is undercut.
+  claim if from is :site(site) and site.name != to.name {
+    result >= 1m * (site.nearby.get(to.name) else 1)
+      and result >= 1m * (to.nearby.get(site.name) else 1)
+  }
 
   :site(site) = from else return 1m * to.drive
   if site.name == to.name { return 0s }
@@ -26,7 +49,7 @@ fn drive_time(from: Place, to: Site) -> Duration {
 
 pub fn Trip.new(from: Place, departs: Moment, to: Site) -> Trip {
   claim result.departs == departs and result.arrives >= departs
-  claim if from is :plant { result.arrives == departs + 1m * to.drive }
+  claim identical(result.from, from) and result.arrives == departs + 1m * minutes_between(from, to)
 
   Trip { from, departs, arrives: departs + drive_time(from, to) }
 }
@@ -35,6 +58,13 @@ pub fn Trip.new(from: Place, departs: Moment, to: Site) -> Trip {
 // or driving on. A truck that's overdue could be anywhere on the road, so it has to turn back.
 pub fn Trip.diverted(self, destination: Site, to: Site, now: Moment) -> Trip {
   claim result.arrives >= now
+  claim result.arrives == @soonest_at(destination, to, now)
+
+  // The new trip can be diverted in its turn, since it says where the truck will be, and when.
+  claim result.departs >= now
+    and result.arrives == result.departs + 1m * minutes_between(result.from, to)
+  claim (identical(result.from, @from) and result.departs >= @departs)
+    or (identical(result.from, :site(destination)) and result.departs == @arrives)
 
   turning_back = Trip(@from, now + (now - @departs).abs(), to)
   if now > @arrives { return turning_back }
@@ -46,6 +76,9 @@ pub fn Trip.diverted(self, destination: Site, to: Site, now: Moment) -> Trip {
 // may come before that, so it's taken to get there that much later too.
 pub fn Trip.delayed(self, arrives: Moment, now: Moment) -> Trip {
   claim result.arrives == arrives
+
+  // A delay never brings the truck to `from` any sooner.
+  claim identical(result.from, @from) and result.departs >= @departs
 
   is_held_up = now < @departs and arrives > @arrives
   Trip {
