@@ -48,9 +48,16 @@ pub data Round { now: Moment, load_time: LoadTime, notices: List<Notice> = [] }
 
 fn Round.say(edit self, take notice: Notice) { @notices.push(notice) }
 
+spec fn Dispatcher.is_fresh(self, now: Moment) -> Bool {
+  every pour in @pours { pour.is_fresh(now) }
+}
+
 // Answers each line, and then acts on all that's known. Lines that arrive together are all heard
 // first, so that nothing is decided on news that the next line replaces.
 pub fn Dispatcher.run(edit self, lines: [List<u8>], edit round: Round) {
+  // No round leaves a load that's too old to pour, and hasn't been condemned.
+  claim @is_fresh(round.now) and round.now == old round.now
+
   for line in lines { @hear(line, edit round) }
   @plan(edit round)
 }

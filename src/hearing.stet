@@ -107,7 +107,20 @@ fn Dispatcher.arrive(edit self, arrival: AtSite, now: Moment) {
   ledger.set_stage(at, :waiting(time_of(arrival.at, ledger.loads[at], now)))
 }
 
+spec fn may_begin(load: Load, stated: Moment?, now: Moment) -> Bool {
+  load.stage is :driving(_) | :waiting(_)
+    and (stated else load.made) >= load.made
+    and min(stated else now, now) <= load.use_by
+}
+
 fn Dispatcher.begin_unloading(edit self, start: AtSite, edit round: Round) {
+  // A load that's on its way to this order may begin at any time up to its age limit, and not
+  // after.
+  claim succeeds
+    == ((old self).find_load(start.load) is some((index, at))
+      and (old @pours)[index].order == start.order
+      and may_begin((old @pours)[index].ledger.loads[at], start.at, round.now))
+
   (index, at) = @load_sent_to(start.order, start.load)
   edit pour = @pours[index]
   if pour.ledger.loads[at].stage is :unloading(_) {
@@ -128,7 +141,34 @@ fn Dispatcher.begin_unloading(edit self, start: AtSite, edit round: Round) {
 
 // A site that goes back to work at this time can't finish a load that got too old while it stood.
 fn condemn_interrupted_loads(edit pour: Pour, time: Moment, edit round: Round) {
+  claim round.now == old round.now
+    and pour.order == old pour.order
+    and pour.status == old pour.status
+  claim pour.ledger.loads.size == old pour.ledger.loads.size
+  claim every at, load in old pour.ledger.loads {
+    identical(
+      pour.ledger.loads[at],
+      if load.stage is :unloading(_) and not (old pour).is_good(load, time) {
+        Load { ..load, stage: :condemned }
+      } else {
+        load
+      },
+    )
+  }
+
   for at in 0..pour.ledger.loads.size {
+    invariant pour.ledger.loads.size == old pour.ledger.loads.size
+    invariant every k, load in old pour.ledger.loads {
+      identical(
+        pour.ledger.loads[k],
+        if k < at and load.stage is :unloading(_) and not (old pour).is_good(load, time) {
+          Load { ..load, stage: :condemned }
+        } else {
+          load
+        },
+      )
+    }
+
     if pour.ledger.loads[at].stage is :unloading(_)
         and pour.must_dump(pour.ledger.loads[at], time) {
       condemn(edit pour, at, :too_old, edit round)
@@ -136,7 +176,37 @@ fn condemn_interrupted_loads(edit pour: Pour, time: Moment, edit round: Round) {
   }
 }
 
+spec fn is_delivery(
+  delivered: Delivered,
+  end: Unloaded,
+  pour: Pour,
+  load: Load,
+  now: Moment,
+) -> Bool {
+  delivered.load == end.load
+    and delivered.order == end.order
+    and pour.order == end.order
+    and delivered.m3.units == load.volume.units - end.left_m3.units
+    and delivered.after_dump
+      == (load.stage.is_condemned() or not pour.is_good(load, min(end.at else now, now)))
+}
+
 fn Dispatcher.finish_unloading(edit self, end: Unloaded, edit round: Round) {
+  // The delivery is what that load had, less what's left, and it's flagged unless it was still
+  // good.
+  claim if succeeds {
+    (old self).find_load(end.load) is some((index, at))
+      and round.notices.last() is some(:delivered(delivered))
+      and is_delivery(
+        delivered,
+        end,
+        (old @pours)[index],
+        (old @pours)[index].ledger.loads[at],
+        round.now,
+      )
+      and @pours[index].ledger.delivered == (old @pours)[index].ledger.delivered + delivered.m3
+  }
+
   (index, at) = @load_sent_to(end.order, end.load)
   edit pour = @pours[index]
   load = copy pour.ledger.loads[at]

@@ -32,6 +32,9 @@ pub data Load {
   stage: Stage,
 }
 
+// Whether it has left the plant, and may still be poured.
+pub spec fn Load.is_sent(self) -> Bool { @stage is :driving(_) | :waiting(_) | :unloading(_) }
+
 // An instruction to drive a load to a site. Only this module can make one. A driver who hears it
 // after `lapses` may not get there in time.
 pub type Direction {
@@ -248,6 +251,10 @@ pub fn Ledger.condemn(edit self, at: Size) {
 // Records that a load is at its site.
 pub fn Ledger.set_stage(edit self, at: Size, take stage: Stage) {
   require at < @loads.size and stage is :waiting(_) | :unloading(_)
+
+  // A load can't skip the bay or the road, come back from being condemned, or begin too late.
+  proved require @loads[at].is_sent()
+  proved require if stage is :unloading(since) { since <= @loads[at].use_by }
   claim @total() == (old self).total()
 
   @loads[at].stage = stage

@@ -130,6 +130,8 @@ fn Dispatcher.withdraw_offers(edit self, edit round: Round) {
 
 // The oldest concrete gets the first choice of sites.
 fn Dispatcher.offer_spare_loads(edit self, edit round: Round) {
+  claim if (old self).is_fresh(round.now) { @is_fresh(round.now) }
+
   var spare = List<(Moment, Size, Size)>()
   for index, pour in @pours {
     for at, load in pour.ledger.loads {

@@ -24,11 +24,20 @@ fn Dispatcher.notice_stalls(edit self, edit round: Round) {
 }
 
 fn Dispatcher.condemn_old_loads(edit self, edit round: Round) {
-  for edit pour in @pours {
-    for at in 0..pour.ledger.loads.size {
-      if pour.must_dump(pour.ledger.loads[at], round.now) {
-        condemn(edit pour, at, :too_old, edit round)
-      }
+  claim @is_fresh(round.now)
+
+  for edit pour in @pours { condemn_if_old(edit pour, edit round) }
+}
+
+fn condemn_if_old(edit pour: Pour, edit round: Round) {
+  claim pour.is_fresh(round.now)
+
+  for at in 0..pour.ledger.loads.size {
+    invariant pour.ledger.loads.size == old pour.ledger.loads.size
+    invariant every k in 0..at { not pour.must_dump(pour.ledger.loads[k], round.now) }
+
+    if pour.must_dump(pour.ledger.loads[at], round.now) {
+      condemn(edit pour, at, :too_old, edit round)
     }
   }
 }
@@ -40,6 +49,8 @@ fn condemn(edit pour: Pour, at: Size, reason: DumpReason, edit round: Round) {
 }
 
 fn Dispatcher.send_held_loads(edit self, edit round: Round) {
+  claim if (old self).is_fresh(round.now) { @is_fresh(round.now) }
+
   for edit pour in @pours {
     if pour.status is not :active { continue }
     for at in 0..pour.ledger.loads.size {
@@ -52,6 +63,8 @@ fn Dispatcher.send_held_loads(edit self, edit round: Round) {
 }
 
 fn Dispatcher.assign_bay(edit self, edit round: Round) {
+  claim if (old self).is_fresh(round.now) { @is_fresh(round.now) }
+
   if @bay_busy_until() is not none or not @fleet.has_truck_at_plant() { return }
   chosen = bay.choose(@demands(round), @supply(round)) else return
 
@@ -137,6 +150,8 @@ fn Dispatcher.supply(self, round: Round) -> Supply {
 }
 
 fn Dispatcher.complete_pours(edit self, edit round: Round) {
+  claim if (old self).is_fresh(round.now) { @is_fresh(round.now) }
+
   for edit pour in @pours {
     ledger = pour.ledger
     if pour.completed_at is not none or not pour.is_complete() { continue }

@@ -34,7 +34,18 @@ pub fn Pour.is_complete(self) -> Bool {
 }
 
 // A load that began unloading in time may finish, as long as the site keeps pouring.
+pub spec fn Pour.is_good(self, load: Load, time: Moment) -> Bool {
+  time <= load.use_by or (load.stage is :unloading(_) and @status is :active)
+}
+
+// Whether every load is still good, or its driver has been told to dump it.
+pub spec fn Pour.is_fresh(self, now: Moment) -> Bool {
+  every load in @ledger.loads { load.stage.is_condemned() or @is_good(load, now) }
+}
+
 pub fn Pour.must_dump(self, load: Load, now: Moment) -> Bool {
+  claim result == not (load.stage.is_condemned() or @is_good(load, now))
+
   match load.stage {
     :condemned | :condemned_in_bay => false
     :unloading(_) => now > load.use_by and @status is not :active
@@ -57,7 +68,16 @@ pub fn Pour.has_stalled(self, now: Moment) -> Bool {
   })
 }
 
+// Whether the site can work from this time on, without finishing a load that got too old in a stop.
+pub spec fn Pour.can_go_on(self, time: Moment) -> Bool {
+  every load in @ledger.loads {
+    if load.stage is :unloading(_) { @is_good(load, time) }
+  }
+}
+
 pub fn Pour.resume(edit self, now: Moment) {
+  proved require @can_go_on(now)
+
   @status = :active
   @resumed_at = now
   @warned_after.clear()
@@ -72,6 +92,9 @@ fn Pour.has_run_since(self, time: Moment) -> Bool {
 // The time that a site takes to bring a waiting truck to the pump is part of its pace, so the load
 // is timed from when it could have begun. Time without a truck is the plant's doing, and isn't.
 pub fn Pour.begin_unloading(edit self, at: Size, time: Moment) {
+  proved require at < @ledger.loads.size and @ledger.loads[at].is_sent()
+  proved require time <= @ledger.loads[at].use_by and @can_go_on(time)
+
   if @status is :stalled { @resume(time) }
   @free_since = min(@free_since, time)
   since = match @ledger.loads[at].stage {
@@ -84,6 +107,10 @@ pub fn Pour.begin_unloading(edit self, at: Size, time: Moment) {
 
 // Records what the site poured from a load, and learns from how long that took.
 pub fn Pour.finish_unloading(edit self, at: Size, poured: Volume, time: Moment) {
+  proved require at < @ledger.loads.size
+    and (@ledger.loads[at].is_sent() or @ledger.loads[at].stage is :condemned)
+  proved require @can_go_on(time)
+
   if @status is :stalled { @status = :active }  // It was only slow.
   if @ledger.loads[at].stage is :unloading(since) and @has_run_since(since) {
     @pace.learn(poured, time - max(since, @free_since))

@@ -2,6 +2,8 @@
 part of dispatcher
 
 fn Dispatcher.warn_of_gaps(edit self, edit round: Round) {
+  claim if (old self).is_fresh(round.now) { @is_fresh(round.now) }
+
   next_slots = @next_slots(round)
   for index, edit pour in @pours {
     if pour.status is not :active { continue }
