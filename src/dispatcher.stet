@@ -1,6 +1,6 @@
 // All that the worker knows, and the two ways that it changes: by a report, and as time passes.
 // It uses no clock and no files, and says what it has decided by adding to a list of notices.
-part hearing, offering, planning, warning
+part hearing, offering, planning, rules, warning
 
 import bytes { Bytes }
 import json
@@ -29,18 +29,43 @@ pub type Dispatcher {
   offers: List<Offer> = [],
   passed: List<Offer> = [],  // These were declined or not answered, and aren't made again.
 }
+  claim every method {
+    if (old self).is_sound() { @is_sound() }
+  }
 
 pub Dispatcher is Bytes
 
-pub fn Dispatcher.new() -> Dispatcher { Dispatcher {} }
+pub fn Dispatcher.new() -> Dispatcher {
+  claim result.is_sound()
 
-// Whether every order's mix and every load's truck is known. Reports can't break that, but damage
-// to the saved state can.
+  Dispatcher {}
+}
+
+// Reports can't make a state unsound, but damage to one that has no checksum can.
 pub fn Dispatcher.is_consistent(self) -> Bool {
-  @pours.all(pour => {
-    @age_limits.has(pour.ledger.mix)
-      and pour.ledger.loads.all(load => @fleet.is_on_duty(load.truck))
-  })
+  claim result == @is_sound()
+
+  prove every truck: Name {
+    if @loads_in(truck) > 0 {
+      any pour in @pours {
+        any load in pour.ledger.loads { load.truck == truck }
+      }
+    }
+  }
+
+  prove if @is_sound() {
+    every pour in @pours {
+      every load in pour.ledger.loads { @loads_in(load.truck) == 1 and @fleet.is_away(load.truck) }
+    }
+  }
+
+  @pours.sum(pour => pour.ledger.loads.count(load => load.stage.is_in_bay())) <= 1
+    and @pours.all(pour => {
+      @age_limits.has(pour.ledger.mix) and pour.ledger.loads.all(load => {
+        @fleet.is_away(load.truck)
+          and @pours.sum(other => other.ledger.loads.count(it => it.truck == load.truck)) == 1
+      })
+    })
 }
 
 // What a round of work goes by, and what it has to say.

@@ -30,7 +30,8 @@ pub fn Fleet.check_in(edit self, name: Name, capacity: Volume, now: Moment) {
 // Returns false if the truck wasn't on duty.
 pub fn Fleet.sign_off(edit self, name: Name) -> Bool { @trucks.swap_remove(name) is not none }
 
-pub fn Fleet.is_on_duty(self, name: Name) -> Bool { @trucks.has(name) }
+// A truck is away from when it's sent into the bay until it's known to be empty.
+pub fn Fleet.is_away(self, name: Name) -> Bool { @trucks.get(name)?.whereabouts is some(:away) }
 
 pub fn Fleet.has_truck_at_plant(self) -> Bool {
   @trucks.any((_, truck) => truck.whereabouts is :at_plant(_))
@@ -38,6 +39,11 @@ pub fn Fleet.has_truck_at_plant(self) -> Bool {
 
 // Takes the truck that has waited longest at the plant, and returns its name and capacity.
 pub fn Fleet.take_next(edit self) -> (Name, Volume) {
+  claim not (old self).is_away(result.0)
+  claim every name: Name {
+    @is_away(name) == ((old self).is_away(name) or name == result.0)
+  }
+
   waiting = @trucks.filter_map((name, truck) => {
     if truck.whereabouts is :at_plant(since) {
       (copy name, Incoming { back: since, capacity: truck.capacity })

@@ -23,6 +23,22 @@ fn Dispatcher.hear(edit self, line: [u8], edit round: Round) {
 }
 
 fn Dispatcher.apply(edit self, report: Report, edit round: Round) {
+  claim if fails {
+    identical(self, old self) and round.notices.size == old round.notices.size
+  }
+
+  // Only word of the load that's in the bay frees it, and only word of a truck's load empties that.
+  claim @in_bay() == (old self).in_bay()
+    or (report is :loaded(about) | :dumped(about)
+      and (old self).load(about.load) is some(load)
+      and load.stage.is_in_bay())
+  claim every truck: Name {
+    @loads_in(truck) == (old self).loads_in(truck)
+      or (emptied_by(report) is some(number)
+        and (old self).load(number) is some(load)
+        and load.truck == truck)
+  }
+
   match report {
     :mix(mix) => @age_limits[mix.mix] = mix.age_limit_minutes
     :order(order) => @take_order(order, round)
@@ -145,6 +161,7 @@ fn condemn_interrupted_loads(edit pour: Pour, time: Moment, edit round: Round) {
     and pour.order == old pour.order
     and pour.status == old pour.status
   claim pour.ledger.loads.size == old pour.ledger.loads.size
+  claim pour.ledger.carries_same(old pour.ledger)
   claim every at, load in old pour.ledger.loads {
     identical(
       pour.ledger.loads[at],
@@ -192,6 +209,13 @@ spec fn is_delivery(
 }
 
 fn Dispatcher.finish_unloading(edit self, end: Unloaded, edit round: Round) {
+  claim @in_bay() == (old self).in_bay()
+  claim every truck: Name {
+    @loads_in(truck)
+      == (old self).loads_in(truck)
+        - Int(succeeds and end.left_m3 == 0 and (old self).load(end.load)?.truck == truck)
+  }
+
   // The delivery is what that load had, less what's left, and it's flagged unless it was still
   // good.
   claim if succeeds {

@@ -18,6 +18,7 @@ data Saved { dispatcher: Dispatcher = Dispatcher(), lines_said: Int = 0, unsent:
 Saved is Bytes { is_saved = true }
 
 pub type Journal { state_file: Path, log_file: Path, saved: Saved, _lock: io.Lock }
+  claim @saved.dispatcher.is_sound()
 
 // Takes the folder for this worker alone, and says again what the last one may not have.
 pub fn Journal.open(folder: Path, now: Moment) -> Journal {

@@ -85,6 +85,17 @@ pub spec fn Ledger.on_the_way(self) -> Int { @loads.sum(load => load.volume.unit
 // All the concrete that this order answers for, in hundredths of a cubic meter.
 pub spec fn Ledger.total(self) -> Int { @delivered.units + @wasted.units + @on_the_way() }
 
+pub spec fn Ledger.in_bay(self) -> Int { @loads.count(load => load.stage.is_in_bay()) }
+
+pub spec fn Ledger.loads_in(self, truck: Name) -> Int { @loads.count(load => load.truck == truck) }
+
+// Whether the same trucks have loads of this order, and none has left the bay or gone into it.
+pub spec fn Ledger.carries_same(self, before: Ledger) -> Bool {
+  @mix == before.mix
+    and @in_bay() == before.in_bay()
+    and every truck: Name { @loads_in(truck) == before.loads_in(truck) }
+}
+
 // The volume that's still to be loaded.
 pub fn Ledger.room(self) -> CubicMeters {
   claim result >= 0
@@ -116,6 +127,11 @@ pub fn Ledger.start_load(
   require @room() > 0
   claim result.volume == min(capacity, (old self).room()) and result.use_by == now + age_limit
   claim @loads == old @loads + [result]
+  claim @in_bay() == (old self).in_bay() + 1
+  claim every name: Name {
+    @loads_in(name) == (old self).loads_in(name) + Int(name == truck)
+  }
+
   claim @total() == (old self).total() + result.volume.units
 
   volume = min(capacity, @room())
@@ -206,6 +222,11 @@ pub fn redirect(edit from: Ledger, at: Size, edit to: Ledger, now: Moment) -> Di
   claim result?.trip.arrives == (old from).trip_for(at, old to, now)?.arrives
   claim from.total() + to.total() == (old from).total() + (old to).total()
   claim from.loads.size + to.loads.size == (old from).loads.size + (old to).loads.size
+  claim from.in_bay() == (old from).in_bay() and to.in_bay() == (old to).in_bay()
+  claim every truck: Name {
+    from.loads_in(truck) + to.loads_in(truck)
+      == (old from).loads_in(truck) + (old to).loads_in(truck)
+  }
 
   // The time that it's given is that of the drive from where it is, to the site that it's told.
   claim if result is some(direction) {

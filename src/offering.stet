@@ -63,6 +63,10 @@ fn Dispatcher.can_start_with(self, index: Size, load: Load, round: Round) -> Boo
 
 // Returns the positions of the load and of the pour that would take it, if the offer is still good.
 fn Dispatcher.check_offer(self, offer: Offer, round: Round) -> (Size, Size, Size)? {
+  claim if result is some((from, at, to)) {
+    @find_load(offer.load) == (from, at) and @find_pour(offer.order) == to
+  }
+
   (from, at) = try @find_load(offer.load)
   to = try @find_pour(offer.order)
   _ = try @redirection(from, at, to, round)
@@ -86,6 +90,8 @@ spec fn is_sent(send: Send, from: Ledger, load: Load, to: Pour, now: Moment) -> 
 }
 
 fn Dispatcher.accept(edit self, answer: Answer, edit round: Round) {
+  claim @carries_same(old self)
+
   // The truck with that load is sent to the site that answered, whose mix it is, and can get there
   // from where it is within its age limit.
   claim if succeeds {
@@ -114,6 +120,8 @@ fn Dispatcher.accept(edit self, answer: Answer, edit round: Round) {
 }
 
 fn Dispatcher.withdraw_offers(edit self, edit round: Round) {
+  claim @carries_same(old self)
+
   for offer in take replace(edit @offers, []) {
     is_unanswered = round.now > offer.answer_by
     if not is_unanswered and @check_offer(offer, round) is not none {
@@ -130,6 +138,7 @@ fn Dispatcher.withdraw_offers(edit self, edit round: Round) {
 
 // The oldest concrete gets the first choice of sites.
 fn Dispatcher.offer_spare_loads(edit self, edit round: Round) {
+  claim @carries_same(old self)
   claim if (old self).is_fresh(round.now) { @is_fresh(round.now) }
 
   var spare = List<(Moment, Size, Size)>()

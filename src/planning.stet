@@ -5,6 +5,10 @@ part of dispatcher
 const memory = 24h
 
 fn Dispatcher.plan(edit self, edit round: Round) {
+  // Time alone never frees the bay, or empties a truck.
+  claim @in_bay() >= (old self).in_bay()
+  claim every truck: Name { @loads_in(truck) >= (old self).loads_in(truck) }
+
   @notice_stalls(edit round)
   @condemn_old_loads(edit round)
   @send_held_loads(edit round)
@@ -16,6 +20,8 @@ fn Dispatcher.plan(edit self, edit round: Round) {
 }
 
 fn Dispatcher.notice_stalls(edit self, edit round: Round) {
+  claim @carries_same(old self)
+
   for edit pour in @pours {
     if not pour.has_stalled(round.now) { continue }
     pour.status = :stalled
@@ -24,13 +30,14 @@ fn Dispatcher.notice_stalls(edit self, edit round: Round) {
 }
 
 fn Dispatcher.condemn_old_loads(edit self, edit round: Round) {
+  claim @carries_same(old self)
   claim @is_fresh(round.now)
 
   for edit pour in @pours { condemn_if_old(edit pour, edit round) }
 }
 
 fn condemn_if_old(edit pour: Pour, edit round: Round) {
-  claim pour.is_fresh(round.now)
+  claim pour.is_fresh(round.now) and pour.ledger.carries_same(old pour.ledger)
 
   for at in 0..pour.ledger.loads.size {
     invariant pour.ledger.loads.size == old pour.ledger.loads.size
@@ -49,6 +56,7 @@ fn condemn(edit pour: Pour, at: Size, reason: DumpReason, edit round: Round) {
 }
 
 fn Dispatcher.send_held_loads(edit self, edit round: Round) {
+  claim @carries_same(old self)
   claim if (old self).is_fresh(round.now) { @is_fresh(round.now) }
 
   for edit pour in @pours {
@@ -63,6 +71,12 @@ fn Dispatcher.send_held_loads(edit self, edit round: Round) {
 }
 
 fn Dispatcher.assign_bay(edit self, edit round: Round) {
+  // A truck is only told to load if the bay is free and the truck is empty, and it then has both.
+  claim (identical(self, old self) and round.notices.size == old round.notices.size)
+    or (round.notices.size == old round.notices.size + 1
+      and round.notices.last() is some(:load(told))
+      and @has_started(told.truck, old self))
+
   claim if (old self).is_fresh(round.now) { @is_fresh(round.now) }
 
   if @bay_busy_until() is not none or not @fleet.has_truck_at_plant() { return }
@@ -80,6 +94,8 @@ fn Dispatcher.assign_bay(edit self, edit round: Round) {
 
 // Returns when the truck in the bay should be out, which may be past, or none if the bay is free.
 fn Dispatcher.bay_busy_until(self) -> Moment? {
+  claim (result is none) == (@in_bay() == 0)
+
   for pour in @pours {
     for load in pour.ledger.loads {
       if load.stage is :loading(ready) { return ready }
@@ -150,6 +166,7 @@ fn Dispatcher.supply(self, round: Round) -> Supply {
 }
 
 fn Dispatcher.complete_pours(edit self, edit round: Round) {
+  claim @carries_same(old self)
   claim if (old self).is_fresh(round.now) { @is_fresh(round.now) }
 
   for edit pour in @pours {
@@ -165,5 +182,9 @@ fn Dispatcher.complete_pours(edit self, edit round: Round) {
     pour.completed_at = round.now
   }
 
-  @pours.retain(pour => not (pour.completed_at is some(time) and time + memory < round.now))
+  @pours.retain(
+    pour => not (pour.is_complete()
+      and pour.completed_at is some(time)
+      and time + memory < round.now)
+  )
 }

@@ -110,6 +110,12 @@ pub fn Pour.finish_unloading(edit self, at: Size, poured: Volume, time: Moment) 
   proved require at < @ledger.loads.size
     and (@ledger.loads[at].is_sent() or @ledger.loads[at].stage is :condemned)
   proved require @can_go_on(time)
+  spec load = (old @ledger).loads[at]
+  claim @ledger.in_bay() == (old @ledger).in_bay() and @ledger.mix == old @ledger.mix
+  claim every truck: Name {
+    @ledger.loads_in(truck)
+      == (old @ledger).loads_in(truck) - Int(truck == load.truck and poured == load.volume)
+  }
 
   if @status is :stalled { @status = :active }  // It was only slow.
   if @ledger.loads[at].stage is :unloading(since) and @has_run_since(since) {

@@ -1,0 +1,45 @@
+// The rules about the bay and the trucks, which no single ledger can see.
+part of dispatcher
+
+spec fn Dispatcher.in_bay(self) -> Int { @pours.sum(pour => pour.ledger.in_bay()) }
+
+spec fn Dispatcher.loads_in(self, truck: Name) -> Int {
+  @pours.sum(pour => pour.ledger.loads_in(truck))
+}
+
+// The bay has one truck at most. A truck has one load at most, and none if it could be given
+// another.
+pub spec fn Dispatcher.is_sound(self) -> Bool {
+  @in_bay() <= 1
+    and (every truck: Name {
+      @loads_in(truck) <= if @fleet.is_away(truck) { 1 } else { 0 }
+    })
+    and every pour in @pours { @age_limits.has(pour.ledger.mix) }
+}
+
+// Whether every truck has the loads that it had, and none has left the bay or gone into it.
+spec fn Dispatcher.carries_same(self, before: Dispatcher) -> Bool {
+  @in_bay() == before.in_bay() and every truck: Name { @loads_in(truck) == before.loads_in(truck) }
+}
+
+spec fn Dispatcher.load(self, number: Int) -> Load? {
+  (index, at) = try @find_load(number)
+  @pours[index].ledger.loads[at]
+}
+
+// The load that a report says is out of its truck.
+spec fn emptied_by(report: Report) -> Int? {
+  match report {
+    :unloaded(end) if end.left_m3 == 0 => end.load
+    :dumped(about) => about.load
+    else => none
+  }
+}
+
+// Whether this truck has gone into the bay since `before`, when it was waiting and the bay was
+// free.
+spec fn Dispatcher.has_started(self, truck: Name, before: Dispatcher) -> Bool {
+  before.in_bay() == 0 and @in_bay() == 1 and not before.fleet.is_away(truck) and every name: Name {
+    @loads_in(name) == before.loads_in(name) + Int(name == truck)
+  }
+}
