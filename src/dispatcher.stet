@@ -80,6 +80,9 @@ spec fn Dispatcher.is_fresh(self, now: Moment) -> Bool {
 // Answers each line, and then acts on all that's known. Lines that arrive together are all heard
 // first, so that nothing is decided on news that the next line replaces.
 pub fn Dispatcher.run(edit self, lines: [List<u8>], edit round: Round) {
+  // All the concrete that's loaded is in a truck, or has a notice that it was delivered or wasted.
+  claim @carried_over(round) == (old self).carried_over(old round)
+
   // No round leaves a load that's too old to pour, and hasn't been condemned.
   claim @is_fresh(round.now) and round.now == old round.now
 
@@ -111,6 +114,11 @@ fn Dispatcher.find_load(self, number: Int) -> (Size, Size)? {
 }
 
 fn Dispatcher.find_pour(self, order: Name) -> Size? {
+  claim if result is some(index) { index < @pours.size and @pours[index].order == order }
+  claim if result is none {
+    every pour in @pours { pour.order != order }
+  }
+
   @pours.find_where(pour => pour.order == order)
 }
 

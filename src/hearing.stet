@@ -5,6 +5,8 @@ part of dispatcher
 data Refusal { reason: Text }
 
 fn Dispatcher.hear(edit self, line: [u8], edit round: Round) {
+  claim @carried_over(round) == (old self).carried_over(old round)
+
   first = round.notices.size
   answer: Notice = {
     report = reports.parse(line)
@@ -23,6 +25,7 @@ fn Dispatcher.hear(edit self, line: [u8], edit round: Round) {
 }
 
 fn Dispatcher.apply(edit self, report: Report, edit round: Round) {
+  claim @carried_over(round) == (old self).carried_over(old round)
   claim if fails {
     identical(self, old self) and round.notices.size == old round.notices.size
   }
@@ -130,6 +133,8 @@ spec fn may_begin(load: Load, stated: Moment?, now: Moment) -> Bool {
 }
 
 fn Dispatcher.begin_unloading(edit self, start: AtSite, edit round: Round) {
+  claim @carried_over(round) == (old self).carried_over(old round)
+
   // A load that's on its way to this order may begin at any time up to its age limit, and not
   // after.
   claim succeeds
@@ -162,6 +167,8 @@ fn condemn_interrupted_loads(edit pour: Pour, time: Moment, edit round: Round) {
     and pour.status == old pour.status
   claim pour.ledger.loads.size == old pour.ledger.loads.size
   claim pour.ledger.carries_same(old pour.ledger)
+  claim pour.ledger.on_the_way() == (old pour).ledger.on_the_way()
+  claim round.net_loaded() == (old round).net_loaded()
   claim every at, load in old pour.ledger.loads {
     identical(
       pour.ledger.loads[at],
@@ -209,6 +216,7 @@ spec fn is_delivery(
 }
 
 fn Dispatcher.finish_unloading(edit self, end: Unloaded, edit round: Round) {
+  claim @carried_over(round) == (old self).carried_over(old round)
   claim @in_bay() == (old self).in_bay()
   claim every truck: Name {
     @loads_in(truck)

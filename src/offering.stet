@@ -64,7 +64,7 @@ fn Dispatcher.can_start_with(self, index: Size, load: Load, round: Round) -> Boo
 // Returns the positions of the load and of the pour that would take it, if the offer is still good.
 fn Dispatcher.check_offer(self, offer: Offer, round: Round) -> (Size, Size, Size)? {
   claim if result is some((from, at, to)) {
-    @find_load(offer.load) == (from, at) and @find_pour(offer.order) == to
+    @find_load(offer.load) == (from, at) and @find_pour(offer.order) == to and from != to
   }
 
   (from, at) = try @find_load(offer.load)
@@ -90,6 +90,7 @@ spec fn is_sent(send: Send, from: Ledger, load: Load, to: Pour, now: Moment) -> 
 }
 
 fn Dispatcher.accept(edit self, answer: Answer, edit round: Round) {
+  claim @carried_over(round) == (old self).carried_over(old round)
   claim @carries_same(old self)
 
   // The truck with that load is sent to the site that answered, whose mix it is, and can get there
@@ -115,11 +116,20 @@ fn Dispatcher.accept(edit self, answer: Answer, edit round: Round) {
   @pours.edit_two(from, to, (giver, taker) => {
     direction = ledger.redirect(edit giver.ledger, at, edit taker.ledger, round.now)
       else panic("the offer has just been checked")
-    round.say(:send(Send(taker.order, direction)))
+    send = Send(taker.order, direction)
+    prove is_sent(
+      send,
+      (old @pours)[from].ledger,
+      (old @pours)[from].ledger.loads[at],
+      (old @pours)[to],
+      round.now,
+    )
+    round.say(:send(send))
   })
 }
 
 fn Dispatcher.withdraw_offers(edit self, edit round: Round) {
+  claim @carried_over(round) == (old self).carried_over(old round)
   claim @carries_same(old self)
 
   for offer in take replace(edit @offers, []) {
@@ -138,6 +148,7 @@ fn Dispatcher.withdraw_offers(edit self, edit round: Round) {
 
 // The oldest concrete gets the first choice of sites.
 fn Dispatcher.offer_spare_loads(edit self, edit round: Round) {
+  claim @carried_over(round) == (old self).carried_over(old round)
   claim @carries_same(old self)
   claim if (old self).is_fresh(round.now) { @is_fresh(round.now) }
 

@@ -5,6 +5,8 @@ part of dispatcher
 const memory = 24h
 
 fn Dispatcher.plan(edit self, edit round: Round) {
+  claim @carried_over(round) == (old self).carried_over(old round)
+
   // Time alone never frees the bay, or empties a truck.
   claim @in_bay() >= (old self).in_bay()
   claim every truck: Name { @loads_in(truck) >= (old self).loads_in(truck) }
@@ -20,6 +22,7 @@ fn Dispatcher.plan(edit self, edit round: Round) {
 }
 
 fn Dispatcher.notice_stalls(edit self, edit round: Round) {
+  claim @carried_over(round) == (old self).carried_over(old round)
   claim @carries_same(old self)
 
   for edit pour in @pours {
@@ -30,6 +33,7 @@ fn Dispatcher.notice_stalls(edit self, edit round: Round) {
 }
 
 fn Dispatcher.condemn_old_loads(edit self, edit round: Round) {
+  claim @carried_over(round) == (old self).carried_over(old round)
   claim @carries_same(old self)
   claim @is_fresh(round.now)
 
@@ -38,6 +42,8 @@ fn Dispatcher.condemn_old_loads(edit self, edit round: Round) {
 
 fn condemn_if_old(edit pour: Pour, edit round: Round) {
   claim pour.is_fresh(round.now) and pour.ledger.carries_same(old pour.ledger)
+  claim pour.ledger.on_the_way() == (old pour).ledger.on_the_way()
+  claim round.net_loaded() == (old round).net_loaded()
 
   for at in 0..pour.ledger.loads.size {
     invariant pour.ledger.loads.size == old pour.ledger.loads.size
@@ -56,6 +62,7 @@ fn condemn(edit pour: Pour, at: Size, reason: DumpReason, edit round: Round) {
 }
 
 fn Dispatcher.send_held_loads(edit self, edit round: Round) {
+  claim @carried_over(round) == (old self).carried_over(old round)
   claim @carries_same(old self)
   claim if (old self).is_fresh(round.now) { @is_fresh(round.now) }
 
@@ -71,6 +78,8 @@ fn Dispatcher.send_held_loads(edit self, edit round: Round) {
 }
 
 fn Dispatcher.assign_bay(edit self, edit round: Round) {
+  claim @carried_over(round) == (old self).carried_over(old round)
+
   // A truck is only told to load if the bay is free and the truck is empty, and it then has both.
   claim (identical(self, old self) and round.notices.size == old round.notices.size)
     or (round.notices.size == old round.notices.size + 1
@@ -166,6 +175,7 @@ fn Dispatcher.supply(self, round: Round) -> Supply {
 }
 
 fn Dispatcher.complete_pours(edit self, edit round: Round) {
+  claim @carried_over(round) == (old self).carried_over(old round)
   claim @carries_same(old self)
   claim if (old self).is_fresh(round.now) { @is_fresh(round.now) }
 

@@ -1,4 +1,4 @@
-// The rules about the bay and the trucks, which no single ledger can see.
+// The rules about the bay, the trucks and the accounts, which no single ledger can see.
 part of dispatcher
 
 spec fn Dispatcher.in_bay(self) -> Int { @pours.sum(pour => pour.ledger.in_bay()) }
@@ -42,4 +42,20 @@ spec fn Dispatcher.has_started(self, truck: Name, before: Dispatcher) -> Bool {
   before.in_bay() == 0 and @in_bay() == 1 and not before.fleet.is_away(truck) and every name: Name {
     @loads_in(name) == before.loads_in(name) + Int(name == truck)
   }
+}
+
+// The concrete in the trucks that the round's notices don't account for, in hundredths of a cubic
+// meter. As long as none goes missing, it's what was in them when the round began.
+spec fn Dispatcher.carried_over(self, round: Round) -> Int {
+  @pours.sum(pour => pour.ledger.on_the_way()) - round.net_loaded()
+}
+
+// What the notices say has been loaded, less what they say has been delivered or wasted.
+spec fn Round.net_loaded(self) -> Int {
+  @notices.sum(notice => match notice {
+    :load(load) => load.m3.units
+    :delivered(delivered) => -delivered.m3.units
+    :waste(waste) => -waste.m3.units
+    else => 0
+  })
 }

@@ -2,6 +2,7 @@
 part of dispatcher
 
 fn Dispatcher.warn_of_gaps(edit self, edit round: Round) {
+  claim @carried_over(round) == (old self).carried_over(old round)
   claim @carries_same(old self)
   claim if (old self).is_fresh(round.now) { @is_fresh(round.now) }
 
