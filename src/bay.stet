@@ -1,5 +1,5 @@
 // Decides which pour gets the loading bay and the next truck.
-part booking, trial
+part booking, schedule, trial
 
 import ./fleet { Incoming }
 import ./units { CubicMeters, Volume }
@@ -30,6 +30,13 @@ fn Demand.target(self) -> Moment { max(@due, @earliest) }
 // What the pour will need once a truck of this size has gone into the bay at `slot`, and when that
 // truck will be back.
 fn Demand.after(self, capacity: Volume, slot: Moment, load_time: Duration) -> (Demand, Moment) {
+  claim every truck: Incoming {
+    if truck.capacity == capacity {
+      result.0 == Loading { demand: self, truck, slot }.rest()
+        and result.1 == Loading { demand: self, truck, slot }.truck_after(load_time).back
+    }
+  }
+
   volume = min(capacity, @room)
 
   // A first load may be late. It's then poured as it arrives, with no margin to wait out.
@@ -108,6 +115,10 @@ pub fn Supply.covers(self, demands: [Demand]) -> Bool {
 // Whether every load would be on time if the new pour had the first truck now, or has already been
 // given a load from elsewhere.
 fn Supply.can_feed(self, running: [Demand], newcomer: Demand) -> Bool {
+  claim if result and (newcomer.is_under_way or @could_load(newcomer)) {
+    @has_room_for(running, newcomer)
+  }
+
   var supply = copy self, rest = newcomer
   if not newcomer.is_under_way {
     truck = @trucks.first() else return false
@@ -118,6 +129,17 @@ fn Supply.can_feed(self, running: [Demand], newcomer: Demand) -> Bool {
 
   line = running.map(demand => Entry(demand))
   trial = supply.try_out(line + [Entry(rest)])
+  prove (line + [Entry(rest)]).map(entry => entry.demand) == running + [rest]
+  prove every later: Schedule {
+    if not newcomer.is_under_way
+        and @could_load(newcomer)
+        and supply.feeds(running + [rest], later.loads) {
+      @has_room_for(running, newcomer)
+    }
+  } by {
+    with_first_load(self, supply, running, newcomer, later)
+  }
+
   trial.shortage is none and trial.keeps_margins(@try_out(line), newcomer.pour)
 }
 
@@ -130,6 +152,10 @@ fn Supply.is_too_small_for(self, newcomer: Demand) -> Bool {
 // Whether the plant could feed a new pour beside those under way. Covering their next loads isn't
 // enough, since the new pour's second load could take a truck that was meant for one of them.
 pub fn Supply.keeps_up(self, demands: [Demand], newcomer: Demand) -> Bool {
+  claim if result and (newcomer.is_under_way or @could_load(newcomer)) {
+    under_way(demands).is_empty() or @has_room_for(under_way(demands), newcomer)
+  }
+
   running = under_way(demands)
 
   // A pour that's too much for the whole fleet gains nothing by waiting, once it has no rivals.
@@ -147,6 +173,13 @@ pub fn choose(demands: [Demand], supply: Supply) -> Demand? {
 
   // Having a place in the plan doesn't let it off the trial of the hours to come.
   claim if result is some(chosen) and not chosen.is_under_way { supply.keeps_up(demands, chosen) }
+
+  // So unless it has the plant to itself, there's a schedule on which nobody runs dry for a day.
+  claim if result is some(chosen)
+      and not chosen.is_under_way
+      and supply.trucks[0].back <= supply.bay_free {
+    under_way(demands).is_empty() or supply.has_room_for(under_way(demands), chosen)
+  }
 
   // However that's worked out, no pour under way is left without a truck that's back in time, or
   // finds the bay taken when it's due.

@@ -55,12 +55,39 @@ fn next_in(line: [Entry], load_time: Duration) -> Size {
 
 fn goes_before(truck: Incoming, other: Incoming) -> Bool { truck.rank() < other.rank() }
 
+spec fn is_waiting(demand: Demand, line: [Entry]) -> Bool {
+  any entry in line { entry.demand == demand }
+}
+
 // Gives each load the earliest slot that it could have.
 fn Supply.try_out(self, take line: List<Entry>) -> Trial {
+  claim if result.shortage is none {
+    any schedule: Schedule {
+      @feeds((old line).map(entry => entry.demand), schedule.loads)
+    }
+  }
+
   var trial = Trial {}, trucks = Heap.of(@trucks, goes_before), bay_free = @bay_free
+  spec var loads = List<Loading>()
   loop {
+    invariant trial.shortage is none
+    invariant @fits(loads)
+      and bay_free
+        == if loads.is_empty() { @bay_free } else { loads[loads.size - 1].slot + @load_time }
+    invariant every truck: Incoming { @spare(truck, loads) == trucks.items().count_of(truck) }
+    invariant every entry in old line {
+      @meets(entry.demand, loads) or is_waiting(entry.demand, line)
+    }
+
+    invariant every load in loads { @meets(load.rest(), loads) or is_waiting(load.rest(), line) }
+
     line.retain(entry => entry.demand.room > 0 and entry.demand.due <= @bay_free + horizon)
-    if line.is_empty() { return trial }
+    if line.is_empty() {
+      spec schedule = Schedule { loads }
+      prove @feeds((old line).map(entry => entry.demand), schedule.loads)
+      return trial
+    }
+
     line.sort_by(entry => entry.rank())
 
     // Loads that fall due together never need more than a turn in the bay for each pour. To load
@@ -78,6 +105,7 @@ fn Supply.try_out(self, take line: List<Entry>) -> Trial {
     if is_truck_late { return Trial { ..trial, shortage: :trucks } }
     if last_chance is some(time) and slot > time { return Trial { ..trial, shortage: :bay } }
 
+    spec loads = loads + [Loading { demand, truck, slot }]
     bay_free = slot + @load_time
     (rest, back) = demand.after(truck.capacity, slot, @load_time)
     next = Entry(rest)
