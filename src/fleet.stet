@@ -38,7 +38,7 @@ pub fn Fleet.has_truck_at_plant(self) -> Bool {
 }
 
 // Takes the truck that has waited longest at the plant, and returns its name and capacity.
-pub fn Fleet.take_next(edit self) -> (Name, Volume) {
+pub fn Fleet.take_next(edit self, now: Moment) -> (Name, Volume) {
   claim not (old self).is_away(result.0)
   claim every name: Name {
     @is_away(name) == ((old self).is_away(name) or name == result.0)
@@ -46,7 +46,7 @@ pub fn Fleet.take_next(edit self) -> (Name, Volume) {
 
   waiting = @trucks.filter_map((name, truck) => {
     if truck.whereabouts is :at_plant(since) {
-      (copy name, Incoming { back: since, capacity: truck.capacity })
+      (copy name, Incoming { back: min(since, now), capacity: truck.capacity })
     } else {
       none
     }
@@ -73,12 +73,13 @@ pub fn Fleet.incoming(self, name: Name, back: Moment) -> Incoming {
 }
 
 // When each empty truck came to the plant, or will. One that's overdue is taken to be as late
-// again, and in the end isn't counted on at all.
+// again, and in the end isn't counted on at all. None is here until it has reported.
 pub fn Fleet.empty_trucks(self, now: Moment) -> List<Incoming> {
   @trucks.filter_map((_, truck) => {
     back = match truck.whereabouts {
       :at_plant(since) => min(since, now)
-      :returning(expected) if now <= expected + longest_overdue => now + (expected - now).abs()
+      :returning(expected) if now <= expected + longest_overdue =>
+        now + max((expected - now).abs(), 1ms)
       :returning(_) | :away => return none
     }
 

@@ -91,7 +91,7 @@ fn Dispatcher.assign_bay(edit self, edit round: Round) {
   if @bay_busy_until() is not none or not @fleet.has_truck_at_plant() { return }
   chosen = bay.choose(@demands(round), @supply(round)) else return
 
-  (truck, capacity) = @fleet.take_next()
+  (truck, capacity) = @fleet.take_next(round.now)
   age_limit = 1m * @age_limit(@pours[chosen.pour])
   @loads_made += 1
   edit pour = @pours[chosen.pour]

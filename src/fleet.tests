@@ -1,0 +1,22 @@
+import ./samples { minute }
+
+// The bay's plan is made for the first of the empty trucks, so that has to be the one that goes in.
+fn expect_first_is_taken(edit fleet: Fleet, now: Moment) {
+  planned = fleet.empty_trucks(now).min_by(truck => truck.rank())?.capacity
+  expect fleet.take_next(now).1 == planned
+}
+
+test "a truck that's due back this moment isn't ahead of one that has just reported" {
+  var fleet = Fleet()
+  fleet.check_in("large", 8, minute(0))
+  fleet.expect_back("large", minute(30))
+  fleet.check_in("small", 6, minute(30))
+  expect_first_is_taken(edit fleet, minute(30))
+}
+
+test "trucks are taken in the order that's planned, when the clock is behind after a restart" {
+  var fleet = Fleet()
+  fleet.check_in("small", 6, minute(30))
+  fleet.check_in("large", 8, minute(31))
+  expect_first_is_taken(edit fleet, minute(29))
+}
