@@ -1,6 +1,6 @@
 // All that the worker knows, and the two ways that it changes: by a report, and as time passes.
 // It uses no clock and no files, and says what it has decided by adding to a list of notices.
-part hearing, offering, planning, rules, warning
+part handover, hearing, offering, planning, rules, warning
 
 import bytes { Bytes }
 import json
@@ -16,7 +16,7 @@ import ./pace { Pace }
 import ./pour { Pour }
 import ./reports { AboutOrder, Amendment, Answer, AtSite, Delay, Order, Report, Unloaded }
 import ./roads { Site, Trip }
-import ./units { Minutes, Name, Volume }
+import ./units { has_future, Minutes, Name, Volume }
 
 // How long the bay takes to load a truck.
 pub type LoadTime = Duration where 1s <= it <= 24h

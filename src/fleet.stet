@@ -1,6 +1,6 @@
 // The trucks that are on duty, and where the empty ones are. The ledgers know about the others.
 import bytes { Bytes }
-import ./units { Name, Volume }
+import ./units { has_future, Name, Volume }
 
 const longest_overdue = 30m
 
@@ -72,9 +72,36 @@ pub fn Fleet.incoming(self, name: Name, back: Moment) -> Incoming {
   Incoming { back, capacity: truck.capacity }
 }
 
+pub spec fn Fleet.empty_count(self) -> Int {
+  @trucks.entry_list().count(entry => entry.value.whereabouts is not :away)
+}
+
+pub spec fn Fleet.waiting_count(self) -> Int {
+  @trucks.entry_list().count(entry => entry.value.whereabouts is :at_plant(_))
+}
+
+pub spec fn Fleet.capacity(self, name: Name) -> Volume? { @trucks.get(name)?.capacity }
+
+// Whether an empty truck is of this size, and isn't expected any later than this.
+spec fn Truck.is_back_by(self, incoming: Incoming, now: Moment) -> Bool {
+  @capacity == incoming.capacity and match @whereabouts {
+    :at_plant(_) => true
+    :returning(expected) => incoming.back >= expected and now <= expected + 30m
+    :away => false
+  }
+}
+
+pub spec fn Fleet.has_empty(self, incoming: Incoming, now: Moment) -> Bool {
+  any entry in @trucks.entry_list() { entry.value.is_back_by(incoming, now) }
+}
+
 // When each empty truck came to the plant, or will. One that's overdue is taken to be as late
 // again, and in the end isn't counted on at all. None is here until it has reported.
 pub fn Fleet.empty_trucks(self, now: Moment) -> List<Incoming> {
+  claim result.size <= @empty_count()
+  claim if has_future(now) { result.count(truck => truck.back <= now) == @waiting_count() }
+  claim every truck in result { @has_empty(truck, now) }
+
   @trucks.filter_map((_, truck) => {
     back = match truck.whereabouts {
       :at_plant(since) => min(since, now)

@@ -31,8 +31,21 @@ fn arrival(load: Load, drive: Duration, now: Moment) -> Moment? {
   }
 }
 
+spec fn is_coming(load: Load) -> Bool { load.stage is :loading(_) or load.is_sent() }
+
 // `loads` are the pour's own, unless the question is what would happen with others.
 pub fn Forecast.new(pour: Pour, loads: [Load], now: Moment) -> Forecast {
+  // Only loads that are coming are counted on, and none of their trucks is empty yet.
+  claim result.turns.size <= loads.size
+  claim every turn in result.turns {
+    turn.ends >= now and any load in loads {
+      load.number == turn.load and load.truck == turn.truck and is_coming(load)
+    }
+  }
+
+  // The site is dry when the last of them ends, or as soon as it's free if there are none.
+  claim result.dry_at == (result.turns.last()?.ends else pour.free_since)
+
   drive = 1m * pour.ledger.site.drive
   var line = loads.filter_map(load => (try arrival(load, drive, now), load))
   line.sort_by(((arrives, load)) => (load.stage is not :unloading(_), arrives, load.use_by))

@@ -119,8 +119,26 @@ fn Dispatcher.age_limit(self, pour: Pour) -> Minutes {
   @age_limits.get(pour.ledger.mix) else panic("an order is only taken for a known mix")
 }
 
+// When a site is forecast to have poured all that's on its way.
+fn runs_dry(pour: Pour, now: Moment) -> Moment { Forecast(pour, pour.ledger.loads, now).dry_at }
+
 // The pours that need another load, and when.
 fn Dispatcher.demands(self, round: Round) -> List<Demand> {
+  // No pour is left out, and none is there twice.
+  claim every index, pour in @pours {
+    if @needs_load(pour, round) {
+      any demand in result { demand.pour == index }
+    }
+  }
+
+  claim every k in 1..result.size { result[k - 1].pour < result[k].pour }
+  claim every demand in result {
+    @pours.get(demand.pour) is some(pour)
+      and @needs_load(pour, round)
+      and @is_demand_of(demand, pour, runs_dry(pour, round.now), round)
+      and demand.time_per_m3 == pour.pace.time_for(1)
+  }
+
   var demands = List<Demand>()
   for index, pour in @pours {
     if pour.status is not :active { continue }
@@ -130,13 +148,13 @@ fn Dispatcher.demands(self, round: Round) -> List<Demand> {
       continue
     }
 
-    dry_at = Forecast(pour, pour.ledger.loads, round.now).dry_at
-    last_chance = dry_at - 1m * drive - round.load_time
+    turn = runs_dry(pour, round.now)
+    last_chance = turn - 1m * drive - round.load_time
     demands.push(Demand {
       pour: index,
       is_under_way: pour.has_begun(),
       due: last_chance - bay.margin,
-      earliest: earliest_load(dry_at, drive, age_limit, round.load_time),
+      earliest: earliest_load(turn, drive, age_limit, round.load_time),
       room: pour.ledger.room(),
       time_per_m3: pour.pace.time_for(1),
       journey: 2m * drive,
@@ -162,6 +180,27 @@ fn earliest_load(turn: Moment, drive: Minutes, age_limit: Minutes, load_time: Lo
 
 // The bay, and every truck that's at the plant or can be expected back.
 fn Dispatcher.supply(self, round: Round) -> Supply {
+  claim result.load_time == round.load_time and result.bay_free >= round.now
+  claim if @in_bay() == 0 { result.bay_free == round.now }
+  claim every k in 1..result.trucks.size { result.trucks[k - 1].back <= result.trucks[k].back }
+
+  // It counts on no more trucks than there are, and only those at the plant are back already.
+  claim result.trucks.size <= @fleet.empty_count() + @pours.sum(pour => pour.ledger.loads.size)
+  claim if has_future(round.now) {
+    result.trucks.count(truck => truck.back <= round.now) == @fleet.waiting_count()
+  }
+
+  // A truck with a load is back once a site that's working has emptied it, and it has made the
+  // drive.
+  claim every truck in result.trucks {
+    @fleet.has_empty(truck, round.now) or any pour in @pours {
+      pour.status is :active and any turn in Forecast(pour, pour.ledger.loads, round.now).turns {
+        truck.back == turn.ends + 1m * pour.ledger.site.drive
+          and truck.capacity == @fleet.capacity(turn.truck)
+      }
+    }
+  }
+
   var trucks = @fleet.empty_trucks(round.now)
   for pour in @pours {
     if pour.status is not :active { continue }

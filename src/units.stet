@@ -8,3 +8,6 @@ pub type Minutes = Int where 1 <= it <= 1440
 
 // The name of an order, a site, a mix or a truck. Names are compared exactly.
 pub type Name = Text where not it.is_empty(), "can't be empty"
+
+// A Moment stops at the year 20237, so at that one instant nothing can be later than now.
+pub spec fn has_future(now: Moment) -> Bool { now + 1ms > now }

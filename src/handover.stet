@@ -1,0 +1,39 @@
+// What the planner has to tell the bay about the pours and the trucks. Only claims use this.
+part of dispatcher
+
+// Whether a site is working, has concrete still to be loaded, and can be reached with it.
+spec fn Dispatcher.needs_load(self, pour: Pour, round: Round) -> Bool {
+  pour.status is :active
+    and pour.ledger.delivered.units + pour.ledger.on_the_way() < pour.ledger.ordered.units
+    and round.lead_time(pour) <= @keeps_for(pour)
+}
+
+spec fn is_under_way(pour: Pour) -> Bool {
+  pour.ledger.delivered > 0
+    or any load in pour.ledger.loads { load.stage is not :condemned | :condemned_in_bay }
+}
+
+// From going into the bay until arriving at the site.
+spec fn Round.lead_time(self, pour: Pour) -> Duration { @load_time + 1m * pour.ledger.site.drive }
+
+spec fn Dispatcher.keeps_for(self, pour: Pour) -> Duration {
+  1m * (@age_limits.get(pour.ledger.mix) else 0)
+}
+
+// Whether this is the demand of a pour that will be dry at this time.
+spec fn Dispatcher.is_demand_of(
+  self,
+  demand: Demand,
+  pour: Pour,
+  dry_at: Moment,
+  round: Round,
+) -> Bool {
+  demand.is_under_way == is_under_way(pour)
+    and demand.due == dry_at - round.lead_time(pour) - 5m
+    and demand.earliest + @keeps_for(pour) >= dry_at
+    and demand.earliest <= dry_at - round.lead_time(pour)
+    and demand.earliest <= dry_at - @keeps_for(pour) + 5m
+    and demand.room.units
+      == pour.ledger.ordered.units - pour.ledger.delivered.units - pour.ledger.on_the_way()
+    and demand.journey == 2m * pour.ledger.site.drive
+}
