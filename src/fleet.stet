@@ -37,9 +37,21 @@ pub fn Fleet.has_truck_at_plant(self) -> Bool {
   @trucks.any((_, truck) => truck.whereabouts is :at_plant(_))
 }
 
+// Whether a truck is at the plant, and none there has waited longer, or as long and is larger.
+pub spec fn Fleet.is_next(self, name: Name, now: Moment) -> Bool {
+  @trucks.get(name) is some(truck)
+    and truck.whereabouts is :at_plant(since)
+    and every _, other in @trucks {
+      if other.whereabouts is :at_plant(other_since) {
+        (min(since, now), -truck.capacity.units) <= (min(other_since, now), -other.capacity.units)
+      }
+    }
+}
+
 // Takes the truck that has waited longest at the plant, and returns its name and capacity.
 pub fn Fleet.take_next(edit self, now: Moment) -> (Name, Volume) {
   claim not (old self).is_away(result.0)
+  claim (old self).is_next(result.0, now) and (old self).capacity(result.0) == result.1
   claim every name: Name {
     @is_away(name) == ((old self).is_away(name) or name == result.0)
   }
@@ -101,6 +113,19 @@ pub fn Fleet.empty_trucks(self, now: Moment) -> List<Incoming> {
   claim result.size <= @empty_count()
   claim if has_future(now) { result.count(truck => truck.back <= now) == @waiting_count() }
   claim every truck in result { @has_empty(truck, now) }
+  claim if @has_truck_at_plant() {
+    any truck in result { truck.back <= now }
+  }
+
+  claim every name: Name {
+    if @is_next(name, now) and has_future(now) {
+      any first in result {
+        first.back <= now
+          and first.capacity == @capacity(name)
+          and every truck in result { first.rank() <= truck.rank() }
+      }
+    }
+  }
 
   @trucks.filter_map((_, truck) => {
     back = match truck.whereabouts {

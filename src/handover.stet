@@ -37,3 +37,15 @@ spec fn Dispatcher.is_demand_of(
       == pour.ledger.ordered.units - pour.ledger.delivered.units - pour.ledger.on_the_way()
     and demand.journey == 2m * pour.ledger.site.drive
 }
+
+spec fn Dispatcher.is_running(self, pour: Pour, round: Round) -> Bool {
+  is_under_way(pour) and @needs_load(pour, round)
+}
+
+// Whether a load that went in now would have no more than its 5 minutes to spare, and either would
+// keep for 5 minutes beyond its turn or can't wait any longer.
+spec fn Dispatcher.is_due(self, pour: Pour, dry_at: Moment, round: Round) -> Bool {
+  last_chance = dry_at - round.lead_time(pour)
+  round.now >= last_chance
+    or (round.now >= last_chance - 5m and round.now >= dry_at - @keeps_for(pour) + 5m)
+}

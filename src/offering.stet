@@ -29,6 +29,10 @@ fn Dispatcher.redirection(self, from: Size, at: Size, to: Size, round: Round) ->
     @supply(round).covers(@demands(round))
   }
 
+  claim if result is some(trip) and not is_under_way(@pours[to]) {
+    @can_start_with(to, Load { ..@pours[from].ledger.loads[at], stage: :driving(trip) }, round)
+  }
+
   giver = @pours[from]
   taker = @pours[to]
   if from == to or taker.status is not :active { return none }
@@ -43,22 +47,43 @@ fn Dispatcher.redirection(self, from: Size, at: Size, to: Size, round: Round) ->
 }
 
 fn Dispatcher.can_start_with(self, index: Size, load: Load, round: Round) -> Bool {
+  // There's a schedule that feeds the pours under way, and this one from the end of that load on.
+  claim if result
+      and index < @pours.size
+      and not is_under_way(@pours[index])
+      and @needs_load(@pours[index], round)
+      and @pours.any(pour => @is_running(pour, round)) {
+    any first in @demands(round) {
+      first.pour == index
+        and @supply(round).has_room_for(
+          bay.under_way(@demands(round)),
+          after_first(first, @pours[index], load, round.now),
+        )
+    }
+  }
+
   (demands, supply) = (@demands(round), @supply(round))
   if not supply.covers(demands) { return false }
 
   // A pour that's out of the plant's reach has no demand, and takes no trucks from the others.
   first = demands.first_where(demand => demand.pour == index) else return true
-  pour = @pours[index]
-  lasts = Forecast(pour, [load], round.now).dry_at - pour.free_since
-  rest = Demand {
+  supply.keeps_up(demands, after_first(first, @pours[index], load, round.now))
+}
+
+// What a new pour will need, once it has been sent this load from another site.
+fn after_first(first: Demand, pour: Pour, load: Load, now: Moment) -> Demand {
+  claim result.pour == first.pour and result.is_under_way
+  claim result.room.units == first.room.units - load.volume.units
+  claim result.due == first.due + (Forecast(pour, [load], now).dry_at - pour.free_since)
+
+  lasts = Forecast(pour, [load], now).dry_at - pour.free_since
+  Demand {
     ..first,
     is_under_way: true,
     due: first.due + lasts,
     earliest: first.earliest + lasts,
     room: first.room - load.volume,
   }
-
-  supply.keeps_up(demands, rest)
 }
 
 // Returns the positions of the load and of the pour that would take it, if the offer is still good.
@@ -90,6 +115,13 @@ spec fn is_sent(send: Send, from: Ledger, load: Load, to: Pour, now: Moment) -> 
 }
 
 fn Dispatcher.accept(edit self, answer: Answer, edit round: Round) {
+  // An offer is checked again when it's accepted.
+  claim if succeeds {
+    (old self).find_load(answer.load) is some((from, at))
+      and (old self).find_pour(answer.order) is some(to)
+      and (old self).redirection(from, at, to, old round) is not none
+  }
+
   claim @carried_over(round) == (old self).carried_over(old round)
   claim @carries_same(old self)
 

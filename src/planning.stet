@@ -80,6 +80,19 @@ fn Dispatcher.send_held_loads(edit self, edit round: Round) {
 fn Dispatcher.assign_bay(edit self, edit round: Round) {
   claim @carried_over(round) == (old self).carried_over(old round)
 
+  // The pour that was chosen gets the load, with its mix's age limit, in the next truck in line.
+  claim match (old self).next_pour(old round) {
+    none => round.notices.size == old round.notices.size
+    some(index) => round.notices.size == old round.notices.size + 1
+      and round.notices.last() is some(:load(told))
+      and told.order == (old @pours)[index].order
+      and told.mix == (old @pours)[index].ledger.mix
+      and told.use_by == round.now + (old self).keeps_for((old @pours)[index])
+      and (old @fleet).is_next(told.truck, round.now)
+      and (old @fleet).capacity(told.truck) is some(capacity)
+      and told.m3 == min(capacity, (old @pours)[index].ledger.room())
+  }
+
   // A truck is only told to load if the bay is free and the truck is empty, and it then has both.
   claim (identical(self, old self) and round.notices.size == old round.notices.size)
     or (round.notices.size == old round.notices.size + 1
@@ -88,17 +101,62 @@ fn Dispatcher.assign_bay(edit self, edit round: Round) {
 
   claim if (old self).is_fresh(round.now) { @is_fresh(round.now) }
 
-  if @bay_busy_until() is not none or not @fleet.has_truck_at_plant() { return }
-  chosen = bay.choose(@demands(round), @supply(round)) else return
+  index = @next_pour(round) else return
 
   (truck, capacity) = @fleet.take_next(round.now)
-  age_limit = 1m * @age_limit(@pours[chosen.pour])
+  age_limit = 1m * @age_limit(@pours[index])
   @loads_made += 1
-  edit pour = @pours[chosen.pour]
+  edit pour = @pours[index]
 
   // allow(slow-guard): it adds up one order's loads, once for each truck that is loaded.
   load = pour.ledger.start_load(@loads_made, truck, capacity, round.now, round.load_time, age_limit)
   round.say(:load(LoadTruck(pour.order, load)))
+}
+
+// Returns the position of the pour that should have a truck loaded now.
+fn Dispatcher.next_pour(self, round: Round) -> Size? {
+  claim if result is some(index) {
+    @in_bay() == 0 and index < @pours.size and @needs_load(@pours[index], round)
+  }
+
+  // The load will still be good when its site is ready for it.
+  claim if result is some(index) {
+    round.now + @keeps_for(@pours[index]) >= runs_dry(@pours[index], round.now)
+  }
+
+  // A pour under way that needs a load now, and could pour it in time, gets the truck or loses it
+  // to another that's under way.
+  claim every pour in @pours {
+    if @in_bay() == 0
+        and @fleet.has_truck_at_plant()
+        and @is_running(pour, round)
+        and @is_due(pour, runs_dry(pour, round.now), round) {
+      result is some(index) and is_under_way(@pours[index])
+    }
+  }
+
+  // A new pour only starts beside one that's under way if another truck is back in time for that,
+  // and there's a schedule that feeds them all.
+  claim if result is some(index) and not is_under_way(@pours[index]) {
+    every pour in @pours {
+      if @is_running(pour, round) {
+        any truck in @supply(round).trucks[1..] {
+          truck.back <= runs_dry(pour, round.now) - round.lead_time(pour) - 5m
+        }
+      }
+    }
+  }
+
+  claim if result is some(index)
+      and not is_under_way(@pours[index])
+      and @pours.any(pour => @is_running(pour, round)) {
+    any demand in @demands(round) {
+      demand.pour == index and @supply(round).has_room_for(bay.under_way(@demands(round)), demand)
+    }
+  }
+
+  if @bay_busy_until() is not none or not @fleet.has_truck_at_plant() { return none }
+  bay.choose(@demands(round), @supply(round))?.pour
 }
 
 // Returns when the truck in the bay should be out, which may be past, or none if the bay is free.
@@ -188,6 +246,17 @@ fn Dispatcher.supply(self, round: Round) -> Supply {
   claim result.trucks.size <= @fleet.empty_count() + @pours.sum(pour => pour.ledger.loads.size)
   claim if has_future(round.now) {
     result.trucks.count(truck => truck.back <= round.now) == @fleet.waiting_count()
+  }
+
+  // The first is the one that would be loaded.
+  claim if @fleet.has_truck_at_plant() {
+    result.trucks.size > 0 and result.trucks[0].back <= round.now
+  }
+
+  claim every name: Name {
+    if @fleet.is_next(name, round.now) and has_future(round.now) {
+      result.trucks.first()?.capacity == @fleet.capacity(name)
+    }
   }
 
   // A truck with a load is back once a site that's working has emptied it, and it has made the
