@@ -1,7 +1,9 @@
+import random
 import ./ledger { Ledger }
 import ./pace { Pace }
 import ./roads { Site }
 import ./samples { minute }
+import ./units { Volume }
 
 // A pour that starts at minute 30 and takes 10 minutes a load. Its loads leave the plant at these
 // minutes, take 20 to get there, and are good until minute `use_by`.
@@ -57,4 +59,44 @@ test "changing trucks counts toward a site's pace, and waiting for one doesn't" 
   pour.begin_unloading(0, minute(80))
   pour.finish_unloading(0, 8, minute(94))
   expect pour.pace.time_for(8) == 14m
+}
+
+// The proofs about the bay go by the forecast, so it's checked against a site that's watched a
+// minute at a time. It pours 1 m3 a minute, and takes the trucks in the order that they come.
+test "the forecast is what a site does when every truck keeps to its time" (seed: u64) {
+  var rng = random.new(seed), ledger = Ledger(Site { name: "bridge", drive: 20 }, "C30", 100)
+  (now, start) = (20 + rng.below(20), rng.below(80))
+  var coming = List<(Int, Int, Int, Int)>()  // when it's there, its age limit, its number and m3
+  for at in 0..rng.below(7) {
+    (leaves, use_by, m3) = (rng.below(60), 80 + rng.below(40), 1 + rng.below(15))
+    volume = Volume.of(CubicMeters(m3)) else panic("it's in range")
+    _ = ledger.start_load(at, "T{at}", volume, minute(0), 1m * leaves, 1m * use_by)
+    if rng.below(6) == 0 {
+      ledger.condemn(at)
+    } else if rng.below(3) == 0 {
+      coming.push((max(leaves, now) + 20, use_by, at, m3))
+    } else {
+      ledger.leave_bay(at)
+      if rng.below(6) == 0 { continue }
+      _ = ledger.send(at, minute(leaves))
+      if leaves + 20 <= now { ledger.set_stage(at, :waiting(minute(leaves + 20))) }
+      coming.push((leaves + 20, use_by, at, m3))
+    }
+  }
+
+  coming.sort()
+  var ends = List<(Int, Moment)>(), busy_until = start
+  for time in now..300 {
+    coming.retain(((_, use_by, _, _)) => time <= use_by)
+    if time >= busy_until and coming.first() is some((arrives, _, number, m3)) and arrives <= time {
+      busy_until = time + m3
+      ends.push((number, minute(busy_until)))
+      _ = coming.remove(0)
+    }
+  }
+
+  forecast =
+    forecast_at(Pour { order: "A", ledger, pace: Pace(60), free_since: minute(start) }, now)
+  expect forecast.turns.map(turn => (turn.load, turn.ends)) == ends
+  expect forecast.dry_at == minute(busy_until)
 }
