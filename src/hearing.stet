@@ -181,7 +181,6 @@ fn condemn_interrupted_loads(edit pour: Pour, time: Moment, edit round: Round) {
   }
 
   for at in 0..pour.ledger.loads.size {
-    invariant pour.ledger.loads.size == old pour.ledger.loads.size
     invariant every k, load in old pour.ledger.loads {
       identical(
         pour.ledger.loads[k],

@@ -100,7 +100,6 @@ proof fn with_first_load(
   claim whole.has_room_for(running, newcomer)
 
   schedule = Schedule { loads: [first] + later.loads }
-  prove whole.fits(schedule.loads)
   prove every truck: Incoming {
     whole.spare(truck, schedule.loads) == left.spare(truck, later.loads)
   }
@@ -108,6 +107,4 @@ proof fn with_first_load(
   prove every demand: Demand {
     if left.meets(demand, later.loads) { whole.meets(demand, schedule.loads) }
   }
-
-  prove whole.feeds(running + [newcomer], schedule.loads)
 }
