@@ -65,6 +65,14 @@ fn decode(file: [u8]) -> Saved? {
 pub fn Journal.run(edit self, reports: [List<u8>], take round: Round) {
   claim before io.write_stdout(_) { io.save returned _ and io.Appender.sync returned _ }
 
+  // The reports are heard, and what's printed is just the lines that are saved, with a number each.
+  claim if succeeds { Dispatcher.run returned _ }
+  claim if succeeds and @saved.lines_said != old @saved.lines_said { Journal.send returned _ }
+  claim before Journal.send(journal, unsent, _, to_print) {
+    to_print == text_of(unsent.lines)
+      and unsent.lines.size == journal.saved.lines_said - old @saved.lines_said
+  }
+
   // What's saved is the state after the round, and not the one before it.
   claim before Dispatcher.run(_, _, _) { save never called }
   claim before save(_, _) { Dispatcher.run returned _ }

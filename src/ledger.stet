@@ -85,7 +85,9 @@ pub spec fn Ledger.on_the_way(self) -> Int { @loads.sum(load => load.volume.unit
 // All the concrete that this order answers for, in hundredths of a cubic meter.
 pub spec fn Ledger.total(self) -> Int { @delivered.units + @wasted.units + @on_the_way() }
 
-pub spec fn Ledger.in_bay(self) -> Int { @loads.count(load => load.stage.is_in_bay()) }
+pub spec fn Ledger.in_bay(self) -> Int {
+  @loads.count(load => load.stage is :loading(_) | :condemned_in_bay)
+}
 
 pub spec fn Ledger.loads_in(self, truck: Name) -> Int { @loads.count(load => load.truck == truck) }
 
@@ -256,6 +258,8 @@ pub fn redirect(edit from: Ledger, at: Size, edit to: Ledger, now: Moment) -> Di
 // Records that the bay has finished with a load.
 pub fn Ledger.leave_bay(edit self, at: Size) {
   require at < @loads.size and @loads[at].stage.is_in_bay()
+  claim @in_bay() == (old self).in_bay() - 1
+  claim (@loads[at].stage is :held) == ((old @loads)[at].stage is :loading(_))
   claim @total() == (old self).total()
 
   @loads[at].stage = if @loads[at].stage.is_condemned() { :condemned } else { :held }
@@ -264,6 +268,7 @@ pub fn Ledger.leave_bay(edit self, at: Size) {
 // Records that the driver has been told to dump a load. That doesn't move the truck.
 pub fn Ledger.condemn(edit self, at: Size) {
   require at < @loads.size
+  claim @loads[at].stage is :condemned | :condemned_in_bay and @carries_same(old self)
   claim @total() == (old self).total()
 
   @loads[at].stage = if @loads[at].stage.is_in_bay() { :condemned_in_bay } else { :condemned }

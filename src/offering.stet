@@ -115,15 +115,15 @@ spec fn is_sent(send: Send, from: Ledger, load: Load, to: Pour, now: Moment) -> 
 }
 
 fn Dispatcher.accept(edit self, answer: Answer, edit round: Round) {
+  claim @carried_over(round) == (old self).carried_over(old round)
+  claim @carries_same(old self)
+
   // An offer is checked again when it's accepted.
   claim if succeeds {
     (old self).find_load(answer.load) is some((from, at))
       and (old self).find_pour(answer.order) is some(to)
       and (old self).redirection(from, at, to, old round) is not none
   }
-
-  claim @carried_over(round) == (old self).carried_over(old round)
-  claim @carries_same(old self)
 
   // The truck with that load is sent to the site that answered, whose mix it is, and can get there
   // from where it is within its age limit.
@@ -158,6 +158,12 @@ fn Dispatcher.accept(edit self, answer: Answer, edit round: Round) {
     )
     round.say(:send(send))
   })
+
+  // The two ledgers have between them what they had, and the rest are untouched.
+  prove identical(
+    @pours,
+    (old @pours).with_item_at(from, @pours[from]).with_item_at(to, @pours[to]),
+  )
 }
 
 fn Dispatcher.withdraw_offers(edit self, edit round: Round) {
