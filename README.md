@@ -6,7 +6,7 @@ Build it with `stet release -o out/dispatch`, and run it as
 
     dispatch FOLDER [--load-time 5m]
 
-It reads reports on standard input and prints notices on standard output, one JSON object a line, and watches the clock meanwhile. It runs until the input ends or a signal stops it. It exits with 1 if it can't save or print, and with 2 for a wrong option. FOLDER holds its state and `log.jsonl`, which has every notice, and the next run carries on from there:
+It reads reports on standard input and prints notices on standard output, one JSON object a line, and watches the clock meanwhile. It runs until the input ends or a signal stops it. It exits with 1 if its state is damaged or it can't save or print, and with 2 for a wrong option. FOLDER holds its state and `log.jsonl`, which has every notice, and the next run carries on from there:
 
     out/dispatch /tmp/day <<'END'
     {"type":"mix","mix":"C30","age_limit_minutes":90}
@@ -54,12 +54,38 @@ Each has a `type`, the time `at`, and a number `seq`. After a crash the last few
 To fit a new pour in between the others, the worker may load trucks some minutes early. NOTES.md has the rules, and the choices that were made where the specification is silent.
 
 ## What's proved
-- No `send` has an arrival after the load's age limit, and redirecting a load doesn't extend that limit. From the plant, the arrival is the order's drive time from now. The drive times of other trips are only tested.
-- An order's deliveries and the loads on its way never add up to more than was ordered, and those loads are all of its mix. Matching a report to its load is only tested.
-- The bay's choice, or an offer, only goes to a new pour if the pours under way have enough other trucks and turns in the bay for their next loads. When a pour under way is due, and could pour a fresh load in time, the choice is always a pour under way. Forecasting when pours are due and trucks are back is only tested.
-- The bay's choice is never a load that's earlier than its pour's earliest time, and a load made from that time on is within its age limit when the site is forecast to be ready for it. That forecast, and handing the time to the bay, are only tested.
-- The bay's choice only starts a pour that has passed a trial of the hours ahead, or that has no rivals and would fail it with the whole fleet. The trial itself is only tested.
-- Delivering, dumping and redirecting a load neither lose concrete from the accounts nor add any.
-- A round's notices aren't printed until a save and a sync of the log have succeeded.
+The numbers are those of the rules in NOTES.md.
 
-The rest is only tested: that a pour booked ahead starts within 15 minutes when there are trucks and bay time to spare, that a start doesn't run another pour dry or take its margin later on, learning the pace, the order of offers, the warnings, that the bay and each truck take one load at a time, and recovery from kills, power cuts and disk failures. The tests include whole days in a simulated town that keeps its own books, with stops, jams, too few trucks and an overloaded bay.
+**Age (1, 10).**
+- No `send` has an arrival after the load's age limit, and redirecting a load doesn't extend that limit. The arrival is the drive from where the truck is taken to be: at the plant, at a site, or on a road that it first has to get to one end of. The worker only knows what it's told of roads and delays.
+- An `unloading` is only heard if it was by the age limit. A delivery after the limit has `after_dump`, unless the load began in time and its site was still working. A site that goes back to work can't finish a load that got too old while it stood.
+- After every round, each load that's too old to pour has been marked for dumping. That its driver gets the `dump` notice is only tested.
+- A load is only made if it will be within its age limit when its site is forecast to be ready for it.
+
+**Volume and mix (2, 4, 6).**
+- An order's deliveries and the loads on its way never add up to more than was ordered, and those loads are all of its mix.
+- A delivery is counted for the order that reported it, and is what a load with that number had, less what's left. That no two loads share a number is only tested.
+- In every round, the concrete in the trucks changes by just what the `load`, `delivered` and `waste` notices say.
+
+**Who gets the next truck (3, 9).**
+- The bay is told of every pour that needs a load, once, with the times that follow from its forecast. It's told of no more trucks than there are, and of none as back sooner than it's expected.
+- When the bay is free, a truck is waiting, and a pour under way is due and could pour a fresh load in time, a pour under way gets that truck.
+- A new pour only starts beside pours under way if each of them has a truck back in time for its next load, and there's a schedule for the next day on which no pour runs dry, no load is too old at its turn, and no truck or turn in the bay is used twice. That holds for a start with a redirected load too, though a pour that the plant can't reach needs no schedule.
+- All of that goes by the forecast of when sites are dry and trucks are empty, whose times are only tested. So is that the bay then keeps to such a schedule, and that a pour which could start does.
+
+**The bay and the trucks (5).**
+- The bay never has two trucks, and a truck never has two loads. Only `loaded` or `dumped` for the load in the bay frees it, and only `dumped`, or `unloaded` with nothing left, empties a truck.
+- A report that's refused changes nothing.
+
+**Crashes (7).**
+- Nothing is logged until the state after the round has been saved with its notices, and nothing is printed until they're in the log and it's synced. They stay in the state until they're printed.
+- A run that finds such notices writes them over what a crash left of them, so the log has them once. It knows its log only by its size.
+- What's saved reads back as the same state, and a state file with any one byte changed is refused. A file from before checksums is only checked against the rules about volume, mix, arrivals, the bay and the trucks.
+- These are about the order of the worker's calls. What a kill, a power cut or a failing disk leaves behind is only tested, and so is that each notice becomes its line of JSON.
+
+## What's only tested
+Besides the jobs that are named above: that a pour booked ahead starts within 15 minutes when there are trucks and bay time to spare (8), that a start doesn't take another pour's margin, learning the pace, the order of offers, the warnings, and which instructions are repeated after a crash. Nothing proves that the worker never panics.
+
+The tests include whole days in a simulated town that keeps its own books, with stops, jams, too few trucks and an overloaded bay, and days of outages and late reports that are checked from the notices alone.
+
+Nothing notices a state file that has been replaced by an older copy of itself.
