@@ -18,7 +18,7 @@
 
 ## Other rules
 - A load has to arrive by its age limit, and also has to begin unloading by then. One that has begun may finish, unless its site stops.
-- That holds while the worker is down too. A late `unloading` is refused, unless its `at` was in time. An `unloaded` after the limit, for a load that isn't known to have begun in time, gets a `dump` and then a delivery with `after_dump`.
+- That holds while the worker is down too. A late `unloading` is refused, unless its `at` was in time. An `unloaded` after the limit, for a load that isn't known to have begun in time, is delivered with `after_dump`, and gets a `dump` if any is left.
 - The bay is taken until its load is reported `loaded` or `dumped`, even if that load has reached its age limit.
 - A load's age starts when the bay is told to load it.
 - A pour is under way from its first load going into the bay until it has all its concrete, except while its site is stopped.

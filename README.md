@@ -46,7 +46,7 @@ Each has a `type`, the time `at`, and a number `seq`. After a crash the last few
 | `send` | The truck is to drive to `site` now. It `arrives` by `use_by`, its age limit. |
 | `offer`, `withdrawn` | An `order` may have a spare load if it accepts by `answer_by`, or no longer may. |
 | `dump` | The load mustn't be poured: it's `too_old`, would be `too_late`, or is `unwanted`. |
-| `delivered`, `waste`, `completed` | The accounts. A delivery also has the site's pace. |
+| `delivered`, `waste`, `completed` | The accounts. A delivery also has the site's pace, and `after_dump` if the load should have been dumped. |
 | `gap_threatened` | A pour will be dry `from` a time, and `until` another if a truck is in sight. |
 | `start_delayed` | A pour's first load can't arrive by its start. |
 | `stalled` | A site seems to have stopped without saying so. |

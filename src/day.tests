@@ -18,7 +18,7 @@ fn some_jobs(edit rng: random.Rng) -> List<Job> {
   jobs
 }
 
-test "whatever goes wrong, the rules hold and every order is delivered" (seed: u64) {
+fn work_bad_day(seed: u64) {
   var rng = random.new(seed)
   var jobs = some_jobs(edit rng)
   for edit job in jobs {
@@ -31,6 +31,13 @@ test "whatever goes wrong, the rules hold and every order is delivered" (seed: u
   var town = Town(jobs, 1 + rng.below(14), mishap_percent: 20, seed: seed)
   town.work()
 }
+
+test "whatever goes wrong, the rules hold and every order is delivered" (seed: u64) {
+  work_bad_day(seed)
+}
+
+// A stopped site finishes a load in the minute that it passes its age limit.
+test "an empty truck isn't told to dump its load" { work_bad_day(127) }
 
 // Eight trucks are enough for any one of these pours, but seldom for two.
 test "when all goes to plan, starting a pour never runs another dry" (seed: u64) {

@@ -407,8 +407,8 @@ test "a load that began in time may finish, though the report of it comes after 
 test "a delivery after the age limit is flagged, unless it's known to have begun in time" {
   (at, said) = each(
     (`,"at":"2027-01-07T09:30:00Z"`, "A got 8.00 at 48.00/h"),
-    (`,"at":"2027-01-07T09:31:00Z"`, "dump 1: too_old; A got 8.00 after the order to dump it"),
-    ("", "dump 1: too_old; A got 8.00 after the order to dump it"),
+    (`,"at":"2027-01-07T09:31:00Z"`, "A got 8.00 after the order to dump it"),
+    ("", "A got 8.00 after the order to dump it"),
   )
   var desk = with_load_at_a()
   desk.skip_to(100)
@@ -433,4 +433,16 @@ test "a load that got too old during a stall isn't poured when the site goes on 
   expect desk.until(60) == "56: A stalled"
   desk.skip_to(91)
   expect desk.at_site(each("unloading", "unloaded"), 2, "A").starts_with("dump 1: too_old")
+}
+
+test "a driver who reports a late delivery is only told to dump what's left" {
+  (left, said) = each(
+    (0, "A got 8.00 after the order to dump it; A completed: 8.00, wasted 0.00"),
+    (3, "dump 1: too_old; A got 5.00 after the order to dump it"),
+  )
+  var desk = with_load_at_a()
+  _ = desk.at_site("unloading", 1, "A")
+  _ = desk.of_order("stopped", "A")
+  desk.skip_to(91)
+  expect desk.at_site("unloaded", 1, "A", ",\"left_m3\":{left}") == said
 }

@@ -244,9 +244,17 @@ fn Dispatcher.finish_unloading(edit self, end: Unloaded, edit round: Round) {
   poured = Volume.of(load.volume - end.left_m3)
     else fail Refusal { reason: "the truck only had {load.volume} m3, so nothing was poured" }
 
-  // A worker that was down, and missed the age limit, logs what it would have if it had been up.
+  // A worker that was down may have missed the age limit. The delivery is flagged all the same, but
+  // the driver is only told if there's something left to dump.
   time = time_of(end.at, load, round.now)
-  if pour.must_dump(load, time) { condemn(edit pour, at, :too_old, edit round) }
+  if pour.must_dump(load, time) {
+    if end.left_m3 == 0 {
+      pour.ledger.condemn(at)
+    } else {
+      condemn(edit pour, at, :too_old, edit round)
+    }
+  }
+
   condemn_interrupted_loads(edit pour, time, edit round)
 
   after_dump = pour.ledger.loads[at].stage.is_condemned()

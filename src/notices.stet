@@ -56,7 +56,7 @@ pub data Dump { load: Int, truck: Name, reason: DumpReason }
 pub type DumpReason = too_old | too_late | unwanted
 
 // `m3_per_hour` is the site's pace, including what this load has shown. `after_dump` flags concrete
-// that was reported poured after its driver was told to dump it.
+// that was reported poured after its driver was told to dump it, or should have been.
 pub data Delivered {
   load: Int,
   order: Name,

@@ -21,6 +21,7 @@ data Books {
   loads: Map<Int, Cargo> = Map(),
   delivered: Map<Text, CubicMeters> = Map(),
   stopped: Set<Text> = Set(),
+  stalled: Set<Text> = Set(),
   offers: List<(Int, Text)> = [],
 }
 
@@ -31,7 +32,8 @@ fn Books.cargo(self, load: Int) -> edit Cargo {
 }
 
 fn Books.may_pour(self, cargo: Cargo, time: Moment) -> Bool {
-  time <= cargo.use_by or (cargo.is_unloading and not @stopped.has(cargo.order))
+  time <= cargo.use_by
+    or (cargo.is_unloading and not @stopped.has(cargo.order) and not @stalled.has(cargo.order))
 }
 
 // `time` is when the report says that it happened.
@@ -43,10 +45,11 @@ fn Books.check(edit self, notice: Notice, now: Moment, edit time: Moment) {
         edit cargo = @cargo(start.load)
         expect (start.at else now) <= cargo.use_by and not cargo.is_condemned
         cargo.is_unloading = true
+        _ = @stalled.swap_remove(start.order)
       }
       :unloaded(end) => time = end.at else now
       :stopped(about) => _ = @stopped.add(about.order)
-      :resumed(about) => _ = @stopped.swap_remove(about.order)
+      :resumed(about) => _ = (@stopped.swap_remove(about.order), @stalled.swap_remove(about.order))
       else => {}
     }
     :load(it) => {
@@ -59,12 +62,14 @@ fn Books.check(edit self, notice: Notice, now: Moment, edit time: Moment) {
       expect now < it.arrives <= cargo.use_by and not cargo.is_in_bay and not cargo.is_condemned
       cargo.order = it.order
     }
+    :stalled(it) => _ = @stalled.add(it.order)
     :offer(it) => @offers.push((it.load, it.order))
     :dump(it) => @cargo(it.load).is_condemned = true
     :delivered(it) => {
       cargo = copy @cargo(it.load)
       expect it.order == cargo.order and not cargo.is_in_bay
-      expect it.after_dump == cargo.is_condemned and (it.after_dump or @may_pour(cargo, time))
+      expect it.after_dump == (cargo.is_condemned or not @may_pour(cargo, time))
+      _ = @stalled.swap_remove(it.order)
       @delivered.get_or_insert(it.order, 0) += it.m3
       @loads[it.load] = Cargo { ..cargo, m3: cargo.m3 - it.m3, is_unloading: false }
       if it.m3 == cargo.m3 { _ = @loads.swap_remove(it.load) }
