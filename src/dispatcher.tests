@@ -446,3 +446,17 @@ test "a driver who reports a late delivery is only told to dump what's left" {
   desk.skip_to(91)
   expect desk.at_site("unloaded", 1, "A", ",\"left_m3\":{left}") == said
 }
+
+// It's minute 15. A has been sent two loads, and will have poured the first by minute 40.
+fn with_two_loads_sent(trucks: Int, m3: Int) -> Desk {
+  var desk = Desk(trucks)
+  _ = desk.order("A", m3, start: 30)
+  desk.load_at([(5, 1), (15, 2)])
+  desk
+}
+
+test "a pour whose truck is stuck gets a fresh load, ahead of a new pour" {
+  var desk = with_two_loads_sent(trucks: 9, m3: 80)
+  said = desk.of_load("delayed", 2, `,"minutes_to_go":70`) + desk.order("B", 8, start: 0)
+  expect said == "load 3: 8.00 in T3 for A"
+}
