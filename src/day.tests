@@ -1,6 +1,6 @@
 // Whole days of work, in a town that checks the rules at every instruction.
 import random
-import ./town { Job, Town }
+import ./town { Job, Plant, Town }
 
 fn some_jobs(edit rng: random.Rng) -> List<Job> {
   var jobs = List<Job>()
@@ -81,6 +81,17 @@ test "pours that fall due together are tried out in the order that they'll be lo
   var town = Town(some_jobs(edit rng), 9)
   town.work()
   expect town.jobs.all(job => job.dry_minutes == 0)
+}
+
+// A site may be dry while the first fresh load gets there, and again if one more would spoil the
+// load that's stuck. It takes 16 minutes to pour a load at most.
+test "however long a truck is stuck, its site only waits for a fresh load" (seed: u64) {
+  var rng = random.new(seed)
+  drive = 3 + rng.below(20)
+  jam = (60 + rng.below(60), 1 + rng.below(90))
+  var town = Town([Job { m3: 200, drive, start: 30, jam }], 12)
+  town.work()
+  expect town.jobs[0].dry_minutes <= Plant {}.load_minutes + drive + 16
 }
 
 test "a site at half the pace that it ordered has no gap, no waste and no long line" {

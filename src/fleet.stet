@@ -37,6 +37,11 @@ pub fn Fleet.has_truck_at_plant(self) -> Bool {
   @trucks.any((_, truck) => truck.whereabouts is :at_plant(_))
 }
 
+// Returns the name and capacity of the largest truck on duty.
+pub fn Fleet.largest(self) -> (Name, Volume)? {
+  @trucks.map((name, truck) => (copy name, truck.capacity)).max_by(((_, capacity)) => capacity)
+}
+
 // Whether a truck is at the plant, and none there has waited longer, or as long and is larger.
 pub spec fn Fleet.is_next(self, name: Name, now: Moment) -> Bool {
   @trucks.get(name) is some(truck)

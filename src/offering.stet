@@ -237,7 +237,7 @@ fn Dispatcher.best_taker(self, from: Size, at: Size, round: Round) -> (Size, Tri
 
   takers.min_by(((to, _)) => {
     pour = @pours[to]
-    (not pour.has_begun(), runs_dry(pour, round.now))
+    (not pour.has_begun(), @runs_dry(pour, round))
   })
 }
 

@@ -121,7 +121,7 @@ fn Dispatcher.next_pour(self, round: Round) -> Size? {
 
   // The load will still be good when its site is ready for it.
   claim if result is some(index) {
-    round.now + @keeps_for(@pours[index]) >= runs_dry(@pours[index], round.now)
+    round.now + @keeps_for(@pours[index]) >= @runs_dry(@pours[index], round)
   }
 
   // A pour under way that needs a load now, and could pour it in time, gets the truck or loses it
@@ -130,7 +130,7 @@ fn Dispatcher.next_pour(self, round: Round) -> Size? {
     if @in_bay() == 0
         and @fleet.has_truck_at_plant()
         and @is_running(pour, round)
-        and @is_due(pour, runs_dry(pour, round.now), round) {
+        and @is_due(pour, @runs_dry(pour, round), round) {
       result is some(index) and is_under_way(@pours[index])
     }
   }
@@ -141,7 +141,7 @@ fn Dispatcher.next_pour(self, round: Round) -> Size? {
     every pour in @pours {
       if @is_running(pour, round) {
         any truck in @supply(round).trucks[1..] {
-          truck.back <= runs_dry(pour, round.now) - round.lead_time(pour) - 5m
+          truck.back <= @runs_dry(pour, round) - round.lead_time(pour) - 5m
         }
       }
     }
@@ -177,8 +177,43 @@ fn Dispatcher.age_limit(self, pour: Pour) -> Minutes {
   @age_limits.get(pour.ledger.mix) else panic("an order is only taken for a known mix")
 }
 
-// When a site is forecast to have poured all that's on its way.
-fn runs_dry(pour: Pour, now: Moment) -> Moment { Forecast(pour, pour.ledger.loads, now).dry_at }
+// When a site is forecast to need a load that isn't on its way yet.
+fn Dispatcher.runs_dry(self, pour: Pour, round: Round) -> Moment {
+  spec expected = Forecast(pour, pour.ledger.loads, round.now)
+
+  // It's a time when the site really has no concrete, and no gap that the plant could help with
+  // comes before it.
+  claim result == expected.dry_at or any gap in expected.gaps { result == gap.from }
+  claim result <= expected.dry_at
+  claim every gap in expected.gaps {
+    if gap.until is some(until)
+        and round.now + round.lead_time(pour) < until
+        and @can_take_fresh_load(pour, round) {
+      result <= gap.from
+    }
+  }
+
+  Forecast(pour, pour.ledger.loads, round.now).dry_at
+}
+
+// Whether a site would pour a load that went into the bay now, whichever truck it was in, without
+// any that's on its way getting too old behind it.
+fn Dispatcher.can_take_fresh_load(self, pour: Pour, round: Round) -> Bool {
+  (truck, capacity) = @fleet.largest() else return false
+  wanted = pour.ledger.ordered - Forecast(pour, pour.ledger.loads, round.now).poured
+  volume = Volume.of(min(capacity, wanted)) else return false
+  fresh = Load {
+    number: @loads_made + 1,
+    truck,
+    mix: pour.ledger.mix,
+    volume,
+    made: round.now,
+    use_by: round.now + 1m * @age_limit(pour),
+    stage: :loading(round.now + round.load_time),
+  }
+
+  would_pour(pour, fresh, round.now)
+}
 
 // The pours that need another load, and when.
 fn Dispatcher.demands(self, round: Round) -> List<Demand> {
@@ -193,7 +228,7 @@ fn Dispatcher.demands(self, round: Round) -> List<Demand> {
   claim every demand in result {
     @pours.get(demand.pour) is some(pour)
       and @needs_load(pour, round)
-      and @is_demand_of(demand, pour, runs_dry(pour, round.now), round)
+      and @is_demand_of(demand, pour, @runs_dry(pour, round), round)
       and demand.time_per_m3 == pour.pace.time_for(1)
   }
 
@@ -206,7 +241,7 @@ fn Dispatcher.demands(self, round: Round) -> List<Demand> {
       continue
     }
 
-    turn = runs_dry(pour, round.now)
+    turn = @runs_dry(pour, round)
     last_chance = turn - 1m * drive - round.load_time
     demands.push(Demand {
       pour: index,

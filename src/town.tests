@@ -18,7 +18,8 @@ fn Plant.age_limit(self, mix: Str) -> Int {
 }
 
 // Volumes are in whole cubic meters. The site pours at the `m3_per_hour` in its order, unless it
-// really takes `minutes_per_m3`. It does nothing in the minutes of `stop`.
+// really takes `minutes_per_m3`. It does nothing in the minutes of `stop`. `jam` is a minute, and
+// how much longer a truck that's then on the road to it will take.
 pub data Job {
   mix: Text = "C30",
   m3: Int,
@@ -29,6 +30,7 @@ pub data Job {
   minutes_per_m3: Int? = none,
   stop: (Int, Int) = (-1, -1),
   reports_stop: Bool = true,
+  jam: (Int, Int) = (-1, 0),
   delivered: Int = 0,
   dry_minutes: Int = 0,  // after its first load and before its last
   first_arrival: Int? = none,
@@ -172,6 +174,13 @@ fn Town.work_site(edit self, index: Int) {
         + "'m3_per_hour':{job.m3_per_hour},'drive_minutes':{job.drive},"
         + "'start':'{minute(job.start)}'",
     )
+  }
+
+  if @now == job.jam.0
+      and edit @trucks.first_where(it => it.job == index and it.doing is :driving) is some(stuck) {
+    stuck.until += job.jam.1
+    (load, minutes) = (stuck.load, stuck.until - @now)
+    @report("delayed", "'load':{load},'minutes_to_go':{minutes}")
   }
 
   if @now == job.stop.0 and job.reports_stop { @report("stopped", "'order':'{index}'") }
