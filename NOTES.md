@@ -25,6 +25,7 @@
 - A site can't take part of a redirected load.
 - A site's pace is the one in its order until a load has been timed, and then that of its last three loads. Changing trucks counts toward it. Waiting for a truck doesn't, and nor does a load that a stop interrupted, or one faster than 10 seconds a cubic meter.
 - A load is timed to arrive 5 minutes before it's needed. Among pours under way, the one that's due first gets the truck, and the truck that has waited longest goes first.
+- If a late truck leaves a gap, fresh loads are sent to fill it, as long as they'd get there sooner, the order has room, and no load on the way would get too old behind them.
 - A new pour waits only for a real shortage: until the trucks and the bay could feed it, and all those under way, for the next four hours. A small order can then start ahead of a large one that has waited longer.
 - Two loads that want the bay at the same moment aren't a shortage. To make room, any load may go in early, by at most one load time for each pour that's sharing the bay, and a new pour's loads may use up their margin. A pour that was already under way keeps its own.
 - Room is made for a new pour from an hour before its first load is due, and for at most the 32 that are due first. If there's enough for all but one has to start late, it's the one that was ordered later. In a real shortage, the one that's due first goes first.

@@ -460,3 +460,21 @@ test "a pour whose truck is stuck gets a fresh load, ahead of a new pour" {
   said = desk.of_load("delayed", 2, `,"minutes_to_go":70`) + desk.order("B", 8, start: 0)
   expect said == "load 3: 8.00 in T3 for A"
 }
+
+// The stuck load is good until minute 100, and a fresh one has been poured 35 minutes after it's
+// made.
+test "a fresh load doesn't fill a gap if the stuck load would get too old behind it" {
+  (time, said) = each((65, "load 3: 8.00 in T3 for A"), (66, ""))
+  var desk = with_two_loads_sent(trucks: 2, m3: 80)
+  _ = desk.of_load("delayed", 2, `,"minutes_to_go":84`)
+  desk.skip_to(time)
+  expect desk.ready("T3") == said
+}
+
+test "a gap that fresh loads will fill in time isn't logged" {
+  var desk = with_two_loads_sent(trucks: 9, m3: 80)
+  desk.shows_warnings = true
+  expect desk.of_load("delayed", 2, `,"minutes_to_go":40`) == "load 3: 8.00 in T3 for A"
+  _ = desk.until(20)
+  expect desk.of_load("loaded", 3) == "send 3 to A by 40; load 4: 8.00 in T4 for A"
+}

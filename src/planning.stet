@@ -193,7 +193,16 @@ fn Dispatcher.runs_dry(self, pour: Pour, round: Round) -> Moment {
     }
   }
 
-  Forecast(pour, pour.ledger.loads, round.now).dry_at
+  Forecast { gaps, dry_at, .. } = Forecast(pour, pour.ledger.loads, round.now)
+  soonest = round.now + round.load_time + 1m * pour.ledger.site.drive
+  var needed = dry_at
+  for gap in gaps {
+    if gap.until is some(until) and soonest < until and @can_take_fresh_load(pour, round) {
+      needed = min(needed, gap.from)
+    }
+  }
+
+  needed
 }
 
 // Whether a site would pour a load that went into the bay now, whichever truck it was in, without

@@ -6,11 +6,11 @@ fn Dispatcher.warn_of_gaps(edit self, edit round: Round) {
   claim @carries_same(old self)
   claim if (old self).is_fresh(round.now) { @is_fresh(round.now) }
 
-  next_slots = @next_slots(round)
+  next_loads = @next_loads(round)
   for index, edit pour in @pours {
     if pour.status is not :active { continue }
     pour.warned_after.retain(volume => volume >= pour.ledger.delivered)
-    for gap in threatened_gaps(pour, next_slots.get(index), round) {
+    for gap in threatened_gaps(pour, next_loads.get(index), round) {
       if pour.warned_after.has(gap.after) { continue }
       pour.warned_after.push(gap.after)
       round.say(warning(pour.order, gap))
@@ -18,24 +18,32 @@ fn Dispatcher.warn_of_gaps(edit self, edit round: Round) {
   }
 }
 
-// When each pour under way could have its next truck in the bay, by the pour's position.
-fn Dispatcher.next_slots(self, round: Round) -> Map<Size, Moment> {
+// When a site needs its next load from the plant, and when that could be there.
+data NextLoad { needed: Moment, arrives: Moment }
+
+// The next load of each pour under way that has a truck in sight, by the pour's position.
+fn Dispatcher.next_loads(self, round: Round) -> Map<Size, NextLoad> {
   slots = @supply(round).slots()
-  var by_pour = Map<Size, Moment>()
+  var by_pour = Map<Size, NextLoad>()
   for rank, demand in bay.under_way(@demands(round)) {
-    if slots.get(rank) is some(slot) { by_pour[demand.pour] = slot }
+    slot = slots.get(rank) else break
+    pour = @pours[demand.pour]
+    arrives = slot + round.load_time + 1m * pour.ledger.site.drive
+    by_pour[demand.pour] = NextLoad { needed: @runs_dry(pour, round), arrives }
   }
 
   by_pour
 }
 
-// The gaps between the loads on the way, and the one before the next load to be made.
-fn threatened_gaps(pour: Pour, next_slot: Moment?, round: Round) -> List<Gap> {
-  Forecast { gaps, dry_at, poured, .. } = Forecast(pour, pour.ledger.loads, round.now)
+// The gaps between the loads on the way, unless the next load to be made will be in time for one,
+// and the gap after them.
+fn threatened_gaps(pour: Pour, next: NextLoad?, round: Round) -> List<Gap> {
+  Forecast { gaps: between, dry_at, poured, .. } = Forecast(pour, pour.ledger.loads, round.now)
+  gaps = between.filter(gap => not (next is some(load) and load.arrives <= load.needed == gap.from))
   if poured == pour.ledger.ordered { return gaps }
 
   lead_time = round.load_time + 1m * pour.ledger.site.drive
-  until = next_slot.map(slot => slot + lead_time)
+  until = next?.arrives
   is_late = if poured == 0 {
     round.now + lead_time > dry_at
   } else {
