@@ -478,3 +478,10 @@ test "a gap that fresh loads will fill in time isn't logged" {
   _ = desk.until(20)
   expect desk.of_load("loaded", 3) == "send 3 to A by 40; load 4: 8.00 in T4 for A"
 }
+
+test "a new pour doesn't take the only truck that could replace a pour's last load" {
+  var desk = with_two_loads_sent(trucks: 3, m3: 16)
+  expect desk.of_load("delayed", 2, `,"minutes_to_go":99`) == "dump 2: too_late"
+  expect desk.order("B", 8, start: 0) == ""
+  expect desk.of_load("dumped", 2) == "A wasted 8.00; load 3: 8.00 in T3 for A"
+}
