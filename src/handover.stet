@@ -42,6 +42,18 @@ spec fn Dispatcher.is_running(self, pour: Pour, round: Round) -> Bool {
   is_under_way(pour) and @needs_load(pour, round)
 }
 
+// Whether a pour under way has all its order in trucks, but can't pour one of them, and will need
+// another from the plant.
+spec fn Dispatcher.awaits_replacement(self, pour: Pour, round: Round) -> Bool {
+  pour.status is :active
+    and is_under_way(pour)
+    and pour.ledger.room() == 0
+    and round.lead_time(pour) <= @keeps_for(pour)
+    and any load in pour.ledger.loads {
+      not Forecast(pour, pour.ledger.loads, round.now).will_pour(load.number)
+    }
+}
+
 // Whether a load that went in now would have no more than its 5 minutes to spare, and either would
 // keep for 5 minutes beyond its turn or can't wait any longer.
 spec fn Dispatcher.is_due(self, pour: Pour, dry_at: Moment, round: Round) -> Bool {

@@ -155,6 +155,17 @@ fn Dispatcher.next_pour(self, round: Round) -> Size? {
     }
   }
 
+  // A load that can't be replaced until it's dumped has a truck left for it too.
+  claim if result is some(index) and not is_under_way(@pours[index]) {
+    every pour in @pours {
+      if @awaits_replacement(pour, round) {
+        any truck in @supply(round).trucks[1..] {
+          truck.back <= max(@runs_dry(pour, round) - round.lead_time(pour) - 5m, round.now)
+        }
+      }
+    }
+  }
+
   if @bay_busy_until() is not none or not @fleet.has_truck_at_plant() { return none }
   bay.choose(@demands(round), @supply(round))?.pour
 }
