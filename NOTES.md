@@ -31,6 +31,7 @@
 - Room is made for a new pour from an hour before its first load is due, and for at most the 32 that are due first. If there's enough for all but one has to start late, it's the one that was ordered later. In a real shortage, the one that's due first goes first.
 - `start_delayed` is logged for any first load that can't arrive by its start, even within the 15 minutes.
 - A new pour also waits for trucks that it would need and that are still out. If even the whole fleet couldn't keep up with it, it starts once no other pour needs trucks.
+- A new pour leaves a truck for each load that a pour under way can't pour, though its replacement isn't made until it's dumped or redirected.
 - A returning truck that's over 30 minutes late isn't counted on until it reports.
 - An order is refused if loading and the drive take longer than its mix's age limit. If a mix's limit is cut below that later, the order gets no more loads from the plant.
 - An order can't be amended below what's delivered and on the way. Close it instead.

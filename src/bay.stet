@@ -112,6 +112,18 @@ pub fn Supply.covers(self, demands: [Demand]) -> Bool {
   slots.size >= running.size and every k in 0..running.size { slots[k] <= running[k].due }
 }
 
+// Whether a truck of its own is back by each of these times.
+pub fn Supply.has_trucks_by(self, times: [Moment]) -> Bool {
+  claim if result {
+    every time in times {
+      any truck in @trucks { truck.back <= time }
+    }
+  }
+
+  in_order = times.sorted()
+  @trucks.size >= in_order.size and every k in 0..in_order.size { @trucks[k].back <= in_order[k] }
+}
+
 // Whether every load would be on time if the new pour had the first truck now, or has already been
 // given a load from elsewhere.
 fn Supply.can_feed(self, running: [Demand], newcomer: Demand) -> Bool {

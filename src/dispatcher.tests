@@ -485,3 +485,13 @@ test "a new pour doesn't take the only truck that could replace a pour's last lo
   expect desk.order("B", 8, start: 0) == ""
   expect desk.of_load("dumped", 2) == "A wasted 8.00; load 3: 8.00 in T3 for A"
 }
+
+test "a new pour starts once each load that has to be replaced has a truck" {
+  var desk = with_two_loads_sent(trucks: 3, m3: 24)
+  desk.load_at([(25, 3)])
+  _ = desk.at_site("arrived", 1, "A")
+  for load in 2..=3 { _ = desk.of_load("delayed", load, `,"minutes_to_go":99`) }
+  _ = desk.order("B", 8, start: 0)
+  expect desk.ready("T4") == "" and desk.ready("T5") == ""
+  expect desk.ready("T6") == "load 4: 8.00 in T4 for B"
+}

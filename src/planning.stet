@@ -167,7 +167,46 @@ fn Dispatcher.next_pour(self, round: Round) -> Size? {
   }
 
   if @bay_busy_until() is not none or not @fleet.has_truck_at_plant() { return none }
-  bay.choose(@demands(round), @supply(round))?.pour
+  (demands, supply) = (@demands(round), @supply(round))
+  chosen = try bay.choose(demands, supply)
+  if chosen.is_under_way { return chosen.pour }
+
+  replacements = @pours.flat_map(pour => @replacements(pour, round))
+  needed = replacements + bay.under_way(demands).map(demand => demand.due)
+  if not replacements.is_empty() and not supply.after_one().has_trucks_by(needed) { return none }
+
+  prove every time in replacements {
+    any truck in supply.trucks[1..] { truck.back <= time }
+  }
+
+  prove every pour in @pours {
+    if @awaits_replacement(pour, round) {
+      replacements.has(max(@runs_dry(pour, round) - round.lead_time(pour) - 5m, round.now))
+    }
+  }
+
+  chosen.pour
+}
+
+// When a truck will be needed for each load that a pour under way can't pour. Such a load counts
+// against its order until it's dumped or redirected, so the pour's demand leaves it out.
+fn Dispatcher.replacements(self, pour: Pour, round: Round) -> List<Moment> {
+  claim if @awaits_replacement(pour, round) {
+    result.has(max(@runs_dry(pour, round) - round.lead_time(pour) - 5m, round.now))
+  }
+
+  drive = pour.ledger.site.drive
+  if pour.status is not :active
+      or not pour.has_begun()
+      or not is_within_reach(drive, @age_limit(pour), round.load_time) {
+    return []
+  }
+
+  // They come after the loads that the order has room for.
+  turn = @runs_dry(pour, round) + pour.pace.time_for(1) * pour.ledger.room().units / 100
+  due = max(turn - 1m * drive - round.load_time - bay.margin, round.now)
+  expected = Forecast(pour, pour.ledger.loads, round.now)
+  List.filled(pour.ledger.loads.count(load => not expected.will_pour(load.number)), due)
 }
 
 // Returns when the truck in the bay should be out, which may be past, or none if the bay is free.
