@@ -185,6 +185,21 @@ test "the worker won't start without the state that goes with its log" with scen
   })
 }
 
+const older_state = CommandResult {
+  exit_code: 1,
+  stderr: "dispatch: the saved state is older than the log\n",
+}
+
+test "the worker won't start on a state that was put back from a backup" with scenarios {
+  with_machine(() => {
+    _ = run_command("day", input: opening)
+    backup = read_file_bytes("day/state") else panic("the worker has saved it")
+    _ = run_command("day", input: loaded)
+    write_file("day/state", backup)
+    expect run_command("day", input: loaded) == older_state
+  })
+}
+
 test "a state with any byte changed, or cut short anywhere, is refused and left alone"
     with scenarios {
   with_machine(() => {
