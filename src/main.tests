@@ -200,6 +200,41 @@ test "the worker won't start on a state that was put back from a backup" with sc
   })
 }
 
+// A copy that's taken during a round has notices still to be printed. The log's last line may be
+// very long, or torn, and an order can have a `seq` of its own in it.
+test "of all the states that were ever saved, only the latest is carried on from" with scenarios {
+  last_report = each(
+    "x".repeat(20_000),
+    `{"type":"order","order":"B","site":"dam","mix":"C30","m3":8,"m3_per_hour":8,`
+      + `"drive_minutes":9,"start":"9999-01-01T00:00:00Z","nearby":{"a":1,"seq":1}}`,
+  )
+  torn = each("", `{"type":"heard","seq":9`)
+  with_machine(() => {
+    var states = List<List<u8>>()
+    for report in opening.lines() + [loaded, last_report] {
+      worker = start_command("day")
+      worker.close_output()
+      worker.type_text("{report}\n")
+      expect worker.wait_for_exit(5s) == 1
+      states.push(read_file_bytes("day/state") else panic("the worker has saved it"))
+      _ = run_command("day")
+      states.push(read_file_bytes("day/state") else panic("the worker has saved it"))
+    }
+
+    logged = log() + torn
+    for index, state in states {
+      write_file("day/state", state)
+      write_file("day/log.jsonl", logged)
+      if index >= states.size - 2 {
+        expect run_command("day").exit_code == 0
+      } else {
+        expect run_command("day", input: loaded) == older_state
+        expect log() == logged and read_file_bytes("day/state") == state
+      }
+    }
+  })
+}
+
 test "a state with any byte changed, or cut short anywhere, is refused and left alone"
     with scenarios {
   with_machine(() => {
