@@ -47,5 +47,6 @@
 - After a crash, an instruction that's too late to follow is logged but isn't printed again. A truck on the road is taken to have driven on meanwhile, and to have to come back.
 - The log may be moved away at any time. If that's just after a crash, the new log may begin with the last round of the old one.
 - The worker won't start on a state file whose checksum is wrong. A file from before checksums is read, and gets one at the next save. Earlier builds can't read it after that.
+- Nor will it start on a state that's older than the log. To carry on from a backup, move the log away. Loads made since the backup are then forgotten, and their numbers and those of the notices are used again.
 - The worker follows the clock forward, but while it runs, setting the clock back has no effect.
 - A volume is at most 1,000,000 m3, and a number of minutes at most 1,440.

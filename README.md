@@ -6,7 +6,7 @@ Build it with `stet release -o out/dispatch`, and run it as
 
     dispatch FOLDER [--load-time 5m]
 
-It reads reports on standard input and prints notices on standard output, one JSON object a line, and watches the clock meanwhile. It runs until the input ends or a signal stops it. It exits with 1 if its state is damaged or it can't save or print, and with 2 for a wrong option. FOLDER holds its state and `log.jsonl`, which has every notice, and the next run carries on from there:
+It reads reports on standard input and prints notices on standard output, one JSON object a line, and watches the clock meanwhile. It runs until the input ends or a signal stops it. It exits with 1 if its state is damaged or older than its log, or it can't save or print, and with 2 for a wrong option. FOLDER holds its state and `log.jsonl`, which has every notice, and the next run carries on from there:
 
     out/dispatch /tmp/day <<'END'
     {"type":"mix","mix":"C30","age_limit_minutes":90}
@@ -88,4 +88,4 @@ Besides the jobs that are named above: that a pour booked ahead starts within 15
 
 The tests include whole days in a simulated town that keeps its own books, with stops, jams, too few trucks and an overloaded bay, and days of outages and late reports that are checked from the notices alone.
 
-Nothing notices a state file that has been replaced by an older copy of itself.
+A state file that has been replaced by an older copy of itself is noticed by the log beside it. That's only tested, and nothing notices if the log has been put back or moved away too.

@@ -7,6 +7,7 @@ import error
 import io
 import ./checksum
 import ./dispatcher { Dispatcher, Round }
+import ./notices
 
 // `lapses` is when it's too late to follow the line, if it's an instruction.
 data Line { text: Text, lapses: Moment? }
@@ -34,7 +35,8 @@ pub fn Journal.open(folder: Path, now: Moment) -> Journal {
   journal
 }
 
-// Starting afresh beside an old log would forget the loads on the way, and use their numbers again.
+// Starting afresh beside an old log, or from a state that's older than it, would forget the loads
+// on the way, and use their numbers again.
 fn load(state_file: Path, log_file: Path) -> Saved {
   file = io.read(state_file) catch io.Error { reason: :missing, .. } {
     if io.stat(log_file) is some(log) and log.size > 0 {
@@ -44,7 +46,26 @@ fn load(state_file: Path, log_file: Path) -> Saved {
     return Saved {}
   }
 
-  decode(file) else fail error.other("the saved state is damaged")
+  saved = decode(file) else fail error.other("the saved state is damaged")
+  if last_logged(log_file) is some(seq) and seq > saved.lines_said {
+    fail error.other("the saved state is older than the log")
+  }
+
+  saved
+}
+
+// Returns the number of the log's last whole line. A log can be very long, so it's read from the
+// end.
+fn last_logged(log_file: Path) -> Int? {
+  log = io.open(log_file) catch io.Error { reason: :missing, .. } { return none }
+  size = log.size()
+  var length = min(size, 4096)
+  loop {
+    end = log.read_exact(size - length, length) else fail log.error(:changed)
+    seq = end.split('\n').filter_map(notices.seq_of).last()
+    if seq is not none or length == size { return seq }
+    length = min(size, 2 * length)
+  }
 }
 
 fn encode(saved: Saved) -> List<u8> {

@@ -124,6 +124,11 @@ pub fn Notice.line(self, seq: Int, at: Moment) -> Text {
   json.encode(Stamped { seq, at, notice: Flat(self) }) + "\n"
 }
 
+data Numbered is Json { seq: Int }
+
+// Returns the number of the notice on a line, or none if the line isn't whole.
+pub fn seq_of(line: [u8]) -> Int? { json.try_decode<Numbered>(try line.utf8())?.seq }
+
 test "a notice is one line, whatever is in it" {
   expect Notice.refused(Refused { line: "a\nb", reason: "no" }).line(7, Moment.epoch())
     == `{"type":"refused","seq":7,"at":"1970-01-01T00:00:00.000Z","line":"a\nb","reason":"no"}`
