@@ -495,3 +495,13 @@ test "a new pour starts once each load that has to be replaced has a truck" {
   expect desk.ready("T4") == "" and desk.ready("T5") == ""
   expect desk.ready("T6") == "load 4: 8.00 in T4 for B"
 }
+
+test "a report that was held up through a stop doesn't undo the site's return to work" {
+  var desk = with_load_at_a()
+  _ = desk.until(35)
+  _ = desk.of_order("stopped", "A")
+  _ = desk.until(85)
+  _ = desk.of_order("resumed", "A")
+  expect desk.at_site("unloading", 1, "A", `,"at":"2027-01-07T08:30:00Z"`) == ""
+  expect desk.until(95) == ""
+}
