@@ -1,4 +1,6 @@
+import random
 import ./desk { Desk }
+import ./samples { minute }
 
 test "an order is loaded in time for its start, and then at its pace" {
   var desk = Desk(3)
@@ -504,4 +506,33 @@ test "a report that was held up through a stop doesn't undo the site's return to
   _ = desk.of_order("resumed", "A")
   expect desk.at_site("unloading", 1, "A", `,"at":"2027-01-07T08:30:00Z"`) == ""
   expect desk.until(95) == ""
+}
+
+// The site pours three loads in 5 minutes each from minute 45, and leaves the fourth standing. It
+// may also stop, and resume at minute 62. Its drivers' reports all come after that, in any order.
+test "a site stalls 15 minutes after the last thing that it did, whichever was reported last" (
+  seed: u64,
+) {
+  var rng = random.new(seed), desk = Desk(4)
+  _ = desk.order("A", 32, start: 30)
+  desk.load_at([(5, 1), (15, 2), (25, 3), (35, 4)])
+  _ = desk.until(55)
+  _ = desk.at_site("arrived", 4, "A")
+  has_stop = rng.below(2) == 0
+  desk.skip_to(62)
+  if has_stop {
+    _ = (desk.of_order("stopped", "A"), desk.of_order("resumed", "A"))
+  }
+
+  var loads: List<Int> = [1, 2, 3]
+  rng.shuffle(edit loads)
+  for load in loads {
+    if rng.below(2) == 0 {
+      _ = desk.at_site("unloading", load, "A", ",\"at\":\"{minute(40 + 5 * load)}\"")
+    }
+
+    _ = desk.at_site("unloaded", load, "A", ",\"at\":\"{minute(45 + 5 * load)}\"")
+  }
+
+  expect desk.until(80) == if has_stop { "78: A stalled" } else { "76: A stalled" }
 }
