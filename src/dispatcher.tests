@@ -536,3 +536,12 @@ test "a site stalls 15 minutes after the last thing that it did, whichever was r
 
   expect desk.until(80) == if has_stop { "78: A stalled" } else { "76: A stalled" }
 }
+
+test "a site's next report is believed when the clock is behind after a restart" {
+  var desk = with_two_loads_sent(trucks: 2, m3: 24)
+  desk.skip_to(80)
+  _ = desk.at_site("unloaded", 1, "A")
+  desk.skip_to(30)
+  _ = desk.at_site("unloaded", 2, "A")
+  expect desk.ready("T1") == "load 3: 8.00 in T1 for A"
+}

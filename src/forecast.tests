@@ -39,7 +39,7 @@ test "a load that would be too old by its turn gets none" {
 
 test "a load that overruns holds up those behind it" {
   var pour = pour_with([0, 1])
-  pour.begin_unloading(0, minute(30))
+  pour.begin_unloading(0, minute(30), minute(30))
   expect forecast_at(pour, 35).dry_at == minute(50)
   expect forecast_at(pour, 47).dry_at == minute(57)
 }
@@ -47,17 +47,17 @@ test "a load that overruns holds up those behind it" {
 test "changing trucks counts toward a site's pace, and waiting for one doesn't" {
   var pour = pour_with([0, 1, 60])
   pour.ledger.set_stage(1, :waiting(minute(21)))
-  pour.begin_unloading(0, minute(30))
-  pour.finish_unloading(0, 8, minute(42))
+  pour.begin_unloading(0, minute(30), minute(30))
+  pour.finish_unloading(0, 8, minute(42), minute(42))
   expect pour.pace.time_for(8) == 12m
 
-  pour.begin_unloading(0, minute(46))
-  pour.finish_unloading(0, 8, minute(58))
+  pour.begin_unloading(0, minute(46), minute(46))
+  pour.finish_unloading(0, 8, minute(58), minute(58))
   expect pour.pace.time_for(8) == 14m
 
   pour.ledger.set_stage(0, :waiting(minute(80)))
-  pour.begin_unloading(0, minute(80))
-  pour.finish_unloading(0, 8, minute(94))
+  pour.begin_unloading(0, minute(80), minute(80))
+  pour.finish_unloading(0, 8, minute(94), minute(94))
   expect pour.pace.time_for(8) == 14m
 }
 

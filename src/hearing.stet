@@ -157,7 +157,7 @@ fn Dispatcher.begin_unloading(edit self, start: AtSite, edit round: Round) {
   if time > pour.ledger.loads[at].use_by { fail Refusal { reason: "the load has to be dumped" } }
 
   condemn_interrupted_loads(edit pour, time, edit round)
-  pour.begin_unloading(at, time)
+  pour.begin_unloading(at, time, round.now)
 }
 
 // A site that goes back to work at this time can't finish a load that got too old while it stood.
@@ -258,7 +258,7 @@ fn Dispatcher.finish_unloading(edit self, end: Unloaded, edit round: Round) {
   condemn_interrupted_loads(edit pour, time, edit round)
 
   after_dump = pour.ledger.loads[at].stage.is_condemned()
-  pour.finish_unloading(at, poured, time)
+  pour.finish_unloading(at, poured, time, round.now)
   if end.left_m3 == 0 {
     @fleet.expect_back(load.truck, time + 1m * pour.ledger.site.drive)
   }

@@ -89,14 +89,22 @@ fn Pour.has_run_since(self, time: Moment) -> Bool {
   @status is :active and not (@resumed_at is some(resumed) and resumed > time)
 }
 
+// A report that was held up doesn't take the site back to before a load that it has since finished,
+// or a stop that it has since ended. It may begin before its start, though, and what it was thought
+// to have done after `now` comes from a clock that has been set back.
+fn Pour.no_sooner_than_known(self, time: Moment, now: Moment) -> Moment {
+  known = if @ledger.delivered > 0 { @free_since } else { @resumed_at else time }
+  max(time, min(known, now))
+}
+
 // The time that a site takes to bring a waiting truck to the pump is part of its pace, so the load
 // is timed from when it could have begun. Time without a truck is the plant's doing, and isn't.
-pub fn Pour.begin_unloading(edit self, at: Size, time: Moment) {
+pub fn Pour.begin_unloading(edit self, at: Size, time: Moment, now: Moment) {
   proved require at < @ledger.loads.size and @ledger.loads[at].is_sent()
   proved require time <= @ledger.loads[at].use_by and @can_go_on(time)
 
   if @status is :stalled { @resume(time) }
-  @free_since = min(@free_since, time)
+  @free_since = min(@free_since, @no_sooner_than_known(time, now))
   since = match @ledger.loads[at].stage {
     :waiting(arrived) if @ledger.delivered > 0 => min(max(arrived, @free_since), time)
     else => time
@@ -106,7 +114,7 @@ pub fn Pour.begin_unloading(edit self, at: Size, time: Moment) {
 }
 
 // Records what the site poured from a load, and learns from how long that took.
-pub fn Pour.finish_unloading(edit self, at: Size, poured: Volume, time: Moment) {
+pub fn Pour.finish_unloading(edit self, at: Size, poured: Volume, time: Moment, now: Moment) {
   proved require at < @ledger.loads.size
     and (@ledger.loads[at].is_sent() or @ledger.loads[at].stage is :condemned)
   proved require @can_go_on(time)
@@ -123,6 +131,6 @@ pub fn Pour.finish_unloading(edit self, at: Size, poured: Volume, time: Moment) 
   }
 
   if not @ledger.loads[at].stage.is_condemned() { @ledger.set_stage(at, :waiting(time)) }
+  @free_since = @no_sooner_than_known(time, now)
   @ledger.deliver(at, poured)
-  @free_since = time
 }
