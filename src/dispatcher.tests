@@ -545,3 +545,20 @@ test "a site's next report is believed when the clock is behind after a restart"
   _ = desk.at_site("unloaded", 2, "A")
   expect desk.ready("T1") == "load 3: 8.00 in T1 for A"
 }
+
+test "a first load that's late on the road is logged once, as a delayed start" {
+  var desk = Desk(1)
+  desk.shows_warnings = true
+  _ = desk.order("A", 8, start: 30)
+  desk.load_at([(5, 1)])
+  expect desk.of_load("delayed", 1, `,"minutes_to_go":25`) == ""
+  expect desk.of_load("delayed", 1, `,"minutes_to_go":26`) == "A starts late"
+  expect desk.of_load("delayed", 1, `,"minutes_to_go":70`) == ""
+}
+
+test "a first load that's made at once, but too late for its start, is logged" {
+  (start, said) = each((24, "; A starts late"), (25, ""))
+  var desk = Desk(1)
+  desk.shows_warnings = true
+  expect desk.order("A", 8, start) == "load 1: 8.00 in T1 for A{said}"
+}
