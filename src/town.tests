@@ -44,6 +44,12 @@ fn Job.minutes_for(self, m3: Int) -> Int {
   60 * m3 / @m3_per_hour
 }
 
+// An order for now can't have its first load by its start, and a stop puts the start off.
+fn Job.is_warned_if_late(self, first_arrival: Int) -> Bool {
+  if @start == @placed or 0 <= @stop.0 <= first_arrival { return true }
+  first_arrival <= @start or @delays_logged == 1
+}
+
 pub fn Job.minutes_late(self) -> Int {
   max((@first_arrival else panic("the town has finished its work")) - @start, 0)
 }
@@ -145,7 +151,11 @@ fn Town.move_truck(edit self, index: Int) {
       expect @now <= truck.made + @plant.age_limit(truck.mix)
       @report_at_site("arrived", truck)
       @trucks[index].doing = :waiting
-      if @jobs[truck.job].first_arrival is none { @jobs[truck.job].first_arrival = @now }
+      edit job = @jobs[truck.job]
+      if job.first_arrival is none {
+        job.first_arrival = @now
+        expect job.is_warned_if_late(@now)
+      }
     }
     :unloading => {
       @report_at_site("unloaded", truck)
