@@ -29,7 +29,7 @@
 - A new pour waits only for a real shortage: until the trucks and the bay could feed it, and all those under way, for the next four hours. A small order can then start ahead of a large one that has waited longer.
 - Two loads that want the bay at the same moment aren't a shortage. To make room, any load may go in early, by at most one load time for each pour that's sharing the bay, and a new pour's loads may use up their margin. A pour that was already under way keeps its own.
 - Room is made for a new pour from an hour before its first load is due, and for at most the 32 that are due first. If there's enough for all but one has to start late, it's the one that was ordered later. In a real shortage, the one that's due first goes first.
-- `start_delayed` is logged for any first load that can't arrive by its start, even within the 15 minutes.
+- `start_delayed` is logged for any first load that can't arrive by its start, even within the 15 minutes. An order for now that's loaded at once only gets it if that load is then held up by over 5 minutes.
 - A new pour also waits for trucks that it would need and that are still out. If even the whole fleet couldn't keep up with it, it starts once no other pour needs trucks.
 - A new pour leaves a truck for each load that a pour under way can't pour, though its replacement isn't made until it's dumped or redirected.
 - A returning truck that's over 30 minutes late isn't counted on until it reports.

@@ -6,7 +6,7 @@ import bytes { Bytes }
 import json
 import ./bay { Demand, Supply }
 import ./fleet { Fleet }
-import ./forecast { Forecast, Gap }
+import ./forecast { Forecast, Gap, Turn }
 import ./ledger { Ledger, Load }
 import ./notices {
   Completed, Delivered, Dump, DumpReason, Heard, LoadTruck, Notice, OfferLoad, Refused, Send,

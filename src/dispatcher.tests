@@ -562,3 +562,12 @@ test "a first load that's made at once, but too late for its start, is logged" {
   desk.shows_warnings = true
   expect desk.order("A", 8, start) == "load 1: 8.00 in T1 for A{said}"
 }
+
+test "an order for now that's loaded at once only starts late if it's held up" {
+  var desk = Desk(1)
+  desk.shows_warnings = true
+  expect desk.order("A", 8, start: 0) == "load 1: 8.00 in T1 for A"
+  desk.load_at([(5, 1)])
+  expect desk.of_load("delayed", 1, `,"minutes_to_go":25`) == ""
+  expect desk.of_load("delayed", 1, `,"minutes_to_go":26`) == "A starts late"
+}

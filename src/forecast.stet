@@ -3,8 +3,9 @@ import ./ledger { Load }
 import ./pour { Pour }
 import ./units { CubicMeters, Name }
 
-// A load that the site is expected to pour, and when its truck will be empty.
-pub data Turn { load: Int, truck: Name, ends: Moment }
+// A load that the site is expected to pour, when it joins the line, and when its truck will be
+// empty.
+pub data Turn { load: Int, truck: Name, arrives: Moment, ends: Moment }
 
 // A time without concrete, which comes once `after` has been poured. It has no `until` if no load
 // is in sight.
@@ -64,7 +65,13 @@ pub fn Forecast.new(pour: Pour, loads: [Load], now: Moment) -> Forecast {
     }
 
     forecast.dry_at = max(starts + pour.pace.time_for(load.volume), now)
-    forecast.turns.push(Turn { load: load.number, truck: load.truck, ends: forecast.dry_at })
+    forecast.turns.push(Turn {
+      load: load.number,
+      truck: load.truck,
+      arrives,
+      ends: forecast.dry_at,
+    })
+
     forecast.poured += load.volume
   }
 

@@ -35,11 +35,16 @@ fn Dispatcher.next_loads(self, round: Round) -> Map<Size, NextLoad> {
   by_pour
 }
 
-// The gaps between the loads on the way, unless the next load to be made will be in time for one,
-// and the gap after them.
+// The gaps before, between and after the loads on the way, apart from one that the next load to be
+// made will be in time for.
 fn threatened_gaps(pour: Pour, next: NextLoad?, round: Round) -> List<Gap> {
-  Forecast { gaps: between, dry_at, poured, .. } = Forecast(pour, pour.ledger.loads, round.now)
-  gaps = between.filter(gap => not (next is some(load) and load.arrives <= load.needed == gap.from))
+  Forecast { turns, gaps: between, dry_at, poured } = Forecast(pour, pour.ledger.loads, round.now)
+  var gaps =
+    between.filter(gap => not (next is some(load) and load.arrives <= load.needed == gap.from))
+  if turns.first() is some(first) and is_late_start(pour, first, round) {
+    gaps.insert(0, Gap { after: 0, from: pour.free_since, until: first.arrives })
+  }
+
   if poured == pour.ledger.ordered { return gaps }
 
   lead_time = round.load_time + 1m * pour.ledger.site.drive
@@ -51,6 +56,18 @@ fn threatened_gaps(pour: Pour, next: NextLoad?, round: Round) -> List<Gap> {
   }
 
   if is_late { gaps + [Gap { after: poured, from: dry_at, until }] } else { gaps }
+}
+
+// Whether this is the turn of a first load that's still to arrive, and won't by the start. An order
+// for now that was loaded at once couldn't have been quicker, so it's only late if it's held up.
+fn is_late_start(pour: Pour, first: Turn, round: Round) -> Bool {
+  load = pour.ledger.loads.first_where(load => load.number == first.load)
+    else panic("a turn is for one of the pour's loads")
+  if pour.ledger.delivered > 0 or load.stage is not :loading(_) | :driving(_) { return false }
+
+  trip = round.load_time + 1m * pour.ledger.site.drive
+  first.arrives
+    > pour.free_since + if load.made == pour.free_since { trip + bay.margin } else { 0s }
 }
 
 fn warning(order: Name, gap: Gap) -> Notice {
