@@ -571,3 +571,11 @@ test "an order for now that's loaded at once only starts late if it's held up" {
   expect desk.of_load("delayed", 1, `,"minutes_to_go":25`) == ""
   expect desk.of_load("delayed", 1, `,"minutes_to_go":26`) == "A starts late"
 }
+
+test "a closed order's load isn't kept for a pour that starts after its age limit" {
+  (start, said) =
+    each((90, "offer 1 to B by 31"), (91, "dump 1: unwanted"), (1440, "dump 1: unwanted"))
+  var desk = with_load_at_a()
+  _ = desk.order("B", 8, start, more: near_a)
+  expect desk.of_order("closed", "A") == said
+}
