@@ -67,3 +67,24 @@ test "no reports can break the worker, and one that's refused changes nothing" (
     }
   }
 }
+
+test "an order for next year changes nothing that's said today" (seed: u64) {
+  mix = `{"type":"mix","mix":"C30","age_limit_minutes":90}`
+  later = `{"type":"order","order":"Z","site":"Z","mix":"C30","m3":1000000,"m3_per_hour":30,`
+    + `"drive_minutes":1,"start":"2028-01-07T08:00:00Z"}`
+  var rng = random.new(seed), plain = Dispatcher(), booked = Dispatcher(), latest_load = 0
+  var opening = Round { now: minute(0), load_time: 5m }
+  plain.run([concat([mix])], edit opening)
+  booked.run([concat([mix]), concat([later])], edit opening)
+  for now in 0..200 {
+    report = any_report(edit rng, latest_load)
+    var round = Round { now: minute(now), load_time: 5m }
+    var other = copy round
+    plain.run([concat([report])], edit round)
+    booked.run([concat([report])], edit other)
+    expect lines(other) == lines(round)
+    for notice in round.notices {
+      if notice is :load(made) { latest_load = made.load }
+    }
+  }
+}
