@@ -242,7 +242,7 @@ fn Dispatcher.best_taker(self, from: Size, at: Size, round: Round) -> (Size, Tri
 }
 
 // Whether no site could still use a load, so that its truck is better freed now than at the age
-// limit. A site that has stopped may resume.
+// limit. A site that has stopped may resume, but one that starts after that limit is no use.
 fn Dispatcher.is_hopeless(self, from: Size, at: Size, now: Moment) -> Bool {
   giver = @pours[from]
   load = giver.ledger.loads[at]
@@ -252,6 +252,7 @@ fn Dispatcher.is_hopeless(self, from: Size, at: Size, now: Moment) -> Bool {
   not @pours.any(pour => {
     pour.order != giver.order
       and pour.status is not :closed
+      and pour.free_since <= load.use_by
       and not @has_passed(pour, load)
       and giver.ledger.trip_for(at, pour.ledger, now) is not none
   })
