@@ -579,3 +579,19 @@ test "a closed order's load isn't kept for a pour that starts after its age limi
   _ = desk.order("B", 8, start, more: near_a)
   expect desk.of_order("closed", "A") == said
 }
+
+// The truck should have passed A at minute 25, but may be stuck short of it until 80.
+test "a redirected truck that's stuck isn't taken to be past the jam" {
+  (minutes_to_c, said) = each((11, ""), (10, "offer 1 to C by 90"))
+  var desk = Desk(1)
+  _ = desk.order("A", 8, start: 30)
+  desk.load_at([(5, 1)])
+  _ = desk.until(18)
+  _ = desk.order("B", 8, start: 60, more: near_a)
+  _ = desk.of_order("stopped", "A")
+  expect desk.at_site("accept", 1, "B") == "send 1 to B by 31"
+  _ = desk.until(26)
+  _ = desk.of_load("delayed", 1, `,"minutes_to_go":60`)
+  _ = desk.order("C", 8, start: 60, more: ",\"nearby\":\{\"A\":{minutes_to_c}}")
+  expect desk.of_order("stopped", "B") == said
+}
