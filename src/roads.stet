@@ -60,6 +60,10 @@ pub fn Trip.diverted(self, destination: Site, to: Site, now: Moment) -> Trip {
   claim result.arrives >= now
   claim result.arrives == @soonest_at(destination, to, now)
 
+  // A diversion is no way out of a delay: from where it takes the truck, and when, the old
+  // destination is no nearer than the driver last said.
+  claim result.departs + 1m * minutes_between(result.from, destination) >= @arrives
+
   // The new trip can be diverted in its turn, since it says where the truck will be, and when.
   claim result.departs >= now
     and result.arrives == result.departs + 1m * minutes_between(result.from, to)
