@@ -38,7 +38,7 @@
 - A site has stalled when it leaves a truck standing, or overruns with one, by 15 minutes or a load's time, whichever is longer. It's treated as stopped until it reports `unloading`, `unloaded` or `resumed`.
 - When a site stops, trucks on the road drive on unless another site takes them, and one that's still at the plant waits there.
 - A load is offered to one site at a time, for 3 minutes: pours under way first, and of those the one that will run dry soonest. A site that declines or doesn't answer isn't offered that load again.
-- Sites with no `nearby` time are joined by way of the plant. A truck on the road is taken to turn back or to drive on, whichever is quicker.
+- Sites with no `nearby` time are joined by way of the plant. A truck on the road is taken to turn back or to drive on, whichever is quicker. Turning back doesn't get it out of a delay that it has reported.
 - A load is dumped before its limit if its driver would arrive too late, or if its own site can't have it and no other could.
 - A load that's to be dumped counts against its order until it's reported `dumped` or `unloaded`, and a truck can't report `ready` or `off` until then.
 - A report from a site that has lost the load to another is refused. If that site did pour it, the office has to amend its order.

@@ -21,7 +21,8 @@ pub spec fn minutes_between(from: Place, to: Site) -> Int {
 // When a truck on this trip can be at `to`. It has to get to one end of its road first.
 pub spec fn Trip.soonest_at(self, destination: Site, to: Site, now: Moment) -> Moment {
   back_at_start = if now < @departs { @departs } else { now + (now - @departs) }
-  by_turning = back_at_start + 1m * minutes_between(@from, to)
+  after_delay = @arrives - 1m * minutes_between(@from, destination)
+  by_turning = max(back_at_start, after_delay) + 1m * minutes_between(@from, to)
   by_going_on = @arrives + 1m * minutes_between(:site(destination), to)
   if now > @arrives { by_turning } else { min(by_turning, by_going_on) }
 }
@@ -70,7 +71,9 @@ pub fn Trip.diverted(self, destination: Site, to: Site, now: Moment) -> Trip {
   claim (identical(result.from, @from) and result.departs >= @departs)
     or (identical(result.from, :site(destination)) and result.departs == @arrives)
 
-  turning_back = Trip(@from, now + (now - @departs).abs(), to)
+  // If it's been delayed, it may be stuck short of `from`, or unable to turn.
+  out_of_jam = @arrives - drive_time(@from, destination)
+  turning_back = Trip(@from, max(now + (now - @departs).abs(), out_of_jam), to)
   if now > @arrives { return turning_back }
   driving_on = Trip(:site(destination), @arrives, to)
   if turning_back.arrives <= driving_on.arrives { turning_back } else { driving_on }
