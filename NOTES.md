@@ -3,6 +3,12 @@
 ## Open questions
 - **How close to its age limit may an early load get?** Here, its turn at the site has to come 5 minutes before the limit, or a slip of seconds would spoil it. So a mix that keeps less than about 20 minutes beyond loading and the drive leaves little room to load early, and a pour can then miss its 15 minutes.
 - **What of a shortage that takes more than four hours to show?** Loading early can hide a bay that's needed 102% of the time for that long, and a pour would then run dry. So here a new pour also waits if within a day it would run a pour dry, or take another's margin. Nothing looks further than a day.
+- **Should the worker start if the clock has been set back?** It does, and the loads then look younger, so one can be sent too old. It could refuse to start instead, but a clock that had been far ahead would then keep it down.
+- **Is a top-up a new pour?** Here a completed order that's topped up is under way again at once, which suits a last small load. But a large one, hours later, also goes ahead of the pours that are running, and can run them dry.
+- **May an offer leave a gap?** Here a site is offered a load that would arrive after it's dry, and can see that from `arrives`. If it accepts, and that fills its order, it waits even though the plant could have been on time.
+- **Does a held-up report undo a `dump`?** Here it doesn't. A load that was poured in time, but is only reported after its `dump`, has `after_dump` whatever its `at` says.
+- **How near its age limit may a site be?** An order is taken even if loading and the drive use all of the limit. If the bay is then a moment slow, each load is dumped and another is made, until the order is stopped or closed.
+- **How late may a `load` be repeated after a crash?** Here, until its age limit, even if it could no longer reach its site and will be dumped. Leaving it out would keep the bay idle until that limit.
 
 ## Rules that always hold
 1. No load is sent to a site that it would reach after its age limit.
@@ -18,7 +24,7 @@
 
 ## Other rules
 - A load has to arrive by its age limit, and also has to begin unloading by then. One that has begun may finish, unless its site stops.
-- That holds while the worker is down too. A late `unloading` is refused, unless its `at` was in time. An `unloaded` after the limit, for a load that isn't known to have begun in time, is delivered with `after_dump`, and gets a `dump` if any is left.
+- That holds while the worker is down too. A late `unloading` is refused, unless its `at` was in time and no `dump` has been given yet. An `unloaded` after the limit, for a load that isn't known to have begun in time, is delivered with `after_dump`, and gets a `dump` if any is left.
 - The bay is taken until its load is reported `loaded` or `dumped`, even if that load has reached its age limit.
 - A load's age starts when the bay is told to load it.
 - A pour is under way from its first load going into the bay until it has all its concrete, except while its site is stopped.
@@ -35,6 +41,7 @@
 - A returning truck that's over 30 minutes late isn't counted on until it reports.
 - An order is refused if loading and the drive take longer than its mix's age limit. If a mix's limit is cut below that later, the order gets no more loads from the plant.
 - An order can't be amended below what's delivered and on the way. Close it instead.
+- A held-up report doesn't undo what its site has since been heard to do.
 - A site has stalled when it leaves a truck standing, or overruns with one, by 15 minutes or a load's time, whichever is longer. It's treated as stopped until it reports `unloading`, `unloaded` or `resumed`.
 - When a site stops, trucks on the road drive on unless another site takes them, and one that's still at the plant waits there.
 - A load is offered to one site at a time, for 3 minutes: pours under way first, and of those the one that will run dry soonest. A site that declines or doesn't answer isn't offered that load again.

@@ -46,7 +46,7 @@ Each has a `type`, the time `at`, and a number `seq`. After a crash the last few
 | `send` | The truck is to drive to `site` now. It `arrives` by `use_by`, its age limit. |
 | `offer`, `withdrawn` | An `order` may have a spare load if it accepts by `answer_by`, or no longer may. |
 | `dump` | The load mustn't be poured: it's `too_old`, would be `too_late`, or is `unwanted`. |
-| `delivered`, `waste`, `completed` | The accounts. A delivery also has the site's pace, and `after_dump` if the load should have been dumped. |
+| `delivered`, `waste`, `completed` | The accounts. A delivery also has the site's pace, and `after_dump` if the load should have been dumped, or its driver had already been told to dump it. |
 | `gap_threatened` | A pour will be dry `from` a time, and `until` another if a truck is in sight. |
 | `start_delayed` | A pour's first load can't arrive by its start. |
 | `stalled` | A site seems to have stopped without saying so. |
@@ -57,7 +57,7 @@ To fit a new pour in between the others, the worker may load trucks some minutes
 The numbers are those of the rules in NOTES.md.
 
 **Age (1, 10).**
-- No `send` has an arrival after the load's age limit, and redirecting a load doesn't extend that limit. The arrival is the drive from where the truck is taken to be: at the plant, at a site, or on a road that it first has to get to one end of. The worker only knows what it's told of roads and delays.
+- No `send` has an arrival after the load's age limit, and redirecting a load doesn't extend that limit. The arrival is the drive from where the truck is taken to be: at the plant, at a site, or on a road that it first has to get to one end of. Turning back doesn't get it out of a delay. The worker only knows what it's told of roads and delays, and ages go by its clock.
 - An `unloading` is only heard if it was by the age limit. A delivery after the limit has `after_dump`, unless the load began in time and its site was still working. A site that goes back to work can't finish a load that got too old while it stood.
 - After every round, each load that's too old to pour has been marked for dumping. That its driver gets the `dump` notice is only tested.
 - A load is only made if it will be within its age limit when its site is forecast to be ready for it.
@@ -70,6 +70,8 @@ The numbers are those of the rules in NOTES.md.
 **Who gets the next truck (3, 9).**
 - The bay is told of every pour that needs a load, once, with the times that follow from its forecast. It's told of no more trucks than there are, and of none as back sooner than it's expected.
 - When the bay is free, a truck is waiting, and a pour under way is due and could pour a fresh load in time, a pour under way gets that truck.
+- A pour is due for the first gap that a fresh load would shorten, such as one that a stuck truck leaves. That's unless the fresh load would make another too old, and working that out is only tested.
+- If a pour's order is all in trucks but one of them can't be poured, a new pour only takes a truck if another is there in time to replace it. That each of several such loads has a truck of its own is only tested.
 - A new pour only starts beside pours under way if each of them has a truck back in time for its next load, and there's a schedule for the next day on which no pour runs dry, no load is too old at its turn, and no truck or turn in the bay is used twice. That holds for a start with a redirected load too, though a pour that the plant can't reach needs no schedule.
 - All of that goes by the forecast of when sites are dry and trucks are empty, whose times are only tested. So is that the bay then keeps to such a schedule, and that a pour which could start does.
 
@@ -84,7 +86,7 @@ The numbers are those of the rules in NOTES.md.
 - These are about the order of the worker's calls. What a kill, a power cut or a failing disk leaves behind is only tested, and so is that each notice becomes its line of JSON.
 
 ## What's only tested
-Besides the jobs that are named above: that a pour booked ahead starts within 15 minutes when there are trucks and bay time to spare (8), that a start doesn't take another pour's margin, learning the pace, the order of offers, the warnings, and which instructions are repeated after a crash. Nothing proves that the worker never panics.
+Besides the jobs that are named above: that a pour booked ahead starts within 15 minutes when there are trucks and bay time to spare (8), that a start doesn't take another pour's margin, learning the pace, when a site has stalled, the order of offers, when a load is dumped early, the warnings, and which instructions are repeated after a crash. Nothing proves that the worker never panics.
 
 The tests include whole days in a simulated town that keeps its own books, with stops, jams, too few trucks and an overloaded bay, and days of outages and late reports that are checked from the notices alone.
 
