@@ -46,7 +46,6 @@ fn condemn_if_old(edit pour: Pour, edit round: Round) {
   claim round.net_loaded() == (old round).net_loaded()
 
   for at in 0..pour.ledger.loads.size {
-    invariant pour.ledger.loads.size == old pour.ledger.loads.size
     invariant every k in 0..at { not pour.must_dump(pour.ledger.loads[k], round.now) }
 
     if pour.must_dump(pour.ledger.loads[at], round.now) {
