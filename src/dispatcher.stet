@@ -5,7 +5,7 @@ part handover, hearing, offering, planning, rules, warning
 import bytes { Bytes }
 import json
 import ./bay { Demand, Supply }
-import ./fleet { Fleet }
+import ./fleet { Fleet, Incoming }
 import ./forecast { Forecast, Gap, Turn }
 import ./ledger { Ledger, Load }
 import ./notices {

@@ -61,3 +61,14 @@ spec fn Dispatcher.is_due(self, pour: Pour, dry_at: Moment, round: Round) -> Boo
   round.now >= last_chance
     or (round.now >= last_chance - 5m and round.now >= dry_at - @keeps_for(pour) + 5m)
 }
+
+// Whether a truck can be counted on by then. One with a load is back once a site that's working has
+// emptied it, and it has made the drive.
+spec fn Dispatcher.is_expected(self, truck: Incoming, round: Round) -> Bool {
+  @fleet.has_empty(truck, round.now) or any pour in @pours {
+    pour.status is :active and any turn in Forecast(pour, pour.ledger.loads, round.now).turns {
+      truck.back == turn.ends + 1m * pour.ledger.site.drive
+        and truck.capacity == @fleet.capacity(turn.truck)
+    }
+  }
+}

@@ -352,21 +352,16 @@ fn Dispatcher.supply(self, round: Round) -> Supply {
     }
   }
 
-  // A truck with a load is back once a site that's working has emptied it, and it has made the
-  // drive.
-  claim every truck in result.trucks {
-    @fleet.has_empty(truck, round.now) or any pour in @pours {
-      pour.status is :active and any turn in Forecast(pour, pour.ledger.loads, round.now).turns {
-        truck.back == turn.ends + 1m * pour.ledger.site.drive
-          and truck.capacity == @fleet.capacity(turn.truck)
-      }
-    }
-  }
+  claim every truck in result.trucks { @is_expected(truck, round) }
 
   var trucks = @fleet.empty_trucks(round.now)
   for pour in @pours {
+    invariant every truck in trucks { @is_expected(truck, round) }
+
     if pour.status is not :active { continue }
     for turn in Forecast(pour, pour.ledger.loads, round.now).turns {
+      invariant every truck in trucks { @is_expected(truck, round) }
+
       trucks.push(@fleet.incoming(turn.truck, turn.ends + 1m * pour.ledger.site.drive))
     }
   }
