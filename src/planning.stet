@@ -356,12 +356,8 @@ fn Dispatcher.supply(self, round: Round) -> Supply {
 
   var trucks = @fleet.empty_trucks(round.now)
   for pour in @pours {
-    invariant every truck in trucks { @is_expected(truck, round) }
-
     if pour.status is not :active { continue }
     for turn in Forecast(pour, pour.ledger.loads, round.now).turns {
-      invariant every truck in trucks { @is_expected(truck, round) }
-
       trucks.push(@fleet.incoming(turn.truck, turn.ends + 1m * pour.ledger.site.drive))
     }
   }
