@@ -89,6 +89,27 @@ pub fn Desk.order(
   )
 }
 
+// Places an order to start now, whose site has the same name and is `drive` minutes away.
+pub fn Desk.order_now(
+  edit self,
+  name: Str,
+  m3: Int,
+  drive: Int,
+  m3_per_hour: Int = 24,
+  more: Str = "",
+) -> Text {
+  @tell(
+    "order",
+    "\"order\":\"{name}\",\"site\":\"{name}\",\"mix\":\"C30\",\"m3\":{m3},"
+      + "\"m3_per_hour\":{m3_per_hour},\"drive_minutes\":{drive}{more}",
+  )
+}
+
+// From now on, C30 is good for this many minutes.
+pub fn Desk.set_age_limit(edit self, minutes: Int) {
+  _ = @tell("mix", "\"mix\":\"C30\",\"age_limit_minutes\":{minutes}")
+}
+
 pub fn Desk.of_load(edit self, kind: Str, load: Int, more: Str = "") -> Text {
   @tell(kind, "\"load\":{load}{more}")
 }

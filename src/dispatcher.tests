@@ -595,3 +595,19 @@ test "a redirected truck that's stuck isn't taken to be past the jam" {
   _ = desk.order("C", 8, start: 60, more: ",\"nearby\":\{\"A\":{minutes_to_c}}")
   expect desk.of_order("stopped", "B") == said
 }
+
+test "an order is refused unless loading and the drive leave 5 minutes of its mix's limit" {
+  var desk = Desk(1)
+  desk.set_age_limit(45)
+  expect desk.order_now("A", 8, drive: each(40, 36))
+    == "refused: the mix would reach the site with less than 5 minutes of its age limit left"
+  expect desk.order_now("A", 8, drive: 35) == "load 1: 8.00 in T1 for A"
+}
+
+test "an order gets no more loads once a cut to the limit leaves it less than 5 minutes" {
+  (limit, said) = each((30, "load 1: 8.00 in T1 for A"), (29, ""))
+  var desk = Desk(0)
+  _ = desk.order_now("A", 8, drive: 20)
+  desk.set_age_limit(limit)
+  expect desk.ready("T1") == said
+}
