@@ -611,3 +611,17 @@ test "an order gets no more loads once a cut to the limit leaves it less than 5 
   desk.set_age_limit(limit)
   expect desk.ready("T1") == said
 }
+
+// The limit is near the time that the trip takes, and is set before the order or after it.
+test "a bay that's up to 5 minutes slow spoils no load, however far its site is" (seed: u64) {
+  var rng = random.new(seed), desk = Desk(0)
+  drive = 1 + rng.below(70)
+  limit = drive + rng.below(15)
+  if rng.below(2) == 0 { desk.set_age_limit(limit) }
+  _ = desk.order_now("A", 8, drive)
+  desk.set_age_limit(limit)
+
+  is_loaded = desk.ready("T1") != ""
+  if limit >= drive + 10 { expect is_loaded }
+  if is_loaded { desk.load_at([(5 + rng.below(6), 1)]) }
+}
