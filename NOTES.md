@@ -7,7 +7,6 @@
 - **Is a top-up a new pour?** Here a completed order that's topped up is under way again at once, which suits a last small load. But a large one, hours later, also goes ahead of the pours that are running, and can run them dry.
 - **May an offer leave a gap?** Here a site is offered a load that would arrive after it's dry, and can see that from `arrives`. If it accepts, and that fills its order, it waits even though the plant could have been on time.
 - **Does a held-up report undo a `dump`?** Here it doesn't. A load that was poured in time, but is only reported after its `dump`, has `after_dump` whatever its `at` says.
-- **How near its age limit may a site be?** An order is taken even if loading and the drive use all of the limit. If the bay is then a moment slow, each load is dumped and another is made, until the order is stopped or closed.
 - **How late may a `load` be repeated after a crash?** Here, until its age limit, even if it could no longer reach its site and will be dumped. Leaving it out would keep the bay idle until that limit.
 
 ## Rules that always hold
@@ -39,7 +38,7 @@
 - A new pour also waits for trucks that it would need and that are still out. If even the whole fleet couldn't keep up with it, it starts once no other pour needs trucks.
 - A new pour leaves a truck for each load that a pour under way can't pour, though its replacement isn't made until it's dumped or redirected.
 - A returning truck that's over 30 minutes late isn't counted on until it reports.
-- An order is refused if loading and the drive take longer than its mix's age limit. If a mix's limit is cut below that later, the order gets no more loads from the plant.
+- An order is refused unless loading and the drive leave at least 5 minutes of its mix's age limit. One that comes to lack them, as after a cut to the limit, has no more loads made for it. It still gets those that were made, and offers.
 - An order can't be amended below what's delivered and on the way. Close it instead.
 - A held-up report doesn't undo what its site has since been heard to do.
 - A site has stalled when it leaves a truck standing, or overruns with one, by 15 minutes or a load's time, whichever is longer. It's treated as stopped until it reports `unloading`, `unloaded` or `resumed`.

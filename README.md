@@ -60,7 +60,7 @@ The numbers are those of the rules in NOTES.md.
 - No `send` has an arrival after the load's age limit, and redirecting a load doesn't extend that limit. The arrival is the drive from where the truck is taken to be: at the plant, at a site, or on a road that it first has to get to one end of. Turning back doesn't get it out of a delay. The worker only knows what it's told of roads and delays, and ages go by its clock.
 - An `unloading` is only heard if it was by the age limit. A delivery after the limit has `after_dump`, unless the load began in time and its site was still working. A site that goes back to work can't finish a load that got too old while it stood.
 - After every round, each load that's too old to pour has been marked for dumping. That its driver gets the `dump` notice is only tested.
-- A load is only made if it will be within its age limit when its site is forecast to be ready for it.
+- A load is only made if it will be within its age limit when its site is forecast to be ready for it, and if loading and the drive leave 5 minutes of that limit.
 
 **Volume and mix (2, 4, 6).**
 - An order's deliveries and the loads on its way never add up to more than was ordered, and those loads are all of its mix.

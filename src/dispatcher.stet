@@ -21,6 +21,9 @@ import ./units { has_future, Minutes, Name, Volume }
 // How long the bay takes to load a truck.
 pub type LoadTime = Duration where 1s <= it <= 24h
 
+// How much longer than that the bay may take, before anything is amiss.
+const bay_allowance = 5m
+
 pub type Dispatcher {
   age_limits: Map<Name, Minutes> = Map(),
   fleet: Fleet = Fleet(),
@@ -122,7 +125,7 @@ fn Dispatcher.find_pour(self, order: Name) -> Size? {
   @pours.find_where(pour => pour.order == order)
 }
 
-// Whether fresh concrete can get from the bay to a site within its age limit.
+// Whether fresh concrete can get to a site within its age limit, even if the bay is a little slow.
 fn is_within_reach(drive: Minutes, age_limit: Minutes, load_time: LoadTime) -> Bool {
-  load_time + 1m * drive <= 1m * age_limit
+  load_time + bay_allowance + 1m * drive <= 1m * age_limit
 }

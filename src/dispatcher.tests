@@ -106,7 +106,7 @@ test "a report that doesn't fit what's known is refused" {
   _ = desk.tell("mix", `"mix":"quick","age_limit_minutes":24`)
   expect desk.order("B", 8, 0, mix: "C99") == "refused: the mix isn't known"
   expect desk.order("B", 8, 0, mix: "quick")
-    == "refused: the mix would be too old by the time it reached the site"
+    == "refused: the mix would reach the site with less than 5 minutes of its age limit left"
   expect desk.of_order("amend", "A", `,"m3":7`)
     == "refused: 8.00 m3 is already delivered or on the way"
   expect desk.of_order("amend", "B", `,"m3":7`) == "refused: the order isn't known"

@@ -5,7 +5,7 @@ part of dispatcher
 spec fn Dispatcher.needs_load(self, pour: Pour, round: Round) -> Bool {
   pour.status is :active
     and pour.ledger.delivered.units + pour.ledger.on_the_way() < pour.ledger.ordered.units
-    and round.lead_time(pour) <= @keeps_for(pour)
+    and round.lead_time(pour) + 5m <= @keeps_for(pour)
 }
 
 spec fn is_under_way(pour: Pour) -> Bool {
@@ -48,7 +48,7 @@ spec fn Dispatcher.awaits_replacement(self, pour: Pour, round: Round) -> Bool {
   pour.status is :active
     and is_under_way(pour)
     and pour.ledger.room() == 0
-    and round.lead_time(pour) <= @keeps_for(pour)
+    and round.lead_time(pour) + 5m <= @keeps_for(pour)
     and any load in pour.ledger.loads {
       not Forecast(pour, pour.ledger.loads, round.now).will_pour(load.number)
     }

@@ -77,7 +77,9 @@ fn Dispatcher.take_order(edit self, order: Order, round: Round) {
   if @find_pour(order.order) is not none { fail Refusal { reason: "the order already exists" } }
   age_limit = @age_limits.get(order.mix) else fail Refusal { reason: "the mix isn't known" }
   if not is_within_reach(order.drive_minutes, age_limit, round.load_time) {
-    fail Refusal { reason: "the mix would be too old by the time it reached the site" }
+    fail Refusal {
+      reason: "the mix would reach the site with less than 5 minutes of its age limit left",
+    }
   }
 
   site = Site { name: order.site, drive: order.drive_minutes, nearby: order.nearby }

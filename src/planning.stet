@@ -319,9 +319,8 @@ fn Dispatcher.demands(self, round: Round) -> List<Demand> {
 fn earliest_load(turn: Moment, drive: Minutes, age_limit: Minutes, load_time: LoadTime) -> Moment {
   require is_within_reach(drive, age_limit, load_time)
 
-  // It's still good at its turn, and for the margin after that if the mix keeps long enough.
-  claim result + 1m * age_limit >= turn
-  claim if load_time + 1m * drive + 5m <= 1m * age_limit { result + 1m * age_limit >= turn + 5m }
+  // It's still good at its turn, and for the margin after that.
+  claim result + 1m * age_limit >= turn + 5m
 
   // That never makes it late.
   claim result <= turn - 1m * drive - load_time
