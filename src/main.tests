@@ -378,3 +378,30 @@ test "whatever fails during a delivery, no answer is forgotten and it's counted 
     expect log().contains(`"delivered_m3":5.00,"wasted_m3":3.00`)
   })
 }
+
+test "a silent bay is logged once, even across a restart, and stays taken" with scenarios {
+  with_machine(() => {
+    first = start_command("day")
+    first.type_text("""
+      \{"type":"mix","mix":"C30","age_limit_minutes":90}
+      \{"type":"ready","truck":"T1","m3":8}
+      \{"type":"ready","truck":"T2","m3":8}
+      \{"type":"ready","truck":"T3","m3":8}
+      \{"type":"order","order":"A","site":"A","mix":"C30","m3":40,"m3_per_hour":24,"drive_minutes":10}
+
+      """)
+    wait(9m + 59s)
+    expect not log().contains("bay_overdue")
+    wait(3s)
+    expect first.stdout().ends_with(`"load":1,"truck":"T1"}` + "\n")
+    expect kinds(log()).ends_with("bay_overdue")
+
+    wait(20m)
+    first.close_input()
+    expect first.wait_for_exit(5s) == 0
+    second = start_command("day")
+    wait(90m)
+    expect kinds(second.stdout()).contains("dump")
+    expect log().count("bay_overdue") == 1 and log().count(`{"type":"load"`) == 1
+  })
+}
