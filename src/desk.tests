@@ -40,7 +40,8 @@ fn brief(notice: Notice, shows_warnings: Bool) -> Text? {
       "gap at {it.order} from {clock(it.from)} to {until}"
     }
     :start_delayed(it) if shows_warnings => "{it.order} starts late"
-    :gap_threatened(_) | :start_delayed(_) => none
+    :bay_overdue(it) if shows_warnings => "load {it.load} overdue in {it.truck}"
+    :gap_threatened(_) | :start_delayed(_) | :bay_overdue(_) => none
     :stalled(it) => "{it.order} stalled"
     :completed(it) => "{it.order} completed: {it.delivered_m3}, wasted {it.wasted_m3}"
   }

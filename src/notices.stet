@@ -18,6 +18,7 @@ pub type Notice =
   | gap_threatened(ThreatenedGap)
   | start_delayed(AboutOrder)
   | stalled(AboutOrder)
+  | bay_overdue(BayOverdue)
   | completed(Completed)
 
 pub Notice is Json { tag = :member("type") }
@@ -67,6 +68,7 @@ pub data Delivered {
 }
 
 pub data ThreatenedGap { order: Name, after_m3: CubicMeters, from: Moment, until: Moment? }
+pub data BayOverdue { load: Int, truck: Name }
 pub data Waste { load: Int, order: Name, mix: Name, m3: Volume }
 
 pub data Completed {

@@ -11,8 +11,10 @@ data Cargo {
   truck: Text,
   order: Text,
   m3: CubicMeters,
+  made: Moment,
   use_by: Moment,
   is_in_bay: Bool = true,
+  is_overdue: Bool = false,
   is_unloading: Bool = false,
   is_condemned: Bool = false,
 }
@@ -55,12 +57,23 @@ fn Books.check(edit self, notice: Notice, now: Moment, edit time: Moment) {
     :load(it) => {
       expect @loads.all((_, cargo) => not cargo.is_in_bay and cargo.truck != it.truck)
       expect it.use_by == now + 60m and not @loads.has(it.load)
-      @loads[it.load] = Cargo { truck: it.truck, order: it.order, m3: it.m3, use_by: it.use_by }
+      @loads[it.load] = Cargo {
+        truck: it.truck,
+        order: it.order,
+        m3: it.m3,
+        made: now,
+        use_by: it.use_by,
+      }
     }
     :send(it) => {
       edit cargo = @cargo(it.load)
       expect now < it.arrives <= cargo.use_by and not cargo.is_in_bay and not cargo.is_condemned
       cargo.order = it.order
+    }
+    :bay_overdue(it) => {
+      edit cargo = @cargo(it.load)
+      expect it.truck == cargo.truck and cargo.is_in_bay and now > cargo.made + 10m
+      expect not replace(edit cargo.is_overdue, true)
     }
     :stalled(it) => _ = @stalled.add(it.order)
     :offer(it) => @offers.push((it.load, it.order))
@@ -134,5 +147,8 @@ test "the rules hold however late the reports are, and however long the worker i
     dispatcher.run(replace(edit lines, []), edit round)
     for notice in round.notices { books.check(notice, round.now, edit time) }
     expect books.loads.all((_, cargo) => cargo.is_condemned or books.may_pour(cargo, round.now))
+    for _, cargo in books.loads {
+      if cargo.is_in_bay { expect cargo.is_overdue == (round.now > cargo.made + 10m) }
+    }
   }
 }
