@@ -9,8 +9,8 @@ import ./fleet { Fleet, Incoming }
 import ./forecast { Forecast, Gap, Turn }
 import ./ledger { Ledger, Load }
 import ./notices {
-  Completed, Delivered, Dump, DumpReason, Heard, LoadTruck, Notice, OfferLoad, Refused, Send,
-  ThreatenedGap, Waste, Withdrawn,
+  BayOverdue, Completed, Delivered, Dump, DumpReason, Heard, LoadTruck, Notice, OfferLoad, Refused,
+  Send, ThreatenedGap, Waste, Withdrawn,
 }
 import ./pace { Pace }
 import ./pour { Pour }
@@ -30,7 +30,8 @@ pub type Dispatcher {
   pours: List<Pour> = [],
   loads_made: Int = 0,
   offers: List<Offer> = [],
-  passed: List<Offer> = [],  // These were declined or not answered, and aren't made again.
+  passed: List<Offer> = [],   // These were declined or not answered, and aren't made again.
+  last_overdue: Int? = none,  // This load has been logged as overdue in the bay.
 }
   claim every method {
     if (old self).is_sound() { @is_sound() }

@@ -1,4 +1,5 @@
-// Logs each gap that threatens a pour, once, while someone may still be able to prevent it.
+// Logs each gap that threatens a pour, and each load that's overdue in the bay. Each is logged
+// once, while someone may still be able to help.
 part of dispatcher
 
 fn Dispatcher.warn_of_gaps(edit self, edit round: Round) {
@@ -73,4 +74,17 @@ fn is_late_start(pour: Pour, first: Turn, round: Round) -> Bool {
 fn warning(order: Name, gap: Gap) -> Notice {
   if gap.after == 0 { return :start_delayed(AboutOrder { order }) }
   :gap_threatened(ThreatenedGap { order, after_m3: gap.after, from: gap.from, until: gap.until })
+}
+
+fn Dispatcher.warn_of_silent_bay(edit self, edit round: Round) {
+  claim identical(self, Dispatcher { ..old self, last_overdue: @last_overdue })
+  claim round.net_loaded() == (old round).net_loaded()
+
+  for pour in @pours {
+    load = pour.ledger.loads.first_where(load => load.stage.is_in_bay()) else continue
+    if round.now > load.made + round.load_time + bay_allowance and @last_overdue != load.number {
+      @last_overdue = load.number
+      round.say(:bay_overdue(BayOverdue { load: load.number, truck: load.truck }))
+    }
+  }
 }
