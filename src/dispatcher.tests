@@ -625,3 +625,16 @@ test "a bay that's up to 5 minutes slow spoils no load, however far its site is"
   if limit >= drive + 10 { expect is_loaded }
   if is_loaded { desk.load_at([(5 + rng.below(6), 1)]) }
 }
+
+test "a load that was to be dumped at the plant can't be reported as delivered" {
+  var desk = Desk(1)
+  desk.set_age_limit(45)
+  _ = desk.order_now("A", 8, drive: 30)
+  _ = desk.until(20)
+  expect desk.of_load("loaded", 1) == "dump 1: unwanted"
+  _ = desk.until(22)
+  expect desk.at_site("unloaded", 1, "A") == "refused: the load hasn't left the plant"
+  _ = desk.until(23)
+  expect desk.of_load("dumped", 1) == "A wasted 8.00"
+  expect desk.ready("T1") == "load 2: 8.00 in T1 for A"
+}
