@@ -21,6 +21,9 @@ pub type Stage =
 pub fn Stage.is_in_bay(self) -> Bool { self is :loading(_) | :condemned_in_bay }
 pub fn Stage.is_condemned(self) -> Bool { self is :condemned | :condemned_in_bay }
 
+// Whether the load is known never to have been sent.
+pub fn Stage.is_at_plant(self) -> Bool { self is :loading(_) | :held | :condemned_in_bay }
+
 // `made` is when the bay was told to load it, and `use_by` is when it reaches its age limit.
 pub data Load {
   number: Int,
@@ -128,7 +131,7 @@ pub fn Ledger.start_load(
 ) -> Load {
   require @room() > 0
   claim result.volume == min(capacity, (old self).room()) and result.use_by == now + age_limit
-  claim @loads == old @loads + [result]
+  claim @loads == old @loads + [result] and result.stage.is_at_plant()
   claim @in_bay() == (old self).in_bay() + 1
   claim every name: Name {
     @loads_in(name) == (old self).loads_in(name) + Int(name == truck)
@@ -258,7 +261,7 @@ pub fn redirect(edit from: Ledger, at: Size, edit to: Ledger, now: Moment) -> Di
 // Records that the bay has finished with a load.
 pub fn Ledger.leave_bay(edit self, at: Size) {
   require at < @loads.size and @loads[at].stage.is_in_bay()
-  claim @in_bay() == (old self).in_bay() - 1
+  claim @in_bay() == (old self).in_bay() - 1 and @loads[at].stage.is_at_plant()
   claim (@loads[at].stage is :held) == ((old @loads)[at].stage is :loading(_))
   claim @total() == (old self).total()
 
@@ -269,6 +272,7 @@ pub fn Ledger.leave_bay(edit self, at: Size) {
 pub fn Ledger.condemn(edit self, at: Size) {
   require at < @loads.size
   claim @loads[at].stage is :condemned | :condemned_in_bay and @carries_same(old self)
+  claim @loads[at].stage.is_at_plant() == (old @loads)[at].stage.is_at_plant()
   claim @total() == (old self).total()
 
   @loads[at].stage = if @loads[at].stage.is_in_bay() { :condemned_in_bay } else { :condemned }
@@ -302,6 +306,9 @@ pub fn Ledger.delay(edit self, at: Size, arrives: Moment, now: Moment) -> Bool {
 // Records that the site poured some or all of a load. What's left stays in the truck.
 pub fn Ledger.deliver(edit self, at: Size, poured: Volume) {
   require at < @loads.size and poured <= @loads[at].volume
+
+  // A load only stops being at the plant by `send` or `redirect`, which give a Direction.
+  proved require not @loads[at].stage.is_at_plant()
   claim @delivered == old @delivered + poured and @wasted == old @wasted
   claim @total() == (old self).total()
 

@@ -31,6 +31,7 @@ test "an order can't be cut below what's on the way" {
 
 test "what a site leaves in the truck counts until it's dumped" {
   var ledger = with_one_load()
+  _ = ledger.send(0, minute(5))
   ledger.deliver(0, 3)
   expect ledger.room() == 12
   expect ledger.waste(0).volume == 5

@@ -15,6 +15,7 @@ data Cargo {
   use_by: Moment,
   is_in_bay: Bool = true,
   is_overdue: Bool = false,
+  is_sent: Bool = false,
   is_unloading: Bool = false,
   is_condemned: Bool = false,
 }
@@ -68,7 +69,7 @@ fn Books.check(edit self, notice: Notice, now: Moment, edit time: Moment) {
     :send(it) => {
       edit cargo = @cargo(it.load)
       expect now < it.arrives <= cargo.use_by and not cargo.is_in_bay and not cargo.is_condemned
-      cargo.order = it.order
+      (cargo.order, cargo.is_sent) = (it.order, true)
     }
     :bay_overdue(it) => {
       edit cargo = @cargo(it.load)
@@ -80,7 +81,7 @@ fn Books.check(edit self, notice: Notice, now: Moment, edit time: Moment) {
     :dump(it) => @cargo(it.load).is_condemned = true
     :delivered(it) => {
       cargo = copy @cargo(it.load)
-      expect it.order == cargo.order and not cargo.is_in_bay
+      expect it.order == cargo.order and not cargo.is_in_bay and cargo.is_sent
       expect it.after_dump == (cargo.is_condemned or not @may_pour(cargo, time))
       _ = @stalled.swap_remove(it.order)
       @delivered.get_or_insert(it.order, 0) += it.m3
