@@ -20,6 +20,7 @@
 8. With trucks and bay time to spare, a pour booked ahead starts within 15 minutes of its time. That's when it was ordered an hour before its first load would go in the bay, all goes to plan, the pours together need at most 90% of the bay's time, and no load would have to get too old for it.
 9. When all goes to plan, starting a pour never runs another dry.
 10. Loading early never makes a load too old to pour.
+11. Only concrete that was sent is counted as delivered.
 
 ## Other rules
 - A load has to arrive by its age limit, and also has to begin unloading by then. One that has begun may finish, unless its site stops.
@@ -47,6 +48,7 @@
 - Sites with no `nearby` time are joined by way of the plant. A truck on the road is taken to turn back or to drive on, whichever is quicker. Turning back doesn't get it out of a delay that it has reported.
 - A load is dumped before its limit if its driver would arrive too late, or if its own site can't have it and no other could.
 - A load that's to be dumped counts against its order until it's reported `dumped` or `unloaded`, and a truck can't report `ready` or `off` until then.
+- An `unloaded` is refused for a load that was never sent. Earlier builds didn't record that of a condemned load once it was out of the bay, so for one of theirs it's heard.
 - A report from a site that has lost the load to another is refused. If that site did pour it, the office has to amend its order.
 - A gap is logged once, even if its times change.
 - A completed order is forgotten after a day. Until then it can be topped up, unless it was closed, and its name can't be used again.

@@ -63,9 +63,10 @@ The numbers are those of the rules in NOTES.md.
 - After every round, each load that's too old to pour has been marked for dumping. That its driver gets the `dump` notice is only tested.
 - A load is only made if it will be within its age limit when its site is forecast to be ready for it, and if loading and the drive leave 5 minutes of that limit.
 
-**Volume and mix (2, 4, 6).**
+**Volume and mix (2, 4, 6, 11).**
 - An order's deliveries and the loads on its way never add up to more than was ordered, and those loads are all of its mix.
 - A delivery is counted for the order that reported it, and is what a load with that number had, less what's left. That no two loads share a number is only tested.
+- A load that's still at the plant is never counted as delivered, even once it has been condemned. That each load which leaves has a `send` notice is only tested.
 - In every round, the concrete in the trucks changes by just what the `load`, `delivered` and `waste` notices say.
 
 **Who gets the next truck (3, 9).**

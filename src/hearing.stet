@@ -211,6 +211,7 @@ spec fn is_delivery(
   delivered.load == end.load
     and delivered.order == end.order
     and pour.order == end.order
+    and not load.stage.is_at_plant()
     and delivered.m3.units == load.volume.units - end.left_m3.units
     and delivered.after_dump
       == (load.stage.is_condemned() or not pour.is_good(load, min(end.at else now, now)))
@@ -320,7 +321,7 @@ fn Dispatcher.load_sent_to(self, order: Name, number: Int) -> (Size, Size) {
     fail Refusal { reason: "the load is for order {pour.order}" }
   }
 
-  if pour.ledger.loads[at].stage is :loading(_) | :condemned_in_bay | :held {
+  if pour.ledger.loads[at].stage.is_at_plant() {
     fail Refusal { reason: "the load hasn't left the plant" }
   }
 

@@ -16,13 +16,19 @@ pub type Stage =
   // The driver has been told to dump it. It counts as on the way until that's confirmed, in case
   // the site had already poured it and the report is late.
   | condemned
-  | condemned_in_bay  // It was never reported loaded, so its truck is still in the way.
+  | condemned_in_bay    // It was never reported loaded, so its truck is still in the way.
+  | condemned_at_plant  // It was never sent. Earlier builds saved this as `condemned`.
 
 pub fn Stage.is_in_bay(self) -> Bool { self is :loading(_) | :condemned_in_bay }
-pub fn Stage.is_condemned(self) -> Bool { self is :condemned | :condemned_in_bay }
+
+pub fn Stage.is_condemned(self) -> Bool {
+  self is :condemned | :condemned_in_bay | :condemned_at_plant
+}
 
 // Whether the load is known never to have been sent.
-pub fn Stage.is_at_plant(self) -> Bool { self is :loading(_) | :held | :condemned_in_bay }
+pub fn Stage.is_at_plant(self) -> Bool {
+  self is :loading(_) | :held | :condemned_in_bay | :condemned_at_plant
+}
 
 // `made` is when the bay was told to load it, and `use_by` is when it reaches its age limit.
 pub data Load {
@@ -186,7 +192,8 @@ pub fn Ledger.trip_to(self, at: Size, to: Site, now: Moment) -> Trip? {
     :held => Trip(:plant, now, to)
     :driving(current) => current.diverted(@site, to, now)
     :waiting(_) => Trip(:site(@site), now, to)
-    :loading(_) | :unloading(_) | :condemned | :condemned_in_bay => return none
+    :loading(_) | :unloading(_) | :condemned | :condemned_in_bay | :condemned_at_plant =>
+      return none
   }
 
   if trip.arrives <= @loads[at].use_by { trip } else { none }
@@ -265,17 +272,22 @@ pub fn Ledger.leave_bay(edit self, at: Size) {
   claim (@loads[at].stage is :held) == ((old @loads)[at].stage is :loading(_))
   claim @total() == (old self).total()
 
-  @loads[at].stage = if @loads[at].stage.is_condemned() { :condemned } else { :held }
+  @loads[at].stage = if @loads[at].stage.is_condemned() { :condemned_at_plant } else { :held }
 }
 
 // Records that the driver has been told to dump a load. That doesn't move the truck.
 pub fn Ledger.condemn(edit self, at: Size) {
   require at < @loads.size
-  claim @loads[at].stage is :condemned | :condemned_in_bay and @carries_same(old self)
+  claim @loads[at].stage is :condemned | :condemned_in_bay | :condemned_at_plant
+    and @carries_same(old self)
   claim @loads[at].stage.is_at_plant() == (old @loads)[at].stage.is_at_plant()
   claim @total() == (old self).total()
 
-  @loads[at].stage = if @loads[at].stage.is_in_bay() { :condemned_in_bay } else { :condemned }
+  @loads[at].stage = match @loads[at].stage {
+    :loading(_) | :condemned_in_bay => :condemned_in_bay
+    :held | :condemned_at_plant => :condemned_at_plant
+    :driving(_) | :waiting(_) | :unloading(_) | :condemned => :condemned
+  }
 }
 
 // Records that a load is at its site.

@@ -47,7 +47,7 @@ pub fn Pour.must_dump(self, load: Load, now: Moment) -> Bool {
   claim result == not (load.stage.is_condemned() or @is_good(load, now))
 
   match load.stage {
-    :condemned | :condemned_in_bay => false
+    :condemned | :condemned_in_bay | :condemned_at_plant => false
     :unloading(_) => now > load.use_by and @status is not :active
     :loading(_) | :held | :driving(_) | :waiting(_) => now > load.use_by
   }
