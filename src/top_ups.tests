@@ -1,4 +1,5 @@
 // Orders that are topped up after they were completed.
+import random
 import ./desk { Desk }
 
 // It's minute 15. A is 10 minutes away, and has begun to unload its only load, from the only truck.
@@ -34,4 +35,44 @@ test "a top-up is under way at once for 30 minutes after the last load, and no l
   _ = (desk.until(35), desk.at_site("unloaded", 1, "A"))
   _ = (desk.until(time), desk.of_order("amend", "A", `,"m3":10`))
   expect desk.ready("T1") == said
+}
+
+// Lets time pass until `now`, and sends a report, often about one of the last few loads.
+fn any_step(edit desk: Desk, edit rng: random.Rng, latest_load: Int, now: Int) -> Text {
+  order = ["A", "B", "C"][rng.below(3)]
+  load = latest_load - rng.below(3)
+  desk.until(now) + match rng.below(16) {
+    0..=2 => desk.ready("T{1 + rng.below(4)}")
+    3..=5 => desk.of_load("loaded", latest_load)
+    6 => desk.of_load("delayed", load, `,"minutes_to_go":30`)
+    7 => desk.of_load("dumped", load)
+    8 => desk.of_order(["stopped", "resumed", "resumed"][rng.below(3)], order)
+    else => desk.at_site(["arrived", "unloading", "unloaded", "accept"][rng.below(4)], load, order)
+  }
+}
+
+// At one desk the morning's load was for A, and at the other it was for another order.
+test "a late top-up is treated just as a new order would be, apart from its totals" (seed: u64) {
+  var rng = random.new(seed), topped_up = Desk(1), ordered = Desk(1)
+  var now = 36 + rng.below(200), latest_load = 1
+  (m3, others_ago) = (1 + rng.below(40), 15 * rng.below(3))
+  for (first, is_top_up) in [("A", true), ("Z", false)] {
+    edit desk = if is_top_up { topped_up } else { ordered }
+    _ = desk.order_now(first, 8, drive: 10)
+    desk.load_at([(5, 1)])
+    _ = (desk.at_site("unloaded", 1, first), desk.until(now - others_ago))
+    _ = (desk.order_now("B", 32, drive: 10), desk.order_now("C", 16, drive: 10), desk.until(now))
+    desk.shows_warnings = true
+  }
+
+  expect topped_up.of_order("amend", "A", ",\"m3\":{8 + m3}")
+    == ordered.order_now("A", m3, drive: 10)
+  for _ in 0..120 {
+    now += rng.below(4)
+    var same_rng = copy rng
+    said = any_step(edit topped_up, edit rng, latest_load, now)
+    expect said.replace("A completed: {8 + m3}.", "A completed: {m3}.")
+      == any_step(edit ordered, edit same_rng, latest_load, now)
+    while said.contains("load {latest_load + 1}:") { latest_load += 1 }
+  }
 }
