@@ -4,7 +4,6 @@
 - **How close to its age limit may an early load get?** Here, its turn at the site has to come 5 minutes before the limit, or a slip of seconds would spoil it. So a mix that keeps less than about 20 minutes beyond loading and the drive leaves little room to load early, and a pour can then miss its 15 minutes.
 - **What of a shortage that takes more than four hours to show?** Loading early can hide a bay that's needed 102% of the time for that long, and a pour would then run dry. So here a new pour also waits if within a day it would run a pour dry, or take another's margin. Nothing looks further than a day.
 - **Should the worker start if the clock has been set back?** It does, and the loads then look younger, so one can be sent too old. It could refuse to start instead, but a clock that had been far ahead would then keep it down.
-- **Is a top-up a new pour?** Here a completed order that's topped up is under way again at once, which suits a last small load. But a large one, hours later, also goes ahead of the pours that are running, and can run them dry.
 - **May an offer leave a gap?** Here a site is offered a load that would arrive after it's dry, and can see that from `arrives`. If it accepts, and that fills its order, it waits even though the plant could have been on time.
 - **Does a held-up report undo a `dump`?** Here it doesn't. A load that was poured in time, but is only reported after its `dump`, has `after_dump` whatever its `at` says.
 - **How late may a `load` be repeated after a crash?** Here, until its age limit, even if it could no longer reach its site and will be dumped. Leaving it out would keep the bay idle until that limit.
@@ -12,7 +11,7 @@
 ## Rules that always hold
 1. No load is sent to a site that it would reach after its age limit.
 2. What a site has been delivered, plus what's on the way to it, is never more than it ordered.
-3. A pour under way gets the next truck before a new pour starts, if it would otherwise run dry.
+3. A pour under way gets the next truck before a new pour starts, if it would otherwise run dry. A late top-up is a new pour.
 4. A site only gets the mix that it ordered.
 5. The bay loads one truck at a time, and a truck carries one load at a time.
 6. No concrete goes missing: all that's loaded is in a truck, or is logged as delivered or as waste.
@@ -52,6 +51,7 @@
 - A report from a site that has lost the load to another is refused. If that site did pour it, the office has to amend its order.
 - A gap is logged once, even if its times change.
 - A completed order is forgotten after a day. Until then it can be topped up, unless it was closed, and its name can't be used again.
+- A top-up within 30 minutes of when the order's last load was unloaded is under way at once. A later one is a new pour, ordered at that moment to start now, and its wait is logged as `start_delayed`. It keeps its totals and its pace, and a site that has stopped still has to resume.
 - After a crash, an instruction that's too late to follow is logged but isn't printed again. A truck on the road is taken to have driven on meanwhile, and to have to come back.
 - The log may be moved away at any time. If that's just after a crash, the new log may begin with the last round of the old one.
 - The worker won't start on a state file whose checksum is wrong. A file from before checksums is read, and gets one at the next save. Earlier builds can't read it after that.

@@ -24,7 +24,7 @@ Volumes are in cubic meters, with up to two decimals, minutes are whole, and tim
 |-|-|-|
 | `mix` | `mix`, `age_limit_minutes` | Sets the age limit of a mix's future loads. |
 | `order` | `order`, `site`, `mix`, `m3`, `m3_per_hour`, `drive_minutes`, [`start`, `nearby`] | A new order, to start now by default. `nearby` has the minutes to other sites, as in `{"school":8}`. |
-| `amend` | `order`, `m3` | The order has a new total. |
+| `amend` | `order`, `m3` | The order has a new total. Topping up a completed order, over 30 minutes after its last load, begins a new pour. |
 | `stopped`, `resumed` | `order` | The site has stopped pouring, or is ready again. |
 | `closed` | `order` | The site wants no more. |
 | `ready` | `truck`, `m3` | An empty truck of this size is at the plant. Send it after every trip. |
@@ -75,6 +75,7 @@ The numbers are those of the rules in NOTES.md.
 - A pour is due for the first gap that a fresh load would shorten, such as one that a stuck truck leaves. That's unless the fresh load would make another too old, and working that out is only tested.
 - If a pour's order is all in trucks but one of them can't be poured, a new pour only takes a truck if another is there in time to replace it. That each of several such loads has a truck of its own is only tested.
 - A new pour only starts beside pours under way if each of them has a truck back in time for its next load, and there's a schedule for the next day on which no pour runs dry, no load is too old at its turn, and no truck or turn in the bay is used twice. That holds for a start with a redirected load too, though a pour that the plant can't reach needs no schedule.
+- A completed order that's topped up over 30 minutes after its last load is a new pour for all of these rules. Finding when that load was unloaded is only tested.
 - All of that goes by the forecast of when sites are dry and trucks are empty, whose times are only tested. So is that the bay then keeps to such a schedule, and that a pour which could start does.
 
 **The bay and the trucks (5).**

@@ -27,7 +27,7 @@ const bay_allowance = 5m
 pub type Dispatcher {
   age_limits: Map<Name, Minutes> = Map(),
   fleet: Fleet = Fleet(),
-  pours: List<Pour> = [],
+  pours: List<Pour> = [],  // The oldest order comes first.
   loads_made: Int = 0,
   offers: List<Offer> = [],
   passed: List<Offer> = [],   // These were declined or not answered, and aren't made again.

@@ -58,7 +58,7 @@ pub fn Forecast.new(pour: Pour, loads: [Load], now: Moment) -> Forecast {
     starts = if is_unloading { earliest } else { max(earliest, now) }
     if starts > load.use_by and not is_unloading { continue }
 
-    if forecast.poured > 0
+    if forecast.poured > pour.delivered_before
         and arrives > forecast.dry_at
         and load.stage is :loading(_) | :driving(_) {
       forecast.gaps.push(Gap { after: forecast.poured, from: forecast.dry_at, until: arrives })

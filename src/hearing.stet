@@ -45,7 +45,7 @@ fn Dispatcher.apply(edit self, report: Report, edit round: Round) {
   match report {
     :mix(mix) => @age_limits[mix.mix] = mix.age_limit_minutes
     :order(order) => @take_order(order, round)
-    :amend(amendment) => @amend(amendment)
+    :amend(amendment) => @amend(amendment, round.now)
     :ready(ready) => {
       @check_is_empty(ready.truck)
       @fleet.check_in(ready.truck, ready.m3, round.now)
@@ -91,14 +91,38 @@ fn Dispatcher.take_order(edit self, order: Order, round: Round) {
   })
 }
 
-fn Dispatcher.amend(edit self, amendment: Amendment) {
-  edit pour = @pours[@open_pour(amendment.order)]
+fn Dispatcher.amend(edit self, amendment: Amendment, now: Moment) {
+  claim @carries_same(old self)
+  claim @pours.sum(pour => pour.ledger.on_the_way())
+    == (old @pours).sum(pour => pour.ledger.on_the_way())
+
+  // A late top-up is the newest order, starts now and isn't under way. It keeps its totals and
+  // pace.
+  claim if succeeds and (old self).find_pour(amendment.order) is some(index) {
+    was = (old @pours)[index]
+    if was.is_over(now) and amendment.m3 > was.ledger.ordered {
+      @pours.last() is some(pour)
+        and pour.order == was.order
+        and not is_under_way(pour)
+        and pour.free_since == now
+        and (pour.ledger.delivered, pour.ledger.wasted) == (was.ledger.delivered, was.ledger.wasted)
+        and identical(pour.pace, was.pace)
+    } else {
+      is_under_way(@pours[index]) == is_under_way(was)
+    }
+  }
+
+  index = @open_pour(amendment.order)
+  edit pour = @pours[index]
+  was_over = pour.is_over(now)
   if not pour.ledger.amend(amendment.m3) {
     committed = pour.ledger.ordered - pour.ledger.room()
     fail Refusal { reason: "{committed} m3 is already delivered or on the way" }
   }
 
-  if pour.ledger.room() > 0 { pour.completed_at = none }
+  if pour.ledger.room() == 0 { return }
+  pour.completed_at = none
+  if was_over { @pours.push(@pours.remove(index).started_again(now)) }
 }
 
 // Guessing what became of a load could give its site too much or too little, so someone has to say.

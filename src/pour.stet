@@ -6,6 +6,9 @@ import ./units { CubicMeters, Name, Volume }
 // The least time that a site may leave a truck standing before it's taken to have stopped.
 const least_patience = 15m
 
+// How long after its last load a completed pour can be carried on by a top-up.
+const time_to_top_up = 30m
+
 // A stalled site has stopped without saying so. A closed order wants no more concrete, however much
 // of it is left.
 pub type Status = active | stalled | stopped | closed
@@ -22,15 +25,40 @@ pub data Pour {
   // The gaps that have been logged, by the volume before them.
   warned_after: List<CubicMeters> = [],
   completed_at: Moment? = none,
+  last_unloaded: Moment? = none,
+  // What the order had been delivered when a late top-up made it a new pour.
+  delivered_before: CubicMeters = 0,
 }
+
+pub fn Pour.has_had_delivery(self) -> Bool { @ledger.delivered > @delivered_before }
 
 // A pour has begun once it has any concrete, even in the bay.
 pub fn Pour.has_begun(self) -> Bool {
-  @ledger.delivered > 0 or @ledger.loads.any(load => not load.stage.is_condemned())
+  @has_had_delivery() or @ledger.loads.any(load => not load.stage.is_condemned())
 }
 
 pub fn Pour.is_complete(self) -> Bool {
   @ledger.loads.is_empty() and (@status is :closed or @ledger.delivered == @ledger.ordered)
+}
+
+// Whether more concrete for this order would be a new pour.
+pub fn Pour.is_over(self, now: Moment) -> Bool {
+  claim if @last_unloaded is some(time) { result == (@is_complete() and now > time + 30m) }
+
+  // Earlier builds didn't save that time, but it was no later than either of these.
+  ended = @last_unloaded else min(@free_since, @completed_at else now)
+  @is_complete() and now > ended + time_to_top_up
+}
+
+// Returns the pour that a late top-up begins. A site that has stopped still has to resume.
+pub fn Pour.started_again(self, now: Moment) -> Pour {
+  Pour {
+    ..self,
+    free_since: now,
+    resumed_at: none,
+    warned_after: [],
+    delivered_before: @ledger.delivered,
+  }
 }
 
 // A load that began unloading in time may finish, as long as the site keeps pouring.
@@ -93,7 +121,7 @@ fn Pour.has_run_since(self, time: Moment) -> Bool {
 // or a stop that it has since ended. It may begin before its start, though, and what it was thought
 // to have done after `now` comes from a clock that has been set back.
 fn Pour.no_sooner_than_known(self, time: Moment, now: Moment) -> Moment {
-  known = if @ledger.delivered > 0 { @free_since } else { @resumed_at else time }
+  known = if @has_had_delivery() { @free_since } else { @resumed_at else time }
   max(time, min(known, now))
 }
 
@@ -106,7 +134,7 @@ pub fn Pour.begin_unloading(edit self, at: Size, time: Moment, now: Moment) {
   if @status is :stalled { @resume(time) }
   @free_since = min(@free_since, @no_sooner_than_known(time, now))
   since = match @ledger.loads[at].stage {
-    :waiting(arrived) if @ledger.delivered > 0 => min(max(arrived, @free_since), time)
+    :waiting(arrived) if @has_had_delivery() => min(max(arrived, @free_since), time)
     else => time
   }
 
@@ -132,5 +160,8 @@ pub fn Pour.finish_unloading(edit self, at: Size, poured: Volume, time: Moment, 
 
   if not @ledger.loads[at].stage.is_condemned() { @ledger.set_stage(at, :waiting(time)) }
   @free_since = @no_sooner_than_known(time, now)
+
+  // Reports may come out of order, and a time after `now` is from a clock that has been set back.
+  @last_unloaded = max(time, min(@last_unloaded else time, now))
   @ledger.deliver(at, poured)
 }

@@ -37,6 +37,29 @@ test "a top-up is under way at once for 30 minutes after the last load, and no l
   expect desk.ready("T1") == said
 }
 
+test "the 30 minutes run from when the load was unloaded, whatever is reported after that" {
+  (time, said) = each((65, "gap at A from 62 to 100"), (66, "A starts late"))
+  var desk = with_a_unloading()
+  desk.skip_to(60)
+  _ = desk.at_site("unloaded", 1, "A", `,"at":"2027-01-07T08:35:00Z"`)
+  _ = (desk.until(62), desk.of_order("stopped", "A"), desk.of_order("resumed", "A"))
+  _ = desk.until(time)
+  desk.shows_warnings = true
+  expect desk.of_order("amend", "A", `,"m3":10`) == said
+}
+
+test "a late top-up keeps its totals and its pace, and waits for a site that has stopped" {
+  var desk = with_a_unloading()
+  _ = desk.until(25)
+  expect desk.at_site("unloaded", 1, "A").starts_with("A got 8.00 at 48.00/h")
+  _ = (desk.of_order("stopped", "A"), desk.until(200), desk.ready("T1"))
+  expect desk.of_order("amend", "A", `,"m3":10`) == ""
+  expect desk.of_order("resumed", "A") == "load 2: 2.00 in T1 for A"
+  desk.load_at([(205, 2)])
+  expect desk.at_site("unloaded", 2, "A")
+    == "A got 2.00 at 48.00/h; A completed: 10.00, wasted 0.00"
+}
+
 // Lets time pass until `now`, and sends a report, often about one of the last few loads.
 fn any_step(edit desk: Desk, edit rng: random.Rng, latest_load: Int, now: Int) -> Text {
   order = ["A", "B", "C"][rng.below(3)]

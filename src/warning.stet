@@ -14,7 +14,7 @@ fn Dispatcher.warn_of_gaps(edit self, edit round: Round) {
     for gap in threatened_gaps(pour, next_loads.get(index), round) {
       if pour.warned_after.has(gap.after) { continue }
       pour.warned_after.push(gap.after)
-      round.say(warning(pour.order, gap))
+      round.say(warning(pour, gap))
     }
   }
 }
@@ -43,14 +43,18 @@ fn threatened_gaps(pour: Pour, next: NextLoad?, round: Round) -> List<Gap> {
   var gaps =
     between.filter(gap => not (next is some(load) and load.arrives <= load.needed == gap.from))
   if turns.first() is some(first) and is_late_start(pour, first, round) {
-    gaps.insert(0, Gap { after: 0, from: pour.free_since, until: first.arrives })
+    gaps.insert(0, Gap {
+      after: pour.delivered_before,
+      from: pour.free_since,
+      until: first.arrives,
+    })
   }
 
   if poured == pour.ledger.ordered { return gaps }
 
   lead_time = round.load_time + 1m * pour.ledger.site.drive
   until = next?.arrives
-  is_late = if poured == 0 {
+  is_late = if poured == pour.delivered_before {
     round.now + lead_time > dry_at
   } else {
     not (until is some(arrives) and arrives <= dry_at)
@@ -64,15 +68,16 @@ fn threatened_gaps(pour: Pour, next: NextLoad?, round: Round) -> List<Gap> {
 fn is_late_start(pour: Pour, first: Turn, round: Round) -> Bool {
   load = pour.ledger.loads.first_where(load => load.number == first.load)
     else panic("a turn is for one of the pour's loads")
-  if pour.ledger.delivered > 0 or load.stage is not :loading(_) | :driving(_) { return false }
+  if pour.has_had_delivery() or load.stage is not :loading(_) | :driving(_) { return false }
 
   trip = round.load_time + 1m * pour.ledger.site.drive
   first.arrives
     > pour.free_since + if load.made == pour.free_since { trip + bay.margin } else { 0s }
 }
 
-fn warning(order: Name, gap: Gap) -> Notice {
-  if gap.after == 0 { return :start_delayed(AboutOrder { order }) }
+fn warning(pour: Pour, gap: Gap) -> Notice {
+  order = pour.order
+  if gap.after == pour.delivered_before { return :start_delayed(AboutOrder { order }) }
   :gap_threatened(ThreatenedGap { order, after_m3: gap.after, from: gap.from, until: gap.until })
 }
 
