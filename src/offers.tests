@@ -1,0 +1,47 @@
+// Whether a spare load is offered to a pour under way, when it would arrive after the site is dry.
+import ./desk { Desk }
+
+// It's minute 32, and T3 is at the plant. B is 10 minutes from there, and will have emptied T1
+// at 55. Load 2 is waiting at A, and is good until 95.
+fn with_load_at_a(minutes_to_b: Int, b_m3: Int = 16) -> Desk {
+  var desk = Desk(3)
+  _ = desk.order_now("B", b_m3, drive: 10, m3_per_hour: 12)
+  desk.load_at([(5, 1)])
+  expect desk.order_now("A", 8, drive: 20, more: ",\"nearby\":\{\"B\":{minutes_to_b}}")
+    == "load 2: 8.00 in T2 for A"
+  desk.load_at([(10, 2)])
+  _ = (desk.until(15), desk.at_site("unloading", 1, "B"))
+  _ = (desk.until(30), desk.at_site("arrived", 2, "A"), desk.until(32))
+  desk
+}
+
+const t3 = `"truck":"T3"`
+
+test "a site isn't offered a late load if a fresh one would be on time" {
+  var desk = with_load_at_a(minutes_to_b: 30)
+  _ = desk.until(33)
+  expect desk.of_order("stopped", "A") == ""
+  expect desk.until(35) == "35: load 3: 8.00 in T3 for B"
+}
+
+test "a load that would be on time is offered" {
+  var desk = with_load_at_a(minutes_to_b: 15)
+  _ = desk.until(33)
+  expect desk.of_order("stopped", "A") == "offer 2 to B by 48"
+}
+
+test "a late load that shortens a gap is offered, until a truck turns up" {
+  var desk = with_load_at_a(minutes_to_b: 30)
+  _ = (desk.tell("off", t3), desk.until(33))
+  expect desk.of_order("stopped", "A") == "offer 2 to B by 63"
+  expect desk.ready("T3") == "withdraw 2 from B"
+}
+
+test "an offer can't be accepted once it would leave a gap" {
+  var desk = with_load_at_a(minutes_to_b: 22)
+  _ = desk.until(33)
+  expect desk.of_order("stopped", "A") == "offer 2 to B by 55"
+  desk.skip_to(34)
+  expect desk.at_site("accept", 2, "B")
+    == "refused: the load can't be sent there any more; withdraw 2 from B"
+}
