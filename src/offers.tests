@@ -1,5 +1,7 @@
 // Whether a spare load is offered to a pour under way, when it would arrive after the site is dry.
+import random
 import ./desk { Desk }
+import ./town { Job, Town }
 
 // It's minute 32, and T3 is at the plant. B is 10 minutes from there, and will have emptied T1
 // at 55. Load 2 is waiting at A, and is good until 95.
@@ -44,4 +46,46 @@ test "an offer can't be accepted once it would leave a gap" {
   desk.skip_to(34)
   expect desk.at_site("accept", 2, "B")
     == "refused: the load can't be sent there any more; withdraw 2 from B"
+}
+
+// T3 could be there by 55, when B is dry. Without it, T1 would be back there at 80.
+test "a load that fills an order is offered just if it's no later than the plant would be" {
+  (has_t3, fresh_arrives) = each((true, 55), (false, 80))
+  arrives = each(50..85)
+  var desk = with_load_at_a(minutes_to_b: arrives - 33)
+  if not has_t3 { _ = desk.tell("off", t3) }
+  _ = desk.until(33)
+  expect desk.of_order("stopped", "A")
+    == if arrives <= fresh_arrives { "offer 2 to B by {arrives}" } else { "" }
+}
+
+// The first site stops for the rest of the day, with its one load in a truck. By then the second is
+// under way, and has anything from one load to many still to come.
+test "when all else goes to plan, accepting an offer never leaves a site dry for longer" (
+  seed: u64,
+) {
+  var rng = random.new(seed)
+  stopping = Job {
+    m3: 2 + rng.below(7),
+    drive: 5 + rng.below(30),
+    start: 0,
+    stop: (10 + rng.below(40), 700),
+  }
+
+  running = Job {
+    m3: 12 + rng.below([8, 8, 50][rng.below(3)]),
+    drive: 3 + rng.below(15),
+    placed: 5,
+    start: 5,
+    m3_per_hour: [12, 20, 30][rng.below(3)],
+  }
+
+  trucks = 2 + rng.below(7)
+  dry_minutes = [true, false].map(takes_offers => {
+    var town = Town([stopping, Job { ..running, takes_offers }], trucks)
+    town.work()
+    town.jobs[1].dry_minutes
+  })
+
+  expect dry_minutes[0] <= dry_minutes[1]
 }

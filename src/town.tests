@@ -31,6 +31,7 @@ pub data Job {
   stop: (Int, Int) = (-1, -1),
   reports_stop: Bool = true,
   jam: (Int, Int) = (-1, 0),
+  takes_offers: Bool = true,
   delivered: Int = 0,
   dry_minutes: Int = 0,  // after its first load and before its last
   first_arrival: Int? = none,
@@ -226,7 +227,7 @@ fn Town.follow(edit self, notice: Notice) {
     :send(send) => @set_out(send)
     :offer(offer) => if not @has_mishap() {
       @report(
-        if @has_mishap() { "decline" } else { "accept" },
+        if @has_mishap() or not @jobs[number(offer.order)].takes_offers { "decline" } else { "accept" },
         "'load':{offer.load},'order':'{offer.order}'",
       )
     }
