@@ -4,7 +4,6 @@
 - **How close to its age limit may an early load get?** Here, its turn at the site has to come 5 minutes before the limit, or a slip of seconds would spoil it. So a mix that keeps less than about 20 minutes beyond loading and the drive leaves little room to load early, and a pour can then miss its 15 minutes.
 - **What of a shortage that takes more than four hours to show?** Loading early can hide a bay that's needed 102% of the time for that long, and a pour would then run dry. So here a new pour also waits if within a day it would run a pour dry, or take another's margin. Nothing looks further than a day.
 - **Should the worker start if the clock has been set back?** It does, and the loads then look younger, so one can be sent too old. It could refuse to start instead, but a clock that had been far ahead would then keep it down.
-- **May an offer leave a gap?** Here a site is offered a load that would arrive after it's dry, and can see that from `arrives`. If it accepts, and that fills its order, it waits even though the plant could have been on time.
 - **Does a held-up report undo a `dump`?** Here it doesn't. A load that was poured in time, but is only reported after its `dump`, has `after_dump` whatever its `at` says.
 - **How late may a `load` be repeated after a crash?** Here, until its age limit, even if it could no longer reach its site and will be dumped. Leaving it out would keep the bay idle until that limit.
 
@@ -44,6 +43,7 @@
 - A site has stalled when it leaves a truck standing, or overruns with one, by 15 minutes or a load's time, whichever is longer. It's treated as stopped until it reports `unloading`, `unloaded` or `resumed`.
 - When a site stops, trucks on the road drive on unless another site takes them, and one that's still at the plant waits there.
 - A load is offered to one site at a time, for 3 minutes: pours under way first, and of those the one that will run dry soonest. A site that declines or doesn't answer isn't offered that load again.
+- A pour under way isn't offered a load that would leave it dry for longer, by a second or more. An open offer that comes to that is withdrawn, and can't be accepted. That goes by all the gaps that are forecast for the rest of its order, up to a day ahead, with the trucks in sight shared among the pours under way. The wait for a first load isn't a gap.
 - Sites with no `nearby` time are joined by way of the plant. A truck on the road is taken to turn back or to drive on, whichever is quicker. Turning back doesn't get it out of a delay that it has reported.
 - A load is dumped before its limit if its driver would arrive too late, or if its own site can't have it and no other could.
 - A load that's to be dumped counts against its order until it's reported `dumped` or `unloaded`, and a truck can't report `ready` or `off` until then.

@@ -89,7 +89,7 @@ The numbers are those of the rules in NOTES.md.
 - These are about the order of the worker's calls. What a kill, a power cut or a failing disk leaves behind is only tested, and so is that each notice becomes its line of JSON.
 
 ## What's only tested
-Besides the jobs that are named above: that a pour booked ahead starts within 15 minutes when there are trucks and bay time to spare (8), that a start doesn't take another pour's margin, learning the pace, when a site has stalled, the order of offers, when a load is dumped early, the warnings, and which instructions are repeated after a crash. Nothing proves that the worker never panics.
+Besides the jobs that are named above: that a pour booked ahead starts within 15 minutes when there are trucks and bay time to spare (8), that a start doesn't take another pour's margin, learning the pace, when a site has stalled, the order of offers, that an offer doesn't leave a site dry for longer, when a load is dumped early, the warnings, and which instructions are repeated after a crash. Nothing proves that the worker never panics.
 
 The tests include whole days in a simulated town that keeps its own books, with stops, jams, too few trucks and an overloaded bay, and days of outages and late reports that are checked from the notices alone.
 

@@ -22,14 +22,21 @@ pub data Demand {
 }
 
 // The more urgent pour goes first, and then the older order.
-fn Demand.rank(self) -> (Moment, Size) { (@due, @pour) }
+pub fn Demand.rank(self) -> (Moment, Size) { (@due, @pour) }
 
 // When its load should go into the bay. A mix that only just lasts the trip has less of a margin.
 fn Demand.target(self) -> Moment { max(@due, @earliest) }
 
+pub fn Demand.move_to(edit self, due: Moment) {
+  (@due, @earliest) = (due, @earliest + (due - @due))
+}
+
+// How long its site would be dry, if its load went into the bay at `slot`.
+pub fn Demand.lateness(self, slot: Moment) -> Duration { max(slot - margin - @due, 0s) }
+
 // What the pour will need once a truck of this size has gone into the bay at `slot`, and when that
 // truck will be back.
-fn Demand.after(self, capacity: Volume, slot: Moment, load_time: Duration) -> (Demand, Moment) {
+pub fn Demand.after(self, capacity: Volume, slot: Moment, load_time: Duration) -> (Demand, Moment) {
   claim every truck: Incoming {
     if truck.capacity == capacity {
       result.0 == Loading { demand: self, truck, slot }.rest()

@@ -37,10 +37,8 @@ pub fn Fleet.has_truck_at_plant(self) -> Bool {
   @trucks.any((_, truck) => truck.whereabouts is :at_plant(_))
 }
 
-// Returns the name and capacity of the largest truck on duty.
-pub fn Fleet.largest(self) -> (Name, Volume)? {
-  @trucks.map((name, truck) => (copy name, truck.capacity)).max_by(((_, capacity)) => capacity)
-}
+// Returns none if no truck is on duty.
+pub fn Fleet.largest_capacity(self) -> Volume? { @trucks.map((_, truck) => truck.capacity).max() }
 
 // Whether a truck is at the plant, and none there has waited longer, or as long and is larger.
 pub spec fn Fleet.is_next(self, name: Name, now: Moment) -> Bool {

@@ -15,11 +15,11 @@ fn is_spare(pour: Pour, load: Load, now: Moment) -> Bool {
       and Forecast(pour, pour.ledger.loads, now).will_pour(load.number))
 }
 
-// Whether a site would pour this load in time, without any of its own getting too old behind it.
-fn would_pour(pour: Pour, extra: Load, now: Moment) -> Bool {
-  with_extra = Forecast(pour, pour.ledger.loads + [extra], now)
+// Whether a site would pour this load in time, without any of the others getting too old behind it.
+fn would_pour(pour: Pour, others: [Load], extra: Load, now: Moment) -> Bool {
+  with_extra = Forecast(pour, others + [extra], now)
   with_extra.will_pour(extra.number)
-    and Forecast(pour, pour.ledger.loads, now).turns.all(turn => with_extra.will_pour(turn.load))
+    and Forecast(pour, others, now).turns.all(turn => with_extra.will_pour(turn.load))
 }
 
 // Returns the trip that would take a load to another pour, if it's right to send it there now.
@@ -41,8 +41,9 @@ fn Dispatcher.redirection(self, from: Size, at: Size, to: Size, round: Round) ->
   load = giver.ledger.loads[at]
   if not is_spare(giver, load, round.now) { return none }
   moved = Load { ..load, stage: :driving(trip) }
-  if not would_pour(taker, moved, round.now) { return none }
+  if not would_pour(taker, taker.ledger.loads, moved, round.now) { return none }
   if not taker.has_begun() and not @can_start_with(to, moved, round) { return none }
+  if taker.has_begun() and @is_worse_off_with(to, moved, round) { return none }
   trip
 }
 

@@ -48,6 +48,28 @@ test "an offer can't be accepted once it would leave a gap" {
     == "refused: the load can't be sent there any more; withdraw 2 from B"
 }
 
+// A fresh load would be poured from 55, at 5 minutes a cubic meter, and load 2 arrives at 63.
+test "a late load is offered if the order has room for a fresh one that fills the gap" {
+  (m3, said) = each((17, ""), (18, "offer 2 to B by 63"), (1_000_000, "offer 2 to B by 63"))
+  var desk = with_load_at_a(minutes_to_b: 30, b_m3: m3)
+  _ = desk.until(33)
+  expect desk.of_order("stopped", "A") == said
+}
+
+// C's second load is due at 32, and B's at 35.
+test "a late load is offered if another pour will get the truck first" {
+  (trucks, said) = each((4, "offer 3 to B by 63"), (5, ""))
+  var desk = Desk(9)
+  _ = desk.order_now("B", 16, drive: 10, m3_per_hour: 12)
+  _ = desk.order_now("C", 9, drive: 40, m3_per_hour: 15)
+  _ = desk.order_now("A", 8, drive: 10, more: `,"nearby":{"B":37}`)
+  desk.load_at([(5, 1), (10, 2), (15, 3)])
+  _ = (desk.at_site("unloading", 1, "B"), desk.until(25), desk.at_site("arrived", 3, "A"))
+  _ = desk.until(26)
+  for number in trucks + 1..=9 { _ = desk.tell("off", "\"truck\":\"T{number}\"") }
+  expect desk.of_order("stopped", "A") == said
+}
+
 // T3 could be there by 55, when B is dry. Without it, T1 would be back there at 80.
 test "a load that fills an order is offered just if it's no later than the plant would be" {
   (has_t3, fresh_arrives) = each((true, 55), (false, 80))

@@ -238,16 +238,23 @@ fn Dispatcher.runs_dry(self, pour: Pour, round: Round) -> Moment {
   claim every gap in expected.gaps {
     if gap.until is some(until)
         and round.now + round.lead_time(pour) < until
-        and @can_take_fresh_load(pour, round) {
+        and @can_take_fresh_load(pour, pour.ledger.loads, round.now, round) {
       result <= gap.from
     }
   }
 
-  Forecast { gaps, dry_at, .. } = Forecast(pour, pour.ledger.loads, round.now)
-  soonest = round.now + round.load_time + 1m * pour.ledger.site.drive
+  @runs_dry_with(pour, pour.ledger.loads, round.now, round)
+}
+
+// The same, if the site had these loads and the next couldn't go into the bay before `slot`.
+fn Dispatcher.runs_dry_with(self, pour: Pour, loads: [Load], slot: Moment, round: Round) -> Moment {
+  Forecast { gaps, dry_at, .. } = Forecast(pour, loads, round.now)
+  soonest = slot + round.load_time + 1m * pour.ledger.site.drive
   var needed = dry_at
   for gap in gaps {
-    if gap.until is some(until) and soonest < until and @can_take_fresh_load(pour, round) {
+    if gap.until is some(until)
+        and soonest < until
+        and @can_take_fresh_load(pour, loads, slot, round) {
       needed = min(needed, gap.from)
     }
   }
@@ -255,23 +262,39 @@ fn Dispatcher.runs_dry(self, pour: Pour, round: Round) -> Moment {
   needed
 }
 
-// Whether a site would pour a load that went into the bay now, whichever truck it was in, without
-// any that's on its way getting too old behind it.
-fn Dispatcher.can_take_fresh_load(self, pour: Pour, round: Round) -> Bool {
-  (truck, capacity) = @fleet.largest() else return false
-  wanted = pour.ledger.ordered - Forecast(pour, pour.ledger.loads, round.now).poured
+// Whether a site would pour a load that went into the bay at `slot`, whichever truck it was in,
+// without any of these getting too old behind it.
+fn Dispatcher.can_take_fresh_load(
+  self,
+  pour: Pour,
+  loads: [Load],
+  slot: Moment,
+  round: Round,
+) -> Bool {
+  capacity = @fleet.largest_capacity() else return false
+  wanted = pour.ledger.ordered - Forecast(pour, loads, round.now).poured
   volume = Volume.of(min(capacity, wanted)) else return false
-  fresh = Load {
-    number: @loads_made + 1,
-    truck,
+  would_pour(pour, loads, @fresh_load(pour, loads, volume, slot, round), round.now)
+}
+
+// An imagined load, to put in a forecast beside these. Its number is one that none of them has.
+fn Dispatcher.fresh_load(
+  self,
+  pour: Pour,
+  loads: [Load],
+  volume: Volume,
+  made: Moment,
+  round: Round,
+) -> Load {
+  Load {
+    number: @loads_made + loads.size + 1,
+    truck: "any",
     mix: pour.ledger.mix,
     volume,
-    made: round.now,
-    use_by: round.now + 1m * @age_limit(pour),
-    stage: :loading(round.now + round.load_time),
+    made,
+    use_by: made + 1m * @age_limit(pour),
+    stage: :loading(made + round.load_time),
   }
-
-  would_pour(pour, fresh, round.now)
 }
 
 // The pours that need another load, and when.

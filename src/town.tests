@@ -227,7 +227,11 @@ fn Town.follow(edit self, notice: Notice) {
     :send(send) => @set_out(send)
     :offer(offer) => if not @has_mishap() {
       @report(
-        if @has_mishap() or not @jobs[number(offer.order)].takes_offers { "decline" } else { "accept" },
+        if @has_mishap() or not @jobs[number(offer.order)].takes_offers {
+          "decline"
+        } else {
+          "accept"
+        },
         "'load':{offer.load},'order':'{offer.order}'",
       )
     }

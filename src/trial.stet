@@ -10,7 +10,7 @@ const lookahead = 4h
 
 // Loading early can hide a slight overload for longer than that. So the trial goes on, to see that
 // no pour would run dry, or lose its margin to a new one.
-const horizon = 24h
+pub const horizon = 24h
 
 // How much sooner than it has to a run of loads begins. One that began at the last moment would
 // fall behind with the first report that took a second.
@@ -53,7 +53,7 @@ fn next_in(line: [Entry], load_time: Duration) -> Size {
   0
 }
 
-fn goes_before(truck: Incoming, other: Incoming) -> Bool { truck.rank() < other.rank() }
+pub fn goes_before(truck: Incoming, other: Incoming) -> Bool { truck.rank() < other.rank() }
 
 spec fn is_waiting(demand: Demand, line: [Entry]) -> Bool {
   any entry in line { entry.demand == demand }
