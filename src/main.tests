@@ -405,3 +405,53 @@ test "a silent bay is logged once, even across a restart, and stays taken" with 
     expect log().count("bay_overdue") == 1 and log().count(`{"type":"load"`) == 1
   })
 }
+
+const resumed = `{"type":"resumed","order":"A"}` + "\n"
+
+// Load 1 has waited at the plant for an hour, and then these reports are heard.
+fn hold_load_for_an_hour(reports: Str) {
+  _ = run_command("day", input: """
+    \{"type":"mix","mix":"C30","age_limit_minutes":90}
+    \{"type":"ready","truck":"T1","m3":8}
+    \{"type":"order","order":"A","site":"A","mix":"C30","m3":8,"m3_per_hour":24,"drive_minutes":20}
+    """)
+  wait(4m)
+  _ = run_command("day", input: `{"type":"stopped","order":"A"}`)
+  wait(1m)
+  _ = run_command("day", input: loaded)
+  wait(55m)
+  _ = run_command("day", input: reports)
+}
+
+test "the worker won't start on a clock that's been set back, unless it's told to" with scenarios {
+  with_machine(() => {
+    hold_load_for_an_hour(`{"type":"ready","truck":"T2","m3":8}`)
+    move_clock(-40m)
+    before = (read_file_bytes("day/state"), log())
+    refusal = run_command("day", input: resumed)
+    expect (refusal.exit_code, refusal.stdout) == (1, "")
+    expect refusal.stderr.contains("T09:20:0") and refusal.stderr.contains("T10:00:0")
+    expect (read_file_bytes("day/state"), log()) == before
+
+    trusting = run_command("day --trust-clock", input: resumed)
+    expect (trusting.exit_code, kinds(trusting.stdout)) == (0, "dump heard start_delayed")
+    expect trusting.stdout.contains(`"load":1,"truck":"T1","reason":"too_old"`)
+    expect run_command("day") == CommandResult {}
+  })
+}
+
+test "a clock that's been set back doesn't matter when the trucks are empty" with scenarios {
+  with_machine(() => {
+    hold_load_for_an_hour(`{"type":"dumped","load":1}`)
+    move_clock(-40m)
+    expect run_command("day") == CommandResult {}
+  })
+}
+
+test "trusting a clock that's past the last notice changes nothing" with scenarios {
+  with_machine(() => {
+    hold_load_for_an_hour("")
+    move_clock(each(0s, -40m))
+    expect kinds(run_command("day --trust-clock", input: resumed).stdout).starts_with("heard send")
+  })
+}
