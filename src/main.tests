@@ -455,3 +455,87 @@ test "trusting a clock that's past the last notice changes nothing" with scenari
     expect kinds(run_command("day --trust-clock", input: resumed).stdout).starts_with("heard send")
   })
 }
+
+// These take the only truck's load through every stage. On a sound clock it's sent twice, and
+// offered twice, the second time as what B has left of it.
+const life_of_a_load: List<Text> = [
+  opening + `{"type":"off","truck":"T2"}`,
+  `{"type":"stopped","order":"A"}`,
+  loaded,
+  resumed,
+  `{"type":"arrived","load":1,"order":"A"}`,
+  `{"type":"order","order":"B","site":"dam","mix":"C30","m3":8,"m3_per_hour":32,"drive_minutes":9}`,
+  `{"type":"stopped","order":"A"}`,
+  `{"type":"accept","load":1,"order":"B"}`,
+  `{"type":"unloading","load":1,"order":"B"}`,
+  `{"type":"unloaded","load":1,"order":"B","left_m3":3}`,
+  resumed + `{"type":"stopped","order":"B"}`,
+  `{"type":"closed","order":"A"}` + "\n" + `{"type":"closed","order":"B"}`,
+]
+
+// The worker saves and logs its notices, and dies before it has printed them.
+fn run_unheard(command: Str, reports: Str) {
+  worker = start_command(command)
+  worker.close_output()
+  worker.type_text("{reports}\n")
+  worker.close_input()
+  _ = worker.wait_for_exit(5s)
+}
+
+fn has_direction(output: Str) -> Bool {
+  kinds(output).words().any(kind => kind is "load" | "send" | "offer")
+}
+
+test "wherever a load is when the clock is set back, it's never sent or offered" with scenarios {
+  done = each(1..=life_of_a_load.size)
+  (has_crashes, has_log) = (each(false, true), each(true, false))
+  with_machine(() => {
+    for index, reports in life_of_a_load[..done] {
+      wait(1m)
+      if has_crashes and index == done - 1 {
+        run_unheard("day", reports)
+      } else {
+        expect not run_command("day", input: reports).stdout.contains("refused")
+      }
+    }
+
+    logged = log()
+    if not has_log { remove_file("day/log.jsonl") }
+    move_clock(-30s)
+    before = (read_file_bytes("day/state"), read_file("day/log.jsonl"))
+    expect run_command("day").exit_code == 1
+    expect (read_file_bytes("day/state"), read_file("day/log.jsonl")) == before
+
+    if has_crashes { run_unheard("day --trust-clock", "") }
+    var printed = run_command("day --trust-clock").stdout
+    is_unloading = life_of_a_load[done - 1].contains("unloading")
+    expect kinds(logged + printed).contains("dump") != is_unloading
+
+    for reports in life_of_a_load[done..] {
+      printed += run_command("day --trust-clock", input: reports).stdout
+      wait(1m)
+    }
+
+    expect not has_direction(printed)
+    if is_unloading { expect printed.contains(`"after_dump":false`) }
+    if has_log {
+      expect_numbered_log()
+      expect log().starts_with(logged) and kinds(log()).count("dump") == 1
+    }
+  })
+}
+
+test "whatever fails as the clock is trusted, a send isn't repeated, and the dump isn't lost"
+    with scenarios {
+  with_machine(() => {
+    _ = run_command("day", input: life_of_a_load[0])
+    run_unheard("day", loaded)
+    move_clock(-1h)
+    printed = simulate(() => run_command("day --trust-clock")).stdout
+      + run_command("day").stdout
+      + run_command("day --trust-clock").stdout
+    expect not has_direction(printed) and kinds(printed).contains("dump")
+    expect_numbered_log()
+    expect kinds(log()).count("send") == 1 and kinds(log()).count("dump") == 1
+  })
+}
