@@ -3,7 +3,6 @@
 ## Open questions
 - **How close to its age limit may an early load get?** Here, its turn at the site has to come 5 minutes before the limit, or a slip of seconds would spoil it. So a mix that keeps less than about 20 minutes beyond loading and the drive leaves little room to load early, and a pour can then miss its 15 minutes.
 - **What of a shortage that takes more than four hours to show?** Loading early can hide a bay that's needed 102% of the time for that long, and a pour would then run dry. So here a new pour also waits if within a day it would run a pour dry, or take another's margin. Nothing looks further than a day.
-- **Should the worker start if the clock has been set back?** It does, and the loads then look younger, so one can be sent too old. It could refuse to start instead, but a clock that had been far ahead would then keep it down.
 - **Does a held-up report undo a `dump`?** Here it doesn't. A load that was poured in time, but is only reported after its `dump`, has `after_dump` whatever its `at` says.
 - **How late may a `load` be repeated after a crash?** Here, until its age limit, even if it could no longer reach its site and will be dumped. Leaving it out would keep the bay idle until that limit.
 
@@ -19,6 +18,7 @@
 9. When all goes to plan, starting a pour never runs another dry.
 10. Loading early never makes a load too old to pour.
 11. Only concrete that was sent is counted as delivered.
+12. Once a start finds the clock set back, no load made before it is sent or offered on that clock.
 
 ## Other rules
 - A load has to arrive by its age limit, and also has to begin unloading by then. One that has begun may finish, unless its site stops.
@@ -57,4 +57,5 @@
 - The worker won't start on a state file whose checksum is wrong. A file from before checksums is read, and gets one at the next save. Earlier builds can't read it after that.
 - Nor will it start on a state that's older than the log. To carry on from a backup, move the log away. Loads made since the backup are then forgotten, and their numbers and those of the notices are used again.
 - The worker follows the clock forward, but while it runs, setting the clock back has no effect.
+- When `--trust-clock` is needed to start, no `load`, `send` or `offer` from before a crash is printed again. A load that's being unloaded may finish, but anything that's left of it gets a `dump`. Orders keep their start times, so one that was placed for "now" on a fast clock waits for that time, unless it has had a delivery.
 - A volume is at most 1,000,000 m3, and a number of minutes at most 1,440.

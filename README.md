@@ -4,9 +4,9 @@ A worker for a concrete plant. It loads mixer trucks at the pace that each site 
 
 Build it with `stet release -o out/dispatch`, and run it as
 
-    dispatch FOLDER [--load-time 5m]
+    dispatch FOLDER [--load-time 5m] [--trust-clock]
 
-It reads reports on standard input and prints notices on standard output, one JSON object a line, and watches the clock meanwhile. It runs until the input ends or a signal stops it. It exits with 1 if its state is damaged or older than its log, or it can't save or print, and with 2 for a wrong option. FOLDER holds its state and `log.jsonl`, which has every notice, and the next run carries on from there:
+It reads reports on standard input and prints notices on standard output, one JSON object a line, and watches the clock meanwhile. It runs until the input ends or a signal stops it. It exits with 1 if its state is damaged or older than its log, the clock has been set back, or it can't save or print, and with 2 for a wrong option. FOLDER holds its state and `log.jsonl`, which has every notice, and the next run carries on from there:
 
     out/dispatch /tmp/day <<'END'
     {"type":"mix","mix":"C30","age_limit_minutes":90}
@@ -16,6 +16,8 @@ It reads reports on standard input and prints notices on standard output, one JS
     echo '{"type":"loaded","load":1}' | out/dispatch /tmp/day
 
 The first run loads T1, and warns that one truck will leave a gap. The second sends it to the bridge.
+
+While any truck has a load, the worker won't start on a clock that's earlier than its last notice, since the loads would look younger than they are. It gives both times, and changes nothing. Put the clock right, or if it's right now and was ahead before, start with `--trust-clock`. Ages are then unknown, so each load that hasn't begun unloading gets a `dump` as `too_old` before any report is heard, and no earlier load is sent or offered again. The option does nothing at any other start. A clock that's slow, but past the last notice, isn't noticed, even if it was refused a little earlier.
 
 ## Reports
 Volumes are in cubic meters, with up to two decimals, minutes are whole, and times are RFC 3339. Fields in brackets are optional.
@@ -57,11 +59,12 @@ To fit a new pour in between the others, the worker may load trucks some minutes
 ## What's proved
 The numbers are those of the rules in NOTES.md.
 
-**Age (1, 10).**
+**Age (1, 10, 12).**
 - No `send` has an arrival after the load's age limit, and redirecting a load doesn't extend that limit. The arrival is the drive from where the truck is taken to be: at the plant, at a site, or on a road that it first has to get to one end of. Turning back doesn't get it out of a delay. The worker only knows what it's told of roads and delays, and ages go by its clock.
 - An `unloading` is only heard if it was by the age limit. A delivery after the limit has `after_dump`, unless the load began in time and its site was still working. A site that goes back to work can't finish a load that got too old while it stood.
 - After every round, each load that's too old to pour has been marked for dumping. That its driver gets the `dump` notice is only tested.
 - A load is only made if it will be within its age limit when its site is forecast to be ready for it, and if loading and the drive leave 5 minutes of that limit.
+- Once a clock that was set back has been trusted, no earlier load gets a new `send`, and each that isn't being unloaded is marked for dumping. Noticing the clock is only tested, and so is that such a load isn't offered, and has no `send` repeated after a crash.
 
 **Volume and mix (2, 4, 6, 11).**
 - An order's deliveries and the loads on its way never add up to more than was ordered, and those loads are all of its mix.

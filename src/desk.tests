@@ -50,6 +50,10 @@ fn brief(notice: Notice, shows_warnings: Bool) -> Text? {
 fn Desk.round(edit self, lines: [List<u8>]) -> Text {
   var round = Round { now: minute(@now), load_time: 5m }
   @dispatcher.run(lines, edit round)
+  @said_in(round)
+}
+
+fn Desk.said_in(self, round: Round) -> Text {
   round.notices.filter_map(notice => brief(notice, @shows_warnings)).join("; ")
 }
 
@@ -133,3 +137,11 @@ pub fn Desk.load_at(edit self, times: [(Int, Int)]) {
 
 // Moves the clock, without giving the dispatcher a chance to act.
 pub fn Desk.skip_to(edit self, time: Int) { @now = time }
+
+// Sets the clock back, as a start with --trust-clock does.
+pub fn Desk.trust_clock(edit self, time: Int) -> Text {
+  @now = time
+  var round = Round { now: minute(time), load_time: 5m }
+  @dispatcher.trust_clock(edit round)
+  @said_in(round)
+}

@@ -94,6 +94,28 @@ pub fn Dispatcher.run(edit self, lines: [List<u8>], edit round: Round) {
   @plan(edit round)
 }
 
+// Returns when the newest load in a truck was made, or none if the trucks are all empty.
+pub fn Dispatcher.last_made(self) -> Moment? {
+  @pours.flat_map(pour => pour.ledger.loads.map(load => load.made)).max()
+}
+
+// Carries on by a clock that has been set back.
+pub fn Dispatcher.trust_clock(edit self, edit round: Round) {
+  claim @carried_over(round) == (old self).carried_over(old round)
+
+  // No load can be given a Direction again, and only one that has begun unloading may be poured.
+  claim every pour in @pours {
+    every load in pour.ledger.loads {
+      not load.is_age_known and (load.stage.is_condemned() or load.stage is :unloading(_))
+    }
+  }
+
+  for edit pour in @pours {
+    pour.set_clock_back(round.now)
+    condemn_if_old(edit pour, edit round)
+  }
+}
+
 // Returns the position of a load's pour, and the load's position in it.
 fn Dispatcher.find_load(self, number: Int) -> (Size, Size)? {
   claim if result is some((index, at)) {

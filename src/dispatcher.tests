@@ -638,3 +638,26 @@ test "a load that was to be dumped at the plant can't be reported as delivered" 
   expect desk.of_load("dumped", 1) == "A wasted 8.00"
   expect desk.ready("T1") == "load 2: 8.00 in T1 for A"
 }
+
+test "a pour under way doesn't wait for a trusted clock to catch up" {
+  var desk = with_two_loads_sent(trucks: 2, m3: 24)
+  _ = (desk.until(30), desk.at_site("unloaded", 1, "A"))
+  expect desk.trust_clock(-1000) == "dump 2: too_old"
+  expect desk.ready("T1") == "load 3: 8.00 in T1 for A"
+}
+
+test "a load that has begun on another clock may finish, but what's left of it is dumped" {
+  var desk = with_load_at_a()
+  _ = desk.at_site("unloading", 1, "A")
+  expect desk.trust_clock(-60) == ""
+  expect desk.at_site("unloaded", 1, "A", `,"left_m3":3,"at":"2027-01-07T07:00:00Z"`)
+    == "A got 5.00 at 48.00/h; dump 1: too_old"
+}
+
+test "a load that was in the bay when the clock was trusted is overdue by that clock" {
+  var desk = Desk(2)
+  _ = desk.order("A", 16, start: 0)
+  desk.shows_warnings = true
+  expect desk.trust_clock(-1000) == "dump 1: too_old"
+  expect desk.until(-900) == "-989: load 1 overdue in T1"
+}

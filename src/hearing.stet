@@ -154,6 +154,7 @@ fn Dispatcher.arrive(edit self, arrival: AtSite, now: Moment) {
 
 spec fn may_begin(load: Load, stated: Moment?, now: Moment) -> Bool {
   load.stage is :driving(_) | :waiting(_)
+    and load.is_age_known
     and (stated else load.made) >= load.made
     and min(stated else now, now) <= load.use_by
 }
@@ -180,7 +181,9 @@ fn Dispatcher.begin_unloading(edit self, start: AtSite, edit round: Round) {
 
   // Reports are heard before ages are looked at, so the driver may not have been told yet.
   time = time_of(start.at, pour.ledger.loads[at], round.now)
-  if time > pour.ledger.loads[at].use_by { fail Refusal { reason: "the load has to be dumped" } }
+  if pour.must_dump(pour.ledger.loads[at], time) {
+    fail Refusal { reason: "the load has to be dumped" }
+  }
 
   condemn_interrupted_loads(edit pour, time, edit round)
   pour.begin_unloading(at, time, round.now)

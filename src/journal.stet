@@ -15,14 +15,21 @@ data Line { text: Text, lapses: Moment? }
 // `log_size` is where these lines begin in the log.
 data Unsent { log_size: Size, lines: List<Line> }
 
-data Saved { dispatcher: Dispatcher = Dispatcher(), lines_said: Int = 0, unsent: Unsent? = none }
+// `last_said` is the time of the last notice, which earlier builds didn't save.
+data Saved {
+  dispatcher: Dispatcher = Dispatcher(),
+  lines_said: Int = 0,
+  unsent: Unsent? = none,
+  last_said: Moment? = none,
+}
+
 Saved is Bytes { is_saved = true }
 
 pub type Journal { state_file: Path, log_file: Path, saved: Saved, _lock: io.Lock }
   claim @saved.dispatcher.is_sound()
 
 // Takes the folder for this worker alone, and says again what the last one may not have.
-pub fn Journal.open(folder: Path, now: Moment) -> Journal {
+pub fn Journal.open(folder: Path, round: Round, trusts_clock: Bool) -> Journal {
   io.make_folders(folder)
   lock = io.lock("{folder}/", 0s) catch io.Error { reason: :busy, .. } {
     fail error.other("another worker is using the folder")
@@ -31,8 +38,40 @@ pub fn Journal.open(folder: Path, now: Moment) -> Journal {
   state_file: Path = "{folder}/state"
   log_file: Path = "{folder}/log.jsonl"
   var journal = Journal { state_file, log_file, saved: load(state_file, log_file), _lock: lock }
-  journal.recover(now)
+  if journal.saved.earliest_start() is some(last) and round.now < last {
+    if not trusts_clock {
+      fail error.other(
+        "the clock says {round.now}, but the last notice was at {last} (see --trust-clock)"
+      )
+    }
+
+    journal.trust_clock(round)
+  }
+
+  journal.recover(round.now)
   journal
+}
+
+// Returns the time of the last notice, if any truck has a load. In an earlier build's folder with
+// no log, the last that's known of is a `load`.
+fn Saved.earliest_start(self) -> Moment? {
+  last_made = try @dispatcher.last_made()
+  @last_said else last_made
+}
+
+// The dumps join any lines that are still to be printed, and the instructions among those lapse.
+// One save then covers it all, so no crash can leave a `send` to be repeated for a load that was
+// dumped.
+fn Journal.trust_clock(edit self, take round: Round) {
+  var unsent = @saved.unsent.take()
+    else Unsent { log_size: io.open_appender(@log_file).size, lines: [] }
+  for edit line in unsent.lines {
+    if line.lapses is not none { line.lapses = round.now - 1ms }
+  }
+
+  @saved.dispatcher.trust_clock(edit round)
+  unsent.lines.append(@saved.stamp(round))
+  @saved.unsent = unsent
 }
 
 // Starting afresh beside an old log, or from a state that's older than it, would forget the loads
@@ -46,24 +85,35 @@ fn load(state_file: Path, log_file: Path) -> Saved {
     return Saved {}
   }
 
-  saved = decode(file) else fail error.other("the saved state is damaged")
-  if last_logged(log_file) is some(seq) and seq > saved.lines_said {
+  var saved = decode(file) else fail error.other("the saved state is damaged")
+  logged = last_logged(log_file)
+  if logged is some(last) and last.seq > saved.lines_said {
     fail error.other("the saved state is older than the log")
+  }
+
+  if saved.last_said is none {
+    last = if saved.unsent?.lines.last() is some(line) {
+      notices.stamp_of(line.text)
+    } else {
+      logged
+    }
+
+    saved.last_said = last?.at
   }
 
   saved
 }
 
-// Returns the number of the log's last whole line. A log can be very long, so it's read from the
+// Returns the stamp of the log's last whole line. A log can be very long, so it's read from the
 // end.
-fn last_logged(log_file: Path) -> Int? {
+fn last_logged(log_file: Path) -> notices.Stamp? {
   log = io.open(log_file) catch io.Error { reason: :missing, .. } { return none }
   size = log.size()
   var length = min(size, 4096)
   loop {
     end = log.read_exact(size - length, length) else fail log.error(:changed)
-    seq = end.split('\n').filter_map(notices.seq_of).last()
-    if seq is not none or length == size { return seq }
+    stamp = end.split('\n').filter_map(notices.stamp_of).last()
+    if stamp is not none or length == size { return stamp }
     length = min(size, 2 * length)
   }
 }
@@ -104,14 +154,21 @@ pub fn Journal.run(edit self, reports: [List<u8>], take round: Round) {
   @saved.dispatcher.run(reports, edit round)
   if round.notices.is_empty() { return }
 
-  var lines = List<Line>()
-  for notice in round.notices {
-    @saved.lines_said += 1
-    lines.push(Line { text: notice.line(@saved.lines_said, round.now), lapses: notice.lapses() })
-  }
-
+  lines = @saved.stamp(round)
   log = io.open_appender(@log_file)
   @send(Unsent { log_size: log.size, lines }, log, text_of(lines))
+}
+
+// Gives a round's notices their numbers and their time.
+fn Saved.stamp(edit self, round: Round) -> List<Line> {
+  var lines = List<Line>()
+  for notice in round.notices {
+    @lines_said += 1
+    @last_said = round.now
+    lines.push(Line { text: notice.line(@lines_said, round.now), lapses: notice.lapses() })
+  }
+
+  lines
 }
 
 fn Journal.recover(edit self, now: Moment) {

@@ -30,7 +30,8 @@ pub fn Stage.is_at_plant(self) -> Bool {
   self is :loading(_) | :held | :condemned_in_bay | :condemned_at_plant
 }
 
-// `made` is when the bay was told to load it, and `use_by` is when it reaches its age limit.
+// `made` is when the bay was told to load it, and `use_by` is when it reaches its age limit. Its
+// age isn't known if the clock has been set back since.
 pub data Load {
   number: Int,
   truck: Name,
@@ -39,6 +40,7 @@ pub data Load {
   made: Moment,
   use_by: Moment,
   stage: Stage,
+  is_age_known: Bool = true,
 }
 
 // Whether it has left the plant, and may still be poured.
@@ -52,7 +54,7 @@ pub type Direction {
   pub readonly trip: Trip,
   pub readonly lapses: Moment,
 }
-  claim @trip.arrives <= @load.use_by
+  claim @load.is_age_known and @trip.arrives <= @load.use_by
 
 // A truck that's on the road drives on until it's told, and may have to come all that way back.
 fn lapses(load: Load, trip: Trip, now: Moment) -> Moment {
@@ -162,6 +164,7 @@ pub fn Ledger.start_load(
 
 // When one of these loads would get to a site if it were sent now, or none if it can't move.
 pub spec fn Ledger.arrival(self, load: Load, to: Site, now: Moment) -> Moment? {
+  if not load.is_age_known { return none }
   match load.stage {
     :held => now + 1m * to.drive
     :waiting(_) => now + 1m * roads.minutes_between(:site(@site), to)
@@ -171,11 +174,11 @@ pub spec fn Ledger.arrival(self, load: Load, to: Site, now: Moment) -> Moment? {
 }
 
 // Returns the trip that would take one of these loads to a site, if it set out now. Returns none
-// if the load can't move, or would arrive after its age limit.
+// if the load can't move, or might arrive after its age limit.
 pub fn Ledger.trip_to(self, at: Size, to: Site, now: Moment) -> Trip? {
   require at < @loads.size
   claim if result is some(trip) { now <= trip.arrives <= @loads[at].use_by }
-  claim if @loads[at].stage is :held {
+  claim if @loads[at].stage is :held and @loads[at].is_age_known {
     result?.arrives
       == if now + 1m * to.drive <= @loads[at].use_by { now + 1m * to.drive } else { none }
   }
@@ -188,6 +191,7 @@ pub fn Ledger.trip_to(self, at: Size, to: Site, now: Moment) -> Trip? {
       none
     }
 
+  if not @loads[at].is_age_known { return none }
   trip = match @loads[at].stage {
     :held => Trip(:plant, now, to)
     :driving(current) => current.diverted(@site, to, now)
@@ -202,7 +206,8 @@ pub fn Ledger.trip_to(self, at: Size, to: Site, now: Moment) -> Trip? {
 // Sends a load that's held at the plant to this order's site, if it can get there in time.
 pub fn Ledger.send(edit self, at: Size, now: Moment) -> Direction? {
   require at < @loads.size and @loads[at].stage is :held
-  claim (result is not none) == (now + 1m * @site.drive <= (old @loads)[at].use_by)
+  claim (result is not none)
+    == (@loads[at].is_age_known and now + 1m * @site.drive <= (old @loads)[at].use_by)
   claim if result is some(direction) {
     direction.load == @loads[at]
       and direction.trip.arrives == now + 1m * @site.drive
@@ -287,6 +292,16 @@ pub fn Ledger.condemn(edit self, at: Size) {
     :loading(_) | :condemned_in_bay => :condemned_in_bay
     :held | :condemned_at_plant => :condemned_at_plant
     :driving(_) | :waiting(_) | :unloading(_) | :condemned => :condemned
+  }
+}
+
+// Records that the clock has been set back. All that's known of a load is that it was made by now.
+pub fn Ledger.forget_ages(edit self, now: Moment) {
+  claim every load in @loads { not load.is_age_known }
+  claim @carries_same(old self) and @on_the_way() == (old self).on_the_way()
+
+  for edit load in @loads {
+    (load.is_age_known, load.made) = (false, min(load.made, now))
   }
 }
 

@@ -1,4 +1,4 @@
-// dispatch FOLDER [--load-time DURATION]
+// dispatch FOLDER [--load-time DURATION] [--trust-clock]
 //
 // Reads reports on standard input, and prints instructions on standard output, until the input ends
 // or a signal arrives.
@@ -13,12 +13,13 @@ import ./worker
 data Options {
   folder: cli.File,          // where to keep the state and the log
   load_time: LoadTime = 5m,  // how long the bay takes to load a truck
+  trust_clock: Bool,         // start on a clock that was set back, dumping loads that haven't begun
 }
 
 Options is cli.Cli { folder as "FOLDER", load_time as "--load-time DURATION" }
 
 fn serve(options: Options) -> u8 {
-  worker.run(options.folder.path(), options.load_time) catch e {
+  worker.run(options.folder.path(), options.load_time, options.trust_clock) catch e {
     return io.report(1, "dispatch: {e}")
   }
 

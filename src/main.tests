@@ -1,10 +1,12 @@
 // These tests run the real main on a simulated machine, whose clock starts just after 09:00.
 import codec
 import json
+import time
 import server/scenarios {
   CommandResult, move_clock, power_loss, read_file, read_file_bytes, remove_file, run_command,
   start_command, wait, write_file,
 }
+import ./notices
 
 fn with_machine(scene: fn()) { scenarios.run(main, autostart: false, scene) }
 
@@ -86,6 +88,16 @@ test "setting the clock back doesn't hold up the next load" with scenarios {
 
 fn log() -> Text { read_file("day/log.jsonl") else "" }
 
+// A simulation may leave the clock set back. If the worker says so, it's put right.
+fn run_after_faults(input: Str) -> CommandResult {
+  result = run_command("day", input: input)
+  [now, last] =
+    result.stderr.words().filter_map(word => time.parse(word.trim_suffix(","))) else return result
+  expect now < last and (result.exit_code, result.stdout) == (1, "")
+  move_clock(last - now)
+  run_command("day", input: input)
+}
+
 test "a second run carries on from the first, and the log has all that both printed"
     with scenarios {
   with_machine(() => {
@@ -101,7 +113,7 @@ test "whatever fails, all that was printed is logged once, and no load is made t
     with scenarios {
   with_machine(() => {
     first = simulate(() => run_command("day", input: opening))
-    second = run_command("day", input: opening)
+    second = run_after_faults(opening)
     expect second.exit_code == 0
 
     expect_numbered_log()
@@ -335,7 +347,7 @@ test "what a second run logs for the first isn't lost in a power cut" with scena
     _ = worker.wait_for_exit(5s)
     power_loss()
 
-    expect run_command("day", input: loaded).exit_code == 0
+    expect run_after_faults(loaded).exit_code == 0
     expect_numbered_log()
     expect log().count(`{"type":"send"`) == 1
   })
@@ -360,9 +372,7 @@ test "whatever fails during a delivery, no answer is forgotten and it's counted 
         output = simulate(() => run_command("day", input: report)).stdout
       }
 
-      if not output.contains(`{"type":"heard"`) {
-        output += run_command("day", input: report).stdout
-      }
+      if not output.contains(`{"type":"heard"`) { output += run_after_faults(report).stdout }
 
       printed += output
       power_loss()
@@ -537,5 +547,53 @@ test "whatever fails as the clock is trusted, a send isn't repeated, and the dum
     expect not has_direction(printed) and kinds(printed).contains("dump")
     expect_numbered_log()
     expect kinds(log()).count("send") == 1 and kinds(log()).count("dump") == 1
+  })
+}
+
+// The last build without --trust-clock saved this, with `last_old_line`. A had been completed and
+// load 2 made for B, both 4 seconds before. Load 2 was condemned at the plant.
+const state_before_trust =
+  "6469737061746368598731d3832309b149176ee00f864f0ab24d32ab0fd829e2a5e66243433330185aa208b9"
+    + "22a7271a4ebb63a4cd8fcef0f2a5f9820e539aaf196009601e68ed1828816406e04141c05a401e68ed182881"
+    + "6406864120df4eee8cfcbadfd953e400192003434333306083df30f955d9f94141600a19200340820e539aaf"
+    + "19600960e0e04142c02bbb1e68ed1828816406864120df4eee8cfcbadfd953e40019200343433330a1077712"
+    + "6f478a485e4d766bee8ce9dfc0405b1920034254311e6863f66982640602434333301e68ed182881640683df"
+    + "30f955d9f94142600a00406081717e624254318291a528a6192003c0b1d30260"
+
+const last_old_line = `{"type":"dump","seq":15,"at":"2027-01-07T21:02:30.553Z","load":2,"truck":"T1","reason":"unwanted"}`
+
+// Puts that folder in place, and sets the clock to this long after its last notice.
+fn use_old_folder(time_since: Duration) {
+  now = notices.stamp_of(run_command("day", input: "?").stdout)?.at else panic("it's a notice")
+  last = notices.stamp_of(last_old_line)?.at else panic("it's a notice")
+  move_clock(last - now + time_since)
+  write_file("day/state", codec.from_hex(state_before_trust) else panic("it's hex"))
+  write_file("day/log.jsonl", last_old_line + "\n")
+}
+
+test "an old folder's last notice is found in its log, or else taken to be its last load"
+    with scenarios {
+  (has_log, time_since, exit_code) =
+    each((true, -1s, 1), (true, 0s, 0), (false, -5s, 1), (false, -1s, 0))
+  with_machine(() => {
+    use_old_folder(time_since)
+    if not has_log { remove_file("day/log.jsonl") }
+    expect run_command("day").exit_code == exit_code
+  })
+}
+
+test "an old folder can't tell that a condemned load was never sent" with scenarios {
+  with_machine(() => {
+    use_old_folder(1m)
+    result = run_command("day", input: `{"type":"unloaded","load":2,"order":"B"}`)
+    expect kinds(result.stdout) == "heard delivered completed"
+  })
+}
+
+test "an old folder can tell a late top-up from an early one" with scenarios {
+  (time_since, said) = each((29m, "heard gap_threatened"), (31m, "heard start_delayed"))
+  with_machine(() => {
+    use_old_folder(time_since)
+    expect kinds(run_command("day", input: `{"type":"amend","order":"A","m3":9}`).stdout) == said
   })
 }

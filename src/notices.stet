@@ -126,10 +126,10 @@ pub fn Notice.line(self, seq: Int, at: Moment) -> Text {
   json.encode(Stamped { seq, at, notice: Flat(self) }) + "\n"
 }
 
-data Numbered is Json { seq: Int }
+pub data Stamp is Json { seq: Int, at: Moment }
 
-// Returns the number of the notice on a line, or none if the line isn't whole.
-pub fn seq_of(line: [u8]) -> Int? { json.try_decode<Numbered>(try line.utf8())?.seq }
+// Returns the number and time of the notice on a line, or none if the line isn't whole.
+pub fn stamp_of(line: [u8]) -> Stamp? { json.try_decode<Stamp>(try line.utf8()) }
 
 test "a notice is one line, whatever is in it" {
   expect Notice.refused(Refused { line: "a\nb", reason: "no" }).line(7, Moment.epoch())

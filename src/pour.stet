@@ -61,9 +61,14 @@ pub fn Pour.started_again(self, now: Moment) -> Pour {
   }
 }
 
-// A load that began unloading in time may finish, as long as the site keeps pouring.
+// A load that began unloading in time may finish, as long as the site keeps pouring. One whose age
+// isn't known may not begin.
 pub spec fn Pour.is_good(self, load: Load, time: Moment) -> Bool {
-  time <= load.use_by or (load.stage is :unloading(_) and @status is :active)
+  if load.stage is :unloading(_) {
+    time <= load.use_by or @status is :active
+  } else {
+    time <= load.use_by and load.is_age_known
+  }
 }
 
 // Whether every load is still good, or its driver has been told to dump it.
@@ -77,7 +82,7 @@ pub fn Pour.must_dump(self, load: Load, now: Moment) -> Bool {
   match load.stage {
     :condemned | :condemned_in_bay | :condemned_at_plant => false
     :unloading(_) => now > load.use_by and @status is not :active
-    :loading(_) | :held | :driving(_) | :waiting(_) => now > load.use_by
+    :loading(_) | :held | :driving(_) | :waiting(_) => now > load.use_by or not load.is_age_known
   }
 }
 
@@ -110,6 +115,13 @@ pub fn Pour.resume(edit self, now: Moment) {
   @resumed_at = now
   @warned_after.clear()
   @free_since = max(@free_since, now)
+}
+
+// Records that the clock has been set back. A site that has finished a load did so by now, and
+// mustn't wait for the clock to catch up before it gets the next.
+pub fn Pour.set_clock_back(edit self, now: Moment) {
+  @ledger.forget_ages(now)
+  if @has_had_delivery() { @free_since = min(@free_since, now) }
 }
 
 // Whether the site has worked without a stop, so that the time since then shows its pace.

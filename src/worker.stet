@@ -47,9 +47,10 @@ fn listen() -> io.Error? {
   failure
 }
 
-fn dispatch(folder: Path, load_time: LoadTime) {
+fn dispatch(folder: Path, load_time: LoadTime, trusts_clock: Bool) {
   var clock = SteadyClock()
-  var journal = tasks.uncanceled(forever, () => Journal.open(folder, clock.now()))
+  start = Round { now: clock.now(), load_time }
+  var journal = tasks.uncanceled(forever, () => Journal.open(folder, start, trusts_clock))
   loop {
     lines = match take tasks.limit_waits(tick, () => queue.pop_many(inbox, backlog)) {
       :ok(lines) => lines
@@ -64,7 +65,7 @@ fn dispatch(folder: Path, load_time: LoadTime) {
 }
 
 // Works until the input ends, or the task is canceled.
-pub fn run(folder: Path, load_time: LoadTime) {
+pub fn run(folder: Path, load_time: LoadTime, trusts_clock: Bool) {
   // Nothing is printed, saved or logged in any way but the one that the journal's claims cover.
   claim never uses Stdout except [Journal.send]
   claim never uses files except [
@@ -76,7 +77,7 @@ pub fn run(folder: Path, load_time: LoadTime) {
   ]
 
   with Inbox = Queue<List<u8>>.new(backlog) {
-    (_, failure) = tasks.all(() => dispatch(folder, load_time), listen)
+    (_, failure) = tasks.all(() => dispatch(folder, load_time, trusts_clock), listen)
     if failure is some(e) { fail e }
   }
 }
