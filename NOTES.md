@@ -1,10 +1,7 @@
 # Notes
 
 ## Open questions
-- **How close to its age limit may an early load get?** Here, its turn at the site has to come 5 minutes before the limit, or a slip of seconds would spoil it. So a mix that keeps less than about 20 minutes beyond loading and the drive leaves little room to load early, and a pour can then miss its 15 minutes.
-- **What of a shortage that takes more than four hours to show?** Loading early can hide a bay that's needed 102% of the time for that long, and a pour would then run dry. So here a new pour also waits if within a day it would run a pour dry, or take another's margin. Nothing looks further than a day.
-- **Does a held-up report undo a `dump`?** Here it doesn't. A load that was poured in time, but is only reported after its `dump`, has `after_dump` whatever its `at` says.
-- **How late may a `load` be repeated after a crash?** Here, until its age limit, even if it could no longer reach its site and will be dumped. Leaving it out would keep the bay idle until that limit.
+- **Should `--trust-clock` dump a load whose site stops in the middle of it?** Here it doesn't, since the load has begun. It's dumped if its site is stopped once the new clock passes its `use_by`, so a site that resumes before then may finish concrete that's too old.
 
 ## Rules that always hold
 1. No load is sent to a site that it would reach after its age limit.
@@ -31,7 +28,9 @@
 - A load is timed to arrive 5 minutes before it's needed. Among pours under way, the one that's due first gets the truck, and the truck that has waited longest goes first.
 - If a late truck leaves a gap, fresh loads are sent to fill it, as long as they'd get there sooner, the order has room, and no load on the way would get too old behind them.
 - A new pour waits only for a real shortage: until the trucks and the bay could feed it, and all those under way, for the next four hours. A small order can then start ahead of a large one that has waited longer.
+- Loading early can hide a slight overload for longer than that. So a new pour also waits if within a day it would run a pour dry, or take another's margin. Nothing looks further than a day.
 - Two loads that want the bay at the same moment aren't a shortage. To make room, any load may go in early, by at most one load time for each pour that's sharing the bay, and a new pour's loads may use up their margin. A pour that was already under way keeps its own.
+- An early load's turn at the site has to come 5 minutes before its age limit. So a mix that keeps less than about 20 minutes beyond loading and the drive leaves little room to load early, and a pour can then miss its 15 minutes.
 - Room is made for a new pour from an hour before its first load is due, and for at most the 32 that are due first. If there's enough for all but one has to start late, it's the one that was ordered later. In a real shortage, the one that's due first goes first.
 - `start_delayed` is logged for any first load that can't arrive by its start, even within the 15 minutes. An order for now that's loaded at once only gets it if that load is then held up by over 5 minutes.
 - A new pour also waits for trucks that it would need and that are still out. If even the whole fleet couldn't keep up with it, it starts once no other pour needs trucks.
@@ -39,7 +38,7 @@
 - A returning truck that's over 30 minutes late isn't counted on until it reports.
 - An order is refused unless loading and the drive leave at least 5 minutes of its mix's age limit. One that comes to lack them, as after a cut to the limit, has no more loads made for it. It still gets those that were made, and offers.
 - An order can't be amended below what's delivered and on the way. Close it instead.
-- A held-up report doesn't undo what its site has since been heard to do.
+- A held-up report doesn't undo what its site has since been heard to do. Nor does it undo a `dump`: a load that was poured in time, but is only reported after its `dump`, has `after_dump` whatever its `at` says.
 - A site has stalled when it leaves a truck standing, or overruns with one, by 15 minutes or a load's time, whichever is longer. It's treated as stopped until it reports `unloading`, `unloaded` or `resumed`.
 - When a site stops, trucks on the road drive on unless another site takes them, and one that's still at the plant waits there.
 - A load is offered to one site at a time, for 3 minutes: pours under way first, and of those the one that will run dry soonest. A site that declines or doesn't answer isn't offered that load again.
@@ -52,7 +51,7 @@
 - A gap is logged once, even if its times change.
 - A completed order is forgotten after a day. Until then it can be topped up, unless it was closed, and its name can't be used again.
 - A top-up within 30 minutes of when the order's last load was unloaded is under way at once. A later one is a new pour, ordered at that moment to start now, and its wait is logged as `start_delayed`. It keeps its totals and its pace, and a site that has stopped still has to resume.
-- After a crash, an instruction that's too late to follow is logged but isn't printed again. A truck on the road is taken to have driven on meanwhile, and to have to come back.
+- After a crash, an instruction that's too late to follow is logged but isn't printed again. A truck on the road is taken to have driven on meanwhile, and to have to come back. A `load` is repeated until its age limit, even if it could no longer reach its site and will be dumped.
 - The log may be moved away at any time. If that's just after a crash, the new log may begin with the last round of the old one.
 - The worker won't start on a state file whose checksum is wrong. A file from before checksums is read, and gets one at the next save. Earlier builds can't read it after that.
 - Nor will it start on a state that's older than the log. To carry on from a backup, move the log away. Loads made since the backup are then forgotten, and their numbers and those of the notices are used again.
