@@ -53,7 +53,7 @@
 - A top-up within 30 minutes of when the order's last load was unloaded is under way at once. A later one is a new pour, ordered at that moment to start now, and its wait is logged as `start_delayed`. It keeps its totals and its pace, and a site that has stopped still has to resume.
 - After a crash, an instruction that's too late to follow is logged but isn't printed again. A truck on the road is taken to have driven on meanwhile, and to have to come back. A `load` is repeated until its age limit, even if it could no longer reach its site and will be dumped.
 - The log may be moved away at any time. If that's just after a crash, the new log may begin with the last round of the old one.
-- The worker won't start on a state file whose checksum is wrong. A file from before checksums is read, and gets one at the next save. Earlier builds can't read it after that.
+- The worker won't start on a state file whose checksum is wrong. A file from before checksums is read, and gets one at the next save. Earlier builds can't read a state that this one has saved.
 - Nor will it start on a state that's older than the log. To carry on from a backup, move the log away. Loads made since the backup are then forgotten, and their numbers and those of the notices are used again.
 - The worker follows the clock forward, but while it runs, setting the clock back has no effect.
 - When `--trust-clock` is needed to start, no `load`, `send` or `offer` from before a crash is printed again. A load that's being unloaded may finish, but anything that's left of it gets a `dump`. Orders keep their start times, so one that was placed for "now" on a fast clock waits for that time, unless it has had a delivery.

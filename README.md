@@ -69,7 +69,7 @@ The numbers are those of the rules in NOTES.md.
 **Volume and mix (2, 4, 6, 11).**
 - An order's deliveries and the loads on its way never add up to more than was ordered, and those loads are all of its mix.
 - A delivery is counted for the order that reported it, and is what a load with that number had, less what's left. That no two loads share a number is only tested.
-- A load that's still at the plant is never counted as delivered, even once it has been condemned. That each load which leaves has a `send` notice is only tested.
+- A load that's still at the plant is never counted as delivered, even once it has been condemned, unless an earlier build condemned it. That each load which leaves has a `send` notice is only tested.
 - In every round, the concrete in the trucks changes by just what the `load`, `delivered` and `waste` notices say.
 
 **Who gets the next truck (3, 9).**

@@ -63,6 +63,14 @@ fn Saved.earliest_start(self) -> Moment? {
 // One save then covers it all, so no crash can leave a `send` to be repeated for a load that was
 // dumped.
 fn Journal.trust_clock(edit self, take round: Round) {
+  claim if succeeds and (old @saved).unsent is some(was) {
+    @saved.unsent is some(kept) and kept.log_size == was.log_size and every k, line in was.lines {
+      kept.lines.get(k) is some(same)
+        and same.text == line.text
+        and same.lapses == line.lapses.map(_ => round.now - 1ms)
+    }
+  }
+
   var unsent = @saved.unsent.take()
     else Unsent { log_size: io.open_appender(@log_file).size, lines: [] }
   for edit line in unsent.lines {
