@@ -1,10 +1,11 @@
 # Notes
 
 ## Open questions
-- **Should `--trust-clock` dump a load whose site stops in the middle of it?** Here it doesn't, since the load has begun. It's dumped if its site is stopped once the new clock passes its `use_by`, so a site that resumes before then may finish concrete that's too old.
+- **Should a cut to the limit undo what a single trip taught?** Here it doesn't: a first trip is judged once, when it's heard. If it raised the drive time, a later cut or a longer `--load-time` can put the order out of reach, though the office's figure would fit. The office gets `out_of_reach`, and can answer with `drive`.
+- **Should closing an order dump its half-poured load of unknown age?** Here it doesn't, since only a stop and a stall were named. It's dumped once the trusted clock passes its `use_by`.
 
 ## Rules that always hold
-1. No load is sent to a site that it would reach after its age limit.
+1. No load is sent or offered to a site that it would reach after its age limit, by the drive times of that moment.
 2. What a site has been delivered, plus what's on the way to it, is never more than it ordered.
 3. A pour under way gets the next truck before a new pour starts, if it would otherwise run dry. A late top-up is a new pour.
 4. A site only gets the mix that it ordered.
@@ -12,10 +13,11 @@
 6. No concrete goes missing: all that's loaded is in a truck, or is logged as delivered or as waste.
 7. A crash loses nothing that the worker has acknowledged, and nothing is logged twice.
 8. With trucks and bay time to spare, a pour booked ahead starts within 15 minutes of its time. That's when it was ordered an hour before its first load would go in the bay, all goes to plan, the pours together need at most 90% of the bay's time, and no load would have to get too old for it.
-9. When all goes to plan, starting a pour never runs another dry.
+9. When all goes to plan, washout included, starting a pour never runs another dry.
 10. Loading early never makes a load too old to pour.
 11. Only concrete that was sent is counted as delivered.
-12. Once a start finds the clock set back, no load made before it is sent or offered on that clock.
+12. Once a clock that was set back has been trusted, no load made before that is sent or offered.
+13. An order's drive time is never less than the office's figure, and one slow trip alone never puts an order out of reach.
 
 ## Other rules
 - A load has to arrive by its age limit, and also has to begin unloading by then. One that has begun may finish, unless its site stops.
@@ -25,6 +27,12 @@
 - A pour is under way from its first load going into the bay until it has all its concrete, except while its site is stopped.
 - A site can't take part of a redirected load.
 - A site's pace is the one in its order until a load has been timed, and then that of its last three loads. Changing trucks counts toward it. Waiting for a truck doesn't, and nor does a load that a stop interrupted, or one faster than 10 seconds a cubic meter.
+- Every forecast of a truck's return includes this run's washout, even if the truck was emptied in an earlier run. A truck that's `ready` sooner can be loaded at once.
+- A trip is timed when a load goes straight from the plant to an order's site, even if it was made for another order. It runs from the `send` to its `arrived`, by `at` if that's given, or to the driver's estimate if that gets a `dump` as `too_late`. It's rounded to the nearest minute, halves up, and counts as 1,440 at most. Nothing else is timed: not a load that was redirected after leaving the plant, a trip that rounds to less than 1, or an `arrived` that's refused.
+- An order's drive time begins as the office's figure. With one timed trip it's that trip's time, with two the shorter, and after that the middle one of the last three heard, but never less than the office's figure. A first trip that would leave the order out of reach is remembered, but doesn't change the drive time, even if the limit is later raised. Timed trips survive restarts and top-ups.
+- `drive` replaces the office's figure and the drive time, even if that puts the order out of reach. Trips sent before it no longer count, so the next is a first trip. It's refused for an unknown or closed order.
+- The drive time counts for loading, the way back, starting pours, age limits, warnings, offers and roads by way of the plant. `nearby` times stay as given.
+- When a drive time changes, a load on the road keeps its expected arrival, and an emptied truck its expected return. The change alone dumps no load as `too_late`, isn't taken for a delay, and doesn't let a truck turn back out of one.
 - A load is timed to arrive 5 minutes before it's needed. Among pours under way, the one that's due first gets the truck, and the truck that has waited longest goes first.
 - If a late truck leaves a gap, fresh loads are sent to fill it, as long as they'd get there sooner, the order has room, and no load on the way would get too old behind them.
 - A new pour waits only for a real shortage: until the trucks and the bay could feed it, and all those under way, for the next four hours. A small order can then start ahead of a large one that has waited longer.
@@ -36,7 +44,8 @@
 - A new pour also waits for trucks that it would need and that are still out. If even the whole fleet couldn't keep up with it, it starts once no other pour needs trucks.
 - A new pour leaves a truck for each load that a pour under way can't pour, though its replacement isn't made until it's dumped or redirected.
 - A returning truck that's over 30 minutes late isn't counted on until it reports.
-- An order is refused unless loading and the drive leave at least 5 minutes of its mix's age limit. One that comes to lack them, as after a cut to the limit, has no more loads made for it. It still gets those that were made, and offers.
+- An order is out of reach when loading and its drive time leave less than 5 minutes of its mix's age limit. A new one is then refused. One that comes to be out of reach has no more loads made for it. It still gets those that were made, and offers.
+- `out_of_reach` is logged for such an order unless it's completed or closed, whatever the cause. It's logged once, across restarts and top-ups, and again only after the order has been back in reach. Reports that come together are all heard before reach is looked at.
 - An order can't be amended below what's delivered and on the way. Close it instead.
 - A held-up report doesn't undo what its site has since been heard to do. Nor does it undo a `dump`: a load that was poured in time, but is only reported after its `dump`, has `after_dump` whatever its `at` says.
 - A site has stalled when it leaves a truck standing, or overruns with one, by 15 minutes or a load's time, whichever is longer. It's treated as stopped until it reports `unloading`, `unloaded` or `resumed`.
@@ -56,5 +65,5 @@
 - The worker won't start on a state file whose checksum is wrong. A file from before checksums is read, and gets one at the next save. Earlier builds can't read a state that this one has saved.
 - Nor will it start on a state that's older than the log. To carry on from a backup, move the log away. Loads made since the backup are then forgotten, and their numbers and those of the notices are used again.
 - The worker follows the clock forward, but while it runs, setting the clock back has no effect.
-- When `--trust-clock` is needed to start, no `load`, `send` or `offer` from before a crash is printed again. A load that's being unloaded may finish, but anything that's left of it gets a `dump`. Orders keep their start times, so one that was placed for "now" on a fast clock waits for that time, unless it has had a delivery.
+- When `--trust-clock` is needed to start, no `load`, `send` or `offer` from before a crash is printed again. A load that's being unloaded may finish, but gets a `dump` as `too_old` as soon as its site is stopped or stalled, even if it was so at the start. So does anything that's left of it. Orders keep their start times, so one that was placed for "now" on a fast clock waits for that time, unless it has had a delivery.
 - A volume is at most 1,000,000 m3, and a number of minutes at most 1,440.
