@@ -110,6 +110,13 @@ pub fn Dispatcher.trust_clock(edit self, edit round: Round) {
     }
   }
 
+  // Not even that one, if its site is standing.
+  claim every pour in @pours {
+    if pour.status is :stopped | :stalled {
+      every load in pour.ledger.loads { load.stage.is_condemned() }
+    }
+  }
+
   for edit pour in @pours {
     pour.set_clock_back(round.now)
     condemn_if_old(edit pour, edit round)

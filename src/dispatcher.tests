@@ -654,6 +654,39 @@ test "a load that has begun on another clock may finish, but what's left of it i
     == "A got 5.00 at 48.00/h; dump 1: too_old"
 }
 
+// It's minute 15, and A has begun to unload its only load, which should take until 35.
+fn with_load_begun() -> Desk {
+  var desk = Desk(10)
+  _ = desk.order_now("A", 8, drive: 10)
+  desk.load_at([(5, 1)])
+  _ = (desk.until(15), desk.at_site("unloading", 1, "A"))
+  desk
+}
+
+test "a half-poured load of unknown age is dumped when its site stops" {
+  (report, said) = each(("stopped", "dump 1: too_old"), ("closed", ""))
+  var desk = with_load_begun()
+  expect desk.trust_clock(10) == "" and desk.until(12) == ""
+  expect desk.of_order(report, "A") == said
+}
+
+test "a half-poured load of unknown age is dumped when its site stalls" {
+  var desk = with_load_begun()
+  expect desk.trust_clock(10) == ""
+  expect desk.until(60) == "56: A stalled; dump 1: too_old"
+}
+
+test "a half-poured load is dumped as the clock is trusted, if its site is already standing" {
+  var desk = with_load_begun()
+  if each(true, false) {
+    expect desk.of_order("stopped", "A") == ""
+  } else {
+    expect desk.until(60) == "56: A stalled"
+  }
+
+  expect desk.trust_clock(10) == "dump 1: too_old"
+}
+
 test "a load that was in the bay when the clock was trusted is overdue by that clock" {
   var desk = Desk(2)
   _ = desk.order("A", 16, start: 0)

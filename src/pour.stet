@@ -62,10 +62,10 @@ pub fn Pour.started_again(self, now: Moment) -> Pour {
 }
 
 // A load that began unloading in time may finish, as long as the site keeps pouring. One whose age
-// isn't known may not begin.
+// isn't known may not begin, or go on after a stop.
 pub spec fn Pour.is_good(self, load: Load, time: Moment) -> Bool {
   if load.stage is :unloading(_) {
-    time <= load.use_by or @status is :active
+    @status is :active or (time <= load.use_by and (load.is_age_known or @status is :closed))
   } else {
     time <= load.use_by and load.is_age_known
   }
@@ -81,7 +81,11 @@ pub fn Pour.must_dump(self, load: Load, now: Moment) -> Bool {
 
   match load.stage {
     :condemned | :condemned_in_bay | :condemned_at_plant => false
-    :unloading(_) => now > load.use_by and @status is not :active
+    :unloading(_) => match @status {
+      :active => false
+      :stalled | :stopped => now > load.use_by or not load.is_age_known
+      :closed => now > load.use_by
+    }
     :loading(_) | :held | :driving(_) | :waiting(_) => now > load.use_by or not load.is_age_known
   }
 }
