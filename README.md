@@ -4,7 +4,9 @@ A worker for a concrete plant. It loads mixer trucks at the pace that each site 
 
 Build it with `stet release -o out/dispatch`, and run it as
 
-    dispatch FOLDER [--load-time 5m] [--trust-clock]
+    dispatch FOLDER [--load-time 5m] [--washout 0s] [--trust-clock]
+
+`--load-time` is how long the bay takes to load a truck, and `--washout` how long an emptied truck stays at a site. Each is at most 24h.
 
 It reads reports on standard input and prints notices on standard output, one JSON object a line, and watches the clock meanwhile. It runs until the input ends or a signal stops it. It exits with 1 if its state is damaged or older than its log, the clock has been set back, or it can't save or print, and with 2 for a wrong option. FOLDER holds its state and `log.jsonl`, which has every notice, and the next run carries on from there:
 

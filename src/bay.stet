@@ -10,7 +10,7 @@ pub const margin = 5m
 // A pour that needs another load, which has to go into the bay by `due` to arrive with its margin.
 // One that went in before `earliest` would be too old by its turn at the site.
 //
-// `room` is what it still needs, and `journey` is the drive there and back.
+// `room` is what it still needs, and `journey` is the drive there and back, with the washout.
 pub data Demand {
   pour: Size,
   is_under_way: Bool,

@@ -1,5 +1,5 @@
 // Lets a test talk to a Dispatcher, and read what it says in a short form.
-import ./dispatcher { Dispatcher, Round }
+import ./dispatcher { Dispatcher, Round, Washout }
 import ./notices { Notice }
 import ./samples { minute }
 
@@ -7,6 +7,7 @@ pub type Desk {
   dispatcher: Dispatcher = Dispatcher(),
   now: Int = 0,
   pub shows_warnings: Bool = false,
+  pub washout: Washout = 0s,
 }
 
 // It's minute 0, the bay takes 5 minutes, C30 and C40 are good for 90, and trucks T1, T2 and so on
@@ -48,7 +49,7 @@ fn brief(notice: Notice, shows_warnings: Bool) -> Text? {
 }
 
 fn Desk.round(edit self, lines: [List<u8>]) -> Text {
-  var round = Round { now: minute(@now), load_time: 5m }
+  var round = Round { now: minute(@now), load_time: 5m, washout: @washout }
   @dispatcher.run(lines, edit round)
   @said_in(round)
 }

@@ -24,6 +24,9 @@ pub type LoadTime = Duration where 1s <= it <= 24h
 // How much longer than that the bay may take, before anything is amiss.
 const bay_allowance = 5m
 
+// How long an emptied truck stays at a site.
+pub type Washout = Duration where 0s <= it <= 24h
+
 pub type Dispatcher {
   age_limits: Map<Name, Minutes> = Map(),
   fleet: Fleet = Fleet(),
@@ -73,7 +76,12 @@ pub fn Dispatcher.is_consistent(self) -> Bool {
 }
 
 // What a round of work goes by, and what it has to say.
-pub data Round { now: Moment, load_time: LoadTime, notices: List<Notice> = [] }
+pub data Round {
+  now: Moment,
+  load_time: LoadTime,
+  washout: Washout = 0s,
+  notices: List<Notice> = [],
+}
 
 fn Round.say(edit self, take notice: Notice) { @notices.push(notice) }
 

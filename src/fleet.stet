@@ -10,7 +10,8 @@ pub data Incoming { back: Moment, capacity: Volume }
 // Trucks are loaded in the order that they came, and the larger first if they came together.
 pub fn Incoming.rank(self) -> (Moment, Int) { (@back, -@capacity.units) }
 
-// An empty truck that's `away` has no known time of return.
+// An empty truck that's `away` has no known time of return. `expected` leaves out the washout,
+// which each run is given afresh.
 type Whereabouts = at_plant(since: Moment) | away | returning(expected: Moment)
 
 data Truck { capacity: Volume, whereabouts: Whereabouts }
@@ -98,24 +99,24 @@ pub spec fn Fleet.waiting_count(self) -> Int {
 pub spec fn Fleet.capacity(self, name: Name) -> Volume? { @trucks.get(name)?.capacity }
 
 // Whether an empty truck is of this size, and isn't expected any later than this.
-spec fn Truck.is_back_by(self, incoming: Incoming, now: Moment) -> Bool {
+spec fn Truck.is_back_by(self, incoming: Incoming, now: Moment, washout: Duration) -> Bool {
   @capacity == incoming.capacity and match @whereabouts {
     :at_plant(_) => true
-    :returning(expected) => incoming.back >= expected and now <= expected + 30m
+    :returning(expected) => incoming.back >= expected + washout and now <= expected + washout + 30m
     :away => false
   }
 }
 
-pub spec fn Fleet.has_empty(self, incoming: Incoming, now: Moment) -> Bool {
-  any entry in @trucks.entry_list() { entry.value.is_back_by(incoming, now) }
+pub spec fn Fleet.has_empty(self, incoming: Incoming, now: Moment, washout: Duration) -> Bool {
+  any entry in @trucks.entry_list() { entry.value.is_back_by(incoming, now, washout) }
 }
 
 // When each empty truck came to the plant, or will. One that's overdue is taken to be as late
 // again, and in the end isn't counted on at all. None is here until it has reported.
-pub fn Fleet.empty_trucks(self, now: Moment) -> List<Incoming> {
+pub fn Fleet.empty_trucks(self, now: Moment, washout: Duration) -> List<Incoming> {
   claim result.size <= @empty_count()
   claim if has_future(now) { result.count(truck => truck.back <= now) == @waiting_count() }
-  claim every truck in result { @has_empty(truck, now) }
+  claim every truck in result { @has_empty(truck, now, washout) }
   claim if @has_truck_at_plant() {
     any truck in result { truck.back <= now }
   }
@@ -133,8 +134,8 @@ pub fn Fleet.empty_trucks(self, now: Moment) -> List<Incoming> {
   @trucks.filter_map((_, truck) => {
     back = match truck.whereabouts {
       :at_plant(since) => min(since, now)
-      :returning(expected) if now <= expected + longest_overdue =>
-        now + max((expected - now).abs(), 1ms)
+      :returning(expected) if now <= expected + washout + longest_overdue =>
+        now + max((expected + washout - now).abs(), 1ms)
       :returning(_) | :away => return none
     }
 

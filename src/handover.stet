@@ -36,7 +36,7 @@ spec fn Dispatcher.is_demand_of(
     and demand.earliest <= dry_at - @keeps_for(pour) + 5m
     and demand.room.units
       == pour.ledger.ordered.units - pour.ledger.delivered.units - pour.ledger.on_the_way()
-    and demand.journey == 2m * pour.ledger.site.drive
+    and demand.journey == 2m * pour.ledger.site.drive + round.washout
 }
 
 spec fn Dispatcher.is_running(self, pour: Pour, round: Round) -> Bool {
@@ -64,11 +64,11 @@ spec fn Dispatcher.is_due(self, pour: Pour, dry_at: Moment, round: Round) -> Boo
 }
 
 // Whether a truck can be counted on by then. One with a load is back once a site that's working has
-// emptied it, and it has made the drive.
+// emptied it, and it has washed out and made the drive.
 spec fn Dispatcher.is_expected(self, truck: Incoming, round: Round) -> Bool {
-  @fleet.has_empty(truck, round.now) or any pour in @pours {
+  @fleet.has_empty(truck, round.now, round.washout) or any pour in @pours {
     pour.status is :active and any turn in Forecast(pour, pour.ledger.loads, round.now).turns {
-      truck.back == turn.ends + 1m * pour.ledger.site.drive
+      truck.back == turn.ends + round.washout + 1m * pour.ledger.site.drive
         and truck.capacity == @fleet.capacity(turn.truck)
     }
   }

@@ -1,11 +1,11 @@
-// dispatch FOLDER [--load-time DURATION] [--trust-clock]
+// dispatch FOLDER [--load-time DURATION] [--washout DURATION] [--trust-clock]
 //
 // Reads reports on standard input, and prints instructions on standard output, until the input ends
 // or a signal arrives.
 import cli
 import io
 import sockets
-import ./dispatcher { LoadTime }
+import ./dispatcher { LoadTime, Washout }
 import ./worker
 
 // Loads mixer trucks at the pace that each site is pouring. It reads reports and prints
@@ -13,13 +13,21 @@ import ./worker
 data Options {
   folder: cli.File,          // where to keep the state and the log
   load_time: LoadTime = 5m,  // how long the bay takes to load a truck
+  washout: Washout = 0s,     // how long an emptied truck stays at a site
   trust_clock: Bool,         // start on a clock that was set back, dumping loads that haven't begun
 }
 
-Options is cli.Cli { folder as "FOLDER", load_time as "--load-time DURATION" }
+Options is cli.Cli {
+  folder as "FOLDER", load_time as "--load-time DURATION", washout as "--washout DURATION"
+}
 
 fn serve(options: Options) -> u8 {
-  worker.run(options.folder.path(), options.load_time, options.trust_clock) catch e {
+  worker.run(
+    options.folder.path(),
+    options.load_time,
+    options.washout,
+    options.trust_clock,
+  ) catch e {
     return io.report(1, "dispatch: {e}")
   }
 

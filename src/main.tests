@@ -74,6 +74,27 @@ test "a load time that's out of range is refused" with scenarios {
   with_machine(() => { expect run_command("day --load-time 0s").exit_code == 2 })
 }
 
+test "a washout is from 0s to 24h" with scenarios {
+  (washout, exit_code) = each(("0s", 0), ("24h", 0), ("25h", 2), ("-1s", 2))
+  with_machine(() => {
+    expect run_command("day --washout {washout}").exit_code == exit_code
+  })
+}
+
+test "the washout that's given puts off the end of a gap" with scenarios {
+  (command, until) = each(("day", "T10:00:0"), ("day --washout 10m", "T10:10:0"))
+  with_machine(() => {
+    result = run_command(command, input: """
+      \{"type":"mix","mix":"C30","age_limit_minutes":90}
+      \{"type":"ready","truck":"T1","m3":8}
+      \{"type":"order","order":"A","site":"A","mix":"C30","m3":16,"m3_per_hour":24,"drive_minutes":10}
+      """)
+    expect kinds(result.stdout) == "heard heard heard load gap_threatened"
+    gap = json.parse(result.stdout.lines()[4])
+    expect gap.at("from").text().contains("T09:35:0") and gap.at("until").text().contains(until)
+  })
+}
+
 test "setting the clock back doesn't hold up the next load" with scenarios {
   with_machine(() => {
     worker = start_command("day")

@@ -70,11 +70,13 @@ test "a late load is offered if another pour will get the truck first" {
   expect desk.of_order("stopped", "A") == said
 }
 
-// T3 could be there by 55, when B is dry. Without it, T1 would be back there at 80.
+// T3 could be there by 55, when B is dry. Without it, T1 would be back there at 80, or as much
+// later as it washes out for.
 test "a load that fills an order is offered just if it's no later than the plant would be" {
-  (has_t3, fresh_arrives) = each((true, 55), (false, 80))
+  (has_t3, washout, fresh_arrives) = each((true, 0s, 55), (false, 0s, 80), (false, 3m, 83))
   arrives = each(50..85)
   var desk = with_load_at_a(minutes_to_b: arrives - 33)
+  desk.washout = washout
   if not has_t3 { _ = desk.tell("off", t3) }
   _ = desk.until(33)
   expect desk.of_order("stopped", "A")

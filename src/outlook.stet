@@ -17,7 +17,7 @@ fn Dispatcher.is_worse_off_with(self, index: Size, spare: Load, round: Round) ->
   without = @time_dry(own, pour.ledger.loads, demands, supply, round)
 
   turn = turns.first_where(turn => turn.load == spare.number) else panic("the site would pour it")
-  supply.trucks.push(@fleet.incoming(spare.truck, turn.ends + 1m * pour.ledger.site.drive))
+  supply.trucks.push(@truck_after(turn, pour, round))
   demands[own].room -= spare.volume
   @time_dry(own, loads, demands, supply, round) >= without + least_difference
 }

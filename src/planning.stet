@@ -332,7 +332,7 @@ fn Dispatcher.demands(self, round: Round) -> List<Demand> {
       earliest: earliest_load(turn, drive, age_limit, round.load_time),
       room: pour.ledger.room(),
       time_per_m3: pour.pace.time_for(1),
-      journey: 2m * drive,
+      journey: 2m * drive + round.washout,
     })
   }
 
@@ -377,16 +377,21 @@ fn Dispatcher.supply(self, round: Round) -> Supply {
 
   claim every truck in result.trucks { @is_expected(truck, round) }
 
-  var trucks = @fleet.empty_trucks(round.now)
+  var trucks = @fleet.empty_trucks(round.now, round.washout)
   for pour in @pours {
     if pour.status is not :active { continue }
     for turn in Forecast(pour, pour.ledger.loads, round.now).turns {
-      trucks.push(@fleet.incoming(turn.truck, turn.ends + 1m * pour.ledger.site.drive))
+      trucks.push(@truck_after(turn, pour, round))
     }
   }
 
   bay_free = max(@bay_busy_until() else round.now, round.now)
   Supply { bay_free, load_time: round.load_time, trucks: trucks.sorted_by(truck => truck.rank()) }
+}
+
+// The truck that has this turn at a site, as one that will come back to the plant.
+fn Dispatcher.truck_after(self, turn: Turn, pour: Pour, round: Round) -> Incoming {
+  @fleet.incoming(turn.truck, turn.ends + round.washout + 1m * pour.ledger.site.drive)
 }
 
 fn Dispatcher.complete_pours(edit self, edit round: Round) {

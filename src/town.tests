@@ -7,7 +7,12 @@ import ./notices { LoadTruck, Notice, Send }
 import ./samples { minute }
 
 // Every other truck holds 8 m3, and the rest `small_m3`. C30 is good for 90 minutes.
-pub data Plant { load_minutes: Int = 3, small_m3: Int = 6, c40_minutes: Int = 90 }
+pub data Plant {
+  load_minutes: Int = 3,
+  small_m3: Int = 6,
+  c40_minutes: Int = 90,
+  washout_minutes: Int = 0,
+}
 
 fn Plant.capacity(self, truck: Int) -> Int {
   if truck % 2 == 0 { 8 } else { @small_m3 }
@@ -162,7 +167,7 @@ fn Town.move_truck(edit self, index: Int) {
       @report_at_site("unloaded", truck)
       @jobs[truck.job].delivered += truck.m3
       @last_delivery = @now
-      @trucks[index] = Truck { until: @now + @jobs[truck.job].drive }
+      @trucks[index] = Truck { until: @now + @plant.washout_minutes + @jobs[truck.job].drive }
     }
     :dumping => {
       @report("dumped", "'load':{truck.load}")
@@ -214,7 +219,12 @@ fn Town.work_site(edit self, index: Int) {
 }
 
 fn Town.exchange(edit self) {
-  var round = Round { now: minute(@now), load_time: 1m * @plant.load_minutes }
+  var round = Round {
+    now: minute(@now),
+    load_time: 1m * @plant.load_minutes,
+    washout: 1m * @plant.washout_minutes,
+  }
+
   @dispatcher.run(replace(edit @reports, []), edit round)
   for notice in round.notices { @follow(notice) }
 }
