@@ -54,6 +54,7 @@ Each has a `type`, the time `at`, and a number `seq`. After a crash the last few
 | `gap_threatened` | A pour will be dry `from` a time, and `until` another if a truck is in sight. |
 | `start_delayed` | A pour's first load can't arrive by its start. |
 | `stalled` | A site seems to have stopped without saying so. |
+| `out_of_reach` | Loading and the drive time leave an `order` less than 5 minutes of its mix's limit, so no more loads are made for it. It's only logged again once the order has been back in reach. |
 | `bay_overdue` | A `load` and its `truck` have been in the bay for over 5 minutes more than the load time. It's logged once for each load, and nothing else is loaded until that's reported `loaded` or `dumped`. |
 
 To fit a new pour in between the others, the worker may load trucks some minutes early. NOTES.md has the rules, and the choices that were made where the specification is silent.

@@ -43,6 +43,7 @@ fn brief(notice: Notice, shows_warnings: Bool) -> Text? {
     :start_delayed(it) if shows_warnings => "{it.order} starts late"
     :bay_overdue(it) if shows_warnings => "load {it.load} overdue in {it.truck}"
     :gap_threatened(_) | :start_delayed(_) | :bay_overdue(_) => none
+    :out_of_reach(it) => "{it.order} out of reach"
     :stalled(it) => "{it.order} stalled"
     :completed(it) => "{it.order} completed: {it.delivered_m3}, wasted {it.wasted_m3}"
   }
@@ -112,8 +113,8 @@ pub fn Desk.order_now(
 }
 
 // From now on, C30 is good for this many minutes.
-pub fn Desk.set_age_limit(edit self, minutes: Int) {
-  _ = @tell("mix", "\"mix\":\"C30\",\"age_limit_minutes\":{minutes}")
+pub fn Desk.set_age_limit(edit self, minutes: Int) -> Text {
+  @tell("mix", "\"mix\":\"C30\",\"age_limit_minutes\":{minutes}")
 }
 
 pub fn Desk.of_load(edit self, kind: Str, load: Int, more: Str = "") -> Text {

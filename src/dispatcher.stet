@@ -81,6 +81,7 @@ pub data Round {
   load_time: LoadTime,
   washout: Washout = 0s,
   notices: List<Notice> = [],
+  has_silent_change: Bool = false,  // The state has to be saved, even if there are no notices.
 }
 
 fn Round.say(edit self, take notice: Notice) { @notices.push(notice) }

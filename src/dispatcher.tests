@@ -598,7 +598,7 @@ test "a redirected truck that's stuck isn't taken to be past the jam" {
 
 test "an order is refused unless loading and the drive leave 5 minutes of its mix's limit" {
   var desk = Desk(1)
-  desk.set_age_limit(45)
+  _ = desk.set_age_limit(45)
   expect desk.order_now("A", 8, drive: each(40, 36))
     == "refused: the mix would reach the site with less than 5 minutes of its age limit left"
   expect desk.order_now("A", 8, drive: 35) == "load 1: 8.00 in T1 for A"
@@ -608,8 +608,39 @@ test "an order gets no more loads once a cut to the limit leaves it less than 5 
   (limit, said) = each((30, "load 1: 8.00 in T1 for A"), (29, ""))
   var desk = Desk(0)
   _ = desk.order_now("A", 8, drive: 20)
-  desk.set_age_limit(limit)
+  _ = desk.set_age_limit(limit)
   expect desk.ready("T1") == said
+}
+
+test "an order that's out of reach is logged once, and again after it has been back in reach" {
+  var desk = Desk(0)
+  _ = desk.order_now("A", 8, drive: 20)
+  if each(false, true) { _ = desk.of_order("stopped", "A") }
+  for _ in 0..2 {
+    expect desk.set_age_limit(30) == ""
+    expect desk.set_age_limit(29) == "A out of reach"
+    expect desk.set_age_limit(28) == ""
+  }
+}
+
+test "a closed order isn't logged as out of reach, even with a load still at its site" {
+  var desk = with_load_at_a()
+  _ = (desk.at_site("unloading", 1, "A"), desk.of_order("closed", "A"))
+  expect desk.set_age_limit(29) == ""
+}
+
+test "a completed order is only logged as out of reach once it's topped up" {
+  var desk = with_load_at_a()
+  _ = desk.at_site("unloaded", 1, "A")
+  expect desk.set_age_limit(29) == "" and desk.until(each(30, 100)) == ""
+  expect desk.of_order("amend", "A", `,"m3":16`) == "A out of reach"
+}
+
+test "a top-up doesn't have an order logged as out of reach again" {
+  var desk = with_load_at_a()
+  expect desk.set_age_limit(29) == "A out of reach"
+  _ = (desk.at_site("unloaded", 1, "A"), desk.until(each(30, 100)))
+  expect desk.of_order("amend", "A", `,"m3":16`) == ""
 }
 
 // The limit is near the time that the trip takes, and is set before the order or after it.
@@ -617,9 +648,9 @@ test "a bay that's up to 5 minutes slow spoils no load, however far its site is"
   var rng = random.new(seed), desk = Desk(0)
   drive = 1 + rng.below(70)
   limit = drive + rng.below(15)
-  if rng.below(2) == 0 { desk.set_age_limit(limit) }
+  if rng.below(2) == 0 { _ = desk.set_age_limit(limit) }
   _ = desk.order_now("A", 8, drive)
-  desk.set_age_limit(limit)
+  _ = desk.set_age_limit(limit)
 
   is_loaded = desk.ready("T1") != ""
   if limit >= drive + 10 { expect is_loaded }
@@ -628,7 +659,7 @@ test "a bay that's up to 5 minutes slow spoils no load, however far its site is"
 
 test "a load that was to be dumped at the plant can't be reported as delivered" {
   var desk = Desk(1)
-  desk.set_age_limit(45)
+  _ = desk.set_age_limit(45)
   _ = desk.order_now("A", 8, drive: 30)
   _ = desk.until(20)
   expect desk.of_load("loaded", 1) == "dump 1: unwanted"

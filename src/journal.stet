@@ -160,7 +160,7 @@ pub fn Journal.run(edit self, reports: [List<u8>], take round: Round) {
   }
 
   @saved.dispatcher.run(reports, edit round)
-  if round.notices.is_empty() { return }
+  if round.notices.is_empty() and not round.has_silent_change { return }
 
   lines = @saved.stamp(round)
   log = io.open_appender(@log_file)

@@ -437,6 +437,23 @@ test "a silent bay is logged once, even across a restart, and stays taken" with 
   })
 }
 
+test "an order that a slower bay puts out of reach is logged once, until it has been back in reach"
+    with scenarios {
+  with_machine(() => {
+    _ = run_command("day", input: opening + `{"type":"stopped","order":"A"}`)
+    runs = [("66m", "out_of_reach"), ("66m", ""), ("65m", ""), ("66m", "out_of_reach")]
+    for (load_time, said) in runs {
+      worker = start_command("day --load-time {load_time}")
+      wait(3s)
+      worker.close_input()
+      expect worker.wait_for_exit(5s) == 0 and kinds(worker.stdout()) == said
+    }
+
+    expect log().ends_with(`"order":"A"}` + "\n")
+    expect_numbered_log()
+  })
+}
+
 const resumed = `{"type":"resumed","order":"A"}` + "\n"
 
 // Load 1 has waited at the plant for an hour, and then these reports are heard.

@@ -82,6 +82,9 @@ test "an order for next year changes nothing that's said today" (seed: u64) {
     var other = copy round
     plain.run([concat([report])], edit round)
     booked.run([concat([report])], edit other)
+
+    // A cut to its mix's limit is logged for it, as for any order.
+    other.notices.retain(notice => not (notice is :out_of_reach(it) and it.order == "Z"))
     expect lines(other) == lines(round)
     for notice in round.notices {
       if notice is :load(made) { latest_load = made.load }

@@ -18,6 +18,7 @@ pub type Notice =
   | gap_threatened(ThreatenedGap)
   | start_delayed(AboutOrder)
   | stalled(AboutOrder)
+  | out_of_reach(AboutOrder)
   | bay_overdue(BayOverdue)
   | completed(Completed)
 

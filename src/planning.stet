@@ -13,6 +13,7 @@ fn Dispatcher.plan(edit self, edit round: Round) {
 
   @notice_stalls(edit round)
   @condemn_old_loads(edit round)
+  @warn_of_reach(edit round)
   @send_held_loads(edit round)
   @assign_bay(edit round)
   @withdraw_offers(edit round)

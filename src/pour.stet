@@ -28,6 +28,8 @@ pub data Pour {
   last_unloaded: Moment? = none,
   // What the order had been delivered when a late top-up made it a new pour.
   delivered_before: CubicMeters = 0,
+  // Whether `out_of_reach` has been logged since the order was last in reach.
+  has_reach_warning: Bool = false,
 }
 
 pub fn Pour.has_had_delivery(self) -> Bool { @ledger.delivered > @delivered_before }

@@ -1,5 +1,5 @@
-// Logs each gap that threatens a pour, and each load that's overdue in the bay. Each is logged
-// once, while someone may still be able to help.
+// Logs each gap that threatens a pour, each order that's out of reach, and each load that's overdue
+// in the bay. Each is logged once, while someone may still be able to help.
 part of dispatcher
 
 fn Dispatcher.warn_of_gaps(edit self, edit round: Round) {
@@ -79,6 +79,28 @@ fn warning(pour: Pour, gap: Gap) -> Notice {
   order = pour.order
   if gap.after == pour.delivered_before { return :start_delayed(AboutOrder { order }) }
   :gap_threatened(ThreatenedGap { order, after_m3: gap.after, from: gap.from, until: gap.until })
+}
+
+fn Dispatcher.warn_of_reach(edit self, edit round: Round) {
+  claim @carried_over(round) == (old self).carried_over(old round)
+  claim @carries_same(old self)
+  claim if (old self).is_fresh(round.now) { @is_fresh(round.now) }
+
+  for index in 0..@pours.size {
+    age_limit = @age_limit(@pours[index])
+    warn_if_out_of_reach(edit @pours[index], age_limit, edit round)
+  }
+}
+
+fn warn_if_out_of_reach(edit pour: Pour, age_limit: Minutes, edit round: Round) {
+  if is_within_reach(pour.ledger.site.drive, age_limit, round.load_time) {
+    // A run with a quicker bay can bring an order back in reach, and have nothing to say.
+    if pour.has_reach_warning { round.has_silent_change = true }
+    pour.has_reach_warning = false
+  } else if not (pour.has_reach_warning or pour.is_complete() or pour.status is :closed) {
+    pour.has_reach_warning = true
+    round.say(:out_of_reach(AboutOrder { order: pour.order }))
+  }
 }
 
 fn Dispatcher.warn_of_silent_bay(edit self, edit round: Round) {
