@@ -29,6 +29,7 @@ Volumes are in cubic meters, with up to two decimals, minutes are whole, and tim
 | `mix` | `mix`, `age_limit_minutes` | Sets the age limit of a mix's future loads. |
 | `order` | `order`, `site`, `mix`, `m3`, `m3_per_hour`, `drive_minutes`, [`start`, `nearby`] | A new order, to start now by default. `nearby` has the minutes to other sites, as in `{"school":8}`. |
 | `amend` | `order`, `m3` | The order has a new total. Topping up a completed order, over 30 minutes after its last load, begins a new pour. |
+| `drive` | `order`, `drive_minutes` | The office has a new figure for the drive. |
 | `stopped`, `resumed` | `order` | The site has stopped pouring, or is ready again. |
 | `closed` | `order` | The site wants no more. |
 | `ready` | `truck`, `m3` | An empty truck of this size is at the plant. Send it after every trip. |
@@ -54,6 +55,7 @@ Each has a `type`, the time `at`, and a number `seq`. After a crash the last few
 | `gap_threatened` | A pour will be dry `from` a time, and `until` another if a truck is in sight. |
 | `start_delayed` | A pour's first load can't arrive by its start. |
 | `stalled` | A site seems to have stopped without saying so. |
+| `drive_changed` | An `order`'s drive time is now `drive_minutes`. |
 | `out_of_reach` | Loading and the drive time leave an `order` less than 5 minutes of its mix's limit, so no more loads are made for it. It's only logged again once the order has been back in reach. |
 | `bay_overdue` | A `load` and its `truck` have been in the bay for over 5 minutes more than the load time. It's logged once for each load, and nothing else is loaded until that's reported `loaded` or `dumped`. |
 

@@ -43,6 +43,7 @@ fn brief(notice: Notice, shows_warnings: Bool) -> Text? {
     :start_delayed(it) if shows_warnings => "{it.order} starts late"
     :bay_overdue(it) if shows_warnings => "load {it.load} overdue in {it.truck}"
     :gap_threatened(_) | :start_delayed(_) | :bay_overdue(_) => none
+    :drive_changed(it) => "{it.order} is {it.drive_minutes} away"
     :out_of_reach(it) => "{it.order} out of reach"
     :stalled(it) => "{it.order} stalled"
     :completed(it) => "{it.order} completed: {it.delivered_m3}, wasted {it.wasted_m3}"
@@ -123,6 +124,10 @@ pub fn Desk.of_load(edit self, kind: Str, load: Int, more: Str = "") -> Text {
 
 pub fn Desk.of_order(edit self, kind: Str, order: Str, more: Str = "") -> Text {
   @tell(kind, "\"order\":\"{order}\"{more}")
+}
+
+pub fn Desk.drive(edit self, order: Str, minutes: Int) -> Text {
+  @of_order("drive", order, ",\"drive_minutes\":{minutes}")
 }
 
 pub fn Desk.at_site(edit self, kind: Str, load: Int, order: Str, more: Str = "") -> Text {

@@ -1,6 +1,6 @@
 // All that the worker knows, and the two ways that it changes: by a report, and as time passes.
 // It uses no clock and no files, and says what it has decided by adding to a list of notices.
-part handover, hearing, offering, outlook, planning, rules, warning
+part driving, handover, hearing, offering, outlook, planning, rules, warning
 
 import bytes { Bytes }
 import json
@@ -14,7 +14,7 @@ import ./notices {
 }
 import ./pace { Pace }
 import ./pour { Pour }
-import ./reports { AboutOrder, Amendment, Answer, AtSite, Delay, Order, Report, Unloaded }
+import ./reports { AboutOrder, Amendment, Answer, AtSite, Delay, Drive, Order, Report, Unloaded }
 import ./roads { Site, Trip }
 import ./units { has_future, Minutes, Name, Volume }
 

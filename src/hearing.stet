@@ -46,6 +46,7 @@ fn Dispatcher.apply(edit self, report: Report, edit round: Round) {
     :mix(mix) => @age_limits[mix.mix] = mix.age_limit_minutes
     :order(order) => @take_order(order, round)
     :amend(amendment) => @amend(amendment, round.now)
+    :drive(drive) => @correct_drive(drive, edit round)
     :ready(ready) => {
       @check_is_empty(ready.truck)
       @fleet.check_in(ready.truck, ready.m3, round.now)
@@ -82,7 +83,13 @@ fn Dispatcher.take_order(edit self, order: Order, round: Round) {
     }
   }
 
-  site = Site { name: order.site, drive: order.drive_minutes, nearby: order.nearby }
+  site = Site {
+    name: order.site,
+    drive: order.drive_minutes,
+    nearby: order.nearby,
+    order: order.order,
+  }
+
   @pours.push(Pour {
     order: order.order,
     ledger: Ledger(site, order.mix, order.m3),

@@ -2,10 +2,10 @@
 // is in exactly one ledger, from the bay until it's poured or dumped.
 //
 // Other modules decide what to load and where to send it, but they can only act through this one,
-// which holds the rules about volume, mix and age.
+// which holds the rules about volume, mix, age and the drive time.
 import bytes { Bytes }
 import ./roads { Place, Site, Trip }
-import ./units { CubicMeters, Name, Volume }
+import ./units { CubicMeters, Minutes, Name, Volume }
 
 pub type Stage =
   | loading(ready: Moment)
@@ -125,6 +125,18 @@ pub fn Ledger.amend(edit self, ordered: Volume) -> Bool {
   if ordered < @ordered - @room() { return false }
   @ordered = ordered
   true
+}
+
+// Takes the office's word for the drive time. Loads on the road keep their expected arrivals.
+pub fn Ledger.set_office_drive(edit self, minutes: Minutes) { @site.drive = minutes }
+
+// Records a new drive time for a site that some of these loads may be coming from.
+pub fn Ledger.update_trips_from(edit self, site: Site, drive: Minutes) {
+  for edit load in @loads {
+    if load.stage is :driving(trip) and trip.from == :site(site) {
+      load.stage = :driving(Trip { ..trip, from: :site(Site { ..copy site, drive }) })
+    }
+  }
 }
 
 // Puts a truck in the bay, to be filled or to take all that's left of the order.

@@ -19,13 +19,14 @@ fn any_report(edit rng: random.Rng, latest_load: Int) -> Text {
   time = pick(edit rng, "0001-01-01 2027-01-07 2027-01-07 9999-12-31") + "T08:30:00Z"
   kind = pick(
     edit rng,
-    "mix order order amend ready ready off loaded loaded loaded arrived unloading unloaded unloaded delayed dumped stopped resumed closed accept accept decline",
+    "mix order order amend drive ready ready off loaded loaded loaded arrived unloading unloaded unloaded delayed dumped stopped resumed closed accept accept decline",
   )
   fields = match kind[..] {
     "mix" => "'mix':'C30','age_limit_minutes':{pick(edit rng, "1 45 90 1440")}"
     "order" => "{order},'site':'{name}','mix':'C30','m3':{m3},'drive_minutes':{minutes},"
       + "'m3_per_hour':{pick(edit rng, "0.01 30 30 1000000")},'start':'{time}'"
     "amend" => "{order},'m3':{m3}"
+    "drive" => "{order},'drive_minutes':{minutes}"
     "ready" => "'truck':'{name}','m3':{m3}"
     "off" => "'truck':'{name}'"
     "loaded" | "dumped" => load

@@ -2,7 +2,7 @@
 import format { Flat }
 import json { Json }
 import ./ledger { Direction, Load }
-import ./reports { AboutOrder, Report }
+import ./reports { AboutOrder, Drive, Report }
 import ./units { CubicMeters, Name, Volume }
 
 pub type Notice =
@@ -18,6 +18,7 @@ pub type Notice =
   | gap_threatened(ThreatenedGap)
   | start_delayed(AboutOrder)
   | stalled(AboutOrder)
+  | drive_changed(Drive)
   | out_of_reach(AboutOrder)
   | bay_overdue(BayOverdue)
   | completed(Completed)

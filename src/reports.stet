@@ -9,6 +9,7 @@ pub type Report =
   | mix(Mix)
   | order(Order)
   | amend(Amendment)
+  | drive(Drive)
   | ready(Ready)
   | off(AboutTruck)
   | loaded(AboutLoad)
@@ -39,6 +40,7 @@ pub data Order {
 }
 
 pub data Amendment { order: Name, m3: Volume }
+pub data Drive { order: Name, drive_minutes: Minutes }
 pub data Ready { truck: Name, m3: Volume }
 pub data AboutTruck { truck: Name }
 pub data AboutLoad { load: Int }

@@ -17,6 +17,8 @@ test "a report with a number out of range, or a field that's missing or misspell
     `{"type":"mix","mix":"C30","age_limit_minutes":0}`,
     `{"type":"unloaded","load":1,"order":"A","left_m3":-1}`,
     `{"type":"unloaded","load":1,"order":"A","left":3}`,
+    `{"type":"drive","order":"A","drive_minutes":0}`,
+    `{"type":"drive","order":"A","drive_minutes":1441}`,
     `{"type":"lunch"}`,
     `ready T1`,
   )

@@ -2,13 +2,22 @@
 // that changes course is taken to go by way of one end of the trip that it's on.
 import ./units { Minutes, Name }
 
-// `drive` is the time to or from the plant, and `nearby` has the times to other sites.
-pub data Site { name: Name, drive: Minutes, nearby: Map<Text, Minutes> = Map() }
+// `drive` is the time to or from the plant, and `nearby` has the times to other sites. Each order
+// has its own Site, and `order` tells apart those that are otherwise alike. Earlier builds didn't
+// save it.
+pub data Site {
+  name: Name,
+  drive: Minutes,
+  nearby: Map<Text, Minutes> = Map(),
+  order: Name? = none,
+}
 
 pub type Place = plant | site(Site)
 
-// `departs` is still to come if the truck first has to get to `from`.
-pub data Trip { from: Place, departs: Moment, arrives: Moment }
+// `departs` is still to come if the truck first has to get to `from`. `planned` is how long the
+// drive from there was to take, so that a new drive time neither hides a delay nor looks like one.
+// Earlier builds didn't save it.
+pub data Trip { from: Place, departs: Moment, arrives: Moment, planned: Duration? = none }
 
 // The drive to a site, in minutes, as NOTES.md gives it.
 pub spec fn minutes_between(from: Place, to: Site) -> Int {
@@ -18,10 +27,15 @@ pub spec fn minutes_between(from: Place, to: Site) -> Int {
   if stated > 0 { stated } else { site.drive + to.drive }
 }
 
+// How long this trip would take with no delay.
+spec fn Trip.length(self, destination: Site) -> Duration {
+  @planned else (1m * minutes_between(@from, destination))
+}
+
 // When a truck on this trip can be at `to`. It has to get to one end of its road first.
 pub spec fn Trip.soonest_at(self, destination: Site, to: Site, now: Moment) -> Moment {
   back_at_start = if now < @departs { @departs } else { now + (now - @departs) }
-  after_delay = @arrives - 1m * minutes_between(@from, destination)
+  after_delay = @arrives - @length(destination)
   by_turning = max(back_at_start, after_delay) + 1m * minutes_between(@from, to)
   by_going_on = @arrives + 1m * minutes_between(:site(destination), to)
   if now > @arrives { by_turning } else { min(by_turning, by_going_on) }
@@ -52,7 +66,8 @@ pub fn Trip.new(from: Place, departs: Moment, to: Site) -> Trip {
   claim result.departs == departs and result.arrives >= departs
   claim identical(result.from, from) and result.arrives == departs + 1m * minutes_between(from, to)
 
-  Trip { from, departs, arrives: departs + drive_time(from, to) }
+  planned = drive_time(from, to)
+  Trip { from, departs, arrives: departs + planned, planned }
 }
 
 // Returns the quicker way to `to` for a truck that's on this trip to `destination`: turning back,
@@ -62,8 +77,9 @@ pub fn Trip.diverted(self, destination: Site, to: Site, now: Moment) -> Trip {
   claim result.arrives == @soonest_at(destination, to, now)
 
   // A diversion is no way out of a delay: from where it takes the truck, and when, the old
-  // destination is no nearer than the driver last said.
-  claim result.departs + 1m * minutes_between(result.from, destination) >= @arrives
+  // destination is no nearer than the driver last said, by the drive that it was sent on.
+  claim result.departs >= @arrives
+    or (identical(result.from, @from) and result.departs + @length(destination) >= @arrives)
 
   // The new trip can be diverted in its turn, since it says where the truck will be, and when.
   claim result.departs >= now
@@ -72,7 +88,7 @@ pub fn Trip.diverted(self, destination: Site, to: Site, now: Moment) -> Trip {
     or (identical(result.from, :site(destination)) and result.departs == @arrives)
 
   // If it's been delayed, it may be stuck short of `from`, or unable to turn.
-  out_of_jam = @arrives - drive_time(@from, destination)
+  out_of_jam = @arrives - (@planned else drive_time(@from, destination))
   turning_back = Trip(@from, max(now + (now - @departs).abs(), out_of_jam), to)
   if now > @arrives { return turning_back }
   driving_on = Trip(:site(destination), @arrives, to)

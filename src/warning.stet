@@ -70,7 +70,13 @@ fn is_late_start(pour: Pour, first: Turn, round: Round) -> Bool {
     else panic("a turn is for one of the pour's loads")
   if pour.has_had_delivery() or load.stage is not :loading(_) | :driving(_) { return false }
 
-  trip = round.load_time + 1m * pour.ledger.site.drive
+  // A load that left the plant before the drive time was cut isn't held up by that.
+  var drive = 1m * pour.ledger.site.drive
+  if load.stage is :driving(Trip { from: :plant, planned: some(planned), .. }) {
+    drive = max(drive, planned)
+  }
+
+  trip = round.load_time + drive
   first.arrives
     > pour.free_since + if load.made == pour.free_since { trip + bay.margin } else { 0s }
 }

@@ -1,0 +1,19 @@
+// Changes an order's drive time, and all that goes by it.
+part of dispatcher
+
+fn Dispatcher.correct_drive(edit self, drive: Drive, edit round: Round) {
+  index = @open_pour(drive.order)
+  was = copy @pours[index].ledger.site
+  @pours[index].ledger.set_office_drive(drive.drive_minutes)
+  @pass_on_drive(index, was, edit round)
+}
+
+// Tells the office if an order's drive time has changed. A load that was redirected from its site
+// may have to turn back by way of it, so those are told too.
+fn Dispatcher.pass_on_drive(edit self, index: Size, was: Site, edit round: Round) {
+  drive = @pours[index].ledger.site.drive
+  if drive == was.drive { return }
+
+  round.say(:drive_changed(Drive { order: @pours[index].order, drive_minutes: drive }))
+  for edit pour in @pours { pour.ledger.update_trips_from(was, drive) }
+}
