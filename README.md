@@ -29,7 +29,7 @@ Volumes are in cubic meters, with up to two decimals, minutes are whole, and tim
 | `mix` | `mix`, `age_limit_minutes` | Sets the age limit of a mix's future loads. |
 | `order` | `order`, `site`, `mix`, `m3`, `m3_per_hour`, `drive_minutes`, [`start`, `nearby`] | A new order, to start now by default. `nearby` has the minutes to other sites, as in `{"school":8}`. |
 | `amend` | `order`, `m3` | The order has a new total. Topping up a completed order, over 30 minutes after its last load, begins a new pour. |
-| `drive` | `order`, `drive_minutes` | The office has a new figure for the drive. |
+| `drive` | `order`, `drive_minutes` | The office has a new figure for the drive. Trips sent before it no longer count. |
 | `stopped`, `resumed` | `order` | The site has stopped pouring, or is ready again. |
 | `closed` | `order` | The site wants no more. |
 | `ready` | `truck`, `m3` | An empty truck of this size is at the plant. Send it after every trip. |
@@ -58,6 +58,8 @@ Each has a `type`, the time `at`, and a number `seq`. After a crash the last few
 | `drive_changed` | An `order`'s drive time is now `drive_minutes`. |
 | `out_of_reach` | Loading and the drive time leave an `order` less than 5 minutes of its mix's limit, so no more loads are made for it. It's only logged again once the order has been back in reach. |
 | `bay_overdue` | A `load` and its `truck` have been in the bay for over 5 minutes more than the load time. It's logged once for each load, and nothing else is loaded until that's reported `loaded` or `dumped`. |
+
+An order's drive time begins as the office's `drive_minutes`, and then follows its last three trips from the plant, though never below that figure. A trip is timed by its `arrived`, or by a `delayed` that has it dumped. So a site that never reports `arrived` teaches almost nothing.
 
 To fit a new pour in between the others, the worker may load trucks some minutes early. NOTES.md has the rules, and the choices that were made where the specification is silent.
 

@@ -114,3 +114,11 @@ test "a long stop wastes nothing if another site has the same mix" {
   town.work()
   expect (town.wasted == 0) == is_saved and (town.redirected > 0) == is_saved
 }
+
+test "a site whose road is slower than ordered has its loads made sooner, and no gap" {
+  job = Job { m3: 80, m3_per_hour: 16, drive: 20, slower_by: 10, start: 0 }
+  var town = Town([job], 10, Plant { load_minutes: 5, small_m3: 8 })
+  town.work()
+  expect town.jobs[0].drives_logged == [30] and town.jobs[0].dry_minutes == 0
+  expect town.jobs[0].first_arrival == 35 and town.jobs[0].sends[2] == (55, 60, 90)
+}

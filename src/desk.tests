@@ -1,4 +1,5 @@
 // Lets a test talk to a Dispatcher, and read what it says in a short form.
+import bytes
 import ./dispatcher { Dispatcher, Round, Washout }
 import ./notices { Notice }
 import ./samples { minute }
@@ -144,6 +145,12 @@ pub fn Desk.load_at(edit self, times: [(Int, Int)]) {
 
 // Moves the clock, without giving the dispatcher a chance to act.
 pub fn Desk.skip_to(edit self, time: Int) { @now = time }
+
+// Saves the dispatcher and reads it back.
+pub fn Desk.restart(edit self) {
+  @dispatcher =
+    bytes.try_decode<Dispatcher>(bytes.encode(@dispatcher)) else panic("it's unreadable")
+}
 
 // Sets the clock back, as a start with --trust-clock does.
 pub fn Desk.trust_clock(edit self, time: Int) -> Text {

@@ -492,6 +492,7 @@ test "a new pour starts once each load that has to be replaced has a truck" {
   var desk = with_two_loads_sent(trucks: 3, m3: 24)
   desk.load_at([(25, 3)])
   _ = desk.at_site("arrived", 1, "A")
+  _ = desk.drive("A", 20)  // Or the two trips would be timed, and put A out of reach.
   for load in 2..=3 { _ = desk.of_load("delayed", load, `,"minutes_to_go":99`) }
   _ = desk.order("B", 8, start: 0)
   expect desk.ready("T4") == "" and desk.ready("T5") == ""

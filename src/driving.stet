@@ -1,10 +1,22 @@
 // Changes an order's drive time, and all that goes by it.
 part of dispatcher
 
+import ./timing
+
 fn Dispatcher.correct_drive(edit self, drive: Drive, edit round: Round) {
   index = @open_pour(drive.order)
   was = copy @pours[index].ledger.site
   @pours[index].ledger.set_office_drive(drive.drive_minutes)
+  @pass_on_drive(index, was, edit round)
+}
+
+// Learns from a trip to an order's site, which ended at this time or would have.
+fn Dispatcher.time_trip(edit self, index: Size, trip: Trip, ended: Moment, edit round: Round) {
+  if not trip.is_timed { return }
+  minutes = timing.to_minutes(ended - trip.departs) else return
+  is_in_reach = is_within_reach(minutes, @age_limit(@pours[index]), round.load_time)
+  was = copy @pours[index].ledger.site
+  @pours[index].ledger.learn_drive(minutes, is_in_reach)
   @pass_on_drive(index, was, edit round)
 }
 

@@ -56,7 +56,7 @@ fn Dispatcher.apply(edit self, report: Report, edit round: Round) {
       if not @fleet.sign_off(about.truck) { fail Refusal { reason: "the truck isn't on duty" } }
     }
     :loaded(about) => @leave_bay(about.load)
-    :arrived(arrival) => @arrive(arrival, round.now)
+    :arrived(arrival) => @arrive(arrival, edit round)
     :unloading(start) => @begin_unloading(start, edit round)
     :unloaded(end) => @finish_unloading(end, edit round)
     :delayed(delay) => @delay(delay, edit round)
@@ -149,14 +149,13 @@ fn Dispatcher.leave_bay(edit self, number: Int) {
   ledger.leave_bay(at)
 }
 
-fn Dispatcher.arrive(edit self, arrival: AtSite, now: Moment) {
+fn Dispatcher.arrive(edit self, arrival: AtSite, edit round: Round) {
   (index, at) = @load_sent_to(arrival.order, arrival.load)
   edit ledger = @pours[index].ledger
-  if ledger.loads[at].stage is not :driving(_) {
-    fail Refusal { reason: "the load isn't on the road" }
-  }
-
-  ledger.set_stage(at, :waiting(time_of(arrival.at, ledger.loads[at], now)))
+  trip = trip_of(ledger.loads[at])
+  time = time_of(arrival.at, ledger.loads[at], round.now)
+  ledger.set_stage(at, :waiting(time))
+  @time_trip(index, trip, time, edit round)
 }
 
 spec fn may_begin(load: Load, stated: Moment?, now: Moment) -> Bool {
@@ -314,12 +313,11 @@ fn Dispatcher.finish_unloading(edit self, end: Unloaded, edit round: Round) {
 fn Dispatcher.delay(edit self, delay: Delay, edit round: Round) {
   (index, at) = @known_load(delay.load)
   edit pour = @pours[index]
-  if pour.ledger.loads[at].stage is not :driving(_) {
-    fail Refusal { reason: "the load isn't on the road" }
-  }
-
-  if not pour.ledger.delay(at, round.now + 1m * delay.minutes_to_go, round.now) {
+  trip = trip_of(pour.ledger.loads[at])
+  arrives = round.now + 1m * delay.minutes_to_go
+  if not pour.ledger.delay(at, arrives, round.now) {
     condemn(edit pour, at, :too_late, edit round)
+    @time_trip(index, trip, arrives, edit round)
   }
 }
 
@@ -328,6 +326,11 @@ fn Dispatcher.write_off(edit self, number: Int, edit round: Round) {
   edit pour = @pours[index]
   load = pour.ledger.waste(at)
   round.say(:waste(Waste { load: number, order: pour.order, mix: load.mix, m3: load.volume }))
+}
+
+fn trip_of(load: Load) -> Trip {
+  :driving(trip) = load.stage else fail Refusal { reason: "the load isn't on the road" }
+  trip
 }
 
 // A sender's clock may be fast, but nothing happens after it's reported. A time that's far too

@@ -5,6 +5,7 @@
 // which holds the rules about volume, mix, age and the drive time.
 import bytes { Bytes }
 import ./roads { Place, Site, Trip }
+import ./timing { TripTimes }
 import ./units { CubicMeters, Minutes, Name, Volume }
 
 pub type Stage =
@@ -75,7 +76,10 @@ pub type Ledger {
   pub readonly delivered: CubicMeters = 0,
   pub readonly wasted: CubicMeters = 0,
   pub readonly loads: List<Load> = [],
+  pub readonly trip_times: TripTimes = [],
+  office_figure: Minutes? = none,  // Until a trip is timed, the site's drive time is the office's.
 }
+  claim @site.drive >= (@office_figure else @site.drive)
   claim @delivered >= 0 and @delivered + @loads.sum(load => load.volume) <= @ordered
   claim every load in @loads { load.mix == @mix }
   claim every load in @loads {
@@ -127,14 +131,31 @@ pub fn Ledger.amend(edit self, ordered: Volume) -> Bool {
   true
 }
 
+pub fn Ledger.office_drive(self) -> Minutes { @office_figure else @site.drive }
+
 // Takes the office's word for the drive time. Loads on the road keep their expected arrivals.
-pub fn Ledger.set_office_drive(edit self, minutes: Minutes) { @site.drive = minutes }
+pub fn Ledger.set_office_drive(edit self, minutes: Minutes) {
+  (@site.drive, @office_figure) = (minutes, none)
+  @trip_times = []
+  for edit load in @loads {
+    if edit load.stage is :driving(trip) { trip.is_timed = false }
+  }
+}
+
+// Learns from a trip that took this long. A first trip that's out of reach may be one bad jam, so
+// it's only remembered.
+pub fn Ledger.learn_drive(edit self, minutes: Minutes, is_in_reach: Bool) {
+  office = @office_drive()
+  @office_figure = office
+  @trip_times = @trip_times.last_items(2) + [minutes]
+  if is_in_reach or @trip_times.size > 1 { @site.drive = max(office, timing.typical(@trip_times)) }
+}
 
 // Records a new drive time for a site that some of these loads may be coming from.
 pub fn Ledger.update_trips_from(edit self, site: Site, drive: Minutes) {
   for edit load in @loads {
-    if load.stage is :driving(trip) and trip.from == :site(site) {
-      load.stage = :driving(Trip { ..trip, from: :site(Site { ..copy site, drive }) })
+    if edit load.stage is :driving(Trip { from: :site(from), .. }) and from == site {
+      from.drive = drive
     }
   }
 }
@@ -205,7 +226,7 @@ pub fn Ledger.trip_to(self, at: Size, to: Site, now: Moment) -> Trip? {
 
   if not @loads[at].is_age_known { return none }
   trip = match @loads[at].stage {
-    :held => Trip(:plant, now, to)
+    :held => Trip { ..Trip(:plant, now, to), is_timed: true }
     :driving(current) => current.diverted(@site, to, now)
     :waiting(_) => Trip(:site(@site), now, to)
     :loading(_) | :unloading(_) | :condemned | :condemned_in_bay | :condemned_at_plant =>

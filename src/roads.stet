@@ -16,8 +16,14 @@ pub type Place = plant | site(Site)
 
 // `departs` is still to come if the truck first has to get to `from`. `planned` is how long the
 // drive from there was to take, so that a new drive time neither hides a delay nor looks like one.
-// Earlier builds didn't save it.
-pub data Trip { from: Place, departs: Moment, arrives: Moment, planned: Duration? = none }
+// Earlier builds didn't save it. A trip `is_timed` if it counts toward its order's drive time.
+pub data Trip {
+  from: Place,
+  departs: Moment,
+  arrives: Moment,
+  planned: Duration? = none,
+  is_timed: Bool = false,
+}
 
 // The drive to a site, in minutes, as NOTES.md gives it.
 pub spec fn minutes_between(from: Place, to: Site) -> Int {

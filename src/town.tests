@@ -24,11 +24,13 @@ fn Plant.age_limit(self, mix: Str) -> Int {
 
 // Volumes are in whole cubic meters. The site pours at the `m3_per_hour` in its order, unless it
 // really takes `minutes_per_m3`. It does nothing in the minutes of `stop`. `jam` is a minute, and
-// how much longer a truck that's then on the road to it will take.
+// how much longer a truck that's then on the road to it will take. A trip from the plant or back
+// takes the `drive` in its order, and `slower_by` more.
 pub data Job {
   mix: Text = "C30",
   m3: Int,
   drive: Int,
+  slower_by: Int = 0,
   placed: Int = 0,
   start: Int,
   m3_per_hour: Int = 30,
@@ -42,7 +44,12 @@ pub data Job {
   first_arrival: Int? = none,
   waits: List<Int> = [],  // how long each truck stood at the site, which is the margin that it had
   delays_logged: Int = 0,
+  drives_logged: List<Int> = [],
+  sends: List<(Int, Int, Int)> = [],  // when each load was made, was sent and was to arrive
 }
+
+fn Job.real_drive(self) -> Int { @drive + @slower_by }
+fn Job.logged_drive(self) -> Int { @drives_logged.last() else @drive }
 
 fn Job.minutes_for(self, m3: Int) -> Int {
   if @minutes_per_m3 is some(minutes) { return minutes * m3 }
@@ -167,11 +174,13 @@ fn Town.move_truck(edit self, index: Int) {
       @report_at_site("unloaded", truck)
       @jobs[truck.job].delivered += truck.m3
       @last_delivery = @now
-      @trucks[index] = Truck { until: @now + @plant.washout_minutes + @jobs[truck.job].drive }
+      @trucks[index] = Truck {
+        until: @now + @plant.washout_minutes + @jobs[truck.job].real_drive(),
+      }
     }
     :dumping => {
       @report("dumped", "'load':{truck.load}")
-      @trucks[index] = Truck { until: @now + @jobs[truck.job].drive }
+      @trucks[index] = Truck { until: @now + @jobs[truck.job].real_drive() }
     }
     :returning => {
       @report("ready", "'truck':'{index}','m3':{@plant.capacity(index)}")
@@ -250,6 +259,12 @@ fn Town.follow(edit self, notice: Notice) {
       if truck.doing is not :unloading { (truck.doing, truck.until) = (:dumping, @now + 5) }
     }
     :start_delayed(it) => @jobs[number(it.order)].delays_logged += 1
+    :drive_changed(it) => @jobs[number(it.order)].drives_logged.push(it.drive_minutes)
+
+    // The office knows that it was only jams.
+    :out_of_reach(it) => {
+      @report("drive", "'order':'{it.order}','drive_minutes':{@jobs[number(it.order)].drive}")
+    }
     :waste(waste) => @wasted += waste.m3.to_int(:down)
     :delivered(it) => expect it.total_m3.to_int(:down) == @jobs[number(it.order)].delivered
 
@@ -292,11 +307,13 @@ fn Town.set_out(edit self, send: Send) {
   expect arrives <= truck.made + @plant.age_limit(truck.mix)
 
   // All the town's roads go by the plant.
-  if truck.doing is :standing { expect arrives == @now + @jobs[job].drive }
+  if truck.doing is :standing { expect arrives == @now + @jobs[job].logged_drive() }
   if truck.doing is :waiting {
-    expect arrives == @now + @jobs[truck.job].drive + @jobs[job].drive
+    expect arrives == @now + @jobs[truck.job].logged_drive() + @jobs[job].logged_drive()
   }
 
   if truck.job != job { @redirected += 1 }
-  (truck.doing, truck.until, truck.job) = (:driving, arrives, job)
+  @jobs[job].sends.push((truck.made, @now, arrives))
+  truck.until = if truck.doing is :standing { @now + @jobs[job].real_drive() } else { arrives }
+  (truck.doing, truck.job) = (:driving, job)
 }
