@@ -600,13 +600,17 @@ const state_before_trust =
 
 const last_old_line = `{"type":"dump","seq":15,"at":"2027-01-07T21:02:30.553Z","load":2,"truck":"T1","reason":"unwanted"}`
 
-// Puts that folder in place, and sets the clock to this long after its last notice.
-fn use_old_folder(time_since: Duration) {
+// Puts that folder or another in place, and sets the clock to this long after its last notice.
+fn use_old_folder(
+  time_since: Duration,
+  state: Str = state_before_trust,
+  last_line: Str = last_old_line,
+) {
   now = notices.stamp_of(run_command("day", input: "?").stdout)?.at else panic("it's a notice")
-  last = notices.stamp_of(last_old_line)?.at else panic("it's a notice")
+  last = notices.stamp_of(last_line)?.at else panic("it's a notice")
   move_clock(last - now + time_since)
-  write_file("day/state", codec.from_hex(state_before_trust) else panic("it's hex"))
-  write_file("day/log.jsonl", last_old_line + "\n")
+  write_file("day/state", codec.from_hex(state) else panic("it's hex"))
+  write_file("day/log.jsonl", last_line + "\n")
 }
 
 test "an old folder's last notice is found in its log, or else taken to be its last load"
@@ -633,5 +637,33 @@ test "an old folder can tell a late top-up from an early one" with scenarios {
   with_machine(() => {
     use_old_folder(time_since)
     expect kinds(run_command("day", input: `{"type":"amend","order":"A","m3":9}`).stdout) == said
+  })
+}
+
+// The last build without timed trips saved this, as it sent load 1 to A, which is 20 minutes away.
+// A cut to the limit had left B out of reach.
+const state_before_trips =
+  "646973706174636888b52449842309a612b149176ee01e483d6d6281640609874f0ad14ab24d32ab0fd829e2"
+    + "a5e66243433330183ce0a20ab922a7275c2d1a4ebb63a4cd8fcef0f2a5f9defa820e539aaf19600960e0e0e0"
+    + "4141c05a401e60396d62816406864120df4eee8cfcbadfd953e40019400643433330a10877126f478a485e4d"
+    + "766b548bee8ce9dfc1d53583b815b91b5b28c0585e1e48c9f3a98164061e483d6d628164061920034254311e"
+    + "60dd00398264060101434333301e60396d6281640683df30f955d9f94141601400e901200300820e539aaf19"
+    + "600960e0e0e04142c05a401e0020efc0976406864120df4eee8cfcbadfd953e400192003434333306083df30"
+    + "f955d9f9414260183c0040006081717e624254318291a528a6192003c0b1d30160"
+
+const last_line_before_trips = `{"type":"send","seq":9,"at":"2027-01-07T21:18:45.149Z","load":1,"truck":"T1","order":"A","site":"A","m3":8.00,"arrives":"2027-01-07T21:38:45.149Z","use_by":"2027-01-07T22:18:45.148Z"}`
+
+test "an old folder times the trips that are sent from then on" with scenarios {
+  with_machine(() => {
+    use_old_folder(30m, state_before_trips, last_line_before_trips)
+    first = run_command("day", input: `{"type":"arrived","load":1,"order":"A"}`)
+    expect kinds(first.stdout) == "heard out_of_reach"
+
+    _ = run_command("day", input: `{"type":"ready","truck":"T2","m3":8}`)
+    _ = run_command("day", input: `{"type":"loaded","load":2}`)
+    wait(35m)
+    second = run_command("day", input: `{"type":"arrived","load":2,"order":"A"}`)
+    expect kinds(second.stdout).starts_with("heard drive_changed")
+    expect second.stdout.lines()[1].ends_with(`"order":"A","drive_minutes":35}`)
   })
 }
