@@ -136,11 +136,11 @@ fn line(kind: Str, fields: Str) -> List<u8> {
 
 fn Model.any_report(self, edit rng: random.Rng, now: Moment) -> List<u8> {
   loads = @loads.keys()
-  if loads.is_empty() or rng.below(3) == 0 {
+  if loads.is_empty() or rng.below(2) == 0 {
     order = "'order':'{orders[rng.below(3)]}'"
     return match rng.below(100) {
-      0 => line("closed", order)
-      1..=4 => line("mix", "'mix':'C30','age_limit_minutes':{30 + rng.below(60)}")
+      0 if now > minute(300) => line("closed", order)
+      1..=4 => line("mix", "'mix':'C30','age_limit_minutes':{20 + rng.below(70)}")
       5..=10 => line("drive", "{order},'drive_minutes':{1 + rng.below(25)}")
       11..=30 => line(["stopped", "resumed", "resumed"][rng.below(3)], order)
       else => line("ready", "'truck':'T{rng.below(8)}','m3':8")
@@ -169,7 +169,7 @@ test "drive times, their notices and the arrivals that go by them match a plain 
   var opening: List<List<u8>> = [line("mix", "'mix':'C30','age_limit_minutes':60")]
   for truck in 0..8 { opening.push(line("ready", "'truck':'T{truck}','m3':8")) }
   for order in orders {
-    fields = "'order':'{order}','site':'{order}','mix':'C30','m3':900,'m3_per_hour':8"
+    fields = "'order':'{order}','site':'{order}','mix':'C30','m3':900,'m3_per_hour':24"
     opening.push(line("order", "{fields},'drive_minutes':{1 + rng.below(10)}"))
   }
 
