@@ -67,11 +67,15 @@ To fit a new pour in between the others, the worker may load trucks some minutes
 The numbers are those of the rules in NOTES.md.
 
 **Age (1, 10, 12).**
-- No `send` has an arrival after the load's age limit, and redirecting a load doesn't extend that limit. The arrival is the drive from where the truck is taken to be: at the plant, at a site, or on a road that it first has to get to one end of. Turning back doesn't get it out of a delay. The worker only knows what it's told of roads and delays, and ages go by its clock.
+- No `send` has an arrival after the load's age limit, and redirecting a load doesn't extend that limit. The arrival is the drive from where the truck is taken to be: at the plant, at a site, or on a road that it first has to get to one end of. Turning back doesn't get it out of a delay. An offer is only made for such an arrival too, and is checked again when it's accepted. Both go by the drive times that the two orders then have. That a truck which is redirected again also goes by the latest drive time of the site that it first left is only tested. The worker only knows what it's told of roads and delays, and ages go by its clock.
 - An `unloading` is only heard if it was by the age limit. A delivery after the limit has `after_dump`, unless the load began in time and its site was still working. A site that goes back to work can't finish a load that got too old while it stood.
 - After every round, each load that's too old to pour has been marked for dumping. That its driver gets the `dump` notice is only tested.
 - A load is only made if it will be within its age limit when its site is forecast to be ready for it, and if loading and the drive leave 5 minutes of that limit.
-- Once a clock that was set back has been trusted, no earlier load gets a new `send`, and each that isn't being unloaded is marked for dumping. Noticing the clock is only tested, and so is that such a load isn't offered, and has no `send` repeated after a crash.
+- Once a clock that was set back has been trusted, no earlier load gets a new `send`, and each is marked for dumping, unless it's being unloaded at a site that isn't stopped or stalled. Noticing the clock is only tested, and so is that such a load isn't offered, and has no `send` repeated after a crash.
+
+**Drive times (13).**
+- An order's drive time is never less than the office's figure. A `drive` that's heard sets that figure, and learning from a trip leaves it alone.
+- A timed trip only takes an order out of reach if two of its last three trips were each too slow. Which trips are timed, and when they began and ended, is only tested.
 
 **Volume and mix (2, 4, 6, 11).**
 - An order's deliveries and the loads on its way never add up to more than was ordered, and those loads are all of its mix.
@@ -80,7 +84,7 @@ The numbers are those of the rules in NOTES.md.
 - In every round, the concrete in the trucks changes by just what the `load`, `delivered` and `waste` notices say.
 
 **Who gets the next truck (3, 9).**
-- The bay is told of every pour that needs a load, once, with the times that follow from its forecast. It's told of no more trucks than there are, and of none as back sooner than it's expected.
+- The bay is told of every pour that needs a load, once, with the times that follow from its forecast. It's told of no more trucks than there are, and of none as back sooner than it's expected, washout included.
 - When the bay is free, a truck is waiting, and a pour under way is due and could pour a fresh load in time, a pour under way gets that truck.
 - A pour is due for the first gap that a fresh load would shorten, such as one that a stuck truck leaves. That's unless the fresh load would make another too old, and working that out is only tested.
 - If a pour's order is all in trucks but one of them can't be poured, a new pour only takes a truck if another is there in time to replace it. That each of several such loads has a truck of its own is only tested.
@@ -99,8 +103,8 @@ The numbers are those of the rules in NOTES.md.
 - These are about the order of the worker's calls. What a kill, a power cut or a failing disk leaves behind is only tested, and so is that each notice becomes its line of JSON.
 
 ## What's only tested
-Besides the jobs that are named above: that a pour booked ahead starts within 15 minutes when there are trucks and bay time to spare (8), that a start doesn't take another pour's margin, learning the pace, when a site has stalled, the order of offers, that an offer doesn't leave a site dry for longer, when a load is dumped early, the warnings, and which instructions are repeated after a crash. Nothing proves that the worker never panics.
+Besides the jobs that are named above: that a pour booked ahead starts within 15 minutes when there are trucks and bay time to spare (8), that a start doesn't take another pour's margin, learning the pace, the exact drive time and its `drive_changed`, when a site has stalled, the order of offers, that an offer doesn't leave a site dry for longer, when a load is dumped early, the warnings, including `out_of_reach`, and which instructions are repeated after a crash. Nothing proves that the worker never panics.
 
-The tests include whole days in a simulated town that keeps its own books, with stops, jams, too few trucks and an overloaded bay, and days of outages and late reports that are checked from the notices alone.
+The tests include whole days in a simulated town that keeps its own books, with stops, jams, washouts, too few trucks and an overloaded bay. Days of outages and late reports are checked from the notices alone, and so are days of slow roads, against a plain model of the drive times.
 
 A state file that has been replaced by an older copy of itself is noticed by the log beside it. That's only tested, and nothing notices if the log has been put back or moved away too.

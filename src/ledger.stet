@@ -91,6 +91,7 @@ pub Ledger is Bytes
 pub fn Ledger.new(site: Site, mix: Name, ordered: Volume) -> Ledger {
   claim result.ordered == ordered and result.mix == mix
   claim result.delivered == 0 and result.loads.is_empty()
+  claim result.office_drive() == site.drive and result.trip_times.is_empty()
 
   Ledger { site, mix, ordered }
 }
@@ -135,6 +136,20 @@ pub fn Ledger.office_drive(self) -> Minutes { @office_figure else @site.drive }
 
 // Takes the office's word for the drive time. Loads on the road keep their expected arrivals.
 pub fn Ledger.set_office_drive(edit self, minutes: Minutes) {
+  claim @site.drive == minutes and @office_drive() == minutes and @trip_times.is_empty()
+  claim @loads.size == old @loads.size and every at, load in old @loads {
+    identical(
+      @loads[at],
+      if load.stage is :driving(trip) {
+        Load { ..load, stage: :driving(Trip { ..trip, is_timed: false }) }
+      } else {
+        load
+      },
+    )
+  }
+
+  claim @carries_same(old self) and @on_the_way() == (old self).on_the_way()
+
   (@site.drive, @office_figure) = (minutes, none)
   @trip_times = []
   for edit load in @loads {
@@ -145,6 +160,9 @@ pub fn Ledger.set_office_drive(edit self, minutes: Minutes) {
 // Learns from a trip that took this long. A first trip that's out of reach may be one bad jam, so
 // it's only remembered.
 pub fn Ledger.learn_drive(edit self, minutes: Minutes, is_in_reach: Bool) {
+  claim @office_drive() == (old self).office_drive() and identical(@loads, old @loads)
+  claim @trip_times == (old @trip_times).last_items(2) + [minutes]
+
   office = @office_drive()
   @office_figure = office
   @trip_times = @trip_times.last_items(2) + [minutes]
@@ -153,6 +171,8 @@ pub fn Ledger.learn_drive(edit self, minutes: Minutes, is_in_reach: Bool) {
 
 // Records a new drive time for a site that some of these loads may be coming from.
 pub fn Ledger.update_trips_from(edit self, site: Site, drive: Minutes) {
+  claim @carries_same(old self) and @on_the_way() == (old self).on_the_way()
+
   for edit load in @loads {
     if edit load.stage is :driving(Trip { from: :site(from), .. }) and from == site {
       from.drive = drive

@@ -33,6 +33,15 @@ fn Dispatcher.redirection(self, from: Size, at: Size, to: Size, round: Round) ->
     @can_start_with(to, Load { ..@pours[from].ledger.loads[at], stage: :driving(trip) }, round)
   }
 
+  // It gets there within its age limit, by the drive times of this moment.
+  claim if result is some(trip) {
+    trip.arrives == @pours[from].ledger.arrival(
+      @pours[from].ledger.loads[at],
+      @pours[to].ledger.site,
+      round.now,
+    ) and trip.arrives <= @pours[from].ledger.loads[at].use_by
+  }
+
   giver = @pours[from]
   taker = @pours[to]
   if from == to or taker.status is not :active { return none }
@@ -201,6 +210,9 @@ fn Dispatcher.offer_spare_loads(edit self, edit round: Round) {
   }
 
   for (_, from, at) in spare.sorted() {
+    invariant @carried_over(round) == (old self).carried_over(old round)
+    invariant @carries_same(old self)
+
     if @best_taker(from, at, round) is some((to, trip)) {
       @make_offer(@pours[from].ledger.loads[at], @pours[to].order, trip, edit round)
     } else if @is_hopeless(from, at, round.now) {
@@ -210,6 +222,8 @@ fn Dispatcher.offer_spare_loads(edit self, edit round: Round) {
 }
 
 fn Dispatcher.make_offer(edit self, load: Load, order: Name, trip: Trip, edit round: Round) {
+  proved require trip.arrives <= load.use_by
+
   answer_by = round.now + time_to_answer
   @offers.push(Offer { load: load.number, order, answer_by })
   round.say(:offer(OfferLoad {
@@ -229,6 +243,8 @@ fn Dispatcher.has_passed(self, pour: Pour, load: Load) -> Bool {
 // Pours under way come first, and of those the one that will run dry soonest. A site that's
 // considering another offer isn't asked, since it may not have room for both.
 fn Dispatcher.best_taker(self, from: Size, at: Size, round: Round) -> (Size, Trip)? {
+  claim if result is some((_, trip)) { trip.arrives <= @pours[from].ledger.loads[at].use_by }
+
   var takers = List<(Size, Trip)>()
   for to, pour in @pours {
     if @offers.any(offer => offer.order == pour.order) { continue }

@@ -9,9 +9,13 @@ fn Dispatcher.warn_of_gaps(edit self, edit round: Round) {
 
   next_loads = @next_loads(round)
   for index, edit pour in @pours {
+    invariant round.net_loaded() == (old round).net_loaded()
+
     if pour.status is not :active { continue }
     pour.warned_after.retain(volume => volume >= pour.ledger.delivered)
     for gap in threatened_gaps(pour, next_loads.get(index), round) {
+      invariant round.net_loaded() == (old round).net_loaded()
+
       if pour.warned_after.has(gap.after) { continue }
       pour.warned_after.push(gap.after)
       round.say(warning(pour, gap))
