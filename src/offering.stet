@@ -211,7 +211,6 @@ fn Dispatcher.offer_spare_loads(edit self, edit round: Round) {
 
   for (_, from, at) in spare.sorted() {
     invariant @carried_over(round) == (old self).carried_over(old round)
-    invariant @carries_same(old self)
 
     if @best_taker(from, at, round) is some((to, trip)) {
       @make_offer(@pours[from].ledger.loads[at], @pours[to].order, trip, edit round)
