@@ -71,6 +71,7 @@ fn drive_time(from: Place, to: Site) -> Duration {
 pub fn Trip.new(from: Place, departs: Moment, to: Site) -> Trip {
   claim result.departs == departs and result.arrives >= departs
   claim identical(result.from, from) and result.arrives == departs + 1m * minutes_between(from, to)
+  claim result.planned == 1m * minutes_between(from, to)
 
   planned = drive_time(from, to)
   Trip { from, departs, arrives: departs + planned, planned }
@@ -90,6 +91,7 @@ pub fn Trip.diverted(self, destination: Site, to: Site, now: Moment) -> Trip {
   // The new trip can be diverted in its turn, since it says where the truck will be, and when.
   claim result.departs >= now
     and result.arrives == result.departs + 1m * minutes_between(result.from, to)
+    and result.planned == 1m * minutes_between(result.from, to)
   claim (identical(result.from, @from) and result.departs >= @departs)
     or (identical(result.from, :site(destination)) and result.departs == @arrives)
 
@@ -104,7 +106,7 @@ pub fn Trip.diverted(self, destination: Site, to: Site, now: Moment) -> Trip {
 // Returns this trip with a new time of arrival. If the truck hasn't reached `from` yet, the delay
 // may come before that, so it's taken to get there that much later too.
 pub fn Trip.delayed(self, arrives: Moment, now: Moment) -> Trip {
-  claim result.arrives == arrives
+  claim result.arrives == arrives and result.planned == @planned
 
   // A delay never brings the truck to `from` any sooner.
   claim identical(result.from, @from) and result.departs >= @departs
