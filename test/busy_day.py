@@ -10,9 +10,10 @@ TRUCKS, ORDERS, LOADS = 500, 2000, 200
 
 
 class Worker:
-    def __init__(self):
+    def __init__(self, *options):
         self.process = subprocess.Popen(
-            [os.environ["PROGRAM"], "day"], stdin=subprocess.PIPE, stdout=subprocess.PIPE, text=True
+            [os.environ["PROGRAM"], "day", *options],
+            stdin=subprocess.PIPE, stdout=subprocess.PIPE, text=True,
         )
 
     def tell(self, kind, **fields):
@@ -50,12 +51,18 @@ for count in range(LOADS):
     if count == LOADS // 2:
         worker.process.kill()
         worker.process.wait()
-        worker = Worker()
+        worker = Worker("--washout", "10m")
     load = worker.next("load")
     worker.tell("loaded", load=load["load"])
     worker.next("send")
     worker.tell("unloaded", load=load["load"], order=load["order"])
     worker.next("delivered")
+
+for number in range(ORDERS):
+    worker.tell("drive", order=f"O{number}", drive_minutes=1440)
+    if number % 100 == 99:
+        for _ in range(100):
+            worker.next("drive_changed")
 
 worker.process.communicate()
 assert worker.process.returncode == 0
@@ -64,4 +71,6 @@ with open("day/log.jsonl") as file:
 assert all(log[seq - 1] == line for seq, line in seen.items())
 assert [json.loads(line)["seq"] for line in log] == list(range(1, len(log) + 1))
 assert sum('"type":"delivered"' in line for line in log) == LOADS
+kinds = collections.Counter(json.loads(line)["type"] for line in log)
+assert kinds["out_of_reach"] == ORDERS - kinds["completed"]
 print(f"{len(log)} lines in {time.time() - began:.1f} s")
