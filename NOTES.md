@@ -33,6 +33,7 @@
 - `drive` replaces the office's figure and the drive time, even if that puts the order out of reach. Trips sent before it no longer count, so the next is a first trip. It's refused for an unknown or closed order.
 - The drive time counts for loading, the way back, starting pours, age limits, warnings, offers and roads by way of the plant. `nearby` times stay as given.
 - When a drive time changes, a load on the road keeps its expected arrival, and an emptied truck its expected return. The change alone dumps no load as `too_late`, isn't taken for a delay, and doesn't let a truck turn back out of one.
+- A load that an earlier build sent isn't timed, and if it turns back, its delay is judged by the current drive time. Two of that build's orders with the same site, drive and `nearby` count as one for a redirected truck that turns back to their site.
 - A load is timed to arrive 5 minutes before it's needed. Among pours under way, the one that's due first gets the truck, and the truck that has waited longest goes first.
 - If a late truck leaves a gap, fresh loads are sent to fill it, as long as they'd get there sooner, the order has room, and no load on the way would get too old behind them.
 - A new pour waits only for a real shortage: until the trucks and the bay could feed it, and all those under way, for the next four hours. A small order can then start ahead of a large one that has waited longer.
