@@ -1,8 +1,8 @@
 # Notes
 
 ## Open questions
-- **Should a cut to the limit undo what a single trip taught?** Here it doesn't: a first trip is judged once, when it's heard. If it raised the drive time, a later cut or a longer `--load-time` can put the order out of reach, though the office's figure would fit. The office gets `out_of_reach`, and can answer with `drive`.
-- **Should closing an order dump its half-poured load of unknown age?** Here it doesn't, since only a stop and a stall were named. It's dumped once the trusted clock passes its `use_by`.
+- **What should become of an order that has less than the least load left to load?** It may have been placed or amended so, have had a small leftover dumped, or come from a run without the option. A small load would break rule 14, and a padded one rule 2. So here it gets none, and stays open until the office amends or closes it. The office only hears of it by `start_delayed` or `gap_threatened`, and not again if that gap was already logged. Should it have a notice of its own, or should such an `order` be refused?
+- **Should a spare load be offered to an order that it would leave with less than the least load to go?** Here it isn't, since the plant could then never finish that pour. The spare load may be wasted instead.
 
 ## Rules that always hold
 1. No load is sent or offered to a site that it would reach after its age limit, by the drive times of that moment.
@@ -18,18 +18,23 @@
 11. Only concrete that was sent is counted as delivered.
 12. Once a clock that was set back has been trusted, no load made before that is sent or offered.
 13. An order's drive time is never less than the office's figure, and one slow trip alone never puts an order out of reach.
+14. The bay is never told to make a load that's smaller than the least load of the run that makes it.
+15. When all goes to plan and the trucks are all one size, an order takes no more loads than it would with no least load.
 
 ## Other rules
 - A load has to arrive by its age limit, and also has to begin unloading by then. One that has begun may finish, unless its site stops.
 - That holds while the worker is down too. A late `unloading` is refused, unless its `at` was in time and no `dump` has been given yet. An `unloaded` after the limit, for a load that isn't known to have begun in time, is delivered with `after_dump`, and gets a `dump` if any is left.
 - The bay is taken until its load is reported `loaded` or `dumped`, even if that load has reached its age limit.
 - A load's age starts when the bay is told to load it.
+- A truck is filled, or takes all that's left of the order. If a full one would leave less than the least load, it takes just enough less to leave that. A load's size is settled when it goes into the bay, so a `load` that's repeated after a crash keeps its size, whatever the new run's least load.
+- A truck has to hold twice the least load. A smaller one's `ready` is refused, and the worker won't start while one is on duty, even if it's out. To take it `off`, run without the option.
+- No load is made for an order that has less than the least load left to load, and no truck is kept for it, unless replacing a load that it can't pour would make up the difference. It gets `gap_threatened` with no `until` at once, or `start_delayed` if it hasn't begun.
 - A pour is under way from its first load going into the bay until it has all its concrete, except while its site is stopped.
 - A site can't take part of a redirected load.
 - A site's pace is the one in its order until a load has been timed, and then that of its last three loads. Changing trucks counts toward it. Waiting for a truck doesn't, and nor does a load that a stop interrupted, or one faster than 10 seconds a cubic meter.
 - Every forecast of a truck's return includes this run's washout, even if the truck was emptied in an earlier run. A truck that's `ready` sooner can be loaded at once.
 - A trip is timed when a load goes straight from the plant to an order's site, even if it was made for another order. It runs from the `send` to its `arrived`, by `at` if that's given, or to the driver's estimate if that gets a `dump` as `too_late`. It's rounded to the nearest minute, halves up, and counts as 1,440 at most. Nothing else is timed: not a load that was redirected after leaving the plant, a trip that rounds to less than 1, or an `arrived` that's refused.
-- An order's drive time begins as the office's figure. With one timed trip it's that trip's time, with two the shorter, and after that the middle one of the last three heard, but never less than the office's figure. A first trip that would leave the order out of reach is remembered, but doesn't change the drive time, even if the limit is later raised. Timed trips survive restarts and top-ups.
+- An order's drive time begins as the office's figure. With one timed trip it's that trip's time, with two the shorter, and after that the middle one of the last three heard, but never less than the office's figure. A first trip that would leave the order out of reach is remembered, but doesn't change the drive time, even if the limit is later raised. Nor does a later cut to the limit undo what a single trip taught. Timed trips survive restarts and top-ups.
 - `drive` replaces the office's figure and the drive time, even if that puts the order out of reach. Trips sent before it no longer count, so the next is a first trip. It's refused for an unknown or closed order.
 - The drive time counts for loading, the way back, starting pours, age limits, warnings, offers and roads by way of the plant. `nearby` times stay as given.
 - When a drive time changes, a load on the road keeps its expected arrival, and an emptied truck its expected return. The change alone dumps no load as `too_late`, isn't taken for a delay, and doesn't let a truck turn back out of one.
@@ -53,6 +58,7 @@
 - When a site stops, trucks on the road drive on unless another site takes them, and one that's still at the plant waits there.
 - A load is offered to one site at a time, for 3 minutes: pours under way first, and of those the one that will run dry soonest. A site that declines or doesn't answer isn't offered that load again.
 - A pour under way isn't offered a load that would leave it dry for longer, by a second or more. An open offer that comes to that is withdrawn, and can't be accepted. That goes by all the gaps that are forecast for the rest of its order, up to a day ahead, with the trucks in sight shared among the pours under way. The wait for a first load isn't a gap.
+- An order that the plant could finish isn't offered a load that would leave it some, but less than the least load, to go. An open offer that comes to that is withdrawn.
 - Sites with no `nearby` time are joined by way of the plant. A truck on the road is taken to turn back or to drive on, whichever is quicker. Turning back doesn't get it out of a delay that it has reported.
 - A load is dumped before its limit if its driver would arrive too late, or if its own site can't have it and no other could.
 - A load that's to be dumped counts against its order until it's reported `dumped` or `unloaded`, and a truck can't report `ready` or `off` until then.
@@ -66,5 +72,5 @@
 - The worker won't start on a state file whose checksum is wrong. A file from before checksums is read, and gets one at the next save. Earlier builds can't read a state that this one has saved.
 - Nor will it start on a state that's older than the log. To carry on from a backup, move the log away. Loads made since the backup are then forgotten, and their numbers and those of the notices are used again.
 - The worker follows the clock forward, but while it runs, setting the clock back has no effect.
-- When `--trust-clock` is needed to start, no `load`, `send` or `offer` from before a crash is printed again. A load that's being unloaded may finish, but gets a `dump` as `too_old` as soon as its site is stopped or stalled, even if it was so at the start. So does anything that's left of it. Orders keep their start times, so one that was placed for "now" on a fast clock waits for that time, unless it has had a delivery.
+- When `--trust-clock` is needed to start, no `load`, `send` or `offer` from before a crash is printed again. A load that's being unloaded may finish, but gets a `dump` as `too_old` as soon as its site is stopped or stalled, even if it was so at the start. So does anything that's left of it. Closing its order doesn't dump it. Orders keep their start times, so one that was placed for "now" on a fast clock waits for that time, unless it has had a delivery.
 - A volume is at most 1,000,000 m3, and a number of minutes at most 1,440.
