@@ -4,6 +4,7 @@ part driving, handover, hearing, offering, outlook, planning, rules, warning
 
 import bytes { Bytes }
 import json
+import ./batch
 import ./bay { Demand, Supply }
 import ./fleet { Fleet, Incoming }
 import ./forecast { Forecast, Gap, Turn }
@@ -80,6 +81,7 @@ pub data Round {
   now: Moment,
   load_time: LoadTime,
   washout: Washout = 0s,
+  least_load: Volume? = none,
   notices: List<Notice> = [],
   has_silent_change: Bool = false,  // The state has to be saved, even if there are no notices.
 }
@@ -106,6 +108,10 @@ pub fn Dispatcher.run(edit self, lines: [List<u8>], edit round: Round) {
 // Returns when the newest load in a truck was made, or none if the trucks are all empty.
 pub fn Dispatcher.last_made(self) -> Moment? {
   @pours.flat_map(pour => pour.ledger.loads.map(load => load.made)).max()
+}
+
+pub fn Dispatcher.trucks_too_small_for(self, least_load: Volume?) -> List<Name> {
+  @fleet.too_small_for(least_load)
 }
 
 // Carries on by a clock that has been set back.

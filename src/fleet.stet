@@ -1,5 +1,6 @@
 // The trucks that are on duty, and where the empty ones are. The ledgers know about the others.
 import bytes { Bytes }
+import ./batch
 import ./units { has_future, Name, Volume }
 
 const longest_overdue = 30m
@@ -40,6 +41,12 @@ pub fn Fleet.has_truck_at_plant(self) -> Bool {
 
 // Returns none if no truck is on duty.
 pub fn Fleet.largest_capacity(self) -> Volume? { @trucks.map((_, truck) => truck.capacity).max() }
+
+pub fn Fleet.too_small_for(self, least_load: Volume?) -> List<Name> {
+  @trucks.filter_map((name, truck) => {
+    if batch.can_share(truck.capacity, least_load) { none } else { copy name }
+  })
+}
 
 // Whether a truck is at the plant, and none there has waited longer, or as long and is larger.
 pub spec fn Fleet.is_next(self, name: Name, now: Moment) -> Bool {

@@ -49,6 +49,10 @@ fn Dispatcher.apply(edit self, report: Report, edit round: Round) {
     :drive(drive) => @correct_drive(drive, edit round)
     :ready(ready) => {
       @check_is_empty(ready.truck)
+      if not batch.can_share(ready.m3, round.least_load) {
+        fail Refusal { reason: "the truck holds less than twice the least load" }
+      }
+
       @fleet.check_in(ready.truck, ready.m3, round.now)
     }
     :off(about) => {

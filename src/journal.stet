@@ -38,6 +38,11 @@ pub fn Journal.open(folder: Path, round: Round, trusts_clock: Bool) -> Journal {
   state_file: Path = "{folder}/state"
   log_file: Path = "{folder}/log.jsonl"
   var journal = Journal { state_file, log_file, saved: load(state_file, log_file), _lock: lock }
+  too_small = journal.saved.dispatcher.trucks_too_small_for(round.least_load)
+  if not too_small.is_empty() {
+    fail error.other("a truck on duty holds less than twice the least load: {too_small.join(", ")}")
+  }
+
   if journal.saved.earliest_start() is some(last) and round.now < last {
     if not trusts_clock {
       fail error.other(

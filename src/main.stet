@@ -1,4 +1,4 @@
-// dispatch FOLDER [--load-time DURATION] [--washout DURATION] [--trust-clock]
+// dispatch FOLDER [--load-time DURATION] [--washout DURATION] [--least-load M3] [--trust-clock]
 //
 // Reads reports on standard input, and prints instructions on standard output, until the input ends
 // or a signal arrives.
@@ -6,6 +6,7 @@ import cli
 import io
 import sockets
 import ./dispatcher { LoadTime, Washout }
+import ./units { Volume }
 import ./worker
 
 // Loads mixer trucks at the pace that each site is pouring. It reads reports and prints
@@ -14,11 +15,15 @@ data Options {
   folder: cli.File,          // where to keep the state and the log
   load_time: LoadTime = 5m,  // how long the bay takes to load a truck
   washout: Washout = 0s,     // how long an emptied truck stays at a site
+  least_load: Volume?,       // the smallest load that the bay may make
   trust_clock: Bool,         // start on a clock that was set back, dumping loads that haven't begun
 }
 
 Options is cli.Cli {
-  folder as "FOLDER", load_time as "--load-time DURATION", washout as "--washout DURATION"
+  folder as "FOLDER",
+  load_time as "--load-time DURATION",
+  washout as "--washout DURATION",
+  least_load as "--least-load M3"
 }
 
 fn serve(options: Options) -> u8 {
@@ -26,6 +31,7 @@ fn serve(options: Options) -> u8 {
     options.folder.path(),
     options.load_time,
     options.washout,
+    options.least_load,
     options.trust_clock,
   ) catch e {
     return io.report(1, "dispatch: {e}")

@@ -667,3 +667,67 @@ test "an old folder times the trips that are sent from then on" with scenarios {
     expect second.stdout.lines()[1].ends_with(`"order":"A","drive_minutes":35}`)
   })
 }
+
+test "a least load is a volume" with scenarios {
+  with_machine(() => {
+    for m3 in ["0.01", "2", "2.5", "1000000"] {
+      expect run_command("day --least-load {m3}") == CommandResult {}
+    }
+
+    for m3 in ["0", "-1", "1.234", "x", "0.001", "1000000.01", ""] {
+      expect run_command("day --least-load {m3}").exit_code == 2
+    }
+  })
+}
+
+fn ready(truck: Str, m3: Str) -> Text {
+  "\{\"type\":\"ready\",\"truck\":\"{truck}\",\"m3\":{m3}}\n"
+}
+
+test "a truck has to hold twice the least load" with scenarios {
+  (command, m3, answer) = each(
+    ("day --least-load 2", "3.99", "refused"),
+    ("day --least-load 2", "4", "heard"),
+    ("day --least-load 1000000", "1000000", "refused"),
+    ("day --least-load 0.01", "0.01", "refused"),
+    ("day", "0.01", "heard"),
+  )
+  with_machine(() => {
+    expect kinds(run_command(command, input: ready("T1", m3)).stdout) == answer
+  })
+}
+
+fn too_small(trucks: Str) -> CommandResult {
+  CommandResult {
+    exit_code: 1,
+    stderr: "dispatch: a truck on duty holds less than twice the least load: {trucks}\n",
+  }
+}
+
+test "the worker won't start while a truck that's too small is on duty" with scenarios {
+  with_machine(() => {
+    _ = run_command("day", input: ready("T1", "8"))
+    expect run_command("day --least-load 4") == CommandResult {}
+    before = (read_file_bytes("day/state"), log())
+    expect run_command("day --least-load 4.01", input: ready("T2", "10")) == too_small("T1")
+    expect (read_file_bytes("day/state"), log()) == before
+
+    _ = run_command("day", input: ready("T2", "10") + ready("T3", "12"))
+    expect run_command("day --least-load 6") == too_small(`"T1, T2"`)
+    _ = run_command("day", input: `{"type":"off","truck":"T1"}`)
+    expect run_command("day --least-load 4.01") == CommandResult {}
+  })
+}
+
+test "a small truck that's out stops the start too, before a crash or the clock is dealt with"
+    with scenarios {
+  reports = each(loaded, loaded + `{"type":"unloaded","load":1,"order":"A"}`)
+  with_machine(() => {
+    _ = run_command("day", input: life_of_a_load[0])
+    run_unheard("day", reports)
+    move_clock(-1h)
+    before = (read_file_bytes("day/state"), log())
+    expect run_command("day --least-load 5 --trust-clock") == too_small("T1")
+    expect (read_file_bytes("day/state"), log()) == before
+  })
+}

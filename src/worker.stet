@@ -5,6 +5,7 @@ import queue { Queue }
 import tasks
 import ./dispatcher { LoadTime, Round, Washout }
 import ./journal { Journal }
+import ./units { Volume }
 
 // How often the plan is looked at when nothing is reported.
 const tick = 1s
@@ -47,9 +48,15 @@ fn listen() -> io.Error? {
   failure
 }
 
-fn dispatch(folder: Path, load_time: LoadTime, washout: Washout, trusts_clock: Bool) {
+fn dispatch(
+  folder: Path,
+  load_time: LoadTime,
+  washout: Washout,
+  least_load: Volume?,
+  trusts_clock: Bool,
+) {
   var clock = SteadyClock()
-  start = Round { now: clock.now(), load_time, washout }
+  start = Round { now: clock.now(), load_time, washout, least_load }
   var journal = tasks.uncanceled(forever, () => Journal.open(folder, start, trusts_clock))
   loop {
     lines = match take tasks.limit_waits(tick, () => queue.pop_many(inbox, backlog)) {
@@ -59,13 +66,19 @@ fn dispatch(folder: Path, load_time: LoadTime, washout: Washout, trusts_clock: B
     }
 
     // A signal lets the round finish, so that the next run has nothing to repeat.
-    round = Round { now: clock.now(), load_time, washout }
+    round = Round { now: clock.now(), load_time, washout, least_load }
     tasks.uncanceled(forever, () => journal.run(lines, round))
   }
 }
 
 // Works until the input ends, or the task is canceled.
-pub fn run(folder: Path, load_time: LoadTime, washout: Washout, trusts_clock: Bool) {
+pub fn run(
+  folder: Path,
+  load_time: LoadTime,
+  washout: Washout,
+  least_load: Volume?,
+  trusts_clock: Bool,
+) {
   // Nothing is printed, saved or logged in any way but the one that the journal's claims cover.
   claim never uses Stdout except [Journal.send]
   claim never uses files except [
@@ -77,7 +90,8 @@ pub fn run(folder: Path, load_time: LoadTime, washout: Washout, trusts_clock: Bo
   ]
 
   with Inbox = Queue<List<u8>>.new(backlog) {
-    (_, failure) = tasks.all(() => dispatch(folder, load_time, washout, trusts_clock), listen)
+    (_, failure) =
+      tasks.all(() => dispatch(folder, load_time, washout, least_load, trusts_clock), listen)
     if failure is some(e) { fail e }
   }
 }
