@@ -1,6 +1,7 @@
 // Decides which pour gets the loading bay and the next truck.
 part booking, schedule, trial
 
+import ./batch
 import ./fleet { Incoming }
 import ./units { CubicMeters, Volume }
 
@@ -19,6 +20,7 @@ pub data Demand {
   room: CubicMeters,
   time_per_m3: Duration,
   journey: Duration,
+  least_load: Volume? = none,
 }
 
 // The more urgent pour goes first, and then the older order.
@@ -44,7 +46,7 @@ pub fn Demand.after(self, capacity: Volume, slot: Moment, load_time: Duration) -
     }
   }
 
-  volume = min(capacity, @room)
+  volume = batch.size(capacity, @room, @least_load)
 
   // A first load may be late. It's then poured as it arrives, with no margin to wait out.
   due = max(@due, slot - margin) + @time_per_m3 * volume.units / 100

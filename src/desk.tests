@@ -3,12 +3,14 @@ import bytes
 import ./dispatcher { Dispatcher, Round, Washout }
 import ./notices { Notice }
 import ./samples { minute }
+import ./units { CubicMeters, Volume }
 
 pub type Desk {
   dispatcher: Dispatcher = Dispatcher(),
   now: Int = 0,
   pub shows_warnings: Bool = false,
   pub washout: Washout = 0s,
+  pub least_load: Volume? = none,
 }
 
 // It's minute 0, the bay takes 5 minutes, C30 and C40 are good for 90, and trucks T1, T2 and so on
@@ -52,7 +54,7 @@ fn brief(notice: Notice, shows_warnings: Bool) -> Text? {
 }
 
 fn Desk.round(edit self, lines: [List<u8>]) -> Text {
-  var round = Round { now: minute(@now), load_time: 5m, washout: @washout }
+  var round = Round { now: minute(@now), load_time: 5m, washout: @washout, least_load: @least_load }
   @dispatcher.run(lines, edit round)
   @said_in(round)
 }
@@ -78,8 +80,8 @@ pub fn Desk.tell(edit self, kind: Str, fields: Str) -> Text {
   @round([concat([`{"type":"`, kind, `",`, fields, "}"])])
 }
 
-pub fn Desk.ready(edit self, truck: Str) -> Text {
-  @tell("ready", "\"truck\":\"{truck}\",\"m3\":8")
+pub fn Desk.ready(edit self, truck: Str, m3: CubicMeters = 8) -> Text {
+  @tell("ready", "\"truck\":\"{truck}\",\"m3\":{m3}")
 }
 
 // Places an order whose site has the same name, is 20 minutes away and pours a load in 10.

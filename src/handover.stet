@@ -1,10 +1,12 @@
 // What the planner has to tell the bay about the pours and the trucks. Only claims use this.
 part of dispatcher
 
-// Whether a site is working, has concrete still to be loaded, and can be reached with it.
+// Whether a site is working, has enough concrete still to come for a load, and can be reached with
+// it.
 spec fn Dispatcher.needs_load(self, pour: Pour, round: Round) -> Bool {
   pour.status is :active
     and pour.ledger.delivered.units + pour.ledger.on_the_way() < pour.ledger.ordered.units
+    and not (round.least_load is some(least) and pour.ledger.room() < least)
     and round.lead_time(pour) + 5m <= @keeps_for(pour)
 }
 
@@ -37,6 +39,7 @@ spec fn Dispatcher.is_demand_of(
     and demand.room.units
       == pour.ledger.ordered.units - pour.ledger.delivered.units - pour.ledger.on_the_way()
     and demand.journey == 2m * pour.ledger.site.drive + round.washout
+    and demand.least_load == round.least_load
 }
 
 spec fn Dispatcher.is_running(self, pour: Pour, round: Round) -> Bool {

@@ -4,6 +4,7 @@
 // Other modules decide what to load and where to send it, but they can only act through this one,
 // which holds the rules about volume, mix, age and the drive time.
 import bytes { Bytes }
+import ./batch
 import ./roads { Place, Site, Trip }
 import ./timing { TripTimes }
 import ./units { CubicMeters, Minutes, Name, Volume }
@@ -180,7 +181,7 @@ pub fn Ledger.update_trips_from(edit self, site: Site, drive: Minutes) {
   }
 }
 
-// Puts a truck in the bay, to be filled or to take all that's left of the order.
+// Puts a truck in the bay, for as much of the order as it can take without leaving too little.
 pub fn Ledger.start_load(
   edit self,
   number: Int,
@@ -189,9 +190,11 @@ pub fn Ledger.start_load(
   now: Moment,
   load_time: Duration,
   age_limit: Duration,
+  least_load: Volume? = none,
 ) -> Load {
-  require @room() > 0
-  claim result.volume == min(capacity, (old self).room()) and result.use_by == now + age_limit
+  require batch.is_enough(@room(), least_load) and batch.can_share(capacity, least_load)
+  claim result.volume == batch.size(capacity, (old self).room(), least_load)
+  claim result.use_by == now + age_limit
   claim @loads == old @loads + [result] and result.stage.is_at_plant()
   claim @in_bay() == (old self).in_bay() + 1
   claim every name: Name {
@@ -200,7 +203,7 @@ pub fn Ledger.start_load(
 
   claim @total() == (old self).total() + result.volume.units
 
-  volume = min(capacity, @room())
+  volume = batch.size(capacity, @room(), least_load)
   load = Load {
     number,
     truck,

@@ -731,3 +731,43 @@ test "a small truck that's out stops the start too, before a crash or the clock 
     expect (read_file_bytes("day/state"), log()) == before
   })
 }
+
+// Delivers load 1, which is on the road to A, and load 2. Returns the sizes of the new loads.
+fn later_loads(command: Str) -> List<F64> {
+  var printed = run_command(command, input: `{"type":"unloaded","load":1,"order":"A"}`).stdout
+  printed += run_command(command, input: `{"type":"loaded","load":2}`).stdout
+  printed += run_command(command, input: `{"type":"unloaded","load":2,"order":"A"}`).stdout
+  printed.lines()
+    .filter(line => kinds(line) == "load")
+    .map(line => json.parse(line).at("m3").float())
+}
+
+test "a least load holds for its own run only" with scenarios {
+  (first, second, sizes) =
+    each(("day", "day --least-load 2", [7.0, 2.0]), ("day --least-load 2", "day", [8.0, 1.0]))
+  with_machine(() => {
+    _ = run_command(first, input: opening.replace(`"m3":16`, `"m3":17`) + ready("T3", "8"))
+    _ = run_command(first, input: loaded)
+    wait(10m)
+    expect later_loads(second) == sizes
+  })
+}
+
+// The last build without --least-load saved this, as it sent 8 of the 17 m3 that A had ordered.
+const state_before_least_load =
+  "6469737061746368a7e85223842309a612b149176ee01e708e5d9481640608874f0ad14ab24d32ab0fd829e2"
+    + "a5e66243433330185ae0a10bb922a7275c2d1a4ebb63417aa4cd8fcef0f2a5f9defa820e539aaf19b00460e0"
+    + "e0e0414100c05a401eb8825d948164068844044120a244df4eee8cfcbadfd953e44000e019a40643433330a1"
+    + "0877126f478a485e4d766b548bee8ce9dfc1d53585b815b91b5b2800c67ae8c0585e1e70d420b88164061e70"
+    + "8e5d94816406011b0046c3231920034254311eb8f83ad68264060101434333301eb8825d9481640684df30f9"
+    + "55bb63d9f941416041410a0040006081717e664254318291a528a6192003c0b1d34254328291a528a6192003"
+    + "c1ef811eb8825d948164064254338291a528a6192003c1ef811eb8825d948164060160"
+
+const last_line_before_least_load = `{"type":"send","seq":8,"at":"2027-01-07T21:32:42.982Z","load":1,"truck":"T1","order":"A","site":"A","m3":8.00,"arrives":"2027-01-07T21:42:42.982Z","use_by":"2027-01-07T23:02:42.979Z"}`
+
+test "a least load holds for the rest of an order in an old folder" with scenarios {
+  with_machine(() => {
+    use_old_folder(10m, state_before_least_load, last_line_before_least_load)
+    expect later_loads("day --least-load 2") == [7.0, 2.0]
+  })
+}

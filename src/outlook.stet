@@ -53,7 +53,8 @@ fn Dispatcher.time_dry(
     edit demand = demands[next]
     slot = max(soonest, demand.earliest)
     if next == own and has_gap_to_fill {
-      volume = Volume.of(min(truck.capacity, demand.room)) else panic("the order has room")
+      volume = Volume.of(batch.size(truck.capacity, demand.room, round.least_load))
+        else panic("the order has room")
       loads.push(@fresh_load(pour, loads, volume, max(slot, demand.due), round))
     } else if next == own {
       lateness += demand.lateness(slot)

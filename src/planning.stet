@@ -91,7 +91,7 @@ fn Dispatcher.assign_bay(edit self, edit round: Round) {
       and told.use_by == round.now + (old self).keeps_for((old @pours)[index])
       and (old @fleet).is_next(told.truck, round.now)
       and (old @fleet).capacity(told.truck) is some(capacity)
-      and told.m3 == min(capacity, (old @pours)[index].ledger.room())
+      and told.m3 == batch.size(capacity, (old @pours)[index].ledger.room(), round.least_load)
   }
 
   // A truck is only told to load if the bay is free and the truck is empty, and it then has both.
@@ -110,7 +110,9 @@ fn Dispatcher.assign_bay(edit self, edit round: Round) {
   edit pour = @pours[index]
 
   // allow(slow-guard): it adds up one order's loads, once for each truck that is loaded.
-  load = pour.ledger.start_load(@loads_made, truck, capacity, round.now, round.load_time, age_limit)
+  load = pour.ledger.start_load(
+    @loads_made, truck, capacity, round.now, round.load_time, age_limit, round.least_load,
+  )
   round.say(:load(LoadTruck(pour.order, load)))
 }
 
@@ -320,7 +322,8 @@ fn Dispatcher.demands(self, round: Round) -> List<Demand> {
     if pour.status is not :active { continue }
     drive = pour.ledger.site.drive
     age_limit = @age_limit(pour)
-    if pour.ledger.room() == 0 or not is_within_reach(drive, age_limit, round.load_time) {
+    if not batch.is_enough(pour.ledger.room(), round.least_load)
+        or not is_within_reach(drive, age_limit, round.load_time) {
       continue
     }
 
@@ -334,6 +337,7 @@ fn Dispatcher.demands(self, round: Round) -> List<Demand> {
       room: pour.ledger.room(),
       time_per_m3: pour.pace.time_for(1),
       journey: 2m * drive + round.washout,
+      least_load: round.least_load,
     })
   }
 

@@ -14,9 +14,19 @@ spec fn Loading.is_in_time(self) -> Bool {
     and (not @demand.is_under_way or @slot <= @demand.due + 5m)
 }
 
+// The truck is as full as it can be, unless that would leave some, but less than the least load.
+spec fn Loading.volume(self) -> CubicMeters {
+  full = min(@truck.capacity, @demand.room)
+  if @demand.least_load is some(least) and 0 < @demand.room - full < least {
+    @demand.room - least
+  } else {
+    full
+  }
+}
+
 // What the pour needs next. The site begins on this load when it has both the truck and the time.
 spec fn Loading.rest(self) -> Demand {
-  volume = min(@truck.capacity, @demand.room)
+  volume = @volume()
   due = max(@demand.due, @slot - 5m) + @demand.time_per_m3 * volume.units / 100
   Demand {
     ..@demand,

@@ -1,0 +1,143 @@
+// Days on which the bay has a least load.
+import ./desk { Desk }
+import ./units { CubicMeters, Volume }
+
+fn with_least_load(trucks: Int = 10) -> Desk {
+  var desk = Desk(trucks)
+  desk.least_load = 2
+  desk
+}
+
+// A starts now, is 10 minutes away, and pours a cubic meter in 5.
+fn order_a(edit desk: Desk, m3: Str) -> Text {
+  desk.of_order(
+    "order",
+    "A",
+    `,"site":"A","mix":"C30","m3_per_hour":12,"drive_minutes":10,"m3":` + m3,
+  )
+}
+
+fn amend(edit desk: Desk, order: Str, m3: Str) -> Text {
+  desk.of_order("amend", order, `,"m3":` + m3)
+}
+
+// Delivers the load that's announced in `said`, and each that follows it. Returns their sizes, and
+// the last thing that was said.
+fn finish_a(edit desk: Desk, take said: Text) -> Text {
+  var sizes = ""
+  while said.cut_text("load ").1 is some(rest) {
+    [number, m3, ..] = rest.words().list() else panic("a load has a number and a size")
+    load = number.trim_suffix(":").to_int() else panic("it's a number")
+    sizes.add("{m3} ")
+    expect desk.of_load("loaded", load).starts_with("send {load}")
+    said = desk.at_site("unloaded", load, "A")
+  }
+
+  sizes + (said.split_text("; ").last() else "")
+}
+
+test "a truck takes just enough less for the last load to be the least load" {
+  (m3, sizes) = each(
+    ("8.20", "6.20 2.00"),
+    ("2.00", "2.00"),
+    ("8.00", "8.00"),
+    ("8.01", "6.01 2.00"),
+    ("9.99", "7.99 2.00"),
+    ("10.00", "8.00 2.00"),
+    ("16.00", "8.00 8.00"),
+  )
+  var desk = with_least_load()
+  first = order_a(edit desk, m3)
+  expect finish_a(edit desk, first) == "{sizes} A completed: {m3}, wasted 0.00"
+}
+
+test "with no least load, the last load is whatever is left" {
+  (m3, sizes) = each(("8.20", "8.00 0.20"), ("8.01", "8.00 0.01"))
+  var desk = Desk(10)
+  first = order_a(edit desk, m3)
+  expect finish_a(edit desk, first) == "{sizes} A completed: {m3}, wasted 0.00"
+}
+
+test "the load after a smaller one is made sooner" {
+  var desk = with_least_load()
+  desk.shows_warnings = true
+  expect order_a(edit desk, "17") == "load 1: 8.00 in T1 for A"
+  expect desk.until(5) + desk.of_load("loaded", 1) == "send 1 to A by 15"
+  expect desk.until(15) + desk.at_site("unloading", 1, "A") == ""
+  expect desk.until(40) == "35: load 2: 7.00 in T2 for A"
+  expect desk.of_load("loaded", 2) == "send 2 to A by 50"
+  expect desk.until(50) + desk.at_site("arrived", 2, "A") == ""
+  expect desk.until(55) + desk.at_site("unloaded", 1, "A") == "A got 8.00 at 12.00/h"
+  expect desk.at_site("unloading", 2, "A") + desk.until(75) == "70: load 3: 2.00 in T3 for A"
+  expect desk.of_load("loaded", 3) == "send 3 to A by 85"
+  expect desk.until(85) + desk.at_site("arrived", 3, "A") == ""
+  expect desk.until(90) + desk.at_site("unloaded", 2, "A") == "A got 7.00 at 12.00/h"
+  expect desk.at_site("unloading", 3, "A") + desk.until(100) == ""
+  expect desk.at_site("unloaded", 3, "A")
+    == "A got 2.00 at 12.00/h; A completed: 17.00, wasted 0.00"
+}
+
+test "trucks keep their order in the line, even if a later one could take it all" {
+  (least_load, capacities, sizes) = each(
+    (Volume(2), [CubicMeters(6), 10], "5.00 2.00"),
+    (Volume(3), [CubicMeters(6), 10], "4.00 3.00"),
+    (Volume(2), [CubicMeters(10), 6], "7.00"),
+  )
+  var desk = Desk(0)
+  desk.least_load = least_load
+  _ = (desk.ready("first", capacities[0]), desk.until(1))
+  _ = (desk.ready("second", capacities[1]), desk.until(2))
+  first = order_a(edit desk, "7")
+  expect first.ends_with("in first for A")
+  expect finish_a(edit desk, first) == "{sizes} A completed: 7.00, wasted 0.00"
+}
+
+test "a load's size is settled when it goes into the bay" {
+  (m3, first, amended, others) =
+    each(("24", "8.00", "16.50", "6.50 2.00"), ("9", "7.00", "20.00", "8.00 5.00"))
+  var desk = with_least_load()
+  expect order_a(edit desk, m3) == "load 1: {first} in T1 for A"
+  desk.load_at([(5, 1)])
+  expect desk.until(10) + amend(edit desk, "A", amended) == ""
+  second = desk.at_site("unloaded", 1, "A")
+  expect finish_a(edit desk, second) == "{others} A completed: {amended}, wasted 0.00"
+}
+
+test "what was dumped is shared out again" {
+  var desk = with_least_load()
+  expect order_a(edit desk, "9") == "load 1: 7.00 in T1 for A"
+  desk.load_at([(5, 1)])
+  second = desk.until(10) + desk.of_load("dumped", 1)
+  expect finish_a(edit desk, second) == "7.00 2.00 A completed: 9.00, wasted 7.00"
+}
+
+test "an order that's too small gets no load until it's amended, and holds up no other" {
+  var desk = with_least_load(trucks: 2)
+  expect order_a(edit desk, "1.99") + desk.until(10) == ""
+  expect desk.order_now("B", 8, drive: 10) == "load 1: 8.00 in T1 for B"
+  desk.load_at([(15, 1)])
+  expect amend(edit desk, "A", "2") == "load 2: 2.00 in T2 for A"
+}
+
+test "an order that's left with too little has its gap logged, and waits for the office" {
+  (kind, more, said) = each(
+    ("amend", `,"m3":10`, "load 2: 2.00 in T2 for A"),
+    ("amend", `,"m3":8`, "A completed: 8.00, wasted 0.00"),
+    ("closed", "", "A completed: 8.00, wasted 0.00"),
+  )
+  var desk = with_least_load()
+  _ = order_a(edit desk, "24")
+  desk.load_at([(5, 1)])
+  desk.shows_warnings = true
+  expect amend(edit desk, "A", "9.99") == "gap at A from 55 to ?"
+  expect desk.at_site("unloaded", 1, "A") + desk.until(200) == "A got 8.00 at 12.00/h"
+  expect desk.of_order(kind, "A", more) == said
+}
+
+test "no truck is kept for what's too little to load" {
+  (m3, said) = each(("9.99", "load 2: 8.00 in T2 for B"), ("10", ""))
+  var desk = with_least_load(trucks: 2)
+  _ = order_a(edit desk, "8")
+  desk.load_at([(5, 1)])
+  expect amend(edit desk, "A", m3) + desk.order_now("B", 8, drive: 10) == said
+}
