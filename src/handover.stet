@@ -46,12 +46,17 @@ spec fn Dispatcher.is_running(self, pour: Pour, round: Round) -> Bool {
   is_under_way(pour) and @needs_load(pour, round)
 }
 
-// Whether a pour under way has all its order in trucks, but can't pour one of them, and will need
-// another from the plant.
+// Whether a pour under way has no room for a load, but can't pour one of those that it has, and
+// will need another from the plant.
 spec fn Dispatcher.awaits_replacement(self, pour: Pour, round: Round) -> Bool {
   pour.status is :active
     and is_under_way(pour)
-    and pour.ledger.room() == 0
+    and match round.least_load {
+      none => pour.ledger.room() == 0
+      some(least) => pour.ledger.room() < least
+        and Forecast(pour, pour.ledger.loads, round.now).poured.units + least.units
+          <= pour.ledger.ordered.units
+    }
     and round.lead_time(pour) + 5m <= @keeps_for(pour)
     and any load in pour.ledger.loads {
       not Forecast(pour, pour.ledger.loads, round.now).will_pour(load.number)

@@ -141,3 +141,48 @@ test "no truck is kept for what's too little to load" {
   desk.load_at([(5, 1)])
   expect amend(edit desk, "A", m3) + desk.order_now("B", 8, drive: 10) == said
 }
+
+// It's minute 40. A is pouring load 1 until 55, which is its age limit, and load 2 has just left.
+fn with_two_loads_out(m3: Str, second_use_by: Int) -> Desk {
+  var desk = with_least_load()
+  _ = (desk.set_age_limit(55), order_a(edit desk, m3), desk.set_age_limit(second_use_by - 35))
+  desk.load_at([(5, 1)])
+  _ = (desk.until(15), desk.at_site("unloading", 1, "A"))
+  desk.load_at([(40, 2)])
+  desk
+}
+
+test "a smaller load fills a gap where a full one would spoil the load that's stuck" {
+  (m3, said) = each(("25", "load 3: 7.00 in T3 for A"), ("25.01", ""))
+  var desk = with_two_loads_out(m3, second_use_by: 90)
+  expect desk.of_load("delayed", 2, `,"minutes_to_go":40`) == said
+}
+
+test "a gap isn't filled until a leftover is dumped, if only that makes the load small enough" {
+  var desk = with_two_loads_out("24", second_use_by: 105)
+  _ = (desk.until(56), desk.at_site("unloaded", 1, "A", `,"left_m3":0.1`))
+  expect desk.of_load("delayed", 2, `,"minutes_to_go":44`) == ""
+  expect desk.of_load("dumped", 1) == "A wasted 0.10; load 3: 6.10 in T3 for A"
+}
+
+// Once its leftover is dumped, A will need 8.5 m3, which takes two trucks.
+test "trucks are kept to replace a lost load, and for the little that was left beside it" {
+  (trucks, said) = each((2, ""), (3, ""), (4, "load 2: 8.00 in T2 for B"))
+  var desk = with_least_load(trucks)
+  _ = order_a(edit desk, "8")
+  desk.load_at([(5, 1)])
+  _ = amend(edit desk, "A", "9.5")
+  desk.skip_to(91)
+  expect desk.at_site("unloaded", 1, "A", `,"left_m3":7`).starts_with("dump 1")
+  expect desk.order_now("B", 8, drive: 10) == said
+}
+
+test "no truck is kept to replace a leftover that's too little to load" {
+  (left, said) = each(("1.99", "load 2: 8.00 in T2 for B"), ("2", ""))
+  var desk = with_least_load(trucks: 2)
+  _ = order_a(edit desk, "8")
+  desk.load_at([(5, 1)])
+  desk.skip_to(91)
+  expect desk.at_site("unloaded", 1, "A", `,"left_m3":` + left).starts_with("dump 1")
+  expect desk.order_now("B", 8, drive: 10) == said
+}

@@ -205,11 +205,21 @@ fn Dispatcher.replacements(self, pour: Pour, round: Round) -> List<Moment> {
     return []
   }
 
-  // They come after the loads that the order has room for.
-  turn = @runs_dry(pour, round) + pour.pace.time_for(1) * pour.ledger.room().units / 100
-  due = max(turn - 1m * drive - round.load_time - bay.margin, round.now)
   expected = Forecast(pour, pour.ledger.loads, round.now)
-  List.filled(pour.ledger.loads.count(load => not expected.will_pour(load.number)), due)
+  if not batch.is_enough(pour.ledger.ordered - expected.poured, round.least_load) { return [] }
+
+  // They come after the loads that the order has room for. Room that's too little for a load has no
+  // demand either, and may need one more truck once it's added to theirs.
+  room = pour.ledger.room()
+  var turn = @runs_dry(pour, round)
+  var trucks = pour.ledger.loads.count(load => not expected.will_pour(load.number))
+  if batch.is_enough(room, round.least_load) {
+    turn += pour.pace.time_for(1) * room.units / 100
+  } else if room > 0 {
+    trucks += 1
+  }
+
+  List.filled(trucks, max(turn - 1m * drive - round.load_time - bay.margin, round.now))
 }
 
 // Returns when the truck in the bay should be out, which may be past, or none if the bay is free.
@@ -276,7 +286,14 @@ fn Dispatcher.can_take_fresh_load(
 ) -> Bool {
   capacity = @fleet.largest_capacity() else return false
   wanted = pour.ledger.ordered - Forecast(pour, loads, round.now).poured
-  volume = Volume.of(min(capacity, wanted)) else return false
+  if not batch.is_enough(wanted, round.least_load) { return false }
+
+  // It may be made before or after what can't be poured is dumped, and either could be the larger.
+  room = pour.ledger.ordered - pour.ledger.delivered - loads.sum(load => load.volume)
+  volume = max(
+    batch.size(capacity, room, round.least_load),
+    batch.size(capacity, wanted, round.least_load),
+  )
   would_pour(pour, loads, @fresh_load(pour, loads, volume, slot, round), round.now)
 }
 
