@@ -186,3 +186,54 @@ test "no truck is kept to replace a leftover that's too little to load" {
   expect desk.at_site("unloaded", 1, "A", `,"left_m3":` + left).starts_with("dump 1")
   expect desk.order_now("B", 8, drive: 10) == said
 }
+
+// It's minute 10, and B's only load is on the road. A is under way if it has a truck.
+fn with_load_for_b(a_m3: Str, trucks: Int) -> Desk {
+  var desk = with_least_load(trucks)
+  _ = (desk.order_now("B", 8, drive: 10), order_a(edit desk, a_m3))
+  desk.load_at([(5, 1), (10, 2)][..trucks])
+  _ = desk.until(10)
+  desk
+}
+
+test "a spare load isn't offered to an order that the plant then couldn't finish" {
+  (trucks, m3, is_offered) = each(
+    (1, "8", true),
+    (1, "8.01", false),
+    (1, "9.99", false),
+    (1, "10", true),
+    (2, "16", true),
+    (2, "16.01", false),
+    (2, "17.99", false),
+    (2, "18", true),
+  )
+  var desk = with_load_for_b(m3, trucks)
+  expect desk.of_order("stopped", "B") == if is_offered { "offer 1 to A by 25" } else { "" }
+}
+
+test "an offer is withdrawn once it would leave too little" {
+  var desk = with_load_for_b("18", trucks: 2)
+  expect desk.of_order("stopped", "B") == "offer 1 to A by 25"
+  expect amend(edit desk, "A", "17") == "withdraw 1 from A"
+}
+
+test "an offer from a run with no least load can't be accepted if it would leave too little" {
+  var desk = with_load_for_b("17", trucks: 2)
+  desk.least_load = none
+  expect desk.of_order("stopped", "B") == "offer 1 to A by 25"
+  desk.least_load = 2
+  expect desk.at_site("accept", 1, "A")
+    == "refused: the load can't be sent there any more; withdraw 1 from A"
+}
+
+test "an order that's out of reach is offered a load, whatever that leaves" {
+  var desk = with_load_for_b("17", trucks: 2)
+  expect desk.of_order("stopped", "B") == ""
+  expect desk.set_age_limit(19) == "B out of reach; A out of reach; offer 1 to A by 25"
+}
+
+test "a small leftover is offered to an order that's too small to load" {
+  var desk = with_load_for_b(each("1", "1.5"), trucks: 1)
+  _ = (desk.until(15), desk.at_site("unloaded", 1, "B", `,"left_m3":1`))
+  expect desk.of_order("closed", "B") == "offer 1 to A by 35"
+}

@@ -48,12 +48,21 @@ fn Dispatcher.redirection(self, from: Size, at: Size, to: Size, round: Round) ->
 
   trip = try giver.ledger.trip_for(at, taker.ledger, round.now)
   load = giver.ledger.loads[at]
-  if not is_spare(giver, load, round.now) { return none }
+  if not is_spare(giver, load, round.now) or @would_strand(taker, load, round) { return none }
   moved = Load { ..load, stage: :driving(trip) }
   if not would_pour(taker, taker.ledger.loads, moved, round.now) { return none }
   if not taker.has_begun() and not @can_start_with(to, moved, round) { return none }
   if taker.has_begun() and @is_worse_off_with(to, moved, round) { return none }
   trip
+}
+
+// Whether the plant could finish this pour, but what's left after this load would be too little.
+fn Dispatcher.would_strand(self, pour: Pour, load: Load, round: Round) -> Bool {
+  room = pour.ledger.room()
+  room > load.volume
+    and batch.is_enough(room, round.least_load)
+    and not batch.is_enough(room - load.volume, round.least_load)
+    and is_within_reach(pour.ledger.site.drive, @age_limit(pour), round.load_time)
 }
 
 fn Dispatcher.can_start_with(self, index: Size, load: Load, round: Round) -> Bool {
