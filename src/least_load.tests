@@ -237,3 +237,21 @@ test "a small leftover is offered to an order that's too small to load" {
   _ = (desk.until(15), desk.at_site("unloaded", 1, "B", `,"left_m3":1`))
   expect desk.of_order("closed", "B") == "offer 1 to A by 35"
 }
+
+test "the office hears at once that a booked order is too small to start" {
+  var desk = with_least_load()
+  desk.shows_warnings = true
+  expect desk.order("A", 2, start: 600) == ""
+  expect desk.order("B", 1, start: 100) == "B starts late"
+  expect desk.until(200) == ""
+}
+
+test "the office hears at once that a top-up is too small" {
+  (time, said) = each((20, "gap at A from 15 to ?"), (60, "A starts late"))
+  var desk = with_least_load()
+  _ = order_a(edit desk, "8")
+  desk.load_at([(5, 1)])
+  _ = (desk.until(15), desk.at_site("unloaded", 1, "A"), desk.until(time))
+  desk.shows_warnings = true
+  expect amend(edit desk, "A", "8.5") == said
+}

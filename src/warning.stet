@@ -60,6 +60,7 @@ fn threatened_gaps(pour: Pour, next: NextLoad?, round: Round) -> List<Gap> {
   until = next?.arrives
   is_late = if poured == pour.delivered_before {
     round.now + lead_time > dry_at
+      or not batch.is_enough(pour.ledger.ordered - poured, round.least_load)
   } else {
     not (until is some(arrives) and arrives <= dry_at)
   }
