@@ -3,6 +3,7 @@
 ## Open questions
 - **What should become of an order that has less than the least load left to load?** It may have been placed or amended so, have had a small leftover dumped, or come from a run without the option. A small load would break rule 14, and a padded one rule 2. So here it gets none, and stays open until the office amends or closes it. The office only hears of it by `start_delayed` or `gap_threatened`, and not again if that gap was already logged. Should it have a notice of its own, or should such an `order` be refused?
 - **Should a spare load be offered to an order that it would leave with less than the least load to go?** Here it isn't, since the plant could then never finish that pour. The spare load may be wasted instead.
+- **May the booking of starts change, to mend a rare breach of rule 8?** A last-moment order can still cost a booked pour its 15 minutes. Of 36,000 drawn days, that happened on 5 with no least load, and on those and 2 more with one. The worst start was 29 minutes late. It's left, since without the option the worker has to decide as it did. src/starts.tests has such a day.
 
 ## Rules that always hold
 1. No load is sent or offered to a site that it would reach after its age limit, by the drive times of that moment.

@@ -18,17 +18,18 @@ fn some_jobs(edit rng: random.Rng) -> List<Job> {
   jobs
 }
 
-fn work_bad_day(seed: u64) {
+fn work_bad_day(seed: u64, plant: Plant = Plant {}) {
   var rng = random.new(seed)
   var jobs = some_jobs(edit rng)
   for edit job in jobs {
+    if plant.least_load is some(least) { job.m3 = max(job.m3, least.to_int(:up)) }
     job.minutes_per_m3 = 1 + rng.below(5)
     stops = job.start + rng.below(90)
     job.stop = (stops, stops + 1 + rng.below(150))
     job.reports_stop = rng.below(3) > 0
   }
 
-  var town = Town(jobs, 1 + rng.below(14), mishap_percent: 20, seed: seed)
+  var town = Town(jobs, 1 + rng.below(14), plant, mishap_percent: 20, seed: seed)
   town.work()
 }
 
@@ -121,4 +122,28 @@ test "a site whose road is slower than ordered has its loads made sooner, and no
   town.work()
   expect town.jobs[0].drives_logged == [30] and town.jobs[0].dry_minutes == 0
   expect town.jobs[0].first_arrival == 35 and town.jobs[0].sends[2] == (55, 60, 90)
+}
+
+test "with a least load, no start runs a pour dry, and trucks of one size make no more trips" (
+  seed: u64,
+) {
+  var rng = random.new(seed)
+  jobs = some_jobs(edit rng).map(job => Job { ..job, m3: job.m3 + 3 })
+  plants = [
+    Plant { least_load: 3 },
+    Plant { small_m3: 8, least_load: 2 },
+    Plant { small_m3: 8, least_load: 4 },
+  ]
+  plant = plants[rng.below(plants.size)]
+  var town = Town(jobs, 8 + rng.below(6), plant)
+  town.work()
+  expect town.jobs.all(job => job.dry_minutes == 0) and town.wasted == 0
+  if plant.small_m3 == 8 {
+    expect town.jobs.all(job => job.sends.size == job.m3.ceil_div(8))
+  }
+}
+
+// The town's loads are poured or lost whole, so only the worker could leave an order too little.
+test "with a least load too, every order is delivered whatever goes wrong" (seed: u64) {
+  work_bad_day(seed, Plant { least_load: 3 })
 }

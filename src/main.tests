@@ -771,3 +771,13 @@ test "a least load holds for the rest of an order in an old folder" with scenari
     expect later_loads("day --least-load 2") == [7.0, 2.0]
   })
 }
+
+test "a small load that an earlier run made is repeated after a crash, at its own size"
+    with scenarios {
+  with_machine(() => {
+    run_unheard("day", opening.replace(`"m3":16`, `"m3":1`))
+    repeated = run_command("day --least-load 2").stdout
+    expect kinds(repeated).ends_with("load") and repeated == log()
+    expect kinds(run_command("day --least-load 2", input: loaded).stdout) == "heard send"
+  })
+}

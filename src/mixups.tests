@@ -4,6 +4,7 @@ import json
 import random
 import ./dispatcher { Dispatcher, Round }
 import ./samples { minute }
+import ./units { Volume }
 
 fn pick(edit rng: random.Rng, choices: Str) -> Text {
   words = choices.words().list()
@@ -89,6 +90,27 @@ test "an order for next year changes nothing that's said today" (seed: u64) {
     expect lines(other) == lines(round)
     for notice in round.notices {
       if notice is :load(made) { latest_load = made.load }
+    }
+  }
+}
+
+const least_loads: List<Volume?> = [none, 0.01, 1.5, 3.01, 4, 500_000]
+
+// The worker is restarted now and then with another least load, if its trucks allow that.
+test "no reports get the bay a load that's less than the least load" (seed: u64) {
+  var rng = random.new(seed), dispatcher = Dispatcher(), latest_load = 0
+  var least_load: Volume? = none
+  for now in 0..600 {
+    wanted = least_loads[rng.below(least_loads.size)]
+    if now % 20 == 0 and dispatcher.trucks_too_small_for(wanted).is_empty() { least_load = wanted }
+
+    var round = Round { now: minute(now), load_time: 5m, least_load }
+    dispatcher.run([concat([any_report(edit rng, latest_load)])], edit round)
+    expect dispatcher.is_consistent() and dispatcher.trucks_too_small_for(least_load).is_empty()
+    for notice in round.notices {
+      :load(made) = notice else continue
+      latest_load = made.load
+      if least_load is some(least) { expect made.m3 >= least }
     }
   }
 }

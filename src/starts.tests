@@ -146,10 +146,8 @@ fn light_day(edit rng: random.Rng, works: Plant) -> List<Job> {
   jobs
 }
 
-test "with trucks and bay time to spare, a pour booked ahead starts within 15 minutes" (seed: u64) {
-  var rng = random.new(seed)
-  works = any_plant(edit rng)
-  var town = Town(light_day(edit rng, works), 60, works)
+fn expect_prompt_starts(take jobs: List<Job>, works: Plant) {
+  var town = Town(jobs, 60, works)
   town.work()
   expect town.jobs.all(it => it.dry_minutes == 0) and town.wasted == 0
   for it in town.jobs {
@@ -159,6 +157,33 @@ test "with trucks and bay time to spare, a pour booked ahead starts within 15 mi
     // One that's ordered late has no promise, but doesn't wait for the others to finish either.
     expect it.minutes_late() <= 90
   }
+}
+
+test "with trucks and bay time to spare, a pour booked ahead starts within 15 minutes" (seed: u64) {
+  var rng = random.new(seed)
+  works = any_plant(edit rng)
+  expect_prompt_starts(light_day(edit rng, works), works)
+}
+
+test "with a least load, no pour runs dry, and booked ones alone start within 15 minutes" (
+  seed: u64,
+) {
+  var rng = random.new(seed)
+  works = Plant { ..any_plant(edit rng), small_m3: 8, least_load: 4 }
+  jobs = light_day(edit rng, works).map(it => Job { ..it, m3: it.m3 + 2 })
+  var town = Town(jobs, 60, works)
+  town.work()
+  expect town.jobs.all(it => it.dry_minutes == 0 and it.minutes_late() <= 90) and town.wasted == 0
+  expect_prompt_starts(jobs.filter(it => it.placed == 0), works)
+}
+
+// This breaks rule 8, and did before there was a least load. See the open question in NOTES.md.
+test "a known fault: a last-moment order can cost a booked pour its 15 minutes" {
+  jobs = [Job { ..job(54, 60, 120, drive: 29), placed: 114 }, job(4, 6, 157, drive: 17)]
+  works = Plant { ..plant, load_minutes: 6 }
+  var town = Town(jobs, 60, each(works, Plant { ..works, least_load: 4 }))
+  town.work()
+  expect town.jobs[1].minutes_late() == 16
 }
 
 // Any one of these pours could be fed alone. Together they may be short of trucks or of the bay,

@@ -5,6 +5,7 @@ import random
 import ./dispatcher { Dispatcher, Round }
 import ./notices { LoadTruck, Notice, Send }
 import ./samples { minute }
+import ./units { Volume }
 
 // Every other truck holds 8 m3, and the rest `small_m3`. C30 is good for 90 minutes.
 pub data Plant {
@@ -12,6 +13,7 @@ pub data Plant {
   small_m3: Int = 6,
   c40_minutes: Int = 90,
   washout_minutes: Int = 0,
+  least_load: Volume? = none,
 }
 
 fn Plant.capacity(self, truck: Int) -> Int {
@@ -232,6 +234,7 @@ fn Town.exchange(edit self) {
     now: minute(@now),
     load_time: 1m * @plant.load_minutes,
     washout: 1m * @plant.washout_minutes,
+    least_load: @plant.least_load,
   }
 
   @dispatcher.run(replace(edit @reports, []), edit round)
@@ -285,6 +288,7 @@ fn Town.start_loading(edit self, load: LoadTruck) {
   index = number(load.truck)
   m3 = load.m3.to_int(:down)
   expect @trucks[index].doing is :parked and m3 <= @plant.capacity(index)
+  if @plant.least_load is some(least) { expect load.m3 >= least }
 
   @loaded += m3
   @trucks[index] = Truck {
