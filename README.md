@@ -4,11 +4,13 @@ A worker for a concrete plant. It loads mixer trucks at the pace that each site 
 
 Build it with `stet release -o out/dispatch`, and run it as
 
-    dispatch FOLDER [--load-time 5m] [--washout 0s] [--trust-clock]
+    dispatch FOLDER [--load-time 5m] [--washout 0s] [--least-load M3] [--trust-clock]
 
 `--load-time` is how long the bay takes to load a truck, and `--washout` how long an emptied truck stays at a site. Each is at most 24h.
 
-It reads reports on standard input and prints notices on standard output, one JSON object a line, and watches the clock meanwhile. It runs until the input ends or a signal stops it. It exits with 1 if its state is damaged or older than its log, the clock has been set back, or it can't save or print, and with 2 for a wrong option. FOLDER holds its state and `log.jsonl`, which has every notice, and the next run carries on from there:
+`--least-load` is the smallest load that the bay may make in this run, from 0.01 to 1,000,000 m3. Where a full truck would leave less than that, it takes just enough less, so with a least load of 2 an order of 8.2 goes as 6.2 and 2. A truck has to hold twice the least load, or its `ready` is refused. An order with less than the least load left, say after an `amend`, gets no load. It has a `start_delayed` or a `gap_threatened`, and stays open until it's amended or closed.
+
+It reads reports on standard input and prints notices on standard output, one JSON object a line, and watches the clock meanwhile. It runs until the input ends or a signal stops it. It exits with 1 if its state is damaged or older than its log, the clock has been set back, a truck on duty is too small for the least load, or it can't save or print, and with 2 for a wrong option. FOLDER holds its state and `log.jsonl`, which has every notice, and the next run carries on from there:
 
     out/dispatch /tmp/day <<'END'
     {"type":"mix","mix":"C30","age_limit_minutes":90}
@@ -83,11 +85,17 @@ The numbers are those of the rules in NOTES.md.
 - A load that's still at the plant is never counted as delivered, even once it has been condemned, unless an earlier build condemned it. That each load which leaves has a `send` notice is only tested.
 - In every round, the concrete in the trucks changes by just what the `load`, `delivered` and `waste` notices say.
 
+**The least load (14, 15).**
+- No new `load` is for less than the least load, or leaves its order some but less than that. A truck is only short-filled as far as that takes, and never without the option.
+- That rests on the truck holding twice the least load, which is checked on every load. A smaller truck's `ready` is never heard, and the check at the start finds every one that's on duty. That the worker then exits and changes nothing is only tested.
+- What a load leaves takes no more trucks of that size than a full load would have left. The count over a whole day is only tested.
+- No offer or redirection leaves too little for a load on the order that takes it, if the plant could have finished that order.
+
 **Who gets the next truck (3, 9).**
 - The bay is told of every pour that needs a load, once, with the times that follow from its forecast. It's told of no more trucks than there are, and of none as back sooner than it's expected, washout included.
 - When the bay is free, a truck is waiting, and a pour under way is due and could pour a fresh load in time, a pour under way gets that truck.
 - A pour is due for the first gap that a fresh load would shorten, such as one that a stuck truck leaves. That's unless the fresh load would make another too old, and working that out is only tested.
-- If a pour's order is all in trucks but one of them can't be poured, a new pour only takes a truck if another is there in time to replace it. That each of several such loads has a truck of its own is only tested.
+- If a pour's order has no room for another load, but one of its loads can't be poured, a new pour only takes a truck if another is there in time to replace it. That's unless the replacement would be less than the least load. That each of several such loads has a truck of its own is only tested.
 - A new pour only starts beside pours under way if each of them has a truck back in time for its next load, and there's a schedule for the next day on which no pour runs dry, no load is too old at its turn, and no truck or turn in the bay is used twice. That holds for a start with a redirected load too, though a pour that the plant can't reach needs no schedule.
 - A completed order that's topped up over 30 minutes after its last load is a new pour for all of these rules. Finding when that load was unloaded is only tested.
 - All of that goes by the forecast of when sites are dry and trucks are empty, whose times are only tested. So is that the bay then keeps to such a schedule, and that a pour which could start does.
@@ -103,7 +111,7 @@ The numbers are those of the rules in NOTES.md.
 - These are about the order of the worker's calls. What a kill, a power cut or a failing disk leaves behind is only tested, and so is that each notice becomes its line of JSON.
 
 ## What's only tested
-Besides the jobs that are named above: that a pour booked ahead starts within 15 minutes when there are trucks and bay time to spare (8), that a start doesn't take another pour's margin, learning the pace, the exact drive time and its `drive_changed`, when a site has stalled, the order of offers, that an offer doesn't leave a site dry for longer, when a load is dumped early, the warnings, including `out_of_reach`, and which instructions are repeated after a crash. Nothing proves that the worker never panics.
+Besides the jobs that are named above: that a pour booked ahead starts within 15 minutes when there are trucks and bay time to spare (8, which NOTES.md has a rare breach of), that a start doesn't take another pour's margin, learning the pace, the exact drive time and its `drive_changed`, when a site has stalled, the order of offers, that an offer doesn't leave a site dry for longer, when a load is dumped early, the warnings, including `out_of_reach`, and which instructions are repeated after a crash. Nothing proves that the worker never panics.
 
 The tests include whole days in a simulated town that keeps its own books, with stops, jams, washouts, too few trucks and an overloaded bay. Days of outages and late reports are checked from the notices alone, and so are days of slow roads, against a plain model of the drive times.
 

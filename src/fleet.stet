@@ -43,6 +43,10 @@ pub fn Fleet.has_truck_at_plant(self) -> Bool {
 pub fn Fleet.largest_capacity(self) -> Volume? { @trucks.map((_, truck) => truck.capacity).max() }
 
 pub fn Fleet.too_small_for(self, least_load: Volume?) -> List<Name> {
+  claim every name, truck in @trucks {
+    if least_load is some(least) and truck.capacity.units < 2 * least.units { result.has(name) }
+  }
+
   @trucks.filter_map((name, truck) => {
     if batch.can_share(truck.capacity, least_load) { none } else { copy name }
   })

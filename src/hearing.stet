@@ -42,6 +42,10 @@ fn Dispatcher.apply(edit self, report: Report, edit round: Round) {
         and load.truck == truck)
   }
 
+  claim if succeeds and report is :ready(ready) and old round.least_load is some(least) {
+    ready.m3.units >= 2 * least.units
+  }
+
   match report {
     :mix(mix) => @age_limits[mix.mix] = mix.age_limit_minutes
     :order(order) => @take_order(order, round)

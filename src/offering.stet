@@ -42,6 +42,14 @@ fn Dispatcher.redirection(self, from: Size, at: Size, to: Size, round: Round) ->
     ) and trip.arrives <= @pours[from].ledger.loads[at].use_by
   }
 
+  // An order that the plant could have finished isn't left with too little for a load.
+  claim if result is not none
+      and round.least_load is some(least)
+      and @needs_load(@pours[to], round) {
+    left = @pours[to].ledger.room().units - @pours[from].ledger.loads[at].volume.units
+    left == 0 or left >= least.units
+  }
+
   giver = @pours[from]
   taker = @pours[to]
   if from == to or taker.status is not :active { return none }

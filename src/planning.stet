@@ -94,6 +94,11 @@ fn Dispatcher.assign_bay(edit self, edit round: Round) {
       and told.m3 == batch.size(capacity, (old @pours)[index].ledger.room(), round.least_load)
   }
 
+  // The bay is never told to make less than the least load.
+  claim if round.notices.size > old round.notices.size and round.least_load is some(least) {
+    round.notices.last() is some(:load(told)) and told.m3 >= least
+  }
+
   // A truck is only told to load if the bay is free and the truck is empty, and it then has both.
   claim (identical(self, old self) and round.notices.size == old round.notices.size)
     or (round.notices.size == old round.notices.size + 1
@@ -206,7 +211,7 @@ fn Dispatcher.replacements(self, pour: Pour, round: Round) -> List<Moment> {
   }
 
   expected = Forecast(pour, pour.ledger.loads, round.now)
-  if not batch.is_enough(pour.ledger.ordered - expected.poured, round.least_load) { return [] }
+  if round.least_load is some(least) and pour.ledger.ordered - expected.poured < least { return [] }
 
   // They come after the loads that the order has room for. Room that's too little for a load has no
   // demand either, and may need one more truck once it's added to theirs.
