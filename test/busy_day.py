@@ -38,7 +38,7 @@ began = time.time()
 worker = Worker()
 worker.tell("mix", mix="C30", age_limit_minutes=90)
 for number in range(ORDERS):
-    worker.tell("order", order=f"O{number}", site=f"S{number}", mix="C30", m3=8 + 8 * (number % 5),
+    worker.tell("order", order=f"O{number}", site=f"S{number}", mix="C30", m3=8 + 9 * (number % 5),
                 m3_per_hour=30, drive_minutes=5 + number % 30)
     if number % 100 == 99:
         for _ in range(100):
@@ -51,8 +51,9 @@ for count in range(LOADS):
     if count == LOADS // 2:
         worker.process.kill()
         worker.process.wait()
-        worker = Worker("--washout", "10m")
+        worker = Worker("--washout", "10m", "--least-load", "4")
     load = worker.next("load")
+    assert load["m3"] >= 4 or count <= LOADS // 2  # The first run may have made the next load.
     worker.tell("loaded", load=load["load"])
     worker.next("send")
     worker.tell("unloaded", load=load["load"], order=load["order"])
