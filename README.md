@@ -66,11 +66,14 @@ An order's drive time begins as the office's `drive_minutes`, and then follows i
 To fit a new pour in between the others, the worker may load trucks some minutes early. NOTES.md has the rules, and the choices that were made where the specification is silent.
 
 ## What's proved
-The numbers are those of the rules in NOTES.md.
+The numbers are those of the rules in NOTES.md. REVIEWS.md has the known bugs.
+
+The proofs go by the figures that the worker has recorded, such as an order's volume, a mix's limit, a driver's delay and the least load. Taking those from the reports and options is only tested. The rules for redirecting a load are proved for the moment when a site accepts it. That the `offer` followed them too is only tested, apart from its arrival being within the age limit.
 
 **Age (1, 10, 12).**
-- No `send` has an arrival after the load's age limit, and redirecting a load doesn't extend that limit. The arrival is the drive from where the truck is taken to be: at the plant, at a site, or on a road that it first has to get to one end of. Turning back doesn't get it out of a delay. An offer is only made for such an arrival too, and is checked again when it's accepted. Both go by the drive times that the two orders then have. That a truck which is redirected again also goes by the latest drive time of the site that it first left is only tested. The worker only knows what it's told of roads and delays, and ages go by its clock.
-- An `unloading` is only heard if it was by the age limit. A delivery after the limit has `after_dump`, unless the load began in time and its site was still working. A site that goes back to work can't finish a load that got too old while it stood.
+- No `send` or `offer` has an arrival after the load's age limit, and redirecting a load doesn't extend that limit. The worker only knows what it's told of roads and delays, and ages go by its clock.
+- A `send`'s arrival allows for the drive from where the truck is, by the current drive times. A truck on the road first has to reach one end of it, and turning back doesn't get it out of a delay. For a truck that's redirected twice, keeping its first site's drive time current is only tested.
+- An `unloading` is only heard if it was by the age limit. A delivery after the limit has `after_dump`, unless the load began in time and its order wasn't stopped, stalled or closed. A site that goes back to work can't finish a load that got too old while it stood.
 - After every round, each load that's too old to pour has been marked for dumping. That its driver gets the `dump` notice is only tested.
 - A load is only made if it will be within its age limit when its site is forecast to be ready for it, and if loading and the drive leave 5 minutes of that limit.
 - Once a clock that was set back has been trusted, no earlier load gets a new `send`, and each is marked for dumping, unless it's being unloaded at a site that isn't stopped or stalled. Noticing the clock is only tested, and so is that such a load isn't offered, and has no `send` repeated after a crash.
@@ -82,20 +85,20 @@ The numbers are those of the rules in NOTES.md.
 **Volume and mix (2, 4, 6, 11).**
 - An order's deliveries and the loads on its way never add up to more than was ordered, and those loads are all of its mix.
 - A delivery is counted for the order that reported it, and is what a load with that number had, less what's left. That no two loads share a number is only tested.
-- A load that's still at the plant is never counted as delivered, even once it has been condemned, unless an earlier build condemned it. That each load which leaves has a `send` notice is only tested.
+- A load that's still at the plant is never counted as delivered, even once it's marked for dumping, unless an earlier build marked it. That each load which leaves has a `send` notice is only tested.
 - In every round, the concrete in the trucks changes by just what the `load`, `delivered` and `waste` notices say.
 
 **The least load (14, 15).**
 - No new `load` is for less than the least load, or leaves its order some but less than that. A truck is only short-filled as far as that takes, and never without the option.
-- That rests on the truck holding twice the least load, which is checked on every load. A smaller truck's `ready` is never heard, and the check at the start finds every one that's on duty. That the worker then exits and changes nothing is only tested.
-- What a load leaves takes no more trucks of that size than a full load would have left. The count over a whole day is only tested.
-- No offer or redirection leaves too little for a load on the order that takes it, if the plant could have finished that order.
+- That rests on the truck holding twice the least load, which is checked on every load. A smaller truck's `ready` is never heard, and the check at the start finds every one that's on duty. That the worker then exits and changes nothing is only tested, and so is that it accepts a truck that's large enough.
+- Short-filling a truck never adds to the number of trucks of that size that its order still needs. The count over a whole day is only tested.
+- An order that the plant could finish never takes a redirected load that would leave it some, but less than the least load, to go. The order that gives up the load can be left so, as can one that's amended or has a leftover dumped.
 
-**Who gets the next truck (3, 9).**
-- The bay is told of every pour that needs a load, once, with the times that follow from its forecast. It's told of no more trucks than there are, and of none as back sooner than it's expected, washout included.
+**Who gets the next truck (3, 9).** Here a pour is under way if it has had a delivery, or has a load that isn't marked for dumping. So one whose only load is dumped counts as new again. These rules don't protect a pour that's stopped, stalled or out of reach, or that needs less than the least load.
+- The plan counts every pour that needs a load, once, at the time that it's forecast to need it. It counts on no more trucks than there are, and on none being back sooner than it's expected, washout included.
 - When the bay is free, a truck is waiting, and a pour under way is due and could pour a fresh load in time, a pour under way gets that truck.
 - A pour is due for the first gap that a fresh load would shorten, such as one that a stuck truck leaves. That's unless the fresh load would make another too old, and working that out is only tested.
-- If a pour's order has no room for another load, but one of its loads can't be poured, a new pour only takes a truck if another is there in time to replace it. That's unless the replacement would be less than the least load. That each of several such loads has a truck of its own is only tested.
+- If a pour's order has no room for another load, but one of its loads can't be poured, a new pour only takes a truck if another is there in time to replace it. That each of several such loads has a truck of its own is only tested.
 - A new pour only starts beside pours under way if each of them has a truck back in time for its next load, and there's a schedule for the next day on which no pour runs dry, no load is too old at its turn, and no truck or turn in the bay is used twice. That holds for a start with a redirected load too, though a pour that the plant can't reach needs no schedule.
 - A completed order that's topped up over 30 minutes after its last load is a new pour for all of these rules. Finding when that load was unloaded is only tested.
 - All of that goes by the forecast of when sites are dry and trucks are empty, whose times are only tested. So is that the bay then keeps to such a schedule, and that a pour which could start does.
@@ -107,7 +110,7 @@ The numbers are those of the rules in NOTES.md.
 **Crashes (7).**
 - Nothing is logged until the state after the round has been saved with its notices, and nothing is printed until they're in the log and it's synced. They stay in the state until they're printed.
 - A run that finds such notices writes them over what a crash left of them, so the log has them once. It knows its log only by its size.
-- What's saved reads back as the same state, and a state file with any one byte changed is refused. A file from before checksums is only checked against the rules about volume, mix, arrivals, the bay and the trucks.
+- What's saved reads back as the same state, and a state file with any one byte changed fails its checksum. That the worker then won't start is only tested. A file from before checksums is only checked against the rules about volume, mix, arrivals, the bay and the trucks.
 - These are about the order of the worker's calls. What a kill, a power cut or a failing disk leaves behind is only tested, and so is that each notice becomes its line of JSON.
 
 ## What's only tested
