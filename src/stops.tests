@@ -1,0 +1,63 @@
+// Sites that stop in the middle of a load.
+import ./desk { Desk }
+
+// It's minute 15. A has begun the first of its three loads, which takes 40 minutes. The next has to
+// go into the bay 20 minutes before that ends.
+fn with_load_begun() -> Desk {
+  var desk = Desk(10)
+  _ = desk.order_now("A", 24, drive: 10, m3_per_hour: 12)
+  desk.load_at([(5, 1)])
+  _ = (desk.until(15), desk.at_site("unloading", 1, "A"))
+  desk
+}
+
+// A makes each report at its minute. Returns all that was said meanwhile.
+fn report(edit desk: Desk, reports: [(Int, Str)]) -> Text {
+  var said = ""
+  for (time, kind) in reports { said += desk.until(time) + desk.of_order(kind, "A") }
+  said
+}
+
+test "a short stop only puts off the next load by as long as it lasted" {
+  var desk = with_load_begun()
+  desk.shows_warnings = true
+  expect report(edit desk, [(33, "stopped"), (34, "resumed")]) == ""
+  expect desk.until(41) == "36: load 2: 8.00 in T2 for A"
+  expect desk.of_load("loaded", 2) == "send 2 to A by 51"
+  expect desk.until(51) + desk.at_site("arrived", 2, "A") + desk.until(56) == ""
+  expect desk.at_site("unloaded", 1, "A") == "A got 8.00 at 12.00/h"
+}
+
+test "a load's stops add up across restarts, and a repeated one isn't moved" {
+  restarts = each(false, true)
+  var desk = with_load_begun()
+  expect report(edit desk, [(20, "stopped"), (22, "stopped")]) + desk.until(23) == ""
+  if restarts { desk.restart() }
+  expect report(edit desk, [(25, "resumed"), (30, "stopped"), (33, "resumed")]) == ""
+  expect desk.until(35) == ""
+  if restarts { desk.restart() }
+  expect desk.until(45) == "43: load 2: 8.00 in T2 for A"
+}
+
+test "a short stop doesn't give a site's next load away" {
+  var desk = Desk(2)
+  _ = desk.order_now("A", 16, drive: 45, m3_per_hour: 12)
+  desk.load_at([(5, 1), (40, 2)])
+  _ = (desk.until(50), desk.at_site("unloading", 1, "A"))
+  _ = (desk.until(85), desk.at_site("arrived", 2, "A"))
+  expect report(edit desk, [(85, "stopped"), (86, "resumed")]) + desk.until(87) == ""
+  expect desk.order_now("B", 8, drive: 10, m3_per_hour: 48, more: `,"nearby":{"A":5}`) == ""
+  expect desk.until(91) + desk.at_site("unloaded", 1, "A") == "A got 8.00 at 12.00/h"
+  expect desk.at_site("unloading", 2, "A") + desk.until(131) == ""
+  expect desk.at_site("unloaded", 2, "A").ends_with("A completed: 16.00, wasted 0.00")
+}
+
+test "after a stall a load has its whole time again, even if the site then says that it stopped" {
+  var desk = Desk(1)
+  _ = (desk.set_age_limit(300), desk.order_now("A", 8, drive: 10, m3_per_hour: 12))
+  desk.load_at([(5, 1)])
+  _ = (desk.until(15), desk.at_site("unloading", 1, "A"))
+  expect report(edit desk, [(33, "stopped"), (34, "resumed")]) + desk.until(98) == "97: A stalled"
+  if each(false, true) { _ = desk.of_order("stopped", "A") }
+  expect report(edit desk, [(100, "resumed")]) + desk.until(200) == "181: A stalled"
+}
