@@ -1,5 +1,8 @@
 // Sites that stop in the middle of a load.
+import random
 import ./desk { Desk }
+import ./samples { minute }
+import ./town { Job, Plant, Town }
 
 // It's minute 15. A has begun the first of its three loads, which takes 40 minutes. The next has to
 // go into the bay 20 minutes before that ends.
@@ -60,4 +63,56 @@ test "after a stall a load has its whole time again, even if the site then says 
   expect report(edit desk, [(33, "stopped"), (34, "resumed")]) + desk.until(98) == "97: A stalled"
   if each(false, true) { _ = desk.of_order("stopped", "A") }
   expect report(edit desk, [(100, "resumed")]) + desk.until(200) == "181: A stalled"
+}
+
+// The site never finishes its 40-minute load. The report that it began may be held up for an hour.
+test "however a load is interrupted, it overruns once it has had its time outside the stops" (
+  seed: u64,
+) {
+  var rng = random.new(seed), desk = Desk(1)
+  _ = (desk.set_age_limit(1440), desk.order_now("A", 8, drive: 10, m3_per_hour: 12))
+  desk.load_at([(5, 1)])
+  reported = 15 + rng.below(2) * rng.below(60)
+  var is_stopped = false, to_pour = 40, overrun = 0
+  for now in 15..300 {
+    said = desk.until(now)
+    expect said == if overrun > 40 { "{now}: A stalled" } else { "" }
+    if said != "" { return }
+
+    if now == reported {
+      expect desk.at_site("unloading", 1, "A", ",\"at\":\"{minute(15)}\"") == ""
+    }
+
+    if rng.below(20) == 0 { desk.restart() }
+    if rng.below(8) == 0 and (is_stopped or now < 150) {
+      (is_stopped, overrun) = (not is_stopped or rng.below(3) == 0, 0)
+      expect desk.of_order(if is_stopped { "stopped" } else { "resumed" }, "A") == ""
+    }
+
+    if is_stopped { continue }
+    if to_pour > 0 { to_pour -= 1 } else { overrun += 1 }
+  }
+}
+
+// The mix keeps all day, so that no load spoils.
+test "a stop never leaves a site dry once the plant has had time to feed it" (seed: u64) {
+  var rng = random.new(seed)
+  plant = Plant { c40_minutes: 1440 }
+  stops = 10 + rng.below(150)
+  job = Job {
+    mix: "C40",
+    m3: 60,
+    m3_per_hour: [6, 12, 20, 30][rng.below(4)],
+    drive: 3 + rng.below(25),
+    start: 30,
+    stop: (stops, stops + 1 + rng.below([3, 90][rng.below(2)])),
+    stops_mid_load: true,
+  }
+
+  var town = Town([job], 12, plant)
+  town.work()
+  expect town.wasted == 0
+  if town.jobs[0].last_dry is some(time) {
+    expect time < job.stop.1 + plant.load_minutes + job.drive
+  }
 }

@@ -25,9 +25,10 @@ fn Plant.age_limit(self, mix: Str) -> Int {
 }
 
 // Volumes are in whole cubic meters. The site pours at the `m3_per_hour` in its order, unless it
-// really takes `minutes_per_m3`. It does nothing in the minutes of `stop`. `jam` is a minute, and
-// how much longer a truck that's then on the road to it will take. A trip from the plant or back
-// takes the `drive` in its order, and `slower_by` more.
+// really takes `minutes_per_m3`. It begins no load in the minutes of `stop`, and if it
+// `stops_mid_load`, the one that it has begun waits too. `jam` is a minute, and how much longer a
+// truck that's then on the road to it will take. A trip from the plant or back takes the `drive` in
+// its order, and `slower_by` more.
 pub data Job {
   mix: Text = "C30",
   m3: Int,
@@ -39,10 +40,12 @@ pub data Job {
   minutes_per_m3: Int? = none,
   stop: (Int, Int) = (-1, -1),
   reports_stop: Bool = true,
+  stops_mid_load: Bool = false,
   jam: (Int, Int) = (-1, 0),
   takes_offers: Bool = true,
   delivered: Int = 0,
   dry_minutes: Int = 0,  // after its first load and before its last
+  last_dry: Int? = none,
   first_arrival: Int? = none,
   waits: List<Int> = [],  // how long each truck stood at the site, which is the margin that it had
   delays_logged: Int = 0,
@@ -212,8 +215,13 @@ fn Town.work_site(edit self, index: Int) {
 
   if @now == job.stop.0 and job.reports_stop { @report("stopped", "'order':'{index}'") }
   if @now == job.stop.1 { @report("resumed", "'order':'{index}'") }
-  if @now < job.start or job.stop.0 <= @now < job.stop.1 { return }
-  if @trucks.any(truck => truck.job == index and truck.doing is :unloading) { return }
+  is_stopped = job.stop.0 <= @now < job.stop.1
+  if edit @trucks.first_where(it => it.job == index and it.doing is :unloading) is some(pouring) {
+    if is_stopped and job.stops_mid_load { pouring.until += 1 }
+    return
+  }
+
+  if @now < job.start or is_stopped { return }
 
   is_here = @trucks.map(truck => truck.job == index and truck.doing is :waiting)
   next = @trucks.find_min_by(
@@ -226,6 +234,7 @@ fn Town.work_site(edit self, index: Int) {
     @trucks[at].until = @now + job.minutes_for(@trucks[at].m3)
   } else if 0 < job.delivered < job.m3 {
     @jobs[index].dry_minutes += 1
+    @jobs[index].last_dry = @now
   }
 }
 
