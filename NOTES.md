@@ -21,6 +21,7 @@
 13. An order's drive time is never less than the office's figure, and one slow trip alone never puts an order out of reach.
 14. The bay is never told to make a load that's smaller than the least load of the run that makes it.
 15. When all goes to plan and the trucks are all one size, an order takes no more loads than it would with no least load.
+16. When all else goes to plan and no load spoils, a reported stop never leaves a site dry that the plant could feed in time after it resumes.
 
 ## Other rules
 - A load has to arrive by its age limit, and also has to begin unloading by then. One that has begun may finish, unless its site stops.
@@ -56,6 +57,7 @@
 - An order can't be amended below what's delivered and on the way. Close it instead.
 - A held-up report doesn't undo what its site has since been heard to do. Nor does it undo a `dump`: a load that was poured in time, but is only reported after its `dump`, has `after_dump` whatever its `at` says.
 - A site has stalled when it leaves a truck standing, or overruns with one, by 15 minutes or a load's time, whichever is longer. It's treated as stopped until it reports `unloading`, `unloaded` or `resumed`.
+- After `resumed`, a load that's being unloaded needs only the rest of its time: its whole time at the site's pace, less all that it has had outside stops since the load before it ended, and never below zero. That counts for loading, warnings, offers and when an overrun begins. A repeated `stopped` doesn't move the stop. After a stall, or a stop that an earlier build heard, it's allowed its whole time again.
 - When a site stops, trucks on the road drive on unless another site takes them, and one that's still at the plant waits there.
 - A load is offered to one site at a time, for 3 minutes: pours under way first, and of those the one that will run dry soonest. A site that declines or doesn't answer isn't offered that load again.
 - A pour under way isn't offered a load that would leave it dry for longer, by a second or more. An open offer that comes to that is withdrawn, and can't be accepted. That goes by all the gaps that are forecast for the rest of its order, up to a day ahead, with the trucks in sight shared among the pours under way. The wait for a first load isn't a gap.

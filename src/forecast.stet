@@ -64,7 +64,7 @@ pub fn Forecast.new(pour: Pour, loads: [Load], now: Moment) -> Forecast {
       forecast.gaps.push(Gap { after: forecast.poured, from: forecast.dry_at, until: arrives })
     }
 
-    forecast.dry_at = max(starts + pour.pace.time_for(load.volume), now)
+    forecast.dry_at = max(starts + pour.time_needed(load), now)
     forecast.turns.push(Turn {
       load: load.number,
       truck: load.truck,

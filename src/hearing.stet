@@ -69,7 +69,7 @@ fn Dispatcher.apply(edit self, report: Report, edit round: Round) {
     :unloaded(end) => @finish_unloading(end, edit round)
     :delayed(delay) => @delay(delay, edit round)
     :dumped(about) => @write_off(about.load, edit round)
-    :stopped(about) => @pours[@open_pour(about.order)].status = :stopped
+    :stopped(about) => @pours[@open_pour(about.order)].stop(round.now)
     :resumed(about) => {
       edit pour = @pours[@open_pour(about.order)]
       if pour.status is :active { fail Refusal { reason: "the site hasn't stopped" } }

@@ -781,3 +781,39 @@ test "a small load that an earlier run made is repeated after a crash, at its ow
     expect kinds(run_command("day --least-load 2", input: loaded).stdout) == "heard send"
   })
 }
+
+// The last build that didn't time stops saved this, 33 minutes after it made load 1. That left the
+// plant at 5, and A began it at 15 and had just stopped. A takes 40 for a load, and has two to
+// come.
+const state_before_stops =
+  "6469737061746368cd1e04f9842309a612b149176ee01e784b0eb4a1680609874f0ad14ab24d32ab0fd829e2"
+    + "a5e66243433330185ae0a10bb922a7275c2d1a4ebb63417aa4cd8fcef0f2a5f9defa820e539aaf19b00460e0"
+    + "e0e0414100c0ac9d1e2827083ea168068844044120a244df4eee8cfcbadfd953e44000e019600943433330a1"
+    + "0877126f478a485e4d766b548bee8ce9dfc1e45a1e0839ae73a168061920034254311e289de57fa268060101"
+    + "434333301e2827083ea1680684df30f955bb63d9f941416041410a0040006081717e644254318291a528a619"
+    + "2003c0b1d34254328291a528a6192003c1ef811e2827083ea168060160"
+
+const last_line_before_stops =
+  `{"type":"heard","seq":9,"at":"2027-03-01T09:33:00.123Z","report":{"type":"stopped","order":"A"}}`
+
+// Starts the worker, and expects the first notice of this kind just after this long.
+fn expect_after(delay: Duration, kind: Str, command: Str, reports: Str = "") {
+  worker = start_command(command)
+  worker.type_text(reports)
+  wait(delay - 3s)
+  expect not kinds(worker.stdout()).words().has(kind)
+  wait(6s)
+  worker.close_input()
+  expect worker.wait_for_exit(5s) == 0 and kinds(worker.stdout()).words().has(kind)
+}
+
+test "a load has its whole time again after a stop that an earlier build heard" with scenarios {
+  with_machine(() => {
+    use_old_folder(1m, state_before_stops, last_line_before_stops)
+    if each(false, true) {
+      _ = run_command("day", input: `{"type":"stopped","order":"A"}`)
+    }
+
+    expect_after(20m, "load", "day", resumed)
+  })
+}

@@ -29,7 +29,7 @@ fn Dispatcher.notice_stalls(edit self, edit round: Round) {
 
   for edit pour in @pours {
     if not pour.has_stalled(round.now) { continue }
-    pour.status = :stalled
+    pour.stall()
     round.say(:stalled(AboutOrder { order: pour.order }))
   }
 }

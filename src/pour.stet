@@ -13,6 +13,9 @@ const time_to_top_up = 30m
 // of it is left.
 pub type Status = active | stalled | stopped | closed
 
+// A time that a site worked, until it reported a stop.
+pub data Spell { from: Moment, until: Moment }
+
 // `free_since` is when the site was last ready for more concrete: the start of the pour, the end of
 // its latest load, or the end of a stop.
 pub data Pour {
@@ -30,6 +33,8 @@ pub data Pour {
   delivered_before: CubicMeters = 0,
   // Whether `out_of_reach` has been logged since the order was last in reach.
   has_reach_warning: Bool = false,
+  // Those since the site last finished a load or stalled. Earlier builds didn't save them.
+  spells: List<Spell> = [],
 }
 
 pub fn Pour.has_had_delivery(self) -> Bool { @ledger.delivered > @delivered_before }
@@ -92,18 +97,25 @@ pub fn Pour.must_dump(self, load: Load, now: Moment) -> Bool {
   }
 }
 
+// How long the site needs for a load. One that has begun needs that from its last stop's end.
+pub fn Pour.time_needed(self, load: Load) -> Duration {
+  var needed = @pace.time_for(load.volume)
+  :unloading(since) = load.stage else return needed
+  for spell in @spells { needed -= max(spell.until - max(spell.from, since), 0s) }
+  max(needed, 0s)
+}
+
 // Whether the site is far behind with the truck that it's unloading, or with one that it could be.
 pub fn Pour.has_stalled(self, now: Moment) -> Bool {
   is_unloading = @ledger.loads.any(load => load.stage is :unloading(_))
   @status is :active and @ledger.loads.any(load => {
-    time_to_pour = @pace.time_for(load.volume)
     expected = match load.stage {
-      :unloading(since) => max(since, @free_since) + time_to_pour
+      :unloading(since) => max(since, @free_since) + @time_needed(load)
       :waiting(since) if not is_unloading => max(since, @free_since)
       else => return false
     }
 
-    now > expected + max(least_patience, time_to_pour)
+    now > expected + max(least_patience, @pace.time_for(load.volume))
   })
 }
 
@@ -112,6 +124,21 @@ pub spec fn Pour.can_go_on(self, time: Moment) -> Bool {
   every load in @ledger.loads {
     if load.stage is :unloading(_) { @is_good(load, time) }
   }
+}
+
+// There's no telling when a site that stalls stopped, or how much of its load it had poured.
+pub fn Pour.stall(edit self) {
+  @status = :stalled
+  @spells.clear()
+}
+
+// The report that a load has begun may be held up, so the spell covers any that could have.
+pub fn Pour.stop(edit self, now: Moment) {
+  if @status is :active and @ledger.loads.map(load => load.made).min() is some(oldest) {
+    @spells.push(Spell { from: @no_sooner_than_known(oldest, now), until: now })
+  }
+
+  @status = :stopped
 }
 
 pub fn Pour.resume(edit self, now: Moment) {
@@ -151,11 +178,13 @@ pub fn Pour.begin_unloading(edit self, at: Size, time: Moment, now: Moment) {
 
   if @status is :stalled { @resume(time) }
   @free_since = min(@free_since, @no_sooner_than_known(time, now))
-  since = match @ledger.loads[at].stage {
+  var since = match @ledger.loads[at].stage {
     :waiting(arrived) if @has_had_delivery() => min(max(arrived, @free_since), time)
     else => time
   }
 
+  // A load that's begun during a stop had none of the time before it.
+  if @spells.last() is some(spell) and spell.until <= time { since = max(since, spell.until) }
   @ledger.set_stage(at, :unloading(since))
 }
 
@@ -178,6 +207,8 @@ pub fn Pour.finish_unloading(edit self, at: Size, poured: Volume, time: Moment, 
 
   if not @ledger.loads[at].stage.is_condemned() { @ledger.set_stage(at, :waiting(time)) }
   @free_since = @no_sooner_than_known(time, now)
+  @spells.retain(spell => spell.until > time)
+  for edit spell in @spells { spell.from = max(spell.from, time) }
 
   // Reports may come out of order, and a time after `now` is from a clock that has been set back.
   @last_unloaded = max(time, min(@last_unloaded else time, now))

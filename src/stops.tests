@@ -116,3 +116,27 @@ test "a stop never leaves a site dry once the plant has had time to feed it" (se
     expect time < job.stop.1 + plant.load_minutes + job.drive
   }
 }
+
+test "a load keeps the time that it had before a stop, though the change of trucks is heard late" {
+  var desk = with_load_begun()
+  desk.load_at([(40, 2)])
+  _ = (desk.until(50), desk.at_site("arrived", 2, "A"))
+  expect report(edit desk, [(60, "stopped"), (62, "resumed")]) == ""
+  reports = [("unloaded", 1), ("unloading", 2)]
+  for (kind, load) in each(reports[..].reversed(), copy reports[..]) {
+    _ = desk.at_site(kind, load, "A", ",\"at\":\"{minute(55)}\"")
+  }
+
+  expect desk.until(80) == "77: load 3: 8.00 in T3 for A"
+}
+
+test "a load that's begun as a stop ends has its whole time, whichever is heard first" {
+  var desk = with_load_begun()
+  desk.load_at([(40, 2)])
+  _ = (desk.until(50), desk.at_site("arrived", 2, "A"))
+  _ = (desk.until(55), desk.at_site("unloaded", 1, "A"))
+  expect report(edit desk, [(60, "stopped")]) + desk.until(62) == ""
+  if each(false, true) { _ = desk.of_order("resumed", "A") }
+  _ = (desk.at_site("unloading", 2, "A"), desk.of_order("resumed", "A"))
+  expect desk.until(85) == "82: load 3: 8.00 in T3 for A"
+}
