@@ -1,4 +1,5 @@
 // Orders that are closed while a load is being poured.
+import random
 import ./desk { Desk }
 
 // It's minute 55. A has begun its only load, which takes until 95 and is good until 90.
@@ -28,4 +29,50 @@ test "a site that had stopped when it closed can't finish a load after its age l
   expect desk.until(58) + desk.of_order("stopped", "A") == ""
   expect desk.until(60) + desk.of_order("closed", "A") == ""
   expect desk.until(200) == "91: dump 1: too_old"
+}
+
+// The dumps and the flagged deliveries in what was said.
+fn spoiled(said: Str) -> List<Text> {
+  said.replace(": ", "; ").split_text("; ").filter(it => it.contains("dump")).map(it => copy it)
+}
+
+// A has both its loads waiting at minute 30, and does anything with them from then on. They aren't
+// dumped as unwanted, since B may want them up to their age limits.
+test "a working site's loads fare just the same, whether or not its order is closed" (seed: u64) {
+  days = [false, true].map(closes => {
+    var rng = random.new(seed), desk = Desk(3), day = List<List<Text>>()
+    _ = (desk.set_age_limit(40 + rng.below(50)), desk.order("A", 16, start: 30))
+    _ = desk.of_order(
+      "order",
+      "B",
+      `,"site":"A","mix":"C30","m3":8,"m3_per_hour":8,"drive_minutes":9`,
+    )
+    _ = desk.of_order("stopped", "B")
+    desk.load_at([(5, 1), (15, 2)])
+    _ = (desk.until(30), desk.at_site("arrived", 1, "A"), desk.at_site("arrived", 2, "A"))
+
+    var now = 30
+    closing = rng.below(10)
+    for step in 0..30 {
+      if closes and step == closing { expect spoiled(desk.of_order("closed", "A")).is_empty() }
+      now += 1 + rng.below([3, 3, 20][rng.below(3)])
+      desk.skip_to(now)
+      load = 1 + rng.below(2)
+      var said = match rng.below(20) {
+        0..=4 => desk.at_site("unloading", load, "A")
+        5 | 6 => desk.at_site("unloaded", load, "A", ",\"left_m3\":{3 * rng.below(2)}")
+        7 => desk.trust_clock(now)
+        else => ""
+      }
+
+      now += 1
+      said += "; " + desk.until(now)
+      if closes and step >= closing { expect not said.contains("stalled") }
+      day.push(spoiled(said))
+    }
+
+    day
+  })
+
+  expect days[0] == days[1]
 }
