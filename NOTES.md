@@ -22,10 +22,12 @@
 14. The bay is never told to make a load that's smaller than the least load of the run that makes it.
 15. When all goes to plan and the trucks are all one size, an order takes no more loads than it would with no least load.
 16. When all else goes to plan and no load spoils, a reported stop never leaves a site dry that the plant could feed in time after it resumes.
+17. A load that began in time, at a site that doesn't stop or stall, is never dumped or flagged, even once its order is closed.
 
 ## Other rules
 - A load has to arrive by its age limit, and also has to begin unloading by then. One that has begun may finish, unless its site stops.
 - That holds while the worker is down too. A late `unloading` is refused, unless its `at` was in time and no `dump` has been given yet. An `unloaded` after the limit, for a load that isn't known to have begun in time, is delivered with `after_dump`, and gets a `dump` if any is left.
+- Closing a working site isn't a stop. If it then overruns so that an open site would have stalled, its load is treated as at a stalled site, but no `stalled` is logged. If it was stopped or stalled when it closed, or an earlier build heard it close, a half-poured load is dumped at its age limit.
 - The bay is taken until its load is reported `loaded` or `dumped`, even if that load has reached its age limit.
 - A load's age starts when the bay is told to load it.
 - A truck is filled, or takes all that's left of the order. If a full one would leave less than the least load, it takes just enough less to leave that. A load's size is settled when it goes into the bay, so a `load` that's repeated after a crash keeps its size, whatever the new run's least load.

@@ -31,6 +31,16 @@ test "a site that had stopped when it closed can't finish a load after its age l
   expect desk.until(200) == "91: dump 1: too_old"
 }
 
+test "nor can a site that had stalled when it closed, even with a load that it begins later" {
+  var desk = Desk(3)
+  _ = (desk.order_now("A", 8, drive: 10), desk.order_now("B", 8, 10, more: `,"nearby":{"A":5}`))
+  _ = desk.of_order("stopped", "B")
+  desk.load_at([(5, 1)])
+  _ = (desk.until(15), desk.at_site("arrived", 1, "A"))
+  expect desk.until(80) + desk.of_order("closed", "A") == "36: A stalled"
+  expect desk.at_site("unloading", 1, "A") + desk.until(100) == "91: dump 1: too_old"
+}
+
 // The dumps and the flagged deliveries in what was said.
 fn spoiled(said: Str) -> List<Text> {
   said.replace(": ", "; ").split_text("; ").filter(it => it.contains("dump")).map(it => copy it)
@@ -51,10 +61,14 @@ test "a working site's loads fare just the same, whether or not its order is clo
     desk.load_at([(5, 1), (15, 2)])
     _ = (desk.until(30), desk.at_site("arrived", 1, "A"), desk.at_site("arrived", 2, "A"))
 
-    var now = 30
+    var now = 30, has_stalled = false, is_closed = false
     closing = rng.below(10)
     for step in 0..30 {
-      if closes and step == closing { expect spoiled(desk.of_order("closed", "A")).is_empty() }
+      if closes and step == closing and not has_stalled {
+        expect spoiled(desk.of_order("closed", "A")).is_empty()
+        is_closed = true
+      }
+
       now += 1 + rng.below([3, 3, 20][rng.below(3)])
       desk.skip_to(now)
       load = 1 + rng.below(2)
@@ -67,7 +81,8 @@ test "a working site's loads fare just the same, whether or not its order is clo
 
       now += 1
       said += "; " + desk.until(now)
-      if closes and step >= closing { expect not said.contains("stalled") }
+      if said.contains("stalled") { has_stalled = true }
+      expect not (is_closed and has_stalled)
       day.push(spoiled(said))
     }
 

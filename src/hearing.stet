@@ -76,7 +76,7 @@ fn Dispatcher.apply(edit self, report: Report, edit round: Round) {
       condemn_interrupted_loads(edit pour, round.now, edit round)
       pour.resume(round.now)
     }
-    :closed(about) => @pours[@open_pour(about.order)].status = :closed
+    :closed(about) => @pours[@open_pour(about.order)].close()
     :accept(answer) => @accept(answer, edit round)
     :decline(answer) => @passed.push(@offers.remove(@open_offer(answer, round.now)))
   }

@@ -817,3 +817,26 @@ test "a load has its whole time again after a stop that an earlier build heard" 
     expect_after(20m, "load", "day", resumed)
   })
 }
+
+// The load should take until 40, so the site has stalled by 56. Its age limit is at 90.
+test "a closed site's stall is saved, though nothing is logged for it" with scenarios {
+  (watched, after_dump) = each((29m, false), (31m, true))
+  with_machine(() => {
+    _ = run_command("day", input: life_of_a_load[0])
+    _ = run_command("day", input: loaded)
+    wait(25m)
+    worker = start_command("day")
+    worker.type_text("""
+      \{"type":"unloading","load":1,"order":"A"}
+      \{"type":"closed","order":"A"}
+
+      """)
+    wait(watched)
+    worker.close_input()
+    expect worker.wait_for_exit(5s) == 0 and kinds(worker.stdout()) == "heard heard"
+
+    wait(1h)
+    result = run_command("day", input: `{"type":"unloaded","load":1,"order":"A"}`)
+    expect result.stdout.contains("\"after_dump\":{after_dump}")
+  })
+}

@@ -30,7 +30,11 @@ fn Dispatcher.notice_stalls(edit self, edit round: Round) {
   for edit pour in @pours {
     if not pour.has_stalled(round.now) { continue }
     pour.stall()
-    round.say(:stalled(AboutOrder { order: pour.order }))
+    if pour.status is :closed {
+      round.has_silent_change = true
+    } else {
+      round.say(:stalled(AboutOrder { order: pour.order }))
+    }
   }
 }
 

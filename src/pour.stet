@@ -13,6 +13,10 @@ const time_to_top_up = 30m
 // of it is left.
 pub type Status = active | stalled | stopped | closed
 
+// What a closed order's site is doing. It stalls and goes back to work as an open one would, unless
+// it was stopped or stalled when it closed. Earlier builds took every closed site for `standing`.
+pub type Closing = working | stalled | standing
+
 // A time that a site worked, until it reported a stop.
 pub data Spell { from: Moment, until: Moment }
 
@@ -35,6 +39,15 @@ pub data Pour {
   has_reach_warning: Bool = false,
   // Those since the site last finished a load or stalled. Earlier builds didn't save them.
   spells: List<Spell> = [],
+  closing: Closing = :standing,
+}
+
+fn Pour.is_working(self) -> Bool {
+  @status is :active or (@status is :closed and @closing is :working)
+}
+
+pub fn Pour.is_stalled(self) -> Bool {
+  @status is :stalled or (@status is :closed and @closing is :stalled)
 }
 
 pub fn Pour.has_had_delivery(self) -> Bool { @ledger.delivered > @delivered_before }
@@ -68,13 +81,13 @@ pub fn Pour.started_again(self, now: Moment) -> Pour {
   }
 }
 
-// A load that began unloading in time may finish, as long as the site keeps pouring. One whose age
-// isn't known may not begin, or go on after a stop.
+// A load that began unloading in time may finish, as long as the site keeps pouring, even if its
+// order is closed. One whose age isn't known may not begin, or go on after a stop.
 pub spec fn Pour.is_good(self, load: Load, time: Moment) -> Bool {
-  if load.stage is :unloading(_) {
-    @status is :active or (time <= load.use_by and (load.is_age_known or @status is :closed))
-  } else {
-    time <= load.use_by and load.is_age_known
+  match (load.stage, @status, @closing) {
+    (:unloading(_), :active, _) | (:unloading(_), :closed, :working) => true
+    (:unloading(_), :closed, :standing) => time <= load.use_by
+    else => time <= load.use_by and load.is_age_known
   }
 }
 
@@ -88,12 +101,10 @@ pub fn Pour.must_dump(self, load: Load, now: Moment) -> Bool {
 
   match load.stage {
     :condemned | :condemned_in_bay | :condemned_at_plant => false
-    :unloading(_) => match @status {
-      :active => false
-      :stalled | :stopped => now > load.use_by or not load.is_age_known
-      :closed => now > load.use_by
-    }
-    :loading(_) | :held | :driving(_) | :waiting(_) => now > load.use_by or not load.is_age_known
+    :unloading(_) if @is_working() => false
+    :unloading(_) if @status is :closed and not @is_stalled() => now > load.use_by
+    :loading(_) | :held | :driving(_) | :waiting(_) | :unloading(_) =>
+      now > load.use_by or not load.is_age_known
   }
 }
 
@@ -108,7 +119,7 @@ pub fn Pour.time_needed(self, load: Load) -> Duration {
 // Whether the site is far behind with the truck that it's unloading, or with one that it could be.
 pub fn Pour.has_stalled(self, now: Moment) -> Bool {
   is_unloading = @ledger.loads.any(load => load.stage is :unloading(_))
-  @status is :active and @ledger.loads.any(load => {
+  @is_working() and @ledger.loads.any(load => {
     expected = match load.stage {
       :unloading(since) => max(since, @free_since) + @time_needed(load)
       :waiting(since) if not is_unloading => max(since, @free_since)
@@ -128,8 +139,26 @@ pub spec fn Pour.can_go_on(self, time: Moment) -> Bool {
 
 // There's no telling when a site that stalls stopped, or how much of its load it had poured.
 pub fn Pour.stall(edit self) {
-  @status = :stalled
+  if @status is :closed { @closing = :stalled } else { @status = :stalled }
   @spells.clear()
+}
+
+fn Pour.go_back_to_work(edit self) {
+  if @status is :closed { @closing = :working } else { @status = :active }
+}
+
+pub fn Pour.close(edit self) {
+  require @status is not :closed
+
+  // Closing spoils no load, and saves none that got too old while its site stood.
+  claim every load: Load, time: Moment {
+    if (old self).is_good(load, time) or load.is_age_known {
+      @is_good(load, time) == (old self).is_good(load, time)
+    }
+  }
+
+  @closing = if @status is :active { :working } else { :standing }
+  @status = :closed
 }
 
 // The report that a load has begun may be held up, so the spell covers any that could have.
@@ -144,7 +173,7 @@ pub fn Pour.stop(edit self, now: Moment) {
 pub fn Pour.resume(edit self, now: Moment) {
   proved require @can_go_on(now)
 
-  @status = :active
+  @go_back_to_work()
   @resumed_at = now
   @warned_after.clear()
   @free_since = max(@free_since, now)
@@ -159,7 +188,7 @@ pub fn Pour.set_clock_back(edit self, now: Moment) {
 
 // Whether the site has worked without a stop, so that the time since then shows its pace.
 fn Pour.has_run_since(self, time: Moment) -> Bool {
-  @status is :active and not (@resumed_at is some(resumed) and resumed > time)
+  @is_working() and not (@resumed_at is some(resumed) and resumed > time)
 }
 
 // A report that was held up doesn't take the site back to before a load that it has since finished,
@@ -176,7 +205,7 @@ pub fn Pour.begin_unloading(edit self, at: Size, time: Moment, now: Moment) {
   proved require at < @ledger.loads.size and @ledger.loads[at].is_sent()
   proved require time <= @ledger.loads[at].use_by and @can_go_on(time)
 
-  if @status is :stalled { @resume(time) }
+  if @is_stalled() { @resume(time) }
   @free_since = min(@free_since, @no_sooner_than_known(time, now))
   var since = match @ledger.loads[at].stage {
     :waiting(arrived) if @has_had_delivery() => min(max(arrived, @free_since), time)
@@ -200,7 +229,7 @@ pub fn Pour.finish_unloading(edit self, at: Size, poured: Volume, time: Moment, 
       == (old @ledger).loads_in(truck) - Int(truck == load.truck and poured == load.volume)
   }
 
-  if @status is :stalled { @status = :active }  // It was only slow.
+  if @is_stalled() { @go_back_to_work() }  // It was only slow.
   if @ledger.loads[at].stage is :unloading(since) and @has_run_since(since) {
     @pace.learn(poured, time - max(since, @free_since))
   }
