@@ -1,0 +1,42 @@
+// How long a load that its own site can't have may keep a truck standing.
+import ./desk { Desk }
+
+test "a closed order's load is dumped once a pour would go short of its truck" {
+  var desk = Desk(3)
+  x = `,"site":"X","mix":"C40","m3":80,"m3_per_hour":24,"drive_minutes":10`
+  _ = desk.of_order("order", "X", x)
+  desk.load_at([(5, 1)])
+  expect desk.order_now("B", 8, drive: 5, m3_per_hour: 48) == "load 2: 8.00 in T2 for B"
+  expect desk.until(6) + desk.order_now("A", 24, drive: 10, m3_per_hour: 12) == ""
+  expect desk.until(7) + desk.of_order("closed", "B") == ""
+  expect desk.until(10) + desk.of_load("loaded", 2) == ""
+  expect desk.until(15) == "15: load 3: 8.00 in T3 for X; dump 2: unwanted"
+
+  _ = desk.at_site("unloading", 1, "X")
+  desk.load_at([(20, 3)])
+  expect desk.of_load("dumped", 2) == "B wasted 8.00; B completed: 0.00, wasted 8.00"
+  expect desk.ready("T2") + desk.until(35) == "35: load 4: 8.00 in T2 for X"
+}
+
+// It's minute 1, and the least load is 2. The only truck is in the bay for B.
+fn with_a_waiting(m3: Int) -> Desk {
+  var desk = Desk(1)
+  desk.least_load = 2
+  _ = (desk.order_now("B", 8, drive: 10, m3_per_hour: 12), desk.until(1))
+  _ = desk.order_now("A", m3, drive: 10, m3_per_hour: 12)
+  desk
+}
+
+test "a load that would leave an order too little is dumped as soon as it's out of the bay" {
+  var desk = with_a_waiting(9)
+  expect desk.until(2) + desk.of_order("closed", "B") + desk.until(5) == ""
+  expect desk.of_load("loaded", 1) == "dump 1: unwanted"
+}
+
+test "a closed order's load waits for a stopped site, while no other needs its truck" {
+  var desk = with_a_waiting(8)
+  expect desk.of_order("stopped", "A") + desk.until(2) + desk.of_order("closed", "B") == ""
+  expect desk.until(5) + desk.of_load("loaded", 1) + desk.until(30) == ""
+  expect desk.of_order("resumed", "A") == "offer 1 to A by 40"
+  expect desk.until(40) == "34: withdraw 1 from A; dump 1: unwanted"
+}
