@@ -1,5 +1,9 @@
 // How long a load that its own site can't have may keep a truck standing.
+import random
 import ./desk { Desk }
+import ./dispatcher { Dispatcher, Round }
+import ./samples { minute }
+import ./yard { opening, Yard }
 
 test "a closed order's load is dumped once a pour would go short of its truck" {
   var desk = Desk(3)
@@ -39,4 +43,25 @@ test "a closed order's load waits for a stopped site, while no other needs its t
   expect desk.until(5) + desk.of_load("loaded", 1) + desk.until(30) == ""
   expect desk.of_order("resumed", "A") == "offer 1 to A by 40"
   expect desk.until(40) == "34: withdraw 1 from A; dump 1: unwanted"
+}
+
+test "no closed order's load stands unoffered while a working order has no truck" (seed: u64) {
+  var rng = random.new(seed), dispatcher = Dispatcher(), books = Yard {}
+  for now in 0..300 {
+    var round = Round { now: minute(now), load_time: 5m, least_load: 3 }
+    dispatcher.run([if now == 0 { opening() } else { books.any_report(edit rng) }], edit round)
+    for notice in round.notices { books.follow(notice) }
+
+    is_short = books.empty_trucks.is_empty() and books.orders.any((order, it) => {
+      not (it.is_stopped or it.is_stalled or it.is_closed)
+        and it.drive <= 50
+        and books.left(order) >= 3
+    })
+
+    for _, cargo in books.loads {
+      if is_short and books.offers.is_empty() and books.account(cargo.order).is_closed {
+        expect cargo.is_in_bay or cargo.is_unloading or cargo.is_condemned
+      }
+    }
+  }
 }
