@@ -1,6 +1,7 @@
 # Notes
 
 ## Open questions
+- **Which orders "still need a load", so that a waiting load is dumped to free its truck?** Here it's any that isn't stopped, stalled, closed or out of reach, and is at least the least load short, however long until that's due. One that only needs a replacement for a load that it can't pour counts. One that's booked for over a day ahead doesn't, since nothing else looks that far.
 - **What should become of an order that has less than the least load left to load?** It may have been placed or amended so, have had a small leftover dumped, or come from a run without the option. A small load would break rule 14, and a padded one rule 2. So here it gets none, and stays open until the office amends or closes it. The office only hears of it by `start_delayed` or `gap_threatened`, and not again if that gap was already logged. Should it have a notice of its own, or should such an `order` be refused?
 - **Should a spare load be offered to an order that it would leave with less than the least load to go?** Here it isn't, since the plant could then never finish that pour. The spare load may be wasted instead.
 - **May the booking of starts change, to mend a rare breach of rule 8?** A last-moment order can still cost a booked pour its 15 minutes. Of 36,000 drawn days, that happened on 5 with no least load, and on those and 2 more with one. The worst start was 29 minutes late. It's left, since without the option the worker has to decide as it did. src/starts.tests has such a day.
@@ -66,6 +67,7 @@
 - An order that the plant could finish isn't offered a load that would leave it some, but less than the least load, to go. An open offer that comes to that is withdrawn.
 - Sites with no `nearby` time are joined by way of the plant. A truck on the road is taken to turn back or to drive on, whichever is quicker. Turning back doesn't get it out of a delay that it has reported.
 - A load is dumped before its limit if its driver would arrive too late, or if its own site can't have it and no other could.
+- A closed order's load, or one that can't reach its own site, is also dumped as soon as no empty truck is at the plant while a working order still needs a load that the plant could make. It's spared while it's in the bay, being unloaded or on offer, or while a site that could be offered it is answering another offer.
 - A load that's to be dumped counts against its order until it's reported `dumped` or `unloaded`, and a truck can't report `ready` or `off` until then.
 - An `unloaded` is refused for a load that was never sent. Earlier builds didn't record that of a condemned load once it was out of the bay, so for one of theirs it's heard.
 - A report from a site that has lost the load to another is refused. If that site did pour it, the office has to amend its order.

@@ -231,7 +231,7 @@ fn Dispatcher.offer_spare_loads(edit self, edit round: Round) {
 
     if @best_taker(from, at, round) is some((to, trip)) {
       @make_offer(@pours[from].ledger.loads[at], @pours[to].order, trip, edit round)
-    } else if @is_hopeless(from, at, round.now) {
+    } else if @is_unwanted(from, at, round) {
       condemn(edit @pours[from], at, :unwanted, edit round)
     }
   }
@@ -274,19 +274,50 @@ fn Dispatcher.best_taker(self, from: Size, at: Size, round: Round) -> (Size, Tri
   })
 }
 
-// Whether no site could still use a load, so that its truck is better freed now than at the age
-// limit. A site that has stopped may resume, but one that starts after that limit is no use.
+// Whether a load that has no taker now is better dumped than kept until its age limit.
+fn Dispatcher.is_unwanted(self, from: Size, at: Size, round: Round) -> Bool {
+  giver = @pours[from]
+  is_out_of_reach = giver.ledger.loads[at].stage is :held
+    and giver.ledger.trip_to(at, giver.ledger.site, round.now) is none
+  if giver.status is not :closed and not is_out_of_reach { return false }
+
+  @is_hopeless(from, at, round.now)
+    or (@is_short_of_trucks(round) and not @awaits_answer(from, at, round))
+}
+
+// Whether no other site could still use a load. A site that has stopped may resume, but one that
+// starts after the age limit is no use.
 fn Dispatcher.is_hopeless(self, from: Size, at: Size, now: Moment) -> Bool {
   giver = @pours[from]
   load = giver.ledger.loads[at]
-  is_out_of_reach = load.stage is :held and giver.ledger.trip_to(at, giver.ledger.site, now) is none
-  if giver.status is not :closed and not is_out_of_reach { return false }
-
   not @pours.any(pour => {
     pour.order != giver.order
       and pour.status is not :closed
       and pour.free_since <= load.use_by
       and not @has_passed(pour, load)
       and giver.ledger.trip_for(at, pour.ledger, now) is not none
+  })
+}
+
+// Whether no empty truck is at the plant, while a working order needs a load that the plant could
+// make. That may be to replace one that it can't pour.
+fn Dispatcher.is_short_of_trucks(self, round: Round) -> Bool {
+  not @fleet.has_truck_at_plant() and @pours.any(pour => {
+    pour.status is :active
+      and pour.free_since <= round.now + bay.horizon
+      and is_within_reach(pour.ledger.site.drive, @age_limit(pour), round.load_time)
+      and batch.is_enough(
+        pour.ledger.ordered - Forecast(pour, pour.ledger.loads, round.now).poured,
+        round.least_load,
+      )
+  })
+}
+
+// Whether a site that could be offered this load is still answering another offer.
+fn Dispatcher.awaits_answer(self, from: Size, at: Size, round: Round) -> Bool {
+  @offers.any(offer => {
+    @find_pour(offer.order) is some(to)
+      and not @has_passed(@pours[to], @pours[from].ledger.loads[at])
+      and @redirection(from, at, to, round) is not none
   })
 }

@@ -45,6 +45,50 @@ test "a closed order's load waits for a stopped site, while no other needs its t
   expect desk.until(40) == "34: withdraw 1 from A; dump 1: unwanted"
 }
 
+// It's minute 5. B is closed, and the only truck is waiting with its load for A to resume.
+fn with_load_waiting() -> Desk {
+  var desk = with_a_waiting(8)
+  _ = (desk.of_order("stopped", "A"), desk.of_order("closed", "B"))
+  expect desk.until(5) + desk.of_load("loaded", 1) == ""
+  desk
+}
+
+test "a waiting load isn't dumped for an order that's too small, or over a day ahead" {
+  (m3, start, said) =
+    each((2, 0, "dump 1: unwanted"), (1, 0, ""), (2, 1445, "dump 1: unwanted"), (2, 1446, ""))
+  var desk = with_load_waiting()
+  expect desk.order("C", m3, start, mix: "C40") == said
+}
+
+test "a waiting load isn't dumped for an order that's out of reach" {
+  var desk = with_load_waiting()
+  _ = (desk.ready("T2"), desk.order("C", 8, start: 300, mix: "C40"), desk.drive("C", 81))
+  expect desk.tell("off", `"truck":"T2"`) == ""
+  expect desk.drive("C", 80) == "C is 80 away; dump 1: unwanted"
+}
+
+test "a load that can't reach its own site only waits while there's a truck for its replacement" {
+  (trucks, said) = each((1, "dump 1: unwanted"), (2, ""))
+  var desk = Desk(trucks)
+  _ = (desk.order_now("A", 8, drive: 60), desk.order_now("B", 8, drive: 10))
+  _ = (desk.of_order("stopped", "B"), desk.until(31))
+  expect desk.of_load("loaded", 1) == said
+}
+
+test "a load is spared while the site that could have it answers another offer" {
+  (m3, answer, said) = each(
+    (16, "accept", "send 1 to B by 31; offer 2 to B by 35"),
+    (8, "accept", "send 1 to B by 31; dump 2: unwanted"),
+    (8, "decline", "dump 1: unwanted; offer 2 to B by 35"),
+  )
+  var desk = Desk(2)
+  _ = desk.order("A", 16, start: 30)
+  desk.load_at([(5, 1), (15, 2)])
+  _ = desk.order("B", m3, start: 60, more: `,"nearby":{"A":6}`)
+  expect desk.of_order("closed", "A") == "offer 1 to B by 31"
+  expect desk.at_site(answer, 1, "B") == said
+}
+
 test "no closed order's load stands unoffered while a working order has no truck" (seed: u64) {
   var rng = random.new(seed), dispatcher = Dispatcher(), books = Yard {}
   for now in 0..300 {
