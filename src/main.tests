@@ -840,3 +840,39 @@ test "a closed site's stall is saved, though nothing is logged for it" with scen
     expect result.stdout.contains("\"after_dump\":{after_dump}")
   })
 }
+
+// Returns the order and the volume of each `too_little_left` that a run prints.
+fn too_little(reports: Str, command: Str = "day --least-load 2") -> Text {
+  worker = start_command(command)
+  worker.type_text("{reports}\n")
+  wait(3s)
+  worker.close_input()
+  expect worker.wait_for_exit(5s) == 0 and not kinds(worker.stdout()).contains("refused")
+  worker.stdout()
+    .lines()
+    .filter(line => kinds(line) == "too_little_left")
+    .map(line => "{json.parse(line).at("order").text()} {json.parse(line).at("m3").float()}")
+    .join(", ")
+}
+
+fn amend(m3: Str) -> Text { "\{\"type\":\"amend\",\"order\":\"A\",\"m3\":{m3}}" }
+
+test "an order that can't be finished is logged once, and again after it could have been"
+    with scenarios {
+  with_machine(() => {
+    expect too_little(life_of_a_load[0].replace(`"m3":16`, `"m3":24`)) + too_little(loaded) == ""
+    expect too_little(amend("9")) == "A 1"
+    expect too_little("") + too_little(amend("9.5")) + too_little(amend("16")) == ""
+    expect too_little(amend("8.5")) == "A 0.5"
+  })
+}
+
+test "an order that's too small is logged at once, and again after a run that could have loaded it"
+    with scenarios {
+  with_machine(() => {
+    stopped = `{"type":"stopped","order":"A"}`
+    expect too_little(opening.replace(`"m3":16`, `"m3":1.5`) + stopped) == "A 1.5"
+    expect too_little("", each("day", "day --least-load 1.5")) == ""
+    expect too_little("") == "A 1.5"
+  })
+}
