@@ -2,7 +2,6 @@
 
 ## Open questions
 - **Which orders "still need a load", so that a waiting load is dumped to free its truck?** Here it's any that isn't stopped, stalled, closed or out of reach, and is at least the least load short, however long until that's due. One that only needs a replacement for a load that it can't pour counts. One that's booked for over a day ahead doesn't, since nothing else looks that far.
-- **What should become of an order that has less than the least load left to load?** It may have been placed or amended so, have had a small leftover dumped, or come from a run without the option. A small load would break rule 14, and a padded one rule 2. So here it gets none, and stays open until the office amends or closes it. The office only hears of it by `start_delayed` or `gap_threatened`, and not again if that gap was already logged. Should it have a notice of its own, or should such an `order` be refused?
 - **Should a spare load be offered to an order that it would leave with less than the least load to go?** Here it isn't, since the plant could then never finish that pour. The spare load may be wasted instead.
 - **May the booking of starts change, to mend a rare breach of rule 8?** A last-moment order can still cost a booked pour its 15 minutes. Of 36,000 drawn days, that happened on 5 with no least load, and on those and 2 more with one. The worst start was 29 minutes late. It's left, since without the option the worker has to decide as it did. src/starts.tests has such a day.
 
@@ -24,6 +23,7 @@
 15. When all goes to plan and the trucks are all one size, an order takes no more loads than it would with no least load.
 16. When all else goes to plan and no load spoils, a reported stop never leaves a site dry that the plant could feed in time after it resumes.
 17. A load that began in time, at a site that doesn't stop or stall, is never dumped or flagged, even once its order is closed.
+18. The office is told of every order that the least load leaves unfinishable.
 
 ## Other rules
 - A load has to arrive by its age limit, and also has to begin unloading by then. One that has begun may finish, unless its site stops.
@@ -34,6 +34,7 @@
 - A truck is filled, or takes all that's left of the order. If a full one would leave less than the least load, it takes just enough less to leave that. A load's size is settled when it goes into the bay, so a `load` that's repeated after a crash keeps its size, whatever the new run's least load.
 - A truck has to hold twice the least load. A smaller one's `ready` is refused, and the worker won't start while one is on duty, even if it's out. To take it `off`, run without the option.
 - No load is made for an order that has less than the least load left to load, and no truck is kept for it, unless replacing a load that it can't pour would make up the difference. It gets `gap_threatened` with no `until` at once, or `start_delayed` if it hasn't begun.
+- `too_little_left` is logged whatever the cause, even at a stopped site, and the `order` or `amend` behind it is still heard. It's logged once, across restarts, and again only after it has ceased to be so, as it does in a run with no least load. Reports that come together are all heard before it's looked at.
 - A pour is under way from its first load going into the bay until it has all its concrete, except while its site is stopped.
 - A site can't take part of a redirected load.
 - A site's pace is the one in its order until a load has been timed, and then that of its last three loads. Changing trucks counts toward it. Waiting for a truck doesn't, and nor does a load that a stop interrupted, or one faster than 10 seconds a cubic meter.

@@ -8,7 +8,7 @@ Build it with `stet release -o out/dispatch`, and run it as
 
 `--load-time` is how long the bay takes to load a truck, and `--washout` how long an emptied truck stays at a site. Each is at most 24h.
 
-`--least-load` is the smallest load that the bay may make in this run, from 0.01 to 1,000,000 m3. Where a full truck would leave less than that, it takes just enough less, so with a least load of 2 an order of 8.2 goes as 6.2 and 2. A truck has to hold twice the least load, or its `ready` is refused. An order with less than the least load left, say after an `amend`, gets no load. It has a `start_delayed` or a `gap_threatened`, and stays open until it's amended or closed.
+`--least-load` is the smallest load that the bay may make in this run, from 0.01 to 1,000,000 m3. Where a full truck would leave less than that, it takes just enough less, so with a least load of 2 an order of 8.2 goes as 6.2 and 2. A truck has to hold twice the least load, or its `ready` is refused. An order with less than the least load left, say after an `amend`, gets no load. It's logged as `too_little_left`, and stays open until it's amended or closed.
 
 It reads reports on standard input and prints notices on standard output, one JSON object a line, and watches the clock meanwhile. It runs until the input ends or a signal stops it. It exits with 1 if its state is damaged or older than its log, the clock has been set back, a truck on duty is too small for the least load, or it can't save or print, and with 2 for a wrong option. FOLDER holds its state and `log.jsonl`, which has every notice, and the next run carries on from there:
 
@@ -59,6 +59,7 @@ Each has a `type`, the time `at`, and a number `seq`. After a crash the last few
 | `stalled` | A site seems to have stopped without saying so. |
 | `drive_changed` | An `order`'s drive time is now `drive_minutes`. |
 | `out_of_reach` | Loading and the drive time leave an `order` less than 5 minutes of its mix's limit, so no more loads are made for it. It's only logged again once the order has been back in reach. |
+| `too_little_left` | An `order` that isn't closed has only `m3` left, which is less than the least load. That's its total, less its deliveries and its loads that aren't marked for dumping. It's only logged again once that has ceased to be so. |
 | `bay_overdue` | A `load` and its `truck` have been in the bay for over 5 minutes more than the load time. It's logged once for each load, and nothing else is loaded until that's reported `loaded` or `dumped`. |
 
 An order's drive time begins as the office's `drive_minutes`, and then follows its last three trips from the plant, though never below that figure. A trip is timed by its `arrived`, or by a `delayed` that has it dumped. So a site that never reports `arrived` teaches almost nothing.

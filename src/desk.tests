@@ -45,7 +45,8 @@ fn brief(notice: Notice, shows_warnings: Bool) -> Text? {
     }
     :start_delayed(it) if shows_warnings => "{it.order} starts late"
     :bay_overdue(it) if shows_warnings => "load {it.load} overdue in {it.truck}"
-    :gap_threatened(_) | :start_delayed(_) | :bay_overdue(_) => none
+    :too_little_left(it) if shows_warnings => "{it.order} has only {it.m3} left"
+    :gap_threatened(_) | :start_delayed(_) | :bay_overdue(_) | :too_little_left(_) => none
     :drive_changed(it) => "{it.order} is {it.drive_minutes} away"
     :out_of_reach(it) => "{it.order} out of reach"
     :stalled(it) => "{it.order} stalled"

@@ -11,7 +11,7 @@ import ./forecast { Forecast, Gap, Turn }
 import ./ledger { Ledger, Load }
 import ./notices {
   BayOverdue, Completed, Delivered, Dump, DumpReason, Heard, LoadTruck, Notice, OfferLoad, Refused,
-  Send, ThreatenedGap, Waste, Withdrawn,
+  Send, ThreatenedGap, TooLittleLeft, Waste, Withdrawn,
 }
 import ./pace { Pace }
 import ./pour { Pour }

@@ -133,7 +133,7 @@ test "an order that's left with too little has its gap logged, and waits for the
   _ = order_a(edit desk, "24")
   desk.load_at([(5, 1)])
   desk.shows_warnings = true
-  expect amend(edit desk, "A", "9.99") == "gap at A from 55 to ?"
+  expect amend(edit desk, "A", "9.99") == "gap at A from 55 to ?; A has only 1.99 left"
   expect desk.at_site("unloaded", 1, "A") + desk.until(200) == "A got 8.00 at 12.00/h"
   expect desk.of_order(kind, "A", more) == said
 }
@@ -246,7 +246,7 @@ test "the office hears at once that a booked order is too small to start" {
   var desk = with_least_load()
   desk.shows_warnings = true
   expect desk.order("A", 2, start: 600) == ""
-  expect desk.order("B", 1, start: 100) == "B starts late"
+  expect desk.order("B", 1, start: 100) == "B starts late; B has only 1.00 left"
   expect desk.until(200) == ""
 }
 
@@ -257,7 +257,7 @@ test "the office hears at once that a top-up is too small" {
   desk.load_at([(5, 1)])
   _ = (desk.until(15), desk.at_site("unloaded", 1, "A"), desk.until(time))
   desk.shows_warnings = true
-  expect amend(edit desk, "A", "8.5") == said
+  expect amend(edit desk, "A", "8.5") == "{said}; A has only 0.50 left"
 }
 
 const least_loads: List<Volume?> = [none, 2, 3, 4]
@@ -271,7 +271,7 @@ test "whatever leaves an order too little, the office is told in that round, and
     dispatcher.run([if now == 0 { opening() } else { books.any_report(edit rng) }], edit round)
     for notice in round.notices { books.follow(notice) }
 
-    short = books.orders.keys().filter(order => {
+    short = books.orders.keys().sorted().filter(order => {
       least_load is some(least)
         and not books.account(order).is_closed
         and 0 < books.left(order) < least
@@ -279,7 +279,7 @@ test "whatever leaves an order too little, the office is told in that round, and
 
     stamp = "\{\"type\":\"too_little_left\",\"seq\":1,\"at\":\"{round.now}\","
     told = round.notices.map(it => it.line(1, round.now)).filter(line => line.starts_with(stamp))
-    expect told == short
+    expect told.sorted() == short
       .filter(order => not were_short.has(order))
       .map(order => "{stamp}\"order\":\"{order}\",\"m3\":{books.left(order)}}\n")
     were_short = short

@@ -122,6 +122,11 @@ pub fn Ledger.room(self) -> CubicMeters {
   @ordered - @delivered - @loads.sum(load => load.volume)
 }
 
+// The same, once the loads that are to be dumped have been.
+pub fn Ledger.left(self) -> CubicMeters {
+  @room() + @loads.sum(load => if load.stage.is_condemned() { load.volume } else { CubicMeters(0) })
+}
+
 // Returns false if more than `ordered` is already delivered or on the way.
 pub fn Ledger.amend(edit self, ordered: Volume) -> Bool {
   claim result == (ordered.units >= @delivered.units + @on_the_way())

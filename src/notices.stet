@@ -20,6 +20,7 @@ pub type Notice =
   | stalled(AboutOrder)
   | drive_changed(Drive)
   | out_of_reach(AboutOrder)
+  | too_little_left(TooLittleLeft)
   | bay_overdue(BayOverdue)
   | completed(Completed)
 
@@ -70,6 +71,7 @@ pub data Delivered {
 }
 
 pub data ThreatenedGap { order: Name, after_m3: CubicMeters, from: Moment, until: Moment? }
+pub data TooLittleLeft { order: Name, m3: Volume }
 pub data BayOverdue { load: Int, truck: Name }
 pub data Waste { load: Int, order: Name, mix: Name, m3: Volume }
 

@@ -19,6 +19,7 @@ fn Dispatcher.plan(edit self, edit round: Round) {
   @withdraw_offers(edit round)
   @offer_spare_loads(edit round)
   @warn_of_gaps(edit round)
+  @warn_of_shortfalls(edit round)
   @warn_of_silent_bay(edit round)
   @complete_pours(edit round)
 }

@@ -37,6 +37,8 @@ pub data Pour {
   delivered_before: CubicMeters = 0,
   // Whether `out_of_reach` has been logged since the order was last in reach.
   has_reach_warning: Bool = false,
+  // Whether `too_little_left` has been logged, and has been true ever since.
+  has_shortfall_warning: Bool = false,
   // Those since the site last finished a load or stalled. Earlier builds didn't save them.
   spells: List<Spell> = [],
   closing: Closing = :standing,

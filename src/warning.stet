@@ -1,5 +1,6 @@
-// Logs each gap that threatens a pour, each order that's out of reach, and each load that's overdue
-// in the bay. Each is logged once, while someone may still be able to help.
+// Logs each gap that threatens a pour, each order that's out of reach or can't be finished, and
+// each load that's overdue in the bay. Each is logged once, while someone may still be able to
+// help.
 part of dispatcher
 
 fn Dispatcher.warn_of_gaps(edit self, edit round: Round) {
@@ -111,6 +112,29 @@ fn warn_if_out_of_reach(edit pour: Pour, age_limit: Minutes, edit round: Round) 
   } else if not (pour.has_reach_warning or pour.is_complete() or pour.status is :closed) {
     pour.has_reach_warning = true
     round.say(:out_of_reach(AboutOrder { order: pour.order }))
+  }
+}
+
+fn Dispatcher.warn_of_shortfalls(edit self, edit round: Round) {
+  claim @carried_over(round) == (old self).carried_over(old round)
+  claim @carries_same(old self)
+  claim if (old self).is_fresh(round.now) { @is_fresh(round.now) }
+
+  for edit pour in @pours { warn_if_too_little_left(edit pour, edit round) }
+}
+
+fn warn_if_too_little_left(edit pour: Pour, edit round: Round) {
+  if pour.status is not :closed
+      and Volume.of(pour.ledger.left()) is some(m3)
+      and not batch.is_enough(m3, round.least_load) {
+    if not pour.has_shortfall_warning {
+      round.say(:too_little_left(TooLittleLeft { order: pour.order, m3 }))
+    }
+
+    pour.has_shortfall_warning = true
+  } else if pour.has_shortfall_warning {
+    // A run with a smaller least load can end a shortfall, and have nothing to say.
+    (pour.has_shortfall_warning, round.has_silent_change) = (false, true)
   }
 }
 
