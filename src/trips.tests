@@ -96,3 +96,20 @@ test "a trip that was sent before the office's word doesn't count, even if that 
   _ = desk.until(40)
   expect desk.at_site("arrived", 1, "A") == ""
 }
+
+test "a report from before the truck left the plant is refused" {
+  var desk = Desk(10)
+  _ = desk.order_now("A", 24, drive: 10, m3_per_hour: 12)
+  desk.load_at([(5, 1)])
+  _ = desk.until(15)
+  early = at(each(minute(1), minute(5) - 1ms))
+  refusal = "refused: the load hadn't left the plant by then"
+  for kind in ["arrived", "unloading", "unloaded"] {
+    expect desk.at_site(kind, 1, "A", early) == refusal
+  }
+
+  expect desk.at_site("arrived", 1, "A") == ""
+  desk.restart()
+  expect desk.at_site("unloading", 1, "A", early) == refusal
+  expect desk.at_site("unloading", 1, "A", at(minute(5))) == ""
+}
