@@ -15,10 +15,12 @@ data Cargo {
   use_by: Moment,
   is_in_bay: Bool = true,
   is_overdue: Bool = false,
-  is_sent: Bool = false,
+  first_sent: Moment? = none,
   is_unloading: Bool = false,
   is_condemned: Bool = false,
 }
+
+fn Cargo.was_sent_by(self, time: Moment) -> Bool { @first_sent is some(sent) and sent <= time }
 
 data Books {
   loads: Map<Int, Cargo> = Map(),
@@ -44,9 +46,11 @@ fn Books.check(edit self, notice: Notice, now: Moment, edit time: Moment) {
   match notice {
     :heard(it) => match it.report {
       :loaded(about) => @cargo(about.load).is_in_bay = false
+      :arrived(arrival) => expect @cargo(arrival.load).was_sent_by(arrival.at else now)
       :unloading(start) => {
         edit cargo = @cargo(start.load)
         expect (start.at else now) <= cargo.use_by and not cargo.is_condemned
+        expect cargo.was_sent_by(start.at else now)
         cargo.is_unloading = true
         _ = @stalled.swap_remove(start.order)
       }
@@ -69,7 +73,7 @@ fn Books.check(edit self, notice: Notice, now: Moment, edit time: Moment) {
     :send(it) => {
       edit cargo = @cargo(it.load)
       expect now < it.arrives <= cargo.use_by and not cargo.is_in_bay and not cargo.is_condemned
-      (cargo.order, cargo.is_sent) = (it.order, true)
+      (cargo.order, cargo.first_sent) = (it.order, cargo.first_sent else now)
     }
     :bay_overdue(it) => {
       edit cargo = @cargo(it.load)
@@ -81,7 +85,7 @@ fn Books.check(edit self, notice: Notice, now: Moment, edit time: Moment) {
     :dump(it) => @cargo(it.load).is_condemned = true
     :delivered(it) => {
       cargo = copy @cargo(it.load)
-      expect it.order == cargo.order and not cargo.is_in_bay and cargo.is_sent
+      expect it.order == cargo.order and not cargo.is_in_bay and cargo.was_sent_by(time)
       expect it.after_dump == (cargo.is_condemned or not @may_pour(cargo, time))
       _ = @stalled.swap_remove(it.order)
       @delivered.get_or_insert(it.order, 0) += it.m3
