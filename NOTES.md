@@ -71,6 +71,7 @@
 - A closed order's load, or one that can't reach its own site, is also dumped as soon as no empty truck is at the plant while a working order still needs a load that the plant could make. It's spared while it's in the bay, being unloaded or on offer, or while a site that could be offered it is answering another offer.
 - A load that's to be dumped counts against its order until it's reported `dumped` or `unloaded`, and a truck can't report `ready` or `off` until then.
 - An `unloaded` is refused for a load that was never sent. Earlier builds didn't record that of a condemned load once it was out of the bay, so for one of theirs it's heard.
+- An `arrived`, `unloading` or `unloaded` is refused if its `at` is before its load left the plant. For a load that an earlier build sent, that's before it was made.
 - A report from a site that has lost the load to another is refused. If that site did pour it, the office has to amend its order.
 - A gap is logged once, even if its times change.
 - A completed order is forgotten after a day. Until then it can be topped up, unless it was closed, and its name can't be used again.

@@ -158,6 +158,10 @@ fn Dispatcher.leave_bay(edit self, number: Int) {
 }
 
 fn Dispatcher.arrive(edit self, arrival: AtSite, edit round: Round) {
+  claim if succeeds {
+    (old self).load(arrival.load) is some(load) and not is_too_early(arrival.at, load)
+  }
+
   (index, at) = @load_sent_to(arrival.order, arrival.load)
   edit ledger = @pours[index].ledger
   trip = trip_of(ledger.loads[at])
@@ -166,10 +170,14 @@ fn Dispatcher.arrive(edit self, arrival: AtSite, edit round: Round) {
   @time_trip(index, trip, time, edit round)
 }
 
+spec fn is_too_early(stated: Moment?, load: Load) -> Bool {
+  stated is some(time) and time < max(load.made, load.left_plant else load.made)
+}
+
 spec fn may_begin(load: Load, stated: Moment?, now: Moment) -> Bool {
   load.stage is :driving(_) | :waiting(_)
     and load.is_age_known
-    and (stated else load.made) >= load.made
+    and not is_too_early(stated, load)
     and min(stated else now, now) <= load.use_by
 }
 
@@ -253,6 +261,7 @@ spec fn is_delivery(
     and delivered.order == end.order
     and pour.order == end.order
     and not load.stage.is_at_plant()
+    and not is_too_early(end.at, load)
     and delivered.m3.units == load.volume.units - end.left_m3.units
     and delivered.after_dump
       == (load.stage.is_condemned() or not pour.is_good(load, min(end.at else now, now)))
@@ -346,6 +355,10 @@ fn trip_of(load: Load) -> Trip {
 fn time_of(stated: Moment?, load: Load, now: Moment) -> Moment {
   time = stated else return now
   if time < load.made { fail Refusal { reason: "the load hadn't been made by then" } }
+  if load.left_plant is some(left) and time < left {
+    fail Refusal { reason: "the load hadn't left the plant by then" }
+  }
+
   min(time, now)
 }
 

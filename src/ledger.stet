@@ -33,7 +33,7 @@ pub fn Stage.is_at_plant(self) -> Bool {
 }
 
 // `made` is when the bay was told to load it, and `use_by` is when it reaches its age limit. Its
-// age isn't known if the clock has been set back since.
+// age isn't known if the clock has been set back since. Earlier builds didn't save `left_plant`.
 pub data Load {
   number: Int,
   truck: Name,
@@ -43,6 +43,12 @@ pub data Load {
   use_by: Moment,
   stage: Stage,
   is_age_known: Bool = true,
+  left_plant: Moment? = none,
+}
+
+fn Load.set_out(edit self, trip: Trip, now: Moment) {
+  if @stage is :held { @left_plant = now }
+  @stage = :driving(trip)
 }
 
 // Whether it has left the plant, and may still be poured.
@@ -271,6 +277,7 @@ pub fn Ledger.send(edit self, at: Size, now: Moment) -> Direction? {
     == (@loads[at].is_age_known and now + 1m * @site.drive <= (old @loads)[at].use_by)
   claim if result is some(direction) {
     direction.load == @loads[at]
+      and direction.load.left_plant == now
       and direction.trip.arrives == now + 1m * @site.drive
       and direction.site == @site.name
       and direction.lapses == lapses((old @loads)[at], direction.trip, now)
@@ -281,7 +288,7 @@ pub fn Ledger.send(edit self, at: Size, now: Moment) -> Direction? {
 
   trip = try @trip_to(at, @site, now)
   until = lapses(@loads[at], trip, now)
-  @loads[at].stage = :driving(trip)
+  @loads[at].set_out(trip, now)
   Direction { load: @loads[at], site: @site.name, trip, lapses: until }
 }
 
@@ -320,13 +327,15 @@ pub fn redirect(edit from: Ledger, at: Size, edit to: Ledger, now: Moment) -> Di
     now <= direction.trip.arrives <= load.use_by
       and to.mix == load.mix
       and direction.load.use_by == load.use_by
+      and direction.load.left_plant == (if load.stage is :held { now } else { load.left_plant })
       and direction.load.volume == load.volume
       and to.loads == (old to).loads + [direction.load]
   }
 
   trip = try from.trip_for(at, to, now)
   until = lapses(from.loads[at], trip, now)
-  moved = Load { ..from.loads.remove(at), stage: :driving(trip) }
+  var moved = from.loads.remove(at)
+  moved.set_out(trip, now)
   to.loads.push(moved)
   Direction { load: moved, site: to.site.name, trip, lapses: until }
 }
@@ -363,6 +372,7 @@ pub fn Ledger.forget_ages(edit self, now: Moment) {
 
   for edit load in @loads {
     (load.is_age_known, load.made) = (false, min(load.made, now))
+    load.left_plant = load.left_plant.map(time => min(time, now))
   }
 }
 

@@ -818,6 +818,14 @@ test "a load has its whole time again after a stop that an earlier build heard" 
   })
 }
 
+test "a report from before an earlier build sent the load is heard" with scenarios {
+  with_machine(() => {
+    use_old_folder(1m, state_before_stops, last_line_before_stops)
+    early = `{"type":"unloaded","load":1,"order":"A","at":"2027-03-01T09:01:00Z"}`
+    expect kinds(run_command("day", input: early).stdout) == "heard delivered"
+  })
+}
+
 // The load should take until 40, so the site has stalled by 56. Its age limit is at 90.
 test "a closed site's stall is saved, though nothing is logged for it" with scenarios {
   (watched, after_dump) = each((29m, false), (31m, true))

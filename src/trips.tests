@@ -38,7 +38,8 @@ test "the drive time follows the last three trips, through restarts and top-ups"
 test "a trip runs from its send to when it's said to have arrived, and to nothing else" {
   (report, time, said) = each(
     ("unloading", 35, ""),
-    ("arrived", 4, "A stalled"),
+    ("arrived", 4, "refused: the load hadn't left the plant by then"),
+    ("arrived", 5, "A stalled"),
     ("arrived", 30, "A is 25 away"),
     ("arrived", 60, "A is 40 away"),
   )
