@@ -884,3 +884,42 @@ test "an order that's too small is logged at once, and again after a run that co
     expect too_little("") == "A 1.5"
   })
 }
+
+// A orders three loads of 40 minutes each, and 15 minutes later it begins the first.
+fn begin_first_load(trucks: Int) {
+  _ = run_command(
+    "day",
+    input: List.filled_by(trucks, k => ready("T{k + 1}", "8")).join("") + """
+      \{"type":"mix","mix":"C30","age_limit_minutes":90}
+      \{"type":"order","order":"A","site":"A","mix":"C30","m3":24,"m3_per_hour":12,"drive_minutes":10}
+      """,
+  )
+  wait(5m)
+  _ = run_command("day", input: loaded)
+  wait(10m)
+  _ = run_command("day", input: `{"type":"unloading","load":1,"order":"A"}`)
+}
+
+const unloaded = `{"type":"unloaded","load":1,"order":"A"}` + "\n"
+
+test "a pour isn't starved when a fast clock is put right with the trucks empty" with scenarios {
+  with_machine(() => {
+    begin_first_load(trucks: 1)
+    wait(40m)
+    _ = run_command("day", input: unloaded)
+    wait(10m)
+    move_clock(-2h)
+    result = run_command(each("day", "day --trust-clock"), input: ready("T1", "8"))
+    expect kinds(result.stdout).starts_with("heard load")
+  })
+}
+
+test "a half-poured load is timed from the start at which a fast clock is put right"
+    with scenarios {
+  (delay, kind) = each((20m, "load"), (80m, "stalled"), (80m, "dump"))
+  with_machine(() => {
+    begin_first_load(trucks: 10)
+    move_clock(-4h)
+    expect_after(delay, kind, "day --trust-clock")
+  })
+}
