@@ -2,6 +2,7 @@
 
 ## Open questions
 - **Which orders "still need a load", so that a waiting load is dumped to free its truck?** Here it's any that isn't stopped, stalled, closed or out of reach, and is at least the least load short, however long until that's due. One that only needs a replacement for a load that it can't pour counts. One that's booked for over a day ahead doesn't, since nothing else looks that far.
+- **Should a load teach the pace, if putting the clock right moved its beginning?** It counts as begun at the restart, so it may seem far quicker than it was, and the site would be flooded with trucks. Here it's only timed if it shows the site to be slower than was thought.
 - **Should a spare load be offered to an order that it would leave with less than the least load to go?** Here it isn't, since the plant could then never finish that pour. The spare load may be wasted instead.
 - **May the booking of starts change, to mend a rare breach of rule 8?** A last-moment order can still cost a booked pour its 15 minutes. Of 36,000 drawn days, that happened on 5 with no least load, and on those and 2 more with one. The worst start was 29 minutes late. It's left, since without the option the worker has to decide as it did. src/starts.tests has such a day.
 
@@ -81,5 +82,6 @@
 - The worker won't start on a state file whose checksum is wrong. A file from before checksums is read, and gets one at the next save. Earlier builds can't read a state that this one has saved.
 - Nor will it start on a state that's older than the log. To carry on from a backup, move the log away. Loads made since the backup are then forgotten, and their numbers and those of the notices are used again.
 - The worker follows the clock forward, but while it runs, setting the clock back has no effect.
-- When `--trust-clock` is needed to start, no `load`, `send` or `offer` from before a crash is printed again. A load that's being unloaded may finish, but gets a `dump` as `too_old` as soon as its site is stopped or stalled, even if it was so at the start. So does anything that's left of it. Closing its order doesn't dump it. Orders keep their start times, so one that was placed for "now" on a fast clock waits for that time, unless it has had a delivery.
+- When the worker starts on a clock that's earlier than its last notice, with `--trust-clock` or with empty trucks, nothing that has already happened counts as later than that start. That goes for the last notice too, so the next start doesn't need the option. A load keeps the time that it had before a stop. Orders that haven't begun pouring keep their start times, so one that was placed for "now" on a fast clock waits for that time.
+- At such a start, no `load`, `send` or `offer` from before a crash is printed again. A load that's being unloaded may finish, but gets a `dump` as `too_old` as soon as its site is stopped or stalled, even if it was so at the start. So does anything that's left of it.
 - A volume is at most 1,000,000 m3, and a number of minutes at most 1,440.

@@ -21,7 +21,7 @@ It reads reports on standard input and prints notices on standard output, one JS
 
 The first run loads T1, and warns that one truck will leave a gap. The second sends it to the bridge.
 
-While any truck has a load, the worker won't start on a clock that's earlier than its last notice, since the loads would look younger than they are. It gives both times, and changes nothing. Put the clock right, or if it's right now and was ahead before, start with `--trust-clock`. Ages are then unknown, so each load that hasn't begun unloading gets a `dump` as `too_old` before any report is heard, and no earlier load is sent or offered again. A half-poured load gets one as soon as its site is stopped or stalled. The option does nothing at any other start. A clock that's slow, but past the last notice, isn't noticed, even if it was refused a little earlier.
+While any truck has a load, the worker won't start on a clock that's earlier than its last notice, since the loads would look younger than they are. It gives both times, and changes nothing. Put the clock right, or if it's right now and was ahead before, start with `--trust-clock`. Ages are then unknown, so each load that hasn't begun unloading gets a `dump` as `too_old` before any report is heard, and no earlier load is sent or offered again. A half-poured load gets one as soon as its site is stopped or stalled. With empty trucks the option isn't needed. Either way, nothing that has already happened then counts as later than that start, though orders that haven't begun pouring keep their start times. The option does nothing at any other start. A clock that's slow, but past the last notice, isn't noticed, even if it was refused a little earlier.
 
 ## Reports
 Volumes are in cubic meters, with up to two decimals, minutes are whole, and times are RFC 3339. Fields in brackets are optional.

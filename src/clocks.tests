@@ -1,9 +1,60 @@
 // What the dispatcher makes of the past, once a fast clock has been put right.
 import bytes
 import random
+import ./desk { Desk }
 import ./dispatcher { Dispatcher, Round }
 import ./samples { minute }
 import ./yard { line, opening, Yard }
+
+// The clock is 240 minutes fast. At what's really 15, A has begun the first of its 40-minute loads.
+fn with_load_begun(trucks: Int = 10) -> Desk {
+  var desk = Desk(trucks)
+  desk.skip_to(240)
+  _ = desk.order_now("A", 24, drive: 10, m3_per_hour: 12)
+  desk.load_at([(245, 1)])
+  _ = (desk.until(255), desk.at_site("unloading", 1, "A"))
+  desk
+}
+
+test "a load keeps the time that it had before a stop on the fast clock" {
+  var desk = with_load_begun()
+  _ = (
+    desk.until(273),
+    desk.of_order("stopped", "A"),
+    desk.until(274),
+    desk.of_order("resumed", "A"),
+  )
+  expect desk.trust_clock(34) + desk.until(40) == "36: load 2: 8.00 in T2 for A"
+}
+
+test "a load that seems to begin at the restart can't make its site look faster" {
+  (ends, pace) = each((35, "12.00"), (78, "10.00"))
+  var desk = with_load_begun()
+  _ = (desk.trust_clock(30), desk.until(ends))
+  expect desk.at_site("unloaded", 1, "A").starts_with("A got 8.00 at {pace}/h")
+}
+
+test "a site that had begun pouring doesn't wait for its start, even if that load was dumped" {
+  var desk = with_load_begun(trucks: 1)
+  _ = (desk.of_load("dumped", 1), desk.trust_clock(20))
+  expect desk.ready("T1") == "load 2: 8.00 in T1 for A"
+}
+
+test "a site that hasn't begun keeps its start, and doesn't wait for when it resumed" {
+  (start, said) = each((100, "70"), (300, "270"))
+  var desk = Desk(0)
+  desk.skip_to(240)
+  _ = (desk.order("A", 8, start), desk.of_order("stopped", "A"), desk.of_order("resumed", "A"))
+  expect desk.trust_clock(0) + desk.ready("T1") == ""
+  expect desk.until(start) == "{said}: load 1: 8.00 in T1 for A"
+}
+
+test "a late top-up keeps its start, like any other order for now" {
+  var desk = with_load_begun(trucks: 1)
+  _ = (desk.of_order("amend", "A", `,"m3":8`), desk.at_site("unloaded", 1, "A"), desk.until(300))
+  _ = (desk.of_order("amend", "A", `,"m3":16`), desk.trust_clock(60))
+  expect desk.ready("T1") + desk.until(280) == "280: load 2: 8.00 in T1 for A"
+}
 
 // Either clock is so fast that all it records is later than the restart. The states are compared
 // too, with the trucks emptied, so a time that isn't set back shows even if nothing is said of it.
@@ -22,7 +73,10 @@ test "once the clock is put right, it makes no difference how fast it was" (seed
         state = bytes.encode(emptied)
       }
 
-      dispatcher.run([if now == 0 { opening() } else { books.any_report(edit rng) }], edit round)
+      // A late top-up would keep the start that the fast clock gave it.
+      report = if now == 0 { opening() } else { books.any_report(edit rng) }
+      if now < restart and report.contains("amend") { continue }
+      dispatcher.run([report], edit round)
       for notice in round.notices {
         books.follow(notice)
         if now >= restart { said += notice.line(1, round.now) }

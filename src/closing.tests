@@ -13,7 +13,7 @@ fn with_load_begun() -> Desk {
 
 test "a load that began in time may finish after its order is closed" {
   var desk = with_load_begun()
-  if each(false, true) { expect desk.trust_clock(54) == "" }
+  if each(false, true) { expect desk.until(58) + desk.trust_clock(56) == "" }
   expect desk.until(each(60, 93)) + desk.of_order("closed", "A") + desk.until(95) == ""
   expect desk.at_site("unloaded", 1, "A") == "A got 8.00 at 12.00/h; A completed: 8.00, wasted 0.00"
 }

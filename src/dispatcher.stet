@@ -132,6 +132,8 @@ pub fn Dispatcher.trust_clock(edit self, edit round: Round) {
     }
   }
 
+  longest_drive = @pours.map(pour => 1m * pour.ledger.site.drive).max() else 0s
+  @fleet.set_clock_back(round.now, longest_drive)
   for edit pour in @pours {
     pour.set_clock_back(round.now)
     condemn_if_old(edit pour, edit round)

@@ -705,7 +705,7 @@ test "a half-poured load of unknown age is dumped when its site stops" {
 test "a half-poured load of unknown age is dumped when its site stalls" {
   var desk = with_load_begun()
   expect desk.trust_clock(10) == ""
-  expect desk.until(60) == "56: A stalled; dump 1: too_old"
+  expect desk.until(60) == "51: A stalled; dump 1: too_old"
 }
 
 test "a half-poured load is dumped as the clock is trusted, if its site is already standing" {

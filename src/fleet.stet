@@ -15,7 +15,8 @@ pub fn Incoming.rank(self) -> (Moment, Int) { (@back, -@capacity.units) }
 // which each run is given afresh.
 type Whereabouts = at_plant(since: Moment) | away | returning(expected: Moment)
 
-data Truck { capacity: Volume, whereabouts: Whereabouts }
+// `way_back` is a returning truck's drive, which earlier builds didn't save.
+data Truck { capacity: Volume, whereabouts: Whereabouts, way_back: Duration? = none }
 
 pub type Fleet { trucks: Map<Name, Truck> = Map() }
 
@@ -84,13 +85,26 @@ pub fn Fleet.take_next(edit self, now: Moment) -> (Name, Volume) {
   (name, next.capacity)
 }
 
-pub fn Fleet.expect_back(edit self, name: Name, expected: Moment) {
-  @set(name, :returning(expected))
+pub fn Fleet.expect_back(edit self, name: Name, emptied: Moment, way_back: Duration) {
+  @set(name, :returning(emptied + way_back), way_back)
 }
 
-fn Fleet.set(edit self, name: Name, whereabouts: Whereabouts) {
+// Records that the clock has been set back. Each empty truck was emptied, or had come in, by now.
+pub fn Fleet.set_clock_back(edit self, now: Moment, longest_drive: Duration) {
+  claim every name: Name { @is_away(name) == (old self).is_away(name) }
+
+  for _, edit truck in @trucks {
+    match edit truck.whereabouts {
+      :at_plant(since) => since = min(since, now)
+      :returning(expected) => expected = min(expected, now + (truck.way_back else longest_drive))
+      :away => {}
+    }
+  }
+}
+
+fn Fleet.set(edit self, name: Name, whereabouts: Whereabouts, way_back: Duration? = none) {
   edit truck = @trucks.get(name) else panic("a truck can't sign off while it has a load")
-  truck.whereabouts = whereabouts
+  (truck.whereabouts, truck.way_back) = (whereabouts, way_back)
 }
 
 // Returns a truck that has a load, as one that will be back at this time.

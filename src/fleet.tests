@@ -9,7 +9,7 @@ fn expect_first_is_taken(edit fleet: Fleet, now: Moment) {
 test "a truck that's due back this moment isn't ahead of one that has just reported" {
   var fleet = Fleet()
   fleet.check_in("large", 8, minute(0))
-  fleet.expect_back("large", minute(30))
+  fleet.expect_back("large", minute(20), 10m)
   fleet.check_in("small", 6, minute(30))
   expect_first_is_taken(edit fleet, minute(30))
 }
@@ -25,7 +25,15 @@ test "a truck isn't overdue for the time that it spent washing out" {
   (now, back) = each((35, 40), (45, 50), (70, 100))
   var fleet = Fleet()
   fleet.check_in("T1", 8, minute(0))
-  fleet.expect_back("T1", minute(30))
+  fleet.expect_back("T1", minute(20), 10m)
   expect fleet.empty_trucks(minute(now), 10m) == [Incoming { back: minute(back), capacity: 8 }]
   expect fleet.empty_trucks(minute(71), 10m).is_empty()
+}
+
+test "a truck that an earlier build expected back is at most the longest drive from a set-back clock" {
+  var fleet = Fleet()
+  fleet.check_in("T1", 8, minute(0))
+  fleet.set("T1", :returning(minute(200)))
+  fleet.set_clock_back(minute(60), 25m)
+  expect fleet.empty_trucks(minute(60), 0s) == [Incoming { back: minute(85), capacity: 8 }]
 }

@@ -98,11 +98,13 @@ fn Dispatcher.take_order(edit self, order: Order, round: Round) {
     order: order.order,
   }
 
+  start = order.start else round.now
   @pours.push(Pour {
     order: order.order,
     ledger: Ledger(site, order.mix, order.m3),
     pace: Pace(order.m3_per_hour),
-    free_since: order.start else round.now,
+    free_since: start,
+    start: :due(start),
   })
 }
 
@@ -313,7 +315,7 @@ fn Dispatcher.finish_unloading(edit self, end: Unloaded, edit round: Round) {
   after_dump = pour.ledger.loads[at].stage.is_condemned()
   pour.finish_unloading(at, poured, time, round.now)
   if end.left_m3 == 0 {
-    @fleet.expect_back(load.truck, time + 1m * pour.ledger.site.drive)
+    @fleet.expect_back(load.truck, time, 1m * pour.ledger.site.drive)
   }
 
   round.say(:delivered(Delivered {

@@ -43,8 +43,9 @@ pub fn Journal.open(folder: Path, round: Round, trusts_clock: Bool) -> Journal {
     fail error.other("a truck on duty holds less than twice the least load: {too_small.join(", ")}")
   }
 
-  if journal.saved.earliest_start() is some(last) and round.now < last {
-    if not trusts_clock {
+  if journal.saved.last_notice() is some(last) and round.now < last {
+    has_loads = journal.saved.dispatcher.last_made() is not none
+    if has_loads and not trusts_clock {
       fail error.other(
         "the clock says {round.now}, but the last notice was at {last} (see --trust-clock)"
       )
@@ -57,12 +58,8 @@ pub fn Journal.open(folder: Path, round: Round, trusts_clock: Bool) -> Journal {
   journal
 }
 
-// Returns the time of the last notice, if any truck has a load. In an earlier build's folder with
-// no log, the last that's known of is a `load`.
-fn Saved.earliest_start(self) -> Moment? {
-  last_made = try @dispatcher.last_made()
-  @last_said else last_made
-}
+// In an earlier build's folder with no log, the last notice that's known of is a `load`.
+fn Saved.last_notice(self) -> Moment? { @last_said else @dispatcher.last_made() }
 
 // The dumps join any lines that are still to be printed, and the instructions among those lapse.
 // One save then covers it all, so no crash can leave a `send` to be repeated for a load that was
@@ -83,6 +80,7 @@ fn Journal.trust_clock(edit self, take round: Round) {
   }
 
   @saved.dispatcher.trust_clock(edit round)
+  @saved.last_said = round.now
   unsent.lines.append(@saved.stamp(round))
   @saved.unsent = unsent
 }

@@ -44,6 +44,7 @@ pub data Load {
   stage: Stage,
   is_age_known: Bool = true,
   left_plant: Moment? = none,
+  is_start_known: Bool = true,  // If not, it may have begun unloading sooner than its stage says.
 }
 
 fn Load.set_out(edit self, trip: Trip, now: Moment) {
@@ -365,14 +366,25 @@ pub fn Ledger.condemn(edit self, at: Size) {
   }
 }
 
-// Records that the clock has been set back. All that's known of a load is that it was made by now.
-pub fn Ledger.forget_ages(edit self, now: Moment) {
+// Records that the clock has been set back. All that's known of a load is that what has happened to
+// it had by now. One that's being unloaded is taken to have begun `sooner` too.
+pub fn Ledger.set_clock_back(edit self, now: Moment, sooner: Duration) {
   claim every load in @loads { not load.is_age_known }
   claim @carries_same(old self) and @on_the_way() == (old self).on_the_way()
 
   for edit load in @loads {
-    (load.is_age_known, load.made) = (false, min(load.made, now))
+    ahead = max(load.made - now, 0s)
+    (load.is_age_known, load.made, load.use_by) = (false, load.made - ahead, load.use_by - ahead)
     load.left_plant = load.left_plant.map(time => min(time, now))
+    match edit load.stage {
+      :driving(trip) => trip.arrives -= ahead
+      :waiting(since) => since = min(since, now)
+      :unloading(since) => {
+        if since > now { load.is_start_known = false }
+        since = min(since - sooner, now)
+      }
+      else => {}
+    }
   }
 }
 

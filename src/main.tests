@@ -923,3 +923,13 @@ test "a half-poured load is timed from the start at which a fast clock is put ri
     expect_after(delay, kind, "day --trust-clock")
   })
 }
+
+test "a clock only has to be put right once, even if nothing is logged then" with scenarios {
+  with_machine(() => {
+    begin_first_load(trucks: 10)
+    move_clock(-4h)
+    expect run_command("day --trust-clock") == CommandResult {}
+    wait(5m)
+    expect_after(15m, "load", "day")
+  })
+}

@@ -17,6 +17,9 @@ pub type Status = active | stalled | stopped | closed
 // it was stopped or stalled when it closed. Earlier builds took every closed site for `standing`.
 pub type Closing = working | stalled | standing
 
+// When a pour is to start, until it has begun pouring. Earlier builds didn't save that.
+pub type Start = due(Moment) | past | unknown
+
 // A time that a site worked, until it reported a stop.
 pub data Spell { from: Moment, until: Moment }
 
@@ -42,6 +45,7 @@ pub data Pour {
   // Those since the site last finished a load or stalled. Earlier builds didn't save them.
   spells: List<Spell> = [],
   closing: Closing = :standing,
+  start: Start = :unknown,
 }
 
 fn Pour.is_working(self) -> Bool {
@@ -77,6 +81,7 @@ pub fn Pour.started_again(self, now: Moment) -> Pour {
   Pour {
     ..self,
     free_since: now,
+    start: :due(now),
     resumed_at: none,
     warned_after: [],
     delivered_before: @ledger.delivered,
@@ -181,11 +186,24 @@ pub fn Pour.resume(edit self, now: Moment) {
   @free_since = max(@free_since, now)
 }
 
-// Records that the clock has been set back. A site that has finished a load did so by now, and
-// mustn't wait for the clock to catch up before it gets the next.
+// Records that the clock has been set back. Whatever the site has done, it did by now, and it
+// mustn't wait for the clock to catch up. One that hasn't begun pouring keeps its start.
 pub fn Pour.set_clock_back(edit self, now: Moment) {
-  @ledger.forget_ages(now)
-  if @has_had_delivery() { @free_since = min(@free_since, now) }
+  is_pouring = @has_had_delivery() or @ledger.loads.any(load => load.stage is :unloading(_))
+  @free_since = min(@free_since, match @start {
+    :due(start) => max(start, now)
+    :unknown if not is_pouring => @free_since
+    :unknown | :past => now
+  })
+
+  @resumed_at = @resumed_at.map(time => min(time, now))
+  @last_unloaded = @last_unloaded.map(time => min(time, now))
+  @completed_at = @completed_at.map(time => min(time, now))
+
+  // The spells move as a whole, so that a load keeps the time that it had before a stop.
+  sooner = max((@spells.last()?.until else now) - now, 0s)
+  @spells = @spells.map(spell => Spell { from: spell.from - sooner, until: spell.until - sooner })
+  @ledger.set_clock_back(now, sooner)
 }
 
 // Whether the site has worked without a stop, so that the time since then shows its pace.
@@ -208,6 +226,7 @@ pub fn Pour.begin_unloading(edit self, at: Size, time: Moment, now: Moment) {
   proved require time <= @ledger.loads[at].use_by and @can_go_on(time)
 
   if @is_stalled() { @resume(time) }
+  @start = :past
   @free_since = min(@free_since, @no_sooner_than_known(time, now))
   var since = match @ledger.loads[at].stage {
     :waiting(arrived) if @has_had_delivery() => min(max(arrived, @free_since), time)
@@ -233,9 +252,14 @@ pub fn Pour.finish_unloading(edit self, at: Size, poured: Volume, time: Moment, 
 
   if @is_stalled() { @go_back_to_work() }  // It was only slow.
   if @ledger.loads[at].stage is :unloading(since) and @has_run_since(since) {
-    @pace.learn(poured, time - max(since, @free_since))
+    // If it may have taken longer, it can only show that the site is slower than was thought.
+    took = time - max(since, @free_since)
+    if @ledger.loads[at].is_start_known or took > @pace.time_for(poured) {
+      @pace.learn(poured, took)
+    }
   }
 
+  @start = :past
   if not @ledger.loads[at].stage.is_condemned() { @ledger.set_stage(at, :waiting(time)) }
   @free_since = @no_sooner_than_known(time, now)
   @spells.retain(spell => spell.until > time)
