@@ -101,6 +101,9 @@ pub fn Dispatcher.run(edit self, lines: [List<u8>], edit round: Round) {
   // No round leaves a load that's too old to pour, and hasn't been condemned.
   claim @is_fresh(round.now) and round.now == old round.now
 
+  // Nor does any leave an order that can't be finished, and hasn't been warned of.
+  claim @has_warned_of_shortfalls(old round.least_load)
+
   for line in lines { @hear(line, edit round) }
   @plan(edit round)
 }

@@ -109,6 +109,7 @@ fn Dispatcher.take_order(edit self, order: Order, round: Round) {
 }
 
 fn Dispatcher.amend(edit self, amendment: Amendment, now: Moment) {
+  claim if fails { identical(self, old self) }
   claim @carries_same(old self)
   claim @pours.sum(pour => pour.ledger.on_the_way())
     == (old @pours).sum(pour => pour.ledger.on_the_way())
@@ -160,6 +161,8 @@ fn Dispatcher.leave_bay(edit self, number: Int) {
 }
 
 fn Dispatcher.arrive(edit self, arrival: AtSite, edit round: Round) {
+  claim @carried_over(round) == (old self).carried_over(old round)
+  claim @carries_same(old self)
   claim if succeeds {
     (old self).load(arrival.load) is some(load) and not is_too_early(arrival.at, load)
   }
@@ -330,6 +333,9 @@ fn Dispatcher.finish_unloading(edit self, end: Unloaded, edit round: Round) {
 
 // A truck that's stuck isn't offered elsewhere, since there's no telling when it would get there.
 fn Dispatcher.delay(edit self, delay: Delay, edit round: Round) {
+  claim @carried_over(round) == (old self).carried_over(old round)
+  claim @carries_same(old self)
+
   (index, at) = @known_load(delay.load)
   edit pour = @pours[index]
   trip = trip_of(pour.ledger.loads[at])
@@ -341,6 +347,12 @@ fn Dispatcher.delay(edit self, delay: Delay, edit round: Round) {
 }
 
 fn Dispatcher.write_off(edit self, number: Int, edit round: Round) {
+  claim @carried_over(round) == (old self).carried_over(old round)
+  claim @in_bay() == (old self).in_bay() - Int((old self).load(number)?.stage.is_in_bay() == true)
+  claim every truck: Name {
+    @loads_in(truck) == (old self).loads_in(truck) - Int((old self).load(number)?.truck == truck)
+  }
+
   (index, at) = @known_load(number)
   edit pour = @pours[index]
   load = pour.ledger.waste(at)

@@ -6,6 +6,7 @@ const memory = 24h
 
 fn Dispatcher.plan(edit self, edit round: Round) {
   claim @carried_over(round) == (old self).carried_over(old round)
+  claim @has_warned_of_shortfalls(round.least_load)
 
   // Time alone never frees the bay, or empties a truck.
   claim @in_bay() >= (old self).in_bay()
@@ -430,6 +431,9 @@ fn Dispatcher.complete_pours(edit self, edit round: Round) {
   claim @carried_over(round) == (old self).carried_over(old round)
   claim @carries_same(old self)
   claim if (old self).is_fresh(round.now) { @is_fresh(round.now) }
+  claim if (old self).has_warned_of_shortfalls(round.least_load) {
+    @has_warned_of_shortfalls(round.least_load)
+  }
 
   for edit pour in @pours {
     ledger = pour.ledger

@@ -245,6 +245,7 @@ pub fn Pour.finish_unloading(edit self, at: Size, poured: Volume, time: Moment, 
   proved require @can_go_on(time)
   spec load = (old @ledger).loads[at]
   claim @ledger.in_bay() == (old @ledger).in_bay() and @ledger.mix == old @ledger.mix
+  claim @ledger.on_the_way() == (old @ledger).on_the_way() - poured.units
   claim every truck: Name {
     @ledger.loads_in(truck)
       == (old @ledger).loads_in(truck) - Int(truck == load.truck and poured == load.volume)

@@ -115,7 +115,28 @@ fn warn_if_out_of_reach(edit pour: Pour, age_limit: Minutes, edit round: Round) 
   }
 }
 
+// In hundredths of a cubic meter.
+spec fn still_needed(ledger: Ledger) -> Int {
+  ledger.ordered.units
+    - ledger.delivered.units
+    - ledger.on_the_way()
+    + ledger.loads.sum(load => if load.stage.is_condemned() { load.volume.units } else { 0 })
+}
+
+spec fn is_unfinishable(pour: Pour, least_load: Volume?) -> Bool {
+  pour.status is not :closed
+    and least_load is some(least)
+    and 0 < still_needed(pour.ledger) < least.units
+}
+
+spec fn Dispatcher.has_warned_of_shortfalls(self, least_load: Volume?) -> Bool {
+  every pour in @pours {
+    pour.has_shortfall_warning == is_unfinishable(pour, least_load)
+  }
+}
+
 fn Dispatcher.warn_of_shortfalls(edit self, edit round: Round) {
+  claim @has_warned_of_shortfalls(round.least_load)
   claim @carried_over(round) == (old self).carried_over(old round)
   claim @carries_same(old self)
   claim if (old self).is_fresh(round.now) { @is_fresh(round.now) }
@@ -124,6 +145,16 @@ fn Dispatcher.warn_of_shortfalls(edit self, edit round: Round) {
 }
 
 fn warn_if_too_little_left(edit pour: Pour, edit round: Round) {
+  claim pour.has_shortfall_warning == is_unfinishable(pour, round.least_load)
+  claim if pour.has_shortfall_warning and not old pour.has_shortfall_warning {
+    round.notices.size == old round.notices.size + 1
+      and round.notices.last() is some(:too_little_left(told))
+      and told.order == pour.order
+      and told.m3.units == still_needed(pour.ledger)
+  } else {
+    round.notices.size == old round.notices.size
+  }
+
   if pour.status is not :closed
       and Volume.of(pour.ledger.left()) is some(m3)
       and not batch.is_enough(m3, round.least_load) {
