@@ -3,8 +3,6 @@
 ## Open questions
 - **Which orders "still need a load", so that a waiting load is dumped to free its truck?** Here it's any that isn't stopped, stalled, closed or out of reach, and is at least the least load short, however long until that's due. One that only needs a replacement for a load that it can't pour counts. One that's booked for over a day ahead doesn't, since nothing else looks that far.
 - **Should a load teach the pace, if putting the clock right moved its beginning?** It counts as begun at the restart, so it may seem far quicker than it was, and the site would be flooded with trucks. Here it's only timed if it shows the site to be slower than was thought.
-- **Should a spare load be offered to an order that it would leave with less than the least load to go?** Here it isn't, since the plant could then never finish that pour. The spare load may be wasted instead.
-- **May the booking of starts change, to mend a rare breach of rule 8?** A last-moment order can still cost a booked pour its 15 minutes. Of 36,000 drawn days, that happened on 5 with no least load, and on those and 2 more with one. The worst start was 29 minutes late. It's left, since without the option the worker has to decide as it did. src/starts.tests has such a day.
 
 ## Rules that always hold
 1. No load is sent or offered to a site that it would reach after its age limit, by the drive times of that moment.
@@ -14,7 +12,7 @@
 5. The bay loads one truck at a time, and a truck carries one load at a time.
 6. No concrete goes missing: all that's loaded is in a truck, or is logged as delivered or as waste.
 7. A crash loses nothing that the worker has acknowledged, and nothing is logged twice.
-8. With trucks and bay time to spare, a pour booked ahead starts within 15 minutes of its time. That's when it was ordered an hour before its first load would go in the bay, all goes to plan, the pours together need at most 90% of the bay's time, and no load would have to get too old for it.
+8. With trucks and bay time to spare, a pour booked ahead starts within 15 minutes of its time. That's when it was ordered an hour before its first load would go in the bay, all goes to plan, the pours together need at most 90% of the bay's time, and no load would have to get too old for it. The exception is that a pour that's ordered with less than its hour's notice can make a booked one later.
 9. When all goes to plan, washout included, starting a pour never runs another dry.
 10. Loading early never makes a load too old to pour.
 11. Only concrete that was sent is counted as delivered.
@@ -25,11 +23,12 @@
 16. When all else goes to plan and no load spoils, a reported stop never leaves a site dry that the plant could feed in time after it resumes.
 17. A load that began in time, at a site that doesn't stop or stall, is never dumped or flagged, even once its order is closed.
 18. The office is told of every order that the least load leaves unfinishable.
+19. An order that the plant could finish isn't offered a spare load that would leave it some, but less than the least load, to go.
 
 ## Other rules
 - A load has to arrive by its age limit, and also has to begin unloading by then. One that has begun may finish, unless its site stops.
 - That holds while the worker is down too. A late `unloading` is refused, unless its `at` was in time and no `dump` has been given yet. An `unloaded` after the limit, for a load that isn't known to have begun in time, is delivered with `after_dump`, and gets a `dump` if any is left.
-- Closing a working site isn't a stop. If it then overruns so that an open site would have stalled, its load is treated as at a stalled site, but no `stalled` is logged. If it was stopped or stalled when it closed, or an earlier build heard it close, a half-poured load is dumped at its age limit.
+- Closing a working site isn't a stop, and its loads are still timed. If it then overruns so that an open site would have stalled, its load is treated as at a stalled site, but no `stalled` is logged. If it was stopped or stalled when it closed, or an earlier build heard it close, a half-poured load is dumped at its age limit.
 - The bay is taken until its load is reported `loaded` or `dumped`, even if that load has reached its age limit.
 - A load's age starts when the bay is told to load it.
 - A truck is filled, or takes all that's left of the order. If a full one would leave less than the least load, it takes just enough less to leave that. A load's size is settled when it goes into the bay, so a `load` that's repeated after a crash keeps its size, whatever the new run's least load.
@@ -66,7 +65,7 @@
 - When a site stops, trucks on the road drive on unless another site takes them, and one that's still at the plant waits there.
 - A load is offered to one site at a time, for 3 minutes: pours under way first, and of those the one that will run dry soonest. A site that declines or doesn't answer isn't offered that load again.
 - A pour under way isn't offered a load that would leave it dry for longer, by a second or more. An open offer that comes to that is withdrawn, and can't be accepted. That goes by all the gaps that are forecast for the rest of its order, up to a day ahead, with the trucks in sight shared among the pours under way. The wait for a first load isn't a gap.
-- An order that the plant could finish isn't offered a load that would leave it some, but less than the least load, to go. An open offer that comes to that is withdrawn.
+- An open offer that comes to break rule 19 is withdrawn. An order that's out of reach, or already has too little left, may be offered a load whatever that leaves.
 - Sites with no `nearby` time are joined by way of the plant. A truck on the road is taken to turn back or to drive on, whichever is quicker. Turning back doesn't get it out of a delay that it has reported.
 - A load is dumped before its limit if its driver would arrive too late, or if its own site can't have it and no other could.
 - A closed order's load, or one that can't reach its own site, is also dumped as soon as no empty truck is at the plant while a working order still needs a load that the plant could make. It's spared while it's in the bay, being unloaded or on offer, or while a site that could be offered it is answering another offer.
@@ -84,4 +83,5 @@
 - The worker follows the clock forward, but while it runs, setting the clock back has no effect.
 - When the worker starts on a clock that's earlier than its last notice, with `--trust-clock` or with empty trucks, nothing that has already happened counts as later than that start. That goes for the last notice too, so the next start doesn't need the option. A load keeps the time that it had before a stop. Orders that haven't begun pouring keep their start times, so one that was placed for "now" on a fast clock waits for that time.
 - At such a start, no `load`, `send` or `offer` from before a crash is printed again. A load that's being unloaded may finish, but gets a `dump` as `too_old` as soon as its site is stopped or stalled, even if it was so at the start. So does anything that's left of it.
+- If an earlier build heard a truck emptied, such a start takes it to be at most the longest drive time from the plant. If that build took an order that hasn't begun pouring, a `resumed` after its start counts as its start.
 - A volume is at most 1,000,000 m3, and a number of minutes at most 1,440.

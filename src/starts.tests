@@ -177,8 +177,8 @@ test "with a least load, no pour runs dry, and booked ones alone start within 15
   expect_prompt_starts(jobs.filter(it => it.placed == 0), works)
 }
 
-// This breaks rule 8, and did before there was a least load. See the open question in NOTES.md.
-test "a known fault: a last-moment order can cost a booked pour its 15 minutes" {
+// This is rule 8's exception.
+test "a last-moment order can cost a booked pour its 15 minutes" {
   jobs = [Job { ..job(54, 60, 120, drive: 29), placed: 114 }, job(4, 6, 157, drive: 17)]
   works = Plant { ..plant, load_minutes: 6 }
   var town = Town(jobs, 60, each(works, Plant { ..works, least_load: 4 }))
