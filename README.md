@@ -38,7 +38,7 @@ Volumes are in cubic meters, with up to two decimals, minutes are whole, and tim
 | `off` | `truck` | An empty truck is off duty. |
 | `loaded` | `load` | The bay has finished. |
 | `delayed` | `load`, `minutes_to_go` | The driver has a new estimate. |
-| `arrived`, `unloading` | `load`, `order`, [`at`] | The truck is at the site, or has begun to pour. `at` is when, if the report was held up. |
+| `arrived`, `unloading` | `load`, `order`, [`at`] | The truck is at the site, or has begun to pour. `at` is when, if the report was held up. It can't be before the load left the plant. |
 | `unloaded` | `load`, `order`, [`left_m3`, `at`] | It has finished, with this much still in the drum. |
 | `dumped` | `load` | What was in the drum is waste. |
 | `accept`, `decline` | `load`, `order` | A site answers an offer. |
@@ -71,13 +71,13 @@ The numbers are those of the rules in NOTES.md. REVIEWS.md has the known bugs.
 
 The proofs go by the figures that the worker has recorded, such as an order's volume, a mix's limit, a driver's delay and the least load. Taking those from the reports and options is only tested. The rules for redirecting a load are proved for the moment when a site accepts it. That the `offer` followed them too is only tested, apart from its arrival being within the age limit.
 
-**Age (1, 10, 12).**
+**Age (1, 10, 12, 17).**
 - No `send` or `offer` has an arrival after the load's age limit, and redirecting a load doesn't extend that limit. The worker only knows what it's told of roads and delays, and ages go by its clock.
 - A `send`'s arrival allows for the drive from where the truck is, by the current drive times. A truck on the road first has to reach one end of it, and turning back doesn't get it out of a delay. For a truck that's redirected twice, keeping its first site's drive time current is only tested.
-- An `unloading` is only heard if it was by the age limit. A delivery after the limit has `after_dump`, unless the load began in time and its order wasn't stopped, stalled or closed. A site that goes back to work can't finish a load that got too old while it stood.
+- An `unloading` is only heard if it was by the age limit. A delivery after the limit has `after_dump`, unless the load began in time and its site is still working, even if its order is closed. Such a load is only flagged if it was marked for dumping. That it never is, and when a closed site has stalled, is only tested. A site that goes back to work can't finish a load that got too old while it stood.
 - After every round, each load that's too old to pour has been marked for dumping. That its driver gets the `dump` notice is only tested.
 - A load is only made if it will be within its age limit when its site is forecast to be ready for it, and if loading and the drive leave 5 minutes of that limit.
-- Once a clock that was set back has been trusted, no earlier load gets a new `send`, and each is marked for dumping, unless it's being unloaded at a site that isn't stopped or stalled. Noticing the clock is only tested, and so is that such a load isn't offered, and has no `send` repeated after a crash.
+- Once a clock that was set back has been trusted, no earlier load gets a new `send`, and each is marked for dumping, unless it's being unloaded at a site that isn't stopped or stalled. Noticing the clock is only tested. So is setting back the times of what has already happened, and that such a load isn't offered, and has no `send` repeated after a crash.
 
 **Drive times (13).**
 - An order's drive time is never less than the office's figure. A `drive` that's heard sets that figure, and learning from a trip leaves it alone.
@@ -87,13 +87,15 @@ The proofs go by the figures that the worker has recorded, such as an order's vo
 - An order's deliveries and the loads on its way never add up to more than was ordered, and those loads are all of its mix.
 - A delivery is counted for the order that reported it, and is what a load with that number had, less what's left. That no two loads share a number is only tested.
 - A load that's still at the plant is never counted as delivered, even once it's marked for dumping, unless an earlier build marked it. That each load which leaves has a `send` notice is only tested.
+- No `arrived`, `unloading` or `unloaded` is heard with an `at` before the time that's recorded for its load leaving the plant. Its first `send` records that time. That nothing but a clock that's set back then changes it is only tested.
 - In every round, the concrete in the trucks changes by just what the `load`, `delivered` and `waste` notices say.
 
-**The least load (14, 15).**
+**The least load (14, 15, 18, 19).**
 - No new `load` is for less than the least load, or leaves its order some but less than that. A truck is only short-filled as far as that takes, and never without the option.
 - That rests on the truck holding twice the least load, which is checked on every load. A smaller truck's `ready` is never heard, and the check at the start finds every one that's on duty. That the worker then exits and changes nothing is only tested, and so is that it accepts a truck that's large enough.
 - Short-filling a truck never adds to the number of trucks of that size that its order still needs. The count over a whole day is only tested.
 - An order that the plant could finish never takes a redirected load that would leave it some, but less than the least load, to go. The order that gives up the load can be left so, as can one that's amended or has a leftover dumped.
+- After every round, the orders that are marked as warned are just those that aren't closed, and have some but less than the least load left. Marking one adds a `too_little_left` with what it has left. That nothing else sets or clears the mark is only tested.
 
 **Who gets the next truck (3, 9).** Here a pour is under way if it has had a delivery, or has a load that isn't marked for dumping. So one whose only load is dumped counts as new again. These rules don't protect a pour that's stopped, stalled or out of reach, or that needs less than the least load.
 - The plan counts every pour that needs a load, once, at the time that it's forecast to need it. It counts on no more trucks than there are, and on none being back sooner than it's expected, washout included.
@@ -115,8 +117,8 @@ The proofs go by the figures that the worker has recorded, such as an order's vo
 - These are about the order of the worker's calls. What a kill, a power cut or a failing disk leaves behind is only tested, and so is that each notice becomes its line of JSON.
 
 ## What's only tested
-Besides the jobs that are named above: that a pour booked ahead starts within 15 minutes when there are trucks and bay time to spare (8, which NOTES.md has a rare breach of), that a start doesn't take another pour's margin, learning the pace, the exact drive time and its `drive_changed`, when a site has stalled, the order of offers, that an offer doesn't leave a site dry for longer, when a load is dumped early, the warnings, including `out_of_reach`, and which instructions are repeated after a crash. Nothing proves that the worker never panics.
+Besides the jobs that are named above: that a pour booked ahead starts within 15 minutes when there are trucks and bay time to spare (8), that a load only needs the rest of its time after a stop and its site isn't left dry (16), that a start doesn't take another pour's margin, learning the pace, the exact drive time and its `drive_changed`, when a site has stalled, the order of offers, that an offer doesn't leave a site dry for longer, when a load is dumped early, the other warnings, including `out_of_reach`, and which instructions are repeated after a crash. Nothing proves that the worker never panics.
 
-The tests include whole days in a simulated town that keeps its own books, with stops, jams, washouts, too few trucks and an overloaded bay. Days of outages and late reports are checked from the notices alone, and so are days of slow roads, against a plain model of the drive times.
+The tests include whole days in a simulated town that keeps its own books, with stops, jams, washouts, too few trucks and an overloaded bay. Days of outages and late reports are checked from the notices alone, and so are days of slow roads, against a plain model of the drive times, and days of closed and amended orders. Pairs of days show that closing a working site changes nothing for the loads that it pours, and that it doesn't matter how fast a clock was once it's put right.
 
 A state file that has been replaced by an older copy of itself is noticed by the log beside it. That's only tested, and nothing notices if the log has been put back or moved away too.

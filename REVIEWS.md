@@ -1,4 +1,5 @@
 # Reviews
+Each review is as it was written. Of their bugs, these are still open: the first review's 4, and the second's 2 and 6. The first review's bug 3 is now rule 8's exception, and the other bugs are mended. Where a gap leaves an order unfinishable, that's now logged as `too_little_left`.
 
 ## 2027-01-07, after "No load too small to batch"
 **What was tried.** On the built worker: odd option values, odd and broken JSON, a 30 MB line, its own notices as input, restarts, a state and a log that were cut short or reached by a link, and 40 booked pours with 500 trucks. On the unchanged dispatcher, with a clock of the reviewer's: the cases below, 4,000 drawn days of booked pours that go to plan, and 3,000 runs of random reports, half with extreme volumes and dates. The drawn days broke none of rules 8, 9, 14 and 15, and no pour ran dry without a warning. Nothing panicked, and no round took a second. Bugs 1, 2 and 4 were also seen in the built worker, with shorter times.
