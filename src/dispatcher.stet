@@ -130,7 +130,7 @@ pub fn Dispatcher.trust_clock(edit self, edit round: Round) {
 
   // Not even that one, if its site is standing.
   claim every pour in @pours {
-    if pour.status is :stopped or pour.is_stalled() {
+    if pour.status is :stopped | :stalled or (pour.status is :closed and pour.closing is :stalled) {
       every load in pour.ledger.loads { load.stage.is_condemned() }
     }
   }

@@ -42,7 +42,7 @@ pub data Pour {
   has_reach_warning: Bool = false,
   // Whether `too_little_left` has been logged, and has been true ever since.
   has_shortfall_warning: Bool = false,
-  // Those since the site last finished a load or stalled. Earlier builds didn't save them.
+  // The spells since the site last finished a load or stalled. Earlier builds didn't save them.
   spells: List<Spell> = [],
   closing: Closing = :standing,
   start: Start = :unknown,
@@ -52,7 +52,7 @@ fn Pour.is_working(self) -> Bool {
   @status is :active or (@status is :closed and @closing is :working)
 }
 
-pub fn Pour.is_stalled(self) -> Bool {
+fn Pour.is_stalled(self) -> Bool {
   @status is :stalled or (@status is :closed and @closing is :stalled)
 }
 
