@@ -66,8 +66,21 @@ An order's drive time begins as the office's `drive_minutes`, and then follows i
 
 To fit a new pour in between the others, the worker may load trucks some minutes early. NOTES.md has the rules, and the choices that were made where the specification is silent.
 
+## Known limits
+- The last truck is kept for a pour under way, even if it would be back in time from a small order.
+- Filling a gap goes by the largest truck on duty, so one large truck can keep small ones from filling it.
+- A pour whose only load is dumped, even half-poured, counts as new again.
+- A stuck first load gets no fresh one.
+- An `unloaded` with nearly all left, sent before `stopped`, teaches far too slow a pace.
+- A warning that a mistaken `order` or `amend` brought isn't repeated when it's real.
+- A dumped leftover, or giving up a load to another site, can leave an order less than the least load.
+- A fresh load that's due is made before a spare one is offered.
+- A log that's cut in mid-line isn't noticed.
+- A backlog is acted on 1,024 reports at a time.
+- The lock that keeps a second worker out doesn't survive the folder being replaced.
+
 ## What's proved
-The numbers are those of the rules in NOTES.md. REVIEWS.md has the known bugs.
+The numbers are those of the rules in NOTES.md.
 
 The proofs go by the figures that the worker has recorded, such as an order's volume, a mix's limit, a driver's delay and the least load. Taking those from the reports and options is only tested. The rules for redirecting a load are proved for the moment when a site accepts it. That the `offer` followed them too is only tested, apart from its arrival being within the age limit.
 
