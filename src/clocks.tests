@@ -1,10 +1,9 @@
 // What the dispatcher makes of the past, once a fast clock has been put right.
 import bytes
-import random
 import ./desk { Desk }
 import ./dispatcher { Dispatcher, Round }
-import ./samples { minute }
-import ./yard { line, opening, Yard }
+import ./samples { minute, report }
+import ./yard { Yard }
 
 // The clock is 240 minutes fast. At what's really 15, A has begun the first of its 40-minute loads.
 fn with_load_begun(trucks: Int = 10) -> Desk {
@@ -60,26 +59,23 @@ test "a late top-up keeps its start, like any other order for now" {
 // too, with the trucks emptied, so a time that isn't set back shows even if nothing is said of it.
 test "once the clock is put right, it makes no difference how fast it was" (seed: u64) {
   days = [300, 1000].map(fast_by => {
-    var rng = random.new(seed), dispatcher = Dispatcher(), books = Yard {}
+    var yard = Yard(seed)
     var said = "", state = List<u8>()
-    restart = 1 + rng.below(200)
+    restart = 1 + yard.rng.below(200)
     for now in 0..restart + 60 {
       clock = if now < restart { now + fast_by } else { now }
       var round = Round { now: minute(clock), load_time: 5m }
       if now == restart {
-        dispatcher.trust_clock(edit round)
-        var emptied = copy dispatcher, other = copy round
-        emptied.run(books.loads.keys().map(load => line("dumped", "'load':{load}")), edit other)
+        yard.dispatcher.trust_clock(edit round)
+        var emptied = copy yard.dispatcher, other = copy round
+        emptied.run(yard.loads.keys().map(load => report("dumped", "'load':{load}")), edit other)
         state = bytes.encode(emptied)
       }
 
       // A late top-up would keep the start that the fast clock gave it.
-      report = if now == 0 { opening() } else { books.any_report(edit rng) }
-      if now < restart and report.contains("amend") { continue }
-      dispatcher.run([report], edit round)
-      for notice in round.notices {
-        books.follow(notice)
-        if now >= restart { said += notice.line(1, round.now) }
+      yard.play(edit round, has_amends: now >= restart)
+      if now >= restart {
+        said += round.notices.map(it => it.line(1, round.now)).join("")
       }
     }
 

@@ -2,7 +2,7 @@
 import bytes
 import ./dispatcher { Dispatcher, Round, Washout }
 import ./notices { Notice }
-import ./samples { minute }
+import ./samples { minute, report }
 import ./units { CubicMeters, Volume }
 
 pub type Desk {
@@ -77,9 +77,7 @@ pub fn Desk.until(edit self, end: Int) -> Text {
 }
 
 // Sends a report, and returns what's said apart from that it was heard.
-pub fn Desk.tell(edit self, kind: Str, fields: Str) -> Text {
-  @round([concat([`{"type":"`, kind, `",`, fields, "}"])])
-}
+pub fn Desk.tell(edit self, kind: Str, fields: Str) -> Text { @round([report(kind, fields)]) }
 
 pub fn Desk.ready(edit self, truck: Str, m3: CubicMeters = 8) -> Text {
   @tell("ready", "\"truck\":\"{truck}\",\"m3\":{m3}")

@@ -3,7 +3,7 @@
 import random
 import ./dispatcher { Dispatcher, Round }
 import ./notices { Notice }
-import ./samples { minute }
+import ./samples { minute, report }
 
 // `trips` are all that have been timed since the office gave its figure.
 data Road {
@@ -130,54 +130,53 @@ fn Model.check(edit self, round: Round) {
   expect logged == expected
 }
 
-fn line(kind: Str, fields: Str) -> List<u8> {
-  concat(["\{'type':'{kind}',{fields}}".replace("'", "\"")])
-}
-
 fn Model.any_report(self, edit rng: random.Rng, now: Moment) -> List<u8> {
   loads = @loads.keys()
   if loads.is_empty() or rng.below(2) == 0 {
     order = "'order':'{orders[rng.below(3)]}'"
     return match rng.below(100) {
-      0 if now > minute(300) => line("closed", order)
-      1..=4 => line("mix", "'mix':'C30','age_limit_minutes':{20 + rng.below(70)}")
-      5..=10 => line("drive", "{order},'drive_minutes':{1 + rng.below(25)}")
-      11..=30 => line(["stopped", "resumed", "resumed"][rng.below(3)], order)
-      else => line("ready", "'truck':'T{rng.below(8)}','m3':8")
+      0 if now > minute(300) => report("closed", order)
+      1..=4 => report("mix", "'mix':'C30','age_limit_minutes':{20 + rng.below(70)}")
+      5..=10 => report("drive", "{order},'drive_minutes':{1 + rng.below(25)}")
+      11..=30 => report(["stopped", "resumed", "resumed"][rng.below(3)], order)
+      else => report("ready", "'truck':'T{rng.below(8)}','m3':8")
     }
   }
 
   if @last_offer is some((load, order)) and rng.below(4) == 0 {
-    return line("accept", "'load':{load},'order':'{order}'")
+    return report("accept", "'load':{load},'order':'{order}'")
   }
 
   load = loads[rng.below(loads.size)]
   at = if rng.below(3) == 0 { ",'at':'{now + 2m - 30s * rng.below(30)}'" } else { "" }
   at_site = "'load':{load},'order':'{@cargo(load).order}'{at}"
-  if @cargo(load).position is :plant and rng.below(4) > 0 { return line("loaded", "'load':{load}") }
+  if @cargo(load).position is :plant and rng.below(4) > 0 {
+    return report("loaded", "'load':{load}")
+  }
+
   match rng.below(10) {
-    0..=3 => line("arrived", at_site)
-    4 | 5 => line("delayed", "'load':{load},'minutes_to_go':{1 + rng.below(80)}")
-    6 => line("unloading", at_site)
-    7 | 8 => line("unloaded", at_site)
-    else => line("dumped", "'load':{load}")
+    0..=3 => report("arrived", at_site)
+    4 | 5 => report("delayed", "'load':{load},'minutes_to_go':{1 + rng.below(80)}")
+    6 => report("unloading", at_site)
+    7 | 8 => report("unloaded", at_site)
+    else => report("dumped", "'load':{load}")
   }
 }
 
 test "drive times, their notices and the arrivals that go by them match a plain model" (seed: u64) {
   var rng = random.new(seed), dispatcher = Dispatcher(), model = Model {}, now = minute(0)
-  var opening: List<List<u8>> = [line("mix", "'mix':'C30','age_limit_minutes':60")]
-  for truck in 0..8 { opening.push(line("ready", "'truck':'T{truck}','m3':8")) }
+  var opening: List<List<u8>> = [report("mix", "'mix':'C30','age_limit_minutes':60")]
+  for truck in 0..8 { opening.push(report("ready", "'truck':'T{truck}','m3':8")) }
   for order in orders {
     fields = "'order':'{order}','site':'{order}','mix':'C30','m3':900,'m3_per_hour':24"
-    opening.push(line("order", "{fields},'drive_minutes':{1 + rng.below(10)}"))
+    opening.push(report("order", "{fields},'drive_minutes':{1 + rng.below(10)}"))
   }
 
   for step in 0..400 {
     now += 30s * rng.below(6)
-    report = if step < opening.size { copy opening[step] } else { model.any_report(edit rng, now) }
+    next = if step < opening.size { copy opening[step] } else { model.any_report(edit rng, now) }
     var round = Round { now, load_time: 5m }
-    dispatcher.run([report], edit round)
+    dispatcher.run([next], edit round)
     model.check(round)
   }
 }

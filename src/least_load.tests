@@ -1,10 +1,9 @@
 // Days on which the bay has a least load.
-import random
 import ./desk { Desk }
 import ./dispatcher { Dispatcher, Round }
 import ./samples { minute }
 import ./units { CubicMeters, Volume }
-import ./yard { opening, Yard }
+import ./yard { Yard }
 
 fn with_least_load(trucks: Int = 10) -> Desk {
   var desk = Desk(trucks)
@@ -263,25 +262,24 @@ test "the office hears at once that a top-up is too small" {
 const least_loads: List<Volume?> = [none, 2, 3, 4]
 
 test "whatever leaves an order too little, the office is told in that round, and once" (seed: u64) {
-  var rng = random.new(seed), dispatcher = Dispatcher(), books = Yard {}
+  var yard = Yard(seed)
   var least_load: Volume? = none, were_short = List<Text>()
   for now in 0..300 {
-    if now % 40 == 0 { least_load = least_loads[rng.below(least_loads.size)] }
+    if now % 40 == 0 { least_load = least_loads[yard.rng.below(least_loads.size)] }
     var round = Round { now: minute(now), load_time: 5m, least_load }
-    dispatcher.run([if now == 0 { opening() } else { books.any_report(edit rng) }], edit round)
-    for notice in round.notices { books.follow(notice) }
+    yard.play(edit round)
 
-    short = books.orders.keys().sorted().filter(order => {
+    short = yard.orders.keys().sorted().filter(order => {
       least_load is some(least)
-        and not books.account(order).is_closed
-        and 0 < books.left(order) < least
+        and not yard.account(order).is_closed
+        and 0 < yard.left(order) < least
     })
 
     stamp = "\{\"type\":\"too_little_left\",\"seq\":1,\"at\":\"{round.now}\","
     told = round.notices.map(it => it.line(1, round.now)).filter(line => line.starts_with(stamp))
     expect told.sorted() == short
       .filter(order => not were_short.has(order))
-      .map(order => "{stamp}\"order\":\"{order}\",\"m3\":{books.left(order)}}\n")
+      .map(order => "{stamp}\"order\":\"{order}\",\"m3\":{yard.left(order)}}\n")
     were_short = short
   }
 }

@@ -3,7 +3,7 @@ import bytes
 import json
 import random
 import ./dispatcher { Dispatcher, Round }
-import ./samples { minute }
+import ./samples { minute, report }
 import ./units { Volume }
 
 fn pick(edit rng: random.Rng, choices: Str) -> Text {
@@ -11,7 +11,7 @@ fn pick(edit rng: random.Rng, choices: Str) -> Text {
   copy words[rng.below(words.size)]
 }
 
-fn any_report(edit rng: random.Rng, latest_load: Int) -> Text {
+fn any_report(edit rng: random.Rng, latest_load: Int) -> List<u8> {
   name = pick(edit rng, "A B C")
   order = "'order':'{name}'"
   load = "'load':{latest_load - rng.below(3)}"
@@ -38,7 +38,7 @@ fn any_report(edit rng: random.Rng, latest_load: Int) -> Text {
     else => "{load},{order}"
   }
 
-  "\{'type':'{kind}',{fields}}".replace("'", "\"")
+  report(kind, fields)
 }
 
 fn lines(round: Round) -> List<Text> { round.notices.map(notice => notice.line(1, round.now)) }
@@ -48,16 +48,16 @@ test "no reports can break the worker, and one that's refused changes nothing" (
   for _ in 0..300 {
     // The clock can be behind after a restart.
     now += rng.below(5) - 1
-    report = any_report(edit rng, latest_load)
+    sent = any_report(edit rng, latest_load)
 
     // A worker that has restarted has to do just the same.
     var restarted =
       bytes.try_decode<Dispatcher>(bytes.encode(dispatcher)) else panic("it's unreadable")
     var round = Round { now: minute(now), load_time: 5m }
     var other = copy round
-    dispatcher.run([concat([report])], edit round)
+    dispatcher.run([sent], edit round)
     is_refused = round.notices[0] is :refused(_)
-    restarted.run(if is_refused { List<List<u8>>() } else { [concat([report])] }, edit other)
+    restarted.run(if is_refused { List<List<u8>>() } else { [sent] }, edit other)
     expect bytes.encode(restarted) == bytes.encode(dispatcher)
     expect lines(other) == lines(round)[if is_refused { 1 } else { 0 }..]
 
@@ -79,11 +79,11 @@ test "an order for next year changes nothing that's said today" (seed: u64) {
   plain.run([concat([mix])], edit opening)
   booked.run([concat([mix]), concat([later])], edit opening)
   for now in 0..200 {
-    report = any_report(edit rng, latest_load)
+    sent = any_report(edit rng, latest_load)
     var round = Round { now: minute(now), load_time: 5m }
     var other = copy round
-    plain.run([concat([report])], edit round)
-    booked.run([concat([report])], edit other)
+    plain.run([sent], edit round)
+    booked.run([sent], edit other)
 
     // A cut to its mix's limit is logged for it, as for any order.
     other.notices.retain(notice => not (notice is :out_of_reach(it) and it.order == "Z"))
@@ -105,7 +105,7 @@ test "no reports get the bay a load that's less than the least load" (seed: u64)
     if now % 20 == 0 and dispatcher.trucks_too_small_for(wanted).is_empty() { least_load = wanted }
 
     var round = Round { now: minute(now), load_time: 5m, least_load }
-    dispatcher.run([concat([any_report(edit rng, latest_load)])], edit round)
+    dispatcher.run([any_report(edit rng, latest_load)], edit round)
     expect dispatcher.is_consistent() and dispatcher.trucks_too_small_for(least_load).is_empty()
     for notice in round.notices {
       :load(made) = notice else continue

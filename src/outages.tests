@@ -3,7 +3,7 @@
 import random
 import ./dispatcher { Dispatcher, Round }
 import ./notices { Notice }
-import ./samples { minute }
+import ./samples { minute, report }
 import ./units { CubicMeters }
 
 // A load that has been made, and hasn't been reported empty.
@@ -102,32 +102,28 @@ fn Books.check(edit self, notice: Notice, now: Moment, edit time: Moment) {
   }
 }
 
-fn line(kind: Str, fields: Str) -> List<u8> {
-  concat(["\{'type':'{kind}',{fields}}".replace("'", "\"")])
-}
-
 // Most of these are about a real load, so that they get past the first checks.
 fn Books.any_report(self, edit rng: random.Rng, now: Int) -> List<u8> {
   loads = @loads.keys()
   if loads.is_empty() or rng.below(5) == 0 {
-    if rng.below(2) == 0 { return line("ready", "'truck':'T{rng.below(5)}','m3':8") }
+    if rng.below(2) == 0 { return report("ready", "'truck':'T{rng.below(5)}','m3':8") }
     kind = ["stopped", "resumed", "resumed"][rng.below(3)]
-    return line(kind, "'order':'{orders[rng.below(3)]}'")
+    return report(kind, "'order':'{orders[rng.below(3)]}'")
   }
 
   if @offers.last() is some((load, order)) and rng.below(5) == 0 {
-    return line("accept", "'load':{load},'order':'{order}'")
+    return report("accept", "'load':{load},'order':'{order}'")
   }
 
   load = loads[rng.below(loads.size)]
   at = if rng.below(3) == 0 { ",'at':'{minute(now - rng.below(40))}'" } else { "" }
   at_site = "'load':{load},'order':'{@cargo(load).order}'{at}"
   match rng.below(10) {
-    0..=2 => line("loaded", "'load':{load}")
-    3 => line("arrived", at_site)
-    4..=6 => line("unloading", at_site)
-    7 | 8 => line("unloaded", "{at_site},'left_m3':{[0, 0, 3][rng.below(3)]}")
-    else => line("dumped", "'load':{load}")
+    0..=2 => report("loaded", "'load':{load}")
+    3 => report("arrived", at_site)
+    4..=6 => report("unloading", at_site)
+    7 | 8 => report("unloaded", "{at_site},'left_m3':{[0, 0, 3][rng.below(3)]}")
+    else => report("dumped", "'load':{load}")
   }
 }
 
@@ -135,10 +131,10 @@ test "the rules hold however late the reports are, and however long the worker i
   seed: u64,
 ) {
   var rng = random.new(seed), dispatcher = Dispatcher(), books = Books {}, now = 0
-  var lines: List<List<u8>> = [line("mix", "'mix':'C30','age_limit_minutes':60")]
+  var lines: List<List<u8>> = [report("mix", "'mix':'C30','age_limit_minutes':60")]
   for order in orders {
     lines.push(
-      line(
+      report(
         "order",
         "'order':'{order}','site':'{order}','mix':'C30','m3':100,'m3_per_hour':20,'drive_minutes':8",
       )

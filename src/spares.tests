@@ -1,9 +1,8 @@
 // How long a load that its own site can't have may keep a truck standing.
-import random
 import ./desk { Desk }
 import ./dispatcher { Dispatcher, Round }
 import ./samples { minute }
-import ./yard { opening, Yard }
+import ./yard { Yard }
 
 test "a closed order's load is dumped once a pour would go short of its truck" {
   var desk = Desk(3)
@@ -90,20 +89,19 @@ test "a load is spared while the site that could have it answers another offer" 
 }
 
 test "no closed order's load stands unoffered while a working order has no truck" (seed: u64) {
-  var rng = random.new(seed), dispatcher = Dispatcher(), books = Yard {}
+  var yard = Yard(seed)
   for now in 0..300 {
     var round = Round { now: minute(now), load_time: 5m, least_load: 3 }
-    dispatcher.run([if now == 0 { opening() } else { books.any_report(edit rng) }], edit round)
-    for notice in round.notices { books.follow(notice) }
+    yard.play(edit round)
 
-    is_short = books.empty_trucks.is_empty() and books.orders.any((order, it) => {
+    is_short = yard.empty_trucks.is_empty() and yard.orders.any((order, it) => {
       not (it.is_stopped or it.is_stalled or it.is_closed)
         and it.drive <= 50
-        and books.left(order) >= 3
+        and yard.left(order) >= 3
     })
 
-    for _, cargo in books.loads {
-      if is_short and books.offers.is_empty() and books.account(cargo.order).is_closed {
+    for _, cargo in yard.loads {
+      if is_short and yard.offers.is_empty() and yard.account(cargo.order).is_closed {
         expect cargo.is_in_bay or cargo.is_unloading or cargo.is_condemned
       }
     }

@@ -4,7 +4,7 @@
 import random
 import ./dispatcher { Dispatcher, Round }
 import ./notices { LoadTruck, Notice, Send }
-import ./samples { minute }
+import ./samples { minute, report }
 import ./units { Volume }
 
 // Every other truck holds 8 m3, and the rest `small_m3`. C30 is good for 90 minutes.
@@ -142,9 +142,7 @@ pub fn Town.work(edit self) {
 
 pub fn Town.longest_wait(self) -> Int { @jobs.flat_map(job => copy job.waits).max() else 0 }
 
-fn Town.report(edit self, kind: Str, fields: Str) {
-  @reports.push(concat(["\{'type':'{kind}',{fields}}".replace("'", "\"")]))
-}
+fn Town.report(edit self, kind: Str, fields: Str) { @reports.push(report(kind, fields)) }
 
 fn Town.report_at_site(edit self, kind: Str, truck: Truck) {
   @report(kind, "'load':{truck.load},'order':'{truck.job}'")

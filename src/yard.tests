@@ -1,8 +1,9 @@
 // A small plant whose orders keep changing. It draws the reports for a day, and keeps its own books
 // from the notices alone.
 import random
+import ./dispatcher { Dispatcher, Round }
 import ./notices { Notice }
-import ./samples { minute }
+import ./samples { minute, report }
 import ./units { CubicMeters }
 
 pub data Account {
@@ -23,10 +24,24 @@ pub data Cargo {
 }
 
 pub data Yard {
+  rng: random.Rng,
+  dispatcher: Dispatcher = Dispatcher(),
+  has_mix: Bool = false,
   orders: Map<Text, Account> = Map(),
   loads: Map<Int, Cargo> = Map(),
   empty_trucks: Set<Text> = Set(),
   offers: Map<Int, Text> = Map(),
+}
+
+pub fn Yard.new(seed: u64) -> Yard { Yard { rng: random.new(seed) } }
+
+// Runs a round with the next report, and follows its notices. There's no round if that's an
+// `amend`, and those are left out.
+pub fn Yard.play(edit self, edit round: Round, has_amends: Bool = true) {
+  next = @any_report()
+  if not has_amends and next.contains("amend") { return }
+  @dispatcher.run([next], edit round)
+  for notice in round.notices { @follow(notice) }
 }
 
 pub fn Yard.account(self, order: Str) -> edit Account {
@@ -41,9 +56,10 @@ pub fn Yard.left(self, order: Str) -> CubicMeters {
   @account(order).ordered - @account(order).delivered - coming.sum(cargo => cargo.m3)
 }
 
-pub fn Yard.follow(edit self, notice: Notice) {
+fn Yard.follow(edit self, notice: Notice) {
   match notice {
     :heard(heard) => match heard.report {
+      :mix(_) => @has_mix = true
       :order(it) => @orders[it.order] = Account { ordered: it.m3, drive: it.drive_minutes }
       :amend(it) => @account(it.order).ordered = it.m3
       :stopped(it) => @account(it.order).is_stopped = true
@@ -83,49 +99,45 @@ pub fn Yard.follow(edit self, notice: Notice) {
   }
 }
 
-pub fn line(kind: Str, fields: Str) -> List<u8> {
-  concat(["\{'type':'{kind}',{fields}}".replace("'", "\"")])
-}
-
-// With a bay that takes 5 minutes, this mix can reach a site that's up to 50 away.
-pub fn opening() -> List<u8> { line("mix", "'mix':'C30','age_limit_minutes':60") }
-
 // Orders are all for minute 0. Most reports fit what's going on, but some are refused.
-pub fn Yard.any_report(self, edit rng: random.Rng) -> List<u8> {
+fn Yard.any_report(edit self) -> List<u8> {
+  // With a bay that takes 5 minutes, this mix can reach a site that's up to 50 away.
+  if not @has_mix { return report("mix", "'mix':'C30','age_limit_minutes':60") }
+
   open = @orders.keys().filter(order => not @account(order).is_closed)
   if open.size < 3 {
-    return line(
+    return report(
       "order",
-      "'order':'{@orders.size}','site':'{@orders.size}','mix':'C30','m3':{1 + rng.below(30)},"
-        + "'m3_per_hour':20,'drive_minutes':{2 + rng.below(8)},'start':'{minute(0)}'",
+      "'order':'{@orders.size}','site':'{@orders.size}','mix':'C30','m3':{1 + @rng.below(30)},"
+        + "'m3_per_hour':20,'drive_minutes':{2 + @rng.below(8)},'start':'{minute(0)}'",
     )
   }
 
-  if @loads.is_empty() or rng.below(2) == 0 {
-    order = open[rng.below(open.size)]
+  if @loads.is_empty() or @rng.below(2) == 0 {
+    order = open[@rng.below(open.size)]
     about = "'order':'{order}'"
-    total = @account(order).ordered - @left(order) + CubicMeters(rng.below(12))
-    return match rng.below(12) {
-      0 => line("closed", about)
-      1 => line("stopped", about)
-      2..=4 => line("resumed", about)
-      5 | 6 => line("amend", "{about},'m3':{total}")
-      else => line("ready", "'truck':'T{rng.below(3)}','m3':8")
+    total = @account(order).ordered - @left(order) + CubicMeters(@rng.below(12))
+    return match @rng.below(12) {
+      0 => report("closed", about)
+      1 => report("stopped", about)
+      2..=4 => report("resumed", about)
+      5 | 6 => report("amend", "{about},'m3':{total}")
+      else => report("ready", "'truck':'T{@rng.below(3)}','m3':8")
     }
   }
 
-  load = @loads.keys()[rng.below(@loads.size)]
-  if @cargo(load).is_in_bay { return line("loaded", "'load':{load}") }
+  load = @loads.keys()[@rng.below(@loads.size)]
+  if @cargo(load).is_in_bay { return report("loaded", "'load':{load}") }
   if @offers.get(load) is some(order) {
-    return line(["accept", "decline"][rng.below(2)], "'load':{load},'order':'{order}'")
+    return report(["accept", "decline"][@rng.below(2)], "'load':{load},'order':'{order}'")
   }
 
   at_site = "'load':{load},'order':'{@cargo(load).order}'"
-  match rng.below(10) {
-    0 => line("delayed", "'load':{load},'minutes_to_go':{1 + rng.below(90)}")
-    1 | 2 => line("arrived", at_site)
-    3..=5 => line("unloading", at_site)
-    6..=8 => line("unloaded", "{at_site},'left_m3':{[0, 0, 1][rng.below(3)]}")
-    else => line("dumped", "'load':{load}")
+  match @rng.below(10) {
+    0 => report("delayed", "'load':{load},'minutes_to_go':{1 + @rng.below(90)}")
+    1 | 2 => report("arrived", at_site)
+    3..=5 => report("unloading", at_site)
+    6..=8 => report("unloaded", "{at_site},'left_m3':{[0, 0, 1][@rng.below(3)]}")
+    else => report("dumped", "'load':{load}")
   }
 }
