@@ -1,22 +1,13 @@
 // What the dispatcher makes of the past, once a fast clock has been put right.
 import bytes
-import ./desk { Desk }
+import ./desk { Desk, with_load_begun }
 import ./dispatcher { Dispatcher, Round }
 import ./samples { minute, report }
 import ./yard { Yard }
 
-// The clock is 240 minutes fast. At what's really 15, A has begun the first of its 40-minute loads.
-fn with_load_begun(trucks: Int = 10) -> Desk {
-  var desk = Desk(trucks)
-  desk.skip_to(240)
-  _ = desk.order_now("A", 24, drive: 10, m3_per_hour: 12)
-  desk.load_at([(245, 1)])
-  _ = (desk.until(255), desk.at_site("unloading", 1, "A"))
-  desk
-}
-
+// In this test and the next few, the clock is 240 minutes fast.
 test "a load keeps the time that it had before a stop on the fast clock" {
-  var desk = with_load_begun()
+  var desk = with_load_begun(ordered: 240)
   _ = (
     desk.until(273),
     desk.of_order("stopped", "A"),
@@ -28,13 +19,13 @@ test "a load keeps the time that it had before a stop on the fast clock" {
 
 test "a load that seems to begin at the restart can't make its site look faster" {
   (ends, pace) = each((35, "12.00"), (78, "10.00"))
-  var desk = with_load_begun()
+  var desk = with_load_begun(ordered: 240)
   _ = (desk.trust_clock(30), desk.until(ends))
   expect desk.at_site("unloaded", 1, "A").starts_with("A got 8.00 at {pace}/h")
 }
 
 test "a site that had begun pouring doesn't wait for its start, even if that load was dumped" {
-  var desk = with_load_begun(trucks: 1)
+  var desk = with_load_begun(trucks: 1, ordered: 240)
   _ = (desk.of_load("dumped", 1), desk.trust_clock(20))
   expect desk.ready("T1") == "load 2: 8.00 in T1 for A"
 }
@@ -49,7 +40,7 @@ test "a site that hasn't begun keeps its start, and doesn't wait for when it res
 }
 
 test "a late top-up keeps its start, like any other order for now" {
-  var desk = with_load_begun(trucks: 1)
+  var desk = with_load_begun(trucks: 1, ordered: 240)
   _ = (desk.of_order("amend", "A", `,"m3":8`), desk.at_site("unloaded", 1, "A"), desk.until(300))
   _ = (desk.of_order("amend", "A", `,"m3":16`), desk.trust_clock(60))
   expect desk.ready("T1") + desk.until(280) == "280: load 2: 8.00 in T1 for A"

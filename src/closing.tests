@@ -1,31 +1,23 @@
 // Orders that are closed while a load is being poured.
 import random
-import ./desk { Desk }
+import ./desk { Desk, with_load_begun }
 
-// It's minute 55. A has begun its only load, which takes until 95 and is good until 90.
-fn with_load_begun() -> Desk {
-  var desk = Desk(10)
-  _ = desk.order_now("A", 8, drive: 50, m3_per_hour: 12)
-  desk.load_at([(5, 1)])
-  _ = (desk.until(55), desk.at_site("unloading", 1, "A"))
-  desk
-}
-
+// The load is begun at minute 55, takes until 95 and is good until 90.
 test "a load that began in time may finish after its order is closed" {
-  var desk = with_load_begun()
+  var desk = with_load_begun(8, drive: 50)
   if each(false, true) { expect desk.until(58) + desk.trust_clock(56) == "" }
   expect desk.until(each(60, 93)) + desk.of_order("closed", "A") + desk.until(95) == ""
   expect desk.at_site("unloaded", 1, "A") == "A got 8.00 at 12.00/h; A completed: 8.00, wasted 0.00"
 }
 
 test "a closed order's load is dumped if it overruns, but no stall is logged" {
-  var desk = with_load_begun()
+  var desk = with_load_begun(8, drive: 50)
   expect desk.until(60) + desk.of_order("closed", "A") == ""
   expect desk.until(200) == "136: dump 1: too_old"
 }
 
 test "a site that had stopped when it closed can't finish a load after its age limit" {
-  var desk = with_load_begun()
+  var desk = with_load_begun(8, drive: 50)
   expect desk.until(58) + desk.of_order("stopped", "A") == ""
   expect desk.until(60) + desk.of_order("closed", "A") == ""
   expect desk.until(200) == "91: dump 1: too_old"
@@ -33,7 +25,10 @@ test "a site that had stopped when it closed can't finish a load after its age l
 
 test "nor can a site that had stalled when it closed, even with a load that it begins later" {
   var desk = Desk(3)
-  _ = (desk.order_now("A", 8, drive: 10), desk.order_now("B", 8, 10, more: `,"nearby":{"A":5}`))
+  _ = (
+    desk.order("A", 8, drive: 10, pace: 24),
+    desk.order("B", 8, drive: 10, pace: 24, nearby: [("A", 5)]),
+  )
   _ = desk.of_order("stopped", "B")
   desk.load_at([(5, 1)])
   _ = (desk.until(15), desk.at_site("arrived", 1, "A"))
@@ -52,11 +47,7 @@ test "a working site's loads fare just the same, whether or not its order is clo
   days = [false, true].map(closes => {
     var rng = random.new(seed), desk = Desk(3), day = List<List<Text>>()
     _ = (desk.set_age_limit(40 + rng.below(50)), desk.order("A", 16, start: 30))
-    _ = desk.of_order(
-      "order",
-      "B",
-      `,"site":"A","mix":"C30","m3":8,"m3_per_hour":8,"drive_minutes":9`,
-    )
+    _ = desk.order("B", 8, drive: 9, pace: 8, site: "A")
     _ = desk.of_order("stopped", "B")
     desk.load_at([(5, 1), (15, 2)])
     _ = (desk.until(30), desk.at_site("arrived", 1, "A"), desk.at_site("arrived", 2, "A"))

@@ -2,7 +2,7 @@
 import bytes
 import ./dispatcher { Dispatcher, Round, Washout }
 import ./notices { Notice }
-import ./samples { minute, report }
+import ./samples { minute, order_fields, report }
 import ./units { CubicMeters, Volume }
 
 pub type Desk {
@@ -22,6 +22,23 @@ pub fn Desk.new(trucks: Int) -> Desk {
   }
 
   for number in 1..=trucks { _ = desk.ready("T{number}") }
+  desk
+}
+
+// A orders at this minute, and has its first load sent at once. It has now just begun to unload it,
+// 5 minutes and the drive later. By default that's at 15, and it has three loads of 40 minutes.
+pub fn with_load_begun(
+  m3: CubicMeters = 24,
+  drive: Int = 10,
+  pace: Int = 12,
+  trucks: Int = 10,
+  ordered: Int = 0,
+) -> Desk {
+  var desk = Desk(trucks)
+  desk.skip_to(ordered)
+  _ = desk.order("A", m3, drive: drive, pace: pace)
+  desk.load_at([(ordered + 5, 1)])
+  _ = (desk.until(ordered + 5 + drive), desk.at_site("unloading", 1, "A"))
   desk
 }
 
@@ -83,36 +100,19 @@ pub fn Desk.ready(edit self, truck: Str, m3: CubicMeters = 8) -> Text {
   @tell("ready", "\"truck\":\"{truck}\",\"m3\":{m3}")
 }
 
-// Places an order whose site has the same name, is 20 minutes away and pours a load in 10.
+// Places an order, whose site by default is 20 minutes away and pours a load in 10.
 pub fn Desk.order(
   edit self,
   name: Str,
-  m3: Int,
-  start: Int,
+  m3: CubicMeters,
+  start: Int? = none,
+  drive: Int = 20,
+  pace: Int = 48,
   mix: Str = "C30",
-  more: Str = "",
+  site: Str? = none,
+  nearby: [(Str, Int)] = [],
 ) -> Text {
-  @tell(
-    "order",
-    "\"order\":\"{name}\",\"site\":\"{name}\",\"mix\":\"{mix}\",\"m3\":{m3},"
-      + "\"m3_per_hour\":48,\"drive_minutes\":20,\"start\":\"{minute(start)}\"{more}",
-  )
-}
-
-// Places an order to start now, whose site has the same name and is `drive` minutes away.
-pub fn Desk.order_now(
-  edit self,
-  name: Str,
-  m3: Int,
-  drive: Int,
-  m3_per_hour: Int = 24,
-  more: Str = "",
-) -> Text {
-  @tell(
-    "order",
-    "\"order\":\"{name}\",\"site\":\"{name}\",\"mix\":\"C30\",\"m3\":{m3},"
-      + "\"m3_per_hour\":{m3_per_hour},\"drive_minutes\":{drive}{more}",
-  )
+  @tell("order", order_fields(name, m3, drive, pace, start, mix, site, nearby))
 }
 
 // From now on, C30 is good for this many minutes.

@@ -1,6 +1,7 @@
 import random
-import ./desk { Desk }
+import ./desk { Desk, with_load_begun }
 import ./samples { minute }
+import ./units { CubicMeters }
 
 test "an order is loaded in time for its start, and then at its pace" {
   var desk = Desk(3)
@@ -209,8 +210,6 @@ test "an order that's closed early is completed once its last truck is empty" {
   expect desk.ready("T1") == ""
 }
 
-const near_a = `,"nearby":{"A":6}`
-
 // It's minute 25, and the only truck is waiting at A with load 1, which is good until minute 90.
 fn with_load_at_a() -> Desk {
   var desk = Desk(1)
@@ -223,10 +222,10 @@ fn with_load_at_a() -> Desk {
 
 test "a stopped site's load is offered to a site with the same mix, and is then replaced" {
   var desk = with_load_at_a()
-  _ = desk.order("other mix", 8, start: 60, mix: "C40", more: near_a)
-  _ = desk.order("too small", 7, start: 60, more: near_a)
-  _ = desk.order("too late", 8, start: 91, more: near_a)
-  _ = desk.order("B", 8, start: 70, more: near_a)
+  _ = desk.order("other mix", 8, start: 60, mix: "C40", nearby: [("A", 6)])
+  _ = desk.order("too small", 7, start: 60, nearby: [("A", 6)])
+  _ = desk.order("too late", 8, start: 91, nearby: [("A", 6)])
+  _ = desk.order("B", 8, start: 70, nearby: [("A", 6)])
   expect desk.of_order("stopped", "A") == "offer 1 to B by 31"
   expect desk.at_site("accept", 1, "too small") == "refused: the load isn't on offer to that order"
   _ = desk.until(27)
@@ -296,7 +295,7 @@ test "a load that would get too old in a slow site's line is offered elsewhere" 
   _ = desk.until(30)
   _ = desk.at_site("unloading", 1, "A")
   desk.load_at([(35, 4)])
-  _ = desk.order("B", 8, start: 100, more: near_a)
+  _ = desk.order("B", 8, start: 100, nearby: [("A", 6)])
   for load in 2..=4 {
     _ = desk.until(15 + 10 * load)
     _ = desk.at_site("arrived", load, "A")
@@ -313,13 +312,13 @@ test "a redirected load doesn't start a new pour while one under way would run d
   _ = desk.ready("T2")
   _ = desk.of_order("stopped", "A")
   expect desk.order("running", 16, start: 0, mix: "C40") == "load 2: 8.00 in T2 for running"
-  expect desk.order("B", 8, start: 80, more: near_a) == ""
+  expect desk.order("B", 8, start: 80, nearby: [("A", 6)]) == ""
   expect desk.ready("T3") == "offer 1 to B by 31"
 }
 
 test "a site that leaves a truck standing is taken to have stopped, until it pours again" {
   var desk = with_load_at_a()
-  _ = desk.order("B", 8, start: 80, more: near_a)
+  _ = desk.order("B", 8, start: 80, nearby: [("A", 6)])
   expect desk.until(46) == "46: A stalled; offer 1 to B by 52"
   expect desk.at_site("unloading", 1, "A") == "withdraw 1 from B"
   _ = desk.until(56)
@@ -450,7 +449,7 @@ test "a driver who reports a late delivery is only told to dump what's left" {
 }
 
 // It's minute 15. A has been sent two loads, and will have poured the first by minute 40.
-fn with_two_loads_sent(trucks: Int, m3: Int) -> Desk {
+fn with_two_loads_sent(trucks: Int, m3: CubicMeters) -> Desk {
   var desk = Desk(trucks)
   _ = desk.order("A", m3, start: 30)
   desk.load_at([(5, 1), (15, 2)])
@@ -577,7 +576,7 @@ test "a closed order's load isn't kept for a pour that starts after its age limi
   (start, said) =
     each((90, "offer 1 to B by 31"), (91, "dump 1: unwanted"), (1440, "dump 1: unwanted"))
   var desk = with_load_at_a()
-  _ = desk.order("B", 8, start, more: near_a)
+  _ = desk.order("B", 8, start, nearby: [("A", 6)])
   expect desk.of_order("closed", "A") == said
 }
 
@@ -588,34 +587,34 @@ test "a redirected truck that's stuck isn't taken to be past the jam" {
   _ = desk.order("A", 8, start: 30)
   desk.load_at([(5, 1)])
   _ = desk.until(18)
-  _ = desk.order("B", 8, start: 60, more: near_a)
+  _ = desk.order("B", 8, start: 60, nearby: [("A", 6)])
   _ = desk.of_order("stopped", "A")
   expect desk.at_site("accept", 1, "B") == "send 1 to B by 31"
   _ = desk.until(26)
   _ = desk.of_load("delayed", 1, `,"minutes_to_go":60`)
-  _ = desk.order("C", 8, start: 60, more: ",\"nearby\":\{\"A\":{minutes_to_c}}")
+  _ = desk.order("C", 8, start: 60, nearby: [("A", minutes_to_c)])
   expect desk.of_order("stopped", "B") == said
 }
 
 test "an order is refused unless loading and the drive leave 5 minutes of its mix's limit" {
   var desk = Desk(1)
   _ = desk.set_age_limit(45)
-  expect desk.order_now("A", 8, drive: each(40, 36))
+  expect desk.order("A", 8, drive: each(40, 36), pace: 24)
     == "refused: the mix would reach the site with less than 5 minutes of its age limit left"
-  expect desk.order_now("A", 8, drive: 35) == "load 1: 8.00 in T1 for A"
+  expect desk.order("A", 8, drive: 35, pace: 24) == "load 1: 8.00 in T1 for A"
 }
 
 test "an order gets no more loads once a cut to the limit leaves it less than 5 minutes" {
   (limit, said) = each((30, "load 1: 8.00 in T1 for A"), (29, ""))
   var desk = Desk(0)
-  _ = desk.order_now("A", 8, drive: 20)
+  _ = desk.order("A", 8, drive: 20, pace: 24)
   _ = desk.set_age_limit(limit)
   expect desk.ready("T1") == said
 }
 
 test "an order that's out of reach is logged once, and again after it has been back in reach" {
   var desk = Desk(0)
-  _ = desk.order_now("A", 8, drive: 20)
+  _ = desk.order("A", 8, drive: 20, pace: 24)
   if each(false, true) { _ = desk.of_order("stopped", "A") }
   for _ in 0..2 {
     expect desk.set_age_limit(30) == ""
@@ -650,7 +649,7 @@ test "a bay that's up to 5 minutes slow spoils no load, however far its site is"
   drive = 1 + rng.below(70)
   limit = drive + rng.below(15)
   if rng.below(2) == 0 { _ = desk.set_age_limit(limit) }
-  _ = desk.order_now("A", 8, drive)
+  _ = desk.order("A", 8, drive: drive, pace: 24)
   _ = desk.set_age_limit(limit)
 
   is_loaded = desk.ready("T1") != ""
@@ -661,7 +660,7 @@ test "a bay that's up to 5 minutes slow spoils no load, however far its site is"
 test "a load that was to be dumped at the plant can't be reported as delivered" {
   var desk = Desk(1)
   _ = desk.set_age_limit(45)
-  _ = desk.order_now("A", 8, drive: 30)
+  _ = desk.order("A", 8, drive: 30, pace: 24)
   _ = desk.until(20)
   expect desk.of_load("loaded", 1) == "dump 1: unwanted"
   _ = desk.until(22)
@@ -686,30 +685,21 @@ test "a load that has begun on another clock may finish, but what's left of it i
     == "A got 5.00 at 48.00/h; dump 1: too_old"
 }
 
-// It's minute 15, and A has begun to unload its only load, which should take until 35.
-fn with_load_begun() -> Desk {
-  var desk = Desk(10)
-  _ = desk.order_now("A", 8, drive: 10)
-  desk.load_at([(5, 1)])
-  _ = (desk.until(15), desk.at_site("unloading", 1, "A"))
-  desk
-}
-
 test "a half-poured load of unknown age is dumped when its site stops" {
   (report, said) = each(("stopped", "dump 1: too_old"), ("closed", ""))
-  var desk = with_load_begun()
+  var desk = with_load_begun(8, pace: 24)
   expect desk.trust_clock(10) == "" and desk.until(12) == ""
   expect desk.of_order(report, "A") == said
 }
 
 test "a half-poured load of unknown age is dumped when its site stalls" {
-  var desk = with_load_begun()
+  var desk = with_load_begun(8, pace: 24)
   expect desk.trust_clock(10) == ""
   expect desk.until(60) == "51: A stalled; dump 1: too_old"
 }
 
 test "a half-poured load is dumped as the clock is trusted, if its site is already standing" {
-  var desk = with_load_begun()
+  var desk = with_load_begun(8, pace: 24)
   if each(true, false) {
     expect desk.of_order("stopped", "A") == ""
   } else {

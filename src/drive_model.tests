@@ -3,7 +3,7 @@
 import random
 import ./dispatcher { Dispatcher, Round }
 import ./notices { Notice }
-import ./samples { minute, report }
+import ./samples { minute, order_fields, report }
 
 // `trips` are all that have been timed since the office gave its figure.
 data Road {
@@ -168,8 +168,7 @@ test "drive times, their notices and the arrivals that go by them match a plain 
   var opening: List<List<u8>> = [report("mix", "'mix':'C30','age_limit_minutes':60")]
   for truck in 0..8 { opening.push(report("ready", "'truck':'T{truck}','m3':8")) }
   for order in orders {
-    fields = "'order':'{order}','site':'{order}','mix':'C30','m3':900,'m3_per_hour':24"
-    opening.push(report("order", "{fields},'drive_minutes':{1 + rng.below(10)}"))
+    opening.push(report("order", order_fields(order, 900, drive: 1 + rng.below(10), pace: 24)))
   }
 
   for step in 0..400 {

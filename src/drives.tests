@@ -4,7 +4,7 @@ import ./desk { Desk }
 // It's minute 3. A is 30 minutes away, and its only load is in the bay, and good until 45.
 fn with_load_in_bay() -> Desk {
   var desk = Desk(10)
-  _ = (desk.set_age_limit(45), desk.order_now("A", 8, drive: 30), desk.until(3))
+  _ = (desk.set_age_limit(45), desk.order("A", 8, drive: 30, pace: 24), desk.until(3))
   desk
 }
 
@@ -41,12 +41,13 @@ test "a new drive time counts for loading, and for the way back" {
 }
 
 test "an offer is withdrawn once a road by way of the plant is too long, but not a nearby one" {
-  (nearby, withdrawn) = each(("", "; withdraw 1 from B"), (`,"nearby":{"A":40}`, ""))
+  (roads, withdrawn) = each((0, "; withdraw 1 from B"), (1, ""))
   slower = each("A", "B")
   var desk = Desk(1)
   _ = desk.order("A", 8, start: 30)
   desk.load_at([(5, 1)])
-  _ = (desk.until(25), desk.at_site("arrived", 1, "A"), desk.order("B", 8, 80, more: nearby))
+  _ = (desk.until(25), desk.at_site("arrived", 1, "A"))
+  _ = desk.order("B", 8, start: 80, nearby: [("A", 40)][..roads])
   expect desk.of_order("stopped", "A") == "offer 1 to B by 65"
   expect desk.drive(slower, 45) == "{slower} is 45 away"
   expect desk.drive(slower, 46) == "{slower} is 46 away{withdrawn}"
@@ -63,12 +64,9 @@ test "a redirected truck turns back by the drive time that its first order has n
   var desk = Desk(1)
   _ = desk.order("A", 8, start: 30)
   desk.load_at([(5, 1)])
-  _ = desk.tell(
-    "order",
-    `"order":"twin","site":"A","mix":"C40","m3":8,"m3_per_hour":48,"drive_minutes":20`,
-  )
+  _ = desk.order("twin", 8, mix: "C40", site: "A")
   _ = (desk.until(25), desk.at_site("arrived", 1, "A"))
-  _ = (desk.order_now("B", 8, drive: 30), desk.of_order("stopped", "A"))
+  _ = (desk.order("B", 8, drive: 30, pace: 24), desk.of_order("stopped", "A"))
   expect desk.at_site("accept", 1, "B") == "send 1 to B by 75"
   _ = (desk.until(26), desk.order("C", 8, start: 80))
   _ = (desk.drive(order, 25), desk.drive(order, minutes))

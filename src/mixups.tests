@@ -3,7 +3,7 @@ import bytes
 import json
 import random
 import ./dispatcher { Dispatcher, Round }
-import ./samples { minute, report }
+import ./samples { minute, order_fields, report }
 import ./units { Volume }
 
 fn pick(edit rng: random.Rng, choices: Str) -> Text {
@@ -71,13 +71,12 @@ test "no reports can break the worker, and one that's refused changes nothing" (
 }
 
 test "an order for next year changes nothing that's said today" (seed: u64) {
-  mix = `{"type":"mix","mix":"C30","age_limit_minutes":90}`
-  later = `{"type":"order","order":"Z","site":"Z","mix":"C30","m3":1000000,"m3_per_hour":30,`
-    + `"drive_minutes":1,"start":"2028-01-07T08:00:00Z"}`
+  mix = report("mix", "'mix':'C30','age_limit_minutes':90")
+  later = report("order", order_fields("Z", 1_000_000, drive: 1, pace: 30, start: 365 * 1440))
   var rng = random.new(seed), plain = Dispatcher(), booked = Dispatcher(), latest_load = 0
   var opening = Round { now: minute(0), load_time: 5m }
-  plain.run([concat([mix])], edit opening)
-  booked.run([concat([mix]), concat([later])], edit opening)
+  plain.run([mix], edit opening)
+  booked.run([mix, later], edit opening)
   for now in 0..200 {
     sent = any_report(edit rng, latest_load)
     var round = Round { now: minute(now), load_time: 5m }

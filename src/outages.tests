@@ -3,7 +3,7 @@
 import random
 import ./dispatcher { Dispatcher, Round }
 import ./notices { Notice }
-import ./samples { minute, report }
+import ./samples { minute, order_fields, report }
 import ./units { CubicMeters }
 
 // A load that has been made, and hasn't been reported empty.
@@ -133,12 +133,7 @@ test "the rules hold however late the reports are, and however long the worker i
   var rng = random.new(seed), dispatcher = Dispatcher(), books = Books {}, now = 0
   var lines: List<List<u8>> = [report("mix", "'mix':'C30','age_limit_minutes':60")]
   for order in orders {
-    lines.push(
-      report(
-        "order",
-        "'order':'{order}','site':'{order}','mix':'C30','m3':100,'m3_per_hour':20,'drive_minutes':8",
-      )
-    )
+    lines.push(report("order", order_fields(order, 100, drive: 8, pace: 20)))
   }
 
   for _ in 0..150 {

@@ -3,14 +3,14 @@ import ./desk { Desk }
 import ./dispatcher { Dispatcher, Round }
 import ./samples { minute }
 import ./yard { Yard }
+import ./units { CubicMeters }
 
 test "a closed order's load is dumped once a pour would go short of its truck" {
   var desk = Desk(3)
-  x = `,"site":"X","mix":"C40","m3":80,"m3_per_hour":24,"drive_minutes":10`
-  _ = desk.of_order("order", "X", x)
+  _ = desk.order("X", 80, drive: 10, pace: 24, mix: "C40")
   desk.load_at([(5, 1)])
-  expect desk.order_now("B", 8, drive: 5, m3_per_hour: 48) == "load 2: 8.00 in T2 for B"
-  expect desk.until(6) + desk.order_now("A", 24, drive: 10, m3_per_hour: 12) == ""
+  expect desk.order("B", 8, drive: 5) == "load 2: 8.00 in T2 for B"
+  expect desk.until(6) + desk.order("A", 24, drive: 10, pace: 12) == ""
   expect desk.until(7) + desk.of_order("closed", "B") == ""
   expect desk.until(10) + desk.of_load("loaded", 2) == ""
   expect desk.until(15) == "15: load 3: 8.00 in T3 for X; dump 2: unwanted"
@@ -22,11 +22,11 @@ test "a closed order's load is dumped once a pour would go short of its truck" {
 }
 
 // It's minute 1, and the least load is 2. The only truck is in the bay for B.
-fn with_a_waiting(m3: Int) -> Desk {
+fn with_a_waiting(m3: CubicMeters) -> Desk {
   var desk = Desk(1)
   desk.least_load = 2
-  _ = (desk.order_now("B", 8, drive: 10, m3_per_hour: 12), desk.until(1))
-  _ = desk.order_now("A", m3, drive: 10, m3_per_hour: 12)
+  _ = (desk.order("B", 8, drive: 10, pace: 12), desk.until(1))
+  _ = desk.order("A", m3, drive: 10, pace: 12)
   desk
 }
 
@@ -56,7 +56,7 @@ test "a waiting load isn't dumped for an order that's too small, or over a day a
   (m3, start, said) =
     each((2, 0, "dump 1: unwanted"), (1, 0, ""), (2, 1445, "dump 1: unwanted"), (2, 1446, ""))
   var desk = with_load_waiting()
-  expect desk.order("C", m3, start, mix: "C40") == said
+  expect desk.order("C", CubicMeters(m3), start, mix: "C40") == said
 }
 
 test "a waiting load isn't dumped for an order that's out of reach" {
@@ -69,7 +69,7 @@ test "a waiting load isn't dumped for an order that's out of reach" {
 test "a load that can't reach its own site only waits while there's a truck for its replacement" {
   (trucks, said) = each((1, "dump 1: unwanted"), (2, ""))
   var desk = Desk(trucks)
-  _ = (desk.order_now("A", 8, drive: 60), desk.order_now("B", 8, drive: 10))
+  _ = (desk.order("A", 8, drive: 60, pace: 24), desk.order("B", 8, drive: 10, pace: 24))
   _ = (desk.of_order("stopped", "B"), desk.until(31))
   expect desk.of_load("loaded", 1) == said
 }
@@ -83,7 +83,7 @@ test "a load is spared while the site that could have it answers another offer" 
   var desk = Desk(2)
   _ = desk.order("A", 16, start: 30)
   desk.load_at([(5, 1), (15, 2)])
-  _ = desk.order("B", m3, start: 60, more: `,"nearby":{"A":6}`)
+  _ = desk.order("B", CubicMeters(m3), start: 60, nearby: [("A", 6)])
   expect desk.of_order("closed", "A") == "offer 1 to B by 31"
   expect desk.at_site(answer, 1, "B") == said
 }

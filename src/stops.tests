@@ -1,18 +1,8 @@
 // Sites that stop in the middle of a load.
 import random
-import ./desk { Desk }
+import ./desk { Desk, with_load_begun }
 import ./samples { minute }
 import ./town { Job, Plant, Town }
-
-// It's minute 15. A has begun the first of its three loads, which takes 40 minutes. The next has to
-// go into the bay 20 minutes before that ends.
-fn with_load_begun() -> Desk {
-  var desk = Desk(10)
-  _ = desk.order_now("A", 24, drive: 10, m3_per_hour: 12)
-  desk.load_at([(5, 1)])
-  _ = (desk.until(15), desk.at_site("unloading", 1, "A"))
-  desk
-}
 
 // A makes each report at its minute. Returns all that was said meanwhile.
 fn report(edit desk: Desk, reports: [(Int, Str)]) -> Text {
@@ -21,6 +11,7 @@ fn report(edit desk: Desk, reports: [(Int, Str)]) -> Text {
   said
 }
 
+// The next load has to go into the bay 20 minutes before the first ends.
 test "a short stop only puts off the next load by as long as it lasted" {
   var desk = with_load_begun()
   desk.shows_warnings = true
@@ -44,12 +35,12 @@ test "a load's stops add up across restarts, and a repeated one isn't moved" {
 
 test "a short stop doesn't give a site's next load away" {
   var desk = Desk(2)
-  _ = desk.order_now("A", 16, drive: 45, m3_per_hour: 12)
+  _ = desk.order("A", 16, drive: 45, pace: 12)
   desk.load_at([(5, 1), (40, 2)])
   _ = (desk.until(50), desk.at_site("unloading", 1, "A"))
   _ = (desk.until(85), desk.at_site("arrived", 2, "A"))
   expect report(edit desk, [(85, "stopped"), (86, "resumed")]) + desk.until(87) == ""
-  expect desk.order_now("B", 8, drive: 10, m3_per_hour: 48, more: `,"nearby":{"A":5}`) == ""
+  expect desk.order("B", 8, drive: 10, nearby: [("A", 5)]) == ""
   expect desk.until(91) + desk.at_site("unloaded", 1, "A") == "A got 8.00 at 12.00/h"
   expect desk.at_site("unloading", 2, "A") + desk.until(131) == ""
   expect desk.at_site("unloaded", 2, "A").ends_with("A completed: 16.00, wasted 0.00")
@@ -57,7 +48,7 @@ test "a short stop doesn't give a site's next load away" {
 
 test "after a stall a load has its whole time again, even if the site then says that it stopped" {
   var desk = Desk(1)
-  _ = (desk.set_age_limit(300), desk.order_now("A", 8, drive: 10, m3_per_hour: 12))
+  _ = (desk.set_age_limit(300), desk.order("A", 8, drive: 10, pace: 12))
   desk.load_at([(5, 1)])
   _ = (desk.until(15), desk.at_site("unloading", 1, "A"))
   expect report(edit desk, [(33, "stopped"), (34, "resumed")]) + desk.until(98) == "97: A stalled"
@@ -70,7 +61,7 @@ test "however a load is interrupted, it overruns once it has had its time outsid
   seed: u64,
 ) {
   var rng = random.new(seed), desk = Desk(1)
-  _ = (desk.set_age_limit(1440), desk.order_now("A", 8, drive: 10, m3_per_hour: 12))
+  _ = (desk.set_age_limit(1440), desk.order("A", 8, drive: 10, pace: 12))
   desk.load_at([(5, 1)])
   reported = 15 + rng.below(2) * rng.below(60)
   var is_stopped = false, to_pour = 40, overrun = 0

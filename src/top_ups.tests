@@ -1,23 +1,14 @@
 // Orders that are topped up after they were completed.
 import random
-import ./desk { Desk }
-
-// It's minute 15. A is 10 minutes away, and has begun to unload its only load, from the only truck.
-fn with_a_unloading() -> Desk {
-  var desk = Desk(1)
-  _ = desk.order_now("A", 8, drive: 10)
-  desk.load_at([(5, 1)])
-  _ = desk.until(15)
-  _ = desk.at_site("unloading", 1, "A")
-  desk
-}
+import ./desk { Desk, with_load_begun }
+import ./units { CubicMeters }
 
 test "a late top-up doesn't take the truck that a pour under way is waiting for" {
-  var desk = with_a_unloading()
+  var desk = with_load_begun(8, pace: 24, trucks: 1)
   _ = (desk.until(35), desk.at_site("unloaded", 1, "A"))
   _ = (desk.until(45), desk.ready("T1"))
   _ = desk.until(200)
-  expect desk.order_now("B", 16, drive: 10) == "load 2: 8.00 in T1 for B"
+  expect desk.order("B", 16, drive: 10, pace: 24) == "load 2: 8.00 in T1 for B"
   desk.load_at([(205, 2)])
   _ = (desk.until(215), desk.at_site("unloading", 2, "B"))
   _ = desk.until(219)
@@ -30,8 +21,8 @@ test "a late top-up doesn't take the truck that a pour under way is waiting for"
 
 test "a top-up is under way at once for 30 minutes after the last load, and no longer" {
   (time, said) = each((65, "load 2: 2.00 in T1 for A"), (66, "load 2: 8.00 in T1 for B"))
-  var desk = with_a_unloading()
-  _ = (desk.until(20), desk.order_now("B", 8, drive: 10))
+  var desk = with_load_begun(8, pace: 24, trucks: 1)
+  _ = (desk.until(20), desk.order("B", 8, drive: 10, pace: 24))
   _ = (desk.until(35), desk.at_site("unloaded", 1, "A"))
   _ = (desk.until(time), desk.of_order("amend", "A", `,"m3":10`))
   expect desk.ready("T1") == said
@@ -39,7 +30,7 @@ test "a top-up is under way at once for 30 minutes after the last load, and no l
 
 test "the 30 minutes run from when the load was unloaded, whatever is reported after that" {
   (time, said) = each((65, "gap at A from 62 to 100"), (66, "A starts late"))
-  var desk = with_a_unloading()
+  var desk = with_load_begun(8, pace: 24, trucks: 1)
   desk.skip_to(60)
   _ = desk.at_site("unloaded", 1, "A", `,"at":"2027-01-07T08:35:00Z"`)
   _ = (desk.until(62), desk.of_order("stopped", "A"), desk.of_order("resumed", "A"))
@@ -49,7 +40,7 @@ test "the 30 minutes run from when the load was unloaded, whatever is reported a
 }
 
 test "a late top-up keeps its totals and its pace, and waits for a site that has stopped" {
-  var desk = with_a_unloading()
+  var desk = with_load_begun(8, pace: 24, trucks: 1)
   _ = desk.until(25)
   expect desk.at_site("unloaded", 1, "A").starts_with("A got 8.00 at 48.00/h")
   _ = (desk.of_order("stopped", "A"), desk.until(200), desk.ready("T1"))
@@ -81,15 +72,19 @@ test "a late top-up is treated just as a new order would be, apart from its tota
   (m3, others_ago) = (1 + rng.below(40), 15 * rng.below(3))
   for (first, is_top_up) in [("A", true), ("Z", false)] {
     edit desk = if is_top_up { topped_up } else { ordered }
-    _ = desk.order_now(first, 8, drive: 10)
+    _ = desk.order(first, 8, drive: 10, pace: 24)
     desk.load_at([(5, 1)])
     _ = (desk.at_site("unloaded", 1, first), desk.until(now - others_ago))
-    _ = (desk.order_now("B", 32, drive: 10), desk.order_now("C", 16, drive: 10), desk.until(now))
+    _ = (
+      desk.order("B", 32, drive: 10, pace: 24),
+      desk.order("C", 16, drive: 10, pace: 24),
+      desk.until(now),
+    )
     desk.shows_warnings = true
   }
 
   expect topped_up.of_order("amend", "A", ",\"m3\":{8 + m3}")
-    == ordered.order_now("A", m3, drive: 10)
+    == ordered.order("A", CubicMeters(m3), drive: 10, pace: 24)
   for _ in 0..120 {
     now += rng.below(4)
     var same_rng = copy rng

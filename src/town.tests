@@ -4,8 +4,8 @@
 import random
 import ./dispatcher { Dispatcher, Round }
 import ./notices { LoadTruck, Notice, Send }
-import ./samples { minute, report }
-import ./units { Volume }
+import ./samples { minute, order_fields, report }
+import ./units { CubicMeters, Volume }
 
 // Every other truck holds 8 m3, and the rest `small_m3`. C30 is good for 90 minutes.
 pub data Plant {
@@ -196,12 +196,8 @@ fn Town.move_truck(edit self, index: Int) {
 fn Town.work_site(edit self, index: Int) {
   job = copy @jobs[index]
   if @now == job.placed {
-    @report(
-      "order",
-      "'order':'{index}','site':'{index}','mix':'{job.mix}','m3':{job.m3},"
-        + "'m3_per_hour':{job.m3_per_hour},'drive_minutes':{job.drive},"
-        + "'start':'{minute(job.start)}'",
-    )
+    m3 = CubicMeters(job.m3)
+    @report("order", order_fields("{index}", m3, job.drive, job.m3_per_hour, job.start, job.mix))
   }
 
   if @now == job.jam.0

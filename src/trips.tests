@@ -7,7 +7,7 @@ fn at(time: Moment) -> Text { ",\"at\":\"{time}\"" }
 // It's minute 5. A is 20 minutes away, and has been sent its only load, in the only truck.
 fn with_load_sent() -> Desk {
   var desk = Desk(1)
-  _ = desk.order_now("A", 8, drive: 20)
+  _ = desk.order("A", 8, drive: 20, pace: 24)
   desk.load_at([(5, 1)])
   desk
 }
@@ -60,7 +60,11 @@ test "a delay that isn't too late is only timed once the load arrives" {
 test "a redirected load is only timed if it was still at the plant" {
   (stops, said) = each((4, "B is 40 away"), (5, ""), (25, ""))
   var desk = Desk(1)
-  _ = (desk.order_now("A", 8, drive: 20), desk.order_now("B", 8, drive: 20), desk.until(4))
+  _ = (
+    desk.order("A", 8, drive: 20, pace: 24),
+    desk.order("B", 8, drive: 20, pace: 24),
+    desk.until(4),
+  )
   if stops == 4 { _ = desk.of_order("stopped", "A") }
   _ = (desk.until(5), desk.of_load("loaded", 1), desk.until(stops))
   if stops == 25 { _ = desk.at_site("arrived", 1, "A") }
@@ -72,7 +76,7 @@ test "a redirected load is only timed if it was still at the plant" {
 
 test "two trips that are too late put an order out of reach, until the office says otherwise" {
   var desk = Desk(10)
-  _ = (desk.set_age_limit(45), desk.order_now("A", 40, drive: 30))
+  _ = (desk.set_age_limit(45), desk.order("A", 40, drive: 30, pace: 24))
   desk.load_at([(5, 1), (20, 2)])
   _ = desk.until(25)
   expect desk.of_load("delayed", 1, `,"minutes_to_go":25`) == "dump 1: too_late"
@@ -90,7 +94,7 @@ test "two trips that are too late put an order out of reach, until the office sa
 test "a trip that was sent before the office's word doesn't count, even if that changed nothing" {
   (minutes, said) = each((32, "A is 32 away"), (30, ""))
   var desk = Desk(10)
-  _ = (desk.set_age_limit(45), desk.order_now("A", 8, drive: 30))
+  _ = (desk.set_age_limit(45), desk.order("A", 8, drive: 30, pace: 24))
   desk.load_at([(5, 1)])
   _ = desk.until(each(5, 6))
   expect desk.drive("A", minutes) == said
@@ -100,7 +104,7 @@ test "a trip that was sent before the office's word doesn't count, even if that 
 
 test "a report from before the truck left the plant is refused" {
   var desk = Desk(10)
-  _ = desk.order_now("A", 24, drive: 10, m3_per_hour: 12)
+  _ = desk.order("A", 24, drive: 10, pace: 12)
   desk.load_at([(5, 1)])
   _ = desk.until(15)
   early = at(each(minute(1), minute(5) - 1ms))

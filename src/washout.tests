@@ -8,7 +8,8 @@ import ./town { Job, Plant, Town }
 fn with_truck_washing_out() -> Desk {
   var desk = Desk(1)
   (desk.washout, desk.shows_warnings) = (10m, true)
-  expect desk.order_now("A", 16, drive: 10) == "load 1: 8.00 in T1 for A; gap at A from 35 to 70"
+  expect desk.order("A", 16, drive: 10, pace: 24)
+    == "load 1: 8.00 in T1 for A; gap at A from 35 to 70"
   desk.load_at([(5, 1)])
   _ = (desk.until(15), desk.at_site("unloading", 1, "A"))
   _ = (desk.until(35), desk.at_site("unloaded", 1, "A"))

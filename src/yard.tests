@@ -3,7 +3,7 @@
 import random
 import ./dispatcher { Dispatcher, Round }
 import ./notices { Notice }
-import ./samples { minute, report }
+import ./samples { minute, order_fields, report }
 import ./units { CubicMeters }
 
 pub data Account {
@@ -106,11 +106,8 @@ fn Yard.any_report(edit self) -> List<u8> {
 
   open = @orders.keys().filter(order => not @account(order).is_closed)
   if open.size < 3 {
-    return report(
-      "order",
-      "'order':'{@orders.size}','site':'{@orders.size}','mix':'C30','m3':{1 + @rng.below(30)},"
-        + "'m3_per_hour':20,'drive_minutes':{2 + @rng.below(8)},'start':'{minute(0)}'",
-    )
+    (m3, drive) = (CubicMeters(1 + @rng.below(30)), 2 + @rng.below(8))
+    return report("order", order_fields("{@orders.size}", m3, drive, pace: 20, start: 0))
   }
 
   if @loads.is_empty() or @rng.below(2) == 0 {
