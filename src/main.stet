@@ -40,7 +40,7 @@ fn serve(options: Options) -> u8 {
   0
 }
 
-fn main() -> u8 {
+pub fn main() -> u8 {
   options = cli.read<Options>("dispatch") catch e { return cli.report(e) }
   (exit_code, received) = sockets.until_signal([:int, :term, :hup], 10s, () => serve(options))
   if received is some(signal) { Signals.exit_with_signal(signal) }

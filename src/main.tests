@@ -6,27 +6,16 @@ import server/scenarios {
   CommandResult, move_clock, power_loss, read_file, read_file_bytes, remove_file, run_command,
   start_command, wait, write_file,
 }
-import ./notices
-
-fn with_machine(scene: fn()) { scenarios.run(main, autostart: false, scene) }
-
-const opening = """
-  \{"type":"mix","mix":"C30","age_limit_minutes":90}
-  \{"type":"ready","truck":"T1","m3":8}
-  \{"type":"ready","truck":"T2","m3":8}
-  \{"type":"order","order":"A","site":"bridge","mix":"C30","m3":16,"m3_per_hour":32,"drive_minutes":20}
-
-  """
-
-const loaded = `{"type":"loaded","load":1}` + "\n"
-
-fn kinds(output: Str) -> Text {
-  output.lines().map(line => copy json.parse(line).at("type").text()).join(" ")
+import ./machine {
+  expect_after, expect_numbered_log, kinds, later_loads, loaded, log, opening, ready, resumed,
+  run_unheard, typed, unloaded, with_machine,
 }
+import ./notices
+import ./samples { order_fields }
 
 test "reports are answered in order, and a bad one doesn't stop the rest" with scenarios {
   with_machine(() => {
-    result = run_command("day", input: concat(["\n\{oops\n", [u8(255), '\n'], opening]))
+    result = run_command("day", input: concat(["\n\{oops\n", [u8(255), '\n'], opening()]))
     expect (result.exit_code, result.stderr) == (0, "")
     expect kinds(result.stdout) == "refused refused heard heard heard heard load"
   })
@@ -35,7 +24,7 @@ test "reports are answered in order, and a bad one doesn't stop the rest" with s
 test "a truck is loaded on time while a report is half written" with scenarios {
   with_machine(() => {
     worker = start_command("day")
-    worker.type_text(opening)
+    worker.type_text(opening())
     wait(5m)
     worker.type_text(loaded + `{"type":"ready",`)
     wait(4m + 55s)
@@ -53,7 +42,7 @@ test "a truck is loaded on time while a report is half written" with scenarios {
 test "a signal stops the worker at once" with scenarios {
   with_machine(() => {
     worker = start_command("day")
-    worker.type_text(opening)
+    worker.type_text(opening())
     wait(3s)
     worker.signal(:term)
     expect worker.wait_for_exit(1s) == 143
@@ -65,7 +54,7 @@ test "the worker stops when nobody reads its instructions" with scenarios {
   with_machine(() => {
     worker = start_command("day")
     worker.close_output()
-    worker.type_text(opening)
+    worker.type_text(opening())
     expect worker.wait_for_exit(5s) == 1
   })
 }
@@ -84,11 +73,7 @@ test "a washout is from 0s to 24h" with scenarios {
 test "the washout that's given puts off the end of a gap" with scenarios {
   (command, until) = each(("day", "T10:00:0"), ("day --washout 10m", "T10:10:0"))
   with_machine(() => {
-    result = run_command(command, input: """
-      \{"type":"mix","mix":"C30","age_limit_minutes":90}
-      \{"type":"ready","truck":"T1","m3":8}
-      \{"type":"order","order":"A","site":"A","mix":"C30","m3":16,"m3_per_hour":24,"drive_minutes":10}
-      """)
+    result = run_command(command, input: opening(trucks: 1, m3: 16, drive: 10, pace: 24))
     expect kinds(result.stdout) == "heard heard heard load gap_threatened"
     gap = json.parse(result.stdout.lines()[4])
     expect gap.at("from").text().contains("T09:35:0") and gap.at("until").text().contains(until)
@@ -98,7 +83,7 @@ test "the washout that's given puts off the end of a gap" with scenarios {
 test "setting the clock back doesn't hold up the next load" with scenarios {
   with_machine(() => {
     worker = start_command("day")
-    worker.type_text(opening)
+    worker.type_text(opening())
     wait(5m)
     worker.type_text(loaded)
     move_clock(-1h)
@@ -106,8 +91,6 @@ test "setting the clock back doesn't hold up the next load" with scenarios {
     expect kinds(worker.stdout()).ends_with("send load")
   })
 }
-
-fn log() -> Text { read_file("day/log.jsonl") else "" }
 
 // A simulation may leave the clock set back. If the worker says so, it's put right.
 fn run_after_faults(input: Str) -> CommandResult {
@@ -122,7 +105,7 @@ fn run_after_faults(input: Str) -> CommandResult {
 test "a second run carries on from the first, and the log has all that both printed"
     with scenarios {
   with_machine(() => {
-    first = run_command("day", input: opening)
+    first = run_command("day", input: opening())
     power_loss()
     second = run_command("day", input: loaded)
     expect kinds(second.stdout) == "heard send"
@@ -133,8 +116,8 @@ test "a second run carries on from the first, and the log has all that both prin
 test "whatever fails, all that was printed is logged once, and no load is made twice"
     with scenarios {
   with_machine(() => {
-    first = simulate(() => run_command("day", input: opening))
-    second = run_after_faults(opening)
+    first = simulate(() => run_command("day", input: opening()))
+    second = run_after_faults(opening())
     expect second.exit_code == 0
 
     expect_numbered_log()
@@ -148,11 +131,8 @@ test "whatever fails, all that was printed is logged once, and no load is made t
 test "an instruction that nobody got is repeated, unless it's too late to follow" with scenarios {
   (downtime, repeated) = each((69m, "heard send"), (71m, "heard"))
   with_machine(() => {
-    _ = run_command("day", input: opening)
-    worker = start_command("day")
-    worker.close_output()
-    worker.type_text(loaded)
-    expect worker.wait_for_exit(5s) == 1
+    _ = run_command("day", input: opening())
+    expect run_unheard("day", loaded) == 1
 
     wait(downtime)
     expect kinds(run_command("day").stdout) == repeated
@@ -167,18 +147,13 @@ test "a truck that has driven on is only told to turn back while there's still t
     with scenarios {
   (downtime, repeated) = each((13m, "heard send"), (15m, "heard"))
   with_machine(() => {
-    _ = run_command("day", input: opening + `{"type":"off","truck":"T2"}`)
+    _ = run_command("day", input: opening(trucks: 1))
     _ = run_command("day", input: loaded)
     wait(2m)
-    _ = run_command("day", input: """
-      \{"type":"order","order":"B","site":"dam","mix":"C30","m3":8,"m3_per_hour":32,"drive_minutes":58}
-      \{"type":"stopped","order":"A"}
-      """)
+    b = typed("order", order_fields("B", 8, drive: 58, pace: 32, site: "dam"))
+    _ = run_command("day", input: b + `{"type":"stopped","order":"A"}`)
 
-    worker = start_command("day")
-    worker.close_output()
-    worker.type_text(`{"type":"accept","load":1,"order":"B"}` + "\n")
-    expect worker.wait_for_exit(5s) == 1
+    expect run_unheard("day", `{"type":"accept","load":1,"order":"B"}`) == 1
 
     wait(downtime)
     expect kinds(run_command("day").stdout) == repeated
@@ -187,7 +162,7 @@ test "a truck that has driven on is only told to turn back while there's still t
 
 test "a load that got too old while the worker was down can't begin unloading" with scenarios {
   with_machine(() => {
-    _ = run_command("day", input: opening)
+    _ = run_command("day", input: opening())
     _ = run_command("day", input: loaded)
     wait(91m)
     late = run_command("day", input: `{"type":"unloading","load":1,"order":"A"}`)
@@ -201,7 +176,7 @@ test "two workers can't share a folder" with scenarios {
   with_machine(() => {
     worker = start_command("day")
     wait(1s)
-    expect run_command("day", input: opening)
+    expect run_command("day", input: opening())
       == CommandResult { exit_code: 1, stderr: "dispatch: another worker is using the folder\n" }
     worker.close_input()
     expect worker.wait_for_exit(5s) == 0
@@ -210,7 +185,7 @@ test "two workers can't share a folder" with scenarios {
 
 test "the worker won't start without the state that goes with its log" with scenarios {
   with_machine(() => {
-    _ = run_command("day", input: opening)
+    _ = run_command("day", input: opening())
     write_file("day/state", "junk")
     expect run_command("day").stderr == "dispatch: the saved state is damaged\n"
     remove_file("day/state")
@@ -225,7 +200,7 @@ const older_state = CommandResult {
 
 test "the worker won't start on a state that was put back from a backup" with scenarios {
   with_machine(() => {
-    _ = run_command("day", input: opening)
+    _ = run_command("day", input: opening())
     backup = read_file_bytes("day/state") else panic("the worker has saved it")
     _ = run_command("day", input: loaded)
     write_file("day/state", backup)
@@ -236,19 +211,14 @@ test "the worker won't start on a state that was put back from a backup" with sc
 // A copy that's taken during a round has notices still to be printed. The log's last line may be
 // very long, or torn, and an order can have a `seq` of its own in it.
 test "of all the states that were ever saved, only the latest is carried on from" with scenarios {
-  last_report = each(
-    "x".repeat(20_000),
-    `{"type":"order","order":"B","site":"dam","mix":"C30","m3":8,"m3_per_hour":8,`
-      + `"drive_minutes":9,"start":"9999-01-01T00:00:00Z","nearby":{"a":1,"seq":1}}`,
-  )
+  roads = [("a", 1), ("seq", 1)]
+  booked = order_fields("B", 8, drive: 9, pace: 8, start: 4_000_000_000, nearby: roads)
+  last_report = each("x".repeat(20_000), typed("order", booked))
   torn = each("", `{"type":"heard","seq":9`)
   with_machine(() => {
     var states = List<List<u8>>()
-    for report in opening.lines() + [loaded, last_report] {
-      worker = start_command("day")
-      worker.close_output()
-      worker.type_text("{report}\n")
-      expect worker.wait_for_exit(5s) == 1
+    for report in opening().lines() + [loaded, last_report] {
+      expect run_unheard("day", report) == 1
       states.push(read_file_bytes("day/state") else panic("the worker has saved it"))
       _ = run_command("day")
       states.push(read_file_bytes("day/state") else panic("the worker has saved it"))
@@ -271,7 +241,7 @@ test "of all the states that were ever saved, only the latest is carried on from
 test "a state with any byte changed, or cut short anywhere, is refused and left alone"
     with scenarios {
   with_machine(() => {
-    _ = run_command("day", input: opening)
+    _ = run_command("day", input: opening())
     state = read_file_bytes("day/state") else panic("the worker has saved it")
     for at, byte in state {
       for damaged in [concat([state[..at], [byte ^ 1], state[at + 1..]]), copy state[..at]] {
@@ -310,7 +280,7 @@ test "a state from before checksums is read, and gets one when it's next saved" 
 test "a state that names a mix or a truck that it doesn't have is refused" with scenarios {
   (name, other) = each(("C30", "C31"), ("T1", "T9"))
   with_machine(() => {
-    _ = run_command("day", input: opening)
+    _ = run_command("day", input: opening())
     if each(false, true) { write_old_state() }
     state = read_file_bytes("day/state") else panic("the worker has saved it")
     at = state.find_bytes(name) else panic("the name is in it")
@@ -323,7 +293,7 @@ test "a state that names a mix or a truck that it doesn't have is refused" with 
 test "the log can be moved away while the worker runs" with scenarios {
   with_machine(() => {
     worker = start_command("day")
-    worker.type_text(opening)
+    worker.type_text(opening())
     wait(1s)
     remove_file("day/log.jsonl")
     worker.type_text(loaded)
@@ -336,14 +306,11 @@ test "notices that take several runs to print are logged once, in a log that was
     with scenarios {
   // The old log is longer than the notices, or shorter.
   (printed, unprinted, logged) =
-    each((opening, loaded, "heard send"), ("\{oops\n", opening, "heard heard heard heard load"))
+    each((opening(), loaded, "heard send"), ("\{oops\n", opening(), "heard heard heard heard load"))
   with_machine(() => {
     _ = run_command("day", input: printed)
     for run in 0..3 {
-      worker = start_command("day")
-      worker.close_output()
-      if run == 0 { worker.type_text(unprinted) }
-      expect worker.wait_for_exit(5s) == 1
+      expect run_unheard("day", if run == 0 { unprinted } else { "" }) == 1
       if run == 0 { remove_file("day/log.jsonl") }
     }
 
@@ -352,20 +319,13 @@ test "notices that take several runs to print are logged once, in a log that was
   })
 }
 
-fn expect_numbered_log() {
-  for index, line in log().lines() { expect json.parse(line).at("seq").int() == index + 1 }
-}
-
 // A run that's killed as it saves can leave a state that the next one reads, but a power cut takes.
 test "what a second run logs for the first isn't lost in a power cut" with scenarios {
   with_machine(() => {
-    _ = run_command("day", input: opening)
+    _ = run_command("day", input: opening())
     _ = simulate(() => run_command("day", input: loaded))
 
-    worker = start_command("day")
-    worker.close_output()
-    worker.close_input()
-    _ = worker.wait_for_exit(5s)
+    _ = run_unheard("day")
     power_loss()
 
     expect run_after_faults(loaded).exit_code == 0
@@ -378,7 +338,7 @@ test "what a second run logs for the first isn't lost in a power cut" with scena
 test "whatever fails during a delivery, no answer is forgotten and it's counted once"
     with scenarios {
   with_machine(() => {
-    var printed = run_command("day", input: opening + `{"type":"off","truck":"T2"}`).stdout
+    var printed = run_command("day", input: opening(trucks: 1)).stdout
     reports = [
       loaded,
       `{"type":"unloaded","load":1,"order":"A","left_m3":3}`,
@@ -413,14 +373,7 @@ test "whatever fails during a delivery, no answer is forgotten and it's counted 
 test "a silent bay is logged once, even across a restart, and stays taken" with scenarios {
   with_machine(() => {
     first = start_command("day")
-    first.type_text("""
-      \{"type":"mix","mix":"C30","age_limit_minutes":90}
-      \{"type":"ready","truck":"T1","m3":8}
-      \{"type":"ready","truck":"T2","m3":8}
-      \{"type":"ready","truck":"T3","m3":8}
-      \{"type":"order","order":"A","site":"A","mix":"C30","m3":40,"m3_per_hour":24,"drive_minutes":10}
-
-      """)
+    first.type_text(opening(trucks: 3, m3: 40, drive: 10, pace: 24))
     wait(9m + 59s)
     expect not log().contains("bay_overdue")
     wait(3s)
@@ -440,7 +393,7 @@ test "a silent bay is logged once, even across a restart, and stays taken" with 
 test "an order that a slower bay puts out of reach is logged once, until it has been back in reach"
     with scenarios {
   with_machine(() => {
-    _ = run_command("day", input: opening + `{"type":"stopped","order":"A"}`)
+    _ = run_command("day", input: opening() + `{"type":"stopped","order":"A"}`)
     runs = [("66m", "out_of_reach"), ("66m", ""), ("65m", ""), ("66m", "out_of_reach")]
     for (load_time, said) in runs {
       worker = start_command("day --load-time {load_time}")
@@ -454,15 +407,9 @@ test "an order that a slower bay puts out of reach is logged once, until it has 
   })
 }
 
-const resumed = `{"type":"resumed","order":"A"}` + "\n"
-
 // Load 1 has waited at the plant for an hour, and then these reports are heard.
 fn hold_load_for_an_hour(reports: Str) {
-  _ = run_command("day", input: """
-    \{"type":"mix","mix":"C30","age_limit_minutes":90}
-    \{"type":"ready","truck":"T1","m3":8}
-    \{"type":"order","order":"A","site":"A","mix":"C30","m3":8,"m3_per_hour":24,"drive_minutes":20}
-    """)
+  _ = run_command("day", input: opening(trucks: 1, m3: 8, drive: 20, pace: 24))
   wait(4m)
   _ = run_command("day", input: `{"type":"stopped","order":"A"}`)
   wait(1m)
@@ -507,12 +454,12 @@ test "trusting a clock that's past the last notice changes nothing" with scenari
 // These take the only truck's load through every stage. On a sound clock it's sent twice, and
 // offered twice, the second time as what B has left of it.
 const life_of_a_load: List<Text> = [
-  opening + `{"type":"off","truck":"T2"}`,
+  opening(trucks: 1),
   `{"type":"stopped","order":"A"}`,
   loaded,
   resumed,
   `{"type":"arrived","load":1,"order":"A"}`,
-  `{"type":"order","order":"B","site":"dam","mix":"C30","m3":8,"m3_per_hour":32,"drive_minutes":9}`,
+  typed("order", order_fields("B", 8, drive: 9, pace: 32, site: "dam")),
   `{"type":"stopped","order":"A"}`,
   `{"type":"accept","load":1,"order":"B"}`,
   `{"type":"unloading","load":1,"order":"B"}`,
@@ -520,15 +467,6 @@ const life_of_a_load: List<Text> = [
   resumed + `{"type":"stopped","order":"B"}`,
   `{"type":"closed","order":"A"}` + "\n" + `{"type":"closed","order":"B"}`,
 ]
-
-// The worker saves and logs its notices, and dies before it has printed them.
-fn run_unheard(command: Str, reports: Str) {
-  worker = start_command(command)
-  worker.close_output()
-  worker.type_text("{reports}\n")
-  worker.close_input()
-  _ = worker.wait_for_exit(5s)
-}
 
 fn has_direction(output: Str) -> Bool {
   kinds(output).words().any(kind => kind is "load" | "send" | "offer")
@@ -541,7 +479,7 @@ test "wherever a load is when the clock is set back, it's never sent or offered"
     for index, reports in life_of_a_load[..done] {
       wait(1m)
       if has_crashes and index == done - 1 {
-        run_unheard("day", reports)
+        _ = run_unheard("day", reports)
       } else {
         expect not run_command("day", input: reports).stdout.contains("refused")
       }
@@ -554,7 +492,7 @@ test "wherever a load is when the clock is set back, it's never sent or offered"
     expect run_command("day").exit_code == 1
     expect (read_file_bytes("day/state"), read_file("day/log.jsonl")) == before
 
-    if has_crashes { run_unheard("day --trust-clock", "") }
+    if has_crashes { _ = run_unheard("day --trust-clock") }
     var printed = run_command("day --trust-clock").stdout
     is_unloading = life_of_a_load[done - 1].contains("unloading")
     expect kinds(logged + printed).contains("dump") != is_unloading
@@ -576,8 +514,8 @@ test "wherever a load is when the clock is set back, it's never sent or offered"
 test "whatever fails as the clock is trusted, a send isn't repeated, and the dump isn't lost"
     with scenarios {
   with_machine(() => {
-    _ = run_command("day", input: life_of_a_load[0])
-    run_unheard("day", loaded)
+    _ = run_command("day", input: opening(trucks: 1))
+    _ = run_unheard("day", loaded)
     move_clock(-1h)
     printed = simulate(() => run_command("day --trust-clock")).stdout
       + run_command("day").stdout
@@ -680,10 +618,6 @@ test "a least load is a volume" with scenarios {
   })
 }
 
-fn ready(truck: Str, m3: Str) -> Text {
-  "\{\"type\":\"ready\",\"truck\":\"{truck}\",\"m3\":{m3}}\n"
-}
-
 test "a truck has to hold twice the least load" with scenarios {
   (command, m3, answer) = each(
     ("day --least-load 2", "3.99", "refused"),
@@ -723,8 +657,8 @@ test "a small truck that's out stops the start too, before a crash or the clock 
     with scenarios {
   reports = each(loaded, loaded + `{"type":"unloaded","load":1,"order":"A"}`)
   with_machine(() => {
-    _ = run_command("day", input: life_of_a_load[0])
-    run_unheard("day", reports)
+    _ = run_command("day", input: opening(trucks: 1))
+    _ = run_unheard("day", reports)
     move_clock(-1h)
     before = (read_file_bytes("day/state"), log())
     expect run_command("day --least-load 5 --trust-clock") == too_small("T1")
@@ -732,21 +666,11 @@ test "a small truck that's out stops the start too, before a crash or the clock 
   })
 }
 
-// Delivers load 1, which is on the road to A, and load 2. Returns the sizes of the new loads.
-fn later_loads(command: Str) -> List<F64> {
-  var printed = run_command(command, input: `{"type":"unloaded","load":1,"order":"A"}`).stdout
-  printed += run_command(command, input: `{"type":"loaded","load":2}`).stdout
-  printed += run_command(command, input: `{"type":"unloaded","load":2,"order":"A"}`).stdout
-  printed.lines()
-    .filter(line => kinds(line) == "load")
-    .map(line => json.parse(line).at("m3").float())
-}
-
 test "a least load holds for its own run only" with scenarios {
   (first, second, sizes) =
     each(("day", "day --least-load 2", [7.0, 2.0]), ("day --least-load 2", "day", [8.0, 1.0]))
   with_machine(() => {
-    _ = run_command(first, input: opening.replace(`"m3":16`, `"m3":17`) + ready("T3", "8"))
+    _ = run_command(first, input: opening(m3: 17) + ready("T3", "8"))
     _ = run_command(first, input: loaded)
     wait(10m)
     expect later_loads(second) == sizes
@@ -775,7 +699,7 @@ test "a least load holds for the rest of an order in an old folder" with scenari
 test "a small load that an earlier run made is repeated after a crash, at its own size"
     with scenarios {
   with_machine(() => {
-    run_unheard("day", opening.replace(`"m3":16`, `"m3":1`))
+    _ = run_unheard("day", opening(m3: 1))
     repeated = run_command("day --least-load 2").stdout
     expect kinds(repeated).ends_with("load") and repeated == log()
     expect kinds(run_command("day --least-load 2", input: loaded).stdout) == "heard send"
@@ -795,17 +719,6 @@ const state_before_stops =
 
 const last_line_before_stops =
   `{"type":"heard","seq":9,"at":"2027-03-01T09:33:00.123Z","report":{"type":"stopped","order":"A"}}`
-
-// Starts the worker, and expects the first notice of this kind just after this long.
-fn expect_after(delay: Duration, kind: Str, command: Str, reports: Str = "") {
-  worker = start_command(command)
-  worker.type_text(reports)
-  wait(delay - 3s)
-  expect not kinds(worker.stdout()).words().has(kind)
-  wait(6s)
-  worker.close_input()
-  expect worker.wait_for_exit(5s) == 0 and kinds(worker.stdout()).words().has(kind)
-}
 
 test "a load has its whole time again after a stop that an earlier build heard" with scenarios {
   with_machine(() => {
@@ -830,15 +743,11 @@ test "a report from before an earlier build sent the load is heard" with scenari
 test "a closed site's stall is saved, though nothing is logged for it" with scenarios {
   (watched, after_dump) = each((29m, false), (31m, true))
   with_machine(() => {
-    _ = run_command("day", input: life_of_a_load[0])
+    _ = run_command("day", input: opening(trucks: 1))
     _ = run_command("day", input: loaded)
     wait(25m)
     worker = start_command("day")
-    worker.type_text("""
-      \{"type":"unloading","load":1,"order":"A"}
-      \{"type":"closed","order":"A"}
-
-      """)
+    worker.type_text(typed("unloading", "'load':1,'order':'A'") + typed("closed", "'order':'A'"))
     wait(watched)
     worker.close_input()
     expect worker.wait_for_exit(5s) == 0 and kinds(worker.stdout()) == "heard heard"
@@ -863,12 +772,12 @@ fn too_little(reports: Str, command: Str = "day --least-load 2") -> Text {
     .join(", ")
 }
 
-fn amend(m3: Str) -> Text { "\{\"type\":\"amend\",\"order\":\"A\",\"m3\":{m3}}" }
+fn amend(m3: Str) -> Text { typed("amend", "'order':'A','m3':{m3}") }
 
 test "an order that can't be finished is logged once, and again after it could have been"
     with scenarios {
   with_machine(() => {
-    expect too_little(life_of_a_load[0].replace(`"m3":16`, `"m3":24`)) + too_little(loaded) == ""
+    expect too_little(opening(trucks: 1, m3: 24)) + too_little(loaded) == ""
     expect too_little(amend("9")) == "A 1"
     expect too_little("") + too_little(amend("9.5")) + too_little(amend("16")) == ""
     expect too_little(amend("8.5")) == "A 0.5"
@@ -879,7 +788,7 @@ test "an order that's too small is logged at once, and again after a run that co
     with scenarios {
   with_machine(() => {
     stopped = `{"type":"stopped","order":"A"}`
-    expect too_little(opening.replace(`"m3":16`, `"m3":1.5`) + stopped) == "A 1.5"
+    expect too_little(opening(m3: 1.5) + stopped) == "A 1.5"
     expect too_little("", each("day", "day --least-load 1.5")) == ""
     expect too_little("") == "A 1.5"
   })
@@ -887,20 +796,12 @@ test "an order that's too small is logged at once, and again after a run that co
 
 // A orders three loads of 40 minutes each, and 15 minutes later it begins the first.
 fn begin_first_load(trucks: Int) {
-  _ = run_command(
-    "day",
-    input: List.filled_by(trucks, k => ready("T{k + 1}", "8")).join("") + """
-      \{"type":"mix","mix":"C30","age_limit_minutes":90}
-      \{"type":"order","order":"A","site":"A","mix":"C30","m3":24,"m3_per_hour":12,"drive_minutes":10}
-      """,
-  )
+  _ = run_command("day", input: opening(trucks, m3: 24, drive: 10, pace: 12))
   wait(5m)
   _ = run_command("day", input: loaded)
   wait(10m)
   _ = run_command("day", input: `{"type":"unloading","load":1,"order":"A"}`)
 }
-
-const unloaded = `{"type":"unloaded","load":1,"order":"A"}` + "\n"
 
 test "a pour isn't starved when a fast clock is put right with the trucks empty" with scenarios {
   with_machine(() => {
