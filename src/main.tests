@@ -1,5 +1,4 @@
 // These tests run the real main on a simulated machine, whose clock starts just after 09:00.
-import codec
 import json
 import time
 import server/scenarios {
@@ -10,7 +9,10 @@ import ./machine {
   expect_after, expect_numbered_log, kinds, later_loads, loaded, log, opening, ready, resumed,
   run_unheard, typed, unloaded, with_machine,
 }
-import ./notices
+import ./old_folders {
+  before_least_load, before_stops, before_trips, before_trust, state_before_checksums,
+  use_old_folder, write_state,
+}
 import ./samples { order_fields }
 
 test "reports are answered in order, and a bad one doesn't stop the rest" with scenarios {
@@ -254,34 +256,12 @@ test "a state with any byte changed, or cut short anywhere, is refused and left 
   })
 }
 
-// The last build without checksums saved this, with load 1 in the bay for order A.
-const old_state =
-  "832309b149176ee004864f0ab24d32ab0fd829e2a5e66243433330185aa108b922a7271a4ebb63a4cd8fcef0"
-    + "f2a5f9820e539aaf19800c60e0e04141c05a401ef083c2717e6406864120df4eee8cfcbadfd953e400192003"
-    + "43433330a10777126f478a485e4d766bee8ce9dfc17be01ef026a4837e64061920034254311ef0f99fb37f64"
-    + "0601434333301ef083c2717e640683df30f955d9f946627269646765601400406081717e624254318291a528"
-    + "a6192003c0b1d30160"
-
-fn write_old_state() {
-  write_file("day/state", codec.from_hex(old_state) else panic("it's hex"))
-}
-
-test "a state from before checksums is read, and gets one when it's next saved" with scenarios {
-  with_machine(() => {
-    _ = run_command("day")
-    write_old_state()
-    result = run_command("day", input: `{"type":"dumped","load":1}`)
-    expect kinds(result.stdout).starts_with("heard waste")
-    expect read_file_bytes("day/state") is some(state) and state.starts_with("dispatch")
-  })
-}
-
 // Each name is saved twice: where it's declared, and where an order or a load refers to it.
 test "a state that names a mix or a truck that it doesn't have is refused" with scenarios {
   (name, other) = each(("C30", "C31"), ("T1", "T9"))
   with_machine(() => {
     _ = run_command("day", input: opening())
-    if each(false, true) { write_old_state() }
+    if each(false, true) { write_state(state_before_checksums) }
     state = read_file_bytes("day/state") else panic("the worker has saved it")
     at = state.find_bytes(name) else panic("the name is in it")
     write_file("day/state", concat([state[..at], other, state[at + name.size..]]))
@@ -526,86 +506,6 @@ test "whatever fails as the clock is trusted, a send isn't repeated, and the dum
   })
 }
 
-// The last build without --trust-clock saved this, with `last_old_line`. A had been completed and
-// load 2 made for B, both 4 seconds before. Load 2 was condemned at the plant.
-const state_before_trust =
-  "6469737061746368598731d3832309b149176ee00f864f0ab24d32ab0fd829e2a5e66243433330185aa208b9"
-    + "22a7271a4ebb63a4cd8fcef0f2a5f9820e539aaf196009601e68ed1828816406e04141c05a401e68ed182881"
-    + "6406864120df4eee8cfcbadfd953e400192003434333306083df30f955d9f94141600a19200340820e539aaf"
-    + "19600960e0e04142c02bbb1e68ed1828816406864120df4eee8cfcbadfd953e40019200343433330a1077712"
-    + "6f478a485e4d766bee8ce9dfc0405b1920034254311e6863f66982640602434333301e68ed182881640683df"
-    + "30f955d9f94142600a00406081717e624254318291a528a6192003c0b1d30260"
-
-const last_old_line = `{"type":"dump","seq":15,"at":"2027-01-07T21:02:30.553Z","load":2,"truck":"T1","reason":"unwanted"}`
-
-// Puts that folder or another in place, and sets the clock to this long after its last notice.
-fn use_old_folder(
-  time_since: Duration,
-  state: Str = state_before_trust,
-  last_line: Str = last_old_line,
-) {
-  now = notices.stamp_of(run_command("day", input: "?").stdout)?.at else panic("it's a notice")
-  last = notices.stamp_of(last_line)?.at else panic("it's a notice")
-  move_clock(last - now + time_since)
-  write_file("day/state", codec.from_hex(state) else panic("it's hex"))
-  write_file("day/log.jsonl", last_line + "\n")
-}
-
-test "an old folder's last notice is found in its log, or else taken to be its last load"
-    with scenarios {
-  (has_log, time_since, exit_code) =
-    each((true, -1s, 1), (true, 0s, 0), (false, -5s, 1), (false, -1s, 0))
-  with_machine(() => {
-    use_old_folder(time_since)
-    if not has_log { remove_file("day/log.jsonl") }
-    expect run_command("day").exit_code == exit_code
-  })
-}
-
-test "an old folder can't tell that a condemned load was never sent" with scenarios {
-  with_machine(() => {
-    use_old_folder(1m)
-    result = run_command("day", input: `{"type":"unloaded","load":2,"order":"B"}`)
-    expect kinds(result.stdout) == "heard delivered completed"
-  })
-}
-
-test "an old folder can tell a late top-up from an early one" with scenarios {
-  (time_since, said) = each((29m, "heard gap_threatened"), (31m, "heard start_delayed"))
-  with_machine(() => {
-    use_old_folder(time_since)
-    expect kinds(run_command("day", input: `{"type":"amend","order":"A","m3":9}`).stdout) == said
-  })
-}
-
-// The last build without timed trips saved this, as it sent load 1 to A, which is 20 minutes away.
-// A cut to the limit had left B out of reach.
-const state_before_trips =
-  "646973706174636888b52449842309a612b149176ee01e483d6d6281640609874f0ad14ab24d32ab0fd829e2"
-    + "a5e66243433330183ce0a20ab922a7275c2d1a4ebb63a4cd8fcef0f2a5f9defa820e539aaf19600960e0e0e0"
-    + "4141c05a401e60396d62816406864120df4eee8cfcbadfd953e40019400643433330a10877126f478a485e4d"
-    + "766b548bee8ce9dfc1d53583b815b91b5b28c0585e1e48c9f3a98164061e483d6d628164061920034254311e"
-    + "60dd00398264060101434333301e60396d6281640683df30f955d9f94141601400e901200300820e539aaf19"
-    + "600960e0e0e04142c05a401e0020efc0976406864120df4eee8cfcbadfd953e400192003434333306083df30"
-    + "f955d9f9414260183c0040006081717e624254318291a528a6192003c0b1d30160"
-
-const last_line_before_trips = `{"type":"send","seq":9,"at":"2027-01-07T21:18:45.149Z","load":1,"truck":"T1","order":"A","site":"A","m3":8.00,"arrives":"2027-01-07T21:38:45.149Z","use_by":"2027-01-07T22:18:45.148Z"}`
-
-test "an old folder times the trips that are sent from then on" with scenarios {
-  with_machine(() => {
-    use_old_folder(30m, state_before_trips, last_line_before_trips)
-    first = run_command("day", input: `{"type":"arrived","load":1,"order":"A"}`)
-    expect kinds(first.stdout) == "heard out_of_reach"
-
-    _ = run_command("day", input: `{"type":"ready","truck":"T2","m3":8}`)
-    _ = run_command("day", input: `{"type":"loaded","load":2}`)
-    wait(35m)
-    second = run_command("day", input: `{"type":"arrived","load":2,"order":"A"}`)
-    expect kinds(second.stdout).starts_with("heard drive_changed")
-    expect second.stdout.lines()[1].ends_with(`"order":"A","drive_minutes":35}`)
-  })
-}
-
 test "a least load is a volume" with scenarios {
   with_machine(() => {
     for m3 in ["0.01", "2", "2.5", "1000000"] {
@@ -677,25 +577,6 @@ test "a least load holds for its own run only" with scenarios {
   })
 }
 
-// The last build without --least-load saved this, as it sent 8 of the 17 m3 that A had ordered.
-const state_before_least_load =
-  "6469737061746368a7e85223842309a612b149176ee01e708e5d9481640608874f0ad14ab24d32ab0fd829e2"
-    + "a5e66243433330185ae0a10bb922a7275c2d1a4ebb63417aa4cd8fcef0f2a5f9defa820e539aaf19b00460e0"
-    + "e0e0414100c05a401eb8825d948164068844044120a244df4eee8cfcbadfd953e44000e019a40643433330a1"
-    + "0877126f478a485e4d766b548bee8ce9dfc1d53585b815b91b5b2800c67ae8c0585e1e70d420b88164061e70"
-    + "8e5d94816406011b0046c3231920034254311eb8f83ad68264060101434333301eb8825d9481640684df30f9"
-    + "55bb63d9f941416041410a0040006081717e664254318291a528a6192003c0b1d34254328291a528a6192003"
-    + "c1ef811eb8825d948164064254338291a528a6192003c1ef811eb8825d948164060160"
-
-const last_line_before_least_load = `{"type":"send","seq":8,"at":"2027-01-07T21:32:42.982Z","load":1,"truck":"T1","order":"A","site":"A","m3":8.00,"arrives":"2027-01-07T21:42:42.982Z","use_by":"2027-01-07T23:02:42.979Z"}`
-
-test "a least load holds for the rest of an order in an old folder" with scenarios {
-  with_machine(() => {
-    use_old_folder(10m, state_before_least_load, last_line_before_least_load)
-    expect later_loads("day --least-load 2") == [7.0, 2.0]
-  })
-}
-
 test "a small load that an earlier run made is repeated after a crash, at its own size"
     with scenarios {
   with_machine(() => {
@@ -703,39 +584,6 @@ test "a small load that an earlier run made is repeated after a crash, at its ow
     repeated = run_command("day --least-load 2").stdout
     expect kinds(repeated).ends_with("load") and repeated == log()
     expect kinds(run_command("day --least-load 2", input: loaded).stdout) == "heard send"
-  })
-}
-
-// The last build that didn't time stops saved this, 33 minutes after it made load 1. That left the
-// plant at 5, and A began it at 15 and had just stopped. A takes 40 for a load, and has two to
-// come.
-const state_before_stops =
-  "6469737061746368cd1e04f9842309a612b149176ee01e784b0eb4a1680609874f0ad14ab24d32ab0fd829e2"
-    + "a5e66243433330185ae0a10bb922a7275c2d1a4ebb63417aa4cd8fcef0f2a5f9defa820e539aaf19b00460e0"
-    + "e0e0414100c0ac9d1e2827083ea168068844044120a244df4eee8cfcbadfd953e44000e019600943433330a1"
-    + "0877126f478a485e4d766b548bee8ce9dfc1e45a1e0839ae73a168061920034254311e289de57fa268060101"
-    + "434333301e2827083ea1680684df30f955bb63d9f941416041410a0040006081717e644254318291a528a619"
-    + "2003c0b1d34254328291a528a6192003c1ef811e2827083ea168060160"
-
-const last_line_before_stops =
-  `{"type":"heard","seq":9,"at":"2027-03-01T09:33:00.123Z","report":{"type":"stopped","order":"A"}}`
-
-test "a load has its whole time again after a stop that an earlier build heard" with scenarios {
-  with_machine(() => {
-    use_old_folder(1m, state_before_stops, last_line_before_stops)
-    if each(false, true) {
-      _ = run_command("day", input: `{"type":"stopped","order":"A"}`)
-    }
-
-    expect_after(20m, "load", "day", resumed)
-  })
-}
-
-test "a report from before an earlier build sent the load is heard" with scenarios {
-  with_machine(() => {
-    use_old_folder(1m, state_before_stops, last_line_before_stops)
-    early = `{"type":"unloaded","load":1,"order":"A","at":"2027-03-01T09:01:00Z"}`
-    expect kinds(run_command("day", input: early).stdout) == "heard delivered"
   })
 }
 
