@@ -42,6 +42,24 @@ pub fn with_load_begun(
   desk
 }
 
+// It's minute 25, and the only truck is waiting at A with load 1, which is good until minute 90.
+pub fn with_load_at_a() -> Desk {
+  var desk = Desk(1)
+  _ = desk.order("A", 8, start: 30)
+  desk.load_at([(5, 1)])
+  _ = desk.until(25)
+  _ = desk.at_site("arrived", 1, "A")
+  desk
+}
+
+// It's minute 15. A has been sent two loads, and will have poured the first by minute 40.
+pub fn with_two_loads_sent(trucks: Int, m3: CubicMeters) -> Desk {
+  var desk = Desk(trucks)
+  _ = desk.order("A", m3, start: 30)
+  desk.load_at([(5, 1), (15, 2)])
+  desk
+}
+
 fn clock(time: Moment) -> Int { (time - minute(0)) / 1m }
 
 fn brief(notice: Notice, shows_warnings: Bool) -> Text? {

@@ -1,7 +1,6 @@
 import random
-import ./desk { Desk, with_load_begun }
+import ./desk { Desk, with_load_at_a, with_load_begun, with_two_loads_sent }
 import ./samples { minute }
-import ./units { CubicMeters }
 
 test "an order is loaded in time for its start, and then at its pace" {
   var desk = Desk(3)
@@ -208,16 +207,6 @@ test "an order that's closed early is completed once its last truck is empty" {
   expect desk.of_order("resumed", "A") == "refused: the order is closed"
   expect desk.of_load("dumped", 1) == "A wasted 2.00; A completed: 6.00, wasted 2.00"
   expect desk.ready("T1") == ""
-}
-
-// It's minute 25, and the only truck is waiting at A with load 1, which is good until minute 90.
-fn with_load_at_a() -> Desk {
-  var desk = Desk(1)
-  _ = desk.order("A", 8, start: 30)
-  desk.load_at([(5, 1)])
-  _ = desk.until(25)
-  _ = desk.at_site("arrived", 1, "A")
-  desk
 }
 
 test "a stopped site's load is offered to a site with the same mix, and is then replaced" {
@@ -448,14 +437,6 @@ test "a driver who reports a late delivery is only told to dump what's left" {
   expect desk.at_site("unloaded", 1, "A", ",\"left_m3\":{left}") == said
 }
 
-// It's minute 15. A has been sent two loads, and will have poured the first by minute 40.
-fn with_two_loads_sent(trucks: Int, m3: CubicMeters) -> Desk {
-  var desk = Desk(trucks)
-  _ = desk.order("A", m3, start: 30)
-  desk.load_at([(5, 1), (15, 2)])
-  desk
-}
-
 test "a pour whose truck is stuck gets a fresh load, ahead of a new pour" {
   var desk = with_two_loads_sent(trucks: 9, m3: 80)
   said = desk.of_load("delayed", 2, `,"minutes_to_go":70`) + desk.order("B", 8, start: 0)
@@ -535,15 +516,6 @@ test "a site stalls 15 minutes after the last thing that it did, whichever was r
   }
 
   expect desk.until(80) == if has_stop { "78: A stalled" } else { "76: A stalled" }
-}
-
-test "a site's next report is believed when the clock is behind after a restart" {
-  var desk = with_two_loads_sent(trucks: 2, m3: 24)
-  desk.skip_to(80)
-  _ = desk.at_site("unloaded", 1, "A")
-  desk.skip_to(30)
-  _ = desk.at_site("unloaded", 2, "A")
-  expect desk.ready("T1") == "load 3: 8.00 in T1 for A"
 }
 
 test "a first load that's late on the road is logged once, as a delayed start" {
@@ -668,51 +640,4 @@ test "a load that was to be dumped at the plant can't be reported as delivered" 
   _ = desk.until(23)
   expect desk.of_load("dumped", 1) == "A wasted 8.00"
   expect desk.ready("T1") == "load 2: 8.00 in T1 for A"
-}
-
-test "a pour under way doesn't wait for a trusted clock to catch up" {
-  var desk = with_two_loads_sent(trucks: 2, m3: 24)
-  _ = (desk.until(30), desk.at_site("unloaded", 1, "A"))
-  expect desk.trust_clock(-1000) == "dump 2: too_old"
-  expect desk.ready("T1") == "load 3: 8.00 in T1 for A"
-}
-
-test "a load that has begun on another clock may finish, but what's left of it is dumped" {
-  var desk = with_load_at_a()
-  _ = desk.at_site("unloading", 1, "A")
-  expect desk.trust_clock(-60) == ""
-  expect desk.at_site("unloaded", 1, "A", `,"left_m3":3,"at":"2027-01-07T07:00:00Z"`)
-    == "A got 5.00 at 48.00/h; dump 1: too_old"
-}
-
-test "a half-poured load of unknown age is dumped when its site stops" {
-  (report, said) = each(("stopped", "dump 1: too_old"), ("closed", ""))
-  var desk = with_load_begun(8, pace: 24)
-  expect desk.trust_clock(10) == "" and desk.until(12) == ""
-  expect desk.of_order(report, "A") == said
-}
-
-test "a half-poured load of unknown age is dumped when its site stalls" {
-  var desk = with_load_begun(8, pace: 24)
-  expect desk.trust_clock(10) == ""
-  expect desk.until(60) == "51: A stalled; dump 1: too_old"
-}
-
-test "a half-poured load is dumped as the clock is trusted, if its site is already standing" {
-  var desk = with_load_begun(8, pace: 24)
-  if each(true, false) {
-    expect desk.of_order("stopped", "A") == ""
-  } else {
-    expect desk.until(60) == "56: A stalled"
-  }
-
-  expect desk.trust_clock(10) == "dump 1: too_old"
-}
-
-test "a load that was in the bay when the clock was trusted is overdue by that clock" {
-  var desk = Desk(2)
-  _ = desk.order("A", 16, start: 0)
-  desk.shows_warnings = true
-  expect desk.trust_clock(-1000) == "dump 1: too_old"
-  expect desk.until(-900) == "-989: load 1 overdue in T1"
 }

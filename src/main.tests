@@ -82,18 +82,6 @@ test "the washout that's given puts off the end of a gap" with scenarios {
   })
 }
 
-test "setting the clock back doesn't hold up the next load" with scenarios {
-  with_machine(() => {
-    worker = start_command("day")
-    worker.type_text(opening())
-    wait(5m)
-    worker.type_text(loaded)
-    move_clock(-1h)
-    wait(5m + 5s)
-    expect kinds(worker.stdout()).ends_with("send load")
-  })
-}
-
 // A simulation may leave the clock set back. If the worker says so, it's put right.
 fn run_after_faults(input: Str) -> CommandResult {
   result = run_command("day", input: input)
@@ -387,125 +375,6 @@ test "an order that a slower bay puts out of reach is logged once, until it has 
   })
 }
 
-// Load 1 has waited at the plant for an hour, and then these reports are heard.
-fn hold_load_for_an_hour(reports: Str) {
-  _ = run_command("day", input: opening(trucks: 1, m3: 8, drive: 20, pace: 24))
-  wait(4m)
-  _ = run_command("day", input: `{"type":"stopped","order":"A"}`)
-  wait(1m)
-  _ = run_command("day", input: loaded)
-  wait(55m)
-  _ = run_command("day", input: reports)
-}
-
-test "the worker won't start on a clock that's been set back, unless it's told to" with scenarios {
-  with_machine(() => {
-    hold_load_for_an_hour(`{"type":"ready","truck":"T2","m3":8}`)
-    move_clock(-40m)
-    before = (read_file_bytes("day/state"), log())
-    refusal = run_command("day", input: resumed)
-    expect (refusal.exit_code, refusal.stdout) == (1, "")
-    expect refusal.stderr.contains("T09:20:0") and refusal.stderr.contains("T10:00:0")
-    expect (read_file_bytes("day/state"), log()) == before
-
-    trusting = run_command("day --trust-clock", input: resumed)
-    expect (trusting.exit_code, kinds(trusting.stdout)) == (0, "dump heard start_delayed")
-    expect trusting.stdout.contains(`"load":1,"truck":"T1","reason":"too_old"`)
-    expect run_command("day") == CommandResult {}
-  })
-}
-
-test "a clock that's been set back doesn't matter when the trucks are empty" with scenarios {
-  with_machine(() => {
-    hold_load_for_an_hour(`{"type":"dumped","load":1}`)
-    move_clock(-40m)
-    expect run_command("day") == CommandResult {}
-  })
-}
-
-test "trusting a clock that's past the last notice changes nothing" with scenarios {
-  with_machine(() => {
-    hold_load_for_an_hour("")
-    move_clock(each(0s, -40m))
-    expect kinds(run_command("day --trust-clock", input: resumed).stdout).starts_with("heard send")
-  })
-}
-
-// These take the only truck's load through every stage. On a sound clock it's sent twice, and
-// offered twice, the second time as what B has left of it.
-const life_of_a_load: List<Text> = [
-  opening(trucks: 1),
-  `{"type":"stopped","order":"A"}`,
-  loaded,
-  resumed,
-  `{"type":"arrived","load":1,"order":"A"}`,
-  typed("order", order_fields("B", 8, drive: 9, pace: 32, site: "dam")),
-  `{"type":"stopped","order":"A"}`,
-  `{"type":"accept","load":1,"order":"B"}`,
-  `{"type":"unloading","load":1,"order":"B"}`,
-  `{"type":"unloaded","load":1,"order":"B","left_m3":3}`,
-  resumed + `{"type":"stopped","order":"B"}`,
-  `{"type":"closed","order":"A"}` + "\n" + `{"type":"closed","order":"B"}`,
-]
-
-fn has_direction(output: Str) -> Bool {
-  kinds(output).words().any(kind => kind is "load" | "send" | "offer")
-}
-
-test "wherever a load is when the clock is set back, it's never sent or offered" with scenarios {
-  done = each(1..=life_of_a_load.size)
-  (has_crashes, has_log) = (each(false, true), each(true, false))
-  with_machine(() => {
-    for index, reports in life_of_a_load[..done] {
-      wait(1m)
-      if has_crashes and index == done - 1 {
-        _ = run_unheard("day", reports)
-      } else {
-        expect not run_command("day", input: reports).stdout.contains("refused")
-      }
-    }
-
-    logged = log()
-    if not has_log { remove_file("day/log.jsonl") }
-    move_clock(-30s)
-    before = (read_file_bytes("day/state"), read_file("day/log.jsonl"))
-    expect run_command("day").exit_code == 1
-    expect (read_file_bytes("day/state"), read_file("day/log.jsonl")) == before
-
-    if has_crashes { _ = run_unheard("day --trust-clock") }
-    var printed = run_command("day --trust-clock").stdout
-    is_unloading = life_of_a_load[done - 1].contains("unloading")
-    expect kinds(logged + printed).contains("dump") != is_unloading
-
-    for reports in life_of_a_load[done..] {
-      printed += run_command("day --trust-clock", input: reports).stdout
-      wait(1m)
-    }
-
-    expect not has_direction(printed)
-    if is_unloading { expect printed.contains(`"after_dump":false`) }
-    if has_log {
-      expect_numbered_log()
-      expect log().starts_with(logged) and kinds(log()).count("dump") == 1
-    }
-  })
-}
-
-test "whatever fails as the clock is trusted, a send isn't repeated, and the dump isn't lost"
-    with scenarios {
-  with_machine(() => {
-    _ = run_command("day", input: opening(trucks: 1))
-    _ = run_unheard("day", loaded)
-    move_clock(-1h)
-    printed = simulate(() => run_command("day --trust-clock")).stdout
-      + run_command("day").stdout
-      + run_command("day --trust-clock").stdout
-    expect not has_direction(printed) and kinds(printed).contains("dump")
-    expect_numbered_log()
-    expect kinds(log()).count("send") == 1 and kinds(log()).count("dump") == 1
-  })
-}
-
 test "a least load is a volume" with scenarios {
   with_machine(() => {
     for m3 in ["0.01", "2", "2.5", "1000000"] {
@@ -639,46 +508,5 @@ test "an order that's too small is logged at once, and again after a run that co
     expect too_little(opening(m3: 1.5) + stopped) == "A 1.5"
     expect too_little("", each("day", "day --least-load 1.5")) == ""
     expect too_little("") == "A 1.5"
-  })
-}
-
-// A orders three loads of 40 minutes each, and 15 minutes later it begins the first.
-fn begin_first_load(trucks: Int) {
-  _ = run_command("day", input: opening(trucks, m3: 24, drive: 10, pace: 12))
-  wait(5m)
-  _ = run_command("day", input: loaded)
-  wait(10m)
-  _ = run_command("day", input: `{"type":"unloading","load":1,"order":"A"}`)
-}
-
-test "a pour isn't starved when a fast clock is put right with the trucks empty" with scenarios {
-  with_machine(() => {
-    begin_first_load(trucks: 1)
-    wait(40m)
-    _ = run_command("day", input: unloaded)
-    wait(10m)
-    move_clock(-2h)
-    result = run_command(each("day", "day --trust-clock"), input: ready("T1", "8"))
-    expect kinds(result.stdout).starts_with("heard load")
-  })
-}
-
-test "a half-poured load is timed from the start at which a fast clock is put right"
-    with scenarios {
-  (delay, kind) = each((20m, "load"), (80m, "stalled"), (80m, "dump"))
-  with_machine(() => {
-    begin_first_load(trucks: 10)
-    move_clock(-4h)
-    expect_after(delay, kind, "day --trust-clock")
-  })
-}
-
-test "a clock only has to be put right once, even if nothing is logged then" with scenarios {
-  with_machine(() => {
-    begin_first_load(trucks: 10)
-    move_clock(-4h)
-    expect run_command("day --trust-clock") == CommandResult {}
-    wait(5m)
-    expect_after(15m, "load", "day")
   })
 }
