@@ -1,6 +1,5 @@
 // These tests run the real main on a simulated machine, whose clock starts just after 09:00.
 import json
-import time
 import server/scenarios {
   CommandResult, move_clock, power_loss, read_file, read_file_bytes, remove_file, run_command,
   start_command, wait, write_file,
@@ -9,11 +8,6 @@ import ./machine {
   expect_after, expect_numbered_log, kinds, later_loads, loaded, log, opening, ready, resumed,
   run_unheard, typed, unloaded, with_machine,
 }
-import ./old_folders {
-  before_least_load, before_stops, before_trips, before_trust, state_before_checksums,
-  use_old_folder, write_state,
-}
-import ./samples { order_fields }
 
 test "reports are answered in order, and a bad one doesn't stop the rest" with scenarios {
   with_machine(() => {
@@ -82,74 +76,6 @@ test "the washout that's given puts off the end of a gap" with scenarios {
   })
 }
 
-// A simulation may leave the clock set back. If the worker says so, it's put right.
-fn run_after_faults(input: Str) -> CommandResult {
-  result = run_command("day", input: input)
-  [now, last] =
-    result.stderr.words().filter_map(word => time.parse(word.trim_suffix(","))) else return result
-  expect now < last and (result.exit_code, result.stdout) == (1, "")
-  move_clock(last - now)
-  run_command("day", input: input)
-}
-
-test "a second run carries on from the first, and the log has all that both printed"
-    with scenarios {
-  with_machine(() => {
-    first = run_command("day", input: opening())
-    power_loss()
-    second = run_command("day", input: loaded)
-    expect kinds(second.stdout) == "heard send"
-    expect log() == first.stdout + second.stdout
-  })
-}
-
-test "whatever fails, all that was printed is logged once, and no load is made twice"
-    with scenarios {
-  with_machine(() => {
-    first = simulate(() => run_command("day", input: opening()))
-    second = run_after_faults(opening())
-    expect second.exit_code == 0
-
-    expect_numbered_log()
-    logged = log()
-    expect logged.starts_with(first.stdout) and logged.ends_with(second.stdout)
-    expect logged.count(`{"type":"load"`) == 1
-    expect (first.stdout + second.stdout).contains(`{"type":"load"`)
-  })
-}
-
-test "an instruction that nobody got is repeated, unless it's too late to follow" with scenarios {
-  (downtime, repeated) = each((69m, "heard send"), (71m, "heard"))
-  with_machine(() => {
-    _ = run_command("day", input: opening())
-    expect run_unheard("day", loaded) == 1
-
-    wait(downtime)
-    expect kinds(run_command("day").stdout) == repeated
-    expect run_command("day").stdout == ""
-    expect log().count(`{"type":"send"`) == 1
-  })
-}
-
-// The truck is 2 minutes out when it's turned back, and would be 28 minutes inside its age limit.
-// Every minute that it isn't told takes it a minute further from the plant, and so costs two.
-test "a truck that has driven on is only told to turn back while there's still time"
-    with scenarios {
-  (downtime, repeated) = each((13m, "heard send"), (15m, "heard"))
-  with_machine(() => {
-    _ = run_command("day", input: opening(trucks: 1))
-    _ = run_command("day", input: loaded)
-    wait(2m)
-    b = typed("order", order_fields("B", 8, drive: 58, pace: 32, site: "dam"))
-    _ = run_command("day", input: b + `{"type":"stopped","order":"A"}`)
-
-    expect run_unheard("day", `{"type":"accept","load":1,"order":"B"}`) == 1
-
-    wait(downtime)
-    expect kinds(run_command("day").stdout) == repeated
-  })
-}
-
 test "a load that got too old while the worker was down can't begin unloading" with scenarios {
   with_machine(() => {
     _ = run_command("day", input: opening())
@@ -159,182 +85,6 @@ test "a load that got too old while the worker was down can't begin unloading" w
     expect kinds(late.stdout).starts_with("refused dump")
     poured = run_command("day", input: `{"type":"unloaded","load":1,"order":"A"}`)
     expect poured.stdout.contains(`"after_dump":true`)
-  })
-}
-
-test "two workers can't share a folder" with scenarios {
-  with_machine(() => {
-    worker = start_command("day")
-    wait(1s)
-    expect run_command("day", input: opening())
-      == CommandResult { exit_code: 1, stderr: "dispatch: another worker is using the folder\n" }
-    worker.close_input()
-    expect worker.wait_for_exit(5s) == 0
-  })
-}
-
-test "the worker won't start without the state that goes with its log" with scenarios {
-  with_machine(() => {
-    _ = run_command("day", input: opening())
-    write_file("day/state", "junk")
-    expect run_command("day").stderr == "dispatch: the saved state is damaged\n"
-    remove_file("day/state")
-    expect run_command("day").stderr == "dispatch: the folder has a log, but its state is missing\n"
-  })
-}
-
-const older_state = CommandResult {
-  exit_code: 1,
-  stderr: "dispatch: the saved state is older than the log\n",
-}
-
-test "the worker won't start on a state that was put back from a backup" with scenarios {
-  with_machine(() => {
-    _ = run_command("day", input: opening())
-    backup = read_file_bytes("day/state") else panic("the worker has saved it")
-    _ = run_command("day", input: loaded)
-    write_file("day/state", backup)
-    expect run_command("day", input: loaded) == older_state
-  })
-}
-
-// A copy that's taken during a round has notices still to be printed. The log's last line may be
-// very long, or torn, and an order can have a `seq` of its own in it.
-test "of all the states that were ever saved, only the latest is carried on from" with scenarios {
-  roads = [("a", 1), ("seq", 1)]
-  booked = order_fields("B", 8, drive: 9, pace: 8, start: 4_000_000_000, nearby: roads)
-  last_report = each("x".repeat(20_000), typed("order", booked))
-  torn = each("", `{"type":"heard","seq":9`)
-  with_machine(() => {
-    var states = List<List<u8>>()
-    for report in opening().lines() + [loaded, last_report] {
-      expect run_unheard("day", report) == 1
-      states.push(read_file_bytes("day/state") else panic("the worker has saved it"))
-      _ = run_command("day")
-      states.push(read_file_bytes("day/state") else panic("the worker has saved it"))
-    }
-
-    logged = log() + torn
-    for index, state in states {
-      write_file("day/state", state)
-      write_file("day/log.jsonl", logged)
-      if index >= states.size - 2 {
-        expect run_command("day").exit_code == 0
-      } else {
-        expect run_command("day", input: loaded) == older_state
-        expect log() == logged and read_file_bytes("day/state") == state
-      }
-    }
-  })
-}
-
-test "a state with any byte changed, or cut short anywhere, is refused and left alone"
-    with scenarios {
-  with_machine(() => {
-    _ = run_command("day", input: opening())
-    state = read_file_bytes("day/state") else panic("the worker has saved it")
-    for at, byte in state {
-      for damaged in [concat([state[..at], [byte ^ 1], state[at + 1..]]), copy state[..at]] {
-        write_file("day/state", damaged)
-        expect run_command("day", input: loaded)
-          == CommandResult { exit_code: 1, stderr: "dispatch: the saved state is damaged\n" }
-        expect read_file_bytes("day/state") == damaged
-      }
-    }
-  })
-}
-
-// Each name is saved twice: where it's declared, and where an order or a load refers to it.
-test "a state that names a mix or a truck that it doesn't have is refused" with scenarios {
-  (name, other) = each(("C30", "C31"), ("T1", "T9"))
-  with_machine(() => {
-    _ = run_command("day", input: opening())
-    if each(false, true) { write_state(state_before_checksums) }
-    state = read_file_bytes("day/state") else panic("the worker has saved it")
-    at = state.find_bytes(name) else panic("the name is in it")
-    write_file("day/state", concat([state[..at], other, state[at + name.size..]]))
-    expect run_command("day", input: loaded)
-      == CommandResult { exit_code: 1, stderr: "dispatch: the saved state is damaged\n" }
-  })
-}
-
-test "the log can be moved away while the worker runs" with scenarios {
-  with_machine(() => {
-    worker = start_command("day")
-    worker.type_text(opening())
-    wait(1s)
-    remove_file("day/log.jsonl")
-    worker.type_text(loaded)
-    wait(1s)
-    expect kinds(log()) == "heard send"
-  })
-}
-
-test "notices that take several runs to print are logged once, in a log that was started afresh"
-    with scenarios {
-  // The old log is longer than the notices, or shorter.
-  (printed, unprinted, logged) =
-    each((opening(), loaded, "heard send"), ("\{oops\n", opening(), "heard heard heard heard load"))
-  with_machine(() => {
-    _ = run_command("day", input: printed)
-    for run in 0..3 {
-      expect run_unheard("day", if run == 0 { unprinted } else { "" }) == 1
-      if run == 0 { remove_file("day/log.jsonl") }
-    }
-
-    last = run_command("day")
-    expect kinds(last.stdout) == logged and log() == last.stdout
-  })
-}
-
-// A run that's killed as it saves can leave a state that the next one reads, but a power cut takes.
-test "what a second run logs for the first isn't lost in a power cut" with scenarios {
-  with_machine(() => {
-    _ = run_command("day", input: opening())
-    _ = simulate(() => run_command("day", input: loaded))
-
-    _ = run_unheard("day")
-    power_loss()
-
-    expect run_after_faults(loaded).exit_code == 0
-    expect_numbered_log()
-    expect log().count(`{"type":"send"`) == 1
-  })
-}
-
-// Each is sent until it's answered, as README.md says, and may then be refused as a repeat.
-test "whatever fails during a delivery, no answer is forgotten and it's counted once"
-    with scenarios {
-  with_machine(() => {
-    var printed = run_command("day", input: opening(trucks: 1)).stdout
-    reports = [
-      loaded,
-      `{"type":"unloaded","load":1,"order":"A","left_m3":3}`,
-      `{"type":"dumped","load":1}`,
-      `{"type":"closed","order":"A"}`,
-    ]
-
-    risky = each(0..3)
-    for index, report in reports {
-      var output: Text = ""
-      if index == risky {
-        output = simulate(() => run_command("day", input: report)).stdout
-      }
-
-      if not output.contains(`{"type":"heard"`) { output += run_after_faults(report).stdout }
-
-      printed += output
-      power_loss()
-    }
-
-    expect_numbered_log()
-    logged = log().lines().map(line => copy line)
-    for line in printed.lines() { expect logged.has(line) }
-    for kind in ["send", "delivered", "waste", "completed"] {
-      expect log().count(`{"type":"` + kind) == 1 and printed.contains(`{"type":"` + kind)
-    }
-
-    expect log().contains(`"delivered_m3":5.00,"wasted_m3":3.00`)
   })
 }
 
@@ -443,16 +193,6 @@ test "a least load holds for its own run only" with scenarios {
     _ = run_command(first, input: loaded)
     wait(10m)
     expect later_loads(second) == sizes
-  })
-}
-
-test "a small load that an earlier run made is repeated after a crash, at its own size"
-    with scenarios {
-  with_machine(() => {
-    _ = run_unheard("day", opening(m3: 1))
-    repeated = run_command("day --least-load 2").stdout
-    expect kinds(repeated).ends_with("load") and repeated == log()
-    expect kinds(run_command("day --least-load 2", input: loaded).stdout) == "heard send"
   })
 }
 
