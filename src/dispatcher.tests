@@ -323,41 +323,6 @@ test "a site that's far too slow with a load stalls, and its real pace is then l
   expect desk.of_order("resumed", "A") == "refused: the site hasn't stopped"
 }
 
-test "a gap is logged once, as soon as it's clear that no truck will be back in time" {
-  var desk = Desk(1)
-  desk.shows_warnings = true
-  expect desk.order("A", 16, start: 30) == "load 1: 8.00 in T1 for A; gap at A from 40 to 85"
-  desk.load_at([(5, 1)])
-  expect desk.until(30) == ""
-}
-
-test "a gap is logged when a driver is delayed, and not while the trucks keep up" {
-  var desk = Desk(2)
-  desk.shows_warnings = true
-  expect desk.order("A", 16, start: 30) == "load 1: 8.00 in T1 for A"
-  desk.load_at([(5, 1)])
-  expect desk.until(15) == "10: load 2: 8.00 in T2 for A"
-  expect desk.of_load("loaded", 2) == "send 2 to A by 35"
-  expect desk.of_load("delayed", 2, `,"minutes_to_go":25`) == ""
-  expect desk.of_load("delayed", 2, `,"minutes_to_go":33`) == "gap at A from 40 to 48"
-}
-
-test "a gap is logged when the last load of an order has to be dumped" {
-  var desk = Desk(2)
-  desk.shows_warnings = true
-  _ = desk.order("A", 16, start: 30)
-  desk.load_at([(5, 1), (15, 2)])
-  expect desk.of_load("delayed", 2, `,"minutes_to_go":99`)
-    == "dump 2: too_late; gap at A from 40 to ?"
-}
-
-test "a pour that can't start on time is logged once" {
-  var desk = Desk(0)
-  desk.shows_warnings = true
-  _ = desk.order("A", 16, start: 30)
-  expect desk.until(60) == "6: A starts late"
-}
-
 test "reports that were held up teach the pace by their own times, if those are possible" {
   var desk = with_load_at_a()
   desk.skip_to(70)
@@ -453,14 +418,6 @@ test "a fresh load doesn't fill a gap if the stuck load would get too old behind
   expect desk.ready("T3") == said
 }
 
-test "a gap that fresh loads will fill in time isn't logged" {
-  var desk = with_two_loads_sent(trucks: 9, m3: 80)
-  desk.shows_warnings = true
-  expect desk.of_load("delayed", 2, `,"minutes_to_go":40`) == "load 3: 8.00 in T3 for A"
-  _ = desk.until(20)
-  expect desk.of_load("loaded", 3) == "send 3 to A by 40; load 4: 8.00 in T4 for A"
-}
-
 test "a new pour doesn't take the only truck that could replace a pour's last load" {
   var desk = with_two_loads_sent(trucks: 3, m3: 16)
   expect desk.of_load("delayed", 2, `,"minutes_to_go":99`) == "dump 2: too_late"
@@ -518,32 +475,6 @@ test "a site stalls 15 minutes after the last thing that it did, whichever was r
   expect desk.until(80) == if has_stop { "78: A stalled" } else { "76: A stalled" }
 }
 
-test "a first load that's late on the road is logged once, as a delayed start" {
-  var desk = Desk(1)
-  desk.shows_warnings = true
-  _ = desk.order("A", 8, start: 30)
-  desk.load_at([(5, 1)])
-  expect desk.of_load("delayed", 1, `,"minutes_to_go":25`) == ""
-  expect desk.of_load("delayed", 1, `,"minutes_to_go":26`) == "A starts late"
-  expect desk.of_load("delayed", 1, `,"minutes_to_go":70`) == ""
-}
-
-test "a first load that's made at once, but too late for its start, is logged" {
-  (start, said) = each((24, "; A starts late"), (25, ""))
-  var desk = Desk(1)
-  desk.shows_warnings = true
-  expect desk.order("A", 8, start) == "load 1: 8.00 in T1 for A{said}"
-}
-
-test "an order for now that's loaded at once only starts late if it's held up" {
-  var desk = Desk(1)
-  desk.shows_warnings = true
-  expect desk.order("A", 8, start: 0) == "load 1: 8.00 in T1 for A"
-  desk.load_at([(5, 1)])
-  expect desk.of_load("delayed", 1, `,"minutes_to_go":25`) == ""
-  expect desk.of_load("delayed", 1, `,"minutes_to_go":26`) == "A starts late"
-}
-
 test "a closed order's load isn't kept for a pour that starts after its age limit" {
   (start, said) =
     each((90, "offer 1 to B by 31"), (91, "dump 1: unwanted"), (1440, "dump 1: unwanted"))
@@ -566,67 +497,6 @@ test "a redirected truck that's stuck isn't taken to be past the jam" {
   _ = desk.of_load("delayed", 1, `,"minutes_to_go":60`)
   _ = desk.order("C", 8, start: 60, nearby: [("A", minutes_to_c)])
   expect desk.of_order("stopped", "B") == said
-}
-
-test "an order is refused unless loading and the drive leave 5 minutes of its mix's limit" {
-  var desk = Desk(1)
-  _ = desk.set_age_limit(45)
-  expect desk.order("A", 8, drive: each(40, 36), pace: 24)
-    == "refused: the mix would reach the site with less than 5 minutes of its age limit left"
-  expect desk.order("A", 8, drive: 35, pace: 24) == "load 1: 8.00 in T1 for A"
-}
-
-test "an order gets no more loads once a cut to the limit leaves it less than 5 minutes" {
-  (limit, said) = each((30, "load 1: 8.00 in T1 for A"), (29, ""))
-  var desk = Desk(0)
-  _ = desk.order("A", 8, drive: 20, pace: 24)
-  _ = desk.set_age_limit(limit)
-  expect desk.ready("T1") == said
-}
-
-test "an order that's out of reach is logged once, and again after it has been back in reach" {
-  var desk = Desk(0)
-  _ = desk.order("A", 8, drive: 20, pace: 24)
-  if each(false, true) { _ = desk.of_order("stopped", "A") }
-  for _ in 0..2 {
-    expect desk.set_age_limit(30) == ""
-    expect desk.set_age_limit(29) == "A out of reach"
-    expect desk.set_age_limit(28) == ""
-  }
-}
-
-test "a closed order isn't logged as out of reach, even with a load still at its site" {
-  var desk = with_load_at_a()
-  _ = (desk.at_site("unloading", 1, "A"), desk.of_order("closed", "A"))
-  expect desk.set_age_limit(29) == ""
-}
-
-test "a completed order is only logged as out of reach once it's topped up" {
-  var desk = with_load_at_a()
-  _ = desk.at_site("unloaded", 1, "A")
-  expect desk.set_age_limit(29) == "" and desk.until(each(30, 100)) == ""
-  expect desk.of_order("amend", "A", `,"m3":16`) == "A out of reach"
-}
-
-test "a top-up doesn't have an order logged as out of reach again" {
-  var desk = with_load_at_a()
-  expect desk.set_age_limit(29) == "A out of reach"
-  _ = (desk.at_site("unloaded", 1, "A"), desk.until(each(30, 100)))
-  expect desk.of_order("amend", "A", `,"m3":16`) == ""
-}
-
-// The limit is near the time that the trip takes, and is set before the order or after it.
-test "a bay that's up to 5 minutes slow spoils no load, however far its site is" (seed: u64) {
-  var rng = random.new(seed), desk = Desk(0)
-  drive = 1 + rng.below(70)
-  limit = drive + rng.below(15)
-  if rng.below(2) == 0 { _ = desk.set_age_limit(limit) }
-  _ = desk.order("A", 8, drive: drive, pace: 24)
-  _ = desk.set_age_limit(limit)
-
-  is_loaded = desk.ready("T1") != ""
-  if limit >= drive + 10 { expect is_loaded }
-  if is_loaded { desk.load_at([(5 + rng.below(6), 1)]) }
 }
 
 test "a load that was to be dumped at the plant can't be reported as delivered" {

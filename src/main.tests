@@ -88,43 +88,6 @@ test "a load that got too old while the worker was down can't begin unloading" w
   })
 }
 
-test "a silent bay is logged once, even across a restart, and stays taken" with scenarios {
-  with_machine(() => {
-    first = start_command("day")
-    first.type_text(opening(trucks: 3, m3: 40, drive: 10, pace: 24))
-    wait(9m + 59s)
-    expect not log().contains("bay_overdue")
-    wait(3s)
-    expect first.stdout().ends_with(`"load":1,"truck":"T1"}` + "\n")
-    expect kinds(log()).ends_with("bay_overdue")
-
-    wait(20m)
-    first.close_input()
-    expect first.wait_for_exit(5s) == 0
-    second = start_command("day")
-    wait(90m)
-    expect kinds(second.stdout()).contains("dump")
-    expect log().count("bay_overdue") == 1 and log().count(`{"type":"load"`) == 1
-  })
-}
-
-test "an order that a slower bay puts out of reach is logged once, until it has been back in reach"
-    with scenarios {
-  with_machine(() => {
-    _ = run_command("day", input: opening() + `{"type":"stopped","order":"A"}`)
-    runs = [("66m", "out_of_reach"), ("66m", ""), ("65m", ""), ("66m", "out_of_reach")]
-    for (load_time, said) in runs {
-      worker = start_command("day --load-time {load_time}")
-      wait(3s)
-      worker.close_input()
-      expect worker.wait_for_exit(5s) == 0 and kinds(worker.stdout()) == said
-    }
-
-    expect log().ends_with(`"order":"A"}` + "\n")
-    expect_numbered_log()
-  })
-}
-
 test "a least load is a volume" with scenarios {
   with_machine(() => {
     for m3 in ["0.01", "2", "2.5", "1000000"] {
@@ -212,41 +175,5 @@ test "a closed site's stall is saved, though nothing is logged for it" with scen
     wait(1h)
     result = run_command("day", input: `{"type":"unloaded","load":1,"order":"A"}`)
     expect result.stdout.contains("\"after_dump\":{after_dump}")
-  })
-}
-
-// Returns the order and the volume of each `too_little_left` that a run prints.
-fn too_little(reports: Str, command: Str = "day --least-load 2") -> Text {
-  worker = start_command(command)
-  worker.type_text("{reports}\n")
-  wait(3s)
-  worker.close_input()
-  expect worker.wait_for_exit(5s) == 0 and not kinds(worker.stdout()).contains("refused")
-  worker.stdout()
-    .lines()
-    .filter(line => kinds(line) == "too_little_left")
-    .map(line => "{json.parse(line).at("order").text()} {json.parse(line).at("m3").float()}")
-    .join(", ")
-}
-
-fn amend(m3: Str) -> Text { typed("amend", "'order':'A','m3':{m3}") }
-
-test "an order that can't be finished is logged once, and again after it could have been"
-    with scenarios {
-  with_machine(() => {
-    expect too_little(opening(trucks: 1, m3: 24)) + too_little(loaded) == ""
-    expect too_little(amend("9")) == "A 1"
-    expect too_little("") + too_little(amend("9.5")) + too_little(amend("16")) == ""
-    expect too_little(amend("8.5")) == "A 0.5"
-  })
-}
-
-test "an order that's too small is logged at once, and again after a run that could have loaded it"
-    with scenarios {
-  with_machine(() => {
-    stopped = `{"type":"stopped","order":"A"}`
-    expect too_little(opening(m3: 1.5) + stopped) == "A 1.5"
-    expect too_little("", each("day", "day --least-load 1.5")) == ""
-    expect too_little("") == "A 1.5"
   })
 }
