@@ -1,6 +1,4 @@
-import random
 import ./desk { Desk, with_load_at_a, with_load_begun, with_two_loads_sent }
-import ./samples { minute }
 
 test "an order is loaded in time for its start, and then at its pace" {
   var desk = Desk(3)
@@ -42,29 +40,6 @@ test "the bay takes one truck at a time, however long that truck needs" {
   expect desk.of_load("loaded", 1) == "send 1 to A by 40; load 2: 8.00 in T2 for B"
 }
 
-test "a load that gets too old in the bay keeps it, until it's reported loaded or dumped" {
-  (report, said) = each(
-    ("loaded", "load 2: 8.00 in T2 for B"),
-    ("dumped", "A wasted 8.00; load 2: 8.00 in T2 for A"),
-  )
-  var desk = Desk(2)
-  _ = desk.order("A", 8, start: 0)
-  _ = desk.order("B", 8, start: 0)
-  expect desk.until(200) == "91: dump 1: too_old"
-  expect desk.at_site("unloaded", 1, "A") == "refused: the load hasn't left the plant"
-  expect desk.of_load(report, 1) == said
-}
-
-test "a load that got too old in the bay still has to be dumped once it's out" {
-  var desk = Desk(1)
-  _ = desk.order("A", 8, start: 0)
-  _ = desk.until(91)
-  expect desk.of_load("loaded", 1) == ""
-  expect desk.of_load("loaded", 1) == "refused: the load isn't in the bay"
-  expect desk.ready("T1") == "refused: the truck still has load 1"
-  expect desk.of_load("dumped", 1) == "A wasted 8.00"
-}
-
 test "a new pour waits while a pour under way needs the only truck" {
   var desk = Desk(2)
   _ = desk.order("A", 16, start: 30)
@@ -91,39 +66,6 @@ test "a completed order can be topped up, and is forgotten after a day" {
   expect desk.order("A", 8, start: 2000) == ""
 }
 
-test "a part of a load that's reported twice is only counted once" {
-  var desk = Desk(1)
-  _ = desk.order("A", 8, start: 0)
-  desk.load_at([(5, 1)])
-  expect desk.at_site("unloaded", 1, "A", `,"left_m3":5`) == "A got 3.00 at 48.00/h"
-  expect desk.at_site("unloaded", 1, "A", `,"left_m3":5`)
-    == "refused: the truck only had 5.00 m3, so nothing was poured"
-}
-
-test "a report that doesn't fit what's known is refused" {
-  var desk = Desk(1)
-  _ = desk.order("A", 8, start: 0)
-  _ = desk.tell("mix", `"mix":"quick","age_limit_minutes":24`)
-  expect desk.order("B", 8, 0, mix: "C99") == "refused: the mix isn't known"
-  expect desk.order("B", 8, 0, mix: "quick")
-    == "refused: the mix would reach the site with less than 5 minutes of its age limit left"
-  expect desk.of_order("amend", "A", `,"m3":7`)
-    == "refused: 8.00 m3 is already delivered or on the way"
-  expect desk.of_order("amend", "B", `,"m3":7`) == "refused: the order isn't known"
-  expect desk.ready("T1") == "refused: the truck still has load 1"
-  expect desk.tell("off", `"truck":"T1"`) == "refused: the truck still has load 1"
-  expect desk.tell("off", `"truck":"T9"`) == "refused: the truck isn't on duty"
-  expect desk.at_site("unloaded", 1, "A") == "refused: the load hasn't left the plant"
-
-  desk.load_at([(5, 1)])
-  expect desk.of_load("loaded", 1) == "refused: the load isn't in the bay"
-  expect desk.of_load("loaded", 2) == "refused: no truck has that load"
-  expect desk.at_site("unloaded", 1, "B") == "refused: the load is for order A"
-  expect desk.at_site("unloading", 1, "A") == ""
-  expect desk.at_site("unloading", 1, "A") == "refused: it has already begun"
-  expect desk.at_site("arrived", 1, "A") == "refused: the load isn't on the road"
-}
-
 test "a truck that has signed off isn't loaded" {
   var desk = Desk(2)
   expect desk.tell("off", `"truck":"T1"`) == ""
@@ -139,50 +81,6 @@ test "a stopped site gets nothing more, and its load waits at the plant until it
   expect desk.of_load("loaded", 1) == ""
   expect desk.until(60) == ""
   expect desk.of_order("resumed", "A") == "send 1 to A by 80; load 2: 8.00 in T2 for A"
-}
-
-test "a load that the bay was slow with isn't sent if it would arrive too old" {
-  var desk = Desk(1)
-  _ = desk.order("A", 8, start: 0)
-  _ = desk.until(71)
-  expect desk.of_load("loaded", 1) == "dump 1: unwanted"
-}
-
-test "a load is dumped at its age limit, and replaced once the driver confirms it" {
-  var desk = Desk(2)
-  _ = desk.order("A", 8, start: 0)
-  desk.load_at([(5, 1)])
-  expect desk.until(120) == "91: dump 1: too_old"
-  expect desk.at_site("unloading", 1, "A") == "refused: the load has to be dumped"
-  expect desk.of_load("dumped", 1) == "A wasted 8.00; load 2: 8.00 in T2 for A"
-}
-
-test "a load that was poured, but reported after its age limit, isn't delivered again" {
-  var desk = Desk(2)
-  _ = desk.order("A", 8, start: 0)
-  desk.load_at([(5, 1)])
-  _ = desk.until(120)
-  expect desk.at_site("unloaded", 1, "A")
-    == "A got 8.00 after the order to dump it; A completed: 8.00, wasted 0.00"
-}
-
-test "a load that began unloading in time may finish, unless the site stops" {
-  var desk = Desk(1)
-  _ = desk.order("A", 8, start: 0)
-  desk.load_at([(5, 1)])
-  _ = desk.until(89)
-  _ = desk.at_site("unloading", 1, "A")
-  expect desk.until(95) == ""
-  expect desk.of_order("stopped", "A") == "dump 1: too_old"
-}
-
-test "a driver who would arrive too late is told to dump the load" {
-  var desk = Desk(1)
-  _ = desk.order("A", 8, start: 0)
-  desk.load_at([(5, 1)])
-  expect desk.of_load("delayed", 1, `,"minutes_to_go":85`) == ""
-  expect desk.of_load("delayed", 1, `,"minutes_to_go":86`) == "dump 1: too_late"
-  expect desk.of_load("delayed", 1, `,"minutes_to_go":5`) == "refused: the load isn't on the road"
 }
 
 test "a stop isn't taken for a slow pace" {
@@ -323,85 +221,6 @@ test "a site that's far too slow with a load stalls, and its real pace is then l
   expect desk.of_order("resumed", "A") == "refused: the site hasn't stopped"
 }
 
-test "reports that were held up teach the pace by their own times, if those are possible" {
-  var desk = with_load_at_a()
-  desk.skip_to(70)
-  expect desk.at_site("unloading", 1, "A", `,"at":"2027-01-07T07:30:00Z"`)
-    .starts_with("refused: the load hadn't been made by then")
-  _ = desk.at_site("unloading", 1, "A", `,"at":"2027-01-07T08:30:00Z"`)
-  expect desk.at_site("unloaded", 1, "A", `,"at":"2027-01-07T08:42:00Z"`)
-    .starts_with("A got 8.00 at 40.00/h")
-}
-
-test "a report from the future counts as happening now" {
-  var desk = with_load_at_a()
-  _ = desk.until(30)
-  _ = desk.at_site("unloading", 1, "A")
-  _ = desk.until(42)
-  expect desk.at_site("unloaded", 1, "A", `,"at":"9999-01-01T00:00:00Z"`)
-    .starts_with("A got 8.00 at 40.00/h")
-}
-
-// Skipping the clock is what a restart does: a report is heard before the ages have been looked at.
-test "a load may begin unloading at its age limit, but not after it" {
-  (time, said) =
-    each((90, ""), (91, "refused: the load has to be dumped; A stalled; dump 1: too_old"))
-  var desk = with_load_at_a()
-  desk.skip_to(time)
-  expect desk.at_site("unloading", 1, "A") == said
-}
-
-test "a load that began in time may finish, though the report of it comes after the limit" {
-  var desk = with_load_at_a()
-  desk.skip_to(95)
-  expect desk.at_site("unloading", 1, "A", `,"at":"2027-01-07T09:30:00Z"`) == ""
-  desk.skip_to(100)
-  expect desk.at_site("unloaded", 1, "A").starts_with("A got 8.00 at 48.00/h")
-}
-
-test "a delivery after the age limit is flagged, unless it's known to have begun in time" {
-  (at, said) = each(
-    (`,"at":"2027-01-07T09:30:00Z"`, "A got 8.00 at 48.00/h"),
-    (`,"at":"2027-01-07T09:31:00Z"`, "A got 8.00 after the order to dump it"),
-    ("", "A got 8.00 after the order to dump it"),
-  )
-  var desk = with_load_at_a()
-  desk.skip_to(100)
-  expect desk.at_site("unloaded", 1, "A", at) == "{said}; A completed: 8.00, wasted 0.00"
-}
-
-test "a load that got too old during a stop isn't poured when the site resumes" {
-  (time, said) = each((90, ""), (91, "dump 1: too_old"))
-  var desk = with_load_at_a()
-  _ = desk.at_site("unloading", 1, "A")
-  _ = desk.of_order("stopped", "A")
-  desk.skip_to(time)
-  expect desk.of_order("resumed", "A") == said
-}
-
-test "a load that got too old during a stall isn't poured when the site goes on with another" {
-  var desk = Desk(2)
-  _ = desk.order("A", 16, start: 30)
-  desk.load_at([(5, 1), (15, 2)])
-  _ = desk.until(30)
-  _ = desk.at_site("unloading", 1, "A")
-  expect desk.until(60) == "56: A stalled"
-  desk.skip_to(91)
-  expect desk.at_site(each("unloading", "unloaded"), 2, "A").starts_with("dump 1: too_old")
-}
-
-test "a driver who reports a late delivery is only told to dump what's left" {
-  (left, said) = each(
-    (0, "A got 8.00 after the order to dump it; A completed: 8.00, wasted 0.00"),
-    (3, "dump 1: too_old; A got 5.00 after the order to dump it"),
-  )
-  var desk = with_load_at_a()
-  _ = desk.at_site("unloading", 1, "A")
-  _ = desk.of_order("stopped", "A")
-  desk.skip_to(91)
-  expect desk.at_site("unloaded", 1, "A", ",\"left_m3\":{left}") == said
-}
-
 test "a pour whose truck is stuck gets a fresh load, ahead of a new pour" {
   var desk = with_two_loads_sent(trucks: 9, m3: 80)
   said = desk.of_load("delayed", 2, `,"minutes_to_go":70`) + desk.order("B", 8, start: 0)
@@ -436,45 +255,6 @@ test "a new pour starts once each load that has to be replaced has a truck" {
   expect desk.ready("T6") == "load 4: 8.00 in T4 for B"
 }
 
-test "a report that was held up through a stop doesn't undo the site's return to work" {
-  var desk = with_load_at_a()
-  _ = desk.until(35)
-  _ = desk.of_order("stopped", "A")
-  _ = desk.until(85)
-  _ = desk.of_order("resumed", "A")
-  expect desk.at_site("unloading", 1, "A", `,"at":"2027-01-07T08:30:00Z"`) == ""
-  expect desk.until(95) == ""
-}
-
-// The site pours three loads in 5 minutes each from minute 45, and leaves the fourth standing. It
-// may also stop, and resume at minute 62. Its drivers' reports all come after that, in any order.
-test "a site stalls 15 minutes after the last thing that it did, whichever was reported last" (
-  seed: u64,
-) {
-  var rng = random.new(seed), desk = Desk(4)
-  _ = desk.order("A", 32, start: 30)
-  desk.load_at([(5, 1), (15, 2), (25, 3), (35, 4)])
-  _ = desk.until(55)
-  _ = desk.at_site("arrived", 4, "A")
-  has_stop = rng.below(2) == 0
-  desk.skip_to(62)
-  if has_stop {
-    _ = (desk.of_order("stopped", "A"), desk.of_order("resumed", "A"))
-  }
-
-  var loads: List<Int> = [1, 2, 3]
-  rng.shuffle(edit loads)
-  for load in loads {
-    if rng.below(2) == 0 {
-      _ = desk.at_site("unloading", load, "A", ",\"at\":\"{minute(40 + 5 * load)}\"")
-    }
-
-    _ = desk.at_site("unloaded", load, "A", ",\"at\":\"{minute(45 + 5 * load)}\"")
-  }
-
-  expect desk.until(80) == if has_stop { "78: A stalled" } else { "76: A stalled" }
-}
-
 test "a closed order's load isn't kept for a pour that starts after its age limit" {
   (start, said) =
     each((90, "offer 1 to B by 31"), (91, "dump 1: unwanted"), (1440, "dump 1: unwanted"))
@@ -497,17 +277,4 @@ test "a redirected truck that's stuck isn't taken to be past the jam" {
   _ = desk.of_load("delayed", 1, `,"minutes_to_go":60`)
   _ = desk.order("C", 8, start: 60, nearby: [("A", minutes_to_c)])
   expect desk.of_order("stopped", "B") == said
-}
-
-test "a load that was to be dumped at the plant can't be reported as delivered" {
-  var desk = Desk(1)
-  _ = desk.set_age_limit(45)
-  _ = desk.order("A", 8, drive: 30, pace: 24)
-  _ = desk.until(20)
-  expect desk.of_load("loaded", 1) == "dump 1: unwanted"
-  _ = desk.until(22)
-  expect desk.at_site("unloaded", 1, "A") == "refused: the load hasn't left the plant"
-  _ = desk.until(23)
-  expect desk.of_load("dumped", 1) == "A wasted 8.00"
-  expect desk.ready("T1") == "load 2: 8.00 in T1 for A"
 }

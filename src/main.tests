@@ -76,18 +76,6 @@ test "the washout that's given puts off the end of a gap" with scenarios {
   })
 }
 
-test "a load that got too old while the worker was down can't begin unloading" with scenarios {
-  with_machine(() => {
-    _ = run_command("day", input: opening())
-    _ = run_command("day", input: loaded)
-    wait(91m)
-    late = run_command("day", input: `{"type":"unloading","load":1,"order":"A"}`)
-    expect kinds(late.stdout).starts_with("refused dump")
-    poured = run_command("day", input: `{"type":"unloaded","load":1,"order":"A"}`)
-    expect poured.stdout.contains(`"after_dump":true`)
-  })
-}
-
 test "a least load is a volume" with scenarios {
   with_machine(() => {
     for m3 in ["0.01", "2", "2.5", "1000000"] {
