@@ -1,116 +1,107 @@
-// Whether a spare load is offered to a pour under way, when it would arrive after the site is dry.
-import random
-import ./desk { Desk }
-import ./town { Job, Town }
-import ./units { CubicMeters }
+// Which site is offered a spare load, and what becomes of the offer.
+import ./desk { Desk, with_load_at_a }
 
-// It's minute 32, and T3 is at the plant. B is 10 minutes from there, and will have emptied T1
-// at 55. Load 2 is waiting at A, and is good until 95.
-fn with_b_pouring(minutes_to_b: Int, b_m3: Int = 16) -> Desk {
-  var desk = Desk(3)
-  _ = desk.order("B", CubicMeters(b_m3), drive: 10, pace: 12)
+test "a stopped site's load is offered to a site with the same mix, and is then replaced" {
+  var desk = with_load_at_a()
+  _ = desk.order("other mix", 8, start: 60, mix: "C40", nearby: [("A", 6)])
+  _ = desk.order("too small", 7, start: 60, nearby: [("A", 6)])
+  _ = desk.order("too late", 8, start: 91, nearby: [("A", 6)])
+  _ = desk.order("B", 8, start: 70, nearby: [("A", 6)])
+  expect desk.of_order("stopped", "A") == "offer 1 to B by 31"
+  expect desk.at_site("accept", 1, "too small") == "refused: the load isn't on offer to that order"
+  _ = desk.until(27)
+  expect desk.at_site("accept", 1, "B") == "send 1 to B by 33"
+  expect desk.at_site("unloading", 1, "A") == "refused: the load is for order B"
+
+  _ = desk.of_order("resumed", "A")
+  expect desk.ready("T2") == "load 2: 8.00 in T2 for A"
+}
+
+test "an offer that's declined or ignored goes to the next site, and isn't made again" {
+  var desk = with_load_at_a()
+  for (name, start) in [("D", 80), ("B", 60), ("C", 70)] { _ = desk.order(name, 8, start) }
+  expect desk.of_order("stopped", "A") == "offer 1 to B by 65"
+  expect desk.at_site("decline", 1, "B") == "offer 1 to C by 65"
+  expect desk.until(29) == "29: withdraw 1 from C; offer 1 to D by 69"
+  expect desk.at_site("accept", 1, "C") == "refused: the load isn't on offer to that order"
+  expect desk.at_site("decline", 1, "D") == ""
+  expect desk.until(100) == "91: dump 1: too_old"
+}
+
+test "an offer is withdrawn when the load's own site resumes" {
+  var desk = with_load_at_a()
+  _ = desk.order("B", 8, start: 60)
+  _ = desk.of_order("stopped", "A")
+  expect desk.of_order("resumed", "A") == "withdraw 1 from B"
+}
+
+test "an offer is withdrawn when the bay fills the order first" {
+  var desk = with_load_at_a()
+  _ = desk.order("B", 8, start: 55)
+  _ = desk.of_order("stopped", "A")
+  expect desk.ready("T2") == "load 2: 8.00 in T2 for B; withdraw 1 from B"
+}
+
+test "an offer can't be accepted once the load would arrive too old" {
+  var desk = with_load_at_a()
+  _ = desk.of_order("stopped", "A")
+  _ = desk.until(50)
+  expect desk.order("B", 8, start: 85) == "offer 1 to B by 90"
+  desk.skip_to(51)
+  expect desk.at_site("accept", 1, "B")
+    == "refused: the load can't be sent there any more; withdraw 1 from B"
+}
+
+test "a truck on the road is turned back for another site" {
+  var desk = Desk(1)
+  _ = desk.order("A", 8, start: 0)
   desk.load_at([(5, 1)])
-  expect desk.order("A", 8, drive: 20, pace: 24, nearby: [("B", minutes_to_b)])
-    == "load 2: 8.00 in T2 for A"
-  desk.load_at([(10, 2)])
-  _ = (desk.until(15), desk.at_site("unloading", 1, "B"))
-  _ = (desk.until(30), desk.at_site("arrived", 2, "A"), desk.until(32))
-  desk
+  _ = desk.order("B", 8, start: 60)
+  _ = desk.until(8)
+  expect desk.of_order("closed", "A") == "offer 1 to B by 31"
+  expect desk.at_site("accept", 1, "B") == "send 1 to B by 31; A completed: 0.00, wasted 0.00"
 }
 
-const t3 = `"truck":"T3"`
-
-test "a site isn't offered a late load if a fresh one would be on time" {
-  var desk = with_b_pouring(minutes_to_b: 30)
-  _ = desk.until(33)
-  expect desk.of_order("stopped", "A") == ""
-  expect desk.until(35) == "35: load 3: 8.00 in T3 for B"
-}
-
-test "a load that would be on time is offered" {
-  var desk = with_b_pouring(minutes_to_b: 15)
-  _ = desk.until(33)
-  expect desk.of_order("stopped", "A") == "offer 2 to B by 48"
-}
-
-test "a late load that shortens a gap is offered, until a truck turns up" {
-  var desk = with_b_pouring(minutes_to_b: 30)
-  _ = (desk.tell("off", t3), desk.until(33))
-  expect desk.of_order("stopped", "A") == "offer 2 to B by 63"
-  expect desk.ready("T3") == "withdraw 2 from B"
-}
-
-test "an offer can't be accepted once it would leave a gap" {
-  var desk = with_b_pouring(minutes_to_b: 22)
-  _ = desk.until(33)
-  expect desk.of_order("stopped", "A") == "offer 2 to B by 55"
-  desk.skip_to(34)
-  expect desk.at_site("accept", 2, "B")
-    == "refused: the load can't be sent there any more; withdraw 2 from B"
-}
-
-// A fresh load would be poured from 55, at 5 minutes a cubic meter, and load 2 arrives at 63.
-test "a late load is offered if the order has room for a fresh one that fills the gap" {
-  (m3, said) = each((17, ""), (18, "offer 2 to B by 63"), (1_000_000, "offer 2 to B by 63"))
-  var desk = with_b_pouring(minutes_to_b: 30, b_m3: m3)
-  _ = desk.until(33)
-  expect desk.of_order("stopped", "A") == said
-}
-
-// C's second load is due at 32, and B's at 35.
-test "a late load is offered if another pour will get the truck first" {
-  (trucks, said) = each((4, "offer 3 to B by 63"), (5, ""))
-  var desk = Desk(9)
-  _ = desk.order("B", 16, drive: 10, pace: 12)
-  _ = desk.order("C", 9, drive: 40, pace: 15)
-  _ = desk.order("A", 8, drive: 10, pace: 24, nearby: [("B", 37)])
-  desk.load_at([(5, 1), (10, 2), (15, 3)])
-  _ = (desk.at_site("unloading", 1, "B"), desk.until(25), desk.at_site("arrived", 3, "A"))
+// The truck should have passed A at minute 25, but may be stuck short of it until 80.
+test "a redirected truck that's stuck isn't taken to be past the jam" {
+  (minutes_to_c, said) = each((11, ""), (10, "offer 1 to C by 90"))
+  var desk = Desk(1)
+  _ = desk.order("A", 8, start: 30)
+  desk.load_at([(5, 1)])
+  _ = desk.until(18)
+  _ = desk.order("B", 8, start: 60, nearby: [("A", 6)])
+  _ = desk.of_order("stopped", "A")
+  expect desk.at_site("accept", 1, "B") == "send 1 to B by 31"
   _ = desk.until(26)
-  for number in trucks + 1..=9 { _ = desk.tell("off", "\"truck\":\"T{number}\"") }
-  expect desk.of_order("stopped", "A") == said
+  _ = desk.of_load("delayed", 1, `,"minutes_to_go":60`)
+  _ = desk.order("C", 8, start: 60, nearby: [("A", minutes_to_c)])
+  expect desk.of_order("stopped", "B") == said
 }
 
-// T3 could be there by 55, when B is dry. Without it, T1 would be back there at 80, or as much
-// later as it washes out for.
-test "a load that fills an order is offered just if it's no later than the plant would be" {
-  (has_t3, washout, fresh_arrives) = each((true, 0s, 55), (false, 0s, 80), (false, 3m, 83))
-  arrives = each(50..85)
-  var desk = with_b_pouring(minutes_to_b: arrives - 33)
-  desk.washout = washout
-  if not has_t3 { _ = desk.tell("off", t3) }
-  _ = desk.until(33)
-  expect desk.of_order("stopped", "A")
-    == if arrives <= fresh_arrives { "offer 2 to B by {arrives}" } else { "" }
+test "a load that would get too old in a slow site's line is offered elsewhere" {
+  var desk = Desk(4)
+  _ = desk.order("A", 32, start: 30)
+  desk.load_at([(5, 1), (15, 2), (25, 3)])
+  _ = desk.until(30)
+  _ = desk.at_site("unloading", 1, "A")
+  desk.load_at([(35, 4)])
+  _ = desk.order("B", 8, start: 100, nearby: [("A", 6)])
+  for load in 2..=4 {
+    _ = desk.until(15 + 10 * load)
+    _ = desk.at_site("arrived", load, "A")
+  }
+
+  // Loads 2 and 3 now take until minute 126, and load 4 is good until 120. The minutes between are
+  // skipped, since a site that's this far behind would be taken to have stalled.
+  desk.skip_to(62)
+  expect desk.at_site("unloaded", 1, "A").ends_with("A got 8.00 at 15.00/h; offer 4 to B by 68")
 }
 
-// The first site stops for the rest of the day, with its one load in a truck. By then the second is
-// under way, and has anything from one load to many still to come.
-test "when all else goes to plan, accepting an offer never leaves a site dry for longer" (
-  seed: u64,
-) {
-  var rng = random.new(seed)
-  stopping = Job {
-    m3: 2 + rng.below(7),
-    drive: 5 + rng.below(30),
-    start: 0,
-    stop: (10 + rng.below(40), 700),
-  }
-
-  running = Job {
-    m3: 12 + rng.below([8, 8, 50][rng.below(3)]),
-    drive: 3 + rng.below(15),
-    placed: 5,
-    start: 5,
-    m3_per_hour: [12, 20, 30][rng.below(3)],
-  }
-
-  trucks = 2 + rng.below(7)
-  dry_minutes = [true, false].map(takes_offers => {
-    var town = Town([stopping, Job { ..running, takes_offers }], trucks)
-    town.work()
-    town.jobs[1].dry_minutes
-  })
-
-  expect dry_minutes[0] <= dry_minutes[1]
+test "a redirected load doesn't start a new pour while one under way would run dry" {
+  var desk = with_load_at_a()
+  _ = desk.ready("T2")
+  _ = desk.of_order("stopped", "A")
+  expect desk.order("running", 16, start: 0, mix: "C40") == "load 2: 8.00 in T2 for running"
+  expect desk.order("B", 8, start: 80, nearby: [("A", 6)]) == ""
+  expect desk.ready("T3") == "offer 1 to B by 31"
 }

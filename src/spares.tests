@@ -1,5 +1,5 @@
 // How long a load that its own site can't have may keep a truck standing.
-import ./desk { Desk }
+import ./desk { Desk, with_load_at_a }
 import ./dispatcher { Dispatcher, Round }
 import ./samples { minute }
 import ./yard { Yard }
@@ -106,4 +106,19 @@ test "no closed order's load stands unoffered while a working order has no truck
       }
     }
   }
+}
+
+test "a closed order's load is dumped as soon as the last site has declined it" {
+  var desk = with_load_at_a()
+  _ = desk.order("B", 8, start: 60)
+  _ = desk.of_order("closed", "A")
+  expect desk.at_site("decline", 1, "B") == "dump 1: unwanted"
+}
+
+test "a closed order's load isn't kept for a pour that starts after its age limit" {
+  (start, said) =
+    each((90, "offer 1 to B by 31"), (91, "dump 1: unwanted"), (1440, "dump 1: unwanted"))
+  var desk = with_load_at_a()
+  _ = desk.order("B", 8, start, nearby: [("A", 6)])
+  expect desk.of_order("closed", "A") == said
 }
