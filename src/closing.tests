@@ -1,6 +1,8 @@
 // Orders that are closed while a load is being poured.
 import random
+import server/scenarios { run_command, start_command, wait }
 import ./desk { Desk, with_load_begun }
+import ./machine { kinds, loaded, opening, typed, with_machine }
 
 // The load is begun at minute 55, takes until 95 and is good until 90.
 test "a load that began in time may finish after its order is closed" {
@@ -81,4 +83,34 @@ test "a working site's loads fare just the same, whether or not its order is clo
   })
 
   expect days[0] == days[1]
+}
+
+test "an order that's closed early is completed once its last truck is empty" {
+  var desk = Desk(1)
+  _ = desk.order("A", 16, start: 0)
+  desk.load_at([(5, 1)])
+  _ = desk.at_site("unloaded", 1, "A", `,"left_m3":2`)
+  expect desk.of_order("closed", "A") == "dump 1: unwanted"
+  expect desk.of_order("resumed", "A") == "refused: the order is closed"
+  expect desk.of_load("dumped", 1) == "A wasted 2.00; A completed: 6.00, wasted 2.00"
+  expect desk.ready("T1") == ""
+}
+
+// The load should take until 40, so the site has stalled by 56. Its age limit is at 90.
+test "a closed site's stall is saved, though nothing is logged for it" with scenarios {
+  (watched, after_dump) = each((29m, false), (31m, true))
+  with_machine(() => {
+    _ = run_command("day", input: opening(trucks: 1))
+    _ = run_command("day", input: loaded)
+    wait(25m)
+    worker = start_command("day")
+    worker.type_text(typed("unloading", "'load':1,'order':'A'") + typed("closed", "'order':'A'"))
+    wait(watched)
+    worker.close_input()
+    expect worker.wait_for_exit(5s) == 0 and kinds(worker.stdout()) == "heard heard"
+
+    wait(1h)
+    result = run_command("day", input: `{"type":"unloaded","load":1,"order":"A"}`)
+    expect result.stdout.contains("\"after_dump\":{after_dump}")
+  })
 }

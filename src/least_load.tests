@@ -1,6 +1,8 @@
 // Days on which the bay has a least load.
+import server/scenarios { run_command, wait }
 import ./desk { Desk }
 import ./dispatcher { Dispatcher, Round }
+import ./machine { later_loads, loaded, opening, ready, with_machine }
 import ./samples { minute }
 import ./units { CubicMeters, Volume }
 import ./yard { Yard }
@@ -277,4 +279,15 @@ test "whatever leaves an order too little, the office is told in that round, and
       .map(order => "{stamp}\"order\":\"{order}\",\"m3\":{yard.left(order)}}\n")
     were_short = short
   }
+}
+
+test "a least load holds for its own run only" with scenarios {
+  (first, second, sizes) =
+    each(("day", "day --least-load 2", [7.0, 2.0]), ("day --least-load 2", "day", [8.0, 1.0]))
+  with_machine(() => {
+    _ = run_command(first, input: opening(m3: 17) + ready("T3", "8"))
+    _ = run_command(first, input: loaded)
+    wait(10m)
+    expect later_loads(second) == sizes
+  })
 }

@@ -1,5 +1,4 @@
-// These tests run the real main on a simulated machine, whose clock starts just after 09:00.
-import json
+// The command itself: its input and output, its options, and the trucks that it won't start with.
 import server/scenarios {
   CommandResult, move_clock, power_loss, read_file, read_file_bytes, remove_file, run_command,
   start_command, wait, write_file,
@@ -66,16 +65,6 @@ test "a washout is from 0s to 24h" with scenarios {
   })
 }
 
-test "the washout that's given puts off the end of a gap" with scenarios {
-  (command, until) = each(("day", "T10:00:0"), ("day --washout 10m", "T10:10:0"))
-  with_machine(() => {
-    result = run_command(command, input: opening(trucks: 1, m3: 16, drive: 10, pace: 24))
-    expect kinds(result.stdout) == "heard heard heard load gap_threatened"
-    gap = json.parse(result.stdout.lines()[4])
-    expect gap.at("from").text().contains("T09:35:0") and gap.at("until").text().contains(until)
-  })
-}
-
 test "a least load is a volume" with scenarios {
   with_machine(() => {
     for m3 in ["0.01", "2", "2.5", "1000000"] {
@@ -133,35 +122,5 @@ test "a small truck that's out stops the start too, before a crash or the clock 
     before = (read_file_bytes("day/state"), log())
     expect run_command("day --least-load 5 --trust-clock") == too_small("T1")
     expect (read_file_bytes("day/state"), log()) == before
-  })
-}
-
-test "a least load holds for its own run only" with scenarios {
-  (first, second, sizes) =
-    each(("day", "day --least-load 2", [7.0, 2.0]), ("day --least-load 2", "day", [8.0, 1.0]))
-  with_machine(() => {
-    _ = run_command(first, input: opening(m3: 17) + ready("T3", "8"))
-    _ = run_command(first, input: loaded)
-    wait(10m)
-    expect later_loads(second) == sizes
-  })
-}
-
-// The load should take until 40, so the site has stalled by 56. Its age limit is at 90.
-test "a closed site's stall is saved, though nothing is logged for it" with scenarios {
-  (watched, after_dump) = each((29m, false), (31m, true))
-  with_machine(() => {
-    _ = run_command("day", input: opening(trucks: 1))
-    _ = run_command("day", input: loaded)
-    wait(25m)
-    worker = start_command("day")
-    worker.type_text(typed("unloading", "'load':1,'order':'A'") + typed("closed", "'order':'A'"))
-    wait(watched)
-    worker.close_input()
-    expect worker.wait_for_exit(5s) == 0 and kinds(worker.stdout()) == "heard heard"
-
-    wait(1h)
-    result = run_command("day", input: `{"type":"unloaded","load":1,"order":"A"}`)
-    expect result.stdout.contains("\"after_dump\":{after_dump}")
   })
 }

@@ -1,6 +1,6 @@
-// Sites that stop in the middle of a load.
+// Sites that stop or stall, often in the middle of a load.
 import random
-import ./desk { Desk, with_load_begun }
+import ./desk { Desk, with_load_at_a, with_load_begun }
 import ./samples { minute }
 import ./town { Job, Plant, Town }
 
@@ -130,4 +130,46 @@ test "a load that's begun as a stop ends has its whole time, whichever is heard 
   if each(false, true) { _ = desk.of_order("resumed", "A") }
   _ = (desk.at_site("unloading", 2, "A"), desk.of_order("resumed", "A"))
   expect desk.until(85) == "82: load 3: 8.00 in T3 for A"
+}
+
+test "a stopped site gets nothing more, and its load waits at the plant until it resumes" {
+  var desk = Desk(3)
+  _ = desk.order("A", 24, start: 30)
+  expect desk.of_order("resumed", "A") == "refused: the site hasn't stopped"
+  expect desk.of_order("stopped", "A") == ""
+  _ = desk.until(5)
+  expect desk.of_load("loaded", 1) == ""
+  expect desk.until(60) == ""
+  expect desk.of_order("resumed", "A") == "send 1 to A by 80; load 2: 8.00 in T2 for A"
+}
+
+test "a stop isn't taken for a slow pace" {
+  var desk = Desk(1)
+  _ = desk.order("A", 16, start: 0)
+  desk.load_at([(5, 1)])
+  _ = desk.until(25)
+  _ = desk.at_site("unloading", 1, "A")
+  _ = desk.of_order("stopped", "A")
+  _ = desk.until(55)
+  _ = desk.of_order("resumed", "A")
+  _ = desk.until(60)
+  expect desk.at_site("unloaded", 1, "A") == "A got 8.00 at 48.00/h"
+}
+
+test "a site that leaves a truck standing is taken to have stopped, until it pours again" {
+  var desk = with_load_at_a()
+  _ = desk.order("B", 8, start: 80, nearby: [("A", 6)])
+  expect desk.until(46) == "46: A stalled; offer 1 to B by 52"
+  expect desk.at_site("unloading", 1, "A") == "withdraw 1 from B"
+  _ = desk.until(56)
+  expect desk.at_site("unloaded", 1, "A").starts_with("A got 8.00 at 48.00/h")
+}
+
+test "a site that's far too slow with a load stalls, and its real pace is then learned" {
+  var desk = with_load_at_a()
+  _ = desk.until(30)
+  _ = desk.at_site("unloading", 1, "A")
+  expect desk.until(70) == "56: A stalled"
+  expect desk.at_site("unloaded", 1, "A").starts_with("A got 8.00 at 12.00/h")
+  expect desk.of_order("resumed", "A") == "refused: the site hasn't stopped"
 }

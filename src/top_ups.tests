@@ -94,3 +94,19 @@ test "a late top-up is treated just as a new order would be, apart from its tota
     while said.contains("load {latest_load + 1}:") { latest_load += 1 }
   }
 }
+
+test "a completed order can be topped up, and is forgotten after a day" {
+  var desk = Desk(1)
+  _ = desk.order("A", 8, start: 0)
+  desk.load_at([(5, 1)])
+  expect desk.at_site("unloaded", 1, "A") == "A got 8.00 at 48.00/h; A completed: 8.00, wasted 0.00"
+  expect desk.ready("T1") == ""
+  expect desk.of_order("amend", "A", `,"m3":9.5`).starts_with("load 2: 1.50 in T1 for A")
+  desk.load_at([(10, 2)])
+  expect desk.at_site("unloaded", 2, "A").ends_with("A completed: 9.50, wasted 0.00")
+
+  _ = desk.until(10 + 1440)
+  expect desk.order("A", 8, start: 2000) == "refused: the order already exists"
+  _ = desk.until(11 + 1440)
+  expect desk.order("A", 8, start: 2000) == ""
+}

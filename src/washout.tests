@@ -1,6 +1,9 @@
 // Trucks that stay at a site to wash out, once they're empty.
+import json
 import random
+import server/scenarios { run_command }
 import ./desk { Desk }
+import ./machine { kinds, opening, with_machine }
 import ./town { Job, Plant, Town }
 
 // It's minute 35. A is 10 minutes away and wants a second load. It has just emptied the only truck,
@@ -55,4 +58,14 @@ test "however long trucks wash out, starting a pour never runs another dry" (see
   var town = Town(jobs, 11 + rng.below(6), Plant { washout_minutes: rng.below(45) })
   town.work()
   expect town.jobs.all(job => job.dry_minutes == 0) and town.wasted == 0
+}
+
+test "the washout that's given puts off the end of a gap" with scenarios {
+  (command, until) = each(("day", "T10:00:0"), ("day --washout 10m", "T10:10:0"))
+  with_machine(() => {
+    result = run_command(command, input: opening(trucks: 1, m3: 16, drive: 10, pace: 24))
+    expect kinds(result.stdout) == "heard heard heard load gap_threatened"
+    gap = json.parse(result.stdout.lines()[4])
+    expect gap.at("from").text().contains("T09:35:0") and gap.at("until").text().contains(until)
+  })
 }

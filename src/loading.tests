@@ -1,4 +1,5 @@
-import ./desk { Desk, with_load_at_a, with_load_begun, with_two_loads_sent }
+// Which order gets the bay and the next truck, and when.
+import ./desk { Desk, with_two_loads_sent }
 
 test "an order is loaded in time for its start, and then at its pace" {
   var desk = Desk(3)
@@ -40,6 +41,12 @@ test "the bay takes one truck at a time, however long that truck needs" {
   expect desk.of_load("loaded", 1) == "send 1 to A by 40; load 2: 8.00 in T2 for B"
 }
 
+test "a truck that has signed off isn't loaded" {
+  var desk = Desk(2)
+  expect desk.tell("off", `"truck":"T1"`) == ""
+  expect desk.order("A", 8, start: 0) == "load 1: 8.00 in T2 for A"
+}
+
 test "a new pour waits while a pour under way needs the only truck" {
   var desk = Desk(2)
   _ = desk.order("A", 16, start: 30)
@@ -48,81 +55,6 @@ test "a new pour waits while a pour under way needs the only truck" {
   expect desk.until(15) == "10: load 2: 8.00 in T2 for A"
   _ = desk.of_load("loaded", 2)
   expect desk.ready("T3") == "load 3: 8.00 in T3 for B"
-}
-
-test "a completed order can be topped up, and is forgotten after a day" {
-  var desk = Desk(1)
-  _ = desk.order("A", 8, start: 0)
-  desk.load_at([(5, 1)])
-  expect desk.at_site("unloaded", 1, "A") == "A got 8.00 at 48.00/h; A completed: 8.00, wasted 0.00"
-  expect desk.ready("T1") == ""
-  expect desk.of_order("amend", "A", `,"m3":9.5`).starts_with("load 2: 1.50 in T1 for A")
-  desk.load_at([(10, 2)])
-  expect desk.at_site("unloaded", 2, "A").ends_with("A completed: 9.50, wasted 0.00")
-
-  _ = desk.until(10 + 1440)
-  expect desk.order("A", 8, start: 2000) == "refused: the order already exists"
-  _ = desk.until(11 + 1440)
-  expect desk.order("A", 8, start: 2000) == ""
-}
-
-test "a truck that has signed off isn't loaded" {
-  var desk = Desk(2)
-  expect desk.tell("off", `"truck":"T1"`) == ""
-  expect desk.order("A", 8, start: 0) == "load 1: 8.00 in T2 for A"
-}
-
-test "a stopped site gets nothing more, and its load waits at the plant until it resumes" {
-  var desk = Desk(3)
-  _ = desk.order("A", 24, start: 30)
-  expect desk.of_order("resumed", "A") == "refused: the site hasn't stopped"
-  expect desk.of_order("stopped", "A") == ""
-  _ = desk.until(5)
-  expect desk.of_load("loaded", 1) == ""
-  expect desk.until(60) == ""
-  expect desk.of_order("resumed", "A") == "send 1 to A by 80; load 2: 8.00 in T2 for A"
-}
-
-test "a stop isn't taken for a slow pace" {
-  var desk = Desk(1)
-  _ = desk.order("A", 16, start: 0)
-  desk.load_at([(5, 1)])
-  _ = desk.until(25)
-  _ = desk.at_site("unloading", 1, "A")
-  _ = desk.of_order("stopped", "A")
-  _ = desk.until(55)
-  _ = desk.of_order("resumed", "A")
-  _ = desk.until(60)
-  expect desk.at_site("unloaded", 1, "A") == "A got 8.00 at 48.00/h"
-}
-
-test "an order that's closed early is completed once its last truck is empty" {
-  var desk = Desk(1)
-  _ = desk.order("A", 16, start: 0)
-  desk.load_at([(5, 1)])
-  _ = desk.at_site("unloaded", 1, "A", `,"left_m3":2`)
-  expect desk.of_order("closed", "A") == "dump 1: unwanted"
-  expect desk.of_order("resumed", "A") == "refused: the order is closed"
-  expect desk.of_load("dumped", 1) == "A wasted 2.00; A completed: 6.00, wasted 2.00"
-  expect desk.ready("T1") == ""
-}
-
-test "a site that leaves a truck standing is taken to have stopped, until it pours again" {
-  var desk = with_load_at_a()
-  _ = desk.order("B", 8, start: 80, nearby: [("A", 6)])
-  expect desk.until(46) == "46: A stalled; offer 1 to B by 52"
-  expect desk.at_site("unloading", 1, "A") == "withdraw 1 from B"
-  _ = desk.until(56)
-  expect desk.at_site("unloaded", 1, "A").starts_with("A got 8.00 at 48.00/h")
-}
-
-test "a site that's far too slow with a load stalls, and its real pace is then learned" {
-  var desk = with_load_at_a()
-  _ = desk.until(30)
-  _ = desk.at_site("unloading", 1, "A")
-  expect desk.until(70) == "56: A stalled"
-  expect desk.at_site("unloaded", 1, "A").starts_with("A got 8.00 at 12.00/h")
-  expect desk.of_order("resumed", "A") == "refused: the site hasn't stopped"
 }
 
 test "a pour whose truck is stuck gets a fresh load, ahead of a new pour" {
