@@ -1,4 +1,4 @@
-// Orders that are closed while a load is being poured.
+// Orders that are closed, often while a load is being poured.
 import random
 import server/scenarios { run_command, start_command, wait }
 import ./desk { Desk, with_load_begun }
@@ -113,4 +113,13 @@ test "a closed site's stall is saved, though nothing is logged for it" with scen
     result = run_command("day", input: `{"type":"unloaded","load":1,"order":"A"}`)
     expect result.stdout.contains("\"after_dump\":{after_dump}")
   })
+}
+
+test "an order that's closed with nothing is completed, and its name is free after a day" {
+  var desk = Desk(0)
+  _ = desk.order("A", 8, drive: 10, pace: 12)
+  expect desk.until(1) + desk.of_order("closed", "A") == "A completed: 0.00, wasted 0.00"
+  expect desk.until(2) + desk.of_order("amend", "A", `,"m3":16`) == "refused: the order is closed"
+  expect desk.until(1441) + desk.order("A", 8) == "refused: the order already exists"
+  expect desk.until(1443) + desk.order("A", 8) == ""
 }

@@ -114,6 +114,11 @@ pub fn Desk.until(edit self, end: Int) -> Text {
 // Sends a report, and returns what's said apart from that it was heard.
 pub fn Desk.tell(edit self, kind: Str, fields: Str) -> Text { @round([report(kind, fields)]) }
 
+// The same, for reports of one kind that come in the same round.
+pub fn Desk.tell_together(edit self, kind: Str, fields: [Str]) -> Text {
+  @round(fields.map(it => report(kind, it)))
+}
+
 pub fn Desk.ready(edit self, truck: Str, m3: CubicMeters = 8) -> Text {
   @tell("ready", "\"truck\":\"{truck}\",\"m3\":{m3}")
 }

@@ -1,5 +1,7 @@
 // Which order gets the bay and the next truck, and when.
 import ./desk { Desk, with_two_loads_sent }
+import ./town { Job, Plant, Town }
+import ./units { CubicMeters }
 
 test "an order is loaded in time for its start, and then at its pace" {
   var desk = Desk(3)
@@ -89,4 +91,62 @@ test "a new pour starts once each load that has to be replaced has a truck" {
   _ = desk.order("B", 8, start: 0)
   expect desk.ready("T4") == "" and desk.ready("T5") == ""
   expect desk.ready("T6") == "load 4: 8.00 in T4 for B"
+}
+
+test "a truck that reports again keeps its place in the line, with its new size" {
+  var desk = Desk(0)
+  _ = (desk.ready("T1", 6), desk.until(1), desk.ready("T2", 8), desk.until(2))
+  _ = (desk.ready("T1", 7), desk.until(3))
+  expect desk.order("A", 8, drive: 10, pace: 12) == "load 1: 7.00 in T1 for A"
+}
+
+test "of two trucks that come together, the larger goes first" {
+  var desk = Desk(0)
+  _ = (desk.ready("T1", 6), desk.ready("T2", 8), desk.until(3))
+  expect desk.order("A", 8, drive: 10, pace: 12) == "load 1: 8.00 in T2 for A"
+}
+
+// This and the next two are among README.md's known limits.
+test "a small order waits for the last truck, though that would be back in time" {
+  small = Job { m3: 2, m3_per_hour: 24, drive: 3, placed: 5, start: 5 }
+  jobs = [Job { m3: 80, m3_per_hour: 8, drive: 10, start: 0 }, small]
+  var town = Town(jobs, 2, Plant { load_minutes: 5, small_m3: 8 })
+  town.work()
+  made = town.jobs.map(job => job.sends.map(send => send.0))
+  expect made[0] == [0, 55, 115, 175, 235, 295, 355, 415, 475, 535]
+  expect made[1] == [565] and town.jobs[1].delays_logged == 1
+}
+
+test "filling a gap goes by the largest truck on duty" {
+  (largest, time) = each((CubicMeters(12), 81), (4, 36))
+  var desk = Desk(0)
+  for number in 1..=9 { _ = desk.ready("T{number}", 4) }
+  _ = (desk.order("A", 24, drive: 10, pace: 12), desk.until(1), desk.ready("T10", largest))
+  desk.load_at([(5, 1)])
+  _ = (desk.until(15), desk.at_site("arrived", 1, "A"), desk.at_site("unloading", 1, "A"))
+  desk.load_at([(20, 2)])
+  _ = desk.until(21)
+  expect desk.of_load("delayed", 2, `,"minutes_to_go":60`) == "load 3: 4.00 in T3 for A"
+  desk.load_at([(26, 3)])
+
+  reports = [
+    (35, "unloaded", 1),
+    (36, "arrived", 3),
+    (36, "unloading", 3),
+    (56, "unloaded", 3),
+    (81, "arrived", 2),
+  ]
+  var said = ""
+  for (now, kind, load) in reports { said += desk.until(now) + desk.at_site(kind, load, "A") }
+  expect said.contains("{time}: load 4: 4.00 in T4 for A")
+}
+
+test "a pour whose only load is dumped counts as new again" {
+  var desk = Desk(1)
+  desk.shows_warnings = true
+  _ = desk.order("A", 8, drive: 10, pace: 12)
+  desk.load_at([(5, 1)])
+  _ = (desk.order("B", 8, drive: 30, pace: 12), desk.until(10))
+  expect desk.of_load("dumped", 1) == "A wasted 8.00; A starts late"
+  expect desk.until(15) + desk.ready("T1") == "load 2: 8.00 in T1 for B"
 }

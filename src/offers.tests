@@ -105,3 +105,26 @@ test "a redirected load doesn't start a new pour while one under way would run d
   expect desk.order("B", 8, start: 80, nearby: [("A", 6)]) == ""
   expect desk.ready("T3") == "offer 1 to B by 31"
 }
+
+test "a load is offered to another order at the same site, with no drive" {
+  var desk = Desk(1)
+  _ = desk.order("A", 8, drive: 10, pace: 12)
+  desk.load_at([(5, 1)])
+  _ = (desk.until(15), desk.at_site("arrived", 1, "A"))
+  _ = (desk.until(16), desk.order("B", 8, drive: 10, pace: 12, site: "A"))
+  expect desk.until(17) + desk.of_order("stopped", "A") == "offer 1 to B by 17"
+  expect desk.until(18) + desk.at_site("accept", 1, "B") == "send 1 to B by 18"
+}
+
+test "a pour under way is offered a load before a new one that needs it sooner" {
+  var desk = Desk(3)
+  _ = desk.order("B", 16, drive: 10, pace: 12)
+  desk.load_at([(5, 1)])
+  _ = desk.order("A", 8, drive: 10, pace: 12, nearby: [("B", 5), ("C", 5)])
+  desk.load_at([(10, 2)])
+  _ = (desk.until(15), desk.at_site("arrived", 1, "B"), desk.at_site("unloading", 1, "B"))
+  _ = (desk.until(20), desk.at_site("arrived", 2, "A"))
+  _ = desk.order("C", 8, start: 45, drive: 10, pace: 12)
+  expect desk.until(21) + desk.of_order("stopped", "A") == "offer 2 to B by 26"
+  expect desk.until(22) + desk.at_site("decline", 2, "B") == "offer 2 to C by 27"
+}

@@ -128,3 +128,21 @@ test "an order that's too small is logged at once, and again after a run that co
     expect too_little("") == "A 1.5"
   })
 }
+
+test "an amend that's put right in the same round brings no warning" {
+  var desk = Desk(10)
+  (desk.least_load, desk.shows_warnings) = (2, true)
+  _ = desk.order("A", 24, drive: 10, pace: 12)
+  desk.load_at([(5, 1)])
+  _ = desk.until(10)
+  (slip, correction) = (`"order":"A","m3":9`, `"order":"A","m3":16`)
+  if each(true, false) {
+    expect desk.tell_together("amend", [slip, correction]) == ""
+  } else {
+    expect desk.tell("amend", slip) == "gap at A from 55 to ?; A has only 1.00 left"
+    expect desk.until(11) + desk.tell("amend", correction) == ""
+  }
+
+  expect desk.until(15) + desk.at_site("unloading", 1, "A") == ""
+  expect desk.until(35) == "35: load 2: 8.00 in T2 for A"
+}
