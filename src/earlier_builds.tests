@@ -1,9 +1,10 @@
 // How the worker carries on from a folder that an earlier build saved.
+import json
 import server/scenarios { read_file_bytes, remove_file, run_command, wait }
-import ./machine { expect_after, kinds, later_loads, resumed, with_machine }
+import ./machine { expect_after, kinds, later_loads, resumed, typed, with_machine }
 import ./old_folders {
-  before_least_load, before_stops, before_trips, before_trust, state_before_checksums,
-  use_old_folder, write_state,
+  before_activity, before_least_load, before_stops, before_trips, before_trust,
+  state_before_checksums, use_old_folder, write_state,
 }
 
 test "a state from before checksums is read, and gets one when it's next saved" with scenarios {
@@ -81,5 +82,38 @@ test "a report from before an earlier build sent the load is heard" with scenari
     use_old_folder(before_stops, 1m)
     early = `{"type":"unloaded","load":1,"order":"A","at":"2027-03-01T09:01:00Z"}`
     expect kinds(run_command("day", input: early).stdout) == "heard delivered"
+  })
+}
+
+fn loads_to_dump(output: Str) -> List<Int> {
+  output.lines()
+    .filter(line => kinds(line) == "dump")
+    .map(line => json.parse(line).at("load").int())
+}
+
+test "each site in an old folder is still working, stalled or stopped, open or closed"
+    with scenarios {
+  with_machine(() => {
+    use_old_folder(before_activity, 70m)
+    expect loads_to_dump(run_command("day", input: "?").stdout) == [2, 3, 5, 6, 7]
+
+    use_old_folder(before_activity, -1m)
+    expect loads_to_dump(run_command("day --trust-clock").stdout) == [2, 3, 5, 7]
+
+    // A delivery ends a stall, but not a stop.
+    use_old_folder(before_activity, 5m)
+    answers = ["hasn't stopped", "hasn't stopped", "heard", "is closed", "is closed", "is closed"]
+    for index, order in ["A", "B", "C", "D", "E", "F"] {
+      _ = run_command("day", input: typed("unloaded", "'load':{index + 1},'order':'{order}'"))
+      said = run_command("day", input: typed("resumed", "'order':'{order}'")).stdout
+      expect said.contains(answers[index])
+    }
+  })
+}
+
+test "the warnings that an old folder has had aren't logged again" with scenarios {
+  with_machine(() => {
+    use_old_folder(before_activity, 5m)
+    expect kinds(run_command("day --least-load 2", input: "?").stdout) == "refused"
   })
 }

@@ -12,7 +12,8 @@ pub fn write_state(hex: Str) {
 
 // Puts a folder in place, and sets the clock to this long after its last notice.
 pub fn use_old_folder(folder: OldFolder, time_since: Duration) {
-  now = notices.stamp_of(run_command("day", input: "?").stdout)?.at else panic("it's a notice")
+  now = notices.stamp_of(run_command("elsewhere", input: "?").stdout)?.at
+    else panic("it's a notice")
   last = notices.stamp_of(folder.last_line)?.at else panic("it's a notice")
   move_clock(last - now + time_since)
   write_state(folder.state)
@@ -75,4 +76,44 @@ pub const before_stops = OldFolder {
     + "434333301e2827083ea1680684df30f955bb63d9f941416041410a0040006081717e644254318291a528a619"
     + "2003c0b1d34254328291a528a6192003c1ef811e2827083ea168060160",
   last_line: `{"type":"heard","seq":9,"at":"2027-03-01T09:33:00.123Z","report":{"type":"stopped","order":"A"}}`,
+}
+
+// The last build that had a `closing` beside each order's status saved this, with a least load of
+// 2. It had made loads 1 to 7 for A to G 25 minutes before, each good for 90. A is working, B has
+// stalled and C has stopped, each in mid-load. D, E and F are the same, but closed, E before it
+// stalled. G's load is overdue in the bay. H is too small and out of reach, and both start late.
+pub const before_activity = OldFolder {
+  state: "64697370617463681f495f42842309a612b149176ee01ed889af97a168061836874f0ad14ab24d32ab0fd829"
+    + "e2a5e66243433330185a07a80fb922a7275c2dd7371a4ef461bb63a967417a3ba2a4cd8fcef0f2a5f9defa82"
+    + "0e539aaf19900160e0e0c04f35e0c067fc4141000060c05a401e98bb083ea168068844044120a244df4eee8c"
+    + "fcbadfd953e44000e019200343433330a10a77126f478a485e4d4e53766b548bee8c5696e9dfc1e45a1e78e4"
+    + "093ea168061920034254311e9831e67fa268061e0850093ea16806010143433330011e98bb083ea1680684df"
+    + "30f955bb63d9f941416041410a004000820e539aaf19c01260e0e0c04f35e0c067fc4142000060c0b33e1ee8"
+    + "780a3ea168068844044120a244df4eee8cfcbadfd953e44000e019200343433330a10a77126f478a485e4d4e"
+    + "53766b548bee8c5696e9dfc1e45a1ec8a10b3ea168061920034254321ee8eee77fa268061e580d0b3ea16806"
+    + "020143433330011ee8780a3ea1680684df30f955bb63d9f941426041420a004000820e539aaf19900160e0e0"
+    + "c04f35e0c067fc41430000a102b815fa9b1e38360c3ea168061e88f30d3ea16806c0ac9d1e38360c3ea16806"
+    + "8844044120a244df4eee8cfcbadfd953e44000e019200343433330a10a77126f478a485e4d4e53766b548bee"
+    + "8c5696e9dfc1e45a1e185f0d3ea168061920034254331e38ace97fa268061ea8ca0c3ea16806030143433330"
+    + "011e38360c3ea1680684df30f955bb63d9f941436041430a004000820e539aaf19900160e0e0c09009e0c067"
+    + "fc4144000060c02bbb1ef8870e3ea168068844044120a244df4eee8cfcbadfd953e44000e019200343433330"
+    + "a10a77126f478a485e4d4e53766b548bee8c5696e9dfc1e45a1ed8b00f3ea168061920034254341ef8fdeb7f"
+    + "a268061e681c0f3ea16806040143433330011ef8870e3ea1680684df30f955bb63d9f941446041440a004000"
+    + "820e539aaf19c01260e0e0c0b33ee0c067fc4145000060c02bbb1eb8d9103ea168068844044120a244df4eee"
+    + "8cfcbadfd953e44000e019200343433330a10a77126f478a485e4d4e53766b548bee8c5696e9dfc1e45a1e98"
+    + "02123ea168061920034254351eb84fee7fa268061e286e113ea16806050143433330011eb8d9103ea1680684"
+    + "df30f955bb63d9f941456041450a004000820e539aaf19900160e0e0c04f35e0c067fc41460000a102b815fa"
+    + "9b1e782b133ea168061ec8e8143ea16806c02bbb1e782b133ea168068844044120a244df4eee8cfcbadfd953"
+    + "e44000e019200343433330a10a77126f478a485e4d4e53766b548bee8c5696e9dfc1e45a1e5854143ea16806"
+    + "1920034254361e78a1f07fa268061ee8bf133ea16806060143433330011e782b133ea1680684df30f955bb63"
+    + "d9f941466041460a004000820e539aaf19900160e0e0c04f35e0c104fb1ea811163ea168064147000060c05a"
+    + "401ea811163ea168068844044120a244df4eee8cfcbadfd953e44000e019200343433330a10a77126f478a48"
+    + "5e4d4e53766b548bee8c5696e9dfc17be01ea8b4f74fa168061920034254371ea887f37fa26806e007014343"
+    + "3330011ea811163ea1680684df30f955bb63d9f941476041470a00410000820e539aaf19900160e0e0c04f35"
+    + "e0c104fb1e18a6163ea168064148010160c05a401e18a6163ea168068844044120a244df4eee8cfcbadfd953"
+    + "e44000e01864434333306084df30f955bb63d9f941486041481863004100006081717e6e425431832ea091a5"
+    + "28a6e0192003c0b1d3425432832ea091a528a6e0192003c0b1d3425433832ea091a528a6e0192003c0b1d342"
+    + "5434832ea091a528a6e0192003c0b1d3425435832ea091a528a6e0192003c0b1d3425436832ea091a528a6e0"
+    + "192003c0b1d3425437832ea091a528a6e0192003c0b1d30760",
+  last_line: `{"type":"stalled","seq":54,"at":"2027-03-01T09:25:04.151Z","order":"B"}`,
 }
