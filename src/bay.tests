@@ -1,4 +1,4 @@
-import ./samples { minute }
+import ./tests/helpers/samples { minute }
 
 fn running(pour: Size, due: Int) -> Demand {
   Demand {

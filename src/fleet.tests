@@ -1,4 +1,4 @@
-import ./samples { minute }
+import ./tests/helpers/samples { minute }
 
 // The bay's plan is made for the first of the empty trucks, so that has to be the one that goes in.
 fn expect_first_is_taken(edit fleet: Fleet, now: Moment) {

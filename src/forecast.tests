@@ -2,7 +2,7 @@ import random
 import ./ledger { Ledger }
 import ./pace { Pace }
 import ./roads { Site }
-import ./samples { minute }
+import ./tests/helpers/samples { minute }
 import ./units { Volume }
 
 // A pour that starts at minute 30 and takes 10 minutes a load. Its loads leave the plant at these

@@ -1,4 +1,4 @@
-import ./samples { minute }
+import ./tests/helpers/samples { minute }
 
 // An order for 20 m3, half an hour away, with one load of 8 m3 that's good until minute 90.
 fn with_one_load() -> Ledger {

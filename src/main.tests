@@ -3,7 +3,7 @@ import server/scenarios {
   CommandResult, move_clock, power_loss, read_file, read_file_bytes, remove_file, run_command,
   start_command, wait, write_file,
 }
-import ./machine {
+import ./tests/helpers/machine {
   expect_after, expect_numbered_log, kinds, later_loads, loaded, log, opening, ready, resumed,
   run_unheard, typed, unloaded, with_machine,
 }

@@ -1,4 +1,4 @@
-import ./samples { minute }
+import ./tests/helpers/samples { minute }
 
 test "an order is read with its roads" {
   line = `{"type":"order","order":"A","site":"bridge","mix":"C30","m3":20.5,"m3_per_hour":48,`

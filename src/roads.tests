@@ -1,4 +1,4 @@
-import ./samples { minute }
+import ./tests/helpers/samples { minute }
 
 fn bridge() -> Site {
   Site { name: "bridge", drive: 30, nearby: Map.of_pairs([("school", 8)]) }

@@ -1,10 +1,10 @@
 // Days on which reports go missing or come late and in heaps, and the worker is down for hours. The
 // rules are checked from the notices alone, so these tests share nothing with the claims.
 import random
-import ./dispatcher { Dispatcher, Round }
-import ./notices { Notice }
-import ./samples { minute, order_fields, report }
-import ./units { CubicMeters }
+import ../dispatcher { Dispatcher, Round }
+import ../notices { Notice }
+import ../units { CubicMeters }
+import ./helpers/samples { minute, order_fields, report }
 
 // A load that has been made, and hasn't been reported empty.
 data Cargo {

@@ -1,7 +1,7 @@
 // Loads that reach their age limit, in the bay, on the road or at a site.
 import server/scenarios { run_command, wait }
-import ./desk { Desk, with_load_at_a }
-import ./machine { kinds, loaded, opening, with_machine }
+import ./helpers/desk { Desk, with_load_at_a }
+import ./helpers/machine { kinds, loaded, opening, with_machine }
 
 test "a load that gets too old in the bay keeps it, until it's reported loaded or dumped" {
   (report, said) = each(

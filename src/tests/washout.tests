@@ -2,9 +2,9 @@
 import json
 import random
 import server/scenarios { run_command }
-import ./desk { Desk }
-import ./machine { kinds, opening, with_machine }
-import ./town { Job, Plant, Town }
+import ./helpers/desk { Desk }
+import ./helpers/machine { kinds, opening, with_machine }
+import ./helpers/town { Job, Plant, Town }
 
 // It's minute 35. A is 10 minutes away and wants a second load. It has just emptied the only truck,
 // which washes out for 10.

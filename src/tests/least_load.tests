@@ -1,11 +1,11 @@
 // Days on which the bay has a least load.
 import server/scenarios { run_command, wait }
-import ./desk { Desk }
-import ./dispatcher { Dispatcher, Round }
-import ./machine { later_loads, loaded, opening, ready, with_machine }
-import ./samples { minute }
-import ./units { CubicMeters, Volume }
-import ./yard { Yard }
+import ../dispatcher { Dispatcher, Round }
+import ../units { CubicMeters, Volume }
+import ./helpers/desk { Desk }
+import ./helpers/machine { later_loads, loaded, opening, ready, with_machine }
+import ./helpers/samples { minute }
+import ./helpers/yard { Yard }
 
 fn with_least_load(trucks: Int = 10) -> Desk {
   var desk = Desk(trucks)

@@ -2,9 +2,9 @@
 import bytes
 import json
 import random
-import ./dispatcher { Dispatcher, Round }
-import ./samples { minute, order_fields, report }
-import ./units { Volume }
+import ../dispatcher { Dispatcher, Round }
+import ../units { Volume }
+import ./helpers/samples { minute, order_fields, report }
 
 fn pick(edit rng: random.Rng, choices: Str) -> Text {
   words = choices.words().list()

@@ -1,6 +1,6 @@
 // Whole days of work, in a town that checks the rules at every instruction.
 import random
-import ./town { Job, Plant, Town }
+import ./helpers/town { Job, Plant, Town }
 
 fn some_jobs(edit rng: random.Rng) -> List<Job> {
   var jobs = List<Job>()

@@ -1,8 +1,8 @@
 // Whether a spare load is offered to a pour under way, when it would arrive after the site is dry.
 import random
-import ./desk { Desk }
-import ./town { Job, Town }
-import ./units { CubicMeters }
+import ../units { CubicMeters }
+import ./helpers/desk { Desk }
+import ./helpers/town { Job, Town }
 
 // It's minute 32, and T3 is at the plant. B is 10 minutes from there, and will have emptied T1
 // at 55. Load 2 is waiting at A, and is good until 95.

@@ -1,10 +1,10 @@
 // A small plant whose orders keep changing. It draws the reports for a day, and keeps its own books
 // from the notices alone.
 import random
-import ./dispatcher { Dispatcher, Round }
-import ./notices { Notice }
+import ../../dispatcher { Dispatcher, Round }
+import ../../notices { Notice }
+import ../../units { CubicMeters }
 import ./samples { minute, order_fields, report }
-import ./units { CubicMeters }
 
 pub data Account {
   ordered: CubicMeters,

@@ -1,8 +1,8 @@
 // How the worker carries on from a folder that an earlier build saved.
 import json
 import server/scenarios { read_file_bytes, remove_file, run_command, wait }
-import ./machine { expect_after, kinds, later_loads, resumed, typed, with_machine }
-import ./old_folders {
+import ./helpers/machine { expect_after, kinds, later_loads, resumed, typed, with_machine }
+import ./helpers/old_folders {
   before_activity, before_least_load, before_stops, before_trips, before_trust,
   state_before_checksums, use_old_folder, write_state,
 }

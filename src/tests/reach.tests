@@ -1,8 +1,8 @@
 // Orders that are too far away for their mix.
 import random
 import server/scenarios { run_command, start_command, wait }
-import ./desk { Desk, with_load_at_a }
-import ./machine { expect_numbered_log, kinds, log, opening, with_machine }
+import ./helpers/desk { Desk, with_load_at_a }
+import ./helpers/machine { expect_numbered_log, kinds, log, opening, with_machine }
 
 test "an order is refused unless loading and the drive leave 5 minutes of its mix's limit" {
   var desk = Desk(1)

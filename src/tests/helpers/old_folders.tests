@@ -1,7 +1,7 @@
 // Folders that earlier builds saved, byte for byte.
 import codec
 import server/scenarios { move_clock, run_command, write_file }
-import ./notices
+import ../../notices
 
 // `state` is the state file in hex, and `last_line` the end of the log.
 pub data OldFolder { state: Str, last_line: Str }

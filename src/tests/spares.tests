@@ -1,9 +1,9 @@
 // How long a load that its own site can't have may keep a truck standing.
-import ./desk { Desk, with_load_at_a }
-import ./dispatcher { Dispatcher, Round }
-import ./samples { minute }
-import ./yard { Yard }
-import ./units { CubicMeters }
+import ../dispatcher { Dispatcher, Round }
+import ../units { CubicMeters }
+import ./helpers/desk { Desk, with_load_at_a }
+import ./helpers/samples { minute }
+import ./helpers/yard { Yard }
 
 test "a closed order's load is dumped once a pour would go short of its truck" {
   var desk = Desk(3)

@@ -1,8 +1,8 @@
 // Sites that stop or stall, often in the middle of a load.
 import random
-import ./desk { Desk, with_load_at_a, with_load_begun }
-import ./samples { minute }
-import ./town { Job, Plant, Town }
+import ./helpers/desk { Desk, with_load_at_a, with_load_begun }
+import ./helpers/samples { minute }
+import ./helpers/town { Job, Plant, Town }
 
 // A makes each report at its minute. Returns all that was said meanwhile.
 fn report(edit desk: Desk, reports: [(Int, Str)]) -> Text {

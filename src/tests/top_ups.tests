@@ -1,7 +1,7 @@
 // Orders that are topped up after they were completed.
 import random
-import ./desk { Desk, with_load_begun }
-import ./units { CubicMeters }
+import ../units { CubicMeters }
+import ./helpers/desk { Desk, with_load_begun }
 
 test "a late top-up doesn't take the truck that a pour under way is waiting for" {
   var desk = with_load_begun(8, pace: 24, trucks: 1)

@@ -2,9 +2,9 @@
 import server/scenarios {
   CommandResult, read_file_bytes, remove_file, run_command, start_command, wait, write_file,
 }
-import ./machine { kinds, loaded, log, opening, run_unheard, typed, with_machine }
-import ./old_folders { state_before_checksums, write_state }
-import ./samples { order_fields }
+import ./helpers/machine { kinds, loaded, log, opening, run_unheard, typed, with_machine }
+import ./helpers/old_folders { state_before_checksums, write_state }
+import ./helpers/samples { order_fields }
 
 test "two workers can't share a folder" with scenarios {
   with_machine(() => {

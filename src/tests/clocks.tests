@@ -5,14 +5,14 @@ import server/scenarios {
   CommandResult, move_clock, read_file, read_file_bytes, remove_file, run_command, start_command,
   wait,
 }
-import ./desk { Desk, with_load_at_a, with_load_begun, with_two_loads_sent }
-import ./dispatcher { Dispatcher, Round }
-import ./machine {
+import ../dispatcher { Dispatcher, Round }
+import ./helpers/desk { Desk, with_load_at_a, with_load_begun, with_two_loads_sent }
+import ./helpers/machine {
   expect_after, expect_numbered_log, kinds, loaded, log, opening, ready, resumed, run_unheard,
   typed, unloaded, with_machine,
 }
-import ./samples { minute, order_fields, report }
-import ./yard { Yard }
+import ./helpers/samples { minute, order_fields, report }
+import ./helpers/yard { Yard }
 
 // In this test and the next few, the clock is 240 minutes fast.
 test "a load keeps the time that it had before a stop on the fast clock" {

@@ -1,7 +1,7 @@
 // Which order gets the bay and the next truck, and when.
-import ./desk { Desk, with_two_loads_sent }
-import ./town { Job, Plant, Town }
-import ./units { CubicMeters }
+import ../units { CubicMeters }
+import ./helpers/desk { Desk, with_two_loads_sent }
+import ./helpers/town { Job, Plant, Town }
 
 test "an order is loaded in time for its start, and then at its pace" {
   var desk = Desk(3)

@@ -1,5 +1,5 @@
 // The office's `drive` report, and what follows from a new drive time.
-import ./desk { Desk }
+import ./helpers/desk { Desk }
 
 // It's minute 3. A is 30 minutes away, and its only load is in the bay, and good until 45.
 fn with_load_in_bay() -> Desk {

@@ -1,9 +1,9 @@
 // Days of slow roads, cut limits and corrections, beside a plain model of the drive times that's
 // kept from the notices alone.
 import random
-import ./dispatcher { Dispatcher, Round }
-import ./notices { Notice }
-import ./samples { minute, order_fields, report }
+import ../dispatcher { Dispatcher, Round }
+import ../notices { Notice }
+import ./helpers/samples { minute, order_fields, report }
 
 // `trips` are all that have been timed since the office gave its figure.
 data Road {

@@ -1,6 +1,6 @@
 // When pours start, on days when all goes to plan.
 import random
-import ./town { Job, Plant, Town }
+import ./helpers/town { Job, Plant, Town }
 
 const plant = Plant { load_minutes: 5, small_m3: 8 }
 

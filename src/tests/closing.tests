@@ -1,8 +1,8 @@
 // Orders that are closed, often while a load is being poured.
 import random
 import server/scenarios { run_command, start_command, wait }
-import ./desk { Desk, with_load_begun }
-import ./machine { kinds, loaded, opening, typed, with_machine }
+import ./helpers/desk { Desk, with_load_begun }
+import ./helpers/machine { kinds, loaded, opening, typed, with_machine }
 
 // The load is begun at minute 55, takes until 95 and is good until 90.
 test "a load that began in time may finish after its order is closed" {

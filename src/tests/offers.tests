@@ -1,5 +1,5 @@
 // Which site is offered a spare load, and what becomes of the offer.
-import ./desk { Desk, with_load_at_a }
+import ./helpers/desk { Desk, with_load_at_a }
 
 test "a stopped site's load is offered to a site with the same mix, and is then replaced" {
   var desk = with_load_at_a()

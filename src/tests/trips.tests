@@ -1,6 +1,6 @@
 // Which trips are timed, and what they make of an order's drive time.
-import ./desk { Desk }
-import ./samples { minute }
+import ./helpers/desk { Desk }
+import ./helpers/samples { minute }
 
 fn at(time: Moment) -> Text { ",\"at\":\"{time}\"" }
 

@@ -1,7 +1,7 @@
 // Reports that are repeated, held up, or don't fit what's known.
 import random
-import ./desk { Desk, with_load_at_a }
-import ./samples { minute }
+import ./helpers/desk { Desk, with_load_at_a }
+import ./helpers/samples { minute }
 
 test "a report that doesn't fit what's known is refused" {
   var desk = Desk(1)

@@ -1,5 +1,5 @@
 // Values that several modules' tests use.
-import ./units { CubicMeters }
+import ../../units { CubicMeters }
 
 // A time on the day of the tests, in minutes after 08:00.
 pub fn minute(count: Int) -> Moment { Moment.from_seconds(1_799_308_800) + 1m * count }

@@ -2,10 +2,10 @@
 // report back, a minute at a time. It keeps its own books from the notices alone, and checks the
 // rules at each one.
 import random
-import ./dispatcher { Dispatcher, Round }
-import ./notices { LoadTruck, Notice, Send }
+import ../../dispatcher { Dispatcher, Round }
+import ../../notices { LoadTruck, Notice, Send }
+import ../../units { CubicMeters, Volume }
 import ./samples { minute, order_fields, report }
-import ./units { CubicMeters, Volume }
 
 // Every other truck holds 8 m3, and the rest `small_m3`. C30 is good for 90 minutes.
 pub data Plant {

@@ -2,9 +2,9 @@
 // folder is "day".
 import json
 import server/scenarios { read_file, run_command, start_command, wait }
-import ./main
+import ../../main
+import ../../units { CubicMeters }
 import ./samples { order_fields, report }
-import ./units { CubicMeters }
 
 pub fn with_machine(scene: fn()) { scenarios.run(main.main, autostart: false, scene) }
 

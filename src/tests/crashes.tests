@@ -1,10 +1,10 @@
 // What the next run logs and prints, after a kill, a power cut or a failing disk.
 import time
 import server/scenarios { CommandResult, move_clock, power_loss, remove_file, run_command, wait }
-import ./machine {
+import ./helpers/machine {
   expect_numbered_log, kinds, loaded, log, opening, run_unheard, typed, with_machine,
 }
-import ./samples { order_fields }
+import ./helpers/samples { order_fields }
 
 // A simulation may leave the clock set back. If the worker says so, it's put right.
 fn run_after_faults(input: Str) -> CommandResult {

@@ -1,8 +1,8 @@
 // Gaps, late starts, a silent bay and orders that can't be finished, which are each logged once.
 import json
 import server/scenarios { start_command, wait }
-import ./desk { Desk, with_two_loads_sent }
-import ./machine { kinds, loaded, log, opening, typed, with_machine }
+import ./helpers/desk { Desk, with_two_loads_sent }
+import ./helpers/machine { kinds, loaded, log, opening, typed, with_machine }
 
 test "a gap is logged once, as soon as it's clear that no truck will be back in time" {
   var desk = Desk(1)

@@ -1,9 +1,9 @@
 // Lets a test talk to a Dispatcher, and read what it says in a short form.
 import bytes
-import ./dispatcher { Dispatcher, Round, Washout }
-import ./notices { Notice }
+import ../../dispatcher { Dispatcher, Round, Washout }
+import ../../notices { Notice }
+import ../../units { CubicMeters, Volume }
 import ./samples { minute, order_fields, report }
-import ./units { CubicMeters, Volume }
 
 pub type Desk {
   dispatcher: Dispatcher = Dispatcher(),
