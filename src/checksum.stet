@@ -25,10 +25,10 @@ pub fn unwrap(file: [u8]) -> [u8]? {
 pub proof fn reads_back(contents: [u8]) { claim unwrap(wrap(contents)) == contents }
 
 // Damage to any one byte is noticed, wherever it is.
-pub proof fn shows_damage(contents: [u8], file: [u8], at: Size, byte: u8) {
-  require at < file.size and byte != wrap(contents).get(at)
-  require file.size == wrap(contents).size and file == wrap(contents).with_item_at(at, byte)
+pub proof fn shows_damage(contents: [u8], file: [u8], offset: Size, byte: u8) {
+  require offset < file.size and byte != wrap(contents).get(offset)
+  require file.size == wrap(contents).size and file == wrap(contents).with_item_at(offset, byte)
   claim unwrap(file) is none
 
-  if at >= 12 { crc.crc32_shows_change(0, contents, at - 12, byte) }
+  if offset >= 12 { crc.crc32_shows_change(0, contents, offset - 12, byte) }
 }

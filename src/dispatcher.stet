@@ -143,12 +143,12 @@ pub fn Dispatcher.trust_clock(edit self, edit round: Round) {
   }
 }
 
-// Returns the position of a load's pour, and the load's position in it.
+// Returns the `index` of a load's pour, and its `load_index` among that pour's loads.
 fn Dispatcher.find_load(self, number: Int) -> (Size, Size)? {
-  claim if result is some((index, at)) {
+  claim if result is some((index, load_index)) {
     index < @pours.size
-      and at < @pours[index].ledger.loads.size
-      and @pours[index].ledger.loads[at].number == number
+      and load_index < @pours[index].ledger.loads.size
+      and @pours[index].ledger.loads[load_index].number == number
   }
 
   claim if result is none {
@@ -158,8 +158,8 @@ fn Dispatcher.find_load(self, number: Int) -> (Size, Size)? {
   }
 
   for index, pour in @pours {
-    if pour.ledger.loads.find_where(load => load.number == number) is some(at) {
-      return (index, at)
+    if pour.ledger.loads.find_where(load => load.number == number) is some(load_index) {
+      return (index, load_index)
     }
   }
 

@@ -9,10 +9,10 @@ import ./units { Volume }
 // minutes, take 20 to get there, and are good until minute `use_by`.
 fn pour_with(departures: [Int], use_by: Int = 200) -> Pour {
   var ledger = Ledger(Site { name: "bridge", drive: 20 }, "C30", 100)
-  for at, leaves in departures {
-    _ = ledger.start_load(at + 1, "T{at}", 8, minute(0), 1m * leaves, 1m * use_by)
-    ledger.leave_bay(at)
-    _ = ledger.send(at, minute(leaves))
+  for index, leaves in departures {
+    _ = ledger.start_load(index + 1, "T{index}", 8, minute(0), 1m * leaves, 1m * use_by)
+    ledger.leave_bay(index)
+    _ = ledger.send(index, minute(leaves))
   }
 
   Pour { order: "A", ledger, pace: Pace(48), free_since: minute(30) }
@@ -67,20 +67,20 @@ test "the forecast is what a site does when every truck keeps to its time" (seed
   var rng = random.new(seed), ledger = Ledger(Site { name: "bridge", drive: 20 }, "C30", 100)
   (now, start) = (20 + rng.below(20), rng.below(80))
   var coming = List<(Int, Int, Int, Int)>()  // when it's there, its age limit, its number and m3
-  for at in 0..rng.below(7) {
+  for index in 0..rng.below(7) {
     (leaves, use_by, m3) = (rng.below(60), 80 + rng.below(40), 1 + rng.below(15))
     volume = Volume.of(CubicMeters(m3)) else panic("it's in range")
-    _ = ledger.start_load(at, "T{at}", volume, minute(0), 1m * leaves, 1m * use_by)
+    _ = ledger.start_load(index, "T{index}", volume, minute(0), 1m * leaves, 1m * use_by)
     if rng.below(6) == 0 {
-      ledger.condemn(at)
+      ledger.condemn(index)
     } else if rng.below(3) == 0 {
-      coming.push((max(leaves, now) + 20, use_by, at, m3))
+      coming.push((max(leaves, now) + 20, use_by, index, m3))
     } else {
-      ledger.leave_bay(at)
+      ledger.leave_bay(index)
       if rng.below(6) == 0 { continue }
-      _ = ledger.send(at, minute(leaves))
-      if leaves + 20 <= now { ledger.set_stage(at, :waiting(minute(leaves + 20))) }
-      coming.push((leaves + 20, use_by, at, m3))
+      _ = ledger.send(index, minute(leaves))
+      if leaves + 20 <= now { ledger.set_stage(index, :waiting(minute(leaves + 20))) }
+      coming.push((leaves + 20, use_by, index, m3))
     }
   }
 

@@ -153,11 +153,13 @@ fn Dispatcher.check_is_empty(self, truck: Name) {
 }
 
 fn Dispatcher.leave_bay(edit self, number: Int) {
-  (index, at) = @known_load(number)
+  (index, load_index) = @known_load(number)
   edit ledger = @pours[index].ledger
-  if not ledger.loads[at].stage.is_in_bay() { fail Refusal { reason: "the load isn't in the bay" } }
+  if not ledger.loads[load_index].stage.is_in_bay() {
+    fail Refusal { reason: "the load isn't in the bay" }
+  }
 
-  ledger.leave_bay(at)
+  ledger.leave_bay(load_index)
 }
 
 fn Dispatcher.arrive(edit self, arrival: AtSite, edit round: Round) {
@@ -167,11 +169,11 @@ fn Dispatcher.arrive(edit self, arrival: AtSite, edit round: Round) {
     (old self).load(arrival.load) is some(load) and not is_too_early(arrival.at, load)
   }
 
-  (index, at) = @load_sent_to(arrival.order, arrival.load)
+  (index, load_index) = @load_sent_to(arrival.order, arrival.load)
   edit ledger = @pours[index].ledger
-  trip = trip_of(ledger.loads[at])
-  time = time_of(arrival.at, ledger.loads[at], round.now)
-  ledger.set_stage(at, :waiting(time))
+  trip = trip_of(ledger.loads[load_index])
+  time = time_of(arrival.at, ledger.loads[load_index], round.now)
+  ledger.set_stage(load_index, :waiting(time))
   @time_trip(index, trip, time, edit round)
 }
 
@@ -192,28 +194,28 @@ fn Dispatcher.begin_unloading(edit self, start: AtSite, edit round: Round) {
   // A load that's on its way to this order may begin at any time up to its age limit, and not
   // after.
   claim succeeds
-    == ((old self).find_load(start.load) is some((index, at))
+    == ((old self).find_load(start.load) is some((index, load_index))
       and (old @pours)[index].order == start.order
-      and may_begin((old @pours)[index].ledger.loads[at], start.at, round.now))
+      and may_begin((old @pours)[index].ledger.loads[load_index], start.at, round.now))
 
-  (index, at) = @load_sent_to(start.order, start.load)
+  (index, load_index) = @load_sent_to(start.order, start.load)
   edit pour = @pours[index]
-  if pour.ledger.loads[at].stage is :unloading(_) {
+  if pour.ledger.loads[load_index].stage is :unloading(_) {
     fail Refusal { reason: "it has already begun" }
   }
 
-  if pour.ledger.loads[at].stage is :condemned {
+  if pour.ledger.loads[load_index].stage is :condemned {
     fail Refusal { reason: "the load has to be dumped" }
   }
 
   // Reports are heard before ages are looked at, so the driver may not have been told yet.
-  time = time_of(start.at, pour.ledger.loads[at], round.now)
-  if pour.must_dump(pour.ledger.loads[at], time) {
+  time = time_of(start.at, pour.ledger.loads[load_index], round.now)
+  if pour.must_dump(pour.ledger.loads[load_index], time) {
     fail Refusal { reason: "the load has to be dumped" }
   }
 
   condemn_interrupted_loads(edit pour, time, edit round)
-  pour.begin_unloading(at, time, round.now)
+  pour.begin_unloading(load_index, time, round.now)
 }
 
 // A site that goes back to work at this time can't finish a load that got too old while it stood.
@@ -225,9 +227,9 @@ fn condemn_interrupted_loads(edit pour: Pour, time: Moment, edit round: Round) {
   claim pour.ledger.carries_same(old pour.ledger)
   claim pour.ledger.on_the_way() == (old pour).ledger.on_the_way()
   claim round.net_loaded() == (old round).net_loaded()
-  claim every at, load in old pour.ledger.loads {
+  claim every load_index, load in old pour.ledger.loads {
     identical(
-      pour.ledger.loads[at],
+      pour.ledger.loads[load_index],
       if load.stage is :unloading(_) and not (old pour).is_good(load, time) {
         Load { ..load, stage: :condemned }
       } else {
@@ -236,11 +238,11 @@ fn condemn_interrupted_loads(edit pour: Pour, time: Moment, edit round: Round) {
     )
   }
 
-  for at in 0..pour.ledger.loads.size {
+  for load_index in 0..pour.ledger.loads.size {
     invariant every k, load in old pour.ledger.loads {
       identical(
         pour.ledger.loads[k],
-        if k < at and load.stage is :unloading(_) and not (old pour).is_good(load, time) {
+        if k < load_index and load.stage is :unloading(_) and not (old pour).is_good(load, time) {
           Load { ..load, stage: :condemned }
         } else {
           load
@@ -248,9 +250,9 @@ fn condemn_interrupted_loads(edit pour: Pour, time: Moment, edit round: Round) {
       )
     }
 
-    if pour.ledger.loads[at].stage is :unloading(_)
-        and pour.must_dump(pour.ledger.loads[at], time) {
-      condemn(edit pour, at, :too_old, edit round)
+    if pour.ledger.loads[load_index].stage is :unloading(_)
+        and pour.must_dump(pour.ledger.loads[load_index], time) {
+      condemn(edit pour, load_index, :too_old, edit round)
     }
   }
 }
@@ -284,21 +286,21 @@ fn Dispatcher.finish_unloading(edit self, end: Unloaded, edit round: Round) {
   // The delivery is what that load had, less what's left, and it's flagged unless it was still
   // good.
   claim if succeeds {
-    (old self).find_load(end.load) is some((index, at))
+    (old self).find_load(end.load) is some((index, load_index))
       and round.notices.last() is some(:delivered(delivered))
       and is_delivery(
         delivered,
         end,
         (old @pours)[index],
-        (old @pours)[index].ledger.loads[at],
+        (old @pours)[index].ledger.loads[load_index],
         round.now,
       )
       and @pours[index].ledger.delivered == (old @pours)[index].ledger.delivered + delivered.m3
   }
 
-  (index, at) = @load_sent_to(end.order, end.load)
+  (index, load_index) = @load_sent_to(end.order, end.load)
   edit pour = @pours[index]
-  load = copy pour.ledger.loads[at]
+  load = copy pour.ledger.loads[load_index]
   poured = Volume.of(load.volume - end.left_m3)
     else fail Refusal { reason: "the truck only had {load.volume} m3, so nothing was poured" }
 
@@ -307,16 +309,16 @@ fn Dispatcher.finish_unloading(edit self, end: Unloaded, edit round: Round) {
   time = time_of(end.at, load, round.now)
   if pour.must_dump(load, time) {
     if end.left_m3 == 0 {
-      pour.ledger.condemn(at)
+      pour.ledger.condemn(load_index)
     } else {
-      condemn(edit pour, at, :too_old, edit round)
+      condemn(edit pour, load_index, :too_old, edit round)
     }
   }
 
   condemn_interrupted_loads(edit pour, time, edit round)
 
-  after_dump = pour.ledger.loads[at].stage.is_condemned()
-  pour.finish_unloading(at, poured, time, round.now)
+  after_dump = pour.ledger.loads[load_index].stage.is_condemned()
+  pour.finish_unloading(load_index, poured, time, round.now)
   if end.left_m3 == 0 {
     @fleet.expect_back(load.truck, time, 1m * pour.ledger.site.drive)
   }
@@ -336,12 +338,12 @@ fn Dispatcher.delay(edit self, delay: Delay, edit round: Round) {
   claim @carried_over(round) == (old self).carried_over(old round)
   claim @carries_same(old self)
 
-  (index, at) = @known_load(delay.load)
+  (index, load_index) = @known_load(delay.load)
   edit pour = @pours[index]
-  trip = trip_of(pour.ledger.loads[at])
+  trip = trip_of(pour.ledger.loads[load_index])
   arrives = round.now + 1m * delay.minutes_to_go
-  if not pour.ledger.delay(at, arrives, round.now) {
-    condemn(edit pour, at, :too_late, edit round)
+  if not pour.ledger.delay(load_index, arrives, round.now) {
+    condemn(edit pour, load_index, :too_late, edit round)
     @time_trip(index, trip, arrives, edit round)
   }
 }
@@ -353,9 +355,9 @@ fn Dispatcher.write_off(edit self, number: Int, edit round: Round) {
     @loads_in(truck) == (old self).loads_in(truck) - Int((old self).load(number)?.truck == truck)
   }
 
-  (index, at) = @known_load(number)
+  (index, load_index) = @known_load(number)
   edit pour = @pours[index]
-  load = pour.ledger.waste(at)
+  load = pour.ledger.waste(load_index)
   round.say(:waste(Waste { load: number, order: pour.order, mix: load.mix, m3: load.volume }))
 }
 
@@ -387,15 +389,15 @@ fn Dispatcher.known_load(self, number: Int) -> (Size, Size) {
 }
 
 fn Dispatcher.load_sent_to(self, order: Name, number: Int) -> (Size, Size) {
-  (index, at) = @known_load(number)
+  (index, load_index) = @known_load(number)
   pour = @pours[index]
   if pour.order != order {
     fail Refusal { reason: "the load is for order {pour.order}" }
   }
 
-  if pour.ledger.loads[at].stage.is_at_plant() {
+  if pour.ledger.loads[load_index].stage.is_at_plant() {
     fail Refusal { reason: "the load hasn't left the plant" }
   }
 
-  (index, at)
+  (index, load_index)
 }

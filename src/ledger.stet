@@ -150,9 +150,9 @@ pub fn Ledger.office_drive(self) -> Minutes { @office_figure else @site.drive }
 // Takes the office's word for the drive time. Loads on the road keep their expected arrivals.
 pub fn Ledger.set_office_drive(edit self, minutes: Minutes) {
   claim @site.drive == minutes and @office_drive() == minutes and @trip_times.is_empty()
-  claim @loads.size == old @loads.size and every at, load in old @loads {
+  claim @loads.size == old @loads.size and every load_index, load in old @loads {
     identical(
-      @loads[at],
+      @loads[load_index],
       if load.stage is :driving(trip) {
         Load { ..load, stage: :driving(Trip { ..trip, is_timed: false }) }
       } else {
@@ -243,24 +243,25 @@ pub spec fn Ledger.arrival(self, load: Load, to: Site, now: Moment) -> Moment? {
 
 // Returns the trip that would take one of these loads to a site, if it set out now. Returns none
 // if the load can't move, or might arrive after its age limit.
-pub fn Ledger.trip_to(self, at: Size, to: Site, now: Moment) -> Trip? {
-  require at < @loads.size
-  claim if result is some(trip) { now <= trip.arrives <= @loads[at].use_by }
-  claim if @loads[at].stage is :held and @loads[at].is_age_known {
+pub fn Ledger.trip_to(self, load_index: Size, to: Site, now: Moment) -> Trip? {
+  require load_index < @loads.size
+  claim if result is some(trip) { now <= trip.arrives <= @loads[load_index].use_by }
+  claim if @loads[load_index].stage is :held and @loads[load_index].is_age_known {
     result?.arrives
-      == if now + 1m * to.drive <= @loads[at].use_by { now + 1m * to.drive } else { none }
+      == if now + 1m * to.drive <= @loads[load_index].use_by { now + 1m * to.drive } else { none }
   }
 
-  claim if @loads[at].stage.is_condemned() { result is none }
+  claim if @loads[load_index].stage.is_condemned() { result is none }
   claim result?.arrives
-    == if @arrival(@loads[at], to, now) is some(time) and time <= @loads[at].use_by {
-      time
-    } else {
-      none
-    }
+    == if @arrival(@loads[load_index], to, now) is some(time)
+        and time <= @loads[load_index].use_by {
+          time
+        } else {
+          none
+        }
 
-  if not @loads[at].is_age_known { return none }
-  trip = match @loads[at].stage {
+  if not @loads[load_index].is_age_known { return none }
+  trip = match @loads[load_index].stage {
     :held => Trip { ..Trip(:plant, now, to), is_timed: true }
     :driving(current) => current.diverted(@site, to, now)
     :waiting(_) => Trip(:site(@site), now, to)
@@ -268,44 +269,45 @@ pub fn Ledger.trip_to(self, at: Size, to: Site, now: Moment) -> Trip? {
       return none
   }
 
-  if trip.arrives <= @loads[at].use_by { trip } else { none }
+  if trip.arrives <= @loads[load_index].use_by { trip } else { none }
 }
 
 // Sends a load that's held at the plant to this order's site, if it can get there in time.
-pub fn Ledger.send(edit self, at: Size, now: Moment) -> Direction? {
-  require at < @loads.size and @loads[at].stage is :held
+pub fn Ledger.send(edit self, load_index: Size, now: Moment) -> Direction? {
+  require load_index < @loads.size and @loads[load_index].stage is :held
   claim (result is not none)
-    == (@loads[at].is_age_known and now + 1m * @site.drive <= (old @loads)[at].use_by)
+    == (@loads[load_index].is_age_known
+      and now + 1m * @site.drive <= (old @loads)[load_index].use_by)
   claim if result is some(direction) {
-    direction.load == @loads[at]
+    direction.load == @loads[load_index]
       and direction.load.left_plant == now
       and direction.trip.arrives == now + 1m * @site.drive
       and direction.site == @site.name
-      and direction.lapses == lapses((old @loads)[at], direction.trip, now)
+      and direction.lapses == lapses((old @loads)[load_index], direction.trip, now)
   }
 
-  claim @loads[at].use_by == (old @loads)[at].use_by
+  claim @loads[load_index].use_by == (old @loads)[load_index].use_by
   claim @total() == (old self).total()
 
-  trip = try @trip_to(at, @site, now)
-  until = lapses(@loads[at], trip, now)
-  @loads[at].set_out(trip, now)
-  Direction { load: @loads[at], site: @site.name, trip, lapses: until }
+  trip = try @trip_to(load_index, @site, now)
+  until = lapses(@loads[load_index], trip, now)
+  @loads[load_index].set_out(trip, now)
+  Direction { load: @loads[load_index], site: @site.name, trip, lapses: until }
 }
 
 // Returns the trip that would take one of these loads to another order, if that order can have it.
-pub fn Ledger.trip_for(self, at: Size, other: Ledger, now: Moment) -> Trip? {
-  require at < @loads.size
+pub fn Ledger.trip_for(self, load_index: Size, other: Ledger, now: Moment) -> Trip? {
+  require load_index < @loads.size
 
-  if other.mix != @mix or other.room() < @loads[at].volume { return none }
-  @trip_to(at, other.site, now)
+  if other.mix != @mix or other.room() < @loads[load_index].volume { return none }
+  @trip_to(load_index, other.site, now)
 }
 
 // Moves a load to another order and sends it there, if that order can have it.
-pub fn redirect(edit from: Ledger, at: Size, edit to: Ledger, now: Moment) -> Direction? {
-  require at < from.loads.size
-  spec load = (old from).loads[at]
-  claim result?.trip.arrives == (old from).trip_for(at, old to, now)?.arrives
+pub fn redirect(edit from: Ledger, load_index: Size, edit to: Ledger, now: Moment) -> Direction? {
+  require load_index < from.loads.size
+  spec load = (old from).loads[load_index]
+  claim result?.trip.arrives == (old from).trip_for(load_index, old to, now)?.arrives
   claim from.total() + to.total() == (old from).total() + (old to).total()
   claim from.loads.size + to.loads.size == (old from).loads.size + (old to).loads.size
   claim from.in_bay() == (old from).in_bay() and to.in_bay() == (old to).in_bay()
@@ -333,33 +335,37 @@ pub fn redirect(edit from: Ledger, at: Size, edit to: Ledger, now: Moment) -> Di
       and to.loads == (old to).loads + [direction.load]
   }
 
-  trip = try from.trip_for(at, to, now)
-  until = lapses(from.loads[at], trip, now)
-  var moved = from.loads.remove(at)
+  trip = try from.trip_for(load_index, to, now)
+  until = lapses(from.loads[load_index], trip, now)
+  var moved = from.loads.remove(load_index)
   moved.set_out(trip, now)
   to.loads.push(moved)
   Direction { load: moved, site: to.site.name, trip, lapses: until }
 }
 
 // Records that the bay has finished with a load.
-pub fn Ledger.leave_bay(edit self, at: Size) {
-  require at < @loads.size and @loads[at].stage.is_in_bay()
-  claim @in_bay() == (old self).in_bay() - 1 and @loads[at].stage.is_at_plant()
-  claim (@loads[at].stage is :held) == ((old @loads)[at].stage is :loading(_))
+pub fn Ledger.leave_bay(edit self, load_index: Size) {
+  require load_index < @loads.size and @loads[load_index].stage.is_in_bay()
+  claim @in_bay() == (old self).in_bay() - 1 and @loads[load_index].stage.is_at_plant()
+  claim (@loads[load_index].stage is :held) == ((old @loads)[load_index].stage is :loading(_))
   claim @total() == (old self).total()
 
-  @loads[at].stage = if @loads[at].stage.is_condemned() { :condemned_at_plant } else { :held }
+  @loads[load_index].stage = if @loads[load_index].stage.is_condemned() {
+    :condemned_at_plant
+  } else {
+    :held
+  }
 }
 
 // Records that the driver has been told to dump a load. That doesn't move the truck.
-pub fn Ledger.condemn(edit self, at: Size) {
-  require at < @loads.size
-  claim @loads[at].stage is :condemned | :condemned_in_bay | :condemned_at_plant
+pub fn Ledger.condemn(edit self, load_index: Size) {
+  require load_index < @loads.size
+  claim @loads[load_index].stage is :condemned | :condemned_in_bay | :condemned_at_plant
     and @carries_same(old self)
-  claim @loads[at].stage.is_at_plant() == (old @loads)[at].stage.is_at_plant()
+  claim @loads[load_index].stage.is_at_plant() == (old @loads)[load_index].stage.is_at_plant()
   claim @total() == (old self).total()
 
-  @loads[at].stage = match @loads[at].stage {
+  @loads[load_index].stage = match @loads[load_index].stage {
     :loading(_) | :condemned_in_bay => :condemned_in_bay
     :held | :condemned_at_plant => :condemned_at_plant
     :driving(_) | :waiting(_) | :unloading(_) | :condemned => :condemned
@@ -389,52 +395,56 @@ pub fn Ledger.set_clock_back(edit self, now: Moment, sooner: Duration) {
 }
 
 // Records that a load is at its site.
-pub fn Ledger.set_stage(edit self, at: Size, take stage: Stage) {
-  require at < @loads.size and stage is :waiting(_) | :unloading(_)
+pub fn Ledger.set_stage(edit self, load_index: Size, take stage: Stage) {
+  require load_index < @loads.size and stage is :waiting(_) | :unloading(_)
 
   // A load can't skip the bay or the road, come back from being condemned, or begin too late.
-  proved require @loads[at].is_sent()
-  proved require if stage is :unloading(since) { since <= @loads[at].use_by }
+  proved require @loads[load_index].is_sent()
+  proved require if stage is :unloading(since) { since <= @loads[load_index].use_by }
   claim @total() == (old self).total()
 
-  @loads[at].stage = stage
+  @loads[load_index].stage = stage
 }
 
 // Records that a load on the road will now arrive at another time. Returns false, and changes
 // nothing, if that's after its age limit.
-pub fn Ledger.delay(edit self, at: Size, arrives: Moment, now: Moment) -> Bool {
-  require at < @loads.size and @loads[at].stage is :driving(_)
-  claim result == (arrives <= @loads[at].use_by)
+pub fn Ledger.delay(edit self, load_index: Size, arrives: Moment, now: Moment) -> Bool {
+  require load_index < @loads.size and @loads[load_index].stage is :driving(_)
+  claim result == (arrives <= @loads[load_index].use_by)
   claim @total() == (old self).total()
 
-  :driving(trip) = @loads[at].stage else panic("the load is on the road")
-  if arrives > @loads[at].use_by { return false }
-  @loads[at].stage = :driving(trip.delayed(arrives, now))
+  :driving(trip) = @loads[load_index].stage else panic("the load is on the road")
+  if arrives > @loads[load_index].use_by { return false }
+  @loads[load_index].stage = :driving(trip.delayed(arrives, now))
   true
 }
 
 // Records that the site poured some or all of a load. What's left stays in the truck.
-pub fn Ledger.deliver(edit self, at: Size, poured: Volume) {
-  require at < @loads.size and poured <= @loads[at].volume
+pub fn Ledger.deliver(edit self, load_index: Size, poured: Volume) {
+  require load_index < @loads.size and poured <= @loads[load_index].volume
 
   // A load only stops being at the plant by `send` or `redirect`, which give a Direction.
-  proved require not @loads[at].stage.is_at_plant()
+  proved require not @loads[load_index].stage.is_at_plant()
   claim @delivered == old @delivered + poured and @wasted == old @wasted
   claim @total() == (old self).total()
 
-  if poured == @loads[at].volume { _ = @loads.remove(at) } else { @loads[at].volume -= poured }
+  if poured == @loads[load_index].volume {
+    _ = @loads.remove(load_index)
+  } else {
+    @loads[load_index].volume -= poured
+  }
 
   @delivered += poured
 }
 
 // Records that a load was dumped, which makes room for another.
-pub fn Ledger.waste(edit self, at: Size) -> Load {
-  require at < @loads.size
-  claim result == (old @loads)[at]
+pub fn Ledger.waste(edit self, load_index: Size) -> Load {
+  require load_index < @loads.size
+  claim result == (old @loads)[load_index]
   claim @wasted == old @wasted + result.volume and @delivered == old @delivered
   claim @total() == (old self).total()
 
-  load = @loads.remove(at)
+  load = @loads.remove(load_index)
   @wasted += load.volume
   load
 }

@@ -23,30 +23,34 @@ fn would_pour(pour: Pour, others: [Load], extra: Load, now: Moment) -> Bool {
 }
 
 // Returns the trip that would take a load to another pour, if it's right to send it there now.
-fn Dispatcher.redirection(self, from: Size, at: Size, to: Size, round: Round) -> Trip? {
+fn Dispatcher.redirection(self, from: Size, load_index: Size, to: Size, round: Round) -> Trip? {
   // A redirected load can't start a new pour either, while one that's under way would run dry.
   claim if result is not none and not @pours[to].has_begun() {
     @supply(round).covers(@demands(round))
   }
 
   claim if result is some(trip) and not is_under_way(@pours[to]) {
-    @can_start_with(to, Load { ..@pours[from].ledger.loads[at], stage: :driving(trip) }, round)
+    @can_start_with(
+      to,
+      Load { ..@pours[from].ledger.loads[load_index], stage: :driving(trip) },
+      round,
+    )
   }
 
   // It gets there within its age limit, by the drive times of this moment.
   claim if result is some(trip) {
     trip.arrives == @pours[from].ledger.arrival(
-      @pours[from].ledger.loads[at],
+      @pours[from].ledger.loads[load_index],
       @pours[to].ledger.site,
       round.now,
-    ) and trip.arrives <= @pours[from].ledger.loads[at].use_by
+    ) and trip.arrives <= @pours[from].ledger.loads[load_index].use_by
   }
 
   // An order that the plant could have finished isn't left with too little for a load.
   claim if result is not none
       and round.least_load is some(least)
       and @needs_load(@pours[to], round) {
-    left = @pours[to].ledger.room().units - @pours[from].ledger.loads[at].volume.units
+    left = @pours[to].ledger.room().units - @pours[from].ledger.loads[load_index].volume.units
     left == 0 or left >= least.units
   }
 
@@ -54,8 +58,8 @@ fn Dispatcher.redirection(self, from: Size, at: Size, to: Size, round: Round) ->
   taker = @pours[to]
   if from == to or taker.status is not :active { return none }
 
-  trip = try giver.ledger.trip_for(at, taker.ledger, round.now)
-  load = giver.ledger.loads[at]
+  trip = try giver.ledger.trip_for(load_index, taker.ledger, round.now)
+  load = giver.ledger.loads[load_index]
   if not is_spare(giver, load, round.now) or @would_strand(taker, load, round) { return none }
   moved = Load { ..load, stage: :driving(trip) }
   if not would_pour(taker, taker.ledger.loads, moved, round.now) { return none }
@@ -115,14 +119,14 @@ fn after_first(first: Demand, pour: Pour, load: Load, now: Moment) -> Demand {
 
 // Returns the positions of the load and of the pour that would take it, if the offer is still good.
 fn Dispatcher.check_offer(self, offer: Offer, round: Round) -> (Size, Size, Size)? {
-  claim if result is some((from, at, to)) {
-    @find_load(offer.load) == (from, at) and @find_pour(offer.order) == to and from != to
+  claim if result is some((from, load_index, to)) {
+    @find_load(offer.load) == (from, load_index) and @find_pour(offer.order) == to and from != to
   }
 
-  (from, at) = try @find_load(offer.load)
+  (from, load_index) = try @find_load(offer.load)
   to = try @find_pour(offer.order)
-  _ = try @redirection(from, at, to, round)
-  (from, at, to)
+  _ = try @redirection(from, load_index, to, round)
+  (from, load_index, to)
 }
 
 fn Dispatcher.open_offer(self, answer: Answer, now: Moment) -> Size {
@@ -147,39 +151,39 @@ fn Dispatcher.accept(edit self, answer: Answer, edit round: Round) {
 
   // An offer is checked again when it's accepted.
   claim if succeeds {
-    (old self).find_load(answer.load) is some((from, at))
+    (old self).find_load(answer.load) is some((from, load_index))
       and (old self).find_pour(answer.order) is some(to)
-      and (old self).redirection(from, at, to, old round) is not none
+      and (old self).redirection(from, load_index, to, old round) is not none
   }
 
   // The truck with that load is sent to the site that answered, whose mix it is, and can get there
   // from where it is within its age limit.
   claim if succeeds {
-    (old self).find_load(answer.load) is some((from, at))
+    (old self).find_load(answer.load) is some((from, load_index))
       and (old self).find_pour(answer.order) is some(to)
       and round.notices.last() is some(:send(send))
       and is_sent(
         send,
         (old @pours)[from].ledger,
-        (old @pours)[from].ledger.loads[at],
+        (old @pours)[from].ledger.loads[load_index],
         (old @pours)[to],
         round.now,
       )
   }
 
   position = @open_offer(answer, round.now)
-  (from, at, to) = @check_offer(@offers[position], round)
+  (from, load_index, to) = @check_offer(@offers[position], round)
     else fail Refusal { reason: "the load can't be sent there any more" }
 
   _ = @offers.remove(position)
   @pours.edit_two(from, to, (giver, taker) => {
-    direction = ledger.redirect(edit giver.ledger, at, edit taker.ledger, round.now)
+    direction = ledger.redirect(edit giver.ledger, load_index, edit taker.ledger, round.now)
       else panic("the offer has just been checked")
     send = Send(taker.order, direction)
     prove is_sent(
       send,
       (old @pours)[from].ledger,
-      (old @pours)[from].ledger.loads[at],
+      (old @pours)[from].ledger.loads[load_index],
       (old @pours)[to],
       round.now,
     )
@@ -219,20 +223,20 @@ fn Dispatcher.offer_spare_loads(edit self, edit round: Round) {
 
   var spare = List<(Moment, Size, Size)>()
   for index, pour in @pours {
-    for at, load in pour.ledger.loads {
+    for load_index, load in pour.ledger.loads {
       if is_spare(pour, load, round.now) and not @offers.any(offer => offer.load == load.number) {
-        spare.push((load.use_by, index, at))
+        spare.push((load.use_by, index, load_index))
       }
     }
   }
 
-  for (_, from, at) in spare.sorted() {
+  for (_, from, load_index) in spare.sorted() {
     invariant @carried_over(round) == (old self).carried_over(old round)
 
-    if @best_taker(from, at, round) is some((to, trip)) {
-      @make_offer(@pours[from].ledger.loads[at], @pours[to].order, trip, edit round)
-    } else if @is_unwanted(from, at, round) {
-      condemn(edit @pours[from], at, :unwanted, edit round)
+    if @best_taker(from, load_index, round) is some((to, trip)) {
+      @make_offer(@pours[from].ledger.loads[load_index], @pours[to].order, trip, edit round)
+    } else if @is_unwanted(from, load_index, round) {
+      condemn(edit @pours[from], load_index, :unwanted, edit round)
     }
   }
 }
@@ -258,14 +262,16 @@ fn Dispatcher.has_passed(self, pour: Pour, load: Load) -> Bool {
 
 // Pours under way come first, and of those the one that will run dry soonest. A site that's
 // considering another offer isn't asked, since it may not have room for both.
-fn Dispatcher.best_taker(self, from: Size, at: Size, round: Round) -> (Size, Trip)? {
-  claim if result is some((_, trip)) { trip.arrives <= @pours[from].ledger.loads[at].use_by }
+fn Dispatcher.best_taker(self, from: Size, load_index: Size, round: Round) -> (Size, Trip)? {
+  claim if result is some((_, trip)) {
+    trip.arrives <= @pours[from].ledger.loads[load_index].use_by
+  }
 
   var takers = List<(Size, Trip)>()
   for to, pour in @pours {
     if @offers.any(offer => offer.order == pour.order) { continue }
-    if @has_passed(pour, @pours[from].ledger.loads[at]) { continue }
-    if @redirection(from, at, to, round) is some(trip) { takers.push((to, trip)) }
+    if @has_passed(pour, @pours[from].ledger.loads[load_index]) { continue }
+    if @redirection(from, load_index, to, round) is some(trip) { takers.push((to, trip)) }
   }
 
   takers.min_by(((to, _)) => {
@@ -275,27 +281,27 @@ fn Dispatcher.best_taker(self, from: Size, at: Size, round: Round) -> (Size, Tri
 }
 
 // Whether a load that has no taker now is better dumped than kept until its age limit.
-fn Dispatcher.is_unwanted(self, from: Size, at: Size, round: Round) -> Bool {
+fn Dispatcher.is_unwanted(self, from: Size, load_index: Size, round: Round) -> Bool {
   giver = @pours[from]
-  is_out_of_reach = giver.ledger.loads[at].stage is :held
-    and giver.ledger.trip_to(at, giver.ledger.site, round.now) is none
+  is_out_of_reach = giver.ledger.loads[load_index].stage is :held
+    and giver.ledger.trip_to(load_index, giver.ledger.site, round.now) is none
   if giver.status is not :closed and not is_out_of_reach { return false }
 
-  @is_hopeless(from, at, round.now)
-    or (@is_short_of_trucks(round) and not @awaits_answer(from, at, round))
+  @is_hopeless(from, load_index, round.now)
+    or (@is_short_of_trucks(round) and not @awaits_answer(from, load_index, round))
 }
 
 // Whether no other site could still use a load. A site that has stopped may resume, but one that
 // starts after the age limit is no use.
-fn Dispatcher.is_hopeless(self, from: Size, at: Size, now: Moment) -> Bool {
+fn Dispatcher.is_hopeless(self, from: Size, load_index: Size, now: Moment) -> Bool {
   giver = @pours[from]
-  load = giver.ledger.loads[at]
+  load = giver.ledger.loads[load_index]
   not @pours.any(pour => {
     pour.order != giver.order
       and pour.status is not :closed
       and pour.free_since <= load.use_by
       and not @has_passed(pour, load)
-      and giver.ledger.trip_for(at, pour.ledger, now) is not none
+      and giver.ledger.trip_for(load_index, pour.ledger, now) is not none
   })
 }
 
@@ -314,10 +320,10 @@ fn Dispatcher.is_short_of_trucks(self, round: Round) -> Bool {
 }
 
 // Whether a site that could be offered this load is still answering another offer.
-fn Dispatcher.awaits_answer(self, from: Size, at: Size, round: Round) -> Bool {
+fn Dispatcher.awaits_answer(self, from: Size, load_index: Size, round: Round) -> Bool {
   @offers.any(offer => {
     @find_pour(offer.order) is some(to)
-      and not @has_passed(@pours[to], @pours[from].ledger.loads[at])
-      and @redirection(from, at, to, round) is not none
+      and not @has_passed(@pours[to], @pours[from].ledger.loads[load_index])
+      and @redirection(from, load_index, to, round) is not none
   })
 }

@@ -53,18 +53,18 @@ fn condemn_if_old(edit pour: Pour, edit round: Round) {
   claim pour.ledger.on_the_way() == (old pour).ledger.on_the_way()
   claim round.net_loaded() == (old round).net_loaded()
 
-  for at in 0..pour.ledger.loads.size {
-    invariant every k in 0..at { not pour.must_dump(pour.ledger.loads[k], round.now) }
+  for load_index in 0..pour.ledger.loads.size {
+    invariant every k in 0..load_index { not pour.must_dump(pour.ledger.loads[k], round.now) }
 
-    if pour.must_dump(pour.ledger.loads[at], round.now) {
-      condemn(edit pour, at, :too_old, edit round)
+    if pour.must_dump(pour.ledger.loads[load_index], round.now) {
+      condemn(edit pour, load_index, :too_old, edit round)
     }
   }
 }
 
-fn condemn(edit pour: Pour, at: Size, reason: DumpReason, edit round: Round) {
-  pour.ledger.condemn(at)
-  load = pour.ledger.loads[at]
+fn condemn(edit pour: Pour, load_index: Size, reason: DumpReason, edit round: Round) {
+  pour.ledger.condemn(load_index)
+  load = pour.ledger.loads[load_index]
   round.say(:dump(Dump { load: load.number, truck: load.truck, reason }))
 }
 
@@ -75,9 +75,9 @@ fn Dispatcher.send_held_loads(edit self, edit round: Round) {
 
   for edit pour in @pours {
     if pour.status is not :active { continue }
-    for at in 0..pour.ledger.loads.size {
-      if pour.ledger.loads[at].stage is :held
-          and pour.ledger.send(at, round.now) is some(direction) {
+    for load_index in 0..pour.ledger.loads.size {
+      if pour.ledger.loads[load_index].stage is :held
+          and pour.ledger.send(load_index, round.now) is some(direction) {
         round.say(:send(Send(pour.order, direction)))
       }
     }

@@ -221,29 +221,35 @@ fn Pour.no_sooner_than_known(self, time: Moment, now: Moment) -> Moment {
 
 // The time that a site takes to bring a waiting truck to the pump is part of its pace, so the load
 // is timed from when it could have begun. Time without a truck is the plant's doing, and isn't.
-pub fn Pour.begin_unloading(edit self, at: Size, time: Moment, now: Moment) {
-  proved require at < @ledger.loads.size and @ledger.loads[at].is_sent()
-  proved require time <= @ledger.loads[at].use_by and @can_go_on(time)
+pub fn Pour.begin_unloading(edit self, load_index: Size, time: Moment, now: Moment) {
+  proved require load_index < @ledger.loads.size and @ledger.loads[load_index].is_sent()
+  proved require time <= @ledger.loads[load_index].use_by and @can_go_on(time)
 
   if @is_stalled() { @resume(time) }
   @start = :past
   @free_since = min(@free_since, @no_sooner_than_known(time, now))
-  var since = match @ledger.loads[at].stage {
+  var since = match @ledger.loads[load_index].stage {
     :waiting(arrived) if @has_had_delivery() => min(max(arrived, @free_since), time)
     else => time
   }
 
   // A load that's begun during a stop had none of the time before it.
   if @spells.last() is some(spell) and spell.until <= time { since = max(since, spell.until) }
-  @ledger.set_stage(at, :unloading(since))
+  @ledger.set_stage(load_index, :unloading(since))
 }
 
 // Records what the site poured from a load, and learns from how long that took.
-pub fn Pour.finish_unloading(edit self, at: Size, poured: Volume, time: Moment, now: Moment) {
-  proved require at < @ledger.loads.size
-    and (@ledger.loads[at].is_sent() or @ledger.loads[at].stage is :condemned)
+pub fn Pour.finish_unloading(
+  edit self,
+  load_index: Size,
+  poured: Volume,
+  time: Moment,
+  now: Moment,
+) {
+  proved require load_index < @ledger.loads.size
+    and (@ledger.loads[load_index].is_sent() or @ledger.loads[load_index].stage is :condemned)
   proved require @can_go_on(time)
-  spec load = (old @ledger).loads[at]
+  spec load = (old @ledger).loads[load_index]
   claim @ledger.in_bay() == (old @ledger).in_bay() and @ledger.mix == old @ledger.mix
   claim @ledger.on_the_way() == (old @ledger).on_the_way() - poured.units
   claim every truck: Name {
@@ -252,21 +258,24 @@ pub fn Pour.finish_unloading(edit self, at: Size, poured: Volume, time: Moment, 
   }
 
   if @is_stalled() { @go_back_to_work() }  // It was only slow.
-  if @ledger.loads[at].stage is :unloading(since) and @has_run_since(since) {
+  if @ledger.loads[load_index].stage is :unloading(since) and @has_run_since(since) {
     // If it may have taken longer, it can only show that the site is slower than was thought.
     took = time - max(since, @free_since)
-    if @ledger.loads[at].is_start_known or took > @pace.time_for(poured) {
+    if @ledger.loads[load_index].is_start_known or took > @pace.time_for(poured) {
       @pace.learn(poured, took)
     }
   }
 
   @start = :past
-  if not @ledger.loads[at].stage.is_condemned() { @ledger.set_stage(at, :waiting(time)) }
+  if not @ledger.loads[load_index].stage.is_condemned() {
+    @ledger.set_stage(load_index, :waiting(time))
+  }
+
   @free_since = @no_sooner_than_known(time, now)
   @spells.retain(spell => spell.until > time)
   for edit spell in @spells { spell.from = max(spell.from, time) }
 
   // Reports may come out of order, and a time after `now` is from a clock that has been set back.
   @last_unloaded = max(time, min(@last_unloaded else time, now))
-  @ledger.deliver(at, poured)
+  @ledger.deliver(load_index, poured)
 }

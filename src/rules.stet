@@ -23,8 +23,8 @@ spec fn Dispatcher.carries_same(self, before: Dispatcher) -> Bool {
 }
 
 spec fn Dispatcher.load(self, number: Int) -> Load? {
-  (index, at) = try @find_load(number)
-  @pours[index].ledger.loads[at]
+  (index, load_index) = try @find_load(number)
+  @pours[index].ledger.loads[load_index]
 }
 
 // The load that a report says is out of its truck.

@@ -39,15 +39,15 @@ data Trial { steps: List<Step> = [], shortage: Shortage? = none }
 fn next_in(line: [Entry], load_time: Duration) -> Size {
   first = line[0].demand
   var slot = first.earliest, ahead: Size? = none
-  for at in 1..line.size {
-    earliest = line[at].demand.earliest
+  for index in 1..line.size {
+    earliest = line[index].demand.earliest
     if earliest >= slot + load_time * 2 { break }
     if ahead is none and earliest < first.earliest and earliest + load_time <= first.target() {
-      ahead = at
+      ahead = index
     }
 
     slot = max(slot + load_time, earliest)
-    if slot > line[at].turn and ahead is some(position) { return position }
+    if slot > line[index].turn and ahead is some(position) { return position }
   }
 
   0

@@ -77,8 +77,11 @@ test "a state with any byte changed, or cut short anywhere, is refused and left 
   with_machine(() => {
     _ = run_command("day", input: opening())
     state = read_file_bytes("day/state") else panic("the worker has saved it")
-    for at, byte in state {
-      for damaged in [concat([state[..at], [byte ^ 1], state[at + 1..]]), copy state[..at]] {
+    for offset, byte in state {
+      for damaged in [
+        concat([state[..offset], [byte ^ 1], state[offset + 1..]]),
+        copy state[..offset],
+      ] {
         write_file("day/state", damaged)
         expect run_command("day", input: loaded)
           == CommandResult { exit_code: 1, stderr: "dispatch: the saved state is damaged\n" }
@@ -95,8 +98,8 @@ test "a state that names a mix or a truck that it doesn't have is refused" with 
     _ = run_command("day", input: opening())
     if each(false, true) { write_state(state_before_checksums) }
     state = read_file_bytes("day/state") else panic("the worker has saved it")
-    at = state.find_bytes(name) else panic("the name is in it")
-    write_file("day/state", concat([state[..at], other, state[at + name.size..]]))
+    offset = state.find_bytes(name) else panic("the name is in it")
+    write_file("day/state", concat([state[..offset], other, state[offset + name.size..]]))
     expect run_command("day", input: loaded)
       == CommandResult { exit_code: 1, stderr: "dispatch: the saved state is damaged\n" }
   })

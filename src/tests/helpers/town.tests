@@ -221,11 +221,13 @@ fn Town.work_site(edit self, index: Int) {
   next = @trucks.find_min_by(
     truck => (not (truck.job == index and truck.doing is :waiting), truck.until)
   )
-  if next is some(at) and is_here[at] and @now <= @trucks[at].made + @plant.age_limit(job.mix) {
-    @jobs[index].waits.push(@now - @trucks[at].until)
-    @report_at_site("unloading", @trucks[at])
-    @trucks[at].doing = :unloading
-    @trucks[at].until = @now + job.minutes_for(@trucks[at].m3)
+  if next is some(first)
+      and is_here[first]
+      and @now <= @trucks[first].made + @plant.age_limit(job.mix) {
+    @jobs[index].waits.push(@now - @trucks[first].until)
+    @report_at_site("unloading", @trucks[first])
+    @trucks[first].doing = :unloading
+    @trucks[first].until = @now + job.minutes_for(@trucks[first].m3)
   } else if 0 < job.delivered < job.m3 {
     @jobs[index].dry_minutes += 1
     @jobs[index].last_dry = @now
