@@ -98,7 +98,7 @@ pub fn Dispatcher.run(edit self, lines: [List<u8>], edit round: Round) {
   // All the concrete that's loaded is in a truck, or has a notice that it was delivered or wasted.
   claim @carried_over(round) == (old self).carried_over(old round)
 
-  // No round leaves a load that's too old to pour, and hasn't been condemned.
+  // No round leaves a load that's too old to pour, and hasn't been marked for dumping.
   claim @is_fresh(round.now) and round.now == old round.now
 
   // Nor does any leave an order that can't be finished, and hasn't been warned of.
@@ -124,14 +124,14 @@ pub fn Dispatcher.trust_clock(edit self, edit round: Round) {
   // No load can be given a Direction again, and only one that has begun unloading may be poured.
   claim every pour in @pours {
     every load in pour.ledger.loads {
-      not load.is_age_known and (load.stage.is_condemned() or load.stage is :unloading(_))
+      not load.is_age_known and (load.stage.is_marked_for_dumping() or load.stage is :unloading(_))
     }
   }
 
   // Not even that one, if its site is standing.
   claim every pour in @pours {
     if pour.status is :stopped | :stalled or (pour.status is :closed and pour.closing is :stalled) {
-      every load in pour.ledger.loads { load.stage.is_condemned() }
+      every load in pour.ledger.loads { load.stage.is_marked_for_dumping() }
     }
   }
 
@@ -139,7 +139,7 @@ pub fn Dispatcher.trust_clock(edit self, edit round: Round) {
   @fleet.set_clock_back(round.now, longest_drive)
   for edit pour in @pours {
     pour.set_clock_back(round.now)
-    condemn_if_old(edit pour, edit round)
+    mark_if_old(edit pour, edit round)
   }
 }
 

@@ -28,7 +28,7 @@ fn arrival(load: Load, drive: Duration, now: Moment) -> Moment? {
     :loading(ready) => max(ready, now) + drive
     :driving(trip) => max(trip.arrives, now)
     :waiting(since) | :unloading(since) => since
-    :held | :condemned | :condemned_in_bay | :condemned_at_plant => none
+    :held | :marked | :marked_in_bay | :marked_at_plant => none
   }
 }
 

@@ -72,7 +72,7 @@ test "the forecast is what a site does when every truck keeps to its time" (seed
     volume = Volume.of(CubicMeters(m3)) else panic("it's in range")
     _ = ledger.start_load(index, "T{index}", volume, minute(0), 1m * leaves, 1m * use_by)
     if rng.below(6) == 0 {
-      ledger.condemn(index)
+      ledger.mark_for_dumping(index)
     } else if rng.below(3) == 0 {
       coming.push((max(leaves, now) + 20, use_by, index, m3))
     } else {

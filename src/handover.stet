@@ -12,7 +12,7 @@ spec fn Dispatcher.needs_load(self, pour: Pour, round: Round) -> Bool {
 
 spec fn is_under_way(pour: Pour) -> Bool {
   pour.ledger.delivered > pour.delivered_before or any load in pour.ledger.loads {
-    load.stage is not :condemned | :condemned_in_bay | :condemned_at_plant
+    load.stage is not :marked | :marked_in_bay | :marked_at_plant
   }
 }
 

@@ -73,7 +73,7 @@ fn Dispatcher.apply(edit self, report: Report, edit round: Round) {
     :resumed(about) => {
       edit pour = @pours[@open_pour(about.order)]
       if pour.status is :active { fail Refusal { reason: "the site hasn't stopped" } }
-      condemn_interrupted_loads(edit pour, round.now, edit round)
+      mark_interrupted_loads(edit pour, round.now, edit round)
       pour.resume(round.now)
     }
     :closed(about) => @pours[@open_pour(about.order)].close()
@@ -204,7 +204,7 @@ fn Dispatcher.begin_unloading(edit self, start: AtSite, edit round: Round) {
     fail Refusal { reason: "it has already begun" }
   }
 
-  if pour.ledger.loads[load_index].stage is :condemned {
+  if pour.ledger.loads[load_index].stage is :marked {
     fail Refusal { reason: "the load has to be dumped" }
   }
 
@@ -214,12 +214,12 @@ fn Dispatcher.begin_unloading(edit self, start: AtSite, edit round: Round) {
     fail Refusal { reason: "the load has to be dumped" }
   }
 
-  condemn_interrupted_loads(edit pour, time, edit round)
+  mark_interrupted_loads(edit pour, time, edit round)
   pour.begin_unloading(load_index, time, round.now)
 }
 
 // A site that goes back to work at this time can't finish a load that got too old while it stood.
-fn condemn_interrupted_loads(edit pour: Pour, time: Moment, edit round: Round) {
+fn mark_interrupted_loads(edit pour: Pour, time: Moment, edit round: Round) {
   claim round.now == old round.now
     and pour.order == old pour.order
     and pour.status == old pour.status
@@ -231,7 +231,7 @@ fn condemn_interrupted_loads(edit pour: Pour, time: Moment, edit round: Round) {
     identical(
       pour.ledger.loads[load_index],
       if load.stage is :unloading(_) and not (old pour).is_good(load, time) {
-        Load { ..load, stage: :condemned }
+        Load { ..load, stage: :marked }
       } else {
         load
       },
@@ -243,7 +243,7 @@ fn condemn_interrupted_loads(edit pour: Pour, time: Moment, edit round: Round) {
       identical(
         pour.ledger.loads[k],
         if k < load_index and load.stage is :unloading(_) and not (old pour).is_good(load, time) {
-          Load { ..load, stage: :condemned }
+          Load { ..load, stage: :marked }
         } else {
           load
         },
@@ -252,7 +252,7 @@ fn condemn_interrupted_loads(edit pour: Pour, time: Moment, edit round: Round) {
 
     if pour.ledger.loads[load_index].stage is :unloading(_)
         and pour.must_dump(pour.ledger.loads[load_index], time) {
-      condemn(edit pour, load_index, :too_old, edit round)
+      mark_for_dumping(edit pour, load_index, :too_old, edit round)
     }
   }
 }
@@ -271,7 +271,7 @@ spec fn is_delivery(
     and not is_too_early(end.at, load)
     and delivered.m3.units == load.volume.units - end.left_m3.units
     and delivered.after_dump
-      == (load.stage.is_condemned() or not pour.is_good(load, min(end.at else now, now)))
+      == (load.stage.is_marked_for_dumping() or not pour.is_good(load, min(end.at else now, now)))
 }
 
 fn Dispatcher.finish_unloading(edit self, end: Unloaded, edit round: Round) {
@@ -309,15 +309,15 @@ fn Dispatcher.finish_unloading(edit self, end: Unloaded, edit round: Round) {
   time = time_of(end.at, load, round.now)
   if pour.must_dump(load, time) {
     if end.left_m3 == 0 {
-      pour.ledger.condemn(load_index)
+      pour.ledger.mark_for_dumping(load_index)
     } else {
-      condemn(edit pour, load_index, :too_old, edit round)
+      mark_for_dumping(edit pour, load_index, :too_old, edit round)
     }
   }
 
-  condemn_interrupted_loads(edit pour, time, edit round)
+  mark_interrupted_loads(edit pour, time, edit round)
 
-  after_dump = pour.ledger.loads[load_index].stage.is_condemned()
+  after_dump = pour.ledger.loads[load_index].stage.is_marked_for_dumping()
   pour.finish_unloading(load_index, poured, time, round.now)
   if end.left_m3 == 0 {
     @fleet.expect_back(load.truck, time, 1m * pour.ledger.site.drive)
@@ -343,7 +343,7 @@ fn Dispatcher.delay(edit self, delay: Delay, edit round: Round) {
   trip = trip_of(pour.ledger.loads[load_index])
   arrives = round.now + 1m * delay.minutes_to_go
   if not pour.ledger.delay(load_index, arrives, round.now) {
-    condemn(edit pour, load_index, :too_late, edit round)
+    mark_for_dumping(edit pour, load_index, :too_late, edit round)
     @time_trip(index, trip, arrives, edit round)
   }
 }

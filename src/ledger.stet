@@ -15,21 +15,28 @@ pub type Stage =
   | driving(Trip)
   | waiting(since: Moment)
   | unloading(since: Moment)
-  // The driver has been told to dump it. It counts as on the way until that's confirmed, in case
-  // the site had already poured it and the report is late.
-  | condemned
-  | condemned_in_bay    // It was never reported loaded, so its truck is still in the way.
-  | condemned_at_plant  // It was never sent. Earlier builds saved this as `condemned`.
+  // The rest are marked for dumping, which means that the driver has been told to dump the load. It
+  // counts as on the way until that's confirmed, in case the site had already poured it and the
+  // report is late.
+  | marked
+  | marked_in_bay    // It was never reported loaded, so its truck is still in the way.
+  | marked_at_plant  // It was never sent. Earlier builds saved this as `marked`.
 
-pub fn Stage.is_in_bay(self) -> Bool { self is :loading(_) | :condemned_in_bay }
+pub Stage is Bytes {
+  marked as "condemned"
+  marked_in_bay as "condemned_in_bay"
+  marked_at_plant as "condemned_at_plant"
+}
 
-pub fn Stage.is_condemned(self) -> Bool {
-  self is :condemned | :condemned_in_bay | :condemned_at_plant
+pub fn Stage.is_in_bay(self) -> Bool { self is :loading(_) | :marked_in_bay }
+
+pub fn Stage.is_marked_for_dumping(self) -> Bool {
+  self is :marked | :marked_in_bay | :marked_at_plant
 }
 
 // Whether the load is known never to have been sent.
 pub fn Stage.is_at_plant(self) -> Bool {
-  self is :loading(_) | :held | :condemned_in_bay | :condemned_at_plant
+  self is :loading(_) | :held | :marked_in_bay | :marked_at_plant
 }
 
 // `made` is when the bay was told to load it, and `use_by` is when it reaches its age limit. Its
@@ -110,7 +117,7 @@ pub spec fn Ledger.on_the_way(self) -> Int { @loads.sum(load => load.volume.unit
 pub spec fn Ledger.total(self) -> Int { @delivered.units + @wasted.units + @on_the_way() }
 
 pub spec fn Ledger.in_bay(self) -> Int {
-  @loads.count(load => load.stage is :loading(_) | :condemned_in_bay)
+  @loads.count(load => load.stage is :loading(_) | :marked_in_bay)
 }
 
 pub spec fn Ledger.loads_in(self, truck: Name) -> Int { @loads.count(load => load.truck == truck) }
@@ -131,7 +138,11 @@ pub fn Ledger.room(self) -> CubicMeters {
 
 // The same, once the loads that are to be dumped have been.
 pub fn Ledger.left(self) -> CubicMeters {
-  @room() + @loads.sum(load => if load.stage.is_condemned() { load.volume } else { CubicMeters(0) })
+  @room() + @loads.sum(load => if load.stage.is_marked_for_dumping() {
+    load.volume
+  } else {
+    CubicMeters(0)
+  })
 }
 
 // Returns false if more than `ordered` is already delivered or on the way.
@@ -251,7 +262,7 @@ pub fn Ledger.trip_to(self, load_index: Size, to: Site, now: Moment) -> Trip? {
       == if now + 1m * to.drive <= @loads[load_index].use_by { now + 1m * to.drive } else { none }
   }
 
-  claim if @loads[load_index].stage.is_condemned() { result is none }
+  claim if @loads[load_index].stage.is_marked_for_dumping() { result is none }
   claim result?.arrives
     == if @arrival(@loads[load_index], to, now) is some(time)
         and time <= @loads[load_index].use_by {
@@ -265,8 +276,7 @@ pub fn Ledger.trip_to(self, load_index: Size, to: Site, now: Moment) -> Trip? {
     :held => Trip { ..Trip(:plant, now, to), is_timed: true }
     :driving(current) => current.diverted(@site, to, now)
     :waiting(_) => Trip(:site(@site), now, to)
-    :loading(_) | :unloading(_) | :condemned | :condemned_in_bay | :condemned_at_plant =>
-      return none
+    :loading(_) | :unloading(_) | :marked | :marked_in_bay | :marked_at_plant => return none
   }
 
   if trip.arrives <= @loads[load_index].use_by { trip } else { none }
@@ -350,25 +360,25 @@ pub fn Ledger.leave_bay(edit self, load_index: Size) {
   claim (@loads[load_index].stage is :held) == ((old @loads)[load_index].stage is :loading(_))
   claim @total() == (old self).total()
 
-  @loads[load_index].stage = if @loads[load_index].stage.is_condemned() {
-    :condemned_at_plant
+  @loads[load_index].stage = if @loads[load_index].stage.is_marked_for_dumping() {
+    :marked_at_plant
   } else {
     :held
   }
 }
 
 // Records that the driver has been told to dump a load. That doesn't move the truck.
-pub fn Ledger.condemn(edit self, load_index: Size) {
+pub fn Ledger.mark_for_dumping(edit self, load_index: Size) {
   require load_index < @loads.size
-  claim @loads[load_index].stage is :condemned | :condemned_in_bay | :condemned_at_plant
+  claim @loads[load_index].stage is :marked | :marked_in_bay | :marked_at_plant
     and @carries_same(old self)
   claim @loads[load_index].stage.is_at_plant() == (old @loads)[load_index].stage.is_at_plant()
   claim @total() == (old self).total()
 
   @loads[load_index].stage = match @loads[load_index].stage {
-    :loading(_) | :condemned_in_bay => :condemned_in_bay
-    :held | :condemned_at_plant => :condemned_at_plant
-    :driving(_) | :waiting(_) | :unloading(_) | :condemned => :condemned
+    :loading(_) | :marked_in_bay => :marked_in_bay
+    :held | :marked_at_plant => :marked_at_plant
+    :driving(_) | :waiting(_) | :unloading(_) | :marked => :marked
   }
 }
 
@@ -398,7 +408,8 @@ pub fn Ledger.set_clock_back(edit self, now: Moment, sooner: Duration) {
 pub fn Ledger.set_stage(edit self, load_index: Size, take stage: Stage) {
   require load_index < @loads.size and stage is :waiting(_) | :unloading(_)
 
-  // A load can't skip the bay or the road, come back from being condemned, or begin too late.
+  // A load can't skip the bay or the road, come back from being marked for dumping, or begin too
+  // late.
   proved require @loads[load_index].is_sent()
   proved require if stage is :unloading(since) { since <= @loads[load_index].use_by }
   claim @total() == (old self).total()

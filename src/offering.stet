@@ -236,7 +236,7 @@ fn Dispatcher.offer_spare_loads(edit self, edit round: Round) {
     if @best_taker(from, load_index, round) is some((to, trip)) {
       @make_offer(@pours[from].ledger.loads[load_index], @pours[to].order, trip, edit round)
     } else if @is_unwanted(from, load_index, round) {
-      condemn(edit @pours[from], load_index, :unwanted, edit round)
+      mark_for_dumping(edit @pours[from], load_index, :unwanted, edit round)
     }
   }
 }

@@ -13,7 +13,7 @@ fn Dispatcher.plan(edit self, edit round: Round) {
   claim every truck: Name { @loads_in(truck) >= (old self).loads_in(truck) }
 
   @notice_stalls(edit round)
-  @condemn_old_loads(edit round)
+  @mark_old_loads(edit round)
   @warn_of_reach(edit round)
   @send_held_loads(edit round)
   @assign_bay(edit round)
@@ -40,15 +40,15 @@ fn Dispatcher.notice_stalls(edit self, edit round: Round) {
   }
 }
 
-fn Dispatcher.condemn_old_loads(edit self, edit round: Round) {
+fn Dispatcher.mark_old_loads(edit self, edit round: Round) {
   claim @carried_over(round) == (old self).carried_over(old round)
   claim @carries_same(old self)
   claim @is_fresh(round.now)
 
-  for edit pour in @pours { condemn_if_old(edit pour, edit round) }
+  for edit pour in @pours { mark_if_old(edit pour, edit round) }
 }
 
-fn condemn_if_old(edit pour: Pour, edit round: Round) {
+fn mark_if_old(edit pour: Pour, edit round: Round) {
   claim pour.is_fresh(round.now) and pour.ledger.carries_same(old pour.ledger)
   claim pour.ledger.on_the_way() == (old pour).ledger.on_the_way()
   claim round.net_loaded() == (old round).net_loaded()
@@ -57,13 +57,13 @@ fn condemn_if_old(edit pour: Pour, edit round: Round) {
     invariant every k in 0..load_index { not pour.must_dump(pour.ledger.loads[k], round.now) }
 
     if pour.must_dump(pour.ledger.loads[load_index], round.now) {
-      condemn(edit pour, load_index, :too_old, edit round)
+      mark_for_dumping(edit pour, load_index, :too_old, edit round)
     }
   }
 }
 
-fn condemn(edit pour: Pour, load_index: Size, reason: DumpReason, edit round: Round) {
-  pour.ledger.condemn(load_index)
+fn mark_for_dumping(edit pour: Pour, load_index: Size, reason: DumpReason, edit round: Round) {
+  pour.ledger.mark_for_dumping(load_index)
   load = pour.ledger.loads[load_index]
   round.say(:dump(Dump { load: load.number, truck: load.truck, reason }))
 }
@@ -240,7 +240,7 @@ fn Dispatcher.bay_busy_until(self) -> Moment? {
   for pour in @pours {
     for load in pour.ledger.loads {
       if load.stage is :loading(ready) { return ready }
-      if load.stage is :condemned_in_bay { return load.use_by }
+      if load.stage is :marked_in_bay { return load.use_by }
     }
   }
 

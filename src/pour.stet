@@ -60,7 +60,7 @@ pub fn Pour.has_had_delivery(self) -> Bool { @ledger.delivered > @delivered_befo
 
 // A pour has begun once it has any concrete, even in the bay.
 pub fn Pour.has_begun(self) -> Bool {
-  @has_had_delivery() or @ledger.loads.any(load => not load.stage.is_condemned())
+  @has_had_delivery() or @ledger.loads.any(load => not load.stage.is_marked_for_dumping())
 }
 
 pub fn Pour.is_complete(self) -> Bool {
@@ -100,14 +100,14 @@ pub spec fn Pour.is_good(self, load: Load, time: Moment) -> Bool {
 
 // Whether every load is still good, or its driver has been told to dump it.
 pub spec fn Pour.is_fresh(self, now: Moment) -> Bool {
-  every load in @ledger.loads { load.stage.is_condemned() or @is_good(load, now) }
+  every load in @ledger.loads { load.stage.is_marked_for_dumping() or @is_good(load, now) }
 }
 
 pub fn Pour.must_dump(self, load: Load, now: Moment) -> Bool {
-  claim result == not (load.stage.is_condemned() or @is_good(load, now))
+  claim result == not (load.stage.is_marked_for_dumping() or @is_good(load, now))
 
   match load.stage {
-    :condemned | :condemned_in_bay | :condemned_at_plant => false
+    :marked | :marked_in_bay | :marked_at_plant => false
     :unloading(_) if @is_working() => false
     :unloading(_) if @status is :closed and not @is_stalled() => now > load.use_by
     :loading(_) | :held | :driving(_) | :waiting(_) | :unloading(_) =>
@@ -247,7 +247,7 @@ pub fn Pour.finish_unloading(
   now: Moment,
 ) {
   proved require load_index < @ledger.loads.size
-    and (@ledger.loads[load_index].is_sent() or @ledger.loads[load_index].stage is :condemned)
+    and (@ledger.loads[load_index].is_sent() or @ledger.loads[load_index].stage is :marked)
   proved require @can_go_on(time)
   spec load = (old @ledger).loads[load_index]
   claim @ledger.in_bay() == (old @ledger).in_bay() and @ledger.mix == old @ledger.mix
@@ -267,7 +267,7 @@ pub fn Pour.finish_unloading(
   }
 
   @start = :past
-  if not @ledger.loads[load_index].stage.is_condemned() {
+  if not @ledger.loads[load_index].stage.is_marked_for_dumping() {
     @ledger.set_stage(load_index, :waiting(time))
   }
 

@@ -120,7 +120,11 @@ spec fn still_needed(ledger: Ledger) -> Int {
   ledger.ordered.units
     - ledger.delivered.units
     - ledger.on_the_way()
-    + ledger.loads.sum(load => if load.stage.is_condemned() { load.volume.units } else { 0 })
+    + ledger.loads.sum(load => if load.stage.is_marked_for_dumping() {
+      load.volume.units
+    } else {
+      0
+    })
 }
 
 spec fn is_unfinishable(pour: Pour, least_load: Volume?) -> Bool {

@@ -28,7 +28,7 @@ test "an old folder's last notice is found in its log, or else taken to be its l
   })
 }
 
-test "an old folder can't tell that a condemned load was never sent" with scenarios {
+test "an old folder can't tell that a marked load was never sent" with scenarios {
   with_machine(() => {
     use_old_folder(before_trust, 1m)
     result = run_command("day", input: `{"type":"unloaded","load":2,"order":"B"}`)

@@ -17,7 +17,7 @@ data Cargo {
   is_overdue: Bool = false,
   first_sent: Moment? = none,
   is_unloading: Bool = false,
-  is_condemned: Bool = false,
+  is_marked: Bool = false,
 }
 
 fn Cargo.was_sent_by(self, time: Moment) -> Bool { @first_sent is some(sent) and sent <= time }
@@ -49,7 +49,7 @@ fn Books.check(edit self, notice: Notice, now: Moment, edit time: Moment) {
       :arrived(arrival) => expect @cargo(arrival.load).was_sent_by(arrival.at else now)
       :unloading(start) => {
         edit cargo = @cargo(start.load)
-        expect (start.at else now) <= cargo.use_by and not cargo.is_condemned
+        expect (start.at else now) <= cargo.use_by and not cargo.is_marked
         expect cargo.was_sent_by(start.at else now)
         cargo.is_unloading = true
         _ = @stalled.swap_remove(start.order)
@@ -72,7 +72,7 @@ fn Books.check(edit self, notice: Notice, now: Moment, edit time: Moment) {
     }
     :send(it) => {
       edit cargo = @cargo(it.load)
-      expect now < it.arrives <= cargo.use_by and not cargo.is_in_bay and not cargo.is_condemned
+      expect now < it.arrives <= cargo.use_by and not cargo.is_in_bay and not cargo.is_marked
       (cargo.order, cargo.first_sent) = (it.order, cargo.first_sent else now)
     }
     :bay_overdue(it) => {
@@ -82,11 +82,11 @@ fn Books.check(edit self, notice: Notice, now: Moment, edit time: Moment) {
     }
     :stalled(it) => _ = @stalled.add(it.order)
     :offer(it) => @offers.push((it.load, it.order))
-    :dump(it) => @cargo(it.load).is_condemned = true
+    :dump(it) => @cargo(it.load).is_marked = true
     :delivered(it) => {
       cargo = copy @cargo(it.load)
       expect it.order == cargo.order and not cargo.is_in_bay and cargo.was_sent_by(time)
-      expect it.after_dump == (cargo.is_condemned or not @may_pour(cargo, time))
+      expect it.after_dump == (cargo.is_marked or not @may_pour(cargo, time))
       _ = @stalled.swap_remove(it.order)
       @delivered.get_or_insert(it.order, 0) += it.m3
       @loads[it.load] = Cargo { ..cargo, m3: cargo.m3 - it.m3, is_unloading: false }
@@ -142,7 +142,7 @@ test "the rules hold however late the reports are, and however long the worker i
     var round = Round { now: minute(now), load_time: 5m }, time = minute(now)
     dispatcher.run(replace(edit lines, []), edit round)
     for notice in round.notices { books.check(notice, round.now, edit time) }
-    expect books.loads.all((_, cargo) => cargo.is_condemned or books.may_pour(cargo, round.now))
+    expect books.loads.all((_, cargo) => cargo.is_marked or books.may_pour(cargo, round.now))
     for _, cargo in books.loads {
       if cargo.is_in_bay { expect cargo.is_overdue == (round.now > cargo.made + 10m) }
     }

@@ -102,7 +102,7 @@ test "no closed order's load stands unoffered while a working order has no truck
 
     for _, cargo in yard.loads {
       if is_short and yard.offers.is_empty() and yard.account(cargo.order).is_closed {
-        expect cargo.is_in_bay or cargo.is_unloading or cargo.is_condemned
+        expect cargo.is_in_bay or cargo.is_unloading or cargo.is_marked
       }
     }
   }

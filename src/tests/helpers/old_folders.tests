@@ -29,7 +29,7 @@ pub const state_before_checksums =
     + "a6192003c0b1d30160"
 
 // The last build without --trust-clock saved this. A had been completed and
-// load 2 made for B, both 4 seconds before. Load 2 was condemned at the plant.
+// load 2 made for B, both 4 seconds before. Load 2 was marked for dumping at the plant.
 pub const before_trust = OldFolder {
   state: "6469737061746368598731d3832309b149176ee00f864f0ab24d32ab0fd829e2a5e66243433330185aa208b9"
     + "22a7271a4ebb63a4cd8fcef0f2a5f9820e539aaf196009601e68ed1828816406e04141c05a401e68ed182881"

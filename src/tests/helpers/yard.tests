@@ -20,7 +20,7 @@ pub data Cargo {
   m3: CubicMeters,
   is_in_bay: Bool = true,
   is_unloading: Bool = false,
-  is_condemned: Bool = false,
+  is_marked: Bool = false,
 }
 
 pub data Yard {
@@ -52,7 +52,7 @@ fn Yard.cargo(self, load: Int) -> edit Cargo { @loads.get(load) else panic("it w
 
 // An order's total, less its deliveries and its loads that aren't to be dumped.
 pub fn Yard.left(self, order: Str) -> CubicMeters {
-  coming = @loads.values().filter(cargo => cargo.order == order and not cargo.is_condemned)
+  coming = @loads.values().filter(cargo => cargo.order == order and not cargo.is_marked)
   @account(order).ordered - @account(order).delivered - coming.sum(cargo => cargo.m3)
 }
 
@@ -86,7 +86,7 @@ fn Yard.follow(edit self, notice: Notice) {
     :withdrawn(it) => _ = @offers.swap_remove(it.load)
     :drive_changed(it) => @account(it.order).drive = it.drive_minutes
     :stalled(it) => @account(it.order).is_stalled = true
-    :dump(it) => @cargo(it.load).is_condemned = true
+    :dump(it) => @cargo(it.load).is_marked = true
     :delivered(it) => {
       edit account = @account(it.order)
       (account.delivered, account.is_stalled) = (it.total_m3, false)
