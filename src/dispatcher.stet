@@ -1,6 +1,6 @@
 // All that the worker knows, and the two ways that it changes: by a report, and as time passes.
 // It uses no clock and no files, and says what it has decided by adding to a list of notices.
-part driving, handover, hearing, offering, outlook, planning, rules, warning
+part drive_changes, handover, hearing, offering, planning, rules, warning, weighing_offers
 
 import bytes { Bytes }
 import json

@@ -6,7 +6,7 @@
 import bytes { Bytes }
 import ./batch
 import ./roads { Place, Site, Trip }
-import ./timing { TripTimes }
+import ./trip_times { TripTimes }
 import ./units { CubicMeters, Minutes, Name, Volume }
 
 pub type Stage =
@@ -190,7 +190,9 @@ pub fn Ledger.learn_drive(edit self, minutes: Minutes, is_in_reach: Bool) {
   office = @office_drive()
   @office_figure = office
   @trip_times = @trip_times.last_items(2) + [minutes]
-  if is_in_reach or @trip_times.size > 1 { @site.drive = max(office, timing.typical(@trip_times)) }
+  if is_in_reach or @trip_times.size > 1 {
+    @site.drive = max(office, trip_times.typical(@trip_times))
+  }
 }
 
 // Records a new drive time for a site that some of these loads may be coming from.

@@ -1,7 +1,7 @@
 // Changes an order's drive time, and all that goes by it.
 part of dispatcher
 
-import ./timing
+import ./trip_times
 
 fn Dispatcher.correct_drive(edit self, drive: Drive, edit round: Round) {
   claim @carried_over(round) == (old self).carried_over(old round)
@@ -33,7 +33,7 @@ fn Dispatcher.time_trip(edit self, index: Size, trip: Trip, ended: Moment, edit 
   }
 
   if not trip.is_timed { return }
-  minutes = timing.to_minutes(ended - trip.departs) else return
+  minutes = trip_times.to_minutes(ended - trip.departs) else return
   is_in_reach = is_within_reach(minutes, @age_limit(@pours[index]), round.load_time)
   was = copy @pours[index].ledger.site
   @pours[index].ledger.learn_drive(minutes, is_in_reach)
