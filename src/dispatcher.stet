@@ -41,7 +41,7 @@ pub type Dispatcher {
     if (old self).is_sound() { @is_sound() }
   }
 
-pub Dispatcher is Bytes
+pub Dispatcher is Bytes { is_saved = true }
 
 pub fn Dispatcher.new() -> Dispatcher {
   claim result.is_sound()
@@ -128,9 +128,9 @@ pub fn Dispatcher.trust_clock(edit self, edit round: Round) {
     }
   }
 
-  // Not even that one, if its site is standing.
+  // Not even that one, if its site has stalled, or has stopped with its order still open.
   claim every pour in @pours {
-    if pour.status is :stopped | :stalled or (pour.status is :closed and pour.closing is :stalled) {
+    if pour.activity is :stalled or (pour.activity is :stopped and not pour.is_closed) {
       every load in pour.ledger.loads { load.stage.is_marked_for_dumping() }
     }
   }

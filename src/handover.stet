@@ -1,10 +1,12 @@
 // What the planner has to tell the bay about the pours and the trucks. Only claims use this.
 part of dispatcher
 
+spec fn is_open_and_working(pour: Pour) -> Bool { pour.activity is :working and not pour.is_closed }
+
 // Whether a site is working, has enough concrete still to come for a load, and can be reached with
 // it.
 spec fn Dispatcher.needs_load(self, pour: Pour, round: Round) -> Bool {
-  pour.status is :active
+  is_open_and_working(pour)
     and pour.ledger.delivered.units + pour.ledger.on_the_way() < pour.ledger.ordered.units
     and not (round.least_load is some(least) and pour.ledger.room() < least)
     and round.lead_time(pour) + 5m <= @keeps_for(pour)
@@ -49,7 +51,7 @@ spec fn Dispatcher.is_running(self, pour: Pour, round: Round) -> Bool {
 // Whether a pour under way has no room for a load, but can't pour one of those that it has, and
 // will need another from the plant.
 spec fn Dispatcher.awaits_replacement(self, pour: Pour, round: Round) -> Bool {
-  pour.status is :active
+  is_open_and_working(pour)
     and is_under_way(pour)
     and match round.least_load {
       none => pour.ledger.room() == 0
@@ -75,7 +77,7 @@ spec fn Dispatcher.is_due(self, pour: Pour, dry_at: Moment, round: Round) -> Boo
 // emptied it, and it has washed out and made the drive.
 spec fn Dispatcher.is_expected(self, truck: Incoming, round: Round) -> Bool {
   @fleet.has_empty(truck, round.now, round.washout) or any pour in @pours {
-    pour.status is :active and any turn in Forecast(pour, pour.ledger.loads, round.now).turns {
+    is_open_and_working(pour) and any turn in Forecast(pour, pour.ledger.loads, round.now).turns {
       truck.back == turn.ends + round.washout + 1m * pour.ledger.site.drive
         and truck.capacity == @fleet.capacity(turn.truck)
     }

@@ -72,7 +72,7 @@ fn Dispatcher.apply(edit self, report: Report, edit round: Round) {
     :stopped(about) => @pours[@open_pour(about.order)].stop(round.now)
     :resumed(about) => {
       edit pour = @pours[@open_pour(about.order)]
-      if pour.status is :active { fail Refusal { reason: "the site hasn't stopped" } }
+      if pour.activity is :working { fail Refusal { reason: "the site hasn't stopped" } }
       mark_interrupted_loads(edit pour, round.now, edit round)
       pour.resume(round.now)
     }
@@ -222,7 +222,8 @@ fn Dispatcher.begin_unloading(edit self, start: AtSite, edit round: Round) {
 fn mark_interrupted_loads(edit pour: Pour, time: Moment, edit round: Round) {
   claim round.now == old round.now
     and pour.order == old pour.order
-    and pour.status == old pour.status
+    and pour.activity == old pour.activity
+    and pour.is_closed == old pour.is_closed
   claim pour.ledger.loads.size == old pour.ledger.loads.size
   claim pour.ledger.carries_same(old pour.ledger)
   claim pour.ledger.on_the_way() == (old pour).ledger.on_the_way()
@@ -380,7 +381,7 @@ fn time_of(stated: Moment?, load: Load, now: Moment) -> Moment {
 
 fn Dispatcher.open_pour(self, order: Name) -> Size {
   index = @find_pour(order) else fail Refusal { reason: "the order isn't known" }
-  if @pours[index].status is :closed { fail Refusal { reason: "the order is closed" } }
+  if @pours[index].is_closed { fail Refusal { reason: "the order is closed" } }
   index
 }
 

@@ -11,8 +11,7 @@ data Offer { load: Int, order: Name, answer_by: Moment }
 // Whether a load can move, and its own site isn't expected to pour it.
 fn is_spare(pour: Pour, load: Load, now: Moment) -> Bool {
   load.stage is :held | :driving(_) | :waiting(_)
-    and not (pour.status is :active
-      and Forecast(pour, pour.ledger.loads, now).will_pour(load.number))
+    and not (pour.takes_loads() and Forecast(pour, pour.ledger.loads, now).will_pour(load.number))
 }
 
 // Whether a site would pour this load in time, without any of the others getting too old behind it.
@@ -56,7 +55,7 @@ fn Dispatcher.redirection(self, from: Size, load_index: Size, to: Size, round: R
 
   giver = @pours[from]
   taker = @pours[to]
-  if from == to or taker.status is not :active { return none }
+  if from == to or not taker.takes_loads() { return none }
 
   trip = try giver.ledger.trip_for(load_index, taker.ledger, round.now)
   load = giver.ledger.loads[load_index]
@@ -285,7 +284,7 @@ fn Dispatcher.is_unwanted(self, from: Size, load_index: Size, round: Round) -> B
   giver = @pours[from]
   is_out_of_reach = giver.ledger.loads[load_index].stage is :held
     and giver.ledger.trip_to(load_index, giver.ledger.site, round.now) is none
-  if giver.status is not :closed and not is_out_of_reach { return false }
+  if not giver.is_closed and not is_out_of_reach { return false }
 
   @is_hopeless(from, load_index, round.now)
     or (@is_short_of_trucks(round) and not @awaits_answer(from, load_index, round))
@@ -298,7 +297,7 @@ fn Dispatcher.is_hopeless(self, from: Size, load_index: Size, now: Moment) -> Bo
   load = giver.ledger.loads[load_index]
   not @pours.any(pour => {
     pour.order != giver.order
-      and pour.status is not :closed
+      and not pour.is_closed
       and pour.free_since <= load.use_by
       and not @has_passed(pour, load)
       and giver.ledger.trip_for(load_index, pour.ledger, now) is not none
@@ -309,7 +308,7 @@ fn Dispatcher.is_hopeless(self, from: Size, load_index: Size, now: Moment) -> Bo
 // make. That may be to replace one that it can't pour.
 fn Dispatcher.is_short_of_trucks(self, round: Round) -> Bool {
   not @fleet.has_truck_at_plant() and @pours.any(pour => {
-    pour.status is :active
+    pour.takes_loads()
       and pour.free_since <= round.now + bay.horizon
       and is_within_reach(pour.ledger.site.drive, @age_limit(pour), round.load_time)
       and batch.is_enough(

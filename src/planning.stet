@@ -32,7 +32,7 @@ fn Dispatcher.notice_stalls(edit self, edit round: Round) {
   for edit pour in @pours {
     if not pour.has_stalled(round.now) { continue }
     pour.stall()
-    if pour.status is :closed {
+    if pour.is_closed {
       round.has_silent_change = true
     } else {
       round.say(:stalled(AboutOrder { order: pour.order }))
@@ -74,7 +74,7 @@ fn Dispatcher.send_held_loads(edit self, edit round: Round) {
   claim if (old self).is_fresh(round.now) { @is_fresh(round.now) }
 
   for edit pour in @pours {
-    if pour.status is not :active { continue }
+    if not pour.takes_loads() { continue }
     for load_index in 0..pour.ledger.loads.size {
       if pour.ledger.loads[load_index].stage is :held
           and pour.ledger.send(load_index, round.now) is some(direction) {
@@ -210,7 +210,7 @@ fn Dispatcher.replacements(self, pour: Pour, round: Round) -> List<Moment> {
   }
 
   drive = pour.ledger.site.drive
-  if pour.status is not :active
+  if not pour.takes_loads()
       or not pour.has_begun()
       or not is_within_reach(drive, @age_limit(pour), round.load_time) {
     return []
@@ -347,7 +347,7 @@ fn Dispatcher.demands(self, round: Round) -> List<Demand> {
 
   var demands = List<Demand>()
   for index, pour in @pours {
-    if pour.status is not :active { continue }
+    if not pour.takes_loads() { continue }
     drive = pour.ledger.site.drive
     age_limit = @age_limit(pour)
     if not batch.is_enough(pour.ledger.room(), round.least_load)
@@ -412,7 +412,7 @@ fn Dispatcher.supply(self, round: Round) -> Supply {
 
   var trucks = @fleet.empty_trucks(round.now, round.washout)
   for pour in @pours {
-    if pour.status is not :active { continue }
+    if not pour.takes_loads() { continue }
     for turn in Forecast(pour, pour.ledger.loads, round.now).turns {
       trucks.push(@truck_after(turn, pour, round))
     }

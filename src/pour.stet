@@ -1,4 +1,7 @@
 // One order as it's being poured: its account, and what's known about how the site is working.
+part pour_v1
+
+import bytes { Bytes }
 import ./ledger { Ledger, Load }
 import ./pace { Pace }
 import ./units { CubicMeters, Name, Volume }
@@ -9,13 +12,9 @@ const least_patience = 15m
 // How long after its last load a completed pour can be carried on by a top-up.
 const time_to_top_up = 30m
 
-// A stalled site has stopped without saying so. A closed order wants no more concrete, however much
-// of it is left.
-pub type Status = active | stalled | stopped | closed
-
-// What a closed order's site is doing. It stalls and goes back to work as an open one would, unless
-// it was stopped or stalled when it closed. Earlier builds took every closed site for `standing`.
-pub type Closing = working | stalled | standing
+// What a site is doing, whether or not its order is closed. A stalled site has stopped without
+// saying so, and is working again as soon as it pours. A stopped one has to report `resumed`.
+pub type Activity = working | stalled | stopped
 
 // When a pour is to start, until it has begun pouring. Earlier builds didn't save that.
 pub type Start = due(Moment) | past | unknown
@@ -30,7 +29,9 @@ pub data Pour {
   ledger: Ledger,
   pace: Pace,
   free_since: Moment,
-  status: Status = :active,
+  activity: Activity = :working,
+  // A closed order wants no more concrete, however much of it is left.
+  is_closed: Bool = false,
   resumed_at: Moment? = none,
   // The gaps that have been logged, by the volume before them.
   warned_after: List<CubicMeters> = [],
@@ -44,17 +45,11 @@ pub data Pour {
   has_shortfall_warning: Bool = false,
   // The spells since the site last finished a load or stalled. Earlier builds didn't save them.
   spells: List<Spell> = [],
-  closing: Closing = :standing,
   start: Start = :unknown,
 }
 
-fn Pour.is_working(self) -> Bool {
-  @status is :active or (@status is :closed and @closing is :working)
-}
-
-fn Pour.is_stalled(self) -> Bool {
-  @status is :stalled or (@status is :closed and @closing is :stalled)
-}
+// Whether loads may be made for it, sent to it and offered to it.
+pub fn Pour.takes_loads(self) -> Bool { @activity is :working and not @is_closed }
 
 pub fn Pour.has_had_delivery(self) -> Bool { @ledger.delivered > @delivered_before }
 
@@ -64,7 +59,7 @@ pub fn Pour.has_begun(self) -> Bool {
 }
 
 pub fn Pour.is_complete(self) -> Bool {
-  @ledger.loads.is_empty() and (@status is :closed or @ledger.delivered == @ledger.ordered)
+  @ledger.loads.is_empty() and (@is_closed or @ledger.delivered == @ledger.ordered)
 }
 
 // Whether more concrete for this order would be a new pour.
@@ -91,9 +86,9 @@ pub fn Pour.started_again(self, now: Moment) -> Pour {
 // A load that began unloading in time may finish, as long as the site keeps pouring, even if its
 // order is closed. One whose age isn't known may not begin, or go on after a stop.
 pub spec fn Pour.is_good(self, load: Load, time: Moment) -> Bool {
-  match (load.stage, @status, @closing) {
-    (:unloading(_), :active, _) | (:unloading(_), :closed, :working) => true
-    (:unloading(_), :closed, :standing) => time <= load.use_by
+  match (load.stage, @activity) {
+    (:unloading(_), :working) => true
+    (:unloading(_), :stopped) if @is_closed => time <= load.use_by
     else => time <= load.use_by and load.is_age_known
   }
 }
@@ -108,8 +103,8 @@ pub fn Pour.must_dump(self, load: Load, now: Moment) -> Bool {
 
   match load.stage {
     :marked | :marked_in_bay | :marked_at_plant => false
-    :unloading(_) if @is_working() => false
-    :unloading(_) if @status is :closed and not @is_stalled() => now > load.use_by
+    :unloading(_) if @activity is :working => false
+    :unloading(_) if @activity is :stopped and @is_closed => now > load.use_by
     :loading(_) | :held | :driving(_) | :waiting(_) | :unloading(_) =>
       now > load.use_by or not load.is_age_known
   }
@@ -126,7 +121,7 @@ pub fn Pour.time_needed(self, load: Load) -> Duration {
 // Whether the site is far behind with the truck that it's unloading, or with one that it could be.
 pub fn Pour.has_stalled(self, now: Moment) -> Bool {
   is_unloading = @ledger.loads.any(load => load.stage is :unloading(_))
-  @is_working() and @ledger.loads.any(load => {
+  @activity is :working and @ledger.loads.any(load => {
     expected = match load.stage {
       :unloading(since) => max(since, @free_since) + @time_needed(load)
       :waiting(since) if not is_unloading => max(since, @free_since)
@@ -146,16 +141,13 @@ pub spec fn Pour.can_go_on(self, time: Moment) -> Bool {
 
 // There's no telling when a site that stalls stopped, or how much of its load it had poured.
 pub fn Pour.stall(edit self) {
-  if @status is :closed { @closing = :stalled } else { @status = :stalled }
+  @activity = :stalled
   @spells.clear()
 }
 
-fn Pour.go_back_to_work(edit self) {
-  if @status is :closed { @closing = :working } else { @status = :active }
-}
-
+// A site that isn't working when it closes has stopped for good, since it can't report `resumed`.
 pub fn Pour.close(edit self) {
-  require @status is not :closed
+  require not @is_closed
 
   // Closing spoils no load, and saves none that got too old while its site stood.
   claim every load: Load, time: Moment {
@@ -164,23 +156,23 @@ pub fn Pour.close(edit self) {
     }
   }
 
-  @closing = if @status is :active { :working } else { :standing }
-  @status = :closed
+  if @activity is :stalled { @activity = :stopped }
+  @is_closed = true
 }
 
 // The report that a load has begun may be held up, so the spell covers any that could have.
 pub fn Pour.stop(edit self, now: Moment) {
-  if @status is :active and @ledger.loads.map(load => load.made).min() is some(oldest) {
+  if @activity is :working and @ledger.loads.map(load => load.made).min() is some(oldest) {
     @spells.push(Spell { from: @no_sooner_than_known(oldest, now), until: now })
   }
 
-  @status = :stopped
+  @activity = :stopped
 }
 
 pub fn Pour.resume(edit self, now: Moment) {
   proved require @can_go_on(now)
 
-  @go_back_to_work()
+  @activity = :working
   @resumed_at = now
   @warned_after.clear()
   @free_since = max(@free_since, now)
@@ -208,7 +200,7 @@ pub fn Pour.set_clock_back(edit self, now: Moment) {
 
 // Whether the site has worked without a stop, so that the time since then shows its pace.
 fn Pour.has_run_since(self, time: Moment) -> Bool {
-  @is_working() and not (@resumed_at is some(resumed) and resumed > time)
+  @activity is :working and not (@resumed_at is some(resumed) and resumed > time)
 }
 
 // A report that was held up doesn't take the site back to before a load that it has since finished,
@@ -225,7 +217,7 @@ pub fn Pour.begin_unloading(edit self, load_index: Size, time: Moment, now: Mome
   proved require load_index < @ledger.loads.size and @ledger.loads[load_index].is_sent()
   proved require time <= @ledger.loads[load_index].use_by and @can_go_on(time)
 
-  if @is_stalled() { @resume(time) }
+  if @activity is :stalled { @resume(time) }
   @start = :past
   @free_since = min(@free_since, @no_sooner_than_known(time, now))
   var since = match @ledger.loads[load_index].stage {
@@ -257,7 +249,7 @@ pub fn Pour.finish_unloading(
       == (old @ledger).loads_in(truck) - Int(truck == load.truck and poured == load.volume)
   }
 
-  if @is_stalled() { @go_back_to_work() }  // It was only slow.
+  if @activity is :stalled { @activity = :working }  // It was only slow.
   if @ledger.loads[load_index].stage is :unloading(since) and @has_run_since(since) {
     // If it may have taken longer, it can only show that the site is slower than was thought.
     took = time - max(since, @free_since)

@@ -12,7 +12,7 @@ fn Dispatcher.warn_of_gaps(edit self, edit round: Round) {
   for index, edit pour in @pours {
     invariant round.net_loaded() == (old round).net_loaded()
 
-    if pour.status is not :active { continue }
+    if not pour.takes_loads() { continue }
     pour.warned_after.retain(volume => volume >= pour.ledger.delivered)
     for gap in threatened_gaps(pour, next_loads.get(index), round) {
       invariant round.net_loaded() == (old round).net_loaded()
@@ -109,7 +109,7 @@ fn warn_if_out_of_reach(edit pour: Pour, age_limit: Minutes, edit round: Round) 
     // A run with a quicker bay can bring an order back in reach, and have nothing to say.
     if pour.has_reach_warning { round.has_silent_change = true }
     pour.has_reach_warning = false
-  } else if not (pour.has_reach_warning or pour.is_complete() or pour.status is :closed) {
+  } else if not (pour.has_reach_warning or pour.is_complete() or pour.is_closed) {
     pour.has_reach_warning = true
     round.say(:out_of_reach(AboutOrder { order: pour.order }))
   }
@@ -128,9 +128,7 @@ spec fn still_needed(ledger: Ledger) -> Int {
 }
 
 spec fn is_unfinishable(pour: Pour, least_load: Volume?) -> Bool {
-  pour.status is not :closed
-    and least_load is some(least)
-    and 0 < still_needed(pour.ledger) < least.units
+  not pour.is_closed and least_load is some(least) and 0 < still_needed(pour.ledger) < least.units
 }
 
 spec fn Dispatcher.has_warned_of_shortfalls(self, least_load: Volume?) -> Bool {
@@ -159,7 +157,7 @@ fn warn_if_too_little_left(edit pour: Pour, edit round: Round) {
     round.notices.size == old round.notices.size
   }
 
-  if pour.status is not :closed
+  if not pour.is_closed
       and Volume.of(pour.ledger.left()) is some(m3)
       and not batch.is_enough(m3, round.least_load) {
     if not pour.has_shortfall_warning {
