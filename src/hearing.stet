@@ -104,7 +104,7 @@ fn Dispatcher.take_order(edit self, order: Order, round: Round) {
     ledger: Ledger(site, order.mix, order.m3),
     pace: Pace(order.m3_per_hour),
     free_since: start,
-    start: :due(start),
+    first_unloading: :due(start),
   })
 }
 

@@ -24,7 +24,7 @@ fn would_pour(pour: Pour, others: [Load], extra: Load, now: Moment) -> Bool {
 // Returns the trip that would take a load to another pour, if it's right to send it there now.
 fn Dispatcher.redirection(self, from: Size, load_index: Size, to: Size, round: Round) -> Trip? {
   // A redirected load can't start a new pour either, while one that's under way would run dry.
-  claim if result is not none and not @pours[to].has_begun() {
+  claim if result is not none and not @pours[to].is_under_way() {
     @supply(round).covers(@demands(round))
   }
 
@@ -62,8 +62,8 @@ fn Dispatcher.redirection(self, from: Size, load_index: Size, to: Size, round: R
   if not is_spare(giver, load, round.now) or @would_strand(taker, load, round) { return none }
   moved = Load { ..load, stage: :driving(trip) }
   if not would_pour(taker, taker.ledger.loads, moved, round.now) { return none }
-  if not taker.has_begun() and not @can_start_with(to, moved, round) { return none }
-  if taker.has_begun() and @is_worse_off_with(to, moved, round) { return none }
+  if not taker.is_under_way() and not @can_start_with(to, moved, round) { return none }
+  if taker.is_under_way() and @is_worse_off_with(to, moved, round) { return none }
   trip
 }
 
@@ -275,7 +275,7 @@ fn Dispatcher.best_taker(self, from: Size, load_index: Size, round: Round) -> (S
 
   takers.min_by(((to, _)) => {
     pour = @pours[to]
-    (not pour.has_begun(), @runs_dry(pour, round))
+    (not pour.is_under_way(), @runs_dry(pour, round))
   })
 }
 

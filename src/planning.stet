@@ -211,7 +211,7 @@ fn Dispatcher.replacements(self, pour: Pour, round: Round) -> List<Moment> {
 
   drive = pour.ledger.site.drive
   if not pour.takes_loads()
-      or not pour.has_begun()
+      or not pour.is_under_way()
       or not is_within_reach(drive, @age_limit(pour), round.load_time) {
     return []
   }
@@ -359,7 +359,7 @@ fn Dispatcher.demands(self, round: Round) -> List<Demand> {
     last_chance = turn - 1m * drive - round.load_time
     demands.push(Demand {
       pour: index,
-      is_under_way: pour.has_begun(),
+      is_under_way: pour.is_under_way(),
       due: last_chance - bay.margin,
       earliest: earliest_load(turn, drive, age_limit, round.load_time),
       room: pour.ledger.room(),

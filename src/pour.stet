@@ -16,8 +16,9 @@ const time_to_top_up = 30m
 // saying so, and is working again as soon as it pours. A stopped one has to report `resumed`.
 pub type Activity = working | stalled | stopped
 
-// When a pour is to start, until it has begun pouring. Earlier builds didn't save that.
-pub type Start = due(Moment) | past | unknown
+// When a site is due to pour its first load, or that it has poured. Unlike being under way, that
+// isn't undone if the load is dumped. Earlier builds didn't save it.
+pub type FirstUnloading = due(Moment) | past | unknown
 
 // A time that a site worked, until it reported a stop.
 pub data Spell { from: Moment, until: Moment }
@@ -45,7 +46,7 @@ pub data Pour {
   has_shortfall_warning: Bool = false,
   // The spells since the site last finished a load or stalled. Earlier builds didn't save them.
   spells: List<Spell> = [],
-  start: Start = :unknown,
+  first_unloading: FirstUnloading = :unknown,
 }
 
 // Whether loads may be made for it, sent to it and offered to it.
@@ -53,9 +54,21 @@ pub fn Pour.takes_loads(self) -> Bool { @activity is :working and not @is_closed
 
 pub fn Pour.has_had_delivery(self) -> Bool { @ledger.delivered > @delivered_before }
 
-// A pour has begun once it has any concrete, even in the bay.
-pub fn Pour.has_begun(self) -> Bool {
+// A pour is under way once it has any concrete, even in the bay, and until then it's new. That
+// decides who gets the next truck, and doesn't mean that its site has poured anything.
+pub fn Pour.is_under_way(self) -> Bool {
   @has_had_delivery() or @ledger.loads.any(load => not load.stage.is_marked_for_dumping())
+}
+
+fn Pour.is_unloading(self) -> Bool { @ledger.loads.any(load => load.stage is :unloading(_)) }
+
+// Returns the start that the site is waiting for, or none once it has poured anything.
+fn Pour.awaited_start(self) -> Moment? {
+  match @first_unloading {
+    :due(start) => start
+    :unknown if not (@has_had_delivery() or @is_unloading()) => @free_since
+    :unknown | :past => none
+  }
 }
 
 pub fn Pour.is_complete(self) -> Bool {
@@ -76,7 +89,7 @@ pub fn Pour.started_again(self, now: Moment) -> Pour {
   Pour {
     ..self,
     free_since: now,
-    start: :due(now),
+    first_unloading: :due(now),
     resumed_at: none,
     warned_after: [],
     delivered_before: @ledger.delivered,
@@ -120,7 +133,7 @@ pub fn Pour.time_needed(self, load: Load) -> Duration {
 
 // Whether the site is far behind with the truck that it's unloading, or with one that it could be.
 pub fn Pour.has_stalled(self, now: Moment) -> Bool {
-  is_unloading = @ledger.loads.any(load => load.stage is :unloading(_))
+  is_unloading = @is_unloading()
   @activity is :working and @ledger.loads.any(load => {
     expected = match load.stage {
       :unloading(since) => max(since, @free_since) + @time_needed(load)
@@ -181,13 +194,7 @@ pub fn Pour.resume(edit self, now: Moment) {
 // Records that the clock has been set back. Whatever the site has done, it did by now, and it
 // mustn't wait for the clock to catch up. One that hasn't begun pouring keeps its start.
 pub fn Pour.set_clock_back(edit self, now: Moment) {
-  is_pouring = @has_had_delivery() or @ledger.loads.any(load => load.stage is :unloading(_))
-  @free_since = min(@free_since, match @start {
-    :due(start) => max(start, now)
-    :unknown if not is_pouring => @free_since
-    :unknown | :past => now
-  })
-
+  @free_since = min(@free_since, max(@awaited_start() else now, now))
   @resumed_at = @resumed_at.map(time => min(time, now))
   @last_unloaded = @last_unloaded.map(time => min(time, now))
   @completed_at = @completed_at.map(time => min(time, now))
@@ -218,7 +225,7 @@ pub fn Pour.begin_unloading(edit self, load_index: Size, time: Moment, now: Mome
   proved require time <= @ledger.loads[load_index].use_by and @can_go_on(time)
 
   if @activity is :stalled { @resume(time) }
-  @start = :past
+  @first_unloading = :past
   @free_since = min(@free_since, @no_sooner_than_known(time, now))
   var since = match @ledger.loads[load_index].stage {
     :waiting(arrived) if @has_had_delivery() => min(max(arrived, @free_since), time)
@@ -258,7 +265,7 @@ pub fn Pour.finish_unloading(
     }
   }
 
-  @start = :past
+  @first_unloading = :past
   if not @ledger.loads[load_index].stage.is_marked_for_dumping() {
     @ledger.set_stage(load_index, :waiting(time))
   }

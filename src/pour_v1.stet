@@ -21,7 +21,7 @@ data PourV1 {
   has_shortfall_warning: Bool = false,
   spells: List<Spell> = [],
   closing: Closing = :standing,
-  start: Start = :unknown,
+  start: FirstUnloading = :unknown,
 }
 
 pub PourV1 is Bytes
@@ -49,7 +49,7 @@ pub Pour is Bytes {
       has_reach_warning: old.has_reach_warning,
       has_shortfall_warning: old.has_shortfall_warning,
       spells: old.spells,
-      start: old.start,
+      first_unloading: old.start,
     }
   }
 }
