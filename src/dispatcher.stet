@@ -1,6 +1,15 @@
 // All that the worker knows, and the two ways that it changes: by a report, and as time passes.
 // It uses no clock and no files, and says what it has decided by adding to a list of notices.
-part drive_changes, handover, hearing, offering, planning, rules, warning, weighing_offers
+part drive_changes
+part dumping
+part handover
+part hearing
+part offering
+part planning
+part progress
+part rules
+part warning
+part weighing_offers
 
 import bytes { Bytes }
 import json
@@ -139,7 +148,7 @@ pub fn Dispatcher.trust_clock(edit self, edit round: Round) {
   @fleet.set_clock_back(round.now, longest_drive)
   for edit pour in @pours {
     pour.set_clock_back(round.now)
-    mark_if_old(edit pour, edit round)
+    mark_if_old(edit pour, :all_loads, round.now, edit round)
   }
 }
 

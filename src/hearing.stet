@@ -73,7 +73,7 @@ fn Dispatcher.apply(edit self, report: Report, edit round: Round) {
     :resumed(about) => {
       edit pour = @pours[@open_pour(about.order)]
       if pour.activity is :working { fail Refusal { reason: "the site hasn't stopped" } }
-      mark_interrupted_loads(edit pour, round.now, edit round)
+      mark_if_old(edit pour, :half_poured, round.now, edit round)
       pour.resume(round.now)
     }
     :closed(about) => @pours[@open_pour(about.order)].close()
@@ -214,48 +214,8 @@ fn Dispatcher.begin_unloading(edit self, start: AtSite, edit round: Round) {
     fail Refusal { reason: "the load has to be dumped" }
   }
 
-  mark_interrupted_loads(edit pour, time, edit round)
+  mark_if_old(edit pour, :half_poured, time, edit round)
   pour.begin_unloading(load_index, time, round.now)
-}
-
-// A site that goes back to work at this time can't finish a load that got too old while it stood.
-fn mark_interrupted_loads(edit pour: Pour, time: Moment, edit round: Round) {
-  claim round.now == old round.now
-    and pour.order == old pour.order
-    and pour.activity == old pour.activity
-    and pour.is_closed == old pour.is_closed
-  claim pour.ledger.loads.size == old pour.ledger.loads.size
-  claim pour.ledger.carries_same(old pour.ledger)
-  claim pour.ledger.on_the_way() == (old pour).ledger.on_the_way()
-  claim round.net_loaded() == (old round).net_loaded()
-  claim every load_index, load in old pour.ledger.loads {
-    identical(
-      pour.ledger.loads[load_index],
-      if load.stage is :unloading(_) and not (old pour).is_good(load, time) {
-        Load { ..load, stage: :marked }
-      } else {
-        load
-      },
-    )
-  }
-
-  for load_index in 0..pour.ledger.loads.size {
-    invariant every k, load in old pour.ledger.loads {
-      identical(
-        pour.ledger.loads[k],
-        if k < load_index and load.stage is :unloading(_) and not (old pour).is_good(load, time) {
-          Load { ..load, stage: :marked }
-        } else {
-          load
-        },
-      )
-    }
-
-    if pour.ledger.loads[load_index].stage is :unloading(_)
-        and pour.must_dump(pour.ledger.loads[load_index], time) {
-      mark_for_dumping(edit pour, load_index, :too_old, edit round)
-    }
-  }
 }
 
 spec fn is_delivery(
@@ -316,7 +276,7 @@ fn Dispatcher.finish_unloading(edit self, end: Unloaded, edit round: Round) {
     }
   }
 
-  mark_interrupted_loads(edit pour, time, edit round)
+  mark_if_old(edit pour, :half_poured, time, edit round)
 
   after_dump = pour.ledger.loads[load_index].stage.is_marked_for_dumping()
   pour.finish_unloading(load_index, poured, time, round.now)

@@ -1,9 +1,6 @@
 // What the worker does by itself, after every report and as time passes.
 part of dispatcher
 
-// How long a completed order is remembered, so that it can be topped up and isn't taken twice.
-const memory = 24h
-
 fn Dispatcher.plan(edit self, edit round: Round) {
   claim @carried_over(round) == (old self).carried_over(old round)
   claim @has_warned_of_shortfalls(round.least_load)
@@ -23,49 +20,6 @@ fn Dispatcher.plan(edit self, edit round: Round) {
   @warn_of_shortfalls(edit round)
   @warn_of_silent_bay(edit round)
   @complete_pours(edit round)
-}
-
-fn Dispatcher.notice_stalls(edit self, edit round: Round) {
-  claim @carried_over(round) == (old self).carried_over(old round)
-  claim @carries_same(old self)
-
-  for edit pour in @pours {
-    if not pour.has_stalled(round.now) { continue }
-    pour.stall()
-    if pour.is_closed {
-      round.has_silent_change = true
-    } else {
-      round.say(:stalled(AboutOrder { order: pour.order }))
-    }
-  }
-}
-
-fn Dispatcher.mark_old_loads(edit self, edit round: Round) {
-  claim @carried_over(round) == (old self).carried_over(old round)
-  claim @carries_same(old self)
-  claim @is_fresh(round.now)
-
-  for edit pour in @pours { mark_if_old(edit pour, edit round) }
-}
-
-fn mark_if_old(edit pour: Pour, edit round: Round) {
-  claim pour.is_fresh(round.now) and pour.ledger.carries_same(old pour.ledger)
-  claim pour.ledger.on_the_way() == (old pour).ledger.on_the_way()
-  claim round.net_loaded() == (old round).net_loaded()
-
-  for load_index in 0..pour.ledger.loads.size {
-    invariant every k in 0..load_index { not pour.must_dump(pour.ledger.loads[k], round.now) }
-
-    if pour.must_dump(pour.ledger.loads[load_index], round.now) {
-      mark_for_dumping(edit pour, load_index, :too_old, edit round)
-    }
-  }
-}
-
-fn mark_for_dumping(edit pour: Pour, load_index: Size, reason: DumpReason, edit round: Round) {
-  pour.ledger.mark_for_dumping(load_index)
-  load = pour.ledger.loads[load_index]
-  round.say(:dump(Dump { load: load.number, truck: load.truck, reason }))
 }
 
 fn Dispatcher.send_held_loads(edit self, edit round: Round) {
@@ -425,32 +379,4 @@ fn Dispatcher.supply(self, round: Round) -> Supply {
 // The truck that has this turn at a site, as one that will come back to the plant.
 fn Dispatcher.truck_after(self, turn: Turn, pour: Pour, round: Round) -> Incoming {
   @fleet.incoming(turn.truck, turn.ends + round.washout + 1m * pour.ledger.site.drive)
-}
-
-fn Dispatcher.complete_pours(edit self, edit round: Round) {
-  claim @carried_over(round) == (old self).carried_over(old round)
-  claim @carries_same(old self)
-  claim if (old self).is_fresh(round.now) { @is_fresh(round.now) }
-  claim if (old self).has_warned_of_shortfalls(round.least_load) {
-    @has_warned_of_shortfalls(round.least_load)
-  }
-
-  for edit pour in @pours {
-    ledger = pour.ledger
-    if pour.completed_at is not none or not pour.is_complete() { continue }
-    round.say(:completed(Completed {
-      order: pour.order,
-      ordered_m3: ledger.ordered,
-      delivered_m3: ledger.delivered,
-      wasted_m3: ledger.wasted,
-    }))
-
-    pour.completed_at = round.now
-  }
-
-  @pours.retain(
-    pour => not (pour.is_complete()
-      and pour.completed_at is some(time)
-      and time + memory < round.now)
-  )
 }
