@@ -4,6 +4,7 @@ part drive_changes
 part dumping
 part handover
 part hearing
+part needs
 part offering
 part planning
 part progress
@@ -182,9 +183,4 @@ fn Dispatcher.find_pour(self, order: Name) -> Size? {
   }
 
   @pours.find_where(pour => pour.order == order)
-}
-
-// Whether fresh concrete can get to a site within its age limit, even if the bay is a little slow.
-fn is_within_reach(drive: Minutes, age_limit: Minutes, load_time: LoadTime) -> Bool {
-  load_time + bay_allowance + 1m * drive <= 1m * age_limit
 }

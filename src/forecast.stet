@@ -22,6 +22,9 @@ pub data Forecast {
 
 pub fn Forecast.will_pour(self, load: Int) -> Bool { @turns.any(turn => turn.load == load) }
 
+// How much of its order the site will still lack, once it has poured all that it's expected to.
+pub fn Forecast.unmet(self, pour: Pour) -> CubicMeters { pour.ledger.ordered - @poured }
+
 // Returns when a load joined the line or is expected to, or none if it isn't coming.
 fn arrival(load: Load, drive: Duration, now: Moment) -> Moment? {
   match load.stage {

@@ -129,15 +129,20 @@ pub spec fn Ledger.carries_same(self, before: Ledger) -> Bool {
     and every truck: Name { @loads_in(truck) == before.loads_in(truck) }
 }
 
-// The volume that's still to be loaded.
+// The volume that may be loaded now. needs.stet says when to go by this, and when by another.
 pub fn Ledger.room(self) -> CubicMeters {
   claim result >= 0
 
-  @ordered - @delivered - @loads.sum(load => load.volume)
+  @room_with(@loads)
 }
 
-// The same, once the loads that are to be dumped have been.
-pub fn Ledger.left(self) -> CubicMeters {
+// The same, if the order had these loads in place of its own.
+pub fn Ledger.room_with(self, loads: [Load]) -> CubicMeters {
+  @ordered - @delivered - loads.sum(load => load.volume)
+}
+
+// The room that there will be once the loads that are marked for dumping have been dumped.
+pub fn Ledger.room_after_dumps(self) -> CubicMeters {
   @room() + @loads.sum(load => if load.stage.is_marked_for_dumping() {
     load.volume
   } else {

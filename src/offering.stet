@@ -71,9 +71,8 @@ fn Dispatcher.redirection(self, from: Size, load_index: Size, to: Size, round: R
 fn Dispatcher.would_strand(self, pour: Pour, load: Load, round: Round) -> Bool {
   room = pour.ledger.room()
   room > load.volume
-    and batch.is_enough(room, round.least_load)
     and not batch.is_enough(room - load.volume, round.least_load)
-    and is_within_reach(pour.ledger.site.drive, @age_limit(pour), round.load_time)
+    and @can_load_now(pour, round)
 }
 
 fn Dispatcher.can_start_with(self, index: Size, load: Load, round: Round) -> Bool {
@@ -308,13 +307,7 @@ fn Dispatcher.is_hopeless(self, from: Size, load_index: Size, now: Moment) -> Bo
 // make. That may be to replace one that it can't pour.
 fn Dispatcher.is_short_of_trucks(self, round: Round) -> Bool {
   not @fleet.has_truck_at_plant() and @pours.any(pour => {
-    pour.takes_loads()
-      and pour.free_since <= round.now + bay.horizon
-      and is_within_reach(pour.ledger.site.drive, @age_limit(pour), round.load_time)
-      and batch.is_enough(
-        pour.ledger.ordered - Forecast(pour, pour.ledger.loads, round.now).poured,
-        round.least_load,
-      )
+    pour.free_since <= round.now + bay.horizon and @can_load_sooner_or_later(pour, round)
   })
 }
 

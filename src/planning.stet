@@ -163,19 +163,12 @@ fn Dispatcher.replacements(self, pour: Pour, round: Round) -> List<Moment> {
     result.has(max(@runs_dry(pour, round) - round.lead_time(pour) - 5m, round.now))
   }
 
-  drive = pour.ledger.site.drive
-  if not pour.takes_loads()
-      or not pour.is_under_way()
-      or not is_within_reach(drive, @age_limit(pour), round.load_time) {
-    return []
-  }
-
-  expected = Forecast(pour, pour.ledger.loads, round.now)
-  if round.least_load is some(least) and pour.ledger.ordered - expected.poured < least { return [] }
+  if not (pour.is_under_way() and @can_load_sooner_or_later(pour, round)) { return [] }
 
   // They come after the loads that the order has room for. Room that's too little for a load has no
   // demand either, and may need one more truck once it's added to theirs.
   room = pour.ledger.room()
+  expected = Forecast(pour, pour.ledger.loads, round.now)
   var turn = @runs_dry(pour, round)
   var trucks = pour.ledger.loads.count(load => not expected.will_pour(load.number))
   if batch.is_enough(room, round.least_load) {
@@ -184,7 +177,7 @@ fn Dispatcher.replacements(self, pour: Pour, round: Round) -> List<Moment> {
     trucks += 1
   }
 
-  List.filled(trucks, max(turn - 1m * drive - round.load_time - bay.margin, round.now))
+  List.filled(trucks, max(turn - round.time_to_site(pour) - bay.margin, round.now))
 }
 
 // Returns when the truck in the bay should be out, which may be past, or none if the bay is free.
@@ -199,10 +192,6 @@ fn Dispatcher.bay_busy_until(self) -> Moment? {
   }
 
   none
-}
-
-fn Dispatcher.age_limit(self, pour: Pour) -> Minutes {
-  @age_limits.get(pour.ledger.mix) else panic("an order is only taken for a known mix")
 }
 
 // When a site is forecast to need a load that isn't on its way yet.
@@ -227,7 +216,7 @@ fn Dispatcher.runs_dry(self, pour: Pour, round: Round) -> Moment {
 // The same, if the site had these loads and the next couldn't go into the bay before `slot`.
 fn Dispatcher.runs_dry_with(self, pour: Pour, loads: [Load], slot: Moment, round: Round) -> Moment {
   Forecast { gaps, dry_at, .. } = Forecast(pour, loads, round.now)
-  soonest = slot + round.load_time + 1m * pour.ledger.site.drive
+  soonest = slot + round.time_to_site(pour)
   var needed = dry_at
   for gap in gaps {
     if gap.until is some(until)
@@ -250,15 +239,13 @@ fn Dispatcher.can_take_fresh_load(
   round: Round,
 ) -> Bool {
   capacity = @fleet.largest_capacity() else return false
-  wanted = pour.ledger.ordered - Forecast(pour, loads, round.now).poured
-  if not batch.is_enough(wanted, round.least_load) { return false }
+  unmet = Forecast(pour, loads, round.now).unmet(pour)
+  if not batch.is_enough(unmet, round.least_load) { return false }
 
   // It may be made before or after what can't be poured is dumped, and either could be the larger.
-  room = pour.ledger.ordered - pour.ledger.delivered - loads.sum(load => load.volume)
-  volume = max(
-    batch.size(capacity, room, round.least_load),
-    batch.size(capacity, wanted, round.least_load),
-  )
+  room = pour.ledger.room_with(loads)
+  volume =
+    max(batch.size(capacity, room, round.least_load), batch.size(capacity, unmet, round.least_load))
   would_pour(pour, loads, @fresh_load(pour, loads, volume, slot, round), round.now)
 }
 
@@ -301,24 +288,18 @@ fn Dispatcher.demands(self, round: Round) -> List<Demand> {
 
   var demands = List<Demand>()
   for index, pour in @pours {
-    if not pour.takes_loads() { continue }
-    drive = pour.ledger.site.drive
-    age_limit = @age_limit(pour)
-    if not batch.is_enough(pour.ledger.room(), round.least_load)
-        or not is_within_reach(drive, age_limit, round.load_time) {
-      continue
-    }
+    if not @can_load_now(pour, round) { continue }
 
     turn = @runs_dry(pour, round)
-    last_chance = turn - 1m * drive - round.load_time
+    time_to_site = round.time_to_site(pour)
     demands.push(Demand {
       pour: index,
       is_under_way: pour.is_under_way(),
-      due: last_chance - bay.margin,
-      earliest: earliest_load(turn, drive, age_limit, round.load_time),
+      due: turn - time_to_site - bay.margin,
+      earliest: earliest_load(turn, time_to_site, @age_limit(pour)),
       room: pour.ledger.room(),
       time_per_m3: pour.pace.time_for(1),
-      journey: 2m * drive + round.washout,
+      journey: 2m * pour.ledger.site.drive + round.washout,
       least_load: round.least_load,
     })
   }
@@ -327,16 +308,16 @@ fn Dispatcher.demands(self, round: Round) -> List<Demand> {
 }
 
 // The soonest that a load may go into the bay, if its site will be ready for it at `turn`.
-fn earliest_load(turn: Moment, drive: Minutes, age_limit: Minutes, load_time: LoadTime) -> Moment {
-  require is_within_reach(drive, age_limit, load_time)
+fn earliest_load(turn: Moment, time_to_site: Duration, age_limit: Minutes) -> Moment {
+  require time_to_site + bay_allowance <= 1m * age_limit
 
   // It's still good at its turn, and for the margin after that.
   claim result + 1m * age_limit >= turn + 5m
 
   // That never makes it late.
-  claim result <= turn - 1m * drive - load_time
+  claim result <= turn - time_to_site
 
-  min(turn - 1m * age_limit + bay.margin, turn - 1m * drive - load_time)
+  min(turn - 1m * age_limit + bay.margin, turn - time_to_site)
 }
 
 // The bay, and every truck that's at the plant or can be expected back.

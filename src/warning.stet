@@ -34,7 +34,7 @@ fn Dispatcher.next_loads(self, round: Round) -> Map<Size, NextLoad> {
   for rank, demand in bay.under_way(@demands(round)) {
     slot = slots.get(rank) else break
     pour = @pours[demand.pour]
-    arrives = slot + round.load_time + 1m * pour.ledger.site.drive
+    arrives = slot + round.time_to_site(pour)
     by_pour[demand.pour] = NextLoad { needed: @runs_dry(pour, round), arrives }
   }
 
@@ -44,7 +44,8 @@ fn Dispatcher.next_loads(self, round: Round) -> Map<Size, NextLoad> {
 // The gaps before, between and after the loads on the way, apart from one that the next load to be
 // made will be in time for.
 fn threatened_gaps(pour: Pour, next: NextLoad?, round: Round) -> List<Gap> {
-  Forecast { turns, gaps: between, dry_at, poured } = Forecast(pour, pour.ledger.loads, round.now)
+  expected = Forecast(pour, pour.ledger.loads, round.now)
+  Forecast { turns, gaps: between, dry_at, poured } = expected
   var gaps =
     between.filter(gap => not (next is some(load) and load.arrives <= load.needed == gap.from))
   if turns.first() is some(first) and is_late_start(pour, first, round) {
@@ -55,13 +56,12 @@ fn threatened_gaps(pour: Pour, next: NextLoad?, round: Round) -> List<Gap> {
     })
   }
 
-  if poured == pour.ledger.ordered { return gaps }
+  if expected.unmet(pour) == 0 { return gaps }
 
-  lead_time = round.load_time + 1m * pour.ledger.site.drive
   until = next?.arrives
   is_late = if poured == pour.delivered_before {
-    round.now + lead_time > dry_at
-      or not batch.is_enough(pour.ledger.ordered - poured, round.least_load)
+    round.now + round.time_to_site(pour) > dry_at
+      or not batch.is_enough(expected.unmet(pour), round.least_load)
   } else {
     not (until is some(arrives) and arrives <= dry_at)
   }
@@ -99,13 +99,13 @@ fn Dispatcher.warn_of_reach(edit self, edit round: Round) {
   claim if (old self).is_fresh(round.now) { @is_fresh(round.now) }
 
   for index in 0..@pours.size {
-    age_limit = @age_limit(@pours[index])
-    warn_if_out_of_reach(edit @pours[index], age_limit, edit round)
+    is_in_reach = @is_in_reach(@pours[index], round)
+    warn_if_out_of_reach(edit @pours[index], is_in_reach, edit round)
   }
 }
 
-fn warn_if_out_of_reach(edit pour: Pour, age_limit: Minutes, edit round: Round) {
-  if is_within_reach(pour.ledger.site.drive, age_limit, round.load_time) {
+fn warn_if_out_of_reach(edit pour: Pour, is_in_reach: Bool, edit round: Round) {
+  if is_in_reach {
     // A run with a quicker bay can bring an order back in reach, and have nothing to say.
     if pour.has_reach_warning { round.has_silent_change = true }
     pour.has_reach_warning = false
@@ -158,7 +158,7 @@ fn warn_if_too_little_left(edit pour: Pour, edit round: Round) {
   }
 
   if not pour.is_closed
-      and Volume.of(pour.ledger.left()) is some(m3)
+      and Volume.of(pour.ledger.room_after_dumps()) is some(m3)
       and not batch.is_enough(m3, round.least_load) {
     if not pour.has_shortfall_warning {
       round.say(:too_little_left(TooLittleLeft { order: pour.order, m3 }))

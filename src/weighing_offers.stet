@@ -44,7 +44,7 @@ fn Dispatcher.time_dry(
     if has_gap_to_fill {
       needed = @runs_dry_with(pour, loads, soonest, round)
       has_gap_to_fill = needed < Forecast(pour, loads, round.now).dry_at
-      demands[own].move_to(needed - 1m * pour.ledger.site.drive - round.load_time - bay.margin)
+      demands[own].move_to(needed - round.time_to_site(pour) - bay.margin)
     }
 
     if soonest > end { break }
