@@ -1,5 +1,6 @@
 // All that the worker knows, and the two ways that it changes: by a report, and as time passes.
 // It uses no clock and no files, and says what it has decided by adding to a list of notices.
+part dispatcher_v1
 part drive_changes
 part dumping
 part handover
@@ -24,7 +25,7 @@ import ./notices {
   Send, ThreatenedGap, TooLittleLeft, Waste, Withdrawn,
 }
 import ./pace { Pace }
-import ./pour { Pour }
+import ./pour { Pour, Warning }
 import ./reports { AboutOrder, Amendment, Answer, AtSite, Delay, Drive, Order, Report, Unloaded }
 import ./roads { Site, Trip }
 import ./units { has_future, Minutes, Name, Volume }
@@ -44,14 +45,11 @@ pub type Dispatcher {
   pours: List<Pour> = [],  // The oldest order comes first.
   loads_made: Int = 0,
   offers: List<Offer> = [],
-  passed: List<Offer> = [],   // These were declined or not answered, and aren't made again.
-  last_overdue: Int? = none,  // This load has been logged as overdue in the bay.
+  passed: List<Offer> = [],  // These were declined or not answered, and aren't made again.
 }
   claim every method {
     if (old self).is_sound() { @is_sound() }
   }
-
-pub Dispatcher is Bytes { is_saved = true }
 
 pub fn Dispatcher.new() -> Dispatcher {
   claim result.is_sound()

@@ -20,6 +20,9 @@ pub type Activity = working | stalled | stopped
 // isn't undone if the load is dumped. Earlier builds didn't save it.
 pub type FirstUnloading = due(Moment) | past | unknown
 
+// What the office is only told once. A gap is known by the volume that's poured before it.
+pub type Warning = gap(after: CubicMeters) | out_of_reach | too_little_left | bay_overdue(load: Int)
+
 // A time that a site worked, until it reported a stop.
 pub data Spell { from: Moment, until: Moment }
 
@@ -34,16 +37,12 @@ pub data Pour {
   // A closed order wants no more concrete, however much of it is left.
   is_closed: Bool = false,
   resumed_at: Moment? = none,
-  // The gaps that have been logged, by the volume before them.
-  warned_after: List<CubicMeters> = [],
+  // These have been logged, and aren't again while they're in this list.
+  warnings: List<Warning> = [],
   completed_at: Moment? = none,
   last_unloaded: Moment? = none,
   // What the order had been delivered when a late top-up made it a new pour.
   delivered_before: CubicMeters = 0,
-  // Whether `out_of_reach` has been logged since the order was last in reach.
-  has_reach_warning: Bool = false,
-  // Whether `too_little_left` has been logged, and has been true ever since.
-  has_shortfall_warning: Bool = false,
   // The spells since the site last finished a load or stalled. Earlier builds didn't save them.
   spells: List<Spell> = [],
   first_unloading: FirstUnloading = :unknown,
@@ -91,7 +90,7 @@ pub fn Pour.started_again(self, now: Moment) -> Pour {
     free_since: now,
     first_unloading: :due(now),
     resumed_at: none,
-    warned_after: [],
+    warnings: @warnings.filter(warning => warning is not :gap(_)),
     delivered_before: @ledger.delivered,
   }
 }
@@ -187,7 +186,7 @@ pub fn Pour.resume(edit self, now: Moment) {
 
   @activity = :working
   @resumed_at = now
-  @warned_after.clear()
+  @warnings.retain(warning => warning is not :gap(_))
   @free_since = max(@free_since, now)
 }
 

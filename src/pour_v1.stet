@@ -30,6 +30,10 @@ pub Pour is Bytes {
   version = 2
 
   fn upgrade(take old: PourV1) -> Pour {
+    var warnings = old.warned_after.map(volume => Warning.gap(volume))
+    if old.has_reach_warning { warnings.push(:out_of_reach) }
+    if old.has_shortfall_warning { warnings.push(:too_little_left) }
+
     Pour {
       order: old.order,
       ledger: old.ledger,
@@ -42,12 +46,10 @@ pub Pour is Bytes {
       },
       is_closed: old.status is :closed,
       resumed_at: old.resumed_at,
-      warned_after: old.warned_after,
+      warnings,
       completed_at: old.completed_at,
       last_unloaded: old.last_unloaded,
       delivered_before: old.delivered_before,
-      has_reach_warning: old.has_reach_warning,
-      has_shortfall_warning: old.has_shortfall_warning,
       spells: old.spells,
       first_unloading: old.start,
     }

@@ -3,6 +3,30 @@
 // help.
 part of dispatcher
 
+// Records a warning. Returns whether it's new, and so has to be logged.
+fn raise(edit pour: Pour, warning: Warning) -> Bool {
+  if pour.warnings.has(warning) { return false }
+  pour.warnings.push(warning)
+  true
+}
+
+// Lets a warning that has ceased to be true be logged again. That has to be saved even if there's
+// nothing to say, as in a run with a quicker bay or a smaller least load.
+fn lift(edit pour: Pour, warning: Warning, edit round: Round) {
+  if not pour.warnings.has(warning) { return }
+  pour.warnings.retain(other => other != warning)
+  round.has_silent_change = true
+}
+
+// Drops the warnings that can't come up again, so that a long pour doesn't pile them up.
+fn forget_past_warnings(edit pour: Pour) {
+  pour.warnings.retain(warning => match warning {
+    :gap(after) => after >= pour.ledger.delivered
+    :bay_overdue(number) => pour.ledger.loads.any(load => load.number == number)
+    :out_of_reach | :too_little_left => true
+  })
+}
+
 fn Dispatcher.warn_of_gaps(edit self, edit round: Round) {
   claim @carried_over(round) == (old self).carried_over(old round)
   claim @carries_same(old self)
@@ -13,13 +37,11 @@ fn Dispatcher.warn_of_gaps(edit self, edit round: Round) {
     invariant round.net_loaded() == (old round).net_loaded()
 
     if not pour.takes_loads() { continue }
-    pour.warned_after.retain(volume => volume >= pour.ledger.delivered)
+    forget_past_warnings(edit pour)
     for gap in threatened_gaps(pour, next_loads.get(index), round) {
       invariant round.net_loaded() == (old round).net_loaded()
 
-      if pour.warned_after.has(gap.after) { continue }
-      pour.warned_after.push(gap.after)
-      round.say(warning(pour, gap))
+      if raise(edit pour, :gap(gap.after)) { round.say(gap_notice(pour, gap)) }
     }
   }
 }
@@ -87,7 +109,7 @@ fn is_late_start(pour: Pour, first: Turn, round: Round) -> Bool {
     > pour.free_since + if load.made == pour.free_since { trip + bay.margin } else { 0s }
 }
 
-fn warning(pour: Pour, gap: Gap) -> Notice {
+fn gap_notice(pour: Pour, gap: Gap) -> Notice {
   order = pour.order
   if gap.after == pour.delivered_before { return :start_delayed(AboutOrder { order }) }
   :gap_threatened(ThreatenedGap { order, after_m3: gap.after, from: gap.from, until: gap.until })
@@ -106,11 +128,8 @@ fn Dispatcher.warn_of_reach(edit self, edit round: Round) {
 
 fn warn_if_out_of_reach(edit pour: Pour, is_in_reach: Bool, edit round: Round) {
   if is_in_reach {
-    // A run with a quicker bay can bring an order back in reach, and have nothing to say.
-    if pour.has_reach_warning { round.has_silent_change = true }
-    pour.has_reach_warning = false
-  } else if not (pour.has_reach_warning or pour.is_complete() or pour.is_closed) {
-    pour.has_reach_warning = true
+    lift(edit pour, :out_of_reach, edit round)
+  } else if not (pour.is_complete() or pour.is_closed) and raise(edit pour, :out_of_reach) {
     round.say(:out_of_reach(AboutOrder { order: pour.order }))
   }
 }
@@ -133,7 +152,7 @@ spec fn is_unfinishable(pour: Pour, least_load: Volume?) -> Bool {
 
 spec fn Dispatcher.has_warned_of_shortfalls(self, least_load: Volume?) -> Bool {
   every pour in @pours {
-    pour.has_shortfall_warning == is_unfinishable(pour, least_load)
+    pour.warnings.has(:too_little_left) == is_unfinishable(pour, least_load)
   }
 }
 
@@ -147,8 +166,8 @@ fn Dispatcher.warn_of_shortfalls(edit self, edit round: Round) {
 }
 
 fn warn_if_too_little_left(edit pour: Pour, edit round: Round) {
-  claim pour.has_shortfall_warning == is_unfinishable(pour, round.least_load)
-  claim if pour.has_shortfall_warning and not old pour.has_shortfall_warning {
+  claim pour.warnings.has(:too_little_left) == is_unfinishable(pour, round.least_load)
+  claim if pour.warnings.has(:too_little_left) and not (old pour).warnings.has(:too_little_left) {
     round.notices.size == old round.notices.size + 1
       and round.notices.last() is some(:too_little_left(told))
       and told.order == pour.order
@@ -160,26 +179,31 @@ fn warn_if_too_little_left(edit pour: Pour, edit round: Round) {
   if not pour.is_closed
       and Volume.of(pour.ledger.room_after_dumps()) is some(m3)
       and not batch.is_enough(m3, round.least_load) {
-    if not pour.has_shortfall_warning {
+    if raise(edit pour, :too_little_left) {
       round.say(:too_little_left(TooLittleLeft { order: pour.order, m3 }))
     }
-
-    pour.has_shortfall_warning = true
-  } else if pour.has_shortfall_warning {
-    // A run with a smaller least load can end a shortfall, and have nothing to say.
-    (pour.has_shortfall_warning, round.has_silent_change) = (false, true)
+  } else {
+    lift(edit pour, :too_little_left, edit round)
   }
 }
 
 fn Dispatcher.warn_of_silent_bay(edit self, edit round: Round) {
-  claim identical(self, Dispatcher { ..old self, last_overdue: @last_overdue })
-  claim round.net_loaded() == (old round).net_loaded()
-
-  for pour in @pours {
-    load = pour.ledger.loads.first_where(load => load.stage.is_in_bay()) else continue
-    if round.now > load.made + round.load_time + bay_allowance and @last_overdue != load.number {
-      @last_overdue = load.number
-      round.say(:bay_overdue(BayOverdue { load: load.number, truck: load.truck }))
-    }
+  claim identical(self, Dispatcher { ..old self, pours: @pours })
+  claim @pours.size == old @pours.size and every index, was in old @pours {
+    identical(@pours[index], Pour { ..was, warnings: @pours[index].warnings })
   }
+
+  claim round.net_loaded() == (old round).net_loaded()
+  claim @carried_over(round) == (old self).carried_over(old round)
+  claim @carries_same(old self)
+
+  for edit pour in @pours { warn_if_overdue(edit pour, edit round) }
+}
+
+fn warn_if_overdue(edit pour: Pour, edit round: Round) {
+  load = pour.ledger.loads.first_where(load => load.stage.is_in_bay()) else return
+  if round.now <= load.made + round.load_time + bay_allowance { return }
+
+  overdue = BayOverdue { load: load.number, truck: load.truck }
+  if raise(edit pour, :bay_overdue(overdue.load)) { round.say(:bay_overdue(overdue)) }
 }
