@@ -126,7 +126,7 @@ pub fn Dispatcher.trucks_too_small_for(self, least_load: Volume?) -> List<Name> 
 }
 
 // Carries on by a clock that has been set back.
-pub fn Dispatcher.trust_clock(edit self, edit round: Round) {
+pub fn Dispatcher.set_clock_back(edit self, edit round: Round) {
   claim @carried_over(round) == (old self).carried_over(old round)
 
   // No load can be given a Direction again, and only one that has begun unloading may be poured.

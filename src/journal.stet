@@ -28,8 +28,8 @@ Saved is Bytes { is_saved = true }
 pub type Journal { state_file: Path, log_file: Path, saved: Saved, _lock: io.Lock }
   claim @saved.dispatcher.is_sound()
 
-// Takes the folder for this worker alone, and says again what the last one may not have.
-pub fn Journal.open(folder: Path, round: Round, trusts_clock: Bool) -> Journal {
+// Takes the folder for this worker alone, and reads its state. Call `recover` before `run`.
+pub fn Journal.open(folder: Path) -> Journal {
   io.make_folders(folder)
   lock = io.lock("{folder}/", 0s) catch io.Error { reason: :busy, .. } {
     fail error.other("another worker is using the folder")
@@ -37,34 +37,18 @@ pub fn Journal.open(folder: Path, round: Round, trusts_clock: Bool) -> Journal {
 
   state_file: Path = "{folder}/state"
   log_file: Path = "{folder}/log.jsonl"
-  var journal = Journal { state_file, log_file, saved: load(state_file, log_file), _lock: lock }
-  too_small = journal.saved.dispatcher.trucks_too_small_for(round.least_load)
-  if not too_small.is_empty() {
-    fail error.other("a truck on duty holds less than twice the least load: {too_small.join(", ")}")
-  }
-
-  if journal.saved.last_notice() is some(last) and round.now < last {
-    has_loads = journal.saved.dispatcher.last_made() is not none
-    if has_loads and not trusts_clock {
-      fail error.other(
-        "the clock says {round.now}, but the last notice was at {last} (see --trust-clock)"
-      )
-    }
-
-    journal.trust_clock(round)
-  }
-
-  journal.recover(round.now)
-  journal
+  Journal { state_file, log_file, saved: load(state_file, log_file), _lock: lock }
 }
 
+pub fn Journal.dispatcher(self) -> read Dispatcher { @saved.dispatcher }
+
 // In an earlier build's folder with no log, the last notice that's known of is a `load`.
-fn Saved.last_notice(self) -> Moment? { @last_said else @dispatcher.last_made() }
+pub fn Journal.last_notice(self) -> Moment? { @saved.last_said else @saved.dispatcher.last_made() }
 
 // The dumps join any lines that are still to be printed, and the instructions among those lapse.
 // One save then covers it all, so no crash can leave a `send` to be repeated for a load that was
 // dumped.
-fn Journal.trust_clock(edit self, take round: Round) {
+pub fn Journal.set_clock_back(edit self, take round: Round) {
   claim if succeeds and (old @saved).unsent is some(was) {
     @saved.unsent is some(kept) and kept.log_size == was.log_size and every k, line in was.lines {
       kept.lines.get(k) is some(same)
@@ -79,7 +63,7 @@ fn Journal.trust_clock(edit self, take round: Round) {
     if line.lapses is not none { line.lapses = round.now - 1ms }
   }
 
-  @saved.dispatcher.trust_clock(edit round)
+  @saved.dispatcher.set_clock_back(edit round)
   @saved.last_said = round.now
   unsent.lines.append(@saved.stamp(round))
   @saved.unsent = unsent
@@ -182,7 +166,8 @@ fn Saved.stamp(edit self, round: Round) -> List<Line> {
   lines
 }
 
-fn Journal.recover(edit self, now: Moment) {
+// Says again what the last run may not have, and saves what `set_clock_back` has changed.
+pub fn Journal.recover(edit self, now: Moment) {
   // Saying a round again doesn't change what it decided.
   claim before save(_, saved) {
     identical(saved.dispatcher, (old @saved).dispatcher)

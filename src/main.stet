@@ -5,38 +5,11 @@
 import cli
 import io
 import sockets
-import ./dispatcher { LoadTime, Washout }
-import ./units { Volume }
+import ./options { Options }
 import ./worker
 
-// Loads mixer trucks at the pace that each site is pouring. It reads reports and prints
-// instructions, as lines of JSON.
-data Options {
-  folder: cli.File,          // where to keep the state and the log
-  load_time: LoadTime = 5m,  // how long the bay takes to load a truck
-  washout: Washout = 0s,     // how long an emptied truck stays at a site
-  least_load: Volume?,       // the smallest load that the bay may make
-  trust_clock: Bool,         // start on a clock that was set back, dumping loads that haven't begun
-}
-
-Options is cli.Cli {
-  folder as "FOLDER",
-  load_time as "--load-time DURATION",
-  washout as "--washout DURATION",
-  least_load as "--least-load M3"
-}
-
 fn serve(options: Options) -> u8 {
-  worker.run(
-    options.folder.path(),
-    options.load_time,
-    options.washout,
-    options.least_load,
-    options.trust_clock,
-  ) catch e {
-    return io.report(1, "dispatch: {e}")
-  }
-
+  worker.run(options) catch e { return io.report(1, "dispatch: {e}") }
   0
 }
 

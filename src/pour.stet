@@ -210,8 +210,11 @@ fn Pour.has_run_since(self, time: Moment) -> Bool {
 }
 
 // A report that was held up doesn't take the site back to before a load that it has since finished,
-// or a stop that it has since ended. It may begin before its start, though, and what it was thought
-// to have done after `now` comes from a clock that has been set back.
+// or a stop that it has since ended. It may begin before its start, though.
+//
+// What's known can only be later than `now` in a folder from an earlier build, where a clock that
+// was set back may never have reached `set_clock_back`. Either that build ran on the clock and
+// logged by it, or it didn't save the time of its last notice and the log is gone.
 fn Pour.no_sooner_than_known(self, time: Moment, now: Moment) -> Moment {
   known = if @has_had_delivery() { @free_since } else { @resumed_at else time }
   max(time, min(known, now))
@@ -273,7 +276,7 @@ pub fn Pour.finish_unloading(
   @spells.retain(spell => spell.until > time)
   for edit spell in @spells { spell.from = max(spell.from, time) }
 
-  // Reports may come out of order, and a time after `now` is from a clock that has been set back.
+  // Reports may come out of order, and `no_sooner_than_known` says how a time can be after `now`.
   @last_unloaded = max(time, min(@last_unloaded else time, now))
   @ledger.deliver(load_index, poured)
 }

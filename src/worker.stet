@@ -1,11 +1,11 @@
 // Runs the dispatcher against the real world. One task listens for reports, while another answers
 // them and keeps watch on the clock, so that a quiet or half-written input holds nothing up.
+import error
 import io
 import queue { Queue }
 import tasks
-import ./dispatcher { LoadTime, Round, Washout }
 import ./journal { Journal }
-import ./units { Volume }
+import ./options { Options }
 
 // How often the plan is looked at when nothing is reported.
 const tick = 1s
@@ -48,16 +48,34 @@ fn listen() -> io.Error? {
   failure
 }
 
-fn dispatch(
-  folder: Path,
-  load_time: LoadTime,
-  washout: Washout,
-  least_load: Volume?,
-  trusts_clock: Bool,
-) {
+// Carries on from the last run. A start that's refused saves, logs and prints nothing.
+fn start(options: Options, now: Moment) -> Journal {
+  claim if succeeds { Journal.recover returned _ }
+
+  var journal = Journal.open(options.folder.path())
+  too_small = journal.dispatcher().trucks_too_small_for(options.least_load)
+  if not too_small.is_empty() {
+    fail error.other("a truck on duty holds less than twice the least load: {too_small.join(", ")}")
+  }
+
+  if journal.last_notice() is some(last) and now < last {
+    has_loads = journal.dispatcher().last_made() is not none
+    if has_loads and not options.trust_clock {
+      fail error.other(
+        "the clock says {now}, but the last notice was at {last} (see --trust-clock)"
+      )
+    }
+
+    journal.set_clock_back(options.round(now))
+  }
+
+  journal.recover(now)
+  journal
+}
+
+fn dispatch(options: Options) {
   var clock = SteadyClock()
-  start = Round { now: clock.now(), load_time, washout, least_load }
-  var journal = tasks.uncanceled(forever, () => Journal.open(folder, start, trusts_clock))
+  var journal = tasks.uncanceled(forever, () => start(options, clock.now()))
   loop {
     lines = match take tasks.limit_waits(tick, () => queue.pop_many(inbox, backlog)) {
       :ok(lines) => lines
@@ -66,19 +84,13 @@ fn dispatch(
     }
 
     // A signal lets the round finish, so that the next run has nothing to repeat.
-    round = Round { now: clock.now(), load_time, washout, least_load }
+    round = options.round(clock.now())
     tasks.uncanceled(forever, () => journal.run(lines, round))
   }
 }
 
 // Works until the input ends, or the task is canceled.
-pub fn run(
-  folder: Path,
-  load_time: LoadTime,
-  washout: Washout,
-  least_load: Volume?,
-  trusts_clock: Bool,
-) {
+pub fn run(options: Options) {
   // Nothing is printed, saved or logged in any way but the one that the journal's claims cover.
   claim never uses Stdout except [Journal.send]
   claim never uses files except [
@@ -90,8 +102,7 @@ pub fn run(
   ]
 
   with Inbox = Queue<List<u8>>.new(backlog) {
-    (_, failure) =
-      tasks.all(() => dispatch(folder, load_time, washout, least_load, trusts_clock), listen)
+    (_, failure) = tasks.all(() => dispatch(options), listen)
     if failure is some(e) { fail e }
   }
 }

@@ -23,19 +23,19 @@ test "a load keeps the time that it had before a stop on the fast clock" {
     desk.until(274),
     desk.of_order("resumed", "A"),
   )
-  expect desk.trust_clock(34) + desk.until(40) == "36: load 2: 8.00 in T2 for A"
+  expect desk.set_clock_back(34) + desk.until(40) == "36: load 2: 8.00 in T2 for A"
 }
 
 test "a load that seems to begin at the restart can't make its site look faster" {
   (ends, pace) = each((35, "12.00"), (78, "10.00"))
   var desk = with_load_begun(ordered: 240)
-  _ = (desk.trust_clock(30), desk.until(ends))
+  _ = (desk.set_clock_back(30), desk.until(ends))
   expect desk.at_site("unloaded", 1, "A").starts_with("A got 8.00 at {pace}/h")
 }
 
 test "a site that had begun pouring doesn't wait for its start, even if that load was dumped" {
   var desk = with_load_begun(trucks: 1, ordered: 240)
-  _ = (desk.of_load("dumped", 1), desk.trust_clock(20))
+  _ = (desk.of_load("dumped", 1), desk.set_clock_back(20))
   expect desk.ready("T1") == "load 2: 8.00 in T1 for A"
 }
 
@@ -44,14 +44,14 @@ test "a site that hasn't begun keeps its start, and doesn't wait for when it res
   var desk = Desk(0)
   desk.skip_to(240)
   _ = (desk.order("A", 8, start), desk.of_order("stopped", "A"), desk.of_order("resumed", "A"))
-  expect desk.trust_clock(0) + desk.ready("T1") == ""
+  expect desk.set_clock_back(0) + desk.ready("T1") == ""
   expect desk.until(start) == "{said}: load 1: 8.00 in T1 for A"
 }
 
 test "a late top-up keeps its start, like any other order for now" {
   var desk = with_load_begun(trucks: 1, ordered: 240)
   _ = (desk.of_order("amend", "A", `,"m3":8`), desk.at_site("unloaded", 1, "A"), desk.until(300))
-  _ = (desk.of_order("amend", "A", `,"m3":16`), desk.trust_clock(60))
+  _ = (desk.of_order("amend", "A", `,"m3":16`), desk.set_clock_back(60))
   expect desk.ready("T1") + desk.until(280) == "280: load 2: 8.00 in T1 for A"
 }
 
@@ -67,14 +67,14 @@ test "a site's next report is believed when the clock is behind after a restart"
 test "a pour under way doesn't wait for a trusted clock to catch up" {
   var desk = with_two_loads_sent(trucks: 2, m3: 24)
   _ = (desk.until(30), desk.at_site("unloaded", 1, "A"))
-  expect desk.trust_clock(-1000) == "dump 2: too_old"
+  expect desk.set_clock_back(-1000) == "dump 2: too_old"
   expect desk.ready("T1") == "load 3: 8.00 in T1 for A"
 }
 
 test "a load that has begun on another clock may finish, but what's left of it is dumped" {
   var desk = with_load_at_a()
   _ = desk.at_site("unloading", 1, "A")
-  expect desk.trust_clock(-60) == ""
+  expect desk.set_clock_back(-60) == ""
   expect desk.at_site("unloaded", 1, "A", `,"left_m3":3,"at":"2027-01-07T07:00:00Z"`)
     == "A got 5.00 at 48.00/h; dump 1: too_old"
 }
@@ -82,13 +82,13 @@ test "a load that has begun on another clock may finish, but what's left of it i
 test "a half-poured load of unknown age is dumped when its site stops" {
   (report, said) = each(("stopped", "dump 1: too_old"), ("closed", ""))
   var desk = with_load_begun(8, pace: 24)
-  expect desk.trust_clock(10) == "" and desk.until(12) == ""
+  expect desk.set_clock_back(10) == "" and desk.until(12) == ""
   expect desk.of_order(report, "A") == said
 }
 
 test "a half-poured load of unknown age is dumped when its site stalls" {
   var desk = with_load_begun(8, pace: 24)
-  expect desk.trust_clock(10) == ""
+  expect desk.set_clock_back(10) == ""
   expect desk.until(60) == "51: A stalled; dump 1: too_old"
 }
 
@@ -100,14 +100,14 @@ test "a half-poured load is dumped as the clock is trusted, if its site is alrea
     expect desk.until(60) == "56: A stalled"
   }
 
-  expect desk.trust_clock(10) == "dump 1: too_old"
+  expect desk.set_clock_back(10) == "dump 1: too_old"
 }
 
 test "a load that was in the bay when the clock was trusted is overdue by that clock" {
   var desk = Desk(2)
   _ = desk.order("A", 16, start: 0)
   desk.shows_warnings = true
-  expect desk.trust_clock(-1000) == "dump 1: too_old"
+  expect desk.set_clock_back(-1000) == "dump 1: too_old"
   expect desk.until(-900) == "-989: load 1 overdue in T1"
 }
 
@@ -122,7 +122,7 @@ test "once the clock is put right, it makes no difference how fast it was" (seed
       clock = if now < restart { now + fast_by } else { now }
       var round = Round { now: minute(clock), load_time: 5m }
       if now == restart {
-        yard.dispatcher.trust_clock(edit round)
+        yard.dispatcher.set_clock_back(edit round)
         var emptied = copy yard.dispatcher, other = copy round
         emptied.run(yard.loads.keys().map(load => report("dumped", "'load':{load}")), edit other)
         state = bytes.encode(emptied)

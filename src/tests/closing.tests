@@ -7,7 +7,7 @@ import ./helpers/machine { kinds, loaded, opening, typed, with_machine }
 // The load is begun at minute 55, takes until 95 and is good until 90.
 test "a load that began in time may finish after its order is closed" {
   var desk = with_load_begun(8, drive: 50)
-  if each(false, true) { expect desk.until(58) + desk.trust_clock(56) == "" }
+  if each(false, true) { expect desk.until(58) + desk.set_clock_back(56) == "" }
   expect desk.until(each(60, 93)) + desk.of_order("closed", "A") + desk.until(95) == ""
   expect desk.at_site("unloaded", 1, "A") == "A got 8.00 at 12.00/h; A completed: 8.00, wasted 0.00"
 }
@@ -68,7 +68,7 @@ test "a working site's loads fare just the same, whether or not its order is clo
       var said = match rng.below(20) {
         0..=4 => desk.at_site("unloading", load, "A")
         5 | 6 => desk.at_site("unloaded", load, "A", ",\"left_m3\":{3 * rng.below(2)}")
-        7 => desk.trust_clock(now)
+        7 => desk.set_clock_back(now)
         else => ""
       }
 

@@ -176,10 +176,10 @@ pub fn Desk.restart(edit self) {
     bytes.try_decode<Dispatcher>(bytes.encode(@dispatcher)) else panic("it's unreadable")
 }
 
-// Sets the clock back, as a start with --trust-clock does.
-pub fn Desk.trust_clock(edit self, time: Int) -> Text {
+// Does what the worker does when it starts on a clock that has been set back.
+pub fn Desk.set_clock_back(edit self, time: Int) -> Text {
   @now = time
   var round = Round { now: minute(time), load_time: 5m }
-  @dispatcher.trust_clock(edit round)
+  @dispatcher.set_clock_back(edit round)
   @said_in(round)
 }
