@@ -50,12 +50,34 @@ pub fn Forecast.new(pour: Pour, loads: [Load], now: Moment) -> Forecast {
   // The site is dry when the last of them ends, or as soon as it's free if there are none.
   claim result.dry_at == (result.turns.last()?.ends else pour.free_since)
 
+  // A load that gets no turn leaves the site short.
+  claim if loads.any(load => not result.will_pour(load.number)) {
+    result.poured.units < pour.ledger.delivered.units + loads.sum(load => load.volume.units)
+  }
+
   drive = 1m * pour.ledger.site.drive
   var line = loads.filter_map(load => (try arrival(load, drive, now), load))
+  spec coming = line.sum(entry => entry.1.volume.units)
+  spec total = loads.sum(load => load.volume.units)
+  prove coming == loads.sum(load => if is_coming(load) { load.volume.units } else { 0 })
+  prove coming < total or (coming == total and every load in loads { is_coming(load) })
+
   line.sort_by(((arrives, load)) => (load.stage is not :unloading(_), arrives, load.use_by))
+  prove line.sum(entry => entry.1.volume.units) == coming
+  prove every load in loads {
+    if is_coming(load) { line.any(entry => entry.1.number == load.number) }
+  }
 
   var forecast = Forecast { dry_at: pour.free_since, poured: pour.ledger.delivered }
-  for (arrives, load) in line {
+  for k, (arrives, load) in line {
+    invariant {
+      unpoured = pour.ledger.delivered.units
+        + line[..k].sum(entry => entry.1.volume.units)
+        - forecast.poured.units
+      unpoured > 0
+        or (unpoured == 0 and every entry in line[..k] { forecast.will_pour(entry.1.number) })
+    }
+
     is_unloading = load.stage is :unloading(_)
     earliest = max(arrives, forecast.dry_at)
     starts = if is_unloading { earliest } else { max(earliest, now) }
