@@ -196,6 +196,10 @@ fn Dispatcher.warn_of_silent_bay(edit self, edit round: Round) {
   claim round.net_loaded() == (old round).net_loaded()
   claim @carried_over(round) == (old self).carried_over(old round)
   claim @carries_same(old self)
+  claim if (old self).is_fresh(round.now) { @is_fresh(round.now) }
+  claim if (old self).has_warned_of_shortfalls(round.least_load) {
+    @has_warned_of_shortfalls(round.least_load)
+  }
 
   for edit pour in @pours { warn_if_overdue(edit pour, edit round) }
 }
