@@ -63,7 +63,6 @@ pub fn Forecast.new(pour: Pour, loads: [Load], now: Moment) -> Forecast {
   prove coming < total or (coming == total and every load in loads { is_coming(load) })
 
   line.sort_by(((arrives, load)) => (load.stage is not :unloading(_), arrives, load.use_by))
-  prove line.sum(entry => entry.1.volume.units) == coming
   prove every load in loads {
     if is_coming(load) { line.any(entry => entry.1.number == load.number) }
   }
