@@ -124,3 +124,13 @@ test "a small truck that's out stops the start too, before a crash or the clock 
     expect (read_file_bytes("day/state"), log()) == before
   })
 }
+
+test "README.md's example takes an order through to completed" with scenarios {
+  with_machine(() => {
+    ordered = run_command("day", input: opening(trucks: 1, m3: 6, pace: 30))
+    expect kinds(ordered.stdout) == "heard heard heard load"
+    expect kinds(run_command("day", input: loaded).stdout) == "heard send"
+    expect kinds(run_command("day", input: unloaded).stdout) == "heard delivered completed"
+    expect log().ends_with(`"ordered_m3":6.00,"delivered_m3":6.00,"wasted_m3":0.00}` + "\n")
+  })
+}
