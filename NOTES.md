@@ -85,6 +85,7 @@
 
 ### Warnings
 - A warning that's logged once isn't repeated after a restart. A gap is logged once, even if its times change, unless its site stops or stalls and then resumes.
+- `start_delayed` is logged even within rule 8's 15 minutes, and for a late top-up's wait. An order for now that's loaded at once only gets it if that load is then held up by over 5 minutes.
 - `out_of_reach` and `too_little_left` are logged whatever the cause, even at a stopped site, but not for an order that's completed or closed. A top-up doesn't bring a second `out_of_reach`. A run with no least load ends every `too_little_left`, so a later run logs it again.
 - Reports that come together are all heard before anything is planned or warned of.
 

@@ -123,7 +123,7 @@ To fit a new pour in between the others, the worker may load trucks some minutes
 ## What's proved and what's only tested
 NOTES.md has the program's rules, and the numbers below are theirs. The proofs go by the figures that the worker has recorded, and by its clock. Taking those figures from the reports and options is only tested.
 
-**Age (1, 10, 12, 17).** It's proved that no `send` or `offer` has an arrival after the load's age limit, and that no `unloading` after it is heard. A load is only made if it will still be good when its site is forecast to need it. After every round, each load that's too old to pour has been marked for dumping. Once a clock has been set back, no earlier load gets a new `send`. It's only tested that the driver gets the `dump`, that a load which began in time is left to finish, and that a clock which was set back is noticed, and has no earlier load offered or its `send` repeated.
+**Age (1, 10, 12, 17).** It's proved that no `send` or `offer` has an arrival after the load's age limit, and that an `unloading` is only heard if it began by then. A load is only made if it will still be good when its site is forecast to need it. After every round, each load that's too old to pour has been marked for dumping. Once a clock that was set back has been trusted, no earlier load gets a new `send`. It's only tested that the driver gets the `dump`, that a load which began in time is left to finish, and that a clock which was set back is noticed, and has no earlier load offered or its `send` repeated.
 
 **Volume and mix (2, 4, 6, 11).** It's proved that an order's deliveries and the loads on its way never exceed it, and that those loads are all of its mix. In every round, the concrete in the trucks changes by just what the `load`, `delivered` and `waste` notices say. A load that's recorded as still at the plant is never counted as delivered. It's only tested that each load has its own number, and has a `send` when it leaves.
 

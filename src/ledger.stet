@@ -22,6 +22,7 @@ pub type Stage =
   | marked_in_bay    // It was never reported loaded, so its truck is still in the way.
   | marked_at_plant  // It was never sent. Earlier builds saved this as `marked`.
 
+// These are saved under the names that earlier builds gave them.
 pub Stage is Bytes {
   marked as "condemned"
   marked_in_bay as "condemned_in_bay"

@@ -92,7 +92,7 @@ test "a half-poured load of unknown age is dumped when its site stalls" {
   expect desk.until(60) == "51: A stalled; dump 1: too_old"
 }
 
-test "a half-poured load is dumped as the clock is trusted, if its site is already standing" {
+test "a half-poured load is dumped as the clock is trusted, if its site has stopped or stalled" {
   var desk = with_load_begun(8, pace: 24)
   if each(true, false) {
     expect desk.of_order("stopped", "A") == ""
