@@ -55,6 +55,11 @@ pub fn Forecast.new(pour: Pour, loads: [Load], now: Moment) -> Forecast {
     result.poured.units < pour.ledger.delivered.units + loads.sum(load => load.volume.units)
   }
 
+  var forecast = Forecast { dry_at: pour.free_since, poured: pour.ledger.delivered }
+
+  // This is asked of every order in every round, and most have no loads.
+  if loads.is_empty() { return forecast }
+
   drive = 1m * pour.ledger.site.drive
   var line = loads.filter_map(load => (try arrival(load, drive, now), load))
   spec coming = line.sum(entry => entry.1.volume.units)
@@ -67,7 +72,6 @@ pub fn Forecast.new(pour: Pour, loads: [Load], now: Moment) -> Forecast {
     if is_coming(load) { line.any(entry => entry.1.number == load.number) }
   }
 
-  var forecast = Forecast { dry_at: pour.free_since, poured: pour.ledger.delivered }
   for k, (arrives, load) in line {
     invariant {
       unpoured = pour.ledger.delivered.units

@@ -136,9 +136,6 @@ fn Dispatcher.runs_dry(self, pour: Pour, round: Round) -> Moment {
 
 // The same, if the site had these loads and the next couldn't go into the bay before `slot`.
 fn Dispatcher.runs_dry_with(self, pour: Pour, loads: [Load], slot: Moment, round: Round) -> Moment {
-  // This is asked of every order in every round, and most have no loads to forecast.
-  if loads.is_empty() { return pour.free_since }
-
   Forecast { gaps, dry_at, .. } = Forecast(pour, loads, round.now)
   soonest = slot + round.time_to_site(pour)
   var needed = dry_at
